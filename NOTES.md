@@ -1,0 +1,43 @@
+# Notes
+
+## Open questions
+The brief leaves these open. Each says what the app does for now.
+
+- **Is a request still "open" after its post has closed?** Yes, until it's decided. So a star stays on a request while its owner waits in line, and can't count in two lines at once. They can leave the line to get it back.
+- **Does the line change if someone in it receives another gift?** No. It's ranked once, by the gifts that were picked up before the closing time. So someone with few gifts can be first for several items that close together.
+- **May the giver see their own pickup address?** Yes, since they have to be able to correct it. Organizers may not.
+- **May the giver skip someone?** Only after offering them the item and holding it for 24 hours. Otherwise a giver could click down the line to a friend.
+- **Who counts as a neighbor?** Anyone who confirms an email address. A second account would bring a second star and no gifts, so organizers can disable accounts, and share/joining.stet can make the board invitation-only.
+
+## Rules that always hold
+
+### Who may see and do what
+- A **visitor** can join or sign in, and sees no posts.
+- A **neighbor** sees the board, posts things, asks for other people's, places their star and reports a post.
+- An **asker** sees their own request and, after closing, the whole line without the other people's names or notes.
+- A **giver** sees who has asked and what they wrote. They see stars and gift counts only after closing. Only they can edit or withdraw their post, offer the item and record its pickup.
+- An **organizer** is a neighbor who can also read reports, remove posts, and invite or disable neighbors.
+- An **admin** is an organizer who also gives out roles.
+
+### Asking
+- Nobody posts, asks or places a star in someone else's name.
+- Nobody asks for their own item, or twice for the same one.
+- Once the closing time has come, no request is added, changed or starred.
+- A post's closing time never changes.
+- My star is on at most one open request at a time.
+
+### Ranking
+- The line has everyone who asked, and nobody else.
+- It goes by star, then by fewest gifts received, then by who asked first.
+- It's made only once the closing time has come, and its order never changes.
+
+### Handing over
+- An item is offered to one person at a time, and always to the first who is still in line.
+- I lose my place only if I give it up, or if I've had the offer for 24 hours and the giver moves on.
+- Only the person who has the offer can be recorded as picking the item up. That counts as one gift.
+- Apart from the giver, only the neighbor who has the offer right now sees the pickup address.
+- Only an organizer removes a post.
+- A post that's been picked up, withdrawn or removed stays that way.
+
+## Other rules
+- A post closes between an hour and 30 days after it's posted.
