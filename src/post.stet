@@ -1,0 +1,4 @@
+// A post as it's saved.
+import ../share/item { Item }
+
+pub data Post { giver_id: Text, item: Item, posted_at: Moment, closes_at: Moment }
