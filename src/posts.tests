@@ -19,7 +19,7 @@ test "a post is added once, even if it's sent again after the server is killed" 
     kill()
     start([])
     expect same_call.send(adding) == id
-    expect ann.send(Server.board.list()).size == 1
+    expect ann.send(Server.board.list()).total == 1
     expect anonymous().send(adding) fails e and e.kind is :signed_out
   })
 }
