@@ -5,10 +5,14 @@
 @palette { color: #2f6b4a; gray: warm }
 
 :root {
-  --background: light-dark(#fdfaf4, #161412);
+  --background: #fdfaf4;
   --radius: 10px;
   --font-size: 15px;
   --font-heading: "Iowan Old Style", "Palatino Linotype", Georgia, "Liberation Serif", serif;
+}
+
+@media (prefers-color-scheme: dark) {
+  :root { --background: #161412 }
 }
 
 h1 { font-size: clamp(1.8rem, 4vw, 2.4rem); line-height: 1.15 }
@@ -18,6 +22,21 @@ h1, h2, h3, p { overflow-wrap: anywhere }
 .account-menu .wide-only { max-width: 10rem; overflow: hidden; text-overflow: ellipsis }
 .hint { display: block; margin-top: .3rem; color: var(--muted-foreground) }
 .short-form { max-width: 28rem }
+
+/* A picture or an emblem, then some words, and then any buttons. */
+.media { display: flex; align-items: flex-start; gap: .9rem }
+.media > :nth-child(2) { flex: 1; min-width: 0 }
+.emblem {
+  display: grid;
+  flex: none;
+  place-items: center;
+  width: 2.6rem;
+  height: 2.6rem;
+  border-radius: 50%;
+  background: var(--selected);
+  color: var(--primary-text);
+}
+.emblem svg { width: 1.3rem; height: 1.3rem }
 
 .sign-in { width: 100%; max-width: 24rem; margin-inline: auto }
 .signed-out { visibility: hidden }

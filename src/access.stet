@@ -1,6 +1,9 @@
 // Who may see and do what. Queries and mutations get their rows from these functions, and don't
 // test the user themselves.
+import calls
 import server/backend { User }
+import server/private_rows
+import ../share/pickup { Pickup }
 import ./post { Post }
 import ./state { State }
 
@@ -9,4 +12,24 @@ pub fn is_giver(post: Post, user_id: Str) -> Bool { post.giver_id == user_id }
 // Every neighbor sees these. They come with their ids, and the first to close is first.
 pub fn open_posts(db: State, _user: User) -> List<(Text, Post)> {
   db.posts.all_by(it => it.closing).to_list()
+}
+
+pub fn visible_post(db: State, _user: User, id: Str) -> Post { find_post(db, id) }
+
+pub fn own_post(db: State, user_id: Str, id: Str) -> Post {
+  post = find_post(db, id)
+  if not is_giver(post, user_id) { fail calls.forbidden("Only the giver can do that.") }
+  post
+}
+
+fn find_post(db: State, id: Str) -> Post {
+  db.posts.get(id) else fail calls.not_found("There's no such post.")
+}
+
+// This is the only way to a pickup address, as the claim in main.stet says.
+pub fn pickup(db: State, user_id: Str, id: Str) -> Pickup? {
+  post = try db.posts.get(id)
+  if not is_giver(post, user_id) { return none }
+  stored = try db.pickups.get(id)
+  stored.read(private_rows.read_as(stored.owner))?.pickup
 }

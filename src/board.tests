@@ -2,7 +2,7 @@ import test_tabs { BrowserTab, css }
 import server/scenarios { anonymous, wait }
 import ./account { joined }
 import ./main { play }
-import ./posts { give }
+import ./posts { give, new_post }
 
 with scenarios
 
@@ -32,7 +32,7 @@ test "a search and a category narrow the board together" with test_tabs {
       Item { title: "Oak blocks", category: :kids },
       Item { title: "Stroller", category: :kids, area: "Near the library" },
     ] {
-      _ = ann.send(Server.posts.add(item, Clock.now() + 2h))
+      _ = ann.send(Server.posts.add(new_post(item), Clock.now() + 2h))
     }
 
     tab = ann.open_tab("/")

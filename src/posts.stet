@@ -1,20 +1,60 @@
-// A giver posts a thing.
-import calls
-import server/backend { Tx }
+// A giver posts a thing, and neighbors read the post.
+import calls { Edit }
+import server/backend { Tx, User }
+import server/private_rows { Private }
 import ../share/item { Item }
+import ../share/pickup { Pickup }
+import ./access
+import ./account
 import ./post { Post }
-import ./state { State }
+import ./state { PickupRow, State }
 
 // A post that closed at once would go to whoever was watching, or to a friend who was told.
 const shortest_time_open = 1h
 const longest_time_open = 720h
 
+pub data NewPost { item: Item, pickup: Pickup }
+
+pub data PostPage {
+  id: Text,
+  item: Item,
+  giver: Text,
+  is_mine: Bool,
+  posted_at: Moment,
+  closes_at: Moment,
+}
+
+export query one(user: User, db: State, id: Text) -> PostPage {
+  post = access.visible_post(db, user, id)
+  PostPage {
+    id,
+    item: post.item,
+    giver: account.name_of(db, post.giver_id),
+    is_mine: access.is_giver(post, user.id),
+    posted_at: post.posted_at,
+    closes_at: post.closes_at,
+  }
+}
+
+export query own_item(user: User, db: State, id: Text) -> Item {
+  access.own_post(db, user.id, id).item
+}
+
 // Returns the new post's id.
-export mutation add(edit db: State, edit tx: Tx, item: Item, closes_at: Moment) -> Text {
+export mutation add(edit db: State, edit tx: Tx, new_post: NewPost, closes_at: Moment) -> Text {
+  NewPost { item, pickup } = new_post
   check_closing_time(closes_at, tx.now)
   id = tx.new_id()
   db.posts.insert(id, Post { giver_id: tx.user_id, item, posted_at: tx.now, closes_at })
+  db.pickups.insert(id, Private(tx.user_id, PickupRow { pickup }))
   id
+}
+
+export mutation update(edit db: State, edit tx: Tx, id: Text, change: Edit<Item>) -> Item {
+  var post = access.own_post(db, tx.user_id, id)
+  post.item = change.over(post.item)
+  db.posts.put(id, post)
+  post.item
 }
 
 fn check_closing_time(closes_at: Moment, now: Moment) {

@@ -1,20 +1,26 @@
+import test_tabs { css }
 import server/scenarios { TestClient, anonymous, kill, start }
-import ./account { joined }
+import ./account { joined, signed_in }
 import ./board
 import ./main { play }
+import ./pickups
 
 with scenarios
 
+pub const home = Pickup { address: "12 Elm Street", directions: "Side door" }
+
+pub fn new_post(item: Item) -> NewPost { NewPost { item, pickup: home } }
+
 // Posts a thing, and returns its id.
 pub fn give(giver: TestClient, title: Str, open_for: Duration = 2h) -> Text {
-  giver.send(Server.posts.add(Item { title }, Clock.now() + open_for))
+  giver.send(Server.posts.add(new_post(Item { title }), Clock.now() + open_for))
 }
 
 test "a post is added once, even if it's sent again after the server is killed" {
   play(() => {
     ann = joined("ann")
     same_call = ann.with_header("idempotency-key", "k1")
-    adding = Server.posts.add(Item { title: "Lamp" }, Clock.now() + 2h)
+    adding = Server.posts.add(new_post(Item { title: "Lamp" }), Clock.now() + 2h)
     id = same_call.send(adding)
     kill()
     start([])
@@ -34,5 +40,52 @@ test "a post closes between an hour and 30 days from now" {
 
     expect give(ann, "Lamp", 721h) fails e and e.message == "Choose a time within the next 30 days."
     for fine in [61m, 720h] { _ = give(ann, "Lamp", fine) }
+  })
+}
+
+test "a neighbor posts a thing, after being told that its date has passed" with test_tabs {
+  play(() => {
+    tab = joined("ann").open_tab("/")
+    tab.click("Give something")
+    expect tab.value("Closing time") == "2027-03-04T18:00"
+    tab.type("What is it?", "Crib")
+    tab.type("Category", "Kids")
+    tab.type("Pickup address", "12 Elm Street")
+    tab.type("Closing time", "2027-02-27T10:00")
+    tab.click("Post it")
+    expect tab.is_visible("Give your neighbors at least an hour to ask.")
+    tab.type("Closing time", "2027-03-05T10:30")
+    tab.click("Post it")
+    expect tab.texts(css("h1")) == ["Crib"] and tab.is_visible("Kids")
+    expect tab.has_text(css(".facts"), "Closes Mar 5, 2027, 10:30")
+    expect tab.is_visible("12 Elm Street")
+  })
+}
+
+test "a giver edits their post and corrects its address" with test_tabs {
+  play(() => {
+    ann = joined("ann")
+    tab = ann.open_tab("/posts/{give(ann, "Lamp")}")
+    tab.click("Edit post")
+    tab.type("What is it?", "Brass lamp")
+    tab.click("Save")
+    expect tab.texts(css("h1")) == ["Brass lamp"]
+    tab.click("Edit the address")
+    tab.type("Pickup address", "21 Elm Street")
+    tab.click("Save")
+    expect tab.texts(css(".address")) == ["21 Elm Street"]
+  })
+}
+
+test "nobody else edits a post or its address, not even an admin" {
+  play(() => {
+    lamp = give(joined("ann"), "Lamp")
+    renaming = Server.posts.update(lamp, Edit.of(Item { title: "Lamp" }, Item { title: "Junk" }))
+    moving = Server.pickups.update(lamp, Edit.of(home, Pickup { address: "Elsewhere" }))
+    for other in [joined("bo"), signed_in("admin")] {
+      expect other.send(renaming) fails e and e.message == "Only the giver can do that."
+      expect other.send(moving) fails e and e.message == "Only the giver can do that."
+      expect other.send(Server.pickups.for_post(lamp)) is none
+    }
   })
 }

@@ -25,3 +25,12 @@ pub fn for_posts(before: State, after: State, edit tx: Tx) {
   kept_fixed = tx.keeps_rule("a post keeps its giver and its closing time", is_fixed)
   proved require kept_fixed
 }
+
+pub fn for_pickups(before: State, after: State, edit tx: Tx) {
+  is_giver = after.pickups.all_changes(before.pickups, (id, _, new_pickup) => {
+    new_pickup is none or after.posts.get(id)?.giver_id == tx.user_id
+  })
+
+  kept_giver = tx.keeps_rule("only the giver sets a pickup address", is_giver)
+  proved require kept_giver
+}

@@ -1,7 +1,10 @@
 // These tests break each rule on purpose. The mutations never do, so nothing else would notice if a
 // rule were weakened or removed.
+import server/private_rows { Private }
 import ../share/item { Item }
+import ../share/pickup { Pickup }
 import ./post { Post }
+import ./state { PickupRow }
 
 const posted = Moment.epoch()
 const closing = Moment.epoch() + 48h
@@ -50,4 +53,11 @@ test "a post keeps its giver and its closing time" {
   expect broken_rule(open_board(), "ann", db => db.posts.put("lamp", sooner)) == rule
   expect broken_rule(open_board(), "bo", db => db.posts.put("lamp", stolen)) == rule
   expect broken_rule(open_board(), "ann", db => db.posts.remove("lamp")) == rule
+}
+
+test "only the giver sets a pickup address" {
+  home = Private("ann", PickupRow { pickup: Pickup { address: "12 Elm Street" } })
+  expect broken_rule(open_board(), "ann", db => db.pickups.put("lamp", home)) is none
+  expect broken_rule(open_board(), "bo", db => db.pickups.put("lamp", home))
+    == "only the giver sets a pickup address"
 }

@@ -1,8 +1,10 @@
 // What the server saves. Rows are held in memory, and each change is synced to a log on disk before
 // the reply is sent. rules.stet says how they may change.
 import server/members
+import server/private_rows { Private }
 import server/saved_state
 import server/store
+import ../share/pickup { Pickup }
 import ./post { Post }
 import ./roles { Role }
 import ./rules
@@ -14,9 +16,13 @@ pub type State {
   // By user id. Show these to others, and not email addresses.
   pub names: store.Table<Text, UserName> = store.Table(),
   pub posts: store.Table<Text, Post, store.InMemory, PostIndexes> = store.Table(),  // by id
+  pub pickups: store.Table<Text, Private<PickupRow>> = store.Table(),               // by post id
 }
 
 pub State is store.Tables
+
+// The page is sent a Pickup, and never the row, which may gain fields that it mustn't see.
+pub data PickupRow { pickup: Pickup }
 
 pub data PostIndexes { closing: store.Index<Moment> }
 
@@ -44,9 +50,10 @@ pub State is saved_state.Stored {
   // nothing is saved.
   fn rules(before: State, after: State, edit tx: saved_state.Tx) {
     // A new table won't compile until it's listed here, as a reminder to give it rules.
-    State { names: _, posts: _ } = after
+    State { names: _, posts: _, pickups: _ } = after
 
     rules.for_names(before, after, edit tx)
     rules.for_posts(before, after, edit tx)
+    rules.for_pickups(before, after, edit tx)
   }
 }

@@ -19,6 +19,7 @@ view BoardScreen(
       <h1>"Looking for a good home"</h1>
       <p>"There's no need to rush. Ask any time before a post closes."</p>
     </hgroup>
+    <a class="button primary" href="/give"><Icon name={icons.plus}/>"Give something"</a>
   </header>
   <div class="filters">
     <input
@@ -62,7 +63,7 @@ view PostCard(card: Card) {
     <Picture category={card.item.category}/>
     if card.is_mine { <span class="badge corner">"Your post"</span> }
     <div class="words">
-      <h2>{card.item.title}</h2>
+      <h2><a href="/posts/{card.id}">{card.item.title}</a></h2>
       <p class="muted">
         {card.giver}
         if not card.item.area.is_blank() { " · {card.item.area}" }

@@ -3,11 +3,16 @@
   place-items: center;
   aspect-ratio: var(--picture-shape, 3 / 2);
   overflow: hidden;
-  color: light-dark(oklch(.42 .08 var(--hue)), oklch(.84 .07 var(--hue)));
+  color: oklch(.42 .08 var(--hue));
   background:
-    radial-gradient(circle closest-side, light-dark(#fff9, #fff1) 72%, transparent 73%),
-    light-dark(oklch(.91 .045 var(--hue)), oklch(.3 .04 var(--hue)));
+    radial-gradient(circle closest-side, var(--halo, #fff9) 72%, transparent 73%),
+    oklch(.91 .045 var(--hue));
 }
+
+@media (prefers-color-scheme: dark) {
+  .picture { --halo: #fff1; color: oklch(.84 .07 var(--hue)); background-color: oklch(.3 .04 var(--hue)) }
+}
+
 .drawing { width: auto; height: 40%; stroke-width: 1.1 }
 .thumbnail { flex: none; width: 3.5rem; aspect-ratio: 1; border-radius: var(--radius) }
 .thumbnail .drawing { stroke-width: 1.6 }

@@ -1,0 +1,133 @@
+// The screens where a giver posts a thing and edits the post.
+import editing { Draft }
+import icons { Icon }
+import locale
+import router
+import time
+import widgets/toasts
+import ../../share/item { Category, Condition, Item }
+import ../../share/pickup { Pickup }
+import ../../src/posts { NewPost }
+import ./layout { Field, Shell }
+
+view GiveScreen() at "/give" in Shell {
+  var draft = Draft<NewPost>.blank()
+
+  <title>"Give something"</title>
+  <form
+    class="post-form"
+    edits={edit @draft}
+    key={1}
+    on.submit={
+      id = await Server.posts.add(form)
+      toasts.show("It's on the board.", kind: :success)
+      router.push("/posts/{id}")
+    }
+  >
+    <h1>"Give something"</h1>
+    <div class="card stack"><ItemFields item={edit @draft.item}/></div>
+    <div class="card stack"><ClosingField/></div>
+    <div class="card stack">
+      <p class="row muted">
+        <Icon name={icons.lock}/>
+        "Only the neighbor who has your offer sees this part."
+      </p>
+      <PickupFields pickup={edit @draft.pickup}/>
+    </div>
+    <footer><button class="primary">"Post it"</button></footer>
+  </form>
+}
+
+view EditScreen(id: Text) at "/posts/{id}/edit" in Shell {
+  live item = await Server.posts.own_item(id)
+  var draft = Draft.of(@item)
+
+  <title>"Edit your post"</title>
+  <form
+    class="post-form"
+    edits={edit @draft}
+    key={id}
+    on.submit={
+      await Server.posts.update(id, form)
+      router.push("/posts/{id}")
+    }
+  >
+    <h1>"Edit your post"</h1>
+    <div class="card stack"><ItemFields item={edit @draft}/></div>
+    <footer>
+      <button class="primary">"Save"</button>
+      <button type="button" on.click={router.push("/posts/{id}")}>"Cancel"</button>
+    </footer>
+  </form>
+}
+
+view ItemFields(edit item: Draft<Item>) {
+  <Field label="What is it?" value={edit @item.title} placeholder="Oak bookshelf" required/>
+  <div>
+    <label>
+      "Description"
+      <textarea
+        value={edit @item.description}
+        placeholder="Its size, any dents, and whether it takes two to carry"
+      ></textarea>
+    </label>
+  </div>
+  <div class="pair">
+    <label>
+      "Category"
+      <select value={edit @item.category}>
+        for category in Category.all {
+          <option value={category.name}>{category.label}</option>
+        }
+      </select>
+    </label>
+    <label>
+      "Condition"
+      <select value={edit @item.condition}>
+        for condition in Condition.all {
+          <option value={condition.name}>{condition.label}</option>
+        }
+      </select>
+    </label>
+  </div>
+  <Field
+    label="Roughly where"
+    hint="Everyone sees this, so name a landmark and not your address."
+    placeholder="Near the library"
+    value={edit @item.area}
+  />
+}
+
+pub view PickupFields(edit pickup: Draft<Pickup>) {
+  <div class="stack" data-never-store="">
+    <Field
+      label="Pickup address"
+      value={edit @pickup.address}
+      autocomplete="street-address"
+      required
+    />
+    <Field
+      label="Directions"
+      value={edit @pickup.directions}
+      placeholder="Side door, any evening after six"
+    />
+  </div>
+}
+
+pub view ClosingField() {
+  var suggested = suggested_closing_time(Clock.now())
+
+  <Field
+    label="Closing time"
+    hint="Neighbors can ask until then. It can't be changed later, and a few days gives everyone a chance."
+    name="closes_at"
+    type="datetime-local"
+    value={@suggested}
+    required
+  />
+}
+
+// Six in the evening, three days from now, as a datetime-local field writes it.
+fn suggested_closing_time(now: Moment) -> Text {
+  "{locale.local_date(now + 72h) else time.date(now + 72h)}T18:00"
+}

@@ -1,0 +1,57 @@
+// One post. Each part asks the server what this person may see and do, and draws just that.
+import avatar { Avatar }
+import icons { Icon }
+import locale
+import widgets/relative_time { RelativeTime }
+import ../../src/pickups
+import ../../src/posts { PostPage }
+import ./layout { Shell }
+import ./pickup_box { PickupBox }
+import ./picture { Picture }
+
+view PostScreen(id: Text) at "/posts/{id}" in Shell {
+  live post = await Server.posts.one(id)
+  live pickup = await Server.pickups.for_post(id)
+
+  <title>{@post.item.title}</title>
+  <div class="post">
+    <Heading post={@post}/>
+    <About post={@post}/>
+    <div class="stack panels">
+      if @pickup is some(pickup) {
+        <PickupBox id={id} pickup={pickup} is_mine={@post.is_mine}/>
+      }
+      if @post.is_mine {
+        <div class="row"><a class="button" href="/posts/{id}/edit">"Edit post"</a></div>
+      }
+    </div>
+  </div>
+}
+
+view Heading(post: PostPage) {
+  <header class="heading">
+    <div class="row">
+      <span class="badge">{post.item.category.label}</span>
+      <span class="badge">{post.item.condition.label}</span>
+    </div>
+    <h1>{post.item.title}</h1>
+    <ul class="facts">
+      <li>
+        <Icon name={icons.clock}/>
+        "Closes {locale.date_time(post.closes_at)}"
+      </li>
+      if not post.item.area.is_blank() { <li><Icon name={icons.map_pin}/>{post.item.area}</li> }
+    </ul>
+  </header>
+}
+
+view About(post: PostPage) {
+  <div class="stack about">
+    <div class="frame"><Picture category={post.item.category}/></div>
+    if not post.item.description.is_blank() { <p class="description">{post.item.description}</p> }
+    <p class="row muted">
+      <Avatar name={post.giver}/>
+      <span>"Posted by {post.giver}, " <RelativeTime at={post.posted_at} is_past={true}/></span>
+    </p>
+  </div>
+}

@@ -1,0 +1,17 @@
+// A post's pickup address. access.stet says who may see it.
+import calls { Edit }
+import server/backend { Tx, User }
+import server/private_rows { Private }
+import ../share/pickup { Pickup }
+import ./access
+import ./state { PickupRow, State }
+
+export query for_post(user: User, db: State, id: Text) -> Pickup? { access.pickup(db, user.id, id) }
+
+export mutation update(edit db: State, edit tx: Tx, id: Text, change: Edit<Pickup>) -> Pickup {
+  _ = access.own_post(db, tx.user_id, id)
+  saved = access.pickup(db, tx.user_id, id) else fail calls.invalid("This post is finished.")
+  edited = change.over(saved)
+  db.pickups.put(id, Private(tx.user_id, PickupRow { pickup: edited }))
+  edited
+}
