@@ -21,6 +21,7 @@ h1, h2, h3, p { overflow-wrap: anywhere }
 .brand { font-family: var(--font-heading); font-size: 1.25rem }
 .account-menu .wide-only { max-width: 10rem; overflow: hidden; text-overflow: ellipsis }
 .hint { display: block; margin-top: .3rem; color: var(--muted-foreground) }
+.note { padding-inline-start: .75rem; border-inline-start: 3px solid var(--border); white-space: pre-line }
 .short-form { max-width: 28rem }
 
 /* A picture or an emblem, then some words, and then any buttons. */

@@ -5,7 +5,9 @@ import server/backend { User }
 import server/private_rows
 import ../share/pickup { Pickup }
 import ./post { Post }
-import ./state { State }
+import ./state { Request, State }
+
+// ## Posts
 
 pub fn is_giver(post: Post, user_id: Str) -> Bool { post.giver_id == user_id }
 
@@ -25,6 +27,35 @@ pub fn own_post(db: State, user_id: Str, id: Str) -> Post {
 fn find_post(db: State, id: Str) -> Post {
   db.posts.get(id) else fail calls.not_found("There's no such post.")
 }
+
+// ## Requests
+
+pub fn post_to_ask_for(db: State, user_id: Str, id: Str) -> Post {
+  post = find_post(db, id)
+  if is_giver(post, user_id) { fail calls.forbidden("You can't ask for your own item.") }
+  post
+}
+
+pub fn find_own_request(db: State, user_id: Str, id: Str) -> Request? {
+  db.requests.get((id, user_id))
+}
+
+pub fn own_request(db: State, user_id: Str, id: Str) -> (Post, Request) {
+  request =
+    find_own_request(db, user_id, id) else fail calls.not_found("You haven't asked for this.")
+  (find_post(db, id), request)
+}
+
+// Everyone may know how many have asked.
+pub fn request_count(db: State, id: Str) -> Int { db.requests.count_under(id) }
+
+// Each request comes with its asker's id. Anyone but the giver gets none of them.
+pub fn requests_for_giver(db: State, user_id: Str, id: Str) -> List<(Text, Request)> {
+  if not is_giver(find_post(db, id), user_id) { return [] }
+  db.requests.all().under(id).to_list().map(((key, request)) => (key.1, request))
+}
+
+// ## Pickups
 
 // This is the only way to a pickup address, as the claim in main.stet says.
 pub fn pickup(db: State, user_id: Str, id: Str) -> Pickup? {

@@ -1,9 +1,15 @@
+import calls { Edit }
 import server/access_test { Customer }
-import server/scenarios { anonymous }
+import server/scenarios { TestClient, anonymous }
 import server/two_worlds
+import ../share/item { Item }
+import ../share/pickup { Pickup }
 import ./account { joined, signed_in }
 import ./main { play }
 import ./people { invited }
+import ./pickups
+import ./posts { NewPost, give }
+import ./requests { ask_for }
 
 // This fails if a user can see or change what's another's, or use what's only for organizers. It
 // finds each export by itself. What the app is meant to share is listed here.
@@ -14,6 +20,7 @@ test "each route keeps users apart" with scenarios {
     :shared("/_calls/reset/*"),
     :shared("/_calls/board/list"),
     :shared("/_calls/posts/one"),
+    :shared("/_calls/requests/ask"),
   ])
 }
 
@@ -45,6 +52,7 @@ fn set_up_users(name: Str) -> Customer {
   expect signed_out.post("/_calls/sign_out", "").status() == 204
   ((clerk, _), (leaver, leaver_id)) =
     (invited("clerk-{name}", :organizer), invited("left-{name}", :organizer))
+  give_and_ask(name, user, joined("next-door-{name}"))
   Customer {
     people: [user],
     staff: [copy admin, copy clerk],  // They may see every user's data.
@@ -52,4 +60,17 @@ fn set_up_users(name: Str) -> Customer {
     refused: [(signed_out, "/_calls/account/my_name"), (clerk, only_for_admins)],
     leavers: [(leaver, admin.new_call(Server.people.set_disabled(leaver_id, true)))],
   }
+}
+
+// Makes the calls that the test can't make up by itself.
+fn give_and_ask(name: Str, user: TestClient, next_door: TestClient) {
+  pickup = Pickup { address: "1 {name} Lane" }
+  lamp = user.send(
+    Server.posts.add(NewPost { item: Item { title: "Lamp" }, pickup }, Clock.now() + 100h)
+  )
+  _ = user.send(Server.pickups.update(lamp, Edit.of(pickup, pickup)))
+  ask_for(next_door, lamp, "Dear {name}")
+  crib = give(next_door, "Crib", 100h)
+  ask_for(user, crib)
+  _ = user.send(Server.requests.update_note(crib, Edit.of("", "From {name}")))
 }

@@ -9,7 +9,17 @@ import ./state { State }
 
 const page_size = 24
 
-pub data Card { key id: Text, item: Item, giver: Text, is_mine: Bool, closes_at: Moment }
+// What the post is to the person who is looking at the board.
+pub type Tie = giving | asked
+
+pub data Card {
+  key id: Text,
+  item: Item,
+  giver: Text,
+  closes_at: Moment,
+  request_count: Int,
+  tie: Tie?,
+}
 
 // `total` counts the matching posts on every page.
 pub data Board { cards: List<Card>, total: Size, page: Size, page_count: Size }
@@ -41,7 +51,14 @@ fn card(db: State, user: User, id: Str, post: Post) -> Card {
     id,
     item: post.item,
     giver: account.name_of(db, post.giver_id),
-    is_mine: access.is_giver(post, user.id),
     closes_at: post.closes_at,
+    request_count: access.request_count(db, id),
+    tie: tie(db, user, id, post),
   }
+}
+
+fn tie(db: State, user: User, id: Str, post: Post) -> Tie? {
+  if access.is_giver(post, user.id) { return :giving }
+  if access.find_own_request(db, user.id, id) is none { return none }
+  :asked
 }

@@ -7,6 +7,7 @@ import ../share/pickup { Pickup }
 import ./access
 import ./account
 import ./post { Post }
+import ./requests
 import ./state { PickupRow, State }
 
 // A post that closed at once would go to whoever was watching, or to a friend who was told.
@@ -22,6 +23,7 @@ pub data PostPage {
   is_mine: Bool,
   posted_at: Moment,
   closes_at: Moment,
+  request_count: Int,
 }
 
 export query one(user: User, db: State, id: Text) -> PostPage {
@@ -33,6 +35,7 @@ export query one(user: User, db: State, id: Text) -> PostPage {
     is_mine: access.is_giver(post, user.id),
     posted_at: post.posted_at,
     closes_at: post.closes_at,
+    request_count: access.request_count(db, id),
   }
 }
 
@@ -52,6 +55,7 @@ export mutation add(edit db: State, edit tx: Tx, new_post: NewPost, closes_at: M
 
 export mutation update(edit db: State, edit tx: Tx, id: Text, change: Edit<Item>) -> Item {
   var post = access.own_post(db, tx.user_id, id)
+  requests.check_taking_requests(post, tx.now)
   post.item = change.over(post.item)
   db.posts.put(id, post)
   post.item

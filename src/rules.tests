@@ -4,7 +4,7 @@ import server/private_rows { Private }
 import ../share/item { Item }
 import ../share/pickup { Pickup }
 import ./post { Post }
-import ./state { PickupRow }
+import ./state { PickupRow, Request }
 
 const posted = Moment.epoch()
 const closing = Moment.epoch() + 48h
@@ -13,11 +13,21 @@ fn lamp() -> Post {
   Post { giver_id: "ann", item: Item { title: "Lamp" }, posted_at: posted, closes_at: closing }
 }
 
-// Ann has posted a lamp.
+// Ann has posted a lamp, and Bo and then Cy have asked for it.
 fn open_board() -> State {
   var db = State {}
   db.posts.insert("lamp", lamp())
+  for asker_id in ["bo", "cy"] { add_request(edit db, asker_id) }
   db
+}
+
+fn add_request(edit db: State, asker_id: Str, post_id: Str = "lamp") {
+  db.requests_made += 1
+  db.requests.put((post_id, asker_id), Request {
+    note: "",
+    asked_at: posted,
+    number: db.requests_made,
+  })
 }
 
 // Returns the name of the rule that `user_id` would break by this edit, or none if it's allowed.
@@ -60,4 +70,34 @@ test "only the giver sets a pickup address" {
   expect broken_rule(open_board(), "ann", db => db.pickups.put("lamp", home)) is none
   expect broken_rule(open_board(), "bo", db => db.pickups.put("lamp", home))
     == "only the giver sets a pickup address"
+}
+
+test "only its giver edits a post, until it closes" {
+  rule = "only its giver edits a post, until it closes"
+  edited = Post { ..lamp(), item: Item { title: "Junk" } }
+  expect broken_rule(open_board(), "ann", db => db.posts.put("lamp", edited)) is none
+  expect broken_rule(open_board(), "bo", db => db.posts.put("lamp", edited)) == rule
+  expect broken_rule(open_board(), "ann", db => db.posts.put("lamp", edited), at: closing) == rule
+}
+
+test "I ask in my own name, for someone else's item" {
+  rule = "I ask in my own name, for someone else's item"
+  expect broken_rule(open_board(), "di", db => add_request(edit db, "di")) is none
+  expect broken_rule(open_board(), "bo", db => add_request(edit db, "di")) == rule
+  expect broken_rule(open_board(), "cy", db => db.requests.remove(("lamp", "bo"))) == rule
+  expect broken_rule(open_board(), "ann", db => add_request(edit db, "ann")) == rule
+}
+
+test "requests don't change after closing" {
+  expect broken_rule(open_board(), "di", db => add_request(edit db, "di"), at: closing - 1ms)
+    is none
+  expect broken_rule(open_board(), "di", db => add_request(edit db, "di"), at: closing)
+    == "requests don't change after closing"
+}
+
+test "a new request comes after every earlier one" {
+  asker_id = each("cy", "di")
+  backdated = Request { note: "", asked_at: posted, number: 0 }
+  expect broken_rule(open_board(), asker_id, db => db.requests.put(("lamp", asker_id), backdated))
+    == "a new request comes after every earlier one"
 }

@@ -12,11 +12,20 @@ import ./rules
 pub type UserName = Text
   where not it.is_blank() and it.char_count() <= 100, "Enter a name of up to 100 characters."
 
+pub type Note = Text where it.char_count() <= 500, "Keep your note to 500 characters."
+
+// `number` says who asked first, even within a millisecond or if the clock is set back.
+pub data Request { note: Note, asked_at: Moment, number: Int }
+
 pub type State {
   // By user id. Show these to others, and not email addresses.
   pub names: store.Table<Text, UserName> = store.Table(),
   pub posts: store.Table<Text, Post, store.InMemory, PostIndexes> = store.Table(),  // by id
   pub pickups: store.Table<Text, Private<PickupRow>> = store.Table(),               // by post id
+
+  // By post id and asker id.
+  pub requests: store.Table<(Text, Text), Request> = store.Table(),
+  pub requests_made: Int = 0,
 }
 
 pub State is store.Tables
@@ -50,10 +59,11 @@ pub State is saved_state.Stored {
   // nothing is saved.
   fn rules(before: State, after: State, edit tx: saved_state.Tx) {
     // A new table won't compile until it's listed here, as a reminder to give it rules.
-    State { names: _, posts: _, pickups: _ } = after
+    State { names: _, posts: _, pickups: _, requests: _, requests_made: _ } = after
 
     rules.for_names(before, after, edit tx)
     rules.for_posts(before, after, edit tx)
     rules.for_pickups(before, after, edit tx)
+    rules.for_requests(before, after, edit tx)
   }
 }

@@ -61,7 +61,14 @@ view CategoryChips(chosen: Category?, on.choose: Category?) {
 view PostCard(card: Card) {
   <li class="post-card">
     <Picture category={card.item.category}/>
-    if card.is_mine { <span class="badge corner">"Your post"</span> }
+    if card.tie is some(tie) {
+      <span class="badge corner">
+        match tie {
+          :giving => "Your post"
+          :asked => "You asked"
+        }
+      </span>
+    }
     <div class="words">
       <h2><a href="/posts/{card.id}">{card.item.title}</a></h2>
       <p class="muted">
@@ -70,6 +77,9 @@ view PostCard(card: Card) {
       </p>
       <p class="facts">
         <span>"Closes " <RelativeTime at={card.closes_at}/></span>
+        <span class="muted asked">
+          if card.request_count == 0 { "None asked" } else { "{card.request_count} asked" }
+        </span>
       </p>
     </div>
   </li>

@@ -3,21 +3,34 @@ import avatar { Avatar }
 import icons { Icon }
 import locale
 import widgets/relative_time { RelativeTime }
+import ../../src/askers
 import ../../src/pickups
 import ../../src/posts { PostPage }
+import ../../src/requests
+import ./asking { AskForm, OpenRequest }
 import ./layout { Shell }
+import ./line { AskersSoFar }
 import ./pickup_box { PickupBox }
 import ./picture { Picture }
 
 view PostScreen(id: Text) at "/posts/{id}" in Shell {
   live post = await Server.posts.one(id)
   live pickup = await Server.pickups.for_post(id)
+  live request = await Server.requests.mine(id)
+  live askers_so_far = await Server.askers.so_far(id)
 
   <title>{@post.item.title}</title>
   <div class="post">
     <Heading post={@post}/>
     <About post={@post}/>
     <div class="stack panels">
+      if @post.is_mine {
+        <AskersSoFar askers={@askers_so_far}/>
+      } else if @request is some(request) {
+        <OpenRequest id={id} request={request}/>
+      } else {
+        <AskForm post={@post}/>
+      }
       if @pickup is some(pickup) {
         <PickupBox id={id} pickup={pickup} is_mine={@post.is_mine}/>
       }
@@ -39,6 +52,14 @@ view Heading(post: PostPage) {
       <li>
         <Icon name={icons.clock}/>
         "Closes {locale.date_time(post.closes_at)}"
+      </li>
+      <li>
+        <Icon name={icons.users}/>
+        if post.request_count == 0 {
+          "No requests"
+        } else {
+          "{post.request_count.with_noun("neighbor", "neighbors")} asked"
+        }
       </li>
       if not post.item.area.is_blank() { <li><Icon name={icons.map_pin}/>{post.item.area}</li> }
     </ul>

@@ -1,0 +1,51 @@
+// A neighbor asks for a thing, and can change their mind until the post closes.
+import calls { Edit, Seen }
+import server/backend { Tx, User }
+import ../share/item { Item }
+import ./access
+import ./post { Post }
+import ./state { Request, State }
+
+pub type Note = state.Note
+
+pub data MyRequest { note: Note, asked_at: Moment }
+
+export query mine(user: User, db: State, id: Text) -> MyRequest? {
+  request = try access.find_own_request(db, user.id, id)
+  MyRequest { note: request.note, asked_at: request.asked_at }
+}
+
+// `seen` is the item as it was shown, so that nobody asks for an edited one unread.
+export mutation ask(edit db: State, edit tx: Tx, id: Text, seen: Seen<Item>, note: Note) {
+  post = access.post_to_ask_for(db, tx.user_id, id)
+  check_taking_requests(post, tx.now)
+  if access.find_own_request(db, tx.user_id, id) is not none {
+    fail calls.invalid("You've already asked for this.")
+  }
+
+  seen.check_unchanged(post.item)
+  db.requests_made += 1
+  db.requests.insert((id, tx.user_id), Request { note, asked_at: tx.now, number: db.requests_made })
+}
+
+export mutation update_note(edit db: State, edit tx: Tx, id: Text, change: Edit<Note>) -> Note {
+  var request = changeable_request(db, tx, id)
+  request.note = change.over(request.note)
+  db.requests.put((id, tx.user_id), request)
+  request.note
+}
+
+export mutation take_back(edit db: State, edit tx: Tx, id: Text) {
+  _ = changeable_request(db, tx, id)
+  db.requests.remove((id, tx.user_id))
+}
+
+fn changeable_request(db: State, tx: Tx, id: Str) -> Request {
+  (post, request) = access.own_request(db, tx.user_id, id)
+  check_taking_requests(post, tx.now)
+  request
+}
+
+pub fn check_taking_requests(post: Post, now: Moment) {
+  if not post.is_taking_requests(now) { fail calls.invalid("This post has closed.") }
+}
