@@ -56,14 +56,55 @@ pub State is saved_state.Stored {
   staff_role = Role.organizer.rank()  // The lowest rank for an export that takes `Staff`.
 
   // This runs after every change, whichever mutation, job or sign-up made it. If a rule is broken,
-  // nothing is saved.
+  // nothing is saved. Mutations check first and refuse in their own words, and a `proved require`
+  // has `stet prove` show that they always do.
   fn rules(before: State, after: State, edit tx: saved_state.Tx) {
     // A new table won't compile until it's listed here, as a reminder to give it rules.
     State { names: _, posts: _, pickups: _, requests: _, requests_made: _ } = after
 
-    rules.for_names(before, after, edit tx)
-    rules.for_posts(before, after, edit tx)
-    rules.for_pickups(before, after, edit tx)
-    rules.for_requests(before, after, edit tx)
+    tx.guard_rule(
+      "only an organizer sets someone else's name",
+      rules.names_are_own(before, after, tx),
+    )
+
+    own_posts =
+      tx.keeps_rule("nobody posts in someone else's name", rules.posts_are_own(before, after, tx))
+    proved require own_posts
+
+    fixed_posts = tx.keeps_rule(
+      "a post keeps its giver and its closing time",
+      rules.posts_are_fixed(before, after),
+    )
+    proved require fixed_posts
+
+    fair_edits = tx.keeps_rule(
+      "only its giver edits a post, until it closes",
+      rules.edits_are_fair(before, after, tx),
+    )
+    proved require fair_edits
+
+    own_pickups = tx.keeps_rule(
+      "only the giver sets a pickup address",
+      rules.pickups_are_own(before, after, tx),
+    )
+    proved require own_pickups
+
+    own_requests = tx.keeps_rule(
+      "I ask in my own name, for someone else's item",
+      rules.requests_are_own(before, after, tx),
+    )
+    proved require own_requests
+
+    in_time = tx.keeps_rule(
+      "requests don't change after closing",
+      rules.requests_are_in_time(before, after, tx),
+    )
+    proved require in_time
+
+    in_turn = tx.keeps_rule(
+      "a new request comes after every earlier one",
+      rules.requests_are_in_turn(before, after),
+    )
+    proved require in_turn
   }
 }
