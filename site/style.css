@@ -5,14 +5,14 @@
 @palette { color: #2f6b4a; gray: warm }
 
 :root {
-  --background: #fdfaf4;
+  --gold: #f2b632;
   --radius: 10px;
   --font-size: 15px;
   --font-heading: "Iowan Old Style", "Palatino Linotype", Georgia, "Liberation Serif", serif;
 }
 
-@media (prefers-color-scheme: dark) {
-  :root { --background: #161412 }
+@media (prefers-color-scheme: light) {
+  :root { --background: #fdfaf4 }
 }
 
 h1 { font-size: clamp(1.8rem, 4vw, 2.4rem); line-height: 1.15 }
@@ -38,6 +38,12 @@ h1, h2, h3, p { overflow-wrap: anywhere }
   color: var(--primary-text);
 }
 .emblem svg { width: 1.3rem; height: 1.3rem }
+.tight { gap: .5rem; align-items: start; justify-items: start }
+
+.lit-star { fill: var(--gold); color: var(--warning) }
+.emblem.gold { background: var(--warning-soft); color: var(--warning) }
+.card.starred { border-color: var(--gold); background: var(--warning-soft) }
+.starred .emblem { background: var(--card) }
 
 .sign-in { width: 100%; max-width: 24rem; margin-inline: auto }
 .signed-out { visibility: hidden }

@@ -55,6 +55,17 @@ pub fn requests_for_giver(db: State, user_id: Str, id: Str) -> List<(Text, Reque
   db.requests.all().under(id).to_list().map(((key, request)) => (key.1, request))
 }
 
+// Returns the post that the user's own star is on, and its id.
+pub fn starred_post(db: State, user_id: Str) -> (Text, Post)? {
+  id = try db.stars.get(user_id)
+  post = try db.posts.get(id)
+  (id, post)
+}
+
+pub fn has_own_star(db: State, user_id: Str, id: Str) -> Bool {
+  starred_post(db, user_id) is some((starred_id, _)) and starred_id == id
+}
+
 // ## Pickups
 
 // This is the only way to a pickup address, as the claim in main.stet says.

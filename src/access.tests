@@ -10,6 +10,7 @@ import ./people { invited }
 import ./pickups
 import ./posts { NewPost, give }
 import ./requests { ask_for }
+import ./stars { put_star }
 
 // This fails if a user can see or change what's another's, or use what's only for organizers. It
 // finds each export by itself. What the app is meant to share is listed here.
@@ -72,5 +73,6 @@ fn give_and_ask(name: Str, user: TestClient, next_door: TestClient) {
   ask_for(next_door, lamp, "Dear {name}")
   crib = give(next_door, "Crib", 100h)
   ask_for(user, crib)
+  put_star(user, crib)
   _ = user.send(Server.requests.update_note(crib, Edit.of("", "From {name}")))
 }

@@ -10,7 +10,7 @@ import ./state { State }
 const page_size = 24
 
 // What the post is to the person who is looking at the board.
-pub type Tie = giving | asked
+pub type Tie = giving | asked | starred
 
 pub data Card {
   key id: Text,
@@ -60,5 +60,5 @@ fn card(db: State, user: User, id: Str, post: Post) -> Card {
 fn tie(db: State, user: User, id: Str, post: Post) -> Tie? {
   if access.is_giver(post, user.id) { return :giving }
   if access.find_own_request(db, user.id, id) is none { return none }
-  :asked
+  if access.has_own_star(db, user.id, id) { :starred } else { :asked }
 }

@@ -38,6 +38,7 @@ export mutation update_note(edit db: State, edit tx: Tx, id: Text, change: Edit<
 export mutation take_back(edit db: State, edit tx: Tx, id: Text) {
   _ = changeable_request(db, tx, id)
   db.requests.remove((id, tx.user_id))
+  if db.stars.get(tx.user_id) == id { db.stars.remove(tx.user_id) }
 }
 
 fn changeable_request(db: State, tx: Tx, id: Str) -> Request {

@@ -70,3 +70,23 @@ pub fn requests_are_in_turn(before: State, after: State) -> Bool {
     }
   })
 }
+
+// ## Stars
+
+pub fn stars_are_own(before: State, after: State, tx: Tx) -> Bool {
+  after.stars.all_changes(before.stars, (user_id, _, new_star) => {
+    if user_id != tx.user_id { return false }
+    post_id = new_star else return true
+    after.requests.has((post_id, user_id))
+      and before.posts.get(post_id) is some(post)
+      and tx.now < post.closes_at
+  })
+}
+
+pub fn stars_are_held(before: State, after: State, tx: Tx) -> Bool {
+  after.stars.all_changes(before.stars, (_, old_star, _) => {
+    post_id = old_star else return true
+    post = before.posts.get(post_id) else return true
+    post.is_taking_requests(tx.now)
+  })
+}

@@ -13,11 +13,12 @@ fn lamp() -> Post {
   Post { giver_id: "ann", item: Item { title: "Lamp" }, posted_at: posted, closes_at: closing }
 }
 
-// Ann has posted a lamp, and Bo and then Cy have asked for it.
+// Ann has posted a lamp, and Bo and then Cy have asked for it. Cy has starred it.
 fn open_board() -> State {
   var db = State {}
   db.posts.insert("lamp", lamp())
   for asker_id in ["bo", "cy"] { add_request(edit db, asker_id) }
+  db.stars.put("cy", "lamp")
   db
 }
 
@@ -100,4 +101,18 @@ test "a new request comes after every earlier one" {
   backdated = Request { note: "", asked_at: posted, number: 0 }
   expect broken_rule(open_board(), asker_id, db => db.requests.put(("lamp", asker_id), backdated))
     == "a new request comes after every earlier one"
+}
+
+test "I put my star on my own request, before closing" {
+  rule = "I put my star on my own request, before closing"
+  expect broken_rule(open_board(), "bo", db => db.stars.put("bo", "lamp")) is none
+  expect broken_rule(open_board(), "bo", db => db.stars.put("bo", "lamp"), at: closing) == rule
+  expect broken_rule(open_board(), "di", db => db.stars.put("di", "lamp")) == rule
+  expect broken_rule(open_board(), "bo", db => db.stars.remove("cy")) == rule
+}
+
+test "a star stays put while it counts in a line" {
+  expect broken_rule(open_board(), "cy", db => db.stars.remove("cy")) is none
+  expect broken_rule(open_board(), "cy", db => db.stars.remove("cy"), at: closing)
+    == "a star stays put while it counts in a line"
 }

@@ -26,6 +26,9 @@ pub type State {
   // By post id and asker id.
   pub requests: store.Table<(Text, Text), Request> = store.Table(),
   pub requests_made: Int = 0,
+
+  // The id of the post that each person last starred. It's by user id, so nobody can have two.
+  pub stars: store.Table<Text, Text> = store.Table(),
 }
 
 pub State is store.Tables
@@ -60,7 +63,7 @@ pub State is saved_state.Stored {
   // has `stet prove` show that they always do.
   fn rules(before: State, after: State, edit tx: saved_state.Tx) {
     // A new table won't compile until it's listed here, as a reminder to give it rules.
-    State { names: _, posts: _, pickups: _, requests: _, requests_made: _ } = after
+    State { names: _, posts: _, pickups: _, requests: _, requests_made: _, stars: _ } = after
 
     tx.guard_rule(
       "only an organizer sets someone else's name",
@@ -106,5 +109,17 @@ pub State is saved_state.Stored {
       rules.requests_are_in_turn(before, after),
     )
     proved require in_turn
+
+    own_stars = tx.keeps_rule(
+      "I put my star on my own request, before closing",
+      rules.stars_are_own(before, after, tx),
+    )
+    proved require own_stars
+
+    held_stars = tx.keeps_rule(
+      "a star stays put while it counts in a line",
+      rules.stars_are_held(before, after, tx),
+    )
+    proved require held_stars
   }
 }

@@ -6,6 +6,7 @@ import ../../share/item { Category }
 import ../../src/board { Card }
 import ./layout { Shell }
 import ./picture { Picture, icon_for }
+import ./star_box { StarIcon }
 
 view BoardScreen(
   edit search: Text = "",
@@ -66,6 +67,7 @@ view PostCard(card: Card) {
         match tie {
           :giving => "Your post"
           :asked => "You asked"
+          :starred => { <StarIcon/> "Your star" }
         }
       </span>
     }

@@ -7,17 +7,20 @@ import ../../src/askers
 import ../../src/pickups
 import ../../src/posts { PostPage }
 import ../../src/requests
+import ../../src/stars
 import ./asking { AskForm, OpenRequest }
 import ./layout { Shell }
 import ./line { AskersSoFar }
 import ./pickup_box { PickupBox }
 import ./picture { Picture }
+import ./star_box { StarBox }
 
 view PostScreen(id: Text) at "/posts/{id}" in Shell {
   live post = await Server.posts.one(id)
   live pickup = await Server.pickups.for_post(id)
   live request = await Server.requests.mine(id)
   live askers_so_far = await Server.askers.so_far(id)
+  live star = await Server.stars.mine()
 
   <title>{@post.item.title}</title>
   <div class="post">
@@ -28,6 +31,7 @@ view PostScreen(id: Text) at "/posts/{id}" in Shell {
         <AskersSoFar askers={@askers_so_far}/>
       } else if @request is some(request) {
         <OpenRequest id={id} request={request}/>
+        <StarBox id={id} star={@star}/>
       } else {
         <AskForm post={@post}/>
       }

@@ -1,0 +1,42 @@
+// Everyone has one star, to put on the open request that matters most to them.
+import calls { Seen }
+import server/backend { Now, Tx, User }
+import ./access
+import ./requests
+import ./state { State }
+
+// Where a star is. It `is_held` once that post has closed, since it then counts in the line.
+pub data Star { post_id: Text, title: Text, is_held: Bool }
+
+// Returns none if the star is free.
+export query mine(user: User, db: State, now: Now) -> Star? { find(db, user.id, now) }
+
+fn find(db: State, user_id: Str, now: Moment) -> Star? {
+  (post_id, post) = try access.starred_post(db, user_id)
+  Star { post_id, title: post.item.title, is_held: not post.is_taking_requests(now) }
+}
+
+// This takes the star from wherever it was, so `seen` is where its owner thought that was.
+export mutation place(edit db: State, edit tx: Tx, id: Text, seen: Seen<Star?>) {
+  (post, _) = access.own_request(db, tx.user_id, id)
+  requests.check_taking_requests(post, tx.now)
+  current = find(db, tx.user_id, tx.now)
+  if current is some(star) { check_not_held(star) }
+  seen.check_unchanged(current, message: "Your star has moved since you saw it. Try again.")
+  db.stars.put(tx.user_id, id)
+}
+
+export mutation take_off(edit db: State, edit tx: Tx, id: Text) {
+  star = find(db, tx.user_id, tx.now) else return
+  if star.post_id != id { return }
+  check_not_held(star)
+  db.stars.remove(tx.user_id)
+}
+
+fn check_not_held(star: Star) {
+  if star.is_held {
+    fail calls.invalid(
+      "Your star stays on “{star.title}” until that's decided, or you leave its line."
+    )
+  }
+}
