@@ -1,6 +1,84 @@
-// A post as it's saved.
+// A post as it's saved, and what follows from how far it has got.
 import ../share/item { Item }
+import ../share/progress { Standing, Status }
+import ./ranking { Place }
 
-pub data Post { giver_id: Text, item: Item, posted_at: Moment, closes_at: Moment }
+// How long an offer is someone's before the giver may move on from them.
+pub const hold_time = 24h
 
-pub fn Post.is_taking_requests(self, now: Moment) -> Bool { now < @closes_at }
+// Who an item was offered to or picked up by, and when.
+pub data Turn { asker_id: Text, at: Moment }
+
+// A post goes from open to ranked, and then between ranked and offered until it's finished.
+pub type Stage = open | ranked | offered(Turn) | picked_up(Turn) | withdrawn | removed(reason: Text)
+
+// Why someone left the line: they gave up their place, or the giver moved on from them.
+pub type Exit = passed | missed
+
+// `line` is made at closing and never changes, so those who leave it are kept in `exits`.
+pub data Post {
+  giver_id: Text,
+  item: Item,
+  posted_at: Moment,
+  closes_at: Moment,
+  stage: Stage = :open,
+  line: List<Place> = [],
+  exits: Map<Text, Exit> = Map(),
+}
+
+// This goes by the clock too, since the job that closes a post may run late.
+pub fn Post.is_taking_requests(self, now: Moment) -> Bool { @stage is :open and now < @closes_at }
+
+pub fn Post.is_finished(self) -> Bool { @stage is :picked_up(_) | :withdrawn | :removed(_) }
+
+pub fn Post.is_offered_to(self, asker_id: Str) -> Bool {
+  @stage is :offered(offer) and offer.asker_id == asker_id
+}
+
+// Whether this asker could still get the item.
+pub fn Post.is_undecided_for(self, asker_id: Str) -> Bool {
+  claim result == @standing_of(asker_id).is_open
+
+  not @is_finished() and not @exits.has(asker_id)
+}
+
+// The first person who hasn't left the line.
+pub fn Post.first_in_line(self) -> Text? {
+  claim if result is some(first) {
+    any i in 0..@line.size {
+      @line[i].asker_id == first
+        and not @exits.has(first)
+        and every ahead in 0..i { @exits.has(@line[ahead].asker_id) }
+    }
+  } else {
+    every place in @line { @exits.has(place.asker_id) }
+  }
+
+  @line.first_where(place => not @exits.has(place.asker_id))?.asker_id
+}
+
+pub fn Post.status(self) -> Status {
+  match @stage {
+    :open => :open
+    :ranked => if @first_in_line() is none { :unclaimed } else { :ranked }
+    :offered(_) => :offered
+    :picked_up(_) => :picked_up
+    :withdrawn => :withdrawn
+    :removed(_) => :removed
+  }
+}
+
+// How things stand for someone who has asked for this item.
+pub fn Post.standing_of(self, asker_id: Str) -> Standing {
+  if @exits.get(asker_id) is some(exit) {
+    return if exit is :passed { :passed } else { :missed }
+  }
+
+  match @stage {
+    :open => :asked
+    :ranked => :waiting
+    :offered(offer) => if offer.asker_id == asker_id { :offered } else { :waiting }
+    :picked_up(gift) => if gift.asker_id == asker_id { :received } else { :went_to_another }
+    :withdrawn | :removed(_) => :called_off
+  }
+}
