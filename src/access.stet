@@ -13,7 +13,7 @@ pub fn is_giver(post: Post, user_id: Str) -> Bool { post.giver_id == user_id }
 
 // Every neighbor sees these. They come with their ids, and the first to close is first.
 pub fn open_posts(db: State, _user: User) -> List<(Text, Post)> {
-  db.posts.all_by(it => it.closing).to_list()
+  db.posts.all_by(it => it.closing.index).to_list()
 }
 
 pub fn visible_post(db: State, _user: User, id: Str) -> Post { find_post(db, id) }
@@ -53,6 +53,15 @@ pub fn request_count(db: State, id: Str) -> Int { db.requests.count_under(id) }
 pub fn requests_for_giver(db: State, user_id: Str, id: Str) -> List<(Text, Request)> {
   if not is_giver(find_post(db, id), user_id) { return [] }
   db.requests.all().under(id).to_list().map(((key, request)) => (key.1, request))
+}
+
+// Askers see the line too, so that they can tell that it's fair.
+pub fn may_see_line(post: Post, user_id: Str) -> Bool {
+  is_giver(post, user_id) or post.line.any(place => place.asker_id == user_id)
+}
+
+pub fn may_know_asker(post: Post, user_id: Str, asker_id: Str) -> Bool {
+  is_giver(post, user_id) or asker_id == user_id
 }
 
 // Returns the post that the user's own star is on, and its id.

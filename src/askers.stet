@@ -1,5 +1,6 @@
-// The people who have asked for a thing, as its giver sees them.
+// The people who have asked for a thing, before and after they're ranked.
 import server/backend { User }
+import ../share/progress { Standing }
 import ./access
 import ./account
 import ./state { State }
@@ -16,4 +17,36 @@ export query so_far(user: User, db: State, id: Text) -> List<Asker> {
   })
 
   askers.sorted_by(asker => asker.number)
+}
+
+// `name` is none and `note` is empty for a reader who may not know who this is.
+pub data RankedAsker {
+  key number: Int,
+  name: Text?,
+  note: Text,
+  is_me: Bool,
+  has_star: Bool,
+  gifts: Int,
+  asked_at: Moment,
+  standing: Standing,
+}
+
+export query line(user: User, db: State, id: Text) -> List<RankedAsker> {
+  post = access.visible_post(db, user, id)
+  if not access.may_see_line(post, user.id) { return [] }
+
+  post.line.map(place => {
+    request = db.requests.get((id, place.asker_id)) else panic("a request stays after closing")
+    is_known = access.may_know_asker(post, user.id, place.asker_id)
+    RankedAsker {
+      number: place.number,
+      name: if is_known { account.name_of(db, place.asker_id) } else { none },
+      note: if is_known { request.note } else { "" },
+      is_me: place.asker_id == user.id,
+      has_star: place.has_star,
+      gifts: place.gifts,
+      asked_at: request.asked_at,
+      standing: post.standing_of(place.asker_id),
+    }
+  })
 }

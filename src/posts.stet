@@ -4,6 +4,7 @@ import server/backend { Tx, User }
 import server/private_rows { Private }
 import ../share/item { Item }
 import ../share/pickup { Pickup }
+import ../share/progress { Status }
 import ./access
 import ./account
 import ./post { Post }
@@ -24,6 +25,7 @@ pub data PostPage {
   posted_at: Moment,
   closes_at: Moment,
   request_count: Int,
+  status: Status,
 }
 
 export query one(user: User, db: State, id: Text) -> PostPage {
@@ -36,6 +38,7 @@ export query one(user: User, db: State, id: Text) -> PostPage {
     posted_at: post.posted_at,
     closes_at: post.closes_at,
     request_count: access.request_count(db, id),
+    status: post.status(),
   }
 }
 

@@ -1,10 +1,12 @@
 // The server's routes.
 import server/backend
 import server/http
+import server/jobs
 import ./account
 import ./account_mail
 import ./askers
 import ./board
+import ./closing
 import ./people
 import ./pickups
 import ./posts
@@ -32,6 +34,9 @@ pub fn add(edit router: backend.Router) {
   reset.add_routes(edit router)
   stars.add_routes(edit router)
   backend.add_sign_out(edit router, database)
+  router.background(
+    () => jobs.when_due(database, db => db.posts.times(it => it.closing), closing.close)
+  )
   router.background(() => account_mail.send_codes(database))
   router.background(() => account_mail.send_links(database))
 }

@@ -2,6 +2,7 @@
 // them on every change.
 import server/saved_state { Tx }
 import ./post { Post }
+import ./ranking { Place }
 import ./roles { Role }
 import ./state { State }
 
@@ -88,5 +89,57 @@ pub fn stars_are_held(before: State, after: State, tx: Tx) -> Bool {
     post_id = old_star else return true
     post = before.posts.get(post_id) else return true
     post.is_taking_requests(tx.now)
+  })
+}
+
+// ## Lines
+
+pub fn lines_are_fixed(before: State, after: State, tx: Tx) -> Bool {
+  after.posts.all_changes(before.posts, (_, old_post, new_post) => {
+    post = new_post else return true
+    was = old_post else return post.stage is :open and post.line.is_empty()
+    if is_closing(was, post) { tx.now >= was.closes_at } else { post.line == was.line }
+  })
+}
+
+fn is_closing(was: Post, post: Post) -> Bool { was.stage is :open and post.stage is :ranked }
+
+pub fn lines_are_in_order(before: State, after: State) -> Bool {
+  each_edited_post(
+    before,
+    after,
+    (was, post) => not is_closing(was, post) or is_in_order(post.line),
+  )
+}
+
+// This is written apart from `ranking.rank`, so that one slip can't change both.
+fn is_in_order(line: [Place]) -> Bool {
+  claim result == every i in 1..line.size { may_follow(line[i - 1], line[i]) }
+
+  for i in 1..line.size {
+    if not may_follow(line[i - 1], line[i]) { return false }
+  }
+
+  true
+}
+
+fn may_follow(ahead: Place, behind: Place) -> Bool {
+  if ahead.has_star != behind.has_star { return ahead.has_star }
+  if ahead.gifts != behind.gifts { return ahead.gifts < behind.gifts }
+  ahead.number <= behind.number
+}
+
+pub fn lines_are_true(before: State, after: State) -> Bool {
+  after.posts.all_changes(before.posts, (id, old_post, new_post) => {
+    (some(was), some(post)) = (old_post, new_post) else return true
+    if not is_closing(was, post) { return true }
+    requests = before.requests.all().under(id).to_list()
+    places = Map.of(post.line, place => (place.asker_id, place))
+    post.line.size == requests.size and requests.all(((key, request)) => {
+      place = places.get(key.1) else return false
+      place.number == request.number
+        and place.has_star == (before.stars.get(key.1) == id)
+        and place.gifts == before.gifts_before(key.1, was.closes_at)
+    })
   })
 }

@@ -4,6 +4,7 @@ import server/private_rows { Private }
 import ../share/item { Item }
 import ../share/pickup { Pickup }
 import ./post { Post }
+import ./ranking { Place }
 import ./state { PickupRow, Request }
 
 const posted = Moment.epoch()
@@ -115,4 +116,49 @@ test "a star stays put while it counts in a line" {
   expect broken_rule(open_board(), "cy", db => db.stars.remove("cy")) is none
   expect broken_rule(open_board(), "cy", db => db.stars.remove("cy"), at: closing)
     == "a star stays put while it counts in a line"
+}
+
+const bos_place = Place { asker_id: "bo", has_star: false, gifts: 0, number: 1 }
+const cys_place = Place { asker_id: "cy", has_star: true, gifts: 0, number: 2 }
+
+fn ranked(line: List<Place>) -> Post { Post { ..lamp(), stage: :ranked, line } }
+
+// The rule that `user_id` would break by changing the lamp from `was` to `post`.
+fn broken_by(
+  user_id: Str,
+  was: Post,
+  post: Post,
+  at: Moment = closing,
+  role: Role = :neighbor,
+) -> Text? {
+  var before = open_board()
+  before.posts.put("lamp", was)
+  broken_rule(before, user_id, db => db.posts.put("lamp", post), at: at, role: role)
+}
+
+test "a line is made once, after closing" {
+  (rule, closed) = ("a line is made once, after closing", ranked([cys_place, bos_place]))
+  expect broken_by("", lamp(), closed) is none
+  expect broken_by("", lamp(), closed, at: closing - 1ms) == rule
+  expect broken_by("ann", closed, ranked([bos_place])) == rule
+  expect broken_rule(open_board(), "ann", db => db.posts.put("another", closed)) == rule
+}
+
+test "a line goes by star, fewest gifts and earliest request" {
+  unstarred = Place { ..cys_place, has_star: false }
+  (first, second) = each(
+    (bos_place, cys_place),
+    (Place { ..bos_place, gifts: 1 }, unstarred),
+    (unstarred, bos_place),
+  )
+  expect broken_by("", lamp(), ranked([first, second]))
+    == "a line goes by star, fewest gifts and earliest request"
+}
+
+test "a line has each asker, with their real star and gifts" {
+  rule = "a line has each asker, with their real star and gifts"
+  expect broken_by("", lamp(), ranked([cys_place])) == rule
+  expect broken_by("", lamp(), ranked([cys_place, cys_place])) == rule
+  expect broken_by("", lamp(), ranked([cys_place, Place { ..bos_place, gifts: 3 }])) == rule
+  expect broken_by("", lamp(), ranked([Place { ..bos_place, has_star: true }, cys_place])) == rule
 }

@@ -36,10 +36,19 @@ pub State is store.Tables
 // The page is sent a Pickup, and never the row, which may gain fields that it mustn't see.
 pub data PickupRow { pickup: Pickup }
 
-pub data PostIndexes { closing: store.Index<Moment> }
+pub data PostIndexes { closing: store.Due, recipient: store.Index<Text> }
 
 pub PostIndexes is store.Indexes<Text, Post> {
-  fn add_keys(edit self, _id: Text, post: Post) { @closing.add(post.closes_at) }
+  fn add_keys(edit self, _id: Text, post: Post) {
+    if post.stage is :open { @closing.add(post.closes_at) }
+    if post.stage is :picked_up(gift) { @recipient.add(gift.asker_id) }
+  }
+}
+
+// How many things someone had picked up by then. It's counted from the posts, so it can't drift.
+pub fn State.gifts_before(self, user_id: Str, time: Moment) -> Int {
+  received = @posts.all_with_key(it => it.recipient, user_id).values()
+  received.count(post => post.stage is :picked_up(gift) and gift.at < time)
 }
 
 pub const database = saved_state.Database<State>.new()
@@ -121,5 +130,20 @@ pub State is saved_state.Stored {
       rules.stars_are_held(before, after, tx),
     )
     proved require held_stars
+
+    fixed_lines =
+      tx.keeps_rule("a line is made once, after closing", rules.lines_are_fixed(before, after, tx))
+    proved require fixed_lines
+
+    fair_lines = tx.keeps_rule(
+      "a line goes by star, fewest gifts and earliest request",
+      rules.lines_are_in_order(before, after),
+    )
+    proved require fair_lines
+
+    tx.guard_rule(
+      "a line has each asker, with their real star and gifts",
+      rules.lines_are_true(before, after),
+    )
   }
 }

@@ -1,7 +1,9 @@
 // The people who have asked for a thing.
 import avatar { Avatar }
 import locale
-import ../../src/askers { Asker }
+import ../../src/askers { Asker, RankedAsker }
+import ./badges { StandingBadge }
+import ./star_box { StarIcon }
 
 pub view AskersSoFar(askers: List<Asker>) {
   <section class="card stack" aria-label="Who has asked">
@@ -28,4 +30,36 @@ pub view AskersSoFar(askers: List<Asker>) {
       </ul>
     }
   </section>
+}
+
+pub view Line(askers: List<RankedAsker>) {
+  <section class="card stack" aria-label="The line">
+    <hgroup>
+      <h2>"The line"</h2>
+      <p>"Ranked at closing by star, then fewest gifts received, then who asked first."</p>
+    </hgroup>
+    <ol class="people">
+      for i, asker in askers { <LineRow rank={i + 1} asker={asker}/> }
+    </ol>
+  </section>
+}
+
+view LineRow(rank: Int, asker: RankedAsker) {
+  <li class="media">
+    <span class="rank" class.chosen={asker.standing is :offered | :received}>"{rank}"</span>
+    <div>
+      <strong>
+        if asker.is_me { "You" } else { {asker.name else "A neighbor"} }
+      </strong>
+      <p class="muted details">
+        if asker.has_star { <span class="warning"><StarIcon/>"Starred"</span> }
+        <span class="gifts">"{asker.gifts.with_noun("gift", "gifts")} received"</span>
+        <span>"Asked {locale.date_time(asker.asked_at, :month_and_day)}"</span>
+      </p>
+      if not asker.note.is_blank() { <p class="note">{asker.note}</p> }
+    </div>
+    if asker.standing is :offered | :received | :passed | :missed {
+      <StandingBadge standing={asker.standing}/>
+    }
+  </li>
 }

@@ -9,8 +9,9 @@ import ../../src/posts { PostPage }
 import ../../src/requests
 import ../../src/stars
 import ./asking { AskForm, OpenRequest }
+import ./badges { StatusBadge }
 import ./layout { Shell }
-import ./line { AskersSoFar }
+import ./line { AskersSoFar, Line }
 import ./pickup_box { PickupBox }
 import ./picture { Picture }
 import ./star_box { StarBox }
@@ -20,6 +21,7 @@ view PostScreen(id: Text) at "/posts/{id}" in Shell {
   live pickup = await Server.pickups.for_post(id)
   live request = await Server.requests.mine(id)
   live askers_so_far = await Server.askers.so_far(id)
+  live ranked = await Server.askers.line(id)
   live star = await Server.stars.mine()
 
   <title>{@post.item.title}</title>
@@ -27,7 +29,9 @@ view PostScreen(id: Text) at "/posts/{id}" in Shell {
     <Heading post={@post}/>
     <About post={@post}/>
     <div class="stack panels">
-      if @post.is_mine {
+      if @post.status is not :open {
+        if not @ranked.is_empty() { <Line askers={@ranked}/> }
+      } else if @post.is_mine {
         <AskersSoFar askers={@askers_so_far}/>
       } else if @request is some(request) {
         <OpenRequest id={id} request={request}/>
@@ -48,15 +52,18 @@ view PostScreen(id: Text) at "/posts/{id}" in Shell {
 view Heading(post: PostPage) {
   <header class="heading">
     <div class="row">
+      <StatusBadge status={post.status}/>
       <span class="badge">{post.item.category.label}</span>
       <span class="badge">{post.item.condition.label}</span>
     </div>
     <h1>{post.item.title}</h1>
     <ul class="facts">
-      <li>
-        <Icon name={icons.clock}/>
-        "Closes {locale.date_time(post.closes_at)}"
-      </li>
+      if post.status is not :withdrawn | :removed {
+        <li>
+          <Icon name={icons.clock}/>
+          "{if post.status is :open { "Closes" } else { "Closed" }} {locale.date_time(post.closes_at)}"
+        </li>
+      }
       <li>
         <Icon name={icons.users}/>
         if post.request_count == 0 {

@@ -1,0 +1,19 @@
+// Badges for how far a post or a request has got.
+import ../../share/progress { Standing, Status }
+
+pub view StatusBadge(status: Status) {
+  <span
+    class="badge progress"
+    class.success={status is :open | :picked_up}
+    class.warning={status is :ranked | :offered | :unclaimed}
+    class.danger={status is :removed}
+  >
+    {status.label}
+  </span>
+}
+
+pub view StandingBadge(standing: Standing) {
+  <span class="badge progress" class.success={standing is :offered | :received}>
+    {standing.label}
+  </span>
+}

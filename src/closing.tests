@@ -1,0 +1,58 @@
+import test_tabs { css }
+import server/scenarios { TestClient, kill, start, wait }
+import ./account { joined, signed_in }
+import ./askers
+import ./board
+import ./main { play }
+import ./posts { give }
+import ./requests { ask_for }
+import ./stars { put_star }
+
+with scenarios
+
+pub fn names_in_line(giver: TestClient, id: Str) -> List<Text> {
+  giver.send(Server.askers.line(id)).map(asker => asker.name else "?")
+}
+
+test "a post leaves the board at closing, and the last to ask is first with a star" with test_tabs {
+  play(() => {
+    (ann, bo, cy, di) = (joined("ann"), joined("bo"), joined("cy"), joined("di"))
+    (lamp, crib) = (give(ann, "Lamp", 2h), give(ann, "Crib", 9h))
+    for asker in [cy, bo, di] { ask_for(asker, lamp, "Please") }
+    put_star(di, lamp)
+    ask_for(bo, crib)
+    put_star(bo, crib)  // A star on another post counts for nothing here.
+    expect names_in_line(ann, lamp).is_empty()
+    wait(2h)
+
+    expect ann.send(Server.board.list()).cards.map(card => card.item.title) == ["Crib"]
+    giver = ann.open_tab("/posts/{lamp}")
+    expect giver.texts(css(".people strong")) == ["di", "cy", "bo"]
+    expect giver.texts(css(".people li:has(.lit-star) strong")) == ["di"]
+    asker = cy.open_tab("/posts/{lamp}")
+    expect asker.texts(css(".people strong")) == ["A neighbor", "You", "A neighbor"]
+    expect asker.count(css(".people .note")) == 1
+  })
+}
+
+test "someone who didn't ask isn't shown the line, even an admin" {
+  play(() => {
+    lamp = give(joined("ann"), "Lamp")
+    ask_for(joined("bo"), lamp)
+    wait(2h)
+    for other in [joined("cy"), signed_in("admin")] { expect names_in_line(other, lamp).is_empty() }
+  })
+}
+
+test "a post whose time came while the server was down is closed when it starts" {
+  play(() => {
+    ann = joined("ann")
+    lamp = give(ann, "Lamp")
+    for name in ["cy", "bo"] { ask_for(joined(name), lamp) }
+    kill()
+    wait(5h)
+    start([])
+    wait(2s)
+    expect names_in_line(ann, lamp) == ["cy", "bo"]
+  })
+}
