@@ -41,3 +41,4 @@ The brief leaves these open. Each says what the app does for now.
 
 ## Other rules
 - A post closes between an hour and 30 days after it's posted.
+- A pickup address is erased once its post is finished.

@@ -64,11 +64,12 @@ pub fn may_know_asker(post: Post, user_id: Str, asker_id: Str) -> Bool {
   is_giver(post, user_id) or asker_id == user_id
 }
 
-// Returns the post that the user's own star is on, and its id.
+// Returns the post that the user's own star is on, and its id. A star is free again as soon as its
+// request is decided.
 pub fn starred_post(db: State, user_id: Str) -> (Text, Post)? {
   id = try db.stars.get(user_id)
   post = try db.posts.get(id)
-  (id, post)
+  if post.is_undecided_for(user_id) { (id, post) } else { none }
 }
 
 pub fn has_own_star(db: State, user_id: Str, id: Str) -> Bool {
@@ -79,8 +80,14 @@ pub fn has_own_star(db: State, user_id: Str, id: Str) -> Bool {
 
 // This is the only way to a pickup address, as the claim in main.stet says.
 pub fn pickup(db: State, user_id: Str, id: Str) -> Pickup? {
+  claim (result is not none)
+    == (db.pickups.has(id)
+      and db.posts.get(id) is some(found)
+      and (found.giver_id == user_id
+        or (found.stage is :offered(offer) and offer.asker_id == user_id)))
+
   post = try db.posts.get(id)
-  if not is_giver(post, user_id) { return none }
+  if not (is_giver(post, user_id) or post.is_offered_to(user_id)) { return none }
   stored = try db.pickups.get(id)
   stored.read(private_rows.read_as(stored.owner))?.pickup
 }

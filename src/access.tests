@@ -22,6 +22,9 @@ test "each route keeps users apart" with scenarios {
     :shared("/_calls/board/list"),
     :shared("/_calls/posts/one"),
     :shared("/_calls/requests/ask"),
+
+    // Every post's screen calls this, whoever is looking. Its reply is still checked.
+    :shared_input("POST /_calls/offers/handover", "id"),
   ])
 }
 

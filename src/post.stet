@@ -24,7 +24,7 @@ pub data Post {
   stage: Stage = :open,
   line: List<Place> = [],
   exits: Map<Text, Exit> = Map(),
-}
+} where not (stage is :offered(offer) and exits.has(offer.asker_id))
 
 // This goes by the clock too, since the job that closes a post may run late.
 pub fn Post.is_taking_requests(self, now: Moment) -> Bool { @stage is :open and now < @closes_at }
@@ -33,6 +33,10 @@ pub fn Post.is_finished(self) -> Bool { @stage is :picked_up(_) | :withdrawn | :
 
 pub fn Post.is_offered_to(self, asker_id: Str) -> Bool {
   @stage is :offered(offer) and offer.asker_id == asker_id
+}
+
+pub fn Post.held_until(self) -> Moment? {
+  if @stage is :offered(offer) { offer.at + hold_time } else { none }
 }
 
 // Whether this asker could still get the item.

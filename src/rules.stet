@@ -1,7 +1,7 @@
 // Each function here says whether a change keeps one rule. `State.rules` names them, and enforces
 // them on every change.
 import server/saved_state { Tx }
-import ./post { Post }
+import ./post { Exit, Post }
 import ./ranking { Place }
 import ./roles { Role }
 import ./state { State }
@@ -85,10 +85,10 @@ pub fn stars_are_own(before: State, after: State, tx: Tx) -> Bool {
 }
 
 pub fn stars_are_held(before: State, after: State, tx: Tx) -> Bool {
-  after.stars.all_changes(before.stars, (_, old_star, _) => {
+  after.stars.all_changes(before.stars, (user_id, old_star, _) => {
     post_id = old_star else return true
     post = before.posts.get(post_id) else return true
-    post.is_taking_requests(tx.now)
+    post.is_taking_requests(tx.now) or not post.is_undecided_for(user_id)
   })
 }
 
@@ -141,5 +141,48 @@ pub fn lines_are_true(before: State, after: State) -> Bool {
         and place.has_star == (before.stars.get(key.1) == id)
         and place.gifts == before.gifts_before(key.1, was.closes_at)
     })
+  })
+}
+
+// ## Handing over
+
+pub fn offers_are_in_order(before: State, after: State, tx: Tx) -> Bool {
+  each_edited_post(before, after, (was, post) => {
+    :offered(offer) = post.stage else return true
+    is_next = was.stage is :ranked and was.first_in_line() == offer.asker_id
+    post.stage == was.stage or (is_next and was.giver_id == tx.user_id and offer.at == tx.now)
+  })
+}
+
+pub fn places_are_kept(before: State, after: State, tx: Tx) -> Bool {
+  each_edited_post(before, after, (was, post) => {
+    is_offer_dropped =
+      was.stage is :offered(offer) and post.stage is :ranked and not post.exits.has(offer.asker_id)
+    not is_offer_dropped
+      and was.exits.all((asker_id, _) => post.exits.has(asker_id))
+      and post.exits.all(
+        (asker_id, exit) => was.exits.has(asker_id) or may_exit(was, asker_id, exit, tx)
+      )
+  })
+}
+
+fn may_exit(post: Post, asker_id: Str, exit: Exit, tx: Tx) -> Bool {
+  if exit is :passed { return asker_id == tx.user_id }
+  :offered(offer) = post.stage else return false
+  offer.asker_id == asker_id and post.giver_id == tx.user_id and tx.now >= offer.at + 24h
+}
+
+pub fn gifts_were_offered(before: State, after: State, tx: Tx) -> Bool {
+  each_edited_post(before, after, (was, post) => {
+    :picked_up(gift) = post.stage else return true
+    post.stage == was.stage or (was.is_offered_to(gift.asker_id) and was.giver_id == tx.user_id)
+  })
+}
+
+pub fn stages_go_forward(before: State, after: State) -> Bool {
+  each_edited_post(before, after, (was, post) => match was.stage {
+    :open => true
+    :ranked | :offered(_) => post.stage is not :open
+    :picked_up(_) | :withdrawn | :removed(_) => post.stage == was.stage
   })
 }

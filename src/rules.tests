@@ -3,7 +3,7 @@
 import server/private_rows { Private }
 import ../share/item { Item }
 import ../share/pickup { Pickup }
-import ./post { Post }
+import ./post { Exit, Post, Stage, Turn }
 import ./ranking { Place }
 import ./state { PickupRow, Request }
 
@@ -161,4 +161,51 @@ test "a line has each asker, with their real star and gifts" {
   expect broken_by("", lamp(), ranked([cys_place, cys_place])) == rule
   expect broken_by("", lamp(), ranked([cys_place, Place { ..bos_place, gifts: 3 }])) == rule
   expect broken_by("", lamp(), ranked([Place { ..bos_place, has_star: true }, cys_place])) == rule
+}
+
+// Cy is first in the lamp's line, and Bo is second.
+fn lamp_at(stage: Stage, exits: [(Text, Exit)] = []) -> Post {
+  Post { ..ranked([cys_place, bos_place]), stage, exits: Map.of(exits, it => it) }
+}
+
+fn turn(asker_id: Str) -> Turn { Turn { asker_id, at: closing } }
+
+test "the giver offers an item to the first in line" {
+  rule = "the giver offers an item to the first in line"
+  (to_cy, to_bo) = (lamp_at(:offered(turn("cy"))), lamp_at(:offered(turn("bo"))))
+  expect broken_by("ann", lamp_at(:ranked), to_cy) is none
+  expect broken_by("cy", lamp_at(:ranked), to_cy) == rule
+  expect broken_by("ann", lamp_at(:ranked), to_bo) == rule
+  expect broken_by("ann", to_cy, to_bo) == rule
+  expect broken_by("ann", lamp_at(:ranked), to_cy, at: closing + 24h) == rule
+}
+
+test "I keep my place until I pass or my offer runs out" {
+  (rule, offered) =
+    ("I keep my place until I pass or my offer runs out", lamp_at(:offered(turn("cy"))))
+  (passed, missed) = (lamp_at(:ranked, [("cy", :passed)]), lamp_at(:ranked, [("cy", :missed)]))
+  expect broken_by("cy", offered, passed) is none
+  expect broken_by("ann", offered, passed) == rule
+  expect broken_by("ann", offered, missed, at: closing + 24h) is none
+  expect broken_by("ann", offered, missed, at: closing + 23h) == rule
+  expect broken_by("bo", offered, missed, at: closing + 24h) == rule
+  expect broken_by("ann", offered, lamp_at(:ranked)) == rule
+  expect broken_by("cy", passed, lamp_at(:ranked)) == rule
+}
+
+test "the giver records a pickup by whoever has the offer" {
+  rule = "the giver records a pickup by whoever has the offer"
+  (offered, picked_up) = (lamp_at(:offered(turn("cy"))), lamp_at(:picked_up(turn("cy"))))
+  expect broken_by("ann", offered, picked_up) is none
+  expect broken_by("bo", offered, picked_up) == rule
+  expect broken_by("ann", offered, lamp_at(:picked_up(turn("bo")))) == rule
+  expect broken_by("ann", lamp_at(:ranked), picked_up) == rule
+}
+
+test "a post never reopens, and a finished one stays so" {
+  rule = "a post never reopens, and a finished one stays so"
+  expect broken_by("ann", lamp_at(:ranked), lamp_at(:open)) == rule
+  for finished in [Stage.withdrawn, Stage.removed("Spam"), Stage.picked_up(turn("cy"))] {
+    expect broken_by("ann", lamp_at(finished), lamp_at(:ranked)) == rule
+  }
 }

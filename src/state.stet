@@ -145,5 +145,29 @@ pub State is saved_state.Stored {
       "a line has each asker, with their real star and gifts",
       rules.lines_are_true(before, after),
     )
+
+    fair_offers = tx.keeps_rule(
+      "the giver offers an item to the first in line",
+      rules.offers_are_in_order(before, after, tx),
+    )
+    proved require fair_offers
+
+    safe_places = tx.keeps_rule(
+      "I keep my place until I pass or my offer runs out",
+      rules.places_are_kept(before, after, tx),
+    )
+    proved require safe_places
+
+    true_gifts = tx.keeps_rule(
+      "the giver records a pickup by whoever has the offer",
+      rules.gifts_were_offered(before, after, tx),
+    )
+    proved require true_gifts
+
+    forward = tx.keeps_rule(
+      "a post never reopens, and a finished one stays so",
+      rules.stages_go_forward(before, after),
+    )
+    proved require forward
   }
 }

@@ -1,0 +1,102 @@
+// The giver offers an item down its line, and records who picked it up.
+import calls { Seen }
+import server/backend { Now, Tx, User }
+import ../share/progress { Standing }
+import ./access
+import ./account
+import ./post { Post, Turn }
+import ./state { State }
+
+// Whoever has the offer, or is next to get it. The giver's buttons pass this back, so that a screen
+// that's out of date can't act on the wrong person.
+pub data Candidate { post_id: Text, asker_id: Text, name: Text }
+
+// `held_until` is none until the candidate has been offered the item.
+pub data Handover { candidate: Candidate, held_until: Moment?, may_move_on: Bool }
+
+// Returns none for anyone but the giver, and if there's nobody to hand the item to.
+export query handover(user: User, db: State, now: Now, id: Text) -> Handover? {
+  post = access.visible_post(db, user, id)
+  if not access.is_giver(post, user.id) { return none }
+  asker_id = match post.stage {
+    :ranked => try post.first_in_line()
+    :offered(current) => current.asker_id
+    else => return none
+  }
+
+  Handover {
+    candidate: Candidate { post_id: id, asker_id, name: account.name_of(db, asker_id) },
+    held_until: post.held_until(),
+    may_move_on: post.held_until() is some(end) and now >= end,
+  }
+}
+
+export mutation offer(edit db: State, edit tx: Tx, seen: Seen<Candidate>) {
+  Candidate { post_id, asker_id, .. } = seen.value
+  var post = access.own_post(db, tx.user_id, post_id)
+  check_next(post, asker_id)
+  post.stage = :offered(Turn { asker_id, at: tx.now })
+  db.posts.put(post_id, post)
+}
+
+fn check_next(post: Post, asker_id: Str) {
+  // The rules would all hold if every offer were refused, so this says exactly when one isn't.
+  claim succeeds == (post.stage is :ranked and post.first_in_line() == asker_id)
+
+  check_unfinished(post)
+  if post.stage is :open {
+    fail calls.invalid("You can offer it once the post has closed.")
+  }
+
+  if post.stage is :offered(_) { fail calls.invalid("You've already offered it to someone.") }
+  if post.first_in_line() != asker_id { fail calls.invalid("They aren't next in line.") }
+}
+
+export mutation record_pickup(edit db: State, edit tx: Tx, seen: Seen<Candidate>) {
+  Candidate { post_id, asker_id, .. } = seen.value
+  var post = access.own_post(db, tx.user_id, post_id)
+  check_offered_to(post, asker_id)
+  post.stage = :picked_up(Turn { asker_id, at: tx.now })
+  db.posts.put(post_id, post)
+  db.pickups.remove(post_id)
+}
+
+// Takes the offer back from someone who hasn't come.
+export mutation move_on(edit db: State, edit tx: Tx, seen: Seen<Candidate>) {
+  Candidate { post_id, asker_id, .. } = seen.value
+  var post = access.own_post(db, tx.user_id, post_id)
+  check_offered_to(post, asker_id)
+  if post.held_until() is some(end) and tx.now < end {
+    fail calls.invalid("Give them 24 hours before you move on.")
+  }
+
+  post.stage = :ranked
+  post.exits[asker_id] = :missed
+  db.posts.put(post_id, post)
+}
+
+// An asker gives up their place. `seen` keeps them from turning down an offer that has just come.
+export mutation pass(edit db: State, edit tx: Tx, id: Text, seen: Seen<Standing>) {
+  var post = access.own_request(db, tx.user_id, id).0
+  if post.stage is :open { fail calls.invalid("There's no line until the post closes.") }
+  if not post.is_undecided_for(tx.user_id) { fail calls.invalid("You're no longer in this line.") }
+  seen.check_unchanged(post.standing_of(tx.user_id))
+
+  if post.is_offered_to(tx.user_id) { post.stage = :ranked }
+  post.exits[tx.user_id] = :passed
+  db.posts.put(id, post)
+}
+
+fn check_offered_to(post: Post, asker_id: Str) {
+  check_unfinished(post)
+  if not post.is_offered_to(asker_id) { fail calls.invalid("They don't have the offer right now.") }
+}
+
+pub fn check_unfinished(post: Post) {
+  match post.stage {
+    :picked_up(_) => fail calls.invalid("This has already been picked up.")
+    :withdrawn => fail calls.invalid("This post has been withdrawn.")
+    :removed(_) => fail calls.invalid("An organizer has removed this post.")
+    :open | :ranked | :offered(_) => {}
+  }
+}

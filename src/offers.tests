@@ -1,0 +1,151 @@
+import tasks
+import server/scenarios { TestClient, wait }
+import ./account { joined, signed_in }
+import ./askers
+import ./closing { names_in_line }
+import ./main { play }
+import ./pickups
+import ./posts { give }
+import ./requests { ask_for }
+import ./stars { put_star, starred_title }
+
+with scenarios
+
+pub data Street { ann: TestClient, bo: TestClient, cy: TestClient, lamp: Text }
+
+// Ann's lamp has closed. Bo is first in line, with his star, and Cy is second.
+pub fn closed_lamp() -> Street {
+  (ann, bo, cy) = (joined("ann"), joined("bo"), joined("cy"))
+  lamp = give(ann, "Lamp")
+  for asker in [cy, bo] { ask_for(asker, lamp) }
+  put_star(bo, lamp)
+  wait(2h)
+  Street { ann, bo, cy, lamp }
+}
+
+pub fn candidate(giver: TestClient, id: Str) -> Seen<Candidate> {
+  Seen.of((giver.send(Server.offers.handover(id)) else panic("nobody is next")).candidate)
+}
+
+pub fn offer_next(giver: TestClient, id: Str) {
+  giver.send(Server.offers.offer(candidate(giver, id)))
+}
+
+pub fn hand_over(giver: TestClient, id: Str) {
+  offer_next(giver, id)
+  giver.send(Server.offers.record_pickup(candidate(giver, id)))
+}
+
+pub fn sees_address(neighbor: TestClient, id: Str) -> Bool {
+  neighbor.send(Server.pickups.for_post(id)) is not none
+}
+
+test "the address follows the offer down the line, and is gone after the pickup" {
+  play(() => {
+    Street { ann, bo, cy, lamp } = closed_lamp()
+    everyone = [ann, bo, cy, signed_in("admin")]
+    expect everyone.map(it => sees_address(it, lamp)) == [true, false, false, false]
+    offer_next(ann, lamp)
+    expect everyone.map(it => sees_address(it, lamp)) == [true, true, false, false]
+    bo.send(Server.offers.pass(lamp, Seen.of(:offered)))
+    expect everyone.map(it => sees_address(it, lamp)) == [true, false, false, false]
+    offer_next(ann, lamp)
+    expect everyone.map(it => sees_address(it, lamp)) == [true, false, true, false]
+    ann.send(Server.offers.record_pickup(candidate(ann, lamp)))
+    expect not everyone.any(it => sees_address(it, lamp))
+  })
+}
+
+test "a gift counts in the lines that close after its pickup, and an offer alone doesn't" {
+  play(() => {
+    Street { ann, bo, cy, lamp } = closed_lamp()
+    (crib, sofa) = (give(ann, "Crib", 2h), give(ann, "Sofa", 4h))
+    for asker in [bo, cy] {
+      for id in [crib, sofa] { ask_for(asker, id) }
+    }
+
+    offer_next(ann, lamp)
+    wait(2h)
+    ann.send(Server.offers.record_pickup(candidate(ann, lamp)))
+    wait(2h)
+    expect names_in_line(ann, crib) == ["bo", "cy"]
+    expect names_in_line(ann, sofa) == ["cy", "bo"]
+    expect ann.send(Server.askers.line(sofa)).map(it => it.gifts) == [0, 1]
+  })
+}
+
+test "a star comes back once its request is decided" {
+  play(() => {
+    Street { ann, bo, lamp, .. } = closed_lamp()
+    crib = give(ann, "Crib", 72h)
+    ask_for(bo, crib)
+    offer_next(ann, lamp)
+    expect starred_title(bo) == "Lamp"
+    if each(true, false) {
+      ann.send(Server.offers.record_pickup(candidate(ann, lamp)))
+    } else {
+      bo.send(Server.offers.pass(lamp, Seen.of(:offered)))
+    }
+
+    expect starred_title(bo) is none
+    put_star(bo, crib)
+  })
+}
+
+test "a giver can move on only after a day, and the person they left can't come back" {
+  play(() => {
+    Street { ann, bo, lamp, .. } = closed_lamp()
+    first = candidate(ann, lamp)
+    ann.send(Server.offers.offer(first))
+    wait(24h - 1m)
+    expect ann.send(Server.offers.move_on(first)) fails e
+      and e.message == "Give them 24 hours before you move on."
+    wait(1m)
+    ann.send(Server.offers.move_on(first))
+    expect not sees_address(bo, lamp) and starred_title(bo) is none
+    expect ann.send(Server.offers.offer(first)) fails e and e.message == "They aren't next in line."
+    offer_next(ann, lamp)
+    expect ann.send(Server.offers.record_pickup(first)) fails e
+      and e.message == "They don't have the offer right now."
+  })
+}
+
+test "only the giver hands an item over, and only one step at a time" {
+  play(() => {
+    Street { ann, bo, lamp, .. } = closed_lamp()
+    first = candidate(ann, lamp)
+    (offering, recording) = (Server.offers.offer(first), Server.offers.record_pickup(first))
+    for other in [bo, signed_in("admin")] {
+      for call in [offering, recording, Server.offers.move_on(first)] {
+        expect other.send(call) fails e and e.message == "Only the giver can do that."
+      }
+    }
+
+    early = Seen.of(Candidate { ..first.value, post_id: give(ann, "Crib") })
+    expect ann.send(Server.offers.offer(early)) fails e
+      and e.message == "You can offer it once the post has closed."
+    expect ann.send(recording) fails e and e.message == "They don't have the offer right now."
+    ann.send(offering)
+    expect ann.send(offering) fails e and e.message == "You've already offered it to someone."
+    ann.send(recording)
+    expect ann.send(recording) fails e and e.message == "This has already been picked up."
+  })
+}
+
+test "if someone passes just as their pickup is recorded, only one of the two happens" {
+  play(() => {
+    Street { ann, bo, lamp, .. } = closed_lamp()
+    first = candidate(ann, lamp)
+    ann.send(Server.offers.offer(first))
+    racing = [
+      ann.new_call(Server.offers.record_pickup(first)),
+      bo.new_call(Server.offers.pass(lamp, Seen.of(:offered))),
+    ]
+
+    simulate(only: [], () => {
+      worked = tasks.map_index(2, i => racing[i].send().status() == 200)
+      expected: Standing = if worked[0] { :received } else { :passed }
+      expect worked[0] != worked[1] and ann.send(Server.askers.line(lamp))[0].standing == expected
+    })
+  })
+}
