@@ -40,6 +40,9 @@ h1, h2, h3, p { overflow-wrap: anywhere }
 .emblem svg { width: 1.3rem; height: 1.3rem }
 .tight { gap: .5rem; align-items: start; justify-items: start }
 
+.card.urgent { border-color: var(--ring); background: var(--selected) }
+.urgent .emblem { background: var(--primary); color: var(--primary-foreground) }
+
 .lit-star { fill: var(--gold); color: var(--warning) }
 .emblem.gold { background: var(--warning-soft); color: var(--warning) }
 .card.starred { border-color: var(--gold); background: var(--warning-soft) }

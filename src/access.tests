@@ -1,11 +1,12 @@
-import calls { Edit }
+import calls { Edit, Seen }
 import server/access_test { Customer }
-import server/scenarios { TestClient, anonymous }
+import server/scenarios { TestClient, anonymous, wait }
 import server/two_worlds
 import ../share/item { Item }
 import ../share/pickup { Pickup }
 import ./account { joined, signed_in }
 import ./main { play }
+import ./offers { candidate, hand_over, offer_next }
 import ./people { invited }
 import ./pickups
 import ./posts { NewPost, give }
@@ -56,7 +57,9 @@ fn set_up_users(name: Str) -> Customer {
   expect signed_out.post("/_calls/sign_out", "").status() == 204
   ((clerk, _), (leaver, leaver_id)) =
     (invited("clerk-{name}", :organizer), invited("left-{name}", :organizer))
-  give_and_ask(name, user, joined("next-door-{name}"))
+  next_door = joined("next-door-{name}")
+  give_and_ask(name, user, next_door)
+  hand_things_over(user, next_door)
   Customer {
     people: [user],
     staff: [copy admin, copy clerk],  // They may see every user's data.
@@ -78,4 +81,16 @@ fn give_and_ask(name: Str, user: TestClient, next_door: TestClient) {
   ask_for(user, crib)
   put_star(user, crib)
   _ = user.send(Server.requests.update_note(crib, Edit.of("", "From {name}")))
+}
+
+fn hand_things_over(user: TestClient, next_door: TestClient) {
+  (taken, missed, passed) = (give(user, "Desk"), give(user, "Sofa"), give(next_door, "Bike"))
+  for id in [taken, missed] { ask_for(next_door, id) }
+  ask_for(user, passed)
+  wait(2h)
+  hand_over(user, taken)
+  user.send(Server.offers.pass(passed, Seen.of(:waiting)))
+  offer_next(user, missed)
+  wait(24h)
+  user.send(Server.offers.move_on(candidate(user, missed)))
 }

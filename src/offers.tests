@@ -1,4 +1,5 @@
 import tasks
+import test_tabs { css }
 import server/scenarios { TestClient, wait }
 import ./account { joined, signed_in }
 import ./askers
@@ -147,5 +148,75 @@ test "if someone passes just as their pickup is recorded, only one of the two ha
       expected: Standing = if worked[0] { :received } else { :passed }
       expect worked[0] != worked[1] and ann.send(Server.askers.line(lamp))[0].standing == expected
     })
+  })
+}
+
+// ## Through the page
+
+test "an item is offered, turned down, offered again and picked up" with test_tabs {
+  play(() => {
+    street = closed_lamp()
+    address: Text = "/posts/{street.lamp}"
+    (ann, bo, cy) =
+      (street.ann.open_tab(address), street.bo.open_tab(address), street.cy.open_tab(address))
+    expect bo.is_visible("You're next in line") and cy.is_visible("1 neighbor ahead of you")
+
+    ann.click("Offer it to bo")
+    wait(2s)
+    expect bo.is_visible("12 Elm Street") and bo.is_visible("Side door")
+    expect bo.has_text(css(".panel"), "held for you until Mar 2, 11:00")
+    expect not cy.received_text().contains("Elm Street")
+    expect not ann.is_visible("They didn't come")
+
+    bo.click("I no longer need it")
+    bo.click("Give it up")
+    wait(4s)
+    expect bo.is_visible("You passed on this") and not bo.is_visible("12 Elm Street")
+    expect cy.is_visible("You're next in line")
+
+    ann.click("Offer it to cy")
+    wait(2s)
+    ann.click("Record the pickup")
+    ann.click("Yes, they did")
+    wait(2s)
+    expect ann.texts(css(".people .badge")) == ["Passed", "Picked up"]
+    expect ann.is_visible("It found a good home") and cy.is_visible("It's yours")
+  })
+}
+
+test "a giver moves on from someone who hasn't come" with test_tabs {
+  play(() => {
+    Street { ann, bo, lamp, .. } = closed_lamp()
+    offer_next(ann, lamp)
+    wait(24h)
+    tab = ann.open_tab("/posts/{lamp}")
+    tab.click("They didn't come")
+    tab.click("Move on")
+    expect tab.is_visible("cy is next in line")
+    expect bo.open_tab("/posts/{lamp}").is_visible("It wasn't picked up, so ann moved on")
+  })
+}
+
+test "a slow offer to someone who has just left doesn't go to the next person" with test_tabs {
+  play(() => {
+    Street { ann, bo, cy, lamp } = closed_lamp()
+    tab = ann.open_tab("/posts/{lamp}")
+    tab.set_network(:late_request(2s))
+    tab.click("Offer it to bo")
+    bo.send(Server.offers.pass(lamp, Seen.of(:waiting)))
+    wait(8s)
+    expect tab.is_visible("They aren't next in line.") and not sees_address(cy, lamp)
+  })
+}
+
+test "an offer whose reply is lost is made once, with no complaint" with test_tabs {
+  play(() => {
+    Street { ann, lamp, .. } = closed_lamp()
+    tab = ann.open_tab("/posts/{lamp}")
+    tab.set_network(:lost_reply(1))
+    tab.click("Offer it to bo")
+    wait(45s)
+    expect tab.is_visible("You've offered it to bo")
+    expect not tab.has_text(css("body"), "already offered")
   })
 }

@@ -61,6 +61,11 @@ pub fn Post.first_in_line(self) -> Text? {
   @line.first_where(place => not @exits.has(place.asker_id))?.asker_id
 }
 
+pub fn Post.count_ahead_of(self, asker_id: Str) -> Int {
+  position = @line.find_where(place => place.asker_id == asker_id) else return 0
+  @line[..position].count(place => not @exits.has(place.asker_id))
+}
+
 pub fn Post.status(self) -> Status {
   match @stage {
     :open => :open

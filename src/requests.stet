@@ -2,17 +2,32 @@
 import calls { Edit, Seen }
 import server/backend { Tx, User }
 import ../share/item { Item }
+import ../share/progress { Standing }
 import ./access
 import ./post { Post }
 import ./state { Request, State }
 
 pub type Note = state.Note
 
-pub data MyRequest { note: Note, asked_at: Moment }
+// `ahead` counts those who are still in line before this asker.
+pub data MyRequest {
+  note: Note,
+  asked_at: Moment,
+  standing: Standing,
+  ahead: Int,
+  held_until: Moment?,
+}
 
 export query mine(user: User, db: State, id: Text) -> MyRequest? {
   request = try access.find_own_request(db, user.id, id)
-  MyRequest { note: request.note, asked_at: request.asked_at }
+  post = access.visible_post(db, user, id)
+  MyRequest {
+    note: request.note,
+    asked_at: request.asked_at,
+    standing: post.standing_of(user.id),
+    ahead: post.count_ahead_of(user.id),
+    held_until: if post.is_offered_to(user.id) { post.held_until() } else { none },
+  }
 }
 
 // `seen` is the item as it was shown, so that nobody asks for an edited one unread.

@@ -4,16 +4,20 @@ import icons { Icon }
 import locale
 import widgets/relative_time { RelativeTime }
 import ../../src/askers
+import ../../src/offers
 import ../../src/pickups
 import ../../src/posts { PostPage }
-import ../../src/requests
-import ../../src/stars
+import ../../src/requests { MyRequest }
+import ../../src/stars { Star }
 import ./asking { AskForm, OpenRequest }
 import ./badges { StatusBadge }
+import ./handover { HandoverPanel }
 import ./layout { Shell }
 import ./line { AskersSoFar, Line }
+import ./panel { Panel }
 import ./pickup_box { PickupBox }
 import ./picture { Picture }
+import ./standing { StandingPanel }
 import ./star_box { StarBox }
 
 view PostScreen(id: Text) at "/posts/{id}" in Shell {
@@ -22,6 +26,7 @@ view PostScreen(id: Text) at "/posts/{id}" in Shell {
   live request = await Server.requests.mine(id)
   live askers_so_far = await Server.askers.so_far(id)
   live ranked = await Server.askers.line(id)
+  live handover = await Server.offers.handover(id)
   live star = await Server.stars.mine()
 
   <title>{@post.item.title}</title>
@@ -29,24 +34,42 @@ view PostScreen(id: Text) at "/posts/{id}" in Shell {
     <Heading post={@post}/>
     <About post={@post}/>
     <div class="stack panels">
-      if @post.status is not :open {
-        if not @ranked.is_empty() { <Line askers={@ranked}/> }
-      } else if @post.is_mine {
+      if not @post.is_mine {
+        <NeighborPanels post={@post} request={@request} star={@star}/>
+      } else if @handover is some(handover) {
+        <HandoverPanel handover={handover}/>
+      } else if @post.status is :open {
         <AskersSoFar askers={@askers_so_far}/>
-      } else if @request is some(request) {
-        <OpenRequest id={id} request={request}/>
-        <StarBox id={id} star={@star}/>
-      } else {
-        <AskForm post={@post}/>
+      } else if @post.status is :picked_up {
+        <Panel icon={icons.house_heart} heading="It found a good home">
+          <p class="muted">"Thank you for passing it on."</p>
+        </Panel>
       }
       if @pickup is some(pickup) {
         <PickupBox id={id} pickup={pickup} is_mine={@post.is_mine}/>
       }
-      if @post.is_mine {
+      if not @ranked.is_empty() { <Line askers={@ranked}/> }
+      if @post.is_mine and @post.status is :open {
         <div class="row"><a class="button" href="/posts/{id}/edit">"Edit post"</a></div>
       }
     </div>
   </div>
+}
+
+view NeighborPanels(post: PostPage, request: MyRequest?, star: Star?) {
+  match (request, post.status) {
+    (none, :open) => <AskForm post={post}/>
+    (some(mine), :open) => {
+      <OpenRequest id={post.id} request={mine}/>
+      <StarBox id={post.id} star={star}/>
+    }
+    (some(mine), _) => <StandingPanel post={post} request={mine}/>
+    (none, _) => {
+      <Panel icon={icons.leaf} heading="This is no longer taking requests">
+        <a href="/">"See what else is on the board"</a>
+      </Panel>
+    }
+  }
 }
 
 view Heading(post: PostPage) {
