@@ -9,7 +9,7 @@ import ./main { play }
 import ./offers { candidate, hand_over, offer_next }
 import ./people { invited }
 import ./pickups
-import ./posts { NewPost, give }
+import ./posts { NewPost, give, wait_for_closing }
 import ./requests { ask_for }
 import ./stars { put_star }
 
@@ -87,10 +87,12 @@ fn hand_things_over(user: TestClient, next_door: TestClient) {
   (taken, missed, passed) = (give(user, "Desk"), give(user, "Sofa"), give(next_door, "Bike"))
   for id in [taken, missed] { ask_for(next_door, id) }
   ask_for(user, passed)
-  wait(2h)
+  wait_for_closing()
   hand_over(user, taken)
   user.send(Server.offers.pass(passed, Seen.of(:waiting)))
   offer_next(user, missed)
   wait(24h)
   user.send(Server.offers.move_on(candidate(user, missed)))
+  again = user.send(Server.posts.repost(missed, Clock.now() + 100h))
+  user.send(Server.posts.withdraw(again, Seen.of(:open)))
 }

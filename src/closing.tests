@@ -4,7 +4,7 @@ import ./account { joined, signed_in }
 import ./askers
 import ./board
 import ./main { play }
-import ./posts { give }
+import ./posts { give, wait_for_closing }
 import ./requests { ask_for }
 import ./stars { put_star }
 
@@ -23,7 +23,7 @@ test "a post leaves the board at closing, and the last to ask is first with a st
     ask_for(bo, crib)
     put_star(bo, crib)  // A star on another post counts for nothing here.
     expect names_in_line(ann, lamp).is_empty()
-    wait(2h)
+    wait_for_closing()
 
     expect ann.send(Server.board.list()).cards.map(card => card.item.title) == ["Crib"]
     giver = ann.open_tab("/posts/{lamp}")
@@ -39,7 +39,7 @@ test "someone who didn't ask isn't shown the line, even an admin" {
   play(() => {
     lamp = give(joined("ann"), "Lamp")
     ask_for(joined("bo"), lamp)
-    wait(2h)
+    wait_for_closing()
     for other in [joined("cy"), signed_in("admin")] { expect names_in_line(other, lamp).is_empty() }
   })
 }

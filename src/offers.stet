@@ -54,11 +54,8 @@ fn check_next(post: Post, asker_id: Str) {
 
 export mutation record_pickup(edit db: State, edit tx: Tx, seen: Seen<Candidate>) {
   Candidate { post_id, asker_id, .. } = seen.value
-  var post = access.own_post(db, tx.user_id, post_id)
-  check_offered_to(post, asker_id)
-  post.stage = :picked_up(Turn { asker_id, at: tx.now })
-  db.posts.put(post_id, post)
-  db.pickups.remove(post_id)
+  check_offered_to(access.own_post(db, tx.user_id, post_id), asker_id)
+  db.finish_post(post_id, :picked_up(Turn { asker_id, at: tx.now }))
 }
 
 // Takes the offer back from someone who hasn't come.

@@ -6,7 +6,7 @@ import ./askers
 import ./closing { names_in_line }
 import ./main { play }
 import ./pickups
-import ./posts { give }
+import ./posts { give, wait_for_closing }
 import ./requests { ask_for }
 import ./stars { put_star, starred_title }
 
@@ -20,7 +20,7 @@ pub fn closed_lamp() -> Street {
   lamp = give(ann, "Lamp")
   for asker in [cy, bo] { ask_for(asker, lamp) }
   put_star(bo, lamp)
-  wait(2h)
+  wait_for_closing()
   Street { ann, bo, cy, lamp }
 }
 
@@ -66,9 +66,9 @@ test "a gift counts in the lines that close after its pickup, and an offer alone
     }
 
     offer_next(ann, lamp)
-    wait(2h)
+    wait_for_closing()
     ann.send(Server.offers.record_pickup(candidate(ann, lamp)))
-    wait(2h)
+    wait_for_closing()
     expect names_in_line(ann, crib) == ["bo", "cy"]
     expect names_in_line(ann, sofa) == ["cy", "bo"]
     expect ann.send(Server.askers.line(sofa)).map(it => it.gifts) == [0, 1]

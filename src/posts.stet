@@ -1,5 +1,5 @@
-// A giver posts a thing, and neighbors read the post.
-import calls { Edit }
+// A giver posts a thing, edits it, withdraws it or posts it again. Neighbors read the post.
+import calls { Edit, Seen }
 import server/backend { Tx, User }
 import server/private_rows { Private }
 import ../share/item { Item }
@@ -7,6 +7,7 @@ import ../share/pickup { Pickup }
 import ../share/progress { Status }
 import ./access
 import ./account
+import ./offers
 import ./post { Post }
 import ./requests
 import ./state { PickupRow, State }
@@ -48,6 +49,10 @@ export query own_item(user: User, db: State, id: Text) -> Item {
 
 // Returns the new post's id.
 export mutation add(edit db: State, edit tx: Tx, new_post: NewPost, closes_at: Moment) -> Text {
+  publish(edit db, edit tx, new_post, closes_at)
+}
+
+fn publish(edit db: State, edit tx: Tx, new_post: NewPost, closes_at: Moment) -> Text {
   NewPost { item, pickup } = new_post
   check_closing_time(closes_at, tx.now)
   id = tx.new_id()
@@ -62,6 +67,26 @@ export mutation update(edit db: State, edit tx: Tx, id: Text, change: Edit<Item>
   post.item = change.over(post.item)
   db.posts.put(id, post)
   post.item
+}
+
+export mutation withdraw(edit db: State, edit tx: Tx, id: Text, seen: Seen<Status>) {
+  post = access.own_post(db, tx.user_id, id)
+  offers.check_unfinished(post)
+  seen.check_unchanged(post.status())
+  db.finish_post(id, :withdrawn)
+}
+
+// Gives an item that nobody took a new post, so that everyone starts level. Returns its id.
+export mutation repost(edit db: State, edit tx: Tx, id: Text, closes_at: Moment) -> Text {
+  post = access.own_post(db, tx.user_id, id)
+  offers.check_unfinished(post)
+  if post.status() is not :unclaimed {
+    fail calls.invalid("You can post it again if it closes and nobody takes it.")
+  }
+
+  pickup = access.pickup(db, tx.user_id, id) else panic("an unfinished post has its address")
+  db.finish_post(id, :withdrawn)
+  publish(edit db, edit tx, NewPost { item: post.item, pickup }, closes_at)
 }
 
 fn check_closing_time(closes_at: Moment, now: Moment) {

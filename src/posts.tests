@@ -1,9 +1,11 @@
 import test_tabs { css }
-import server/scenarios { TestClient, anonymous, kill, start }
+import server/scenarios { TestClient, anonymous, kill, start, wait }
 import ./account { joined, signed_in }
 import ./board
 import ./main { play }
+import ./offers { Street, closed_lamp, offer_next, sees_address }
 import ./pickups
+import ./stars { starred_title }
 
 with scenarios
 
@@ -15,6 +17,9 @@ pub fn new_post(item: Item) -> NewPost { NewPost { item, pickup: home } }
 pub fn give(giver: TestClient, title: Str, open_for: Duration = 2h) -> Text {
   giver.send(Server.posts.add(new_post(Item { title }), Clock.now() + open_for))
 }
+
+// Waits out `give`'s usual two hours, and then a moment for the job that ranks the askers.
+pub fn wait_for_closing() { wait(2h + 2s) }
 
 test "a post is added once, even if it's sent again after the server is killed" {
   play(() => {
@@ -87,5 +92,44 @@ test "nobody else edits a post or its address, not even an admin" {
       expect other.send(moving) fails e and e.message == "Only the giver can do that."
       expect other.send(Server.pickups.for_post(lamp)) is none
     }
+  })
+}
+
+test "withdrawing a post ends its offer, and gives the star back" with test_tabs {
+  play(() => {
+    Street { ann, bo, lamp, .. } = closed_lamp()
+    offer_next(ann, lamp)
+    expect bo.send(Server.posts.withdraw(lamp, Seen.of(:offered))) fails e and e.kind is :forbidden
+    expect ann.send(Server.posts.withdraw(lamp, Seen.of(:open))) fails e
+      and e.code == "changed_elsewhere"
+    tab = ann.open_tab("/posts/{lamp}")
+    tab.click("Withdraw post")
+    tab.click("Withdraw it")
+    expect tab.is_visible("You withdrew this post")
+    expect not sees_address(bo, lamp) and starred_title(bo) is none
+    expect bo.open_tab("/posts/{lamp}").is_visible("This is no longer available")
+  })
+}
+
+test "an item that nobody took is posted again, once" with test_tabs {
+  play(() => {
+    ann = joined("ann")
+    lamp = give(ann, "Lamp")
+    wait_for_closing()
+    tab = ann.open_tab("/posts/{lamp}")
+    expect tab.is_visible("Nobody asked this time")
+    tab.click("Post it again")
+    expect tab.is_visible("Taking requests") and tab.is_visible("12 Elm Street")
+    expect ann.send(Server.posts.repost(lamp, Clock.now() + 2h)) fails e
+      and e.message == "This post has been withdrawn."
+    expect ann.send(Server.board.list()).total == 1
+  })
+}
+
+test "a post can't start over while someone is in its line" {
+  play(() => {
+    Street { ann, lamp, .. } = closed_lamp()
+    expect ann.send(Server.posts.repost(lamp, Clock.now() + 2h)) fails e
+      and e.message == "You can post it again if it closes and nobody takes it."
   })
 }

@@ -39,6 +39,12 @@ pub fn edits_are_fair(before: State, after: State, tx: Tx) -> Bool {
   })
 }
 
+pub fn withdrawals_are_own(before: State, after: State, tx: Tx) -> Bool {
+  each_edited_post(before, after, (was, post) => {
+    post.stage is not :withdrawn or was.stage is :withdrawn or was.giver_id == tx.user_id
+  })
+}
+
 pub fn pickups_are_own(before: State, after: State, tx: Tx) -> Bool {
   after.pickups.all_changes(before.pickups, (id, _, new_pickup) => {
     new_pickup is none or after.posts.get(id)?.giver_id == tx.user_id

@@ -209,3 +209,9 @@ test "a post never reopens, and a finished one stays so" {
     expect broken_by("ann", lamp_at(finished), lamp_at(:ranked)) == rule
   }
 }
+
+test "only its giver withdraws a post" {
+  expect broken_by("ann", lamp_at(:ranked), lamp_at(:withdrawn)) is none
+  expect broken_by("bo", lamp_at(:ranked), lamp_at(:withdrawn), role: :admin)
+    == "only its giver withdraws a post"
+}

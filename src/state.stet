@@ -5,7 +5,7 @@ import server/private_rows { Private }
 import server/saved_state
 import server/store
 import ../share/pickup { Pickup }
-import ./post { Post }
+import ./post { Post, Stage }
 import ./roles { Role }
 import ./rules
 
@@ -49,6 +49,12 @@ pub PostIndexes is store.Indexes<Text, Post> {
 pub fn State.gifts_before(self, user_id: Str, time: Moment) -> Int {
   received = @posts.all_with_key(it => it.recipient, user_id).values()
   received.count(post => post.stage is :picked_up(gift) and gift.at < time)
+}
+
+// Nobody needs a finished post's address, so it isn't kept.
+pub fn State.finish_post(edit self, id: Str, ending: Stage) {
+  _ = @posts.update(id, post => { post.stage = ending })
+  @pickups.remove(id)
 }
 
 pub const database = saved_state.Database<State>.new()
@@ -169,5 +175,9 @@ pub State is saved_state.Stored {
       rules.stages_go_forward(before, after),
     )
     proved require forward
+
+    own_withdrawals =
+      tx.keeps_rule("only its giver withdraws a post", rules.withdrawals_are_own(before, after, tx))
+    proved require own_withdrawals
   }
 }

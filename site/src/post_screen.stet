@@ -3,14 +3,15 @@ import avatar { Avatar }
 import icons { Icon }
 import locale
 import widgets/relative_time { RelativeTime }
-import ../../src/askers
-import ../../src/offers
+import ../../src/askers { Asker }
+import ../../src/offers { Handover }
 import ../../src/pickups
 import ../../src/posts { PostPage }
 import ../../src/requests { MyRequest }
 import ../../src/stars { Star }
 import ./asking { AskForm, OpenRequest }
 import ./badges { StatusBadge }
+import ./giver_tools { GiverTools, RepostPanel }
 import ./handover { HandoverPanel }
 import ./layout { Shell }
 import ./line { AskersSoFar, Line }
@@ -34,26 +35,33 @@ view PostScreen(id: Text) at "/posts/{id}" in Shell {
     <Heading post={@post}/>
     <About post={@post}/>
     <div class="stack panels">
-      if not @post.is_mine {
+      if @post.is_mine {
+        <GiverPanel post={@post} askers={@askers_so_far} handover={@handover}/>
+      } else {
         <NeighborPanels post={@post} request={@request} star={@star}/>
-      } else if @handover is some(handover) {
-        <HandoverPanel handover={handover}/>
-      } else if @post.status is :open {
-        <AskersSoFar askers={@askers_so_far}/>
-      } else if @post.status is :picked_up {
-        <Panel icon={icons.house_heart} heading="It found a good home">
-          <p class="muted">"Thank you for passing it on."</p>
-        </Panel>
       }
       if @pickup is some(pickup) {
         <PickupBox id={id} pickup={pickup} is_mine={@post.is_mine}/>
       }
       if not @ranked.is_empty() { <Line askers={@ranked}/> }
-      if @post.is_mine and @post.status is :open {
-        <div class="row"><a class="button" href="/posts/{id}/edit">"Edit post"</a></div>
-      }
+      if @post.is_mine and not @post.status.is_finished { <GiverTools post={@post}/> }
     </div>
   </div>
+}
+
+view GiverPanel(post: PostPage, askers: List<Asker>, handover: Handover?) {
+  match post.status {
+    :open => <AskersSoFar askers={askers}/>
+    :ranked | :offered => if handover is some(next) { <HandoverPanel handover={next}/> }
+    :unclaimed => <RepostPanel post={post}/>
+    :picked_up => {
+      <Panel icon={icons.house_heart} heading="It found a good home">
+        <p class="muted">"Thank you for passing it on."</p>
+      </Panel>
+    }
+    :withdrawn => <Panel icon={icons.undo_2} heading="You withdrew this post"/>
+    :removed => {}
+  }
 }
 
 view NeighborPanels(post: PostPage, request: MyRequest?, star: Star?) {
