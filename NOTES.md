@@ -41,6 +41,7 @@ The brief leaves these open. Each says what the app does for now.
 
 ## Other rules
 - A post closes between an hour and 30 days after it's posted.
-- A pickup address is erased once its post is finished.
+- The giver and whoever has the offer can message each other while it lasts. Nobody else reads those messages.
+- A post's pickup address and messages are erased once it's finished.
 - A giver can withdraw a post at any time before its pickup.
 - An item with nobody left in line can be posted again. That withdraws the old post, and the new one starts with no requests.

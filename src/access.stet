@@ -5,7 +5,7 @@ import server/backend { User }
 import server/private_rows
 import ../share/pickup { Pickup }
 import ./post { Post }
-import ./state { Request, State }
+import ./state { Message, Request, State }
 
 // ## Posts
 
@@ -90,4 +90,26 @@ pub fn pickup(db: State, user_id: Str, id: Str) -> Pickup? {
   if not (is_giver(post, user_id) or post.is_offered_to(user_id)) { return none }
   stored = try db.pickups.get(id)
   stored.read(private_rows.read_as(stored.owner))?.pickup
+}
+
+// Returns the ids of the giver and of whoever has the offer, if the user is one of them.
+pub fn parties_to_offer(db: State, user_id: Str, id: Str) -> (Text, Text)? {
+  post = try db.posts.get(id)
+  :offered(offer) = post.stage else return none
+  if user_id == post.giver_id or user_id == offer.asker_id {
+    (post.giver_id, offer.asker_id)
+  } else {
+    none
+  }
+}
+
+// Messages may quote the address, so they're hidden just as it is.
+pub fn messages(db: State, user_id: Str, id: Str) -> List<Message> {
+  claim result.is_empty()
+    or (db.posts.get(id) is some(post)
+      and (post.giver_id == user_id or post.is_offered_to(user_id)))
+
+  (_, asker_id) = parties_to_offer(db, user_id, id) else return []
+  reader = private_rows.read_as(asker_id)
+  db.messages.all().under(id).values().filter_map(stored => copy stored.read(reader))
 }

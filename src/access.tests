@@ -6,6 +6,7 @@ import ../share/item { Item }
 import ../share/pickup { Pickup }
 import ./account { joined, signed_in }
 import ./main { play }
+import ./messages
 import ./offers { candidate, hand_over, offer_next }
 import ./people { invited }
 import ./pickups
@@ -24,7 +25,10 @@ test "each route keeps users apart" with scenarios {
     :shared("/_calls/posts/one"),
     :shared("/_calls/requests/ask"),
 
-    // Every post's screen calls this, whoever is looking. Its reply is still checked.
+    // Every post's screen calls these, whoever is looking. Their replies are still checked.
+    :shared_input("POST /_calls/askers/*", "id"),
+    :shared_input("POST /_calls/messages/for_post", "id"),
+    :shared_input("POST /_calls/pickups/for_post", "id"),
     :shared_input("POST /_calls/offers/handover", "id"),
   ])
 }
@@ -91,6 +95,7 @@ fn hand_things_over(user: TestClient, next_door: TestClient) {
   hand_over(user, taken)
   user.send(Server.offers.pass(passed, Seen.of(:waiting)))
   offer_next(user, missed)
+  user.send(Server.messages.send(missed, candidate(user, missed).value.asker_id, "Any time"))
   wait(24h)
   user.send(Server.offers.move_on(candidate(user, missed)))
   again = user.send(Server.posts.repost(missed, Clock.now() + 100h))

@@ -17,8 +17,8 @@ import ./people
 import ./routes
 import ./state { database }
 
-// No other code can look inside a saved pickup address.
-claim never uses private_rows.read_as except [access.pickup]
+// No other code can look inside a saved pickup address or message.
+claim never uses private_rows.read_as except [access.pickup, access.messages]
 
 fn main() {
   system.private_file_modes()  // so that this machine's other users can't read what it saves

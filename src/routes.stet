@@ -7,6 +7,7 @@ import ./account_mail
 import ./askers
 import ./board
 import ./closing
+import ./messages
 import ./offers
 import ./people
 import ./pickups
@@ -28,6 +29,7 @@ pub fn add(edit router: backend.Router) {
   account.add_routes(edit router)
   askers.add_routes(edit router)
   board.add_routes(edit router)
+  messages.add_routes(edit router)
   offers.add_routes(edit router)
   people.add_routes(edit router)
   pickups.add_routes(edit router)

@@ -192,3 +192,12 @@ pub fn stages_go_forward(before: State, after: State) -> Bool {
     :picked_up(_) | :withdrawn | :removed(_) => post.stage == was.stage
   })
 }
+
+pub fn messages_are_in_offers(before: State, after: State, tx: Tx) -> Bool {
+  after.messages.all_changes(before.messages, (key, _, new_message) => {
+    message = new_message else return true
+    post = before.posts.get(key.0) else return false
+    post.is_offered_to(message.owner)
+      and (tx.user_id == message.owner or tx.user_id == post.giver_id)
+  })
+}

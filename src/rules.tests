@@ -5,7 +5,7 @@ import ../share/item { Item }
 import ../share/pickup { Pickup }
 import ./post { Exit, Post, Stage, Turn }
 import ./ranking { Place }
-import ./state { PickupRow, Request }
+import ./state { Message, PickupRow, Request }
 
 const posted = Moment.epoch()
 const closing = Moment.epoch() + 48h
@@ -214,4 +214,13 @@ test "only its giver withdraws a post" {
   expect broken_by("ann", lamp_at(:ranked), lamp_at(:withdrawn)) is none
   expect broken_by("bo", lamp_at(:ranked), lamp_at(:withdrawn), role: :admin)
     == "only its giver withdraws a post"
+}
+
+test "only the two people in an offer send messages" {
+  var before = open_board()
+  before.posts.put("lamp", lamp_at(:offered(turn("cy"))))
+  (author_id, asker_id) = (each("ann", "bo", "cy"), each("bo", "cy"))
+  message = Private(asker_id, Message { author_id, text: "Hello", sent_at: closing })
+  broken = broken_rule(before, author_id, db => db.messages.put(("lamp", "1"), message))
+  expect (broken is none) == (author_id != "bo" and asker_id == "cy")
 }

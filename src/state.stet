@@ -17,6 +17,11 @@ pub type Note = Text where it.char_count() <= 500, "Keep your note to 500 charac
 // `number` says who asked first, even within a millisecond or if the clock is set back.
 pub data Request { note: Note, asked_at: Moment, number: Int }
 
+pub type MessageText = Text
+  where not it.is_blank() and it.char_count() <= 500, "Write a message of up to 500 characters."
+
+pub data Message { author_id: Text, text: MessageText, sent_at: Moment }
+
 pub type State {
   // By user id. Show these to others, and not email addresses.
   pub names: store.Table<Text, UserName> = store.Table(),
@@ -29,6 +34,9 @@ pub type State {
 
   // The id of the post that each person last starred. It's by user id, so nobody can have two.
   pub stars: store.Table<Text, Text> = store.Table(),
+
+  // By post id and message id. A message's owner is the asker who had the offer when it was sent.
+  pub messages: store.Table<(Text, Text), Private<Message>> = store.Table(),
 }
 
 pub State is store.Tables
@@ -51,10 +59,11 @@ pub fn State.gifts_before(self, user_id: Str, time: Moment) -> Int {
   received.count(post => post.stage is :picked_up(gift) and gift.at < time)
 }
 
-// Nobody needs a finished post's address, so it isn't kept.
+// Nobody needs a finished post's address or messages, so they aren't kept.
 pub fn State.finish_post(edit self, id: Str, ending: Stage) {
   _ = @posts.update(id, post => { post.stage = ending })
   @pickups.remove(id)
+  _ = @messages.remove_range(:under(id))
 }
 
 pub const database = saved_state.Database<State>.new()
@@ -78,7 +87,8 @@ pub State is saved_state.Stored {
   // has `stet prove` show that they always do.
   fn rules(before: State, after: State, edit tx: saved_state.Tx) {
     // A new table won't compile until it's listed here, as a reminder to give it rules.
-    State { names: _, posts: _, pickups: _, requests: _, requests_made: _, stars: _ } = after
+    State { names: _, posts: _, pickups: _, requests: _, requests_made: _, stars: _, messages: _ } =
+      after
 
     tx.guard_rule(
       "only an organizer sets someone else's name",
@@ -179,5 +189,11 @@ pub State is saved_state.Stored {
     own_withdrawals =
       tx.keeps_rule("only its giver withdraws a post", rules.withdrawals_are_own(before, after, tx))
     proved require own_withdrawals
+
+    own_messages = tx.keeps_rule(
+      "only the two people in an offer send messages",
+      rules.messages_are_in_offers(before, after, tx),
+    )
+    proved require own_messages
   }
 }

@@ -4,6 +4,7 @@ import icons { Icon }
 import locale
 import widgets/relative_time { RelativeTime }
 import ../../src/askers { Asker }
+import ../../src/messages
 import ../../src/offers { Handover }
 import ../../src/pickups
 import ../../src/posts { PostPage }
@@ -11,6 +12,7 @@ import ../../src/requests { MyRequest }
 import ../../src/stars { Star }
 import ./asking { AskForm, OpenRequest }
 import ./badges { StatusBadge }
+import ./conversation { Messages }
 import ./giver_tools { GiverTools, RepostPanel }
 import ./handover { HandoverPanel }
 import ./layout { Shell }
@@ -28,6 +30,7 @@ view PostScreen(id: Text) at "/posts/{id}" in Shell {
   live askers_so_far = await Server.askers.so_far(id)
   live ranked = await Server.askers.line(id)
   live handover = await Server.offers.handover(id)
+  live conversation = await Server.messages.for_post(id)
   live star = await Server.stars.mine()
 
   <title>{@post.item.title}</title>
@@ -42,6 +45,9 @@ view PostScreen(id: Text) at "/posts/{id}" in Shell {
       }
       if @pickup is some(pickup) {
         <PickupBox id={id} pickup={pickup} is_mine={@post.is_mine}/>
+      }
+      if @conversation is some(conversation) {
+        <Messages id={id} conversation={conversation} key={conversation.asker_id}/>
       }
       if not @ranked.is_empty() { <Line askers={@ranked}/> }
       if @post.is_mine and not @post.status.is_finished { <GiverTools post={@post}/> }

@@ -1,0 +1,37 @@
+// The giver and whoever has the offer arrange the pickup here, without swapping phone numbers.
+import calls
+import server/backend { Tx, User }
+import server/private_rows { Private }
+import ./access
+import ./account
+import ./state { Message, State }
+
+pub type MessageText = state.MessageText
+
+pub data ShownMessage { text: Text, sent_at: Moment, is_mine: Bool }
+
+// `asker_id` is whoever has the offer. The messages are oldest first.
+pub data Conversation { asker_id: Text, other_name: Text, messages: List<ShownMessage> }
+
+export query for_post(user: User, db: State, id: Text) -> Conversation? {
+  (giver_id, asker_id) = try access.parties_to_offer(db, user.id, id)
+  Conversation {
+    asker_id,
+    other_name: account.name_of(db, if user.id == giver_id { asker_id } else { giver_id }),
+    messages: access.messages(db, user.id, id).map(message => ShownMessage {
+      text: message.text,
+      sent_at: message.sent_at,
+      is_mine: message.author_id == user.id,
+    }),
+  }
+}
+
+// `asker_id` is the conversation's, so that a late message can't reach the next person in line.
+export mutation send(edit db: State, edit tx: Tx, id: Text, asker_id: Text, text: MessageText) {
+  if not (access.parties_to_offer(db, tx.user_id, id) is some(parties) and parties.1 == asker_id) {
+    fail calls.forbidden("You can only send messages while the offer lasts.")
+  }
+
+  message = Message { author_id: tx.user_id, text, sent_at: tx.now }
+  db.messages.insert((id, tx.new_id()), Private(asker_id, message))
+}

@@ -1,0 +1,58 @@
+import calls { Seen }
+import test_tabs { css }
+import server/scenarios { stored_rows, wait }
+import ./account { signed_in }
+import ./main { play }
+import ./offers { Street, candidate, closed_lamp, offer_next }
+
+with scenarios
+
+test "a giver and the neighbor who has the offer arrange a time" with test_tabs {
+  play(() => {
+    Street { ann, bo, lamp, .. } = closed_lamp()
+    offer_next(ann, lamp)
+    (giver, asker) = (ann.open_tab("/posts/{lamp}"), bo.open_tab("/posts/{lamp}"))
+    expect giver.is_visible("Arrange a time with bo")
+      and asker.is_visible("Arrange a time with ann")
+    asker.type("Message", "Is six all right?")
+    asker.click("Send")
+    wait(3s)
+    giver.type("Message", "See you then")
+    giver.click("Send")
+    wait(3s)
+    expect asker.texts(css(".messages p")) == ["Is six all right?", "See you then"]
+    expect asker.texts(css(".mine p")) == ["Is six all right?"]
+  })
+}
+
+test "nobody else reads or joins a conversation, not even the next to get the offer" {
+  play(() => {
+    Street { ann, bo, cy, lamp } = closed_lamp()
+    sending = Server.messages.send(lamp, candidate(ann, lamp).value.asker_id, "The code is 4711")
+    refusal = "You can only send messages while the offer lasts."
+    offer_next(ann, lamp)
+    ann.send(sending)
+    for other in [cy, signed_in("admin")] {
+      expect other.send(Server.messages.for_post(lamp)) is none
+      expect other.send(sending) fails e and e.message == refusal
+    }
+
+    bo.send(Server.offers.pass(lamp, Seen.of(:offered)))
+    offer_next(ann, lamp)
+    expect bo.send(Server.messages.for_post(lamp)) is none
+    for late in [ann, bo] { expect late.send(sending) fails e and e.message == refusal }
+    expect cy.send(Server.messages.for_post(lamp)) is some(fresh) and fresh.messages.is_empty()
+  })
+}
+
+test "a finished post's address and messages are erased" {
+  play(() => {
+    Street { ann, lamp, .. } = closed_lamp()
+    offer_next(ann, lamp)
+    first = candidate(ann, lamp)
+    ann.send(Server.messages.send(lamp, first.value.asker_id, "The code is 4711"))
+    expect stored_rows("messages").size == 1 and stored_rows("pickups").size == 1
+    ann.send(Server.offers.record_pickup(first))
+    expect stored_rows("messages").is_empty() and stored_rows("pickups").is_empty()
+  })
+}
