@@ -10,6 +10,8 @@ pub table Status | label: Str           | is_finished: Bool {
   removed        | "Removed"            | true
 }
 
+pub fn Status.needs_giver(self) -> Bool { self is :ranked | :offered | :unclaimed }
+
 // A request is open until it's decided, one way or the other.
 pub table Standing | label: Str             | is_open: Bool {
   asked            | "Asked"                | true

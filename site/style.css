@@ -24,6 +24,20 @@ h1, h2, h3, p { overflow-wrap: anywhere }
 .note { padding-inline-start: .75rem; border-inline-start: 3px solid var(--border); white-space: pre-line }
 .short-form { max-width: 28rem }
 
+.shell nav a { position: relative }
+.count {
+  position: absolute;
+  inset-block-start: -.1rem;
+  inset-inline-end: max(-.25rem, 50% - 5.5rem);
+  min-width: 1.15rem;
+  padding-inline: .25rem;
+  border-radius: 1rem;
+  background: var(--gold);
+  color: #2b1d00;
+  font: 700 .7rem/1.15rem var(--font-sans);
+  text-align: center;
+}
+
 /* A picture or an emblem, then some words, and then any buttons. */
 .media { display: flex; align-items: flex-start; gap: .9rem }
 .media > :nth-child(2) { flex: 1; min-width: 0 }

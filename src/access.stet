@@ -24,6 +24,15 @@ pub fn own_post(db: State, user_id: Str, id: Str) -> Post {
   post
 }
 
+pub fn own_posts(db: State, user: User) -> List<(Text, Post)> {
+  db.posts.all_with_key(it => it.giver, user.id).reversed().to_list()
+}
+
+pub fn posts_asked_for(db: State, user: User) -> List<(Text, Post)> {
+  keys = db.requests.all_with_key(it => it.asker, user.id).reversed().keys()
+  db.posts.get_all(keys.map(key => key.0))
+}
+
 fn find_post(db: State, id: Str) -> Post {
   db.posts.get(id) else fail calls.not_found("There's no such post.")
 }

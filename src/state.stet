@@ -29,7 +29,7 @@ pub type State {
   pub pickups: store.Table<Text, Private<PickupRow>> = store.Table(),               // by post id
 
   // By post id and asker id.
-  pub requests: store.Table<(Text, Text), Request> = store.Table(),
+  pub requests: store.Table<(Text, Text), Request, store.InMemory, RequestIndexes> = store.Table(),
   pub requests_made: Int = 0,
 
   // The id of the post that each person last starred. It's by user id, so nobody can have two.
@@ -44,13 +44,20 @@ pub State is store.Tables
 // The page is sent a Pickup, and never the row, which may gain fields that it mustn't see.
 pub data PickupRow { pickup: Pickup }
 
-pub data PostIndexes { closing: store.Due, recipient: store.Index<Text> }
+pub data PostIndexes { giver: store.Index<Text>, closing: store.Due, recipient: store.Index<Text> }
 
 pub PostIndexes is store.Indexes<Text, Post> {
   fn add_keys(edit self, _id: Text, post: Post) {
+    @giver.add(post.giver_id)
     if post.stage is :open { @closing.add(post.closes_at) }
     if post.stage is :picked_up(gift) { @recipient.add(gift.asker_id) }
   }
+}
+
+pub data RequestIndexes { asker: store.Index<Text> }
+
+pub RequestIndexes is store.Indexes<(Text, Text), Request> {
+  fn add_keys(edit self, key: (Text, Text), _request: Request) { @asker.add(key.1) }
 }
 
 // How many things someone had picked up by then. It's counted from the posts, so it can't drift.

@@ -4,10 +4,12 @@ import calls { CallError }
 import site
 import ./account_screen
 import ./board_screen
+import ./giving_screen
 import ./layout { Layout }
 import ./people_screen
 import ./post_forms
 import ./post_screen
+import ./requests_screen
 import ./reset_screens
 import ./sign_in { SignInForm }
 

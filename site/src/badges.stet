@@ -5,7 +5,7 @@ pub view StatusBadge(status: Status) {
   <span
     class="badge progress"
     class.success={status is :open | :picked_up}
-    class.warning={status is :ranked | :offered | :unclaimed}
+    class.warning={status.needs_giver()}
     class.danger={status is :removed}
   >
     {status.label}

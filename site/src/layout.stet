@@ -6,6 +6,7 @@ import widgets/dialog
 import widgets/menus
 import widgets/toasts
 import ../../src/account
+import ../../src/activity
 import ./sign_in { SignInAgain }
 
 // Goes around every screen.
@@ -26,6 +27,7 @@ pub view Layout(children: view()) {
 pub view Shell(children: view()) in Layout {
   live name = await Server.account.my_name()
   live is_organizer = await Server.account.is_organizer()
+  live to_do = await Server.activity.to_do()
 
   task live { await Server.follow_changes() }
 
@@ -34,6 +36,10 @@ pub view Shell(children: view()) in Layout {
       <a class="brand" href="/"><Icon name={icons.house_heart}/>"Free to a Good Home"</a>
       <nav>
         <NavLink section="" icon={icons.layout_grid}>"Board"</NavLink>
+        <NavLink section="requests" icon={icons.hand} count={@to_do.offers}>"My requests"</NavLink>
+        <NavLink section="giving" icon={icons.gift} count={@to_do.giveaways}>
+          "My giveaways"
+        </NavLink>
       </nav>
       <AccountMenu name={@name} is_organizer={@is_organizer}/>
     </header>
@@ -41,11 +47,14 @@ pub view Shell(children: view()) in Layout {
   </div>
 }
 
-view NavLink(section: Str, icon: icons.Drawing, children: view()) {
+// `count` is how many things there are waiting for this person.
+view NavLink(section: Str, icon: icons.Drawing, count: Int = 0, children: view()) {
   live is_current = (router.segments().first() else "") == section
 
   <a href="/{section}" aria-current={if @is_current { "page" }}>
-    <Icon name={icon}/>children()
+    <Icon name={icon}/>
+    children()
+    if count > 0 { <span class="count">"{count}"</span> }
   </a>
 }
 

@@ -1,0 +1,14 @@
+import ../../src/activity { Summary }
+import ./picture { Picture }
+
+// A post in a list. `children` is the line under its title.
+pub view PostRow(post: Summary, badges: view(), children: view()) {
+  <li>
+    <Picture category={post.category} is_small={true}/>
+    <div class="words">
+      <a href="/posts/{post.id}">{post.title}</a>
+      <small class="muted">children()</small>
+    </div>
+    <span class="row badges">badges()</span>
+  </li>
+}
