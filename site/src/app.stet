@@ -11,7 +11,7 @@ import ./post_forms
 import ./post_screen
 import ./requests_screen
 import ./reset_screens
-import ./sign_in { SignInForm }
+import ./welcome { Welcome }
 
 const config = site.Config {}
 
@@ -21,7 +21,7 @@ view ErrorPage(error: CallError) at else in Layout {
   <main class="flow">
     // If a session has just ended, the layout is already offering a sign-in.
     if error.kind is :signed_out and not Server.session_ended {
-      <SignInForm/>
+      <Welcome/>
     } else {
       <h1>{error.message}</h1>
       <a href="/">"Go to the board"</a>

@@ -40,6 +40,7 @@ pub view Shell(children: view()) in Layout {
         <NavLink section="giving" icon={icons.gift} count={@to_do.giveaways}>
           "My giveaways"
         </NavLink>
+        <NavLink section="how-it-works" icon={icons.scale}>"How it works"</NavLink>
       </nav>
       <AccountMenu name={@name} is_organizer={@is_organizer}/>
     </header>

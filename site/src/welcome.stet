@@ -1,0 +1,70 @@
+// What the board is for, as a visitor and a neighbor are told.
+import icons { Icon }
+import ./layout { Shell }
+import ./sign_in { SignInForm }
+
+pub view Welcome() {
+  <div class="welcome">
+    <div class="stack">
+      <p class="row name"><Icon name={icons.house_heart}/>"Free to a Good Home"</p>
+      <h1>"It goes to the neighbor who needs it, however late they saw it."</h1>
+      <p class="muted lead">
+        "Pass on what you no longer use, and ask for what you do. When a post closes, everyone who asked is ranked by three things."
+      </p>
+    </div>
+    <div class="door"><SignInForm/></div>
+    <RankingRules/>
+  </div>
+}
+
+view HowItWorksScreen() at "/how-it-works" in Shell {
+  <title>"How it works"</title>
+  <hgroup>
+    <h1>"How it works"</h1>
+    <p>"When a post closes, everyone who asked is ranked by three things, in this order."</p>
+  </hgroup>
+  <div class="card"><RankingRules/></div>
+  <dl class="questions">
+    <Question question="What happens after closing?">
+      "The giver offers the item to the first in line. If they pass, or haven't come after a day, the giver can offer it to the next."
+    </Question>
+    <Question question="When do I get my star back?">
+      "You can move it until its post closes. Then it stays until you pick the item up, leave the line, or the item is gone."
+    </Question>
+    <Question question="What counts as a gift?">
+      "Only something that you picked up before the post closed. Asking costs nothing, and nor does passing."
+    </Question>
+    <Question question="Who sees my address?">
+      "Only the neighbor who has your offer, and only while they have it. Organizers can't see it."
+    </Question>
+    <Question question="Who sees that I asked?">
+      "The giver does. Others in the same line see your star, your count of gifts and when you asked, without your name."
+    </Question>
+    <Question question="What if a post isn't suitable?">
+      "Report it from its page. An organizer can remove it, and the giver isn't told who reported it."
+    </Question>
+  </dl>
+}
+
+view RankingRules() {
+  <ol class="rules">
+    <Rule icon={icons.star} heading="First, your star">
+      "Everyone has one, for the request that matters most."
+    </Rule>
+    <Rule icon={icons.gift} heading="Then, fewest gifts">
+      "Whoever has received the least goes ahead."
+    </Rule>
+    <Rule icon={icons.clock} heading="Last, who asked first">"Being quick only breaks a tie."</Rule>
+  </ol>
+}
+
+view Rule(icon: icons.Drawing, heading: Str, children: view()) {
+  <li class="media">
+    <span class="emblem"><Icon name={icon}/></span>
+    <div><h2>{heading}</h2><p class="muted">children()</p></div>
+  </li>
+}
+
+view Question(question: Str, children: view()) {
+  <div><dt>{question}</dt><dd>children()</dd></div>
+}
