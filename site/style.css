@@ -16,19 +16,20 @@
 }
 
 h1 { font-size: clamp(1.8rem, 4vw, 2.4rem); line-height: 1.15 }
-h2 { font-size: 1.35rem }
-h1, h2, h3, p { overflow-wrap: anywhere }
+h2 { font-family: var(--font-heading); font-size: 1.4rem }
+h1, h2, p { overflow-wrap: anywhere }
 .brand { font-family: var(--font-heading); font-size: 1.25rem }
 .account-menu .wide-only { max-width: 10rem; overflow: hidden; text-overflow: ellipsis }
 .hint { display: block; margin-top: .3rem; color: var(--muted-foreground) }
 .note { padding-inline-start: .75rem; border-inline-start: 3px solid var(--border); white-space: pre-line }
 .short-form { max-width: 28rem }
 
-.shell nav a { position: relative }
+.nav-icon { position: relative; display: grid }
+.nav-icon svg { width: 1.2rem; height: 1.2rem }
 .count {
   position: absolute;
-  inset-block-start: -.1rem;
-  inset-inline-end: max(-.25rem, 50% - 5.5rem);
+  inset-block-start: -.5rem;
+  inset-inline-start: -.7rem;
   min-width: 1.15rem;
   padding-inline: .25rem;
   border-radius: 1rem;
@@ -41,6 +42,7 @@ h1, h2, h3, p { overflow-wrap: anywhere }
 /* A picture or an emblem, then some words, and then any buttons. */
 .media { display: flex; align-items: flex-start; gap: .9rem }
 .media > :nth-child(2) { flex: 1; min-width: 0 }
+.media :where(h2, p) { margin-block: 0 .15rem }
 .emblem {
   display: grid;
   flex: none;

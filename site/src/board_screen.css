@@ -4,7 +4,7 @@
 .chips button { flex: none; border-radius: 2rem; font-size: .875rem }
 .chips button[aria-pressed=true] { background: var(--primary); color: var(--primary-foreground) }
 
-.total { margin-bottom: -.75rem }
+.total { margin-bottom: .75rem }
 .cards {
   display: grid;
   grid-template-columns: repeat(auto-fill, minmax(min(15rem, 44%), 1fr));
@@ -25,7 +25,7 @@
   transition: box-shadow .15s;
 }
 .post-card:hover { box-shadow: 0 8px 24px #0002 }
-.post-card h2 { font-size: 1.2rem; line-height: 1.25 }
+.post-card h2 { margin: 0; font-size: 1.2rem; line-height: 1.25 }
 .post-card a { color: inherit; text-decoration: none }
 
 /* The title's link covers the whole card. */
@@ -33,4 +33,5 @@
 
 .corner { position: absolute; inset-block-start: .6rem; inset-inline-start: .6rem; background: var(--card) }
 .words { display: flex; flex: 1; flex-direction: column; gap: .2rem; padding: .9rem; font-size: .875rem }
+.words .muted { margin: 0 }
 .facts { display: flex; flex-wrap: wrap; justify-content: space-between; gap: 0 .75rem; margin-top: auto; padding-top: .6rem }

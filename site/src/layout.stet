@@ -53,9 +53,11 @@ view NavLink(section: Str, icon: icons.Drawing, count: Int = 0, children: view()
   live is_current = (router.segments().first() else "") == section
 
   <a href="/{section}" aria-current={if @is_current { "page" }}>
-    <Icon name={icon}/>
+    <span class="nav-icon">
+      <Icon name={icon}/>
+      if count > 0 { <span class="count">"{count}"</span> }
+    </span>
     children()
-    if count > 0 { <span class="count">"{count}"</span> }
   </a>
 }
 

@@ -8,7 +8,7 @@ pub table icon_for(category: Category) -> icons.Drawing {
   :kids        => icons.baby
   :clothes     => icons.shirt
   :books       => icons.book_open
-  :electronics => icons.radio
+  :electronics => icons.tv
   :garden      => icons.sprout
   :sports      => icons.bike
   :other       => icons.gift

@@ -6,4 +6,9 @@ a:hover { text-decoration: underline }
 /* The title's link covers the whole row. */
 a::after { content: ""; position: absolute; inset: 0 }
 
-.badges { justify-content: end; max-width: 35vw }
+small { white-space: normal }
+
+@media (width < 36rem) {
+  li { grid-template-columns: auto minmax(0, 1fr); row-gap: 0 }
+  .badges { grid-column: 2 }
+}

@@ -5,7 +5,13 @@
   .about { grid-area: 1 / 1 / 3 }
 }
 
+/* On a phone, what to do about a closed post comes before its description. */
+@media (width < 56rem) {
+  .closed .about { order: 1 }
+}
+
 .heading { display: grid; gap: .6rem }
+.heading > * { margin: 0 }
 .facts { display: flex; flex-wrap: wrap; gap: .25rem 1.25rem; padding: 0; color: var(--muted-foreground) }
 .facts li { display: flex; align-items: center; gap: .4rem; margin: 0 }
 .frame { overflow: hidden; border-radius: calc(var(--radius) * 1.5) }

@@ -34,7 +34,7 @@ view PostScreen(id: Text) at "/posts/{id}" in Shell {
   live star = await Server.stars.mine()
 
   <title>{@post.item.title}</title>
-  <div class="post">
+  <div class="post" class.closed={@post.status is not :open}>
     <Heading post={@post}/>
     <About post={@post}/>
     <div class="stack panels">

@@ -1,0 +1,1 @@
+.stats { grid-template-columns: repeat(3, 1fr); gap: 1rem }
