@@ -45,3 +45,6 @@ The brief leaves these open. Each says what the app does for now.
 - A post's pickup address and messages are erased once it's finished.
 - A giver can withdraw a post at any time before its pickup.
 - An item with nobody left in line can be posted again. That withdraws the old post, and the new one starts with no requests.
+- A post can be reported or removed until it's finished. Only organizers see who reported it.
+- A removed post, and the reason for it, are seen only by its giver and the organizers.
+- Disabling an account leaves its posts and requests. An organizer can remove the posts, and a giver can move on from the requests.

@@ -1,11 +1,14 @@
 // Who may see and do what. Queries and mutations get their rows from these functions, and don't
 // test the user themselves.
 import calls
-import server/backend { User }
+import server/backend { Staff, User }
 import server/private_rows
 import ../share/pickup { Pickup }
 import ./post { Post }
+import ./roles { Role }
 import ./state { Message, Request, State }
+
+pub fn is_organizer(user: User) -> Bool { user.role >= Role.organizer.rank() }
 
 // ## Posts
 
@@ -16,7 +19,15 @@ pub fn open_posts(db: State, _user: User) -> List<(Text, Post)> {
   db.posts.all_by(it => it.closing.index).to_list()
 }
 
-pub fn visible_post(db: State, _user: User, id: Str) -> Post { find_post(db, id) }
+pub fn may_see_post(user: User, post: Post) -> Bool {
+  post.stage is not :removed(_) or is_giver(post, user.id) or is_organizer(user)
+}
+
+pub fn visible_post(db: State, user: User, id: Str) -> Post {
+  post = find_post(db, id)
+  if not may_see_post(user, post) { fail calls.not_found("An organizer has removed this post.") }
+  post
+}
 
 pub fn own_post(db: State, user_id: Str, id: Str) -> Post {
   post = find_post(db, id)
@@ -121,4 +132,26 @@ pub fn messages(db: State, user_id: Str, id: Str) -> List<Message> {
   (_, asker_id) = parties_to_offer(db, user_id, id) else return []
   reader = private_rows.read_as(asker_id)
   db.messages.all().under(id).values().filter_map(stored => copy stored.read(reader))
+}
+
+// ## Moderation
+// Only an organizer's call has a `Staff` to pass to these.
+
+pub fn post_to_moderate(db: State, _staff: Staff, id: Str) -> Post { find_post(db, id) }
+
+pub fn all_posts(db: State, _staff: Staff) -> List<(Text, Post)> { db.posts.all().to_list() }
+
+pub fn reported_posts(db: State, _staff: Staff) -> List<(Text, Post)> {
+  db.posts.get_all(reported_ids(db))
+}
+
+// Each reason comes after its reporter's id.
+pub fn reports(db: State, _staff: Staff, id: Str) -> List<(Text, Text)> {
+  db.reports.all().under(id).to_list().map(((key, reason)) => (key.1, Text(reason)))
+}
+
+fn reported_ids(db: State) -> List<Text> {
+  var ids = db.reports.all().keys().map(key => key.0)
+  ids.dedup()
+  ids
 }

@@ -7,6 +7,7 @@ import ../share/pickup { Pickup }
 import ./account { joined, signed_in }
 import ./main { play }
 import ./messages
+import ./moderation
 import ./offers { candidate, hand_over, offer_next }
 import ./people { invited }
 import ./pickups
@@ -24,6 +25,7 @@ test "each route keeps users apart" with scenarios {
     :shared("/_calls/board/list"),
     :shared("/_calls/posts/one"),
     :shared("/_calls/requests/ask"),
+    :shared("/_calls/moderation/report"),
 
     // Every post's screen calls these, whoever is looking. Their replies are still checked.
     :shared_input("POST /_calls/askers/*", "id"),
@@ -64,10 +66,11 @@ fn set_up_users(name: Str) -> Customer {
   next_door = joined("next-door-{name}")
   give_and_ask(name, user, next_door)
   hand_things_over(user, next_door)
+  moderate(user, clerk)
   Customer {
     people: [user],
     staff: [copy admin, copy clerk],  // They may see every user's data.
-    staff_only: ["/_calls/people/*"],
+    staff_only: ["/_calls/people/*", "/_calls/moderation/* except /_calls/moderation/report"],
     refused: [(signed_out, "/_calls/account/my_name"), (clerk, only_for_admins)],
     leavers: [(leaver, admin.new_call(Server.people.set_disabled(leaver_id, true)))],
   }
@@ -100,4 +103,9 @@ fn hand_things_over(user: TestClient, next_door: TestClient) {
   user.send(Server.offers.move_on(candidate(user, missed)))
   again = user.send(Server.posts.repost(missed, Clock.now() + 100h))
   user.send(Server.posts.withdraw(again, Seen.of(:open)))
+}
+
+fn moderate(user: TestClient, organizer: TestClient) {
+  id = give(user, "Fireworks")
+  organizer.send(Server.moderation.remove(id, Seen.of(Item { title: "Fireworks" }), "Unsafe"))
 }

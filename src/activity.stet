@@ -10,8 +10,9 @@ import ./state { State }
 // What any list shows of a post.
 pub data Summary { id: Text, title: Text, category: Category, closes_at: Moment }
 
-fn summary(id: Str, post: Post) -> Summary {
-  Summary { id, title: post.item.title, category: post.item.category, closes_at: post.closes_at }
+fn summary(user: User, id: Str, post: Post) -> Summary {
+  title: Text = if access.may_see_post(user, post) { post.item.title } else { "A removed post" }
+  Summary { id, title, category: post.item.category, closes_at: post.closes_at }
 }
 
 pub data RequestRow { post: Summary, giver: Text, standing: Standing, ahead: Int, has_star: Bool }
@@ -19,7 +20,7 @@ pub data RequestRow { post: Summary, giver: Text, standing: Standing, ahead: Int
 // The newest post is first.
 export query my_requests(user: User, db: State) -> List<RequestRow> {
   access.posts_asked_for(db, user).map(((id, post)) => RequestRow {
-    post: summary(id, post),
+    post: summary(user, id, post),
     giver: account.name_of(db, post.giver_id),
     standing: post.standing_of(user.id),
     ahead: post.count_ahead_of(user.id),
@@ -33,7 +34,7 @@ pub data GiveawayRow { post: Summary, status: Status, request_count: Int, neighb
 // The newest post is first.
 export query my_giveaways(user: User, db: State) -> List<GiveawayRow> {
   access.own_posts(db, user).map(((id, post)) => GiveawayRow {
-    post: summary(id, post),
+    post: summary(user, id, post),
     status: post.status(),
     request_count: access.request_count(db, id),
     neighbor: account.name_of(db, post.first_in_line() else ""),

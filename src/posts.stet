@@ -27,6 +27,7 @@ pub data PostPage {
   closes_at: Moment,
   request_count: Int,
   status: Status,
+  removal_reason: Text?,
 }
 
 export query one(user: User, db: State, id: Text) -> PostPage {
@@ -40,6 +41,7 @@ export query one(user: User, db: State, id: Text) -> PostPage {
     closes_at: post.closes_at,
     request_count: access.request_count(db, id),
     status: post.status(),
+    removal_reason: if post.stage is :removed(reason) { reason } else { none },
   }
 }
 

@@ -9,6 +9,7 @@ import ./askers
 import ./board
 import ./closing
 import ./messages
+import ./moderation
 import ./offers
 import ./people
 import ./pickups
@@ -32,6 +33,7 @@ pub fn add(edit router: backend.Router) {
   askers.add_routes(edit router)
   board.add_routes(edit router)
   messages.add_routes(edit router)
+  moderation.add_routes(edit router)
   offers.add_routes(edit router)
   people.add_routes(edit router)
   pickups.add_routes(edit router)

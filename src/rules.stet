@@ -201,3 +201,21 @@ pub fn messages_are_in_offers(before: State, after: State, tx: Tx) -> Bool {
       and (tx.user_id == message.owner or tx.user_id == post.giver_id)
   })
 }
+
+// ## Moderation
+
+pub fn removals_are_by_organizers(before: State, after: State, tx: Tx) -> Bool {
+  is_organizer(tx)
+    or each_edited_post(
+      before,
+      after,
+      (was, post) => post.stage is not :removed(_) or post.stage == was.stage,
+    )
+}
+
+pub fn reports_are_own(before: State, after: State, tx: Tx) -> Bool {
+  after.reports.all_changes(
+    before.reports,
+    (key, _, reason) => reason is none or key.1 == tx.user_id,
+  )
+}

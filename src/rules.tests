@@ -224,3 +224,16 @@ test "only the two people in an offer send messages" {
   broken = broken_rule(before, author_id, db => db.messages.put(("lamp", "1"), message))
   expect (broken is none) == (author_id != "bo" and asker_id == "cy")
 }
+
+test "only an organizer removes a post" {
+  removed = lamp_at(:removed("Spam"))
+  expect broken_by("olga", lamp_at(:ranked), removed, role: :organizer) is none
+  expect broken_by(each("ann", "bo"), lamp_at(:ranked), removed)
+    == "only an organizer removes a post"
+}
+
+test "nobody reports in someone else's name" {
+  expect broken_rule(open_board(), "bo", db => db.reports.put(("lamp", "bo"), "Spam")) is none
+  expect broken_rule(open_board(), "cy", db => db.reports.put(("lamp", "bo"), "Spam"))
+    == "nobody reports in someone else's name"
+}

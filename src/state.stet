@@ -22,6 +22,9 @@ pub type MessageText = Text
 
 pub data Message { author_id: Text, text: MessageText, sent_at: Moment }
 
+pub type Reason = Text
+  where not it.is_blank() and it.char_count() <= 300, "Give a reason, in up to 300 characters."
+
 pub type State {
   // By user id. Show these to others, and not email addresses.
   pub names: store.Table<Text, UserName> = store.Table(),
@@ -37,6 +40,9 @@ pub type State {
 
   // By post id and message id. A message's owner is the asker who had the offer when it was sent.
   pub messages: store.Table<(Text, Text), Private<Message>> = store.Table(),
+
+  // The reports that are waiting for an organizer, by post id and reporter id.
+  pub reports: store.Table<(Text, Text), Reason> = store.Table(),
 }
 
 pub State is store.Tables
@@ -66,11 +72,12 @@ pub fn State.gifts_before(self, user_id: Str, time: Moment) -> Int {
   received.count(post => post.stage is :picked_up(gift) and gift.at < time)
 }
 
-// Nobody needs a finished post's address or messages, so they aren't kept.
+// Nobody needs a finished post's address, messages or reports, so they aren't kept.
 pub fn State.finish_post(edit self, id: Str, ending: Stage) {
   _ = @posts.update(id, post => { post.stage = ending })
   @pickups.remove(id)
   _ = @messages.remove_range(:under(id))
+  _ = @reports.remove_range(:under(id))
 }
 
 pub const database = saved_state.Database<State>.new()
@@ -94,8 +101,16 @@ pub State is saved_state.Stored {
   // has `stet prove` show that they always do.
   fn rules(before: State, after: State, edit tx: saved_state.Tx) {
     // A new table won't compile until it's listed here, as a reminder to give it rules.
-    State { names: _, posts: _, pickups: _, requests: _, requests_made: _, stars: _, messages: _ } =
-      after
+    State {
+      names: _,
+      posts: _,
+      pickups: _,
+      requests: _,
+      requests_made: _,
+      stars: _,
+      messages: _,
+      reports: _,
+    } = after
 
     tx.guard_rule(
       "only an organizer sets someone else's name",
@@ -202,5 +217,17 @@ pub State is saved_state.Stored {
       rules.messages_are_in_offers(before, after, tx),
     )
     proved require own_messages
+
+    fair_removals = tx.keeps_rule(
+      "only an organizer removes a post",
+      rules.removals_are_by_organizers(before, after, tx),
+    )
+    proved require fair_removals
+
+    own_reports = tx.keeps_rule(
+      "nobody reports in someone else's name",
+      rules.reports_are_own(before, after, tx),
+    )
+    proved require own_reports
   }
 }

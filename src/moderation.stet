@@ -1,0 +1,63 @@
+// Neighbors report unsuitable posts, and organizers remove them or let them stay.
+import calls { Seen }
+import fields
+import server/backend { Staff, Tx, User }
+import ../share/item { Item }
+import ../share/progress { Status }
+import ./access
+import ./account
+import ./offers
+import ./state { State }
+
+pub type Reason = state.Reason
+
+// A second report from the same neighbor replaces their first.
+export mutation report(user: User, edit db: State, edit tx: Tx, id: Text, reason: Reason) {
+  offers.check_unfinished(access.visible_post(db, user, id))
+  db.reports.put((id, tx.user_id), reason)
+}
+
+pub data Report { reporter: Text, reason: Text }
+pub data ReportedPost { key id: Text, item: Item, giver: Text, reports: List<Report> }
+
+// The oldest post is first.
+export query reported(staff: Staff, db: State) -> List<ReportedPost> {
+  access.reported_posts(db, staff).map(((id, post)) => ReportedPost {
+    id,
+    item: post.item,
+    giver: account.name_of(db, post.giver_id),
+    reports: reports_of(db, staff, id),
+  })
+}
+
+fn reports_of(db: State, staff: Staff, id: Str) -> List<Report> {
+  access.reports(db, staff, id)
+    .map(((reporter_id, reason)) => Report { reporter: account.name_of(db, reporter_id), reason })
+}
+
+// `seen` keeps an organizer from dismissing a report that they haven't read.
+export mutation dismiss(staff: Staff, edit db: State, id: Text, seen: Seen<List<Report>>) {
+  seen.check_unchanged(reports_of(db, staff, id))
+  _ = db.reports.remove_range(:under(id))
+}
+
+export mutation remove(staff: Staff, edit db: State, id: Text, seen: Seen<Item>, reason: Reason) {
+  post = access.post_to_moderate(db, staff, id)
+  offers.check_unfinished(post)
+  seen.check_unchanged(post.item)
+  db.finish_post(id, :removed(reason))
+}
+
+pub data ListedPost { id: Text, title: Text, giver: Text, status: Status, posted_at: Moment }
+
+pub ListedPost is fields.Fields
+
+export query all_posts(staff: Staff, db: State) -> List<ListedPost> {
+  access.all_posts(db, staff).map(((id, post)) => ListedPost {
+    id,
+    title: post.item.title,
+    giver: account.name_of(db, post.giver_id),
+    status: post.status(),
+    posted_at: post.posted_at,
+  })
+}

@@ -1,0 +1,53 @@
+import server/scenarios
+import ./account { joined }
+import ./activity
+import ./main { play }
+import ./offers { Street, candidate, closed_lamp, offer_next, sees_address }
+import ./people { invited }
+import ./posts
+import ./posts { give }
+import ./stars { starred_title }
+
+with scenarios
+
+const lamp_as_seen = Item { title: "Lamp" }
+
+test "a removal ends the offer, frees the star, and hides the post from all but its giver" {
+  play(() => {
+    Street { ann, bo, lamp, .. } = closed_lamp()
+    (olga, _) = invited("olga", :organizer)
+    offer_next(ann, lamp)
+    first = candidate(ann, lamp)
+    olga.send(Server.moderation.remove(lamp, Seen.of(lamp_as_seen), "It's been recalled."))
+
+    expect not sees_address(bo, lamp) and starred_title(bo) is none
+    removed = "An organizer has removed this post."
+    expect bo.send(Server.posts.one(lamp)) fails e and e.message == removed
+    expect bo.send(Server.activity.my_requests()).map(it => it.post.title) == ["A removed post"]
+    expect ann.send(Server.posts.one(lamp)).removal_reason == "It's been recalled."
+    expect ann.send(Server.offers.record_pickup(first)) fails e and e.message == removed
+    expect ann.send(Server.posts.repost(lamp, Clock.now() + 2h)) fails e and e.message == removed
+  })
+}
+
+test "a neighbor can't read reports, dismiss them or remove a post" {
+  play(() => {
+    (bo, lamp) = (joined("bo"), give(joined("ann"), "Lamp"))
+    expect bo.send(Server.moderation.reported()) fails e and e.kind is :forbidden
+    expect bo.send(Server.moderation.dismiss(lamp, Seen.of([]))) fails e and e.kind is :forbidden
+    expect bo.send(Server.moderation.remove(lamp, Seen.of(lamp_as_seen), "No")) fails e
+      and e.kind is :forbidden
+  })
+}
+
+test "a report that an organizer hasn't read isn't dismissed" {
+  play(() => {
+    (lamp, (olga, _)) = (give(joined("ann"), "Lamp"), invited("olga", :organizer))
+    joined("bo").send(Server.moderation.report(lamp, "It's ugly"))
+    seen = Seen.of(olga.send(Server.moderation.reported())[0].reports)
+    joined("cy").send(Server.moderation.report(lamp, "The cord is frayed"))
+    expect olga.send(Server.moderation.dismiss(lamp, seen)) fails e
+      and e.code == "changed_elsewhere"
+    expect olga.send(Server.moderation.reported()).map(it => it.reports.size) == [2]
+  })
+}
