@@ -150,6 +150,10 @@ pub fn reports(db: State, _staff: Staff, id: Str) -> List<(Text, Text)> {
   db.reports.all().under(id).to_list().map(((key, reason)) => (key.1, Text(reason)))
 }
 
+pub fn reported_count(db: State, user: User) -> Int {
+  if is_organizer(user) { reported_ids(db).size } else { 0 }
+}
+
 fn reported_ids(db: State) -> List<Text> {
   var ids = db.reports.all().keys().map(key => key.0)
   ids.dedup()

@@ -42,11 +42,12 @@ export query my_giveaways(user: User, db: State) -> List<GiveawayRow> {
 }
 
 // How many things are waiting for this neighbor to act.
-pub data ToDo { offers: Int, giveaways: Int }
+pub data ToDo { offers: Int, giveaways: Int, reports: Int }
 
 export query to_do(user: User, db: State) -> ToDo {
   ToDo {
     offers: access.posts_asked_for(db, user).count(((_, post)) => post.is_offered_to(user.id)),
     giveaways: access.own_posts(db, user).count(((_, post)) => post.status().needs_giver()),
+    reports: access.reported_count(db, user),
   }
 }

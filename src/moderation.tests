@@ -1,6 +1,8 @@
+import test_tabs { css }
 import server/scenarios
 import ./account { joined }
 import ./activity
+import ./board
 import ./main { play }
 import ./offers { Street, candidate, closed_lamp, offer_next, sees_address }
 import ./people { invited }
@@ -49,5 +51,35 @@ test "a report that an organizer hasn't read isn't dismissed" {
     expect olga.send(Server.moderation.dismiss(lamp, seen)) fails e
       and e.code == "changed_elsewhere"
     expect olga.send(Server.moderation.reported()).map(it => it.reports.size) == [2]
+  })
+}
+
+test "an organizer removes one reported post, and keeps another" with test_tabs {
+  play(() => {
+    (ann, bo, (olga, _)) = (joined("ann"), joined("bo"), invited("olga", :organizer))
+    (lamp, rockets) = (give(ann, "Lamp"), give(ann, "Rockets"))
+    reporter = bo.open_tab("/posts/{rockets}")
+    expect not reporter.is_visible("Remove Rockets") and not reporter.is_visible("Organize")
+    reporter.click("Report this post")
+    reporter.type("Reason", "These explode")
+    reporter.click("Send report")
+    expect reporter.is_visible("Thank you. An organizer will take a look.")
+    bo.send(Server.moderation.report(lamp, "It's ugly"))
+    olga.send(Server.moderation.report(rockets, "Agreed"))
+
+    tab = olga.open_tab("/organize")
+    expect tab.texts(css(".count")) == ["2"]
+    expect tab.texts(css(".note")) == ["bo: It's ugly", "bo: These explode", "olga: Agreed"]
+    tab.click("Keep Lamp")
+    tab.click("Remove Rockets")
+    tab.type("Reason", "No fireworks, please.")
+    tab.click("Remove post")
+    expect tab.is_visible("No reports are waiting.")
+    tab.click("All posts")
+    expect tab.texts(css("td a")) == ["Rockets", "Lamp"]
+    expect tab.texts(css("td .badge")) == ["Removed", "Taking requests"]
+
+    expect bo.send(Server.board.list()).cards.map(it => it.item.title) == ["Lamp"]
+    expect ann.open_tab("/posts/{rockets}").is_visible("No fireworks, please.")
   })
 }

@@ -27,6 +27,7 @@ pub data PostPage {
   closes_at: Moment,
   request_count: Int,
   status: Status,
+  may_remove: Bool,
   removal_reason: Text?,
 }
 
@@ -41,6 +42,7 @@ export query one(user: User, db: State, id: Text) -> PostPage {
     closes_at: post.closes_at,
     request_count: access.request_count(db, id),
     status: post.status(),
+    may_remove: access.is_organizer(user) and not post.is_finished(),
     removal_reason: if post.stage is :removed(reason) { reason } else { none },
   }
 }

@@ -6,6 +6,7 @@ import ./account_screen
 import ./board_screen
 import ./giving_screen
 import ./layout { Layout }
+import ./organize_screen
 import ./people_screen
 import ./post_forms
 import ./post_screen

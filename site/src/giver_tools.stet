@@ -22,14 +22,12 @@ pub view GiverTools(post: PostPage) {
     }
   }
 
-  <div class="row">
-    if post.status is :open {
-      <a class="button" href="/posts/{post.id}/edit"><Icon name={icons.pencil}/>"Edit post"</a>
-    }
-    <button class="ghost" on.click={await withdraw()}>
-      <Icon name={icons.undo_2}/>"Withdraw post"
-    </button>
-  </div>
+  if post.status is :open {
+    <a class="button" href="/posts/{post.id}/edit"><Icon name={icons.pencil}/>"Edit post"</a>
+  }
+  <button class="ghost" on.click={await withdraw()}>
+    <Icon name={icons.undo_2}/>"Withdraw post"
+  </button>
 }
 
 pub view RepostPanel(post: PostPage) {

@@ -41,6 +41,11 @@ pub view Shell(children: view()) in Layout {
           "My giveaways"
         </NavLink>
         <NavLink section="how-it-works" icon={icons.scale}>"How it works"</NavLink>
+        if @is_organizer {
+          <NavLink section="organize" icon={icons.shield} count={@to_do.reports}>
+            "Organize"
+          </NavLink>
+        }
       </nav>
       <AccountMenu name={@name} is_organizer={@is_organizer}/>
     </header>

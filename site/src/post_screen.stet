@@ -17,6 +17,7 @@ import ./giver_tools { GiverTools, RepostPanel }
 import ./handover { HandoverPanel }
 import ./layout { Shell }
 import ./line { AskersSoFar, Line }
+import ./moderation_buttons { RemoveButton, ReportButton }
 import ./panel { Panel }
 import ./pickup_box { PickupBox }
 import ./picture { Picture }
@@ -38,7 +39,11 @@ view PostScreen(id: Text) at "/posts/{id}" in Shell {
     <Heading post={@post}/>
     <About post={@post}/>
     <div class="stack panels">
-      if @post.is_mine {
+      if @post.removal_reason is some(reason) {
+        <Panel icon={icons.shield_x} heading="An organizer removed this post">
+          <p class="note">{reason}</p>
+        </Panel>
+      } else if @post.is_mine {
         <GiverPanel post={@post} askers={@askers_so_far} handover={@handover}/>
       } else {
         <NeighborPanels post={@post} request={@request} star={@star}/>
@@ -50,7 +55,12 @@ view PostScreen(id: Text) at "/posts/{id}" in Shell {
         <Messages id={id} conversation={conversation} key={conversation.asker_id}/>
       }
       if not @ranked.is_empty() { <Line askers={@ranked}/> }
-      if @post.is_mine and not @post.status.is_finished { <GiverTools post={@post}/> }
+      if not @post.status.is_finished {
+        <div class="row">
+          if @post.is_mine { <GiverTools post={@post}/> } else { <ReportButton id={id}/> }
+          if @post.may_remove { <RemoveButton id={id} item={@post.item}/> }
+        </div>
+      }
     </div>
   </div>
 }

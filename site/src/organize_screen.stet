@@ -1,0 +1,91 @@
+// Where organizers look after the board. For anyone else its queries are refused.
+import calls
+import locale
+import extra/data_table { DataTable, FilterOption }
+import widgets/tabs
+import ../../share/progress { Status }
+import ../../src/moderation { ListedPost, ReportedPost }
+import ./badges { StatusBadge }
+import ./layout { Shell }
+import ./moderation_buttons { RemoveButton }
+import ./picture { Picture }
+
+table Tab | label: Str {
+  reports | "Reported"
+  posts   | "All posts"
+}
+
+view OrganizeScreen(edit show: Tab = :reports) at "/organize" in Shell {
+  live reported = await Server.moderation.reported()
+  live posts = await Server.moderation.all_posts()
+
+  <title>"Organize"</title>
+  <header>
+    <h1>"Organize"</h1>
+    <a class="button" href="/people">"People"</a>
+  </header>
+  <tabs.Tabs
+    id="organize"
+    aria-label="Posts"
+    items={Tab.all}
+    selected={@show}
+    on.select={@show = value}
+  >
+    view label(choice) { {choice.label} }
+  </tabs.Tabs>
+  <tabs.Panel id="organize" class="stack">
+    if @show is :posts {
+      <AllPosts posts={@posts}/>
+    } else if @reported.is_empty() {
+      <p class="empty">"No reports are waiting."</p>
+    } else {
+      for post in @reported { <ReportedCard post={post}/> }
+    }
+  </tabs.Panel>
+}
+
+view ReportedCard(post: ReportedPost) {
+  live decision = calls.deciding_on(post.reports)
+
+  <article class="card media">
+    <Picture category={post.item.category} is_small={true}/>
+    <div class="stack tight">
+      <h2><a href="/posts/{post.id}">{post.item.title}</a></h2>
+      <p class="muted">"Posted by {post.giver}"</p>
+      for i, report in post.reports key i {
+        <p class="note"><strong>"{report.reporter}: "</strong>{report.reason}</p>
+      }
+      <div class="row">
+        <button
+          aria-label="Keep {post.item.title}"
+          on.click={await Server.moderation.dismiss(post.id, @decision.seen)}
+        >
+          "Keep"
+        </button>
+        <RemoveButton id={post.id} item={post.item}/>
+      </div>
+    </div>
+  </article>
+}
+
+view AllPosts(posts: List<ListedPost>) {
+  live statuses = Status.all.map(status => FilterOption { value: status.name, label: status.label })
+  live columns = [
+    data_table.column("title", "Item", cell_class: "wrap"),
+    data_table.column("giver", "Giver"),
+    data_table.column("status", "Status", options: @statuses),
+    data_table.column("posted_at", "Posted"),
+  ]
+  live table = data_table.table(posts, post => post.id, @columns, default_sort: "-posted_at")
+
+  <DataTable table={@table} label="All posts" empty="Nothing has been posted yet.">
+    view cell(post, field) {
+      match field {
+        "title" => <a class="row-link" href="/posts/{post.id}">{post.title}</a>
+        "status" => <StatusBadge status={post.status}/>
+        "posted_at" => "{locale.moment_date(post.posted_at)}"
+        else => "{@table.cell_text(post, field)}"
+      }
+    }
+  </DataTable>
+}
