@@ -46,5 +46,6 @@ The brief leaves these open. Each says what the app does for now.
 - A giver can withdraw a post at any time before its pickup.
 - An item with nobody left in line can be posted again. That withdraws the old post, and the new one starts with no requests.
 - A post can be reported or removed until it's finished. Only organizers see who reported it.
-- A removed post, and the reason for it, are seen only by its giver and the organizers.
+- A removed or withdrawn post is seen only by its giver and the organizers.
 - Disabling an account leaves its posts and requests. An organizer can remove the posts, and a giver can move on from the requests.
+- A post has at most one photo. The page shrinks it and drops its location before sending it. Each neighbor has room for 300 MB of them.

@@ -19,14 +19,16 @@ pub fn open_posts(db: State, _user: User) -> List<(Text, Post)> {
   db.posts.all_by(it => it.closing.index).to_list()
 }
 
+// A withdrawn post is hidden too, or its giver could keep an organizer from taking it down.
 pub fn may_see_post(user: User, post: Post) -> Bool {
-  post.stage is not :removed(_) or is_giver(post, user.id) or is_organizer(user)
+  post.stage is not :removed(_) | :withdrawn or is_giver(post, user.id) or is_organizer(user)
 }
 
 pub fn visible_post(db: State, user: User, id: Str) -> Post {
   post = find_post(db, id)
-  if not may_see_post(user, post) { fail calls.not_found("An organizer has removed this post.") }
-  post
+  if may_see_post(user, post) { return post }
+  if post.stage is :withdrawn { fail calls.not_found("This post has been withdrawn.") }
+  fail calls.not_found("An organizer has removed this post.")
 }
 
 pub fn own_post(db: State, user_id: Str, id: Str) -> Post {

@@ -10,6 +10,7 @@ import ./messages
 import ./moderation
 import ./offers { candidate, hand_over, offer_next }
 import ./people { invited }
+import ./photos { add_photo }
 import ./pickups
 import ./posts { NewPost, give, wait_for_closing }
 import ./requests { ask_for }
@@ -25,6 +26,7 @@ test "each route keeps users apart" with scenarios {
     :shared("/_calls/board/list"),
     :shared("/_calls/posts/one"),
     :shared("/_calls/requests/ask"),
+    :shared("/photos/*"),
     :shared("/_calls/moderation/report"),
 
     // Every post's screen calls these, whoever is looking. Their replies are still checked.
@@ -83,6 +85,7 @@ fn give_and_ask(name: Str, user: TestClient, next_door: TestClient) {
     Server.posts.add(NewPost { item: Item { title: "Lamp" }, pickup }, Clock.now() + 100h)
   )
   _ = user.send(Server.pickups.update(lamp, Edit.of(pickup, pickup)))
+  add_photo(user, lamp)
   ask_for(next_door, lamp, "Dear {name}")
   crib = give(next_door, "Crib", 100h)
   ask_for(user, crib)

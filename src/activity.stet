@@ -8,11 +8,24 @@ import ./post { Post }
 import ./state { State }
 
 // What any list shows of a post.
-pub data Summary { id: Text, title: Text, category: Category, closes_at: Moment }
+pub data Summary {
+  id: Text,
+  title: Text,
+  category: Category,
+  photo_version: Text?,
+  closes_at: Moment,
+}
 
+// An asker keeps a withdrawn post's title, so that they know which request has ended.
 fn summary(user: User, id: Str, post: Post) -> Summary {
-  title: Text = if access.may_see_post(user, post) { post.item.title } else { "A removed post" }
-  Summary { id, title, category: post.item.category, closes_at: post.closes_at }
+  is_visible = access.may_see_post(user, post)
+  Summary {
+    id,
+    title: if is_visible or post.stage is :withdrawn { post.item.title } else { "A removed post" },
+    category: post.item.category,
+    photo_version: if is_visible { post.photo?.version } else { none },
+    closes_at: post.closes_at,
+  }
 }
 
 pub data RequestRow { post: Summary, giver: Text, standing: Standing, ahead: Int, has_star: Bool }

@@ -15,6 +15,7 @@ pub type Tie = giving | asked | starred
 pub data Card {
   key id: Text,
   item: Item,
+  photo_version: Text?,
   giver: Text,
   closes_at: Moment,
   request_count: Int,
@@ -50,6 +51,7 @@ fn card(db: State, user: User, id: Str, post: Post) -> Card {
   Card {
     id,
     item: post.item,
+    photo_version: post.photo?.version,
     giver: account.name_of(db, post.giver_id),
     closes_at: post.closes_at,
     request_count: access.request_count(db, id),

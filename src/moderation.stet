@@ -18,13 +18,21 @@ export mutation report(user: User, edit db: State, edit tx: Tx, id: Text, reason
 }
 
 pub data Report { reporter: Text, reason: Text }
-pub data ReportedPost { key id: Text, item: Item, giver: Text, reports: List<Report> }
+
+pub data ReportedPost {
+  key id: Text,
+  item: Item,
+  photo_version: Text?,
+  giver: Text,
+  reports: List<Report>,
+}
 
 // The oldest post is first.
 export query reported(staff: Staff, db: State) -> List<ReportedPost> {
   access.reported_posts(db, staff).map(((id, post)) => ReportedPost {
     id,
     item: post.item,
+    photo_version: post.photo?.version,
     giver: account.name_of(db, post.giver_id),
     reports: reports_of(db, staff, id),
   })

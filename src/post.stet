@@ -1,4 +1,5 @@
 // A post as it's saved, and what follows from how far it has got.
+import server/backend_uploads { SavedFile }
 import ../share/item { Item }
 import ../share/progress { Standing, Status }
 import ./ranking { Place }
@@ -15,10 +16,14 @@ pub type Stage = open | ranked | offered(Turn) | picked_up(Turn) | withdrawn | r
 // Why someone left the line: they gave up their place, or the giver moved on from them.
 pub type Exit = passed | missed
 
+// `version` goes in the photo's address, so that a browser notices a new one.
+pub data Photo { version: Text, file: SavedFile }
+
 // `line` is made at closing and never changes, so those who leave it are kept in `exits`.
 pub data Post {
   giver_id: Text,
   item: Item,
+  photo: Photo? = none,
   posted_at: Moment,
   closes_at: Moment,
   stage: Stage = :open,

@@ -8,7 +8,7 @@ import ../share/progress { Status }
 import ./access
 import ./account
 import ./offers
-import ./post { Post }
+import ./post { Photo, Post }
 import ./requests
 import ./state { PickupRow, State }
 
@@ -21,6 +21,7 @@ pub data NewPost { item: Item, pickup: Pickup }
 pub data PostPage {
   id: Text,
   item: Item,
+  photo_version: Text?,
   giver: Text,
   is_mine: Bool,
   posted_at: Moment,
@@ -36,6 +37,7 @@ export query one(user: User, db: State, id: Text) -> PostPage {
   PostPage {
     id,
     item: post.item,
+    photo_version: post.photo?.version,
     giver: account.name_of(db, post.giver_id),
     is_mine: access.is_giver(post, user.id),
     posted_at: post.posted_at,
@@ -47,20 +49,29 @@ export query one(user: User, db: State, id: Text) -> PostPage {
   }
 }
 
-export query own_item(user: User, db: State, id: Text) -> Item {
-  access.own_post(db, user.id, id).item
+pub data EditablePost { item: Item, photo_version: Text? }
+
+export query to_edit(user: User, db: State, id: Text) -> EditablePost {
+  post = access.own_post(db, user.id, id)
+  EditablePost { item: post.item, photo_version: post.photo?.version }
 }
 
 // Returns the new post's id.
 export mutation add(edit db: State, edit tx: Tx, new_post: NewPost, closes_at: Moment) -> Text {
-  publish(edit db, edit tx, new_post, closes_at)
+  publish(edit db, edit tx, new_post, none, closes_at)
 }
 
-fn publish(edit db: State, edit tx: Tx, new_post: NewPost, closes_at: Moment) -> Text {
+fn publish(
+  edit db: State,
+  edit tx: Tx,
+  new_post: NewPost,
+  photo: Photo?,
+  closes_at: Moment,
+) -> Text {
   NewPost { item, pickup } = new_post
   check_closing_time(closes_at, tx.now)
   id = tx.new_id()
-  db.posts.insert(id, Post { giver_id: tx.user_id, item, posted_at: tx.now, closes_at })
+  db.posts.insert(id, Post { giver_id: tx.user_id, item, photo, posted_at: tx.now, closes_at })
   db.pickups.insert(id, Private(tx.user_id, PickupRow { pickup }))
   id
 }
@@ -90,7 +101,7 @@ export mutation repost(edit db: State, edit tx: Tx, id: Text, closes_at: Moment)
 
   pickup = access.pickup(db, tx.user_id, id) else panic("an unfinished post has its address")
   db.finish_post(id, :withdrawn)
-  publish(edit db, edit tx, NewPost { item: post.item, pickup }, closes_at)
+  publish(edit db, edit tx, NewPost { item: post.item, pickup }, post.photo, closes_at)
 }
 
 fn check_closing_time(closes_at: Moment, now: Moment) {

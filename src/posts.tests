@@ -107,7 +107,7 @@ test "withdrawing a post ends its offer, and gives the star back" with test_tabs
     tab.click("Withdraw it")
     expect tab.is_visible("You withdrew this post")
     expect not sees_address(bo, lamp) and starred_title(bo) is none
-    expect bo.open_tab("/posts/{lamp}").is_visible("This is no longer available")
+    expect bo.open_tab("/posts/{lamp}").is_visible("This post has been withdrawn.")
   })
 }
 

@@ -2,6 +2,7 @@
 import server/backend
 import server/http
 import server/jobs
+import server/verbs { Verbs }
 import ./account
 import ./account_mail
 import ./activity
@@ -12,6 +13,7 @@ import ./messages
 import ./moderation
 import ./offers
 import ./people
+import ./photos
 import ./pickups
 import ./posts
 import ./requests
@@ -36,11 +38,13 @@ pub fn add(edit router: backend.Router) {
   moderation.add_routes(edit router)
   offers.add_routes(edit router)
   people.add_routes(edit router)
+  photos.add_routes(edit router)
   pickups.add_routes(edit router)
   posts.add_routes(edit router)
   requests.add_routes(edit router)
   reset.add_routes(edit router)
   stars.add_routes(edit router)
+  router.stream("GET /photos/:id", photos.send)
   backend.add_sign_out(edit router, database)
   router.background(
     () => jobs.when_due(database, db => db.posts.times(it => it.closing), closing.close)

@@ -35,7 +35,8 @@ pub fn posts_are_fixed(before: State, after: State) -> Bool {
 
 pub fn edits_are_fair(before: State, after: State, tx: Tx) -> Bool {
   each_edited_post(before, after, (was, post) => {
-    post.item == was.item or (was.giver_id == tx.user_id and was.is_taking_requests(tx.now))
+    is_same = post.item == was.item and post.photo?.version == was.photo?.version
+    is_same or (was.giver_id == tx.user_id and was.is_taking_requests(tx.now))
   })
 }
 

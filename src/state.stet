@@ -1,5 +1,6 @@
 // What the server saves. Rows are held in memory, and each change is synced to a log on disk before
 // the reply is sent. rules.stet says how they may change.
+import server/attachments
 import server/members
 import server/private_rows { Private }
 import server/saved_state
@@ -89,11 +90,13 @@ pub const store_options: saved_state.Options = saved_state.Options {
     names: :confirmed_emails,
     top_role: Role.admin.rank(),  // So that an admin who leaves can be removed by another.
   },
+  files: attachments.Options { max_bytes_per_owner: 300_000_000, max_files_per_owner: 2_000 },
 }
 
 pub State is saved_state.Stored {
   keeps_members = true
   keeps_jobs = true
+  keeps_files = true
   staff_role = Role.organizer.rank()  // The lowest rank for an export that takes `Staff`.
 
   // This runs after every change, whichever mutation, job or sign-up made it. If a rule is broken,

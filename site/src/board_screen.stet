@@ -61,7 +61,7 @@ view CategoryChips(chosen: Category?, on.choose: Category?) {
 
 view PostCard(card: Card) {
   <li class="post-card">
-    <Picture category={card.item.category}/>
+    <Picture id={card.id} photo_version={card.photo_version} category={card.item.category}/>
     if card.tie is some(tie) {
       <span class="badge corner">
         match tie {

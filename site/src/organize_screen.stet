@@ -48,7 +48,12 @@ view ReportedCard(post: ReportedPost) {
   live decision = calls.deciding_on(post.reports)
 
   <article class="card media">
-    <Picture category={post.item.category} is_small={true}/>
+    <Picture
+      id={post.id}
+      photo_version={post.photo_version}
+      category={post.item.category}
+      is_small={true}
+    />
     <div class="stack tight">
       <h2><a href="/posts/{post.id}">{post.item.title}</a></h2>
       <p class="muted">"Posted by {post.giver}"</p>

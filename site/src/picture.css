@@ -1,4 +1,5 @@
 .picture {
+  position: relative;
   display: grid;
   place-items: center;
   aspect-ratio: var(--picture-shape, 3 / 2);
@@ -13,6 +14,7 @@
   .picture { --halo: #fff1; color: oklch(.84 .07 var(--hue)); background-color: oklch(.3 .04 var(--hue)) }
 }
 
+img { position: absolute; inset: 0; width: 100%; height: 100%; object-fit: var(--photo-fit, cover) }
 .drawing { width: auto; height: 40%; stroke-width: 1.1 }
 .thumbnail { flex: none; width: 3.5rem; aspect-ratio: 1; border-radius: var(--radius) }
 .thumbnail .drawing { stroke-width: 1.6 }

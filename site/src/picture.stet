@@ -1,4 +1,4 @@
-// What stands for a thing on a card or a row.
+// A post's photo, or else a drawing for its category.
 import icons { Icon }
 import ../../share/item { Category }
 
@@ -14,8 +14,12 @@ pub table icon_for(category: Category) -> icons.Drawing {
   :other       => icons.gift
 }
 
-pub view Picture(category: Category, is_small: Bool = false) {
+pub view Picture(id: Str, photo_version: Text?, category: Category, is_small: Bool = false) {
   <div class="picture picture-{category.name}" class.thumbnail={is_small}>
-    <Icon name={icon_for(category)} class="drawing"/>
+    if photo_version is some(version) {
+      <img src="/photos/{id}?v={version}" alt="" loading="lazy"/>
+    } else {
+      <Icon name={icon_for(category)} class="drawing"/>
+    }
   </div>
 }

@@ -7,11 +7,22 @@ import time
 import widgets/toasts
 import ../../share/item { Category, Condition, Item }
 import ../../share/pickup { Pickup }
+import ../../src/photos
 import ../../src/posts { NewPost }
 import ./layout { Field, Shell }
+import ./photo_field { PhotoField }
 
 view GiveScreen() at "/give" in Shell {
   var draft = Draft<NewPost>.blank()
+  var photo: File? = none
+
+  // The post is already saved, so a failure here mustn't leave the form to be sent again.
+  fn send_photo(id: Text) {
+    chosen = @photo else return
+    await Server.photos.set(id, chosen) catch _ {
+      toasts.show("Your photo wasn't saved. Edit the post to add it.", kind: :warning, duration: 0s)
+    }
+  }
 
   <title>"Give something"</title>
   <form
@@ -20,12 +31,22 @@ view GiveScreen() at "/give" in Shell {
     key={1}
     on.submit={
       id = await Server.posts.add(form)
+      await send_photo(id)
       toasts.show("It's on the board.", kind: :success)
       router.push("/posts/{id}")
     }
   >
     <h1>"Give something"</h1>
-    <div class="card stack"><ItemFields item={edit @draft.item}/></div>
+    <div class="card stack">
+      <ItemFields item={edit @draft.item}/>
+      <PhotoField
+        has_photo={@photo is not none}
+        on.choose={@photo = value}
+        on.remove={@photo = none}
+      >
+        if @photo is some(chosen) { <img file={chosen} alt="Your photo"/> }
+      </PhotoField>
+    </div>
     <div class="card stack"><ClosingField/></div>
     <div class="card stack">
       <p class="row muted">
@@ -39,8 +60,8 @@ view GiveScreen() at "/give" in Shell {
 }
 
 view EditScreen(id: Text) at "/posts/{id}/edit" in Shell {
-  live item = await Server.posts.own_item(id)
-  var draft = Draft.of(@item)
+  live post = await Server.posts.to_edit(id)
+  var draft = Draft.of(@post.item)
 
   <title>"Edit your post"</title>
   <form
@@ -53,7 +74,19 @@ view EditScreen(id: Text) at "/posts/{id}/edit" in Shell {
     }
   >
     <h1>"Edit your post"</h1>
-    <div class="card stack"><ItemFields item={edit @draft}/></div>
+    <div class="card stack">
+      <ItemFields item={edit @draft}/>
+      <PhotoField
+        has_photo={@post.photo_version is not none}
+        on.choose={await Server.photos.set(id, value)}
+        on.remove={await Server.photos.remove(id)}
+      >
+        if @post.photo_version is some(version) {
+          <img src="/photos/{id}?v={version}" alt="Your photo"/>
+        }
+      </PhotoField>
+      <small class="muted">"A change to the photo is saved at once."</small>
+    </div>
     <footer>
       <button class="primary">"Save"</button>
       <button type="button" on.click={router.push("/posts/{id}")}>"Cancel"</button>

@@ -4,7 +4,12 @@ import ./picture { Picture }
 // A post in a list. `children` is the line under its title.
 pub view PostRow(post: Summary, badges: view(), children: view()) {
   <li>
-    <Picture category={post.category} is_small={true}/>
+    <Picture
+      id={post.id}
+      photo_version={post.photo_version}
+      category={post.category}
+      is_small={true}
+    />
     <div class="words">
       <a href="/posts/{post.id}">{post.title}</a>
       <small class="muted">children()</small>

@@ -15,4 +15,5 @@
 .facts { display: flex; flex-wrap: wrap; gap: .25rem 1.25rem; padding: 0; color: var(--muted-foreground) }
 .facts li { display: flex; align-items: center; gap: .4rem; margin: 0 }
 .frame { overflow: hidden; border-radius: calc(var(--radius) * 1.5) }
+.frame:has(:global(img)) { --picture-shape: 1; --photo-fit: contain }
 .description { font-size: 1.05rem; white-space: pre-line }

@@ -126,7 +126,9 @@ view Heading(post: PostPage) {
 
 view About(post: PostPage) {
   <div class="stack about">
-    <div class="frame"><Picture category={post.item.category}/></div>
+    <div class="frame">
+      <Picture id={post.id} photo_version={post.photo_version} category={post.item.category}/>
+    </div>
     if not post.item.description.is_blank() { <p class="description">{post.item.description}</p> }
     <p class="row muted">
       <Avatar name={post.giver}/>

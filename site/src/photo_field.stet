@@ -1,0 +1,53 @@
+// Choosing a post's photo.
+import browser
+import calls
+import icons { Icon }
+import uploads
+
+// `children` is the preview. `on.choose` is given a copy that's ready to send.
+pub view PhotoField(has_photo: Bool, on.choose: File, on.remove, children: view()) {
+  fn choose(files: List<File>) {
+    original = files.first() else return
+    photo = await redrawn(original) catch _ {
+      fail calls.invalid("That file couldn't be read as a picture. Try a JPEG or a PNG.")
+    }
+
+    await on.choose(photo)
+  }
+
+  <uploads.DropZone class="photo-field" on.files={await choose(value)}>
+    if has_photo { <div class="preview">children()</div> }
+    <div class="row">
+      <uploads.FileButton accept="image/*" multiple={false} on.files={await choose(value)}>
+        <Icon name={icons.camera}/>
+        if has_photo { "Change the photo" } else { "Add a photo" }
+      </uploads.FileButton>
+      if has_photo {
+        <button type="button" class="ghost" on.click={await on.remove()}>"Remove the photo"</button>
+      }
+    </div>
+    <small class="muted">"Everyone sees it, so keep your house number out of the picture."</small>
+  </uploads.DropZone>
+}
+
+const longest_side = 1200
+
+// A phone's photo records where it was taken, which would give away the pickup address. Drawing it
+// afresh keeps only its pixels, and makes it small enough for a board full of them.
+fn redrawn(original: File) -> File {
+  bitmap = await window.create_image_bitmap(original)
+  longest = max(longest_side, max(bitmap.width, bitmap.height))
+  width = max(1, bitmap.width * longest_side / longest)
+  height = max(1, bitmap.height * longest_side / longest)
+
+  canvas = OffscreenCanvas(width, height)
+  pen = canvas.get_context("2d") else panic("a new canvas has a 2D context")
+  pen.fill_style = "white"  // A JPEG would show the clear parts as black.
+  pen.fill_rect(0, 0, width, height)
+  pen.draw_image(bitmap, 0, 0, width, height)
+  File(
+    [await canvas.convert_to_blob(type: "image/jpeg", quality: 0.85)],
+    "photo.jpg",
+    type: "image/jpeg",
+  )
+}

@@ -1,0 +1,74 @@
+import calls { Seen }
+import test_tabs { css }
+import server/scenarios { TestClient, anonymous, becomes_true }
+import ../share/item { Item }
+import ./account { joined, signed_in }
+import ./board
+import ./main { play }
+import ./moderation
+import ./posts { give, wait_for_closing }
+
+with scenarios
+
+// Its metadata says "Taken at 12 Elm Street".
+const lamp_png: [u8] = embed "../test/samples/lamp.png"
+
+pub fn add_photo(giver: TestClient, id: Str, bytes: [u8] = lamp_png) {
+  giver.send(Server.photos.set(id, calls.Upload {
+    client_file_name: "a.png",
+    client_content_type: "image/png",
+    bytes,
+  }))
+}
+
+test "a photo is posted without where it was taken, and can be removed" with test_tabs {
+  play(() => {
+    (ann, bo) = (joined("ann"), joined("bo"))
+    tab = ann.open_tab("/give")
+    tab.add_file("lamp.png", "image/png", lamp_png)
+    tab.drop_files(css(".photo-field"), ["lamp.png"])
+    expect becomes_true(10s, () => tab.is_visible("Change the photo"))
+    tab.type("What is it?", "Lamp")
+    tab.type("Pickup address", "12 Elm Street")
+    tab.click("Post it")
+    expect becomes_true(10s, () => tab.count(css(".picture img")) == 1)
+
+    id = bo.send(Server.board.list()).cards[0].id
+    served = bo.get("/photos/{id}")
+    expect served.header("content-type") == "image/jpeg"
+    expect lamp_png.contains("Elm Street") and not served.bytes().contains("Elm Street")
+
+    tab.click("Edit post")
+    tab.click("Remove the photo")
+    expect bo.get("/photos/{id}").status() == 404
+  })
+}
+
+test "a file that isn't a picture is refused, by the page and by the server" with test_tabs {
+  play(() => {
+    ann = joined("ann")
+    tab = ann.open_tab("/give")
+    tab.add_file("notes.png", "image/png", "Not a picture")
+    tab.drop_files(css(".photo-field"), ["notes.png"])
+    expect becomes_true(10s, () => tab.has_text(css("body"), "couldn't be read as a picture"))
+    expect add_photo(ann, give(ann, "Lamp"), "<script>") fails e
+      and e.message == "Choose a picture."
+  })
+}
+
+test "only the giver sets a photo, until closing, and it's seen by those who see the post" {
+  play(() => {
+    (ann, bo) = (joined("ann"), joined("bo"))
+    lamp = give(ann, "Lamp")
+    expect add_photo(bo, lamp) fails e and e.message == "Only the giver can do that."
+    add_photo(ann, lamp)
+    wait_for_closing()
+    expect ann.send(Server.photos.remove(lamp)) fails e and e.message == "This post has closed."
+
+    again = ann.send(Server.posts.repost(lamp, Clock.now() + 2h))
+    expect bo.get("/photos/{again}").status() == 200
+    expect anonymous().get("/photos/{again}").status() == 401
+    signed_in("admin").send(Server.moderation.remove(again, Seen.of(Item { title: "Lamp" }), "No"))
+    for id in [lamp, again] { expect bo.get("/photos/{id}").status() == 404 }
+  })
+}
