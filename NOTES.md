@@ -49,3 +49,4 @@ The brief leaves these open. Each says what the app does for now.
 - A removed or withdrawn post is seen only by its giver and the organizers.
 - Disabling an account leaves its posts and requests. An organizer can remove the posts, and a giver can move on from the requests.
 - A post has at most one photo. The page shrinks it and drops its location before sending it. Each neighbor has room for 300 MB of them.
+- A giver is emailed when their post closes or is removed, and when their offer is turned down. An asker is emailed when they get an offer or lose it. Both are emailed about messages, but not about one that follows the same sender's within 15 minutes.

@@ -1,5 +1,6 @@
 // Once a post's closing time has come, a job ranks its askers.
 import server/saved_state { Tx }
+import ./news
 import ./ranking { Place }
 import ./state { State }
 
@@ -17,4 +18,5 @@ pub fn close(edit db: State, edit tx: Tx, id: Str) {
   post.line = ranking.rank(places)
   post.stage = :ranked
   db.posts.put(id, post)
+  news.tell(edit tx, post.giver_id, :closed, id)
 }

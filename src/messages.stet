@@ -4,6 +4,7 @@ import server/backend { Tx, User }
 import server/private_rows { Private }
 import ./access
 import ./account
+import ./news
 import ./state { Message, State }
 
 pub type MessageText = state.MessageText
@@ -28,8 +29,17 @@ export query for_post(user: User, db: State, id: Text) -> Conversation? {
 
 // `asker_id` is the conversation's, so that a late message can't reach the next person in line.
 export mutation send(edit db: State, edit tx: Tx, id: Text, asker_id: Text, text: MessageText) {
-  if not (access.parties_to_offer(db, tx.user_id, id) is some(parties) and parties.1 == asker_id) {
-    fail calls.forbidden("You can only send messages while the offer lasts.")
+  refusal = calls.forbidden("You can only send messages while the offer lasts.")
+  (giver_id, offered_id) = access.parties_to_offer(db, tx.user_id, id) else fail refusal
+  if offered_id != asker_id { fail refusal }
+
+  // A quick run of messages from one person makes one email.
+  is_follow_up = access.messages(db, tx.user_id, id).last() is some(last)
+    and last.author_id == tx.user_id
+    and tx.now < last.sent_at + 15m
+  if not is_follow_up {
+    reader_id = if tx.user_id == giver_id { asker_id } else { giver_id }
+    news.tell(edit tx, reader_id, :messaged, id)
   }
 
   message = Message { author_id: tx.user_id, text, sent_at: tx.now }

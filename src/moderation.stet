@@ -6,6 +6,7 @@ import ../share/item { Item }
 import ../share/progress { Status }
 import ./access
 import ./account
+import ./news
 import ./offers
 import ./state { State }
 
@@ -49,11 +50,20 @@ export mutation dismiss(staff: Staff, edit db: State, id: Text, seen: Seen<List<
   _ = db.reports.remove_range(:under(id))
 }
 
-export mutation remove(staff: Staff, edit db: State, id: Text, seen: Seen<Item>, reason: Reason) {
+export mutation remove(
+  staff: Staff,
+  edit db: State,
+  edit tx: Tx,
+  id: Text,
+  seen: Seen<Item>,
+  reason: Reason,
+) {
   post = access.post_to_moderate(db, staff, id)
   offers.check_unfinished(post)
   seen.check_unchanged(post.item)
   db.finish_post(id, :removed(reason))
+  news.tell(edit tx, post.giver_id, :removed, id)
+  news.call_off_offer(edit tx, post, id)
 }
 
 pub data ListedPost { id: Text, title: Text, giver: Text, status: Status, posted_at: Moment }

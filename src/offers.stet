@@ -4,6 +4,7 @@ import server/backend { Now, Tx, User }
 import ../share/progress { Standing }
 import ./access
 import ./account
+import ./news
 import ./post { Post, Turn }
 import ./state { State }
 
@@ -37,6 +38,7 @@ export mutation offer(edit db: State, edit tx: Tx, seen: Seen<Candidate>) {
   check_next(post, asker_id)
   post.stage = :offered(Turn { asker_id, at: tx.now })
   db.posts.put(post_id, post)
+  news.tell(edit tx, asker_id, :offered, post_id)
 }
 
 fn check_next(post: Post, asker_id: Str) {
@@ -70,6 +72,7 @@ export mutation move_on(edit db: State, edit tx: Tx, seen: Seen<Candidate>) {
   post.stage = :ranked
   post.exits[asker_id] = :missed
   db.posts.put(post_id, post)
+  news.tell(edit tx, asker_id, :offer_ended, post_id)
 }
 
 // An asker gives up their place. `seen` keeps them from turning down an offer that has just come.
@@ -79,7 +82,11 @@ export mutation pass(edit db: State, edit tx: Tx, id: Text, seen: Seen<Standing>
   if not post.is_undecided_for(tx.user_id) { fail calls.invalid("You're no longer in this line.") }
   seen.check_unchanged(post.standing_of(tx.user_id))
 
-  if post.is_offered_to(tx.user_id) { post.stage = :ranked }
+  if post.is_offered_to(tx.user_id) {
+    post.stage = :ranked
+    news.tell(edit tx, post.giver_id, :passed, id)
+  }
+
   post.exits[tx.user_id] = :passed
   db.posts.put(id, post)
 }

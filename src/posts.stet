@@ -7,6 +7,7 @@ import ../share/pickup { Pickup }
 import ../share/progress { Status }
 import ./access
 import ./account
+import ./news
 import ./offers
 import ./post { Photo, Post }
 import ./requests
@@ -89,6 +90,7 @@ export mutation withdraw(edit db: State, edit tx: Tx, id: Text, seen: Seen<Statu
   offers.check_unfinished(post)
   seen.check_unchanged(post.status())
   db.finish_post(id, :withdrawn)
+  news.call_off_offer(edit tx, post, id)
 }
 
 // Gives an item that nobody took a new post, so that everyone starts level. Returns its id.

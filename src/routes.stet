@@ -11,6 +11,7 @@ import ./board
 import ./closing
 import ./messages
 import ./moderation
+import ./news
 import ./offers
 import ./people
 import ./photos
@@ -21,7 +22,6 @@ import ./reset
 import ./stars
 import ./state { database }
 
-// To keep one user from filling the server, add `calls_per_tenant` (`stet doc OVERLOAD`).
 pub fn config() -> http.Config {
   http.Config {
     logged_params: ["id"],  // The log shows each mutation's id, so it mustn't be a secret.
@@ -51,6 +51,7 @@ pub fn add(edit router: backend.Router) {
   )
   router.background(() => account_mail.send_codes(database))
   router.background(() => account_mail.send_links(database))
+  router.background(() => news.send_all())
 }
 
 // Says who sent each request.

@@ -1,0 +1,68 @@
+// Emails a neighbor when there's something for them to do, so that nobody has to watch the board.
+// Mail outlasts an offer, so it never has a pickup address or a message in it.
+import error
+import json { Json }
+import smtp
+import server/jobs
+import server/mail
+import server/saved_state { Tx }
+import ./mail_settings { Mailer }
+import ./post { Post }
+import ./state { database }
+
+pub table News | subject: Str                          | advice: Str {
+  closed       | "Your post has closed"                | "See who asked, and what to do next."
+  offered      | "You've been offered something"       | "It's held for you for 24 hours."
+  passed       | "A neighbor has passed on your offer" | "See who's next in line."
+  offer_ended  | "An offer to you has ended"           | "Please don't go to pick it up."
+  messaged     | "You have a message about a pickup"   | "Read it and reply on the post."
+  removed      | "An organizer has removed your post"  | "The post has their reason."
+}
+
+pub News is Json
+
+data Letter { news: News, user_id: Text, post_id: Text }
+
+Letter is Json { is_saved = true }
+
+data Letters {}
+
+Letters is jobs.Queue {
+  name = "news"
+  Value = Letter
+}
+
+// The email is saved with the change that caused it, so a crash or an outage doesn't lose it.
+pub fn tell(edit tx: Tx, user_id: Str, news: News, post_id: Str) {
+  Letters {}.add(edit tx, user_id, Letter { news, user_id, post_id })
+}
+
+// Keeps whoever had the offer from making the trip. `post` is as it was before the change.
+pub fn call_off_offer(edit tx: Tx, post: Post, post_id: Str) {
+  if post.stage is :offered(offer) { tell(edit tx, offer.asker_id, :offer_ended, post_id) }
+}
+
+// Sends the emails until the server stops. account_mail.stet logs what's wrong with the settings.
+pub fn send_all() {
+  (mailer, site_url) = (mail_settings.mailer(), mail_settings.site_url()) catch _ { return }
+  Letters {}.run_calls(database, :one_peer, job => send(mailer, site_url, job.value))
+}
+
+// If this fails, it's called again later, by when the offer may have ended.
+fn send(mailer: Mailer, site_url: Href, letter: Letter) {
+  member = database.members().get(letter.user_id) else return
+  post = database.state().posts.get(letter.post_id) else return
+  if member.disabled or (letter.news is :offered and not post.is_offered_to(member.id)) { return }
+
+  address =
+    smtp.Address.parse_international(member.name) else fail jobs.give_up(error.other("bad address"))
+  link: Href = "{site_url}/posts/{letter.post_id}"
+  message = smtp.Mail {
+    sender: smtp.Mailbox { name: "Free to a Good Home", address: mailer.sender },
+    to: [smtp.Mailbox { name: "", address }],
+    subject: letter.news.subject,
+    text: "{letter.news.subject}: {post.item.title}\n\n{letter.news.advice}\n\n{link}\n",
+  }
+
+  with mail.Transport = mailer.relay { jobs.require_sent(mail.try_send("", message)) }
+}

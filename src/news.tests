@@ -1,0 +1,67 @@
+import calls { Seen }
+import server/scenarios { Checkpoint, checkpoint, last_as_reply, wait }
+import ../share/item { Item }
+import ./account { joined, signed_in }
+import ./main { play }
+import ./messages
+import ./moderation
+import ./offers { Street, candidate, closed_lamp, offer_next }
+import ./posts { give, wait_for_closing }
+
+with scenarios
+
+fn emails_to(name: Str, since: Checkpoint) -> List<Text> {
+  wait(20s)
+  since.outgoing_calls("MAIL {name}@example.com").map(call => last_as_reply([call]).body)
+}
+
+fn headlines(name: Str, since: Checkpoint) -> List<Text> {
+  emails_to(name, since).map(body => Text(body.lines()[0]))
+}
+
+test "a giver hears that their post has closed, with a link to it" {
+  play(() => {
+    (lamp, since) = (give(joined("ann"), "Lamp"), checkpoint())
+    wait_for_closing()
+    expect headlines("ann", since) == ["Your post has closed: Lamp"]
+    expect emails_to("ann", since)[0].contains("https://app.example/posts/{lamp}")
+  })
+}
+
+test "an offer, a run of messages and a pass each send one email, with no address in it" {
+  play(() => {
+    Street { ann, bo, lamp, .. } = closed_lamp()
+    (since, bo_id) = (checkpoint(), candidate(ann, lamp).value.asker_id)
+    offer_next(ann, lamp)
+    expect headlines("bo", since) == ["You've been offered something: Lamp"]
+    for _ in 0..3 {
+      ann.send(Server.messages.send(lamp, bo_id, "It's 12 Elm Street"))
+    }
+
+    expect headlines("bo", since)[1..] == ["You have a message about a pickup: Lamp"]
+    bo.send(Server.offers.pass(lamp, Seen.of(:offered)))
+    expect headlines("ann", since) == ["A neighbor has passed on your offer: Lamp"]
+    expect headlines("cy", since).is_empty()
+    expect since.places_reached("Elm Street").is_empty()
+  })
+}
+
+test "whoever has the offer hears that it has ended, however that happens" {
+  play(() => {
+    Street { ann, lamp, .. } = closed_lamp()
+    offer_next(ann, lamp)
+    wait(24h)
+    since = checkpoint()
+    match each("move on", "withdraw", "remove") {
+      "move on" => ann.send(Server.offers.move_on(candidate(ann, lamp)))
+      "withdraw" => ann.send(Server.posts.withdraw(lamp, Seen.of(:offered)))
+      else => {
+        signed_in("admin")
+          .send(Server.moderation.remove(lamp, Seen.of(Item { title: "Lamp" }), "Unsafe"))
+        expect headlines("ann", since) == ["An organizer has removed your post: Lamp"]
+      }
+    }
+
+    expect headlines("bo", since) == ["An offer to you has ended: Lamp"]
+  })
+}
