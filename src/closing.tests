@@ -1,12 +1,15 @@
 import test_tabs { css }
 import server/scenarios { TestClient, kill, start, wait }
+import ../share/item { Item }
 import ./account { joined, signed_in }
 import ./askers
 import ./board
 import ./main { play }
+import ./post { Post, Turn }
 import ./posts { give, wait_for_closing }
 import ./requests { ask_for }
 import ./stars { put_star }
+import ./state { Request }
 
 with scenarios
 
@@ -55,4 +58,18 @@ test "a post whose time came while the server was down is closed when it starts"
     wait(2s)
     expect names_in_line(ann, lamp) == ["cy", "bo"]
   })
+}
+
+test "a job that runs late doesn't count a gift that was picked up after closing" {
+  (posted_at, closes_at) = (Moment.epoch(), Moment.epoch() + 2h)
+  lamp = Post { giver_id: "ann", item: Item { title: "Lamp" }, posted_at, closes_at }
+  var db = State {}, tx = saved_state.fake_tx("", closes_at + 1h)
+  db.posts.insert("lamp", lamp)
+  db.requests.insert(("lamp", "bo"), Request { note: "", asked_at: posted_at, number: 1 })
+  for at in [closes_at - 1h, closes_at - 1s, closes_at + 1s] {
+    db.posts.insert("{at}", Post { ..lamp, stage: :picked_up(Turn { asker_id: "bo", at }) })
+  }
+
+  close(edit db, edit tx, "lamp")
+  expect db.posts.get("lamp") is some(closed) and closed.line[0].gifts == 2
 }

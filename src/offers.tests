@@ -151,6 +151,23 @@ test "if someone passes just as their pickup is recorded, only one of the two ha
   })
 }
 
+test "a pickup counts as one gift, even if the server crashes or its disk fails" {
+  set_time_limit(5m)
+  play(() => {
+    Street { ann, bo, lamp, .. } = closed_lamp()
+    offer_next(ann, lamp)
+    same_call = ann.with_header("idempotency-key", "the-pickup")
+    recording = Server.offers.record_pickup(candidate(ann, lamp))
+    _ = simulate(() => same_call.post_call(recording))
+    same_call.send(recording)
+
+    crib = give(ann, "Crib")
+    ask_for(bo, crib)
+    wait_for_closing()
+    expect ann.send(Server.askers.line(crib))[0].gifts == 1
+  })
+}
+
 // ## Through the page
 
 test "an item is offered, turned down, offered again and picked up" with test_tabs {
