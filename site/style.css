@@ -24,6 +24,13 @@ h1, h2, p { overflow-wrap: anywhere }
 .note { padding-inline-start: .75rem; border-inline-start: 3px solid var(--border); white-space: pre-line }
 .short-form { max-width: 28rem }
 
+/* A tablet has the nav in its top bar, with no room for its icons or the names beside it. */
+@media (48rem < width < 68rem) {
+  .brand span, .account-menu .wide-only, .nav-icon svg { display: none }
+  .shell .nav-icon { display: contents }
+  .shell .count { position: static }
+}
+
 .nav-icon { position: relative; display: grid }
 .nav-icon svg { width: 1.2rem; height: 1.2rem }
 .count {

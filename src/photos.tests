@@ -34,7 +34,7 @@ test "a photo is posted without where it was taken, and can be removed" with tes
     expect becomes_true(10s, () => tab.count(css(".picture img")) == 1)
 
     id = bo.send(Server.board.list()).cards[0].id
-    served = bo.get("/photos/{id}")
+    served = bo.get(tab.attribute(css(".picture img"), "src") else never)
     expect served.header("content-type") == "image/jpeg"
     expect lamp_png.contains("Elm Street") and not served.bytes().contains("Elm Street")
 

@@ -3,7 +3,7 @@ import ../../share/progress { Standing, Status }
 
 pub view StatusBadge(status: Status) {
   <span
-    class="badge progress"
+    class="badge"
     class.success={status is :open | :picked_up}
     class.warning={status.needs_giver()}
     class.danger={status is :removed}
@@ -13,7 +13,7 @@ pub view StatusBadge(status: Status) {
 }
 
 pub view StandingBadge(standing: Standing) {
-  <span class="badge progress" class.success={standing is :offered | :received}>
+  <span class="badge" class.success={standing is :offered | :received}>
     {standing.label}
   </span>
 }

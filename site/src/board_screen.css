@@ -4,10 +4,14 @@
 .chips button { flex: none; border-radius: 2rem; font-size: .875rem }
 .chips button[aria-pressed=true] { background: var(--primary); color: var(--primary-foreground) }
 
+@media (width > 48rem) {
+  .chips { flex-wrap: wrap }
+}
+
 .total { margin-bottom: .75rem }
 .cards {
   display: grid;
-  grid-template-columns: repeat(auto-fill, minmax(min(15rem, 44%), 1fr));
+  grid-template-columns: repeat(auto-fill, minmax(min(14rem, 44%), 1fr));
   gap: clamp(.75rem, 2vw, 1.25rem);
   padding: 0;
   list-style: none;

@@ -33,7 +33,9 @@ pub view Shell(children: view()) in Layout {
 
   <div class="shell">
     <header>
-      <a class="brand" href="/"><Icon name={icons.house_heart}/>"Free to a Good Home"</a>
+      <a class="brand" href="/" aria-label="Free to a Good Home">
+        <Icon name={icons.house_heart}/><span>"Free to a Good Home"</span>
+      </a>
       <nav>
         <NavLink section="" icon={icons.layout_grid}>"Board"</NavLink>
         <NavLink section="requests" icon={icons.hand} count={@to_do.offers}>"My requests"</NavLink>

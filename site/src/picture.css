@@ -14,6 +14,7 @@
   .picture { --halo: #fff1; color: oklch(.84 .07 var(--hue)); background-color: oklch(.3 .04 var(--hue)) }
 }
 
+.picture:has(img) { background: var(--secondary) }
 img { position: absolute; inset: 0; width: 100%; height: 100%; object-fit: var(--photo-fit, cover) }
 .drawing { width: auto; height: 40%; stroke-width: 1.1 }
 .thumbnail { flex: none; width: 3.5rem; aspect-ratio: 1; border-radius: var(--radius) }

@@ -95,7 +95,12 @@ view EditScreen(id: Text) at "/posts/{id}/edit" in Shell {
 }
 
 view ItemFields(edit item: Draft<Item>) {
-  <Field label="What is it?" value={edit @item.title} placeholder="Oak bookshelf" required/>
+  <Field
+    label="What is it?"
+    value={edit @item.title}
+    placeholder="Such as an oak bookshelf"
+    required
+  />
   <div>
     <label>
       "Description"
@@ -126,7 +131,7 @@ view ItemFields(edit item: Draft<Item>) {
   <Field
     label="Roughly where"
     hint="Everyone sees this, so name a landmark and not your address."
-    placeholder="Near the library"
+    placeholder="Such as near the library"
     value={edit @item.area}
   />
 }

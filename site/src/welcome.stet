@@ -41,7 +41,7 @@ view HowItWorksScreen() at "/how-it-works" in Shell {
       "The giver does. Others in the same line see your star, your count of gifts and when you asked, without your name."
     </Question>
     <Question question="What if a post isn't suitable?">
-      "Report it from its page. An organizer can remove it, and the giver isn't told who reported it."
+      "Report it from its page. Only the organizers read reports, and they can remove a post."
     </Question>
   </dl>
 }
