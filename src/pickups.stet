@@ -6,7 +6,14 @@ import ../share/pickup { Pickup }
 import ./access
 import ./state { PickupRow, State }
 
-export query for_post(user: User, db: State, id: Text) -> Pickup? { access.pickup(db, user.id, id) }
+export query for_post(user: User, db: State, id: Text) -> Pickup? {
+  claim if succeeds and result is not none {
+    db.posts.get(id) is some(post)
+      and (post.giver_id == user.id or post.standing_of(user.id) is :offered)
+  }
+
+  access.pickup(db, user.id, id)
+}
 
 export mutation update(edit db: State, edit tx: Tx, id: Text, change: Edit<Pickup>) -> Pickup {
   _ = access.own_post(db, tx.user_id, id)

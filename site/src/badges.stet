@@ -13,7 +13,5 @@ pub view StatusBadge(status: Status) {
 }
 
 pub view StandingBadge(standing: Standing) {
-  <span class="badge" class.success={standing is :offered | :received}>
-    {standing.label}
-  </span>
+  <span class="badge" class.success={standing is :offered | :received}>{standing.label}</span>
 }
