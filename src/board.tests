@@ -48,7 +48,7 @@ test "a search and a category narrow the board together" with test_tabs {
   })
 }
 
-test "the second page starts where the first one ends" {
+test "the second page starts where the first one ends" with test_tabs {
   play(() => {
     ann = joined("ann")
     for number in 1..=26 { _ = give(ann, "{number}", 2h + 1m * number) }
@@ -58,5 +58,9 @@ test "the second page starts where the first one ends" {
       last = ann.send(Server.board.list("", none, page))
       expect last.cards.map(it => it.item.title) == ["25", "26"]
     }
+
+    tab = ann.open_tab("/")
+    tab.click(css("nav button", text: "2"))
+    expect titles(tab) == ["25", "26"]
   })
 }

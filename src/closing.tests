@@ -32,6 +32,7 @@ test "a post leaves the board at closing, and the last to ask is first with a st
     giver = ann.open_tab("/posts/{lamp}")
     expect giver.texts(css(".people strong")) == ["di", "cy", "bo"]
     expect giver.texts(css(".people li:has(.lit-star) strong")) == ["di"]
+    expect giver.texts(css(".rank")) == ["1", "2", "3"]
     asker = cy.open_tab("/posts/{lamp}")
     expect asker.texts(css(".people strong")) == ["A neighbor", "You", "A neighbor"]
     expect asker.count(css(".people .note")) == 1

@@ -57,7 +57,8 @@ test "the address follows the offer down the line, and is gone after the pickup"
   })
 }
 
-test "a gift counts in the lines that close after its pickup, and an offer alone doesn't" {
+test "a gift counts in the lines that close after its pickup, and an offer alone doesn't"
+    with test_tabs {
   play(() => {
     Street { ann, bo, cy, lamp } = closed_lamp()
     (crib, sofa) = (give(ann, "Crib", 2h), give(ann, "Sofa", 4h))
@@ -72,6 +73,8 @@ test "a gift counts in the lines that close after its pickup, and an offer alone
     expect names_in_line(ann, crib) == ["bo", "cy"]
     expect names_in_line(ann, sofa) == ["cy", "bo"]
     expect ann.send(Server.askers.line(sofa)).map(it => it.gifts) == [0, 1]
+    expect ann.open_tab("/posts/{sofa}").texts(css(".gifts"))
+      == ["0 gifts received", "1 gift received"]
   })
 }
 

@@ -59,7 +59,7 @@ test "taking a star or a request off one post leaves my star on another" {
   })
 }
 
-test "after closing, a star can't be put on a request or taken from it" {
+test "after closing, a star can't be put on a request or taken from it" with test_tabs {
   play(() => {
     (ann, bo, cy) = (joined("ann"), joined("bo"), joined("cy"))
     (lamp, crib) = (give(ann, "Lamp", 2h), give(ann, "Crib", 9h))
@@ -71,6 +71,9 @@ test "after closing, a star can't be put on a request or taken from it" {
     expect put_star(bo, crib) fails e and e.message == held
     expect bo.send(Server.stars.take_off(lamp)) fails e and e.message == held
     expect put_star(cy, lamp) fails e and e.message == "This post has closed."
+
+    tab = bo.open_tab("/posts/{crib}")
+    expect tab.is_visible("Your star is on Lamp") and not tab.is_visible("Move my star here")
   })
 }
 
