@@ -23,7 +23,7 @@ The brief leaves these open. Each says what the app does for now.
 - Nobody posts, asks or places a star in someone else's name.
 - Nobody asks for their own item, or twice for the same one.
 - Once the closing time has come, no request is added, changed or starred.
-- A post's closing time never changes.
+- A post's closing time never changes. Its description and photo can be edited only until then.
 - My star is on at most one open request at a time.
 
 ### Ranking
@@ -46,7 +46,7 @@ The brief leaves these open. Each says what the app does for now.
 - A giver can withdraw a post at any time before its pickup.
 - An item with nobody left in line can be posted again. That withdraws the old post, and the new one starts with no requests.
 - A post can be reported or removed until it's finished. Only organizers see who reported it.
-- A removed or withdrawn post is seen only by its giver and the organizers.
+- A removed or withdrawn post is seen only by its giver and the organizers. Those who asked keep a withdrawn post's title in their list.
 - Disabling an account leaves its posts and requests. An organizer can remove the posts, and a giver can move on from the requests.
 - A post has at most one photo. The page shrinks it and drops its location before sending it. Each neighbor has room for 300 MB of them.
 - A giver is emailed when their post closes or is removed, and when their offer is turned down. An asker is emailed when they get an offer or lose it. Both are emailed about messages, but not about one that follows the same sender's within 15 minutes.
