@@ -99,17 +99,18 @@ pub fn has_own_star(db: State, user_id: Str, id: Str) -> Bool {
 }
 
 // ## Pickups
+// `pickup` and `messages` are the only ways into a private row, and main.stet says who calls them.
+// They take a User, which only signing in makes, since an id could as well be the giver's.
 
-// This is the only way to a pickup address, as the claim in main.stet says.
-pub fn pickup(db: State, user_id: Str, id: Str) -> Pickup? {
+pub fn pickup(db: State, user: User, id: Str) -> Pickup? {
   claim (result is not none)
     == (db.pickups.has(id)
       and db.posts.get(id) is some(found)
-      and (found.giver_id == user_id
-        or (found.stage is :offered(offer) and offer.asker_id == user_id)))
+      and (found.giver_id == user.id
+        or (found.stage is :offered(offer) and offer.asker_id == user.id)))
 
   post = try db.posts.get(id)
-  if not (is_giver(post, user_id) or post.is_offered_to(user_id)) { return none }
+  if not (is_giver(post, user.id) or post.is_offered_to(user.id)) { return none }
   stored = try db.pickups.get(id)
   stored.read(private_rows.read_as(stored.owner))?.pickup
 }
@@ -126,12 +127,13 @@ pub fn parties_to_offer(db: State, user_id: Str, id: Str) -> (Text, Text)? {
 }
 
 // Messages may quote the address, so they're hidden just as it is.
-pub fn messages(db: State, user_id: Str, id: Str) -> List<Message> {
+pub fn messages(db: State, user: User, id: Str) -> List<Message> {
   claim result.is_empty()
     or (db.posts.get(id) is some(post)
-      and (post.giver_id == user_id or post.is_offered_to(user_id)))
+      and post.stage is :offered(offer)
+      and (post.giver_id == user.id or offer.asker_id == user.id))
 
-  (_, asker_id) = parties_to_offer(db, user_id, id) else return []
+  (_, asker_id) = parties_to_offer(db, user.id, id) else return []
   reader = private_rows.read_as(asker_id)
   db.messages.all().under(id).values().filter_map(stored => copy stored.read(reader))
 }

@@ -13,12 +13,20 @@ import server/http
 import server/private_rows
 import server/saved_state
 import ./access
+import ./messages
 import ./people
+import ./pickups
+import ./posts
 import ./routes
 import ./state { database }
 
 // No other code can look inside a saved pickup address or message.
 claim never uses private_rows.read_as except [access.pickup, access.messages]
+claim never uses private_rows.Private.read_for_index
+
+// Nor can any other route, job or email ask those two for one.
+claim never uses access.pickup except [pickups.for_post, pickups.update, posts.repost]
+claim never uses access.messages except [messages.for_post, messages.send]
 
 fn main() {
   system.private_file_modes()  // so that this machine's other users can't read what it saves

@@ -19,7 +19,7 @@ export query for_post(user: User, db: State, id: Text) -> Conversation? {
   Conversation {
     asker_id,
     other_name: account.name_of(db, if user.id == giver_id { asker_id } else { giver_id }),
-    messages: access.messages(db, user.id, id).map(message => ShownMessage {
+    messages: access.messages(db, user, id).map(message => ShownMessage {
       text: message.text,
       sent_at: message.sent_at,
       is_mine: message.author_id == user.id,
@@ -28,13 +28,20 @@ export query for_post(user: User, db: State, id: Text) -> Conversation? {
 }
 
 // `asker_id` is the conversation's, so that a late message can't reach the next person in line.
-export mutation send(edit db: State, edit tx: Tx, id: Text, asker_id: Text, text: MessageText) {
+export mutation send(
+  user: User,
+  edit db: State,
+  edit tx: Tx,
+  id: Text,
+  asker_id: Text,
+  text: MessageText,
+) {
   refusal = calls.forbidden("You can only send messages while the offer lasts.")
   (giver_id, offered_id) = access.parties_to_offer(db, tx.user_id, id) else fail refusal
   if offered_id != asker_id { fail refusal }
 
   // A quick run of messages from one person makes one email.
-  is_follow_up = access.messages(db, tx.user_id, id).last() is some(last)
+  is_follow_up = access.messages(db, user, id).last() is some(last)
     and last.author_id == tx.user_id
     and tx.now < last.sent_at + 15m
   if not is_follow_up {

@@ -12,12 +12,18 @@ export query for_post(user: User, db: State, id: Text) -> Pickup? {
       and (post.giver_id == user.id or post.standing_of(user.id) is :offered)
   }
 
-  access.pickup(db, user.id, id)
+  access.pickup(db, user, id)
 }
 
-export mutation update(edit db: State, edit tx: Tx, id: Text, change: Edit<Pickup>) -> Pickup {
+export mutation update(
+  user: User,
+  edit db: State,
+  edit tx: Tx,
+  id: Text,
+  change: Edit<Pickup>,
+) -> Pickup {
   _ = access.own_post(db, tx.user_id, id)
-  saved = access.pickup(db, tx.user_id, id) else fail calls.invalid("This post is finished.")
+  saved = access.pickup(db, user, id) else fail calls.invalid("This post is finished.")
   edited = change.over(saved)
   db.pickups.put(id, Private(tx.user_id, PickupRow { pickup: edited }))
   edited

@@ -94,14 +94,20 @@ export mutation withdraw(edit db: State, edit tx: Tx, id: Text, seen: Seen<Statu
 }
 
 // Gives an item that nobody took a new post, so that everyone starts level. Returns its id.
-export mutation repost(edit db: State, edit tx: Tx, id: Text, closes_at: Moment) -> Text {
+export mutation repost(
+  user: User,
+  edit db: State,
+  edit tx: Tx,
+  id: Text,
+  closes_at: Moment,
+) -> Text {
   post = access.own_post(db, tx.user_id, id)
   offers.check_unfinished(post)
   if post.status() is not :unclaimed {
     fail calls.invalid("You can post it again if it closes and nobody takes it.")
   }
 
-  pickup = access.pickup(db, tx.user_id, id) else panic("an unfinished post has its address")
+  pickup = access.pickup(db, user, id) else panic("an unfinished post has its address")
   db.finish_post(id, :withdrawn)
   publish(edit db, edit tx, NewPost { item: post.item, pickup }, post.photo, closes_at)
 }
