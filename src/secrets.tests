@@ -1,20 +1,24 @@
 // Each test plays a scene twice, changing only a secret, and fails if any route then sends an
 // outsider something different.
 import calls { Edit, Seen }
-import server/scenarios { anonymous }
+import server/scenarios { anonymous, wait }
 import server/two_worlds
+import ../share/item { Item }
 import ../share/pickup { Pickup }
 import ./account { joined, signed_in }
+import ./activity
 import ./main { play }
 import ./messages
 import ./moderation
 import ./offers
-import ./offers { Street, candidate, closed_lamp, offer_next }
+import ./offers { Street, candidate, closed_lamp, hand_over, offer_next }
 import ./pickups
-import ./posts { give, home, wait_for_closing }
+import ./posts
+import ./posts { NewPost, give, home, wait_for_closing }
 import ./requests
 import ./requests { ask_for }
 import ./stars
+import ./stars { put_star }
 
 with scenarios
 
@@ -39,6 +43,84 @@ test "the address is kept from those ahead of the offer and behind it, and from 
         address: "2 Ash Lane",
       }))),
     )
+  })
+}
+
+// Ann posts a lamp from a different address in each world, so a copy that's made on the way in is
+// noticed too. Bo and then Cy ask for it, and `carry_on` takes it from there.
+fn check_address_is_hidden(carry_on: concurrent fn(Street)) {
+  two_worlds.run(play, worlds => {
+    (ann, bo, cy) = (joined("ann"), joined("bo"), joined("cy"))
+    closes_at = Clock.now() + 2h
+    _ = worlds.secretly_either(
+      owner: ann,
+      outsiders: [bo, cy, signed_in("admin"), anonymous()],
+      () => ann.post_call(Server.posts.add(lamp_from("1 Oak Road", "Ring twice"), closes_at)),
+      () => ann.post_call(Server.posts.add(lamp_from("22 Ash Lane", ""), closes_at)),
+    )
+
+    lamp = ann.send(Server.activity.my_giveaways())[0].post.id
+    _ = ann.send(Server.pickups.for_post(lamp))  // It may be erased by the end of the scene.
+    for asker in [bo, cy] { ask_for(asker, lamp) }
+    put_star(bo, lamp)
+    cy.send(Server.moderation.report(lamp, "It's ugly"))  // So that it's in the organizers' list.
+    carry_on(Street { ann, bo, cy, lamp })
+  })
+}
+
+fn lamp_from(address: Str, directions: Str) -> NewPost {
+  NewPost { item: Item { title: "Lamp" }, pickup: Pickup { address, directions } }
+}
+
+fn offer_and_move_on(street: Street) {
+  offer_next(street.ann, street.lamp)
+  wait(24h)
+  street.ann.send(Server.offers.move_on(candidate(street.ann, street.lamp)))
+}
+
+fn leave_unclaimed(street: Street) {
+  wait_for_closing()
+  for asker in [street.bo, street.cy] {
+    asker.send(Server.offers.pass(street.lamp, Seen.of(:waiting)))
+  }
+}
+
+test "the address is hidden while the post is open" {
+  set_time_limit(5m)
+  check_address_is_hidden(_ => {})
+}
+
+test "the address is hidden once the line is ranked, even from whoever is first" {
+  set_time_limit(5m)
+  check_address_is_hidden(_ => wait_for_closing())
+}
+
+test "the address is hidden from someone whom the giver has moved on from, and from the next" {
+  set_time_limit(5m)
+  check_address_is_hidden(street => {
+    wait_for_closing()
+    offer_and_move_on(street)
+  })
+}
+
+test "the address is hidden when nobody is left in line" {
+  set_time_limit(5m)
+  check_address_is_hidden(street => leave_unclaimed(street))
+}
+
+test "the address is hidden when it's carried over to a new post" {
+  set_time_limit(5m)
+  check_address_is_hidden(street => {
+    leave_unclaimed(street)
+    ask_for(street.bo, street.ann.send(Server.posts.repost(street.lamp, Clock.now() + 2h)))
+  })
+}
+
+test "the address is hidden after the pickup, even from whoever came" {
+  set_time_limit(5m)
+  check_address_is_hidden(street => {
+    wait_for_closing()
+    hand_over(street.ann, street.lamp)
   })
 }
 
