@@ -2,7 +2,7 @@
 // test the user themselves.
 import calls
 import server/backend { Staff, User }
-import server/private_rows
+import server/private_rows { Private }
 import ../share/pickup { Pickup }
 import ./post { Post }
 import ./roles { Role }
@@ -132,10 +132,25 @@ pub fn messages(db: State, user: User, id: Str) -> List<Message> {
     or (db.posts.get(id) is some(post)
       and post.stage is :offered(offer)
       and (post.giver_id == user.id or offer.asker_id == user.id))
+  claim every message in result { is_of_current_offer(db, id, message) }
 
   (_, asker_id) = parties_to_offer(db, user.id, id) else return []
   reader = private_rows.read_as(asker_id)
-  db.messages.all().under(id).values().filter_map(stored => copy stored.read(reader))
+  var found = List<Message>()
+  for (_, stored) in db.messages.all().under(id).to_list() {
+    invariant every message in found { is_of_current_offer(db, id, message) }
+
+    if stored.read(reader) is some(message) { found.push(message) }
+  }
+
+  found
+}
+
+// Whether this message was saved for this post, and for whoever has its offer now.
+pub spec fn is_of_current_offer(db: State, id: Str, message: Message) -> Bool {
+  db.posts.row(id)?.stage is some(:offered(offer)) and any key: (Text, Text) {
+    key.0 == id and identical(db.messages.row(key), some(Private(offer.asker_id, message)))
+  }
 }
 
 // ## Moderation

@@ -17,6 +17,7 @@ import ./messages
 import ./people
 import ./pickups
 import ./posts
+import ./privacy
 import ./routes
 import ./state { database }
 

@@ -15,6 +15,15 @@ pub data ShownMessage { text: Text, sent_at: Moment, is_mine: Bool }
 pub data Conversation { asker_id: Text, other_name: Text, messages: List<ShownMessage> }
 
 export query for_post(user: User, db: State, id: Text) -> Conversation? {
+  // Nobody reads what was said about another post, or to someone who had the offer before them.
+  claim if succeeds and result is some(conversation) {
+    every shown in conversation.messages {
+      any message: Message {
+        access.is_of_current_offer(db, id, message) and message.text == shown.text
+      }
+    }
+  }
+
   (giver_id, asker_id) = try access.parties_to_offer(db, user.id, id)
   Conversation {
     asker_id,
@@ -36,6 +45,9 @@ export mutation send(
   asker_id: Text,
   text: MessageText,
 ) {
+  // This may open messages, so it leaves no copy in a table that isn't private.
+  claim identical(db, State { ..old db, messages: db.messages })
+
   refusal = calls.forbidden("You can only send messages while the offer lasts.")
   (giver_id, offered_id) = access.parties_to_offer(db, tx.user_id, id) else fail refusal
   if offered_id != asker_id { fail refusal }

@@ -22,6 +22,11 @@ export mutation update(
   id: Text,
   change: Edit<Pickup>,
 ) -> Pickup {
+  // This may open an address, so it answers only the giver, and leaves no copy anywhere else.
+  claim if succeeds { (old db).posts.row(id)?.giver_id == tx.user_id }
+  claim identical(db, State { ..old db, pickups: db.pickups })
+  claim db.pickups.differs_only_at(old db.pickups, id)
+
   _ = access.own_post(db, tx.user_id, id)
   saved = access.pickup(db, user, id) else fail calls.invalid("This post is finished.")
   edited = change.over(saved)

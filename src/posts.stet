@@ -101,6 +101,14 @@ export mutation repost(
   id: Text,
   closes_at: Moment,
 ) -> Text {
+  // This opens an address, which mustn't get into what neighbors read or go to another giver.
+  claim if succeeds {
+    (old db).posts.row(id) is some(was)
+      and db.posts.row(result) is some(again)
+      and again.giver_id == was.giver_id
+      and again.item == was.item
+  }
+
   post = access.own_post(db, tx.user_id, id)
   offers.check_unfinished(post)
   if post.status() is not :unclaimed {
