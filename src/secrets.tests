@@ -152,14 +152,15 @@ test "until closing, not even the giver can tell where a star is" {
   })
 }
 
-test "only the giver reads an asker's note" {
+test "only the giver reads an asker's note, before closing or after" {
   set_time_limit(5m)
+  has_closed = each(false, true)
   two_worlds.run(play, worlds => {
     (bo, cy, lamp) = (joined("bo"), joined("cy"), give(joined("ann"), "Lamp"))
     for asker in [bo, cy] { ask_for(asker, lamp) }
     writing = Server.requests.update_note(lamp, Edit.of("", "Money is tight"))
     _ = worlds.secretly(owner: bo, outsiders: [cy, signed_in("admin")], () => bo.post_call(writing))
-    wait_for_closing()
+    if has_closed { wait_for_closing() }
   })
 }
 
