@@ -69,8 +69,20 @@ pub RequestIndexes is store.Indexes<(Text, Text), Request> {
 
 // How many things someone had picked up by then. It's counted from the posts, so it can't drift.
 pub fn State.gifts_before(self, user_id: Str, time: Moment) -> Int {
-  received = @posts.all_with_key(it => it.recipient, user_id).values()
-  received.count(post => post.stage is :picked_up(gift) and gift.at < time)
+  // A line and its rule both call this. So the claim looks at every post, and not at the index.
+  spec gifts = @posts.entries().filter(((_, post)) => {
+    post.stage is :picked_up(gift) and gift.asker_id == user_id and gift.at < time
+  })
+
+  claim result == gifts.size
+
+  received = @posts.all_with_key(it => it.recipient, user_id).to_list()
+  in_time = received.filter(((_, post)) => post.stage is :picked_up(gift) and gift.at < time)
+
+  // Each list has all of the other's ids, and none twice, so they're the same size.
+  proof pigeonhole(in_time, row => row.0, gifts.map(row => row.0))
+  proof pigeonhole(gifts, row => row.0, in_time.map(row => row.0))
+  in_time.size
 }
 
 // Nobody needs a finished post's address, messages or reports, so they aren't kept.
