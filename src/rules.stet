@@ -186,6 +186,14 @@ pub fn gifts_were_offered(before: State, after: State, tx: Tx) -> Bool {
   })
 }
 
+// Gifts are counted by this time, so a false one would move someone up or down a line.
+pub fn gifts_are_dated(before: State, after: State, tx: Tx) -> Bool {
+  each_edited_post(before, after, (was, post) => {
+    :picked_up(gift) = post.stage else return true
+    post.stage == was.stage or gift.at == tx.now
+  })
+}
+
 pub fn stages_go_forward(before: State, after: State) -> Bool {
   each_edited_post(before, after, (was, post) => match was.stage {
     :open => true

@@ -202,6 +202,17 @@ test "the giver records a pickup by whoever has the offer" {
   expect broken_by("ann", lamp_at(:ranked), picked_up) == rule
 }
 
+test "a pickup's time is when it's recorded" {
+  (offered, now) = (lamp_at(:offered(turn("cy"))), closing + 5h)
+  at = each(closing, now - 1ms, now, now + 1ms, now + 100_000h)
+  broken = broken_by("ann", offered, lamp_at(:picked_up(Turn { asker_id: "cy", at })), at: now)
+  if at == now {
+    expect broken is none
+  } else {
+    expect broken == "a pickup's time is when it's recorded"
+  }
+}
+
 test "a post never reopens, and a finished one stays so" {
   rule = "a post never reopens, and a finished one stays so"
   expect broken_by("ann", lamp_at(:ranked), lamp_at(:open)) == rule

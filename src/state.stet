@@ -217,6 +217,12 @@ pub State is saved_state.Stored {
     )
     proved require true_gifts
 
+    dated_gifts = tx.keeps_rule(
+      "a pickup's time is when it's recorded",
+      rules.gifts_are_dated(before, after, tx),
+    )
+    proved require dated_gifts
+
     forward = tx.keeps_rule(
       "a post never reopens, and a finished one stays so",
       rules.stages_go_forward(before, after),
