@@ -2,21 +2,34 @@
 import server/saved_state { Tx }
 import ./news
 import ./ranking { Place }
+import ./rules
 import ./state { State }
 
 pub fn close(edit db: State, edit tx: Tx, id: Str) {
   var post = db.posts.get(id) else return
   if post.stage is not :open or tx.now < post.closes_at { return }
 
-  places = db.requests.all().under(id).to_list().map(((key, request)) => Place {
-    asker_id: key.1,
-    has_star: db.stars.get(key.1) == id,
-    gifts: db.gifts_before(key.1, post.closes_at),  // So a job that runs late makes the same line.
-    number: request.number,
-  })
-
-  post.line = ranking.rank(places)
+  post.line = make_line(db, id, post.closes_at)
   post.stage = :ranked
   db.posts.put(id, post)
   news.tell(edit tx, post.giver_id, :closed, id)
+}
+
+fn make_line(db: State, id: Str, closes_at: Moment) -> List<Place> {
+  claim rules.is_true_line(db, id, closes_at, result)
+
+  places = db.requests.all().under(id).to_list().map(((key, request)) => Place {
+    asker_id: key.1,
+    has_star: db.stars.get(key.1) == id,
+    gifts: db.gifts_before(key.1, closes_at),  // So a job that runs late makes the same line.
+    number: request.number,
+  })
+
+  prove places.all_distinct(place => place.asker_id)
+  prove every place in places { rules.is_true_place(db, id, closes_at, place) }
+  prove rules.is_true_line(db, id, closes_at, places)
+  line = ranking.rank(places)
+  proof permutation_distinct(line, places, place => place.asker_id)
+  proof permutation_has_same_items(line, places)
+  line
 }

@@ -139,16 +139,44 @@ fn may_follow(ahead: Place, behind: Place) -> Bool {
 pub fn lines_are_true(before: State, after: State) -> Bool {
   after.posts.all_changes(before.posts, (id, old_post, new_post) => {
     (some(was), some(post)) = (old_post, new_post) else return true
-    if not is_closing(was, post) { return true }
-    requests = before.requests.all().under(id).to_list()
-    places = Map.of(post.line, place => (place.asker_id, place))
-    post.line.size == requests.size and requests.all(((key, request)) => {
-      place = places.get(key.1) else return false
-      place.number == request.number
-        and place.has_star == (before.stars.get(key.1) == id)
-        and place.gifts == before.gifts_before(key.1, was.closes_at)
-    })
+    not is_closing(was, post) or matches_requests(before, id, was.closes_at, post.line)
   })
+}
+
+// The line has everyone who asked, once each, and nobody else. What it says of each is so.
+pub spec fn is_true_line(db: State, id: Str, closes_at: Moment, line: [Place]) -> Bool {
+  line.all_distinct(place => place.asker_id)
+    and (every place in line { is_true_place(db, id, closes_at, place) })
+    and every key: (Text, Text) {
+      if key.0 == id and db.requests.has(key) {
+        any place in line { place.asker_id == key.1 }
+      }
+    }
+}
+
+fn matches_requests(db: State, id: Str, closes_at: Moment, line: [Place]) -> Bool {
+  claim result == is_true_line(db, id, closes_at, line)
+
+  var listed = Set<Text>()
+  for at, place in line {
+    invariant every asker_id: Text {
+      listed.has(asker_id) == any i in 0..at { line[i].asker_id == asker_id }
+    }
+
+    invariant line[..at].all_distinct(it => it.asker_id)
+    invariant every i in 0..at { is_true_place(db, id, closes_at, line[i]) }
+
+    if listed.has(place.asker_id) or not is_true_place(db, id, closes_at, place) { return false }
+    listed.add(place.asker_id)
+  }
+
+  db.requests.all().under(id).keys().all(key => listed.has(key.1))
+}
+
+pub fn is_true_place(db: State, id: Str, closes_at: Moment, place: Place) -> Bool {
+  db.requests.get((id, place.asker_id))?.number == place.number
+    and place.has_star == (db.stars.get(place.asker_id) == id)
+    and place.gifts == db.gifts_before(place.asker_id, closes_at)
 }
 
 // ## Handing over

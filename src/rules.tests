@@ -161,6 +161,23 @@ test "a line has each asker, with their real star and gifts" {
   expect broken_by("", lamp(), ranked([cys_place, cys_place])) == rule
   expect broken_by("", lamp(), ranked([cys_place, Place { ..bos_place, gifts: 3 }])) == rule
   expect broken_by("", lamp(), ranked([Place { ..bos_place, has_star: true }, cys_place])) == rule
+  expect broken_by("", lamp(), ranked([bos_place, Place { ..cys_place, has_star: false }])) == rule
+  expect broken_by("", lamp(), ranked([cys_place, Place { ..bos_place, number: 0 }])) == rule
+  expect broken_by("", lamp(), ranked([cys_place, bos_place, bos_place])) == rule
+  stranger = Place { ..bos_place, asker_id: "di", number: 3 }
+  expect broken_by("", lamp(), ranked([cys_place, bos_place, stranger])) == rule
+}
+
+test "a line counts just the asker's own gifts, from before the closing time" {
+  var before = open_board()
+  for (asker_id, at) in [("bo", posted), ("bo", closing - 1ms), ("bo", closing), ("di", posted)] {
+    before.posts.put("{asker_id} {at}", Post { ..lamp(), stage: :picked_up(Turn { asker_id, at }) })
+  }
+
+  gifts = each(0..5)
+  closed = ranked([cys_place, Place { ..bos_place, gifts }])
+  broken = broken_rule(before, "", db => db.posts.put("lamp", closed), at: closing)
+  expect (broken is none) == (gifts == 2)
 }
 
 // Cy is first in the lamp's line, and Bo is second.

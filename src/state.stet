@@ -194,10 +194,11 @@ pub State is saved_state.Stored {
     )
     proved require fair_lines
 
-    tx.guard_rule(
+    true_lines = tx.keeps_rule(
       "a line has each asker, with their real star and gifts",
       rules.lines_are_true(before, after),
     )
+    proved require true_lines
 
     fair_offers = tx.keeps_rule(
       "the giver offers an item to the first in line",
