@@ -17,10 +17,20 @@ fn lamp() -> Post {
 // Ann has posted a lamp, and Bo and then Cy have asked for it. Cy has starred it.
 fn open_board() -> State {
   var db = State {}
-  db.posts.insert("lamp", lamp())
+  put_post(edit db, "lamp", lamp())
   for asker_id in ["bo", "cy"] { add_request(edit db, asker_id) }
   db.stars.put("cy", "lamp")
   db
+}
+
+fn home() -> Private<PickupRow> {
+  Private("ann", PickupRow { pickup: Pickup { address: "12 Elm Street" } })
+}
+
+// Saves a post as a mutation would, with an address until it's finished.
+fn put_post(edit db: State, id: Str, post: Post) {
+  db.posts.put(id, post)
+  if post.is_finished() { db.pickups.remove(id) } else { db.pickups.put(id, home()) }
 }
 
 fn add_request(edit db: State, asker_id: Str, post_id: Str = "lamp") {
@@ -54,7 +64,7 @@ test "only an organizer sets someone else's name" {
 }
 
 test "nobody posts in someone else's name" {
-  expect broken_rule(open_board(), "ann", db => db.posts.put("another", lamp())) is none
+  expect broken_rule(open_board(), "ann", db => put_post(edit db, "another", lamp())) is none
   expect broken_rule(open_board(), "bo", db => db.posts.put("another", lamp()))
     == "nobody posts in someone else's name"
 }
@@ -68,9 +78,9 @@ test "a post keeps its giver and its closing time" {
 }
 
 test "only the giver sets a pickup address" {
-  home = Private("ann", PickupRow { pickup: Pickup { address: "12 Elm Street" } })
-  expect broken_rule(open_board(), "ann", db => db.pickups.put("lamp", home)) is none
-  expect broken_rule(open_board(), "bo", db => db.pickups.put("lamp", home))
+  moved = Private("ann", PickupRow { pickup: Pickup { address: "1 Oak Road" } })
+  expect broken_rule(open_board(), "ann", db => db.pickups.put("lamp", moved)) is none
+  expect broken_rule(open_board(), "bo", db => db.pickups.put("lamp", moved))
     == "only the giver sets a pickup address"
 }
 
@@ -132,8 +142,8 @@ fn broken_by(
   role: Role = :neighbor,
 ) -> Text? {
   var before = open_board()
-  before.posts.put("lamp", was)
-  broken_rule(before, user_id, db => db.posts.put("lamp", post), at: at, role: role)
+  put_post(edit before, "lamp", was)
+  broken_rule(before, user_id, db => put_post(edit db, "lamp", post), at: at, role: role)
 }
 
 test "a line is made once, after closing" {
@@ -264,4 +274,44 @@ test "nobody reports in someone else's name" {
   expect broken_rule(open_board(), "bo", db => db.reports.put(("lamp", "bo"), "Spam")) is none
   expect broken_rule(open_board(), "cy", db => db.reports.put(("lamp", "bo"), "Spam"))
     == "nobody reports in someone else's name"
+}
+
+// ## Invariants
+
+test "nobody erases an unfinished post's address, not even its giver" {
+  user_id = each("ann", "bo", "")
+  var before = open_board()
+  before.posts.put("lamp", each(lamp(), lamp_at(:ranked), lamp_at(:offered(turn("cy")))))
+  expect broken_rule(before, user_id, db => db.pickups.remove("lamp"), role: :admin)
+    == "a post has its address until it's finished, and no longer"
+}
+
+test "a post isn't made without an address, or given one once it's finished" {
+  rule = "a post has its address until it's finished, and no longer"
+  var before = open_board()
+  put_post(edit before, "lamp", lamp_at(:withdrawn))
+  expect broken_rule(before, "ann", db => db.posts.put("another", lamp())) == rule
+  expect broken_rule(before, "ann", db => db.pickups.put("lamp", home())) == rule
+}
+
+// Ann has offered the lamp to Cy, who has sent her a message.
+fn board_with_message() -> State {
+  var db = open_board()
+  db.posts.put("lamp", lamp_at(:offered(turn("cy"))))
+  db.messages.put(("lamp", "1"), from_cy("Hello"))
+  db
+}
+
+fn from_cy(text: Str) -> Private<Message> {
+  Private("cy", Message { author_id: "cy", text, sent_at: closing })
+}
+
+test "however a post is finished, its address and messages have to go" {
+  ending = each(Stage.withdrawn, Stage.removed("Spam"), Stage.picked_up(turn("cy")))
+  (before, finished) = (board_with_message(), lamp_at(ending))
+  expect broken_rule(before, "ann", db => db.finish_post("lamp", ending), closing, :admin) is none
+  expect broken_rule(before, "ann", db => db.posts.put("lamp", finished), closing, :admin)
+    == "a post has its address until it's finished, and no longer"
+  expect broken_rule(before, "ann", db => put_post(edit db, "lamp", finished), closing, :admin)
+    == "a finished post has no messages"
 }

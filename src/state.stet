@@ -1,11 +1,12 @@
 // What the server saves. Rows are held in memory, and each change is synced to a log on disk before
-// the reply is sent. rules.stet says how they may change.
+// the reply is sent. rules.stet says how they may change, and invariants.stet how they agree.
 import server/attachments
 import server/members
 import server/private_rows { Private }
 import server/saved_state
 import server/store
 import ../share/pickup { Pickup }
+import ./invariants
 import ./post { Post, Stage }
 import ./roles { Role }
 import ./rules
@@ -251,5 +252,27 @@ pub State is saved_state.Stored {
       rules.reports_are_own(before, after, tx),
     )
     proved require own_reports
+  }
+
+  // This runs after every change too. A new release also runs it on all the rows, and doesn't start
+  // if one is broken.
+  fn invariants(before: State, after: State, edit checks: saved_state.Checks) {
+    kept_addresses = checks.keeps_rule(
+      "a post has its address until it's finished, and no longer",
+      invariants.addresses_match_posts(before, after),
+    )
+    proved require kept_addresses
+    proved require if invariants.addresses_are_valid(before) and checks.have_passed() {
+      invariants.addresses_are_valid(after)
+    }
+
+    erased_messages = checks.keeps_rule(
+      "a finished post has no messages",
+      invariants.messages_end_with_posts(before, after),
+    )
+    proved require erased_messages
+    proved require if invariants.messages_are_valid(before) and checks.have_passed() {
+      invariants.messages_are_valid(after)
+    }
   }
 }
