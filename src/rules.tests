@@ -3,6 +3,7 @@
 import server/private_rows { Private }
 import ../share/item { Item }
 import ../share/pickup { Pickup }
+import ./invariants
 import ./post { Exit, Post, Stage, Turn }
 import ./ranking { Place }
 import ./state { Message, PickupRow, Request }
@@ -314,4 +315,18 @@ test "however a post is finished, its address and messages have to go" {
     == "a post has its address until it's finished, and no longer"
   expect broken_rule(before, "ann", db => put_post(edit db, "lamp", finished), closing, :admin)
     == "a finished post has no messages"
+}
+
+// Other rules would refuse these changes first, so this asks the invariant itself.
+test "a star counts in one line at a time" {
+  var before = open_board()
+  before.posts.put("lamp", lamp_at(:ranked))
+  var doubled = copy before, moved = copy before, freed = copy before
+  doubled.posts.put("crib", lamp_at(:ranked))
+  moved.stars.put("cy", "crib")
+  freed.stars.put("cy", "crib")
+  freed.posts.put("lamp", lamp_at(:ranked, [("cy", :passed)]))
+  expect not invariants.stars_match_lines(before, doubled)
+  expect not invariants.stars_match_lines(before, moved)
+  expect invariants.stars_match_lines(before, freed)
 }

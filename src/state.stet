@@ -274,5 +274,14 @@ pub State is saved_state.Stored {
     proved require if invariants.messages_are_valid(before) and checks.have_passed() {
       invariants.messages_are_valid(after)
     }
+
+    single_stars = checks.keeps_rule(
+      "a star counts in one line at a time",
+      invariants.stars_match_lines(before, after),
+    )
+    proved require single_stars
+    proved require if invariants.stars_are_valid(before) and checks.have_passed() {
+      invariants.stars_are_valid(after)
+    }
   }
 }
