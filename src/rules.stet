@@ -239,6 +239,16 @@ pub fn messages_are_in_offers(before: State, after: State, tx: Tx) -> Bool {
   })
 }
 
+pub fn messages_are_kept(before: State, after: State) -> Bool {
+  after.messages.all_changes(before.messages, (key, old_message, new_message) => {
+    old_message is none or (new_message is none and is_finished(after, key.0))
+  })
+}
+
+fn is_finished(db: State, id: Str) -> Bool {
+  db.posts.get(id)?.stage is some(:picked_up(_) | :withdrawn | :removed(_))
+}
+
 // ## Moderation
 
 pub fn removals_are_by_organizers(before: State, after: State, tx: Tx) -> Bool {
@@ -255,4 +265,10 @@ pub fn reports_are_own(before: State, after: State, tx: Tx) -> Bool {
     before.reports,
     (key, _, reason) => reason is none or key.1 == tx.user_id,
   )
+}
+
+pub fn reports_are_kept(before: State, after: State, tx: Tx) -> Bool {
+  is_organizer(tx) or after.reports.all_changes(before.reports, (key, _, reason) => {
+    reason is not none or is_finished(after, key.0)
+  })
 }

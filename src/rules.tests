@@ -264,6 +264,26 @@ test "only the two people in an offer send messages" {
   expect (broken is none) == (author_id != "bo" and asker_id == "cy")
 }
 
+// Ann has offered the lamp to Cy, who has sent her a message.
+fn board_with_message() -> State {
+  var db = open_board()
+  db.posts.put("lamp", lamp_at(:offered(turn("cy"))))
+  db.messages.put(("lamp", "1"), from_cy("Hello"))
+  db
+}
+
+fn from_cy(text: Str) -> Private<Message> {
+  Private("cy", Message { author_id: "cy", text, sent_at: closing })
+}
+
+test "a message stays as it was sent until its post is finished" {
+  rule = "a message stays as it was sent until its post is finished"
+  (before, user_id) = (board_with_message(), each("ann", "cy"))
+  key: (Text, Text) = ("lamp", "1")
+  expect broken_rule(before, user_id, db => db.messages.remove(key)) == rule
+  expect broken_rule(before, user_id, db => db.messages.put(key, from_cy("Keep it"))) == rule
+}
+
 test "only an organizer removes a post" {
   removed = lamp_at(:removed("Spam"))
   expect broken_by("olga", lamp_at(:ranked), removed, role: :organizer) is none
@@ -275,6 +295,16 @@ test "nobody reports in someone else's name" {
   expect broken_rule(open_board(), "bo", db => db.reports.put(("lamp", "bo"), "Spam")) is none
   expect broken_rule(open_board(), "cy", db => db.reports.put(("lamp", "bo"), "Spam"))
     == "nobody reports in someone else's name"
+}
+
+test "only an organizer dismisses a report of an unfinished post" {
+  var before = open_board()
+  before.reports.put(("lamp", "bo"), "Spam")
+  expect broken_rule(before, "olga", db => db.reports.remove(("lamp", "bo")), role: :organizer)
+    is none
+  expect broken_rule(before, "ann", db => db.finish_post("lamp", :withdrawn)) is none
+  expect broken_rule(before, "ann", db => db.reports.remove(("lamp", "bo")))
+    == "only an organizer dismisses a report of an unfinished post"
 }
 
 // ## Invariants
@@ -293,18 +323,6 @@ test "a post isn't made without an address, or given one once it's finished" {
   put_post(edit before, "lamp", lamp_at(:withdrawn))
   expect broken_rule(before, "ann", db => db.posts.put("another", lamp())) == rule
   expect broken_rule(before, "ann", db => db.pickups.put("lamp", home())) == rule
-}
-
-// Ann has offered the lamp to Cy, who has sent her a message.
-fn board_with_message() -> State {
-  var db = open_board()
-  db.posts.put("lamp", lamp_at(:offered(turn("cy"))))
-  db.messages.put(("lamp", "1"), from_cy("Hello"))
-  db
-}
-
-fn from_cy(text: Str) -> Private<Message> {
-  Private("cy", Message { author_id: "cy", text, sent_at: closing })
 }
 
 test "however a post is finished, its address and messages have to go" {

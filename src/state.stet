@@ -241,6 +241,12 @@ pub State is saved_state.Stored {
     )
     proved require own_messages
 
+    kept_messages = tx.keeps_rule(
+      "a message stays as it was sent until its post is finished",
+      rules.messages_are_kept(before, after),
+    )
+    proved require kept_messages
+
     fair_removals = tx.keeps_rule(
       "only an organizer removes a post",
       rules.removals_are_by_organizers(before, after, tx),
@@ -252,6 +258,12 @@ pub State is saved_state.Stored {
       rules.reports_are_own(before, after, tx),
     )
     proved require own_reports
+
+    kept_reports = tx.keeps_rule(
+      "only an organizer dismisses a report of an unfinished post",
+      rules.reports_are_kept(before, after, tx),
+    )
+    proved require kept_reports
   }
 
   // This runs after every change too. A new release also runs it on all the rows, and doesn't start
