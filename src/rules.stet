@@ -1,12 +1,29 @@
 // Each function here says whether a change keeps one rule. `State.rules` names them, and enforces
-// them on every change.
+// them on every change. They call one of the mutations' helpers only if a claim says what it
+// returns, since otherwise one slip would change both the code and its rule.
 import server/saved_state { Tx }
 import ./post { Exit, Post }
 import ./ranking { Place }
 import ./roles { Role }
 import ./state { State }
 
-fn is_organizer(tx: Tx) -> Bool { tx.role >= Role.organizer.rank() }
+fn is_organizer(tx: Tx) -> Bool {
+  // Whoever joins starts at 0, and so does a job.
+  claim if tx.role == 0 { not result }
+
+  tx.role >= Role.organizer.rank()
+}
+
+// The stage matters as well as the time, since the clock may be set back after a line is made.
+fn is_open(post: Post, tx: Tx) -> Bool { post.stage is :open and tx.now < post.closes_at }
+
+fn has_offer(post: Post, asker_id: Str) -> Bool {
+  post.stage is :offered(offer) and offer.asker_id == asker_id
+}
+
+fn is_finished(db: State, id: Str) -> Bool {
+  db.posts.get(id)?.stage is some(:picked_up(_) | :withdrawn | :removed(_))
+}
 
 // Whether `rule` is true of each post that was edited, as it was and as it is.
 fn each_edited_post(before: State, after: State, rule: fn(Post, Post) -> Bool) -> Bool {
@@ -26,6 +43,14 @@ pub fn posts_are_own(before: State, after: State, tx: Tx) -> Bool {
   after.posts.all_new_values(before.posts, post => post.giver_id, id => id == tx.user_id)
 }
 
+pub fn posts_allow_time(before: State, after: State, tx: Tx) -> Bool {
+  after.posts.all_new_values(
+    before.posts,
+    post => post.closes_at,
+    time => tx.now + 1h <= time <= tx.now + 720h,
+  )
+}
+
 pub fn posts_are_fixed(before: State, after: State) -> Bool {
   after.posts.all_changes(before.posts, (_, old_post, new_post) => {
     was = old_post else return true
@@ -36,7 +61,7 @@ pub fn posts_are_fixed(before: State, after: State) -> Bool {
 pub fn edits_are_fair(before: State, after: State, tx: Tx) -> Bool {
   each_edited_post(before, after, (was, post) => {
     is_same = post.item == was.item and post.photo?.version == was.photo?.version
-    is_same or (was.giver_id == tx.user_id and was.is_taking_requests(tx.now))
+    is_same or (was.giver_id == tx.user_id and is_open(was, tx))
   })
 }
 
@@ -64,7 +89,7 @@ pub fn requests_are_own(before: State, after: State, tx: Tx) -> Bool {
 
 pub fn requests_are_in_time(before: State, after: State, tx: Tx) -> Bool {
   after.requests.all_changes(before.requests, (key, _, _) => {
-    before.posts.get(key.0) is some(post) and tx.now < post.closes_at
+    before.posts.get(key.0) is some(post) and is_open(post, tx)
   })
 }
 
@@ -87,7 +112,7 @@ pub fn stars_are_own(before: State, after: State, tx: Tx) -> Bool {
     post_id = new_star else return true
     after.requests.has((post_id, user_id))
       and before.posts.get(post_id) is some(post)
-      and tx.now < post.closes_at
+      and is_open(post, tx)
   })
 }
 
@@ -95,7 +120,7 @@ pub fn stars_are_held(before: State, after: State, tx: Tx) -> Bool {
   after.stars.all_changes(before.stars, (user_id, old_star, _) => {
     post_id = old_star else return true
     post = before.posts.get(post_id) else return true
-    post.is_taking_requests(tx.now) or not post.is_undecided_for(user_id)
+    is_open(post, tx) or post.exits.has(user_id) or is_finished(before, post_id)
   })
 }
 
@@ -104,7 +129,7 @@ pub fn stars_are_held(before: State, after: State, tx: Tx) -> Bool {
 pub fn lines_are_fixed(before: State, after: State, tx: Tx) -> Bool {
   after.posts.all_changes(before.posts, (_, old_post, new_post) => {
     post = new_post else return true
-    was = old_post else return post.stage is :open and post.line.is_empty()
+    was = old_post else return post.stage is :open and post.line.is_empty() and post.exits.size == 0
     if is_closing(was, post) { tx.now >= was.closes_at } else { post.line == was.line }
   })
 }
@@ -210,7 +235,7 @@ fn may_exit(post: Post, asker_id: Str, exit: Exit, tx: Tx) -> Bool {
 pub fn gifts_were_offered(before: State, after: State, tx: Tx) -> Bool {
   each_edited_post(before, after, (was, post) => {
     :picked_up(gift) = post.stage else return true
-    post.stage == was.stage or (was.is_offered_to(gift.asker_id) and was.giver_id == tx.user_id)
+    post.stage == was.stage or (has_offer(was, gift.asker_id) and was.giver_id == tx.user_id)
   })
 }
 
@@ -234,8 +259,7 @@ pub fn messages_are_in_offers(before: State, after: State, tx: Tx) -> Bool {
   after.messages.all_changes(before.messages, (key, _, new_message) => {
     message = new_message else return true
     post = before.posts.get(key.0) else return false
-    post.is_offered_to(message.owner)
-      and (tx.user_id == message.owner or tx.user_id == post.giver_id)
+    has_offer(post, message.owner) and (tx.user_id == message.owner or tx.user_id == post.giver_id)
   })
 }
 
@@ -243,10 +267,6 @@ pub fn messages_are_kept(before: State, after: State) -> Bool {
   after.messages.all_changes(before.messages, (key, old_message, new_message) => {
     old_message is none or (new_message is none and is_finished(after, key.0))
   })
-}
-
-fn is_finished(db: State, id: Str) -> Bool {
-  db.posts.get(id)?.stage is some(:picked_up(_) | :withdrawn | :removed(_))
 }
 
 // ## Moderation

@@ -78,6 +78,13 @@ test "a post keeps its giver and its closing time" {
   expect broken_rule(open_board(), "ann", db => db.posts.remove("lamp")) == rule
 }
 
+test "a post closes between an hour and 30 days after it's made" {
+  (open_for, is_allowed) = each((1h - 1ms, false), (1h, true), (720h, true), (720h + 1ms, false))
+  post = Post { ..lamp(), closes_at: posted + open_for }
+  broken = broken_rule(open_board(), "ann", db => put_post(edit db, "another", post))
+  expect (broken is none) == is_allowed
+}
+
 test "only the giver sets a pickup address" {
   moved = Private("ann", PickupRow { pickup: Pickup { address: "1 Oak Road" } })
   expect broken_rule(open_board(), "ann", db => db.pickups.put("lamp", moved)) is none
@@ -153,6 +160,19 @@ test "a line is made once, after closing" {
   expect broken_by("", lamp(), closed, at: closing - 1ms) == rule
   expect broken_by("ann", closed, ranked([bos_place])) == rule
   expect broken_rule(open_board(), "ann", db => db.posts.put("another", closed)) == rule
+
+  var without_bo = lamp()
+  without_bo.exits["bo"] = :passed
+  expect broken_rule(open_board(), "ann", db => put_post(edit db, "another", without_bo)) == rule
+}
+
+test "a line takes no new request or star, even if the clock is set back" {
+  var before = open_board()
+  before.posts.put("lamp", ranked([cys_place, bos_place]))
+  expect broken_rule(before, "di", db => add_request(edit db, "di"), at: posted)
+    == "requests don't change after closing"
+  expect broken_rule(before, "bo", db => db.stars.put("bo", "lamp"), at: posted)
+    == "I put my star on my own request, before closing"
 }
 
 test "a line goes by star, fewest gifts and earliest request" {

@@ -143,6 +143,12 @@ pub State is saved_state.Stored {
     )
     proved require fixed_posts
 
+    fair_times = tx.keeps_rule(
+      "a post closes between an hour and 30 days after it's made",
+      rules.posts_allow_time(before, after, tx),
+    )
+    proved require fair_times
+
     fair_edits = tx.keeps_rule(
       "only its giver edits a post, until it closes",
       rules.edits_are_fair(before, after, tx),
