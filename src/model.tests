@@ -1,61 +1,134 @@
-// Four neighbors act at random, on the real server and on a plain model of the brief. The two have
-// to agree on what's refused, on every line, on every star and on who sees each address.
+// Four neighbors act on the real server and on a plain model of the brief. The two have to agree on
+// what's refused, on every line, star and request, and on who sees each address and message.
 import calls { Seen }
 import random
-import server/scenarios { TestClient, wait }
-import ./account { joined }
+import server/scenarios { TestClient, stored_rows, wait }
+import ../share/item { Item }
+import ../share/pickup { Pickup }
+import ../share/progress { Standing, Status }
+import ./activity
 import ./askers
+import ./board
 import ./closing { names_in_line }
 import ./main { play }
+import ./messages
+import ./moderation
 import ./offers
-import ./offers { sees_address }
-import ./posts { give }
+import ./people { invited }
+import ./pickups
+import ./posts
 import ./requests
-import ./requests { ask_for }
 import ./stars
-import ./stars { put_star }
 
+with scenarios
+
+// People are positions in `names`.
 const names: List<Text> = ["di", "bo", "cy", "ann"]
+const organizer = 0
 
-type Action = ask | take_back | star | offer | pass | record_pickup
+// A post closes during the wait after the next round, and an offer is held for two rounds.
+const round_time = 12h
+const time_open = 18h
 
-// People are positions in `names`. `queue` is in the order of asking until the post closes. It's
-// then ranked, and people leave it.
+type Action =
+  | ask
+  | take_back
+  | star
+  | take_star_off
+  | offer
+  | message
+  | pass
+  | move_on
+  | record_pickup
+  | withdraw
+  | remove
+  | repost
+
+// ## The model
+
+data ModelPlace { person: Int, has_star: Bool, gifts: Int }
+
+// `queue` is in the order of asking until the post closes. It's then ranked, and people leave it
+// for `decided`.
 data ModelPost {
-  id: Text,
+  title: Text,
   giver: Int,
   closing_round: Int,
   queue: List<Int> = [],
+  decided: Map<Int, Standing> = Map(),
   starred_by: List<Int> = [],
-  line: List<Int> = [],
+  line: List<ModelPlace> = [],
   is_open: Bool = true,
-  is_offered: Bool = false,
+  offer_round: Int? = none,
+  message_count: Int = 0,
+  ending: Status? = none,
 }
 
-data Model { posts: List<ModelPost> = [], gifts: List<Int> = [0, 0, 0, 0] }
-
-fn Model.starred_post(self, person: Int) -> Int? {
-  @posts.find_where(post => post.starred_by.has(person) and post.queue.has(person))
+fn ModelPost.is_offered_to(self, person: Int) -> Bool {
+  @offer_round is not none and @queue[0] == person
 }
 
-// Returns whether the action is allowed.
-fn Model.apply(edit self, action: Action, person: Int, index: Int) -> Bool {
-  post = copy @posts[index]
-  is_allowed = match action {
-    :ask => post.is_open and person != post.giver and not post.queue.has(person)
-    :take_back => post.is_open and post.queue.has(person)
-    :star => {
-      is_held = @starred_post(person) is some(starred) and not @posts[starred].is_open
-      post.is_open and post.queue.has(person) and not is_held
-    }
-    :offer =>
-      person == post.giver and not (post.is_open or post.is_offered or post.queue.is_empty())
-    :pass => not post.is_open and post.queue.has(person)
-    :record_pickup => person == post.giver and post.is_offered
+fn ModelPost.is_in_offer(self, person: Int) -> Bool {
+  @offer_round is not none and (person == @giver or person == @queue[0])
+}
+
+fn ModelPost.status(self) -> Status {
+  if @ending is some(ending) { return ending }
+  if @is_open { return :open }
+  if @offer_round is not none { return :offered }
+  if @queue.is_empty() { :unclaimed } else { :ranked }
+}
+
+fn ModelPost.standing(self, person: Int) -> Standing? {
+  if not @queue.has(person) { return @decided.get(person) }
+  if @is_open { :asked } else if @is_offered_to(person) { :offered } else { :waiting }
+}
+
+fn ModelPost.leave(edit self, person: Int, outcome: Standing?) {
+  if @is_offered_to(person) {
+    @offer_round = none
+    @message_count = 0
   }
 
-  if is_allowed { @carry_out(action, person, index) }
-  is_allowed
+  @queue.retain(it => it != person)
+  @starred_by.retain(it => it != person)
+  if outcome is some(standing) { @decided[person] = standing }
+}
+
+fn ModelPost.finish(edit self, ending: Status, outcome: Standing) {
+  for person in copy @queue { @leave(person, outcome) }
+  @is_open = false
+  @ending = ending
+}
+
+data Model { round: Int = 0, posts: List<ModelPost> = [], gifts: List<Int> = [0, 0, 0, 0] }
+
+fn Model.add_post(edit self, title: Str, giver: Int) {
+  @posts.push(ModelPost { title, giver, closing_round: @round + 1 })
+}
+
+fn Model.starred_post(self, person: Int) -> Int? {
+  @posts.find_where(post => post.starred_by.has(person))
+}
+
+fn Model.allows(self, action: Action, person: Int, index: Int) -> Bool {
+  post = @posts[index]
+  (is_giver, has_asked) = (person == post.giver, post.queue.has(person))
+  is_star_held = @starred_post(person) is some(starred) and not @posts[starred].is_open
+  match action {
+    :ask => post.is_open and not is_giver and not has_asked
+    :take_back => post.is_open and has_asked
+    :star => post.is_open and has_asked and not is_star_held
+    :take_star_off => post.is_open or not post.starred_by.has(person)
+    :offer => is_giver and post.status() is :ranked
+    :message => post.is_in_offer(person)
+    :pass => not post.is_open and has_asked
+    :move_on => is_giver and post.offer_round is some(round) and @round >= round + 2
+    :record_pickup => is_giver and post.status() is :offered
+    :withdraw => is_giver and post.ending is none
+    :remove => person == organizer and post.ending is none
+    :repost => is_giver and post.status() is :unclaimed
+  }
 }
 
 fn Model.carry_out(edit self, action: Action, person: Int, index: Int) {
@@ -63,111 +136,219 @@ fn Model.carry_out(edit self, action: Action, person: Int, index: Int) {
     for edit other in @posts { other.starred_by.retain(it => it != person) }
   }
 
+  if action is :repost { @add_post(copy @posts[index].title, person) }
+
   edit post = @posts[index]
   match action {
     :ask => post.queue.push(person)
+    :take_back => post.leave(person, none)
     :star => post.starred_by.push(person)
-    :offer => post.is_offered = true
-    :take_back | :pass => {
-      if post.queue[0] == person { post.is_offered = false }
-      post.queue.retain(it => it != person)
-      post.starred_by.retain(it => it != person)
-    }
+    :take_star_off => post.starred_by.retain(it => it != person)
+    :offer => post.offer_round = @round
+    :message => post.message_count += 1
+    :pass => post.leave(person, :passed)
+    :move_on => post.leave(post.queue[0], :missed)
     :record_pickup => {
       @gifts[post.queue[0]] += 1
-      post.queue.clear()
-      post.is_offered = false
+      post.leave(post.queue[0], :received)
+      post.finish(:picked_up, :went_to_another)
     }
+    :withdraw | :repost => post.finish(:withdrawn, :called_off)
+    :remove => post.finish(:removed, :called_off)
   }
 }
 
-fn Model.close_posts(edit self, round: Int) {
-  gifts = copy @gifts
+fn Model.end_round(edit self) {
+  (gifts, round) = (copy @gifts, @round)
   for edit post in @posts {
-    if post.closing_round != round { continue }
+    if not post.is_open or post.closing_round != round { continue }
     starred_by = copy post.starred_by
     post.queue.sort_by(person => gifts[person] + if starred_by.has(person) { 0 } else { 1_000 })
-    post.line = post.queue
+    post.line = post.queue.map(person => ModelPlace {
+      person,
+      has_star: starred_by.has(person),
+      gifts: gifts[person],
+    })
+
     post.is_open = false
   }
+
+  @round += 1
 }
 
-fn send(client: TestClient, action: Action, id: Str) {
+// ## The server beside it
+
+data Neighbor { client: TestClient, id: Text }
+
+// `post_ids` has the server's id for each of the model's posts.
+data World { people: List<Neighbor>, post_ids: List<Text> = [], model: Model = Model {} }
+
+fn new_world() -> World {
+  World {
+    people: names.map(name => {
+      (client, id) = invited(name, if name == names[organizer] { :organizer } else { :neighbor })
+      Neighbor { client, id }
+    }),
+  }
+}
+
+fn address_of(title: Str) -> Pickup { Pickup { address: "{title} Street" } }
+
+fn World.give(edit self, title: Str, giver: Int) {
+  new_post = posts.NewPost { item: Item { title }, pickup: address_of(title) }
+  @post_ids.push(@people[giver].client.send(Server.posts.add(new_post, Clock.now() + time_open)))
+  @model.add_post(title, giver)
+}
+
+// Returns whether the action was allowed.
+fn World.act(edit self, action: Action, person: Int, index: Int) -> Bool {
+  is_allowed = @model.allows(action, person, index)
+  if is_allowed {
+    @send(action, person, index)
+    @model.carry_out(action, person, index)
+  } else {
+    expect @send(action, person, index) fails e and e.kind is :invalid | :forbidden | :not_found
+  }
+
+  is_allowed
+}
+
+// The arguments come from the model, so that a call is sent even if its screen would be hidden.
+fn World.send(edit self, action: Action, person: Int, index: Int) {
+  (client, id, post) = (@people[person].client, copy @post_ids[index], @model.posts[index])
+  asker_id = @people[post.queue.first() else post.line.last()?.person else person].id
+  candidate = Seen.of(offers.Candidate { post_id: id, asker_id, name: "" })
+  item = Seen.of(Item { title: post.title })
   match action {
-    :ask => ask_for(client, id)
+    :ask => client.send(Server.requests.ask(id, item, ""))
     :take_back => client.send(Server.requests.take_back(id))
-    :star => put_star(client, id)
-    :pass => {
-      standing = client.send(Server.requests.mine(id))?.standing else :waiting
-      client.send(Server.offers.pass(id, Seen.of(standing)))
-    }
-    :offer => client.send(Server.offers.offer(shown_candidate(client, id)))
-    :record_pickup => client.send(Server.offers.record_pickup(shown_candidate(client, id)))
+    :star => stars.put_star(client, id)
+    :take_star_off => client.send(Server.stars.take_off(id))
+    :offer => client.send(Server.offers.offer(candidate))
+    :message => client.send(Server.messages.send(id, asker_id, "Hello"))
+    :pass => client.send(Server.offers.pass(id, Seen.of(post.standing(person) else :waiting)))
+    :move_on => client.send(Server.offers.move_on(candidate))
+    :record_pickup => client.send(Server.offers.record_pickup(candidate))
+    :withdraw => client.send(Server.posts.withdraw(id, Seen.of(post.status())))
+    :remove => client.send(Server.moderation.remove(id, item, "Unsuitable"))
+    :repost => @post_ids.push(client.send(Server.posts.repost(id, Clock.now() + time_open)))
   }
 }
 
-fn shown_candidate(client: TestClient, id: Str) -> Seen<offers.Candidate> {
-  nobody = offers.Candidate { post_id: id, asker_id: "", name: "" }
-  Seen.of(client.send(Server.offers.handover(id))?.candidate else nobody)
+fn World.end_round(edit self) {
+  wait(round_time)
+  @model.end_round()
+  @compare()
 }
 
-fn compare(model: Model, clients: [TestClient]) {
-  for post in model.posts {
-    expect names_in_line(clients[post.giver], post.id) == post.line.map(person => names[person])
-    for person, client in clients {
-      if person == post.giver { continue }
-      expect sees_address(client, post.id) == (post.is_offered and post.queue[0] == person)
-    }
-  }
+fn World.compare(self) {
+  for index, post in @model.posts { @compare_post(post, @post_ids[index]) }
+  for person in 0..names.size { @compare_view_of(person) }
+  expect stored_rows("pickups").size == @model.posts.count(post => post.ending is none)
+  @check_no_star_counts_twice()
+}
 
-  for person, client in clients {
-    expected = model.starred_post(person).map(index => model.posts[index].id)
-    expect client.send(Server.stars.mine())?.post_id == expected
+fn World.compare_post(self, post: ModelPost, id: Str) {
+  giver = @people[post.giver].client
+  expect giver.send(Server.posts.one(id)).status == post.status()
+  expect names_in_line(giver, id) == post.line.map(place => names[place.person])
+  expect giver.send(Server.askers.line(id)).map(it => (it.has_star, it.gifts))
+    == post.line.map(place => (place.has_star, place.gifts))
+  next = if post.is_open { none } else { post.queue.first().map(person => @people[person].id) }
+  expect giver.send(Server.offers.handover(id))?.candidate.asker_id == next
+}
+
+fn World.compare_view_of(self, person: Int) {
+  client = @people[person].client
+  starred_id = @model.starred_post(person).map(index => @post_ids[index])
+  expect client.send(Server.stars.mine())?.post_id == starred_id
+
+  cards = client.send(Server.board.list()).cards
+  own_requests = client.send(Server.activity.my_requests())
+  for index, post in @model.posts {
+    id = @post_ids[index]
+    expect cards.any(card => card.id == id) == post.is_open
+    expect own_requests.first_where(row => row.post.id == id)?.standing == post.standing(person)
+
+    sees_address = post.is_offered_to(person) or (person == post.giver and post.ending is none)
+    expect client.send(Server.pickups.for_post(id))
+      == if sees_address { some(address_of(post.title)) } else { none }
+    expect client.send(Server.messages.for_post(id)).map(it => Int(it.messages.size))
+      == if post.is_in_offer(person) { some(post.message_count) } else { none }
   }
 }
 
 // This asks only the server, in case the model shares a mistake with it.
-fn check_no_star_counts_twice(model: Model, clients: [TestClient]) {
-  lines = model.posts.flat_map(post => clients[post.giver].send(Server.askers.line(post.id)))
+fn World.check_no_star_counts_twice(self) {
+  var places = List<askers.RankedAsker>()
+  for index, post in @model.posts {
+    places += @people[post.giver].client.send(Server.askers.line(@post_ids[index]))
+  }
+
   for name in names {
-    expect lines.count(it => it.name == name and it.has_star and it.standing.is_open) <= 1
+    expect places.count(it => it.name == name and it.has_star and it.standing.is_open) <= 1
   }
 }
 
-test "the server agrees with a plain model of the brief" with scenarios {
+// ## The tests
+
+// Left to chance, most posts would end before they had a line. So each has its own way to end.
+type Fate = taken | never_collected | unwanted | withdrawn | removed
+
+const fates: List<Fate> = [
+  :taken, :never_collected, :taken, :unwanted, :withdrawn, :taken, :removed,
+]
+
+fn suits_post(action: Action, index: Int) -> Bool {
+  fate = fates[index % fates.size]
+  match action {
+    :ask => fate is not :unwanted
+    :pass => fate is not :never_collected
+    :record_pickup => fate is :taken
+    :withdraw => fate is :withdrawn
+    :remove => fate is :removed
+    else => true
+  }
+}
+
+// Returns a person and a post. Most pairs would be refused, so it often looks for one that isn't.
+fn Model.choose_target(self, action: Action, edit rng: random.Rng) -> (Int, Int) {
+  var allowed = List<(Int, Int)>()
+  for index in 0..@posts.size {
+    for person in 0..names.size {
+      if @allows(action, person, index) { allowed.push((person, index)) }
+    }
+  }
+
+  is_aimed = action is not :pass | :take_back and not allowed.is_empty() and rng.below(3) == 0
+  if is_aimed { return allowed[rng.below(allowed.size)] }
+  (rng.below(names.size), @posts.size - 1 - rng.below(min(@posts.size, 5)))
+}
+
+test "the server agrees with a plain model of the brief" {
   set_time_limit(5m)
   seed = each(0..6)
 
   // Giving up is rarer than the rest, so that lines get long and gifts add up.
-  actions: List<Action> = [
-    :ask, :ask, :ask, :ask, :star, :star, :offer, :offer, :record_pickup, :record_pickup, :pass,
-    :take_back,
-  ]
+  var actions: List<Action> = [:ask, :ask, :ask, :star, :offer, :record_pickup]
+  actions.extend(Action.all)
 
   play(() => {
-    clients = names.map(name => joined(name))
-    var model = Model {}, rng = random.new(seed)
-    for round in 0..8 {
-      giver = rng.below(4)
-      id = give(clients[giver], "Thing {round}", 90m)
-      model.posts.push(ModelPost { id, giver, closing_round: round + 1 })
+    var world = new_world(), rng = random.new(seed), done = Set<Action>()
+    for round in 0..12 {
+      world.give("Thing {round}", rng.below(4))
       for _ in 0..80 {
         action = actions[rng.below(actions.size)]
-        index = round - rng.below(min(round + 1, 5))
-        is_by_giver = action is :offer | :record_pickup and rng.below(2) == 0
-        person = if is_by_giver { model.posts[index].giver } else { rng.below(4) }
-        is_refused =
-          send(clients[person], action, model.posts[index].id) fails e and e.kind is not :failed
-        is_allowed = model.apply(action, person, index)
-        expect is_refused != is_allowed
+        (person, index) = world.model.choose_target(action, edit rng)
+        if world.model.allows(action, person, index) and not suits_post(action, index) { continue }
+        if world.act(action, person, index) { done.add(action) }
       }
 
-      wait(1h)
-      model.close_posts(round)
-      compare(model, clients)
-      check_no_star_counts_twice(model, clients)
+      world.end_round()
     }
 
-    expect model.gifts.sum() >= 2  // Otherwise the run was too shallow to say much.
+    // Otherwise the run was too shallow to say much.
+    expect world.model.gifts.sum() >= 2
+    expect Action.all.filter(action => not done.has(action)) == []
   })
 }
