@@ -352,3 +352,57 @@ test "the server agrees with a plain model of the brief" {
     expect Action.all.filter(action => not done.has(action)) == []
   })
 }
+
+// How far the lamp has got, in order.
+type Progress = open | ranked | offered | overdue | moved_on | unclaimed
+
+const bo = 1
+const cy = 2
+const ann = 3
+
+// Ann gives a lamp, which Cy and then Bo ask for and star.
+fn world_with_lamp(progress: Progress) -> World {
+  var world = new_world()
+  world.give("Lamp", ann)
+  for asker in [cy, bo] {
+    expect world.act(:ask, asker, 0) and world.act(:star, asker, 0)
+  }
+
+  for step in Progress.all[..Int(progress) + 1] {
+    match step {
+      :open => {}
+      :ranked | :overdue => for _ in 0..2 { world.end_round() }
+      :offered => expect world.act(:offer, ann, 0) and world.act(:message, cy, 0)
+      :moved_on => expect world.act(:move_on, ann, 0)
+      :unclaimed => expect world.act(:pass, bo, 0)
+    }
+  }
+
+  world
+}
+
+// Chance seldom ends a post just when it holds both a star and an offer.
+test "the two agree on every action, by everyone, at every stage" {
+  set_time_limit(5m)
+  (progress, action) = (each(Progress.all), each(Action.all))
+  play(() => {
+    var world = world_with_lamp(progress)
+    world.let_everyone_try(action, 0)
+    world.compare()
+
+    // A star that this freed has to count in another line, and one that's still held mustn't.
+    world.give("Crib", organizer)
+    for next in [Action.ask, :star] { world.let_everyone_try(next, world.post_ids.size - 1) }
+    for _ in 0..2 { world.end_round() }
+
+    // If that finished the lamp, it stays finished.
+    for next in Action.all { world.let_everyone_try(next, 0) }
+    world.compare()
+  })
+}
+
+// Those who should be refused go first, while there's still something to get wrong.
+fn World.let_everyone_try(edit self, action: Action, index: Int) {
+  in_order = [organizer, bo, cy, ann].sorted_by(person => @model.allows(action, person, index))
+  for person in in_order { _ = @act(action, person, index) }
+}
