@@ -6,6 +6,11 @@ import ./rules
 import ./state { State }
 
 pub fn close(edit db: State, edit tx: Tx, id: Str) {
+  // The rules would all hold if no post were ever ranked.
+  claim if (old db).posts.row(id) is some(was) and was.stage is :open and tx.now >= was.closes_at {
+    db.posts.row(id)?.stage is some(:ranked)
+  }
+
   var post = db.posts.get(id) else return
   if post.stage is not :open or tx.now < post.closes_at { return }
 

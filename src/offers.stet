@@ -55,6 +55,8 @@ fn check_next(post: Post, asker_id: Str) {
 }
 
 export mutation record_pickup(edit db: State, edit tx: Tx, seen: Seen<Candidate>) {
+  claim succeeds == (offer_made(old db, tx.user_id, seen.value) is not none)
+
   Candidate { post_id, asker_id, .. } = seen.value
   check_offered_to(access.own_post(db, tx.user_id, post_id), asker_id)
   db.finish_post(post_id, :picked_up(Turn { asker_id, at: tx.now }))
@@ -62,6 +64,9 @@ export mutation record_pickup(edit db: State, edit tx: Tx, seen: Seen<Candidate>
 
 // Takes the offer back from someone who hasn't come.
 export mutation move_on(edit db: State, edit tx: Tx, seen: Seen<Candidate>) {
+  claim succeeds
+    == (offer_made(old db, tx.user_id, seen.value) is some(turn) and tx.now >= turn.at + 24h)
+
   Candidate { post_id, asker_id, .. } = seen.value
   var post = access.own_post(db, tx.user_id, post_id)
   check_offered_to(post, asker_id)
@@ -89,6 +94,13 @@ export mutation pass(edit db: State, edit tx: Tx, id: Text, seen: Seen<Standing>
 
   post.exits[tx.user_id] = :passed
   db.posts.put(id, post)
+}
+
+// The offer that's running, if it's this giver's to this candidate.
+spec fn offer_made(db: State, giver_id: Str, candidate: Candidate) -> Turn? {
+  post = try db.posts.row(candidate.post_id)
+  :offered(turn) = post.stage else return none
+  if post.giver_id == giver_id and turn.asker_id == candidate.asker_id { turn } else { none }
 }
 
 fn check_offered_to(post: Post, asker_id: Str) {

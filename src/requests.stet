@@ -63,5 +63,8 @@ fn changeable_request(db: State, tx: Tx, id: Str) -> Request {
 }
 
 pub fn check_taking_requests(post: Post, now: Moment) {
+  // However late someone sees a post, it isn't too late until the closing time.
+  claim succeeds == (post.stage is :open and now < post.closes_at)
+
   if not post.is_taking_requests(now) { fail calls.invalid("This post has closed.") }
 }
