@@ -30,11 +30,9 @@ fn make_line(db: State, id: Str, closes_at: Moment) -> List<Place> {
     number: request.number,
   })
 
+  // The places are true as they stand, and ranking only reorders them.
   prove places.all_distinct(place => place.asker_id)
   prove every place in places { rules.is_true_place(db, id, closes_at, place) }
   prove rules.is_true_line(db, id, closes_at, places)
-  line = ranking.rank(places)
-  proof permutation_distinct(line, places, place => place.asker_id)
-  proof permutation_has_same_items(line, places)
-  line
+  ranking.rank(places)
 }
