@@ -22,7 +22,8 @@ The brief leaves these open. Each says what the app does for now.
 ### Asking
 - Nobody posts, asks or places a star in someone else's name.
 - Nobody asks for their own item, or twice for the same one.
-- Once the closing time has come, no request is added, changed or starred.
+- Once the closing time has come, no request is added, changed or starred. Setting the clock back doesn't reopen a post that's been ranked.
+- A post closes between an hour and 30 days after it's posted.
 - A post's closing time never changes. Its description and photo can be edited only until then.
 - My star is on at most one open request at a time.
 
@@ -34,15 +35,17 @@ The brief leaves these open. Each says what the app does for now.
 ### Handing over
 - An item is offered to one person at a time, and always to the first who is still in line.
 - I lose my place only if I give it up, or if I've had the offer for 24 hours and the giver moves on.
-- Only the person who has the offer can be recorded as picking the item up. That counts as one gift.
+- Only the person who has the offer can be recorded as picking the item up. That counts as one gift, from the moment that the giver records it.
 - Apart from the giver, only the neighbor who has the offer right now sees the pickup address.
 - Only an organizer removes a post.
 - A post that's been picked up, withdrawn or removed stays that way.
 
+### What's kept
+- A post has a pickup address until it's finished. Its address and messages are erased then.
+- Until then, nobody edits or erases a message, and only an organizer dismisses a report.
+
 ## Other rules
-- A post closes between an hour and 30 days after it's posted.
 - The giver and whoever has the offer can message each other while it lasts. Nobody else reads those messages.
-- A post's pickup address and messages are erased once it's finished.
 - A giver can withdraw a post at any time before its pickup.
 - An item with nobody left in line can be posted again. That withdraws the old post, and the new one starts with no requests.
 - A post can be reported or removed until it's finished. Only organizers see who reported it.

@@ -13,22 +13,37 @@ Then open http://127.0.0.1:8081. The two settings are optional. They add an admi
     stet prove --thorough
     stet test --thorough --scripts    # needs Node 22.15 or later, and Chromium
 
-Start reading at src/post.stet, src/ranking.stet and src/state.stet. src/rules.stet says how saved data may change, and src/access.stet who may see it. The screens are in site/src/, and share/ has the types that both sides use.
+Start reading at src/post.stet, src/ranking.stet and src/state.stet. src/rules.stet says how saved data may change, src/invariants.stet how its tables agree, and src/access.stet who may see it. The screens are in site/src/, and share/ has the types that both sides use.
 
 ## What's proved
-These hold for every mutation and job, taking Stet's store and sign-in on trust.
+The proofs take Stet's store, its sign-in and the machine's clock on trust, and say nothing of a call that panics.
 
-- **Stars.** The store has room for one star per person. You can put it only on your own request, before closing. From closing until that request is decided, it can't move.
-- **Ranking.** A line goes by the stars, gift counts and request order that it records, in that order. It isn't made before the closing time, and it never changes. No request is added, changed or taken back after that time, and none jumps ahead of an earlier one.
-- **Offers.** Only the giver makes one, and only to the first who is still in line. You leave a line only by passing, or when the giver moves on after 24 hours. Only whoever has the offer can be recorded as picking the item up.
-- **The address.** The query that shows it answers only the giver and whoever has the offer. Only two functions, those for addresses and for messages, can open a private row.
-- **Posts.** Only the giver edits or withdraws one, and only an organizer removes one. Its closing time never changes, and a finished post stays finished.
+### Saved data
+These hold for every mutation and job, and are also checked as each change is saved.
+
+- **Stars.** Your star never counts in two lines at once. You can put it only on your own request, before closing. From closing until that request is decided, it can't move.
+- **Who is in a line.** It has everyone who asked, once each, and nobody else, with their real star and gift count. That count is the number of posts that they'd picked up before the closing time.
+- **Ranking.** A line goes by star, fewest gifts and request order, in that order. It isn't made before the closing time, and it never changes. No request is added, changed or taken back after that time, or once the line is made, even if the clock is set back. None jumps ahead of an earlier one.
+- **Offers.** Only the giver makes one, and only to the first who is still in line. You leave a line only by passing, or when the giver moves on after 24 hours. Only whoever has the offer can be recorded as picking the item up, and the pickup's time is when it was recorded.
+- **Posts.** Only the giver edits or withdraws one, and only an organizer removes one. It closes between an hour and 30 days after it's made, and that time never changes. A finished post stays finished.
+- **What's kept.** A post has an address until it's finished, and only its giver sets it. Until then its messages can't be changed or erased, and only an organizer dismisses a report. A finished post has no address or messages. That's about the store's tables, and not its log or backups, or the giver's reply to an address edit, which is kept for a day in case it's asked for again.
+
+A new release checks the rows that it starts with, and won't start if an address is missing, a finished post has an address or messages, or a star counts twice.
+
+### Secrets
+- **The address** can be opened only for the signed-in user, and only if they're the giver or have the offer. Both of those do get it. The compiler lets only three exports ask for it, to show it, edit it and post the item again. So no list, job or email can.
+- **Messages** can be opened only by two exports, for the two people in an offer. They're shown nothing that was said about another post, or during an earlier offer.
+- **No query's reply or refusal depends on** an address, a message or a report that its caller may not see, or on where someone else's star is, apart from the copy in a closed line. This covers the queries that are listed in src/privacy.stet, which today is all but the organizers' list of people and those that read no rows. It doesn't cover mutations or timing. For your own conversation, just the point above is proved.
+
+### What's accepted
+A server that refused everything would keep most of those rules. So it's also proved that the closing job ranks a post that's due, and that a giver can always record a pickup by whoever has the offer, or move on after 24 hours.
 
 ## What's only checked or tested
-- That a line has every asker, with their real star and gift count, is checked each time that one is saved. Counting the gifts is only tested, and so is that a post closes on time.
-- That no other route gives away an address, a message, a note, a report or a star is tested by playing each scene with and without the secret. Those tests skip a few writes, such as the photo upload, and name them when they run.
-- Asking, starring, ranking, offering and picking up are compared with a plain model, on random steps.
-- The screens, emails and photos are only tested, as are stale screens, races, lost replies and crashes.
+- That only you or an organizer can set your name is checked as each change is saved.
+- That the other valid steps are accepted is tested against a plain model. It covers asking, starring, offering, messaging, passing, moving on, picking up, withdrawing, removing, reposting, and taking back a request or a star. It takes random steps, and also has everyone try each step at each stage. That the closing job runs on time is only tested too.
+- That no mutation gives a secret away, and that no route gives away a note or an email address, is tested by playing a scene twice and changing only the secret. For the address, that's done while the post is open, ranked, offered, unclaimed, posted again and picked up, and after the giver has moved on. Those tests skip a few writes, such as the photo upload, and name them when they run.
+- Who sees a withdrawn or removed post, and the names in a line, are only tested.
+- So are the screens, emails and photos, and stale screens, races, lost replies and crashes.
 
 It's the page that drops a photo's location. A giver who uploads by some other means has their file served as it came.
 
