@@ -64,3 +64,12 @@ test "the second page starts where the first one ends" with test_tabs {
     expect titles(tab) == ["25", "26"]
   })
 }
+
+test "a search of thousands of words is refused" {
+  play(() => {
+    ann = joined("ann")
+    _ = give(ann, "Lamp")
+    expect ann.post("/_calls/board/list", "\{\"search\": \"{"a ".repeat(30_000)}\"}").status()
+      == 400
+  })
+}
