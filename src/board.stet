@@ -9,6 +9,9 @@ import ./state { State }
 
 const page_size = 24
 
+// Each word is looked for in every open post, so a search's length sets its cost.
+pub type Search = Text where it.char_count() <= 200, "Keep your search to 200 characters."
+
 // What the post is to the person who is looking at the board.
 pub type Tie = giving | asked | starred
 
@@ -41,7 +44,7 @@ export query list(
   Board { cards, total: found.size, page: shown_page, page_count }
 }
 
-fn matches(item: Item, search: Str, category: Category?) -> Bool {
+fn matches(item: Item, search: Search, category: Category?) -> Bool {
   if category is some(wanted) and item.category != wanted { return false }
   text: Text = "{item.title} {item.description} {item.area}"
   search.split(' ').all(word => text_search.contains(text, word))
