@@ -32,11 +32,11 @@ pub data Board { cards: List<Card>, total: Size, page: Size, page_count: Size }
 export query list(
   user: User,
   db: State,
-  search: Text = "",
+  search: Search = "",
   category: Category? = none,
   page: Int = 1,
 ) -> Board {
-  found = access.open_posts(db, user).filter(((_, post)) => matches(post.item, search, category))
+  found = matching(access.open_posts(db, user), search, category)
   page_count = max(1, found.size.ceil_div(page_size))
   shown_page = page.clamp(1, page_count)
   shown = found[(shown_page - 1) * page_size..min(shown_page * page_size, found.size)]
@@ -44,10 +44,16 @@ export query list(
   Board { cards, total: found.size, page: shown_page, page_count }
 }
 
-fn matches(item: Item, search: Search, category: Category?) -> Bool {
+fn matching(posts: [(Text, Post)], search: Search, category: Category?) -> List<(Text, Post)> {
+  folded_search = text_search.fold(search)
+  posts.filter(((_, post)) => matches(post.item, folded_search, category))
+}
+
+fn matches(item: Item, folded_search: Str, category: Category?) -> Bool {
   if category is some(wanted) and item.category != wanted { return false }
-  text: Text = "{item.title} {item.description} {item.area}"
-  search.split(' ').all(word => text_search.contains(text, word))
+  if folded_search.is_empty() { return true }
+  text = text_search.fold("{item.title} {item.description} {item.area}")
+  folded_search.words().all(word => text.contains(word))
 }
 
 fn card(db: State, user: User, id: Str, post: Post) -> Card {

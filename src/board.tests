@@ -73,3 +73,19 @@ test "a search of thousands of words is refused" {
       == 400
   })
 }
+
+test "the longest search works, and any kind of space parts its words" with test_tabs {
+  play(() => {
+    ann = joined("ann")
+    _ = (give(ann, "Brass lamp"), give(ann, "Brass bell"))
+    for space in ["\t", "\u{a0}", "\u{3000}"] {
+      expect ann.send(Server.board.list("lamp{space}brass")).total == 1
+    }
+
+    tab = ann.open_tab("/")
+    tab.type("Search", "lámp ".repeat(40))
+    expect titles(tab) == ["Brass lamp"]
+    tab.visit("/?search={"a".repeat(201)}")
+    expect titles(tab) == ["Brass lamp", "Brass bell"]
+  })
+}

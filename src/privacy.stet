@@ -26,7 +26,7 @@ pub type Query =
   | to_do
   | askers(id: Text)
   | line(id: Text)
-  | board(search: Text, category: Category?, page: Int)
+  | board(search: board.Search, category: Category?, page: Int)
   | messages(id: Text)
   | reported(Staff)
   | all_posts(Staff)

@@ -3,13 +3,13 @@ import icons { Icon }
 import extra/data_table/pagination { Pagination }
 import widgets/relative_time { RelativeTime }
 import ../../share/item { Category }
-import ../../src/board { Card }
+import ../../src/board { Card, Search }
 import ./layout { Shell }
 import ./picture { Picture, icon_for }
 import ./star_box { StarIcon }
 
 view BoardScreen(
-  edit search: Text = "",
+  edit search: Search = "",
   edit category: Category? = none,
   edit page: Int = 1,
 ) at "/" in Shell {
@@ -27,6 +27,7 @@ view BoardScreen(
       type="search"
       aria-label="Search"
       placeholder="Search the board"
+      maxlength="200"
       value={edit @search}
       on.input={@page = 1}
     />
