@@ -7,7 +7,7 @@ import ./main { play }
 import ./offers { Street, candidate, closed_lamp, offer_next, sees_address }
 import ./people { invited }
 import ./posts
-import ./posts { give }
+import ./posts { give, wait_for_closing }
 import ./stars { starred_title }
 
 with scenarios
@@ -81,5 +81,18 @@ test "an organizer removes one reported post, and keeps another" with test_tabs 
 
     expect bo.send(Server.board.list()).cards.map(it => it.item.title) == ["Lamp"]
     expect ann.open_tab("/posts/{rockets}").is_visible("No fireworks, please.")
+  })
+}
+
+test "a report is still waiting after its item is posted again" {
+  play(() => {
+    (ann, (olga, _)) = (joined("ann"), invited("olga", :organizer))
+    rockets = give(ann, "Rockets")
+    joined("bo").send(Server.moderation.report(rockets, "These explode"))
+    wait_for_closing()
+    again = ann.send(Server.posts.repost(rockets, Clock.now() + 2h))
+    waiting = olga.send(Server.moderation.reported())
+    expect waiting.map(it => it.id) == [again]
+    expect waiting[0].reports == [Report { reporter: "bo", reason: "These explode" }]
   })
 }
