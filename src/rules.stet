@@ -292,3 +292,12 @@ pub fn reports_are_kept(before: State, after: State, tx: Tx) -> Bool {
     reason is not none or is_finished(after, key.0)
   })
 }
+
+// Finishing a post ends its reports, so a post that takes its place has to take them over.
+pub fn reports_follow_items(before: State, after: State) -> Bool {
+  after.reports.all_changes(before.reports, (key, old_reason, new_reason) => {
+    new_reason is not none or after.posts.all_changes(before.posts, (id, old_post, _) => {
+      old_post is not none or after.reports.get((id, key.1)) == old_reason
+    })
+  })
+}

@@ -270,6 +270,12 @@ pub State is saved_state.Stored {
       rules.reports_are_kept(before, after, tx),
     )
     proved require kept_reports
+
+    moved_reports = tx.keeps_rule(
+      "an item that's posted again keeps its reports",
+      rules.reports_follow_items(before, after),
+    )
+    proved require moved_reports
   }
 
   // This runs after every change too. A new release also runs it on all the rows, and doesn't start
