@@ -116,8 +116,10 @@ export mutation repost(
   }
 
   pickup = access.pickup(db, user, id) else panic("an unfinished post has its address")
+  new_id = publish(edit db, edit tx, NewPost { item: post.item, pickup }, post.photo, closes_at)
+  db.copy_reports(id, new_id)
   db.finish_post(id, :withdrawn)
-  publish(edit db, edit tx, NewPost { item: post.item, pickup }, post.photo, closes_at)
+  new_id
 }
 
 fn check_closing_time(closes_at: Moment, now: Moment) {

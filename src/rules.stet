@@ -5,7 +5,7 @@ import server/saved_state { Tx }
 import ./post { Exit, Post }
 import ./ranking { Place }
 import ./roles { Role }
-import ./state { State }
+import ./state { Reason, State }
 
 fn is_organizer(tx: Tx) -> Bool {
   // Whoever joins starts at 0, and so does a job.
@@ -281,10 +281,21 @@ pub fn removals_are_by_organizers(before: State, after: State, tx: Tx) -> Bool {
 }
 
 pub fn reports_are_own(before: State, after: State, tx: Tx) -> Bool {
-  after.reports.all_changes(
-    before.reports,
-    (key, _, reason) => reason is none or key.1 == tx.user_id,
-  )
+  after.reports.all_changes(before.reports, (key, _, new_reason) => {
+    reason = new_reason else return true
+    key.1 == tx.user_id or is_carried_over(before, after, key, reason)
+  })
+}
+
+// Whether this report is on a new post, and was on one of the same item that this change edits.
+fn is_carried_over(before: State, after: State, key: (Text, Text), reason: Reason) -> Bool {
+  (post_id, reporter_id) = key
+  post = after.posts.get(post_id) else return false
+  had_none = after.posts.all_changes(before.posts, (id, old_post, _) => {
+    old_post?.item != post.item or before.reports.get((id, reporter_id)) != reason
+  })
+
+  not before.posts.has(post_id) and not had_none
 }
 
 pub fn reports_are_kept(before: State, after: State, tx: Tx) -> Bool {

@@ -327,6 +327,26 @@ test "only an organizer dismisses a report of an unfinished post" {
     == "only an organizer dismisses a report of an unfinished post"
 }
 
+test "an item that's posted again keeps its reports, and gains none" {
+  var before = open_board()
+  before.reports.put(("lamp", "bo"), "Spam")
+  (lost, forged) =
+    ("an item that's posted again keeps its reports", "nobody reports in someone else's name")
+  expect broken_by_repost(before, "Lamp", [("bo", "Spam")]) is none
+  expect broken_by_repost(before, "Lamp", []) == lost
+  expect broken_by_repost(before, "Lamp", [("bo", "Lovely")]) == forged
+  expect broken_by_repost(before, "Lamp", [("bo", "Spam"), ("cy", "Spam")]) == forged
+  expect broken_by_repost(before, "Crib", [("bo", "Spam")]) == forged
+}
+
+fn broken_by_repost(before: State, title: Str, reports: [(Text, Text)]) -> Text? {
+  broken_rule(before, "ann", db => {
+    db.finish_post("lamp", :withdrawn)
+    put_post(edit db, "again", Post { ..lamp(), item: Item { title } })
+    for (reporter_id, reason) in reports { db.reports.put(("again", reporter_id), reason) }
+  })
+}
+
 // ## Invariants
 
 test "nobody erases an unfinished post's address, not even its giver" {

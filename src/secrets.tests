@@ -164,11 +164,17 @@ test "only the giver reads an asker's note, before closing or after" {
   })
 }
 
-test "a giver can't tell that their post was reported" {
+test "a giver can't tell that their post was reported, even by posting it again" {
   set_time_limit(5m)
+  is_posted_again = each(false, true)
   two_worlds.run(play, worlds => {
     (ann, bo) = (joined("ann"), joined("bo"))
-    reporting = Server.moderation.report(give(ann, "Lamp"), "The cord is frayed")
+    lamp = give(ann, "Lamp")
+    reporting = Server.moderation.report(lamp, "The cord is frayed")
     _ = worlds.secretly(owner: signed_in("admin"), outsiders: [ann], () => bo.post_call(reporting))
+    if is_posted_again {
+      wait_for_closing()
+      _ = ann.send(Server.posts.repost(lamp, Clock.now() + 2h))
+    }
   })
 }

@@ -94,6 +94,28 @@ pub fn State.finish_post(edit self, id: Str, ending: Stage) {
   _ = @reports.remove_range(:under(id))
 }
 
+pub fn State.copy_reports(edit self, from_id: Str, to_id: Str) {
+  claim identical(self, State { ..old self, reports: @reports })
+  claim every key: (Text, Text) {
+    if key.0 == to_id and (old self).reports.has((from_id, key.1)) {
+      @reports.row(key) == (old self).reports.row((from_id, key.1))
+    } else {
+      @reports.row(key) == (old self).reports.row(key)
+    }
+  }
+
+  found = @reports.all().under(from_id).to_list()
+  for done, (key, reason) in found {
+    invariant every i in 0..done { @reports.row((to_id, found[i].0.1)) == found[i].1 }
+    invariant every other: (Text, Text) {
+      (other.0 == to_id and (old self).reports.has((from_id, other.1)))
+        or @reports.row(other) == (old self).reports.row(other)
+    }
+
+    @reports.put((to_id, key.1), reason)
+  }
+}
+
 pub const database = saved_state.Database<State>.new()
 
 // Users sign in with an email address that they've shown is theirs. Their session is in a cookie.
