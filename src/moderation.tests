@@ -1,5 +1,6 @@
+import calls { Edit }
 import test_tabs { css }
-import server/scenarios
+import server/scenarios { wait }
 import ./account { joined }
 import ./activity
 import ./board
@@ -94,5 +95,19 @@ test "a report is still waiting after its item is posted again" {
     waiting = olga.send(Server.moderation.reported())
     expect waiting.map(it => it.id) == [again]
     expect waiting[0].reports == [Report { reporter: "bo", reason: "These explode" }]
+  })
+}
+
+test "Keep doesn't clear a post that was rewritten after the organizer read it" with test_tabs {
+  play(() => {
+    (ann, (olga, _)) = (joined("ann"), invited("olga", :organizer))
+    lamp = give(ann, "Lamp")
+    joined("bo").send(Server.moderation.report(lamp, "It was fireworks an hour ago"))
+    tab = olga.open_tab("/organize")
+    tab.set_network(:late_request(2s))
+    tab.click("Keep Lamp")
+    _ = ann.send(Server.posts.update(lamp, Edit.of(lamp_as_seen, Item { title: "Rockets" })))
+    wait(8s)
+    expect olga.send(Server.moderation.reported()).map(it => it.id) == [lamp]
   })
 }
