@@ -7,7 +7,9 @@ import ./board
 import ./main { play }
 import ./offers { Street, candidate, closed_lamp, offer_next, sees_address }
 import ./people { invited }
+import ./photos { add_photo }
 import ./posts
+import ./requests
 import ./posts { give, wait_for_closing }
 import ./stars { starred_title }
 
@@ -109,5 +111,33 @@ test "Keep doesn't clear a post that was rewritten after the organizer read it" 
     _ = ann.send(Server.posts.update(lamp, Edit.of(lamp_as_seen, Item { title: "Rockets" })))
     wait(8s)
     expect olga.send(Server.moderation.reported()).map(it => it.id) == [lamp]
+  })
+}
+
+test "no decision about a post is saved if its words or photo have just changed" with test_tabs {
+  (decision, change) = (each("ask", "keep", "remove"), each("nothing", "words", "photo"))
+  play(() => {
+    (ann, (olga, _)) = (joined("ann"), invited("olga", :organizer))
+    lamp = give(ann, "Lamp")
+    olga.send(Server.moderation.report(lamp, "It's ugly"))
+    tab = olga.open_tab(if decision == "keep" { "/organize" } else { "/posts/{lamp}" })
+    tab.set_network(:late_request(2s))
+    match decision {
+      "ask" => tab.click("Ask for this")
+      "keep" => tab.click("Keep Lamp")
+      else => {
+        tab.click("Remove Lamp")
+        tab.type("Reason", "Unsafe")
+        tab.click("Remove post")
+      }
+    }
+
+    rewriting = Edit.of(lamp_as_seen, Item { title: "Lamp", description: "It sparks" })
+    if change == "words" { _ = ann.send(Server.posts.update(lamp, rewriting)) }
+    if change == "photo" { add_photo(ann, lamp) }
+    wait(8s)
+    is_saved = olga.send(Server.requests.mine(lamp)) is not none
+      or olga.send(Server.moderation.reported()).is_empty()
+    expect is_saved == (change == "nothing")
   })
 }
