@@ -48,6 +48,7 @@ The brief leaves these open. Each says what the app does for now.
 - The giver and whoever has the offer can message each other while it lasts. Nobody else reads those messages.
 - A giver can withdraw a post at any time before its pickup.
 - An item with nobody left in line can be posted again. That withdraws the old post, and the new one starts with no requests. Any reports that are waiting move to it.
+- Asking for a post, keeping it and removing it are stopped once if its words or photo have just changed.
 - A post can be reported or removed until it's finished. Only organizers see who reported it.
 - A removed or withdrawn post is seen only by its giver and the organizers. Those who asked keep a withdrawn post's title in their list.
 - Disabling an account leaves its posts and requests. An organizer can remove the posts, and a giver can move on from the requests.

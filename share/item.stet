@@ -35,3 +35,6 @@ pub data Item {
   condition: Condition = :good,
   area: Area = "",
 }
+
+// All that a giver can change about what neighbors see. A decision about a post is made on this.
+pub data Listing { item: Item, photo_version: Text? = none }

@@ -7,7 +7,7 @@ import ../share/pickup { Pickup }
 import ./account { joined, signed_in }
 import ./main { play }
 import ./messages
-import ./moderation
+import ./moderation { take_down }
 import ./offers { candidate, hand_over, offer_next }
 import ./people { invited }
 import ./photos { add_photo }
@@ -110,5 +110,5 @@ fn hand_things_over(user: TestClient, next_door: TestClient) {
 
 fn moderate(user: TestClient, organizer: TestClient) {
   id = give(user, "Fireworks")
-  organizer.send(Server.moderation.remove(id, Seen.of(Item { title: "Fireworks" }), "Unsafe"))
+  take_down(organizer, id, "Unsafe")
 }

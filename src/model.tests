@@ -3,7 +3,7 @@
 import calls { Seen }
 import random
 import server/scenarios { TestClient, stored_rows, wait }
-import ../share/item { Item }
+import ../share/item { Item, Listing }
 import ../share/pickup { Pickup }
 import ../share/progress { Standing, Status }
 import ./activity
@@ -218,9 +218,9 @@ fn World.send(edit self, action: Action, person: Int, index: Int) {
   (client, id, post) = (@people[person].client, copy @post_ids[index], @model.posts[index])
   asker_id = @people[post.queue.first() else post.line.last()?.person else person].id
   candidate = Seen.of(offers.Candidate { post_id: id, asker_id, name: "" })
-  item = Seen.of(Item { title: post.title })
+  listing = Seen.of(Listing { item: Item { title: post.title } })
   match action {
-    :ask => client.send(Server.requests.ask(id, item, ""))
+    :ask => client.send(Server.requests.ask(id, listing, ""))
     :take_back => client.send(Server.requests.take_back(id))
     :star => stars.put_star(client, id)
     :take_star_off => client.send(Server.stars.take_off(id))
@@ -230,7 +230,7 @@ fn World.send(edit self, action: Action, person: Int, index: Int) {
     :move_on => client.send(Server.offers.move_on(candidate))
     :record_pickup => client.send(Server.offers.record_pickup(candidate))
     :withdraw => client.send(Server.posts.withdraw(id, Seen.of(post.status())))
-    :remove => client.send(Server.moderation.remove(id, item, "Unsuitable"))
+    :remove => client.send(Server.moderation.remove(id, listing, "Unsuitable"))
     :repost => @post_ids.push(client.send(Server.posts.repost(id, Clock.now() + time_open)))
   }
 }

@@ -2,12 +2,13 @@
 import calls { Seen }
 import fields
 import server/backend { Staff, Tx, User }
-import ../share/item { Item }
+import ../share/item { Item, Listing }
 import ../share/progress { Status }
 import ./access
 import ./account
 import ./news
 import ./offers
+import ./post { Post }
 import ./state { State }
 
 pub type Reason = state.Reason
@@ -30,23 +31,25 @@ pub data ReportedPost {
 
 // The oldest post is first.
 export query reported(staff: Staff, db: State) -> List<ReportedPost> {
-  access.reported_posts(db, staff).map(((id, post)) => ReportedPost {
+  access.reported_posts(db, staff).map(((id, post)) => reported_post(db, staff, id, post))
+}
+
+fn reported_post(db: State, staff: Staff, id: Str, post: Post) -> ReportedPost {
+  ReportedPost {
     id,
     item: post.item,
     photo_version: post.photo?.version,
     giver: account.name_of(db, post.giver_id),
-    reports: reports_of(db, staff, id),
-  })
+    reports: access.reports(db, staff, id).map(((reporter_id, reason)) => Report {
+      reporter: account.name_of(db, reporter_id),
+      reason,
+    }),
+  }
 }
 
-fn reports_of(db: State, staff: Staff, id: Str) -> List<Report> {
-  access.reports(db, staff, id)
-    .map(((reporter_id, reason)) => Report { reporter: account.name_of(db, reporter_id), reason })
-}
-
-// `seen` keeps an organizer from dismissing a report that they haven't read.
-export mutation dismiss(staff: Staff, edit db: State, id: Text, seen: Seen<List<Report>>) {
-  seen.check_unchanged(reports_of(db, staff, id))
+// `seen` keeps an organizer from dismissing a report, or keeping a post, that they haven't read.
+export mutation dismiss(staff: Staff, edit db: State, id: Text, seen: Seen<ReportedPost>) {
+  seen.check_unchanged(reported_post(db, staff, id, access.post_to_moderate(db, staff, id)))
   _ = db.reports.remove_range(:under(id))
 }
 
@@ -55,12 +58,12 @@ export mutation remove(
   edit db: State,
   edit tx: Tx,
   id: Text,
-  seen: Seen<Item>,
+  seen: Seen<Listing>,
   reason: Reason,
 ) {
   post = access.post_to_moderate(db, staff, id)
   offers.check_unfinished(post)
-  seen.check_unchanged(post.item)
+  seen.check_unchanged(post.listing())
   db.finish_post(id, :removed(reason))
   news.tell(edit tx, post.giver_id, :removed, id)
   news.call_off_offer(edit tx, post, id)

@@ -1,7 +1,7 @@
 import calls { Edit }
 import test_tabs { css }
-import server/scenarios { wait }
-import ./account { joined }
+import server/scenarios { TestClient, wait }
+import ./account { joined, signed_in }
 import ./activity
 import ./board
 import ./main { play }
@@ -10,12 +10,16 @@ import ./people { invited }
 import ./photos { add_photo }
 import ./posts
 import ./requests
-import ./posts { give, wait_for_closing }
+import ./posts { as_seen_by, give, wait_for_closing }
 import ./stars { starred_title }
 
 with scenarios
 
 const lamp_as_seen = Item { title: "Lamp" }
+
+pub fn take_down(organizer: TestClient, id: Str, reason: Str) {
+  organizer.send(Server.moderation.remove(id, as_seen_by(organizer, id), reason))
+}
 
 test "a removal ends the offer, frees the star, and hides the post from all but its giver" {
   play(() => {
@@ -23,7 +27,7 @@ test "a removal ends the offer, frees the star, and hides the post from all but 
     (olga, _) = invited("olga", :organizer)
     offer_next(ann, lamp)
     first = candidate(ann, lamp)
-    olga.send(Server.moderation.remove(lamp, Seen.of(lamp_as_seen), "It's been recalled."))
+    take_down(olga, lamp, "It's been recalled.")
 
     expect not sees_address(bo, lamp) and starred_title(bo) is none
     removed = "An organizer has removed this post."
@@ -39,9 +43,10 @@ test "a neighbor can't read reports, dismiss them or remove a post" {
   play(() => {
     (bo, lamp) = (joined("bo"), give(joined("ann"), "Lamp"))
     expect bo.send(Server.moderation.reported()) fails e and e.kind is :forbidden
-    expect bo.send(Server.moderation.dismiss(lamp, Seen.of([]))) fails e and e.kind is :forbidden
-    expect bo.send(Server.moderation.remove(lamp, Seen.of(lamp_as_seen), "No")) fails e
-      and e.kind is :forbidden
+    bo.send(Server.moderation.report(lamp, "It's ugly"))
+    seen = Seen.of(signed_in("admin").send(Server.moderation.reported())[0])
+    expect bo.send(Server.moderation.dismiss(lamp, seen)) fails e and e.kind is :forbidden
+    expect take_down(bo, lamp, "No") fails e and e.kind is :forbidden
   })
 }
 
@@ -49,7 +54,7 @@ test "a report that an organizer hasn't read isn't dismissed" {
   play(() => {
     (lamp, (olga, _)) = (give(joined("ann"), "Lamp"), invited("olga", :organizer))
     joined("bo").send(Server.moderation.report(lamp, "It's ugly"))
-    seen = Seen.of(olga.send(Server.moderation.reported())[0].reports)
+    seen = Seen.of(olga.send(Server.moderation.reported())[0])
     joined("cy").send(Server.moderation.report(lamp, "The cord is frayed"))
     expect olga.send(Server.moderation.dismiss(lamp, seen)) fails e
       and e.code == "changed_elsewhere"

@@ -1,10 +1,9 @@
 import calls { Seen }
 import server/scenarios { Checkpoint, checkpoint, last_as_reply, wait }
-import ../share/item { Item }
 import ./account { joined, signed_in }
 import ./main { play }
 import ./messages
-import ./moderation
+import ./moderation { take_down }
 import ./offers { Street, candidate, closed_lamp, offer_next }
 import ./posts { give, wait_for_closing }
 
@@ -56,8 +55,7 @@ test "whoever has the offer hears that it has ended, however that happens" {
       "move on" => ann.send(Server.offers.move_on(candidate(ann, lamp)))
       "withdraw" => ann.send(Server.posts.withdraw(lamp, Seen.of(:offered)))
       else => {
-        signed_in("admin")
-          .send(Server.moderation.remove(lamp, Seen.of(Item { title: "Lamp" }), "Unsafe"))
+        take_down(signed_in("admin"), lamp, "Unsafe")
         expect headlines("ann", since) == ["An organizer has removed your post: Lamp"]
       }
     }

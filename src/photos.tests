@@ -1,11 +1,10 @@
 import calls { Seen }
 import test_tabs { css }
 import server/scenarios { TestClient, anonymous, becomes_true }
-import ../share/item { Item }
 import ./account { joined, signed_in }
 import ./board
 import ./main { play }
-import ./moderation
+import ./moderation { take_down }
 import ./posts { give, wait_for_closing }
 
 with scenarios
@@ -68,7 +67,7 @@ test "only the giver sets a photo, until closing, and it's seen by those who see
     again = ann.send(Server.posts.repost(lamp, Clock.now() + 2h))
     expect bo.get("/photos/{again}").status() == 200
     expect anonymous().get("/photos/{again}").status() == 401
-    signed_in("admin").send(Server.moderation.remove(again, Seen.of(Item { title: "Lamp" }), "No"))
+    take_down(signed_in("admin"), again, "No")
     for id in [lamp, again] { expect bo.get("/photos/{id}").status() == 404 }
   })
 }

@@ -1,6 +1,6 @@
 // A post as it's saved, and what follows from how far it has got.
 import server/backend_uploads { SavedFile }
-import ../share/item { Item }
+import ../share/item { Item, Listing }
 import ../share/progress { Standing, Status }
 import ./ranking { Place }
 
@@ -30,6 +30,8 @@ pub data Post {
   line: List<Place> = [],
   exits: Map<Text, Exit> = Map(),
 } where not (stage is :offered(offer) and exits.has(offer.asker_id))
+
+pub fn Post.listing(self) -> Listing { Listing { item: @item, photo_version: @photo?.version } }
 
 // This goes by the clock too, since the job that closes a post may run late.
 pub fn Post.is_taking_requests(self, now: Moment) -> Bool { @stage is :open and now < @closes_at }

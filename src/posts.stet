@@ -2,7 +2,7 @@
 import calls { Edit, Seen }
 import server/backend { Tx, User }
 import server/private_rows { Private }
-import ../share/item { Item }
+import ../share/item { Item, Listing }
 import ../share/pickup { Pickup }
 import ../share/progress { Status }
 import ./access
@@ -50,11 +50,8 @@ export query one(user: User, db: State, id: Text) -> PostPage {
   }
 }
 
-pub data EditablePost { item: Item, photo_version: Text? }
-
-export query to_edit(user: User, db: State, id: Text) -> EditablePost {
-  post = access.own_post(db, user.id, id)
-  EditablePost { item: post.item, photo_version: post.photo?.version }
+export query to_edit(user: User, db: State, id: Text) -> Listing {
+  access.own_post(db, user.id, id).listing()
 }
 
 // Returns the new post's id.

@@ -18,6 +18,12 @@ pub fn give(giver: TestClient, title: Str, open_for: Duration = 2h) -> Text {
   giver.send(Server.posts.add(new_post(Item { title }), Clock.now() + open_for))
 }
 
+// The post as this neighbor's screen would show it now.
+pub fn as_seen_by(neighbor: TestClient, id: Str) -> Seen<Listing> {
+  post = neighbor.send(Server.posts.one(id))
+  Seen.of(Listing { item: post.item, photo_version: post.photo_version })
+}
+
 // Waits out `give`'s usual two hours, and then a moment for the job that ranks the askers.
 pub fn wait_for_closing() { wait(2h + 2s) }
 

@@ -1,7 +1,7 @@
 // A neighbor asks for a thing, and can change their mind until the post closes.
 import calls { Edit, Seen }
 import server/backend { Tx, User }
-import ../share/item { Item }
+import ../share/item { Listing }
 import ../share/progress { Standing }
 import ./access
 import ./post { Post }
@@ -30,15 +30,15 @@ export query mine(user: User, db: State, id: Text) -> MyRequest? {
   }
 }
 
-// `seen` is the item as it was shown, so that nobody asks for an edited one unread.
-export mutation ask(edit db: State, edit tx: Tx, id: Text, seen: Seen<Item>, note: Note) {
+// `seen` is the post as it was shown, so that nobody asks for an edited one unread.
+export mutation ask(edit db: State, edit tx: Tx, id: Text, seen: Seen<Listing>, note: Note) {
   post = access.post_to_ask_for(db, tx.user_id, id)
   check_taking_requests(post, tx.now)
   if access.find_own_request(db, tx.user_id, id) is not none {
     fail calls.invalid("You've already asked for this.")
   }
 
-  seen.check_unchanged(post.item)
+  seen.check_unchanged(post.listing())
   db.requests_made += 1
   db.requests.insert((id, tx.user_id), Request { note, asked_at: tx.now, number: db.requests_made })
 }

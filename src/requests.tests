@@ -1,15 +1,16 @@
 import test_tabs { css }
 import server/scenarios { TestClient, becomes_true, wait }
+import ../share/item { Item }
 import ./account { joined, signed_in }
 import ./askers
 import ./main { play }
 import ./posts
-import ./posts { give }
+import ./posts { as_seen_by, give }
 
 with scenarios
 
 pub fn ask_for(asker: TestClient, id: Str, note: Str = "") {
-  asker.send(Server.requests.ask(id, Seen.of(asker.send(Server.posts.one(id)).item), note))
+  asker.send(Server.requests.ask(id, as_seen_by(asker, id), note))
 }
 
 test "a neighbor asks, edits their note and takes the request back" with test_tabs {
@@ -70,7 +71,7 @@ test "nobody asks twice, for their own thing, or for one that has been edited un
     (lamp, as_it_was) = (give(ann, "Lamp"), Item { title: "Lamp" })
     expect ask_for(ann, lamp) fails e and e.message == "You can't ask for your own item."
     _ = ann.send(Server.posts.update(lamp, Edit.of(as_it_was, Item { title: "Broken lamp" })))
-    expect bo.send(Server.requests.ask(lamp, Seen.of(as_it_was), "")) fails e
+    expect bo.send(Server.requests.ask(lamp, Seen.of(Listing { item: as_it_was }), "")) fails e
       and e.code == "changed_elsewhere"
     ask_for(bo, lamp)
     expect ask_for(bo, lamp) fails e and e.message == "You've already asked for this."

@@ -4,11 +4,12 @@ import editing { Draft }
 import icons { Icon }
 import widgets/dialog
 import widgets/relative_time { RelativeTime }
+import ../../share/item { Listing }
 import ../../src/posts { PostPage }
 import ../../src/requests { MyRequest, Note }
 
 pub view AskForm(post: PostPage) {
-  live decision = calls.deciding_on(post.item)
+  live decision = calls.deciding_on(Listing { item: post.item, photo_version: post.photo_version })
 
   <form class="card" on.submit={await Server.requests.ask(post.id, @decision.seen, form)}>
     <h2>"Could you use this?"</h2>

@@ -3,7 +3,7 @@ import calls
 import icons { Icon }
 import widgets/dialog
 import widgets/toasts
-import ../../share/item { Item }
+import ../../share/item { Item, Listing }
 import ../../src/moderation { Reason }
 
 pub view ReportButton(id: Text) {
@@ -27,8 +27,8 @@ pub view ReportButton(id: Text) {
   }
 }
 
-pub view RemoveButton(id: Text, item: Item) {
-  live decision = calls.deciding_on(item)
+pub view RemoveButton(id: Text, item: Item, photo_version: Text?) {
+  live decision = calls.deciding_on(Listing { item, photo_version })
   var is_asking = false
 
   <button class="ghost danger" aria-label="Remove {item.title}" on.click={@is_asking = true}>

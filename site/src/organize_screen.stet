@@ -45,7 +45,7 @@ view OrganizeScreen(edit show: Tab = :reports) at "/organize" in Shell {
 }
 
 view ReportedCard(post: ReportedPost) {
-  live decision = calls.deciding_on(post.reports)
+  live decision = calls.deciding_on(post)
 
   <article class="card media">
     <Picture
@@ -67,7 +67,7 @@ view ReportedCard(post: ReportedPost) {
         >
           "Keep"
         </button>
-        <RemoveButton id={post.id} item={post.item}/>
+        <RemoveButton id={post.id} item={post.item} photo_version={post.photo_version}/>
       </div>
     </div>
   </article>

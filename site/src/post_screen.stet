@@ -58,7 +58,9 @@ view PostScreen(id: Text) at "/posts/{id}" in Shell {
       if not @post.status.is_finished {
         <div class="row">
           if @post.is_mine { <GiverTools post={@post}/> } else { <ReportButton id={id}/> }
-          if @post.may_remove { <RemoveButton id={id} item={@post.item}/> }
+          if @post.may_remove {
+            <RemoveButton id={id} item={@post.item} photo_version={@post.photo_version}/>
+          }
         </div>
       }
     </div>
