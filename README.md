@@ -21,10 +21,10 @@ The proofs take Stet's store, its sign-in and the machine's clock on trust, and 
 ### Saved data
 These hold for every mutation and job, and are also checked as each change is saved.
 
-- **Stars.** Your star never counts in two lines at once. You can put it only on your own request, before closing. From closing until that request is decided, it can't move.
+- **Stars.** Your star never counts in two lines at once. You can put it only on your own request, before closing, and it comes back if you take that request back. From closing until that request is decided, it can't move.
 - **Who is in a line.** It has everyone who asked, once each, and nobody else, with their real star and gift count. That count is the number of posts that they'd picked up before the closing time.
-- **Ranking.** A line goes by star, fewest gifts and request order, in that order. It isn't made before the closing time, and it never changes. No request is added, changed or taken back after that time, or once the line is made, even if the clock is set back. None jumps ahead of an earlier one.
-- **Offers.** Only the giver makes one, and only to the first who is still in line. You leave a line only by passing, or when the giver moves on after 24 hours. Only whoever has the offer can be recorded as picking the item up, and the pickup's time is when it was recorded.
+- **Ranking.** A line goes by star, fewest gifts and request order, in that order. It isn't made before the closing time, and it never changes. No request is added, changed or taken back after that time, or once the line is made, even if the clock is set back. None jumps ahead of an earlier one, and each keeps the time when it was made.
+- **Offers.** Only the giver makes one, and only to the first who is still in line. You leave a line only by passing, or when the giver moves on after 24 hours, and the record of which it was never changes. Only whoever has the offer can be recorded as picking the item up, and the pickup's time is when it was recorded.
 - **Posts.** Only the giver edits or withdraws one, and only an organizer removes one. It closes between an hour and 30 days after it's made, and that time never changes. A finished post stays finished.
 - **What's kept.** A post has an address until it's finished, and only its giver sets it. Until then its messages can't be changed or erased, and only an organizer dismisses a report. An item that's posted again keeps its reports. A finished post has no address or messages. That's about the store's tables, and not its log or backups, or the giver's reply to an address edit, which is kept for a day in case it's asked for again.
 

@@ -58,6 +58,13 @@ pub fn posts_are_fixed(before: State, after: State) -> Bool {
   })
 }
 
+pub fn posts_are_dated(before: State, after: State, tx: Tx) -> Bool {
+  after.posts.all_changes(before.posts, (_, old_post, new_post) => {
+    post = new_post else return true
+    post.posted_at == (old_post?.posted_at else tx.now)
+  })
+}
+
 pub fn edits_are_fair(before: State, after: State, tx: Tx) -> Bool {
   each_edited_post(before, after, (was, post) => {
     is_same = post.item == was.item and post.photo?.version == was.photo?.version
@@ -104,6 +111,14 @@ pub fn requests_are_in_turn(before: State, after: State) -> Bool {
   })
 }
 
+// A line shows these times, and neighbors go by them to see that it's fair.
+pub fn requests_are_dated(before: State, after: State, tx: Tx) -> Bool {
+  after.requests.all_changes(before.requests, (_, old_request, new_request) => {
+    request = new_request else return true
+    request.asked_at == (old_request?.asked_at else tx.now)
+  })
+}
+
 // ## Stars
 
 pub fn stars_are_own(before: State, after: State, tx: Tx) -> Bool {
@@ -121,6 +136,12 @@ pub fn stars_are_held(before: State, after: State, tx: Tx) -> Bool {
     post_id = old_star else return true
     post = before.posts.get(post_id) else return true
     is_open(post, tx) or post.exits.has(user_id) or is_finished(before, post_id)
+  })
+}
+
+pub fn stars_leave_with_requests(before: State, after: State) -> Bool {
+  after.requests.all_changes(before.requests, (key, _, new_request) => {
+    new_request is not none or after.stars.get(key.1) != key.0
   })
 }
 
@@ -219,7 +240,7 @@ pub fn places_are_kept(before: State, after: State, tx: Tx) -> Bool {
     is_offer_dropped =
       was.stage is :offered(offer) and post.stage is :ranked and not post.exits.has(offer.asker_id)
     not is_offer_dropped
-      and was.exits.all((asker_id, _) => post.exits.has(asker_id))
+      and was.exits.all((asker_id, exit) => post.exits.get(asker_id) == exit)
       and post.exits.all(
         (asker_id, exit) => was.exits.has(asker_id) or may_exit(was, asker_id, exit, tx)
       )
@@ -227,7 +248,10 @@ pub fn places_are_kept(before: State, after: State, tx: Tx) -> Bool {
 }
 
 fn may_exit(post: Post, asker_id: Str, exit: Exit, tx: Tx) -> Bool {
-  if exit is :passed { return asker_id == tx.user_id }
+  if exit is :passed {
+    return asker_id == tx.user_id and post.stage is :ranked | :offered(_)
+  }
+
   :offered(offer) = post.stage else return false
   offer.asker_id == asker_id and post.giver_id == tx.user_id and tx.now >= offer.at + 24h
 }

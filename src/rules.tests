@@ -34,13 +34,9 @@ fn put_post(edit db: State, id: Str, post: Post) {
   if post.is_finished() { db.pickups.remove(id) } else { db.pickups.put(id, home()) }
 }
 
-fn add_request(edit db: State, asker_id: Str, post_id: Str = "lamp") {
+fn add_request(edit db: State, asker_id: Str, post_id: Str = "lamp", at: Moment = posted) {
   db.requests_made += 1
-  db.requests.put((post_id, asker_id), Request {
-    note: "",
-    asked_at: posted,
-    number: db.requests_made,
-  })
+  db.requests.put((post_id, asker_id), Request { note: "", asked_at: at, number: db.requests_made })
 }
 
 // Returns the name of the rule that `user_id` would break by this edit, or none if it's allowed.
@@ -109,9 +105,10 @@ test "I ask in my own name, for someone else's item" {
 }
 
 test "requests don't change after closing" {
-  expect broken_rule(open_board(), "di", db => add_request(edit db, "di"), at: closing - 1ms)
+  in_time = closing - 1ms
+  expect broken_rule(open_board(), "di", db => add_request(edit db, "di", at: in_time), at: in_time)
     is none
-  expect broken_rule(open_board(), "di", db => add_request(edit db, "di"), at: closing)
+  expect broken_rule(open_board(), "di", db => add_request(edit db, "di", at: closing), at: closing)
     == "requests don't change after closing"
 }
 
@@ -120,6 +117,19 @@ test "a new request comes after every earlier one" {
   backdated = Request { note: "", asked_at: posted, number: 0 }
   expect broken_rule(open_board(), asker_id, db => db.requests.put(("lamp", asker_id), backdated))
     == "a new request comes after every earlier one"
+}
+
+test "a post's or a request's time is when it was made" {
+  (before, now) = (open_board(), posted + 1h)
+  for (id, post) in [("another", lamp()), ("lamp", Post { ..lamp(), posted_at: now })] {
+    expect broken_rule(before, "ann", db => put_post(edit db, id, post), at: now)
+      == "a post's time is when it was made"
+  }
+
+  (rule, redated) =
+    ("a request's time is when it was made", Request { note: "", asked_at: now, number: 1 })
+  expect broken_rule(before, "di", db => add_request(edit db, "di"), at: now) == rule
+  expect broken_rule(before, "bo", db => db.requests.put(("lamp", "bo"), redated), at: now) == rule
 }
 
 test "I put my star on my own request, before closing" {
@@ -134,6 +144,12 @@ test "a star stays put while it counts in a line" {
   expect broken_rule(open_board(), "cy", db => db.stars.remove("cy")) is none
   expect broken_rule(open_board(), "cy", db => db.stars.remove("cy"), at: closing)
     == "a star stays put while it counts in a line"
+}
+
+test "a star comes back with its request" {
+  expect broken_rule(open_board(), "bo", db => db.requests.remove(("lamp", "bo"))) is none
+  expect broken_rule(open_board(), "cy", db => db.requests.remove(("lamp", "cy")))
+    == "a star comes back with its request"
 }
 
 const bos_place = Place { asker_id: "bo", has_star: false, gifts: 0, number: 1 }
@@ -239,6 +255,13 @@ test "I keep my place until I pass or my offer runs out" {
   expect broken_by("bo", offered, missed, at: closing + 24h) == rule
   expect broken_by("ann", offered, lamp_at(:ranked)) == rule
   expect broken_by("cy", passed, lamp_at(:ranked)) == rule
+}
+
+test "I pass only while there's a line, and why I left it isn't rewritten" {
+  was = each(lamp(), lamp_at(:picked_up(turn("cy"))), lamp_at(:ranked, [("cy", :missed)]))
+  var passed = copy was
+  passed.exits["cy"] = :passed
+  expect broken_by("cy", was, passed) == "I keep my place until I pass or my offer runs out"
 }
 
 test "the giver records a pickup by whoever has the offer" {

@@ -171,6 +171,10 @@ pub State is saved_state.Stored {
     )
     proved require fair_times
 
+    dated_posts =
+      tx.keeps_rule("a post's time is when it was made", rules.posts_are_dated(before, after, tx))
+    proved require dated_posts
+
     fair_edits = tx.keeps_rule(
       "only its giver edits a post, until it closes",
       rules.edits_are_fair(before, after, tx),
@@ -201,6 +205,12 @@ pub State is saved_state.Stored {
     )
     proved require in_turn
 
+    dated_requests = tx.keeps_rule(
+      "a request's time is when it was made",
+      rules.requests_are_dated(before, after, tx),
+    )
+    proved require dated_requests
+
     own_stars = tx.keeps_rule(
       "I put my star on my own request, before closing",
       rules.stars_are_own(before, after, tx),
@@ -212,6 +222,12 @@ pub State is saved_state.Stored {
       rules.stars_are_held(before, after, tx),
     )
     proved require held_stars
+
+    freed_stars = tx.keeps_rule(
+      "a star comes back with its request",
+      rules.stars_leave_with_requests(before, after),
+    )
+    proved require freed_stars
 
     fixed_lines =
       tx.keeps_rule("a line is made once, after closing", rules.lines_are_fixed(before, after, tx))
