@@ -31,8 +31,10 @@ These hold for every mutation and job, and are also checked as each change is sa
 A new release checks the rows that it starts with, and won't start if an address is missing, a finished post has an address or messages, or a star counts twice.
 
 ### Secrets
-- **The address** can be opened only for the signed-in user, and only if they're the giver or have the offer. Both of those do get it. The compiler lets only three exports ask for it, to show it, edit it and post the item again. So no list, job or email can.
+- **The address** can be opened only for the signed-in user, and only if they're the giver or have the offer. Both of those do get it. The compiler lets only three exports ask for it, to show it, edit it and post the item again. So no list, job or email can. A new post's words are saved as they were given, so the address isn't copied into them.
 - **Messages** can be opened only by two exports, for the two people in an offer. They're shown nothing that was said about another post, or during an earlier offer.
+- **Who has asked** is listed only for the giver. A line is sent only to the giver and to those in it, whole and in its saved order, and an asker's copy has no name or note in anyone else's place.
+- **A withdrawn or removed post's page** is refused to every plain neighbor but its giver, and any other post's isn't.
 - **No query's reply or refusal depends on** an address, a message or a report that its caller may not see, or on where someone else's star is, apart from the copy in a closed line. This covers the queries that are listed in src/privacy.stet, which today is all but the organizers' list of people and those that read no rows. It doesn't cover mutations or timing. For your own conversation, just the point above is proved.
 
 ### What's accepted
@@ -42,7 +44,7 @@ A server that refused everything would keep most of those rules. So it's also pr
 - That only you or an organizer can set your name is checked as each change is saved.
 - That the other valid steps are accepted is tested against a plain model. It covers asking, starring, offering, messaging, passing, moving on, picking up, withdrawing, removing, reposting, and taking back a request or a star. It takes random steps, and also has everyone try each step at each stage. That the closing job runs on time is only tested too.
 - That no mutation gives a secret away, and that no route gives away a note or an email address, is tested by playing a scene twice and changing only the secret. For the address, that's done while the post is open, ranked, offered, unclaimed, posted again and picked up, and after the giver has moved on. Those tests skip a few writes, such as the photo upload, and name them when they run.
-- Who sees a withdrawn or removed post, and the names in a line, are only tested.
+- That a withdrawn or removed post is kept out of lists and its photo is refused, that a line has the right names, and that a message has the right sender, are only tested.
 - So are the screens, emails and photos, and stale screens, races, lost replies and crashes.
 
 It's the page that drops a photo's location. A giver who uploads by some other means has their file served as it came.

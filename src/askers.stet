@@ -9,6 +9,8 @@ pub data Asker { key number: Int, name: Text, note: Text, asked_at: Moment }
 
 // They're in the order that they asked.
 export query so_far(user: User, db: State, id: Text) -> List<Asker> {
+  claim if succeeds and not result.is_empty() { db.posts.row(id)?.giver_id == user.id }
+
   askers = access.requests_for_giver(db, user.id, id).map(((asker_id, request)) => Asker {
     number: request.number,
     name: account.name_of(db, asker_id),
@@ -32,6 +34,19 @@ pub data RankedAsker {
 }
 
 export query line(user: User, db: State, id: Text) -> List<RankedAsker> {
+  claim if succeeds and db.posts.row(id) is some(saved) {
+    is_giver = saved.giver_id == user.id
+    if is_giver or saved.line.any(place => place.asker_id == user.id) {
+      result.size == saved.line.size and every i in 0..result.size {
+        (shown, place) = (result[i], saved.line[i])
+        (shown.has_star, shown.gifts, shown.number) == (place.has_star, place.gifts, place.number)
+          and (is_giver or place.asker_id == user.id or (shown.name is none and shown.note == ""))
+      }
+    } else {
+      result.is_empty()
+    }
+  }
+
   post = access.visible_post(db, user, id)
   if not access.may_see_line(post, user.id) { return [] }
 

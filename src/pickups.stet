@@ -7,10 +7,11 @@ import ./access
 import ./state { PickupRow, State }
 
 export query for_post(user: User, db: State, id: Text) -> Pickup? {
-  claim if succeeds and result is not none {
-    db.posts.get(id) is some(post)
-      and (post.giver_id == user.id or post.standing_of(user.id) is :offered)
-  }
+  claim succeeds
+    and (result is not none)
+      == (db.pickups.has(id)
+        and db.posts.get(id) is some(post)
+        and (post.giver_id == user.id or post.standing_of(user.id) is :offered))
 
   access.pickup(db, user, id)
 }

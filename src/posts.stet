@@ -34,6 +34,11 @@ pub data PostPage {
 }
 
 export query one(user: User, db: State, id: Text) -> PostPage {
+  // A plain neighbor's role is 0.
+  claim if user.role == 0 and db.posts.row(id) is some(saved) {
+    succeeds == (saved.giver_id == user.id or saved.stage is not :withdrawn | :removed(_))
+  }
+
   post = access.visible_post(db, user, id)
   PostPage {
     id,
@@ -56,6 +61,9 @@ export query to_edit(user: User, db: State, id: Text) -> Listing {
 
 // Returns the new post's id.
 export mutation add(edit db: State, edit tx: Tx, new_post: NewPost, closes_at: Moment) -> Text {
+  // This is given an address, which mustn't get into what neighbors read.
+  claim if succeeds { db.posts.row(result)?.item == new_post.item }
+
   publish(edit db, edit tx, new_post, none, closes_at)
 }
 
