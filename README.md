@@ -35,7 +35,7 @@ A new release checks the rows that it starts with, and won't start if an address
 - **Messages** can be opened only by two exports, for the two people in an offer. They're shown nothing that was said about another post, or during an earlier offer.
 - **Who has asked** is listed only for the giver. A line is sent only to the giver and to those in it, whole and in its saved order, and an asker's copy has no name or note in anyone else's place.
 - **A withdrawn or removed post's page** is refused to every plain neighbor but its giver, and any other post's isn't.
-- **No query's reply or refusal depends on** an address, a message or a report that its caller may not see, or on where someone else's star is, apart from the copy in a closed line. This covers the queries that are listed in src/privacy.stet, which today is all but the organizers' list of people and those that read no rows. It doesn't cover mutations or timing. For your own conversation, just the point above is proved.
+- **No query's reply or refusal depends on** an address, a message or a report that its caller may not see, or on where someone else's star is, apart from the copy in a closed line. This covers the queries that are listed in src/privacy.stet, and a test fails if that leaves out any but the organizers' list of people and two that read no rows. It doesn't cover mutations or timing. For your own conversation, just the point above is proved.
 
 ### What's accepted
 A server that refused everything would keep most of those rules. So it's also proved that the closing job ranks a post that's due, and that a giver can always record a pickup by whoever has the offer, or move on after 24 hours.
