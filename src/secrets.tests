@@ -12,6 +12,7 @@ import ./messages
 import ./moderation
 import ./offers
 import ./offers { Street, candidate, closed_lamp, hand_over, offer_next }
+import ./photos { add_photo }
 import ./pickups
 import ./posts
 import ./posts { NewPost, give, home, wait_for_closing }
@@ -33,9 +34,10 @@ test "the address is kept from those ahead of the offer and behind it, and from 
       offer_next(ann, lamp)
     }
 
+    outsiders = [if has_passed { bo } else { cy }, signed_in("admin"), anonymous()]
     _ = worlds.secretly_either(
       owner: ann,
-      outsiders: [if has_passed { bo } else { cy }, signed_in("admin"), anonymous()],
+      outsiders: outsiders,
       () => ann.post_call(Server.pickups.update(lamp, Edit.of(home, Pickup {
         address: "1 Oak Road",
       }))),
@@ -43,6 +45,12 @@ test "the address is kept from those ahead of the offer and behind it, and from 
         address: "2 Ash Lane",
       }))),
     )
+
+    // two_worlds can't make up these calls.
+    for outsider in outsiders {
+      expect add_photo(outsider, lamp) fails _
+      expect outsider.send(Server.offers.move_on(candidate(ann, lamp))) fails _
+    }
   })
 }
 
