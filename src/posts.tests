@@ -139,3 +139,12 @@ test "a post can't start over while someone is in its line" {
       and e.message == "You can post it again if it closes and nobody takes it."
   })
 }
+
+test "one neighbor can't fill the board" {
+  set_time_limit(2m)
+  play(() => {
+    ann = joined("ann")
+    for _ in 0..300 { _ = give(ann, "Junk") }
+    expect give(ann, "Junk") fails _
+  })
+}
