@@ -3,6 +3,7 @@ import server/scenarios { TestClient, anonymous, kill, start, wait }
 import ./account { joined, signed_in }
 import ./board
 import ./main { play }
+import ./moderation { take_down }
 import ./offers { Street, closed_lamp, offer_next, sees_address }
 import ./pickups
 import ./stars { starred_title }
@@ -146,5 +147,40 @@ test "one neighbor can't fill the board" {
     ann = joined("ann")
     for _ in 0..300 { _ = give(ann, "Junk") }
     expect give(ann, "Junk") fails _
+  })
+}
+
+test "a neighbor gets 300 posts in any 30 days, however they're made or ended" with test_tabs {
+  set_time_limit(5m)
+  fate = each("left", "withdrawn", "removed", "posted again")
+  play(() => {
+    (ann, bo, admin) = (joined("ann"), joined("bo"), signed_in("admin"))
+    oldest = give(ann, "Lamp")
+    wait(240h)
+    ids = List.filled_by(if fate == "posted again" { 150 } else { 299 }, _ => give(ann, "Junk"))
+    wait_for_closing()
+    for id in ids[1..] {
+      match fate {
+        "withdrawn" => ann.send(Server.posts.withdraw(id, Seen.of(:unclaimed)))
+        "removed" => take_down(admin, id, "Junk")
+        "posted again" => _ = ann.send(Server.posts.repost(id, Clock.now() + 2h))
+        else => {}
+      }
+    }
+
+    refusal = "You can make up to 300 posts in 30 days."
+    expect give(ann, "Crib") fails e and e.message == refusal
+    tab = ann.open_tab("/posts/{oldest}")
+    tab.click("Post it again")
+    expect tab.is_visible(refusal) and ann.send(Server.posts.one(oldest)).status is :unclaimed
+    tab.close()
+    _ = give(bo, "Crib")
+
+    // Only the oldest post's 30 days run out.
+    wait(477h)
+    expect give(signed_in("ann"), "Crib") fails e and e.message == refusal
+    wait(1h)
+    _ = give(signed_in("ann"), "Crib")
+    expect give(signed_in("ann"), "Crib") fails e and e.message == refusal
   })
 }
