@@ -52,6 +52,7 @@ The brief leaves these open. Each says what the app does for now.
 - A post can be reported or removed until it's finished. Only organizers see who reported it.
 - A removed or withdrawn post is seen only by its giver and the organizers. Those who asked keep a withdrawn post's title in their list.
 - Disabling an account leaves its posts and requests. An organizer can remove the posts, and a giver can move on from the requests.
+- A neighbor can make 300 posts in any 30 days, counting those that are finished or posted again.
 - A search has up to 200 characters, and finds the posts that have all of its words.
 - A post has at most one photo. The page shrinks it and drops its location before sending it. Each neighbor has room for 300 MB of them.
 - A giver is emailed when their post closes or is removed, and when their offer is turned down. An asker is emailed when they get an offer or lose it. Both are emailed about messages, but not about one that follows the same sender's within 15 minutes.

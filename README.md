@@ -41,7 +41,7 @@ A new release checks the rows that it starts with, and won't start if an address
 A server that refused everything would keep most of those rules. So it's also proved that the closing job ranks a post that's due, and that a giver can always record a pickup by whoever has the offer, or move on after 24 hours.
 
 ## What's only checked or tested
-- That only you or an organizer can set your name is checked as each change is saved.
+- That only you or an organizer can set your name, and that nobody makes over 300 posts in 30 days, are checked as each change is saved.
 - That the other valid steps are accepted is tested against a plain model. It covers asking, starring, offering, messaging, passing, moving on, picking up, withdrawing, removing, reposting, and taking back a request or a star. It takes random steps, and also has everyone try each step at each stage. That the closing job runs on time is only tested too.
 - That no mutation gives a secret away, and that no route gives away a note or an email address, is tested by playing a scene twice and changing only the secret. For the address, that's done while the post is open, ranked, offered, unclaimed, posted again and picked up, and after the giver has moved on. Each of those tests skips a few writes, and names them when it runs. The photo upload is tried only during an offer, and a password reset not at all.
 - That a withdrawn or removed post is kept out of lists and its photo is refused, that a line has the right names, and that a message has the right sender, are only tested.

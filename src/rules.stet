@@ -65,6 +65,19 @@ pub fn posts_are_dated(before: State, after: State, tx: Tx) -> Bool {
   })
 }
 
+// Finished posts count too, since they're kept. None is open for over 30 days, so this also limits
+// how much of the board is one neighbor's.
+pub fn posts_are_within_share(before: State, after: State, tx: Tx) -> Bool {
+  after.posts.all_new_values(
+    before.posts,
+    post => post.giver_id,
+    giver_id => {
+      newest = after.posts.all_with_key(it => it.giver, giver_id).reversed().limit(301)
+      newest.values().count(post => post.posted_at > tx.now - 720h) <= 300
+    },
+  )
+}
+
 pub fn edits_are_fair(before: State, after: State, tx: Tx) -> Bool {
   each_edited_post(before, after, (was, post) => {
     is_same = post.item == was.item and post.photo?.version == was.photo?.version

@@ -136,7 +136,7 @@ pub State is saved_state.Stored {
 
   // This runs after every change, whichever mutation, job or sign-up made it. If a rule is broken,
   // nothing is saved. Mutations check first and refuse in their own words, and a `proved require`
-  // has `stet prove` show that they always do.
+  // has `stet prove` show that they always do. A rule that has a `message` does its own refusing.
   fn rules(before: State, after: State, edit tx: saved_state.Tx) {
     // A new table won't compile until it's listed here, as a reminder to give it rules.
     State {
@@ -174,6 +174,12 @@ pub State is saved_state.Stored {
     dated_posts =
       tx.keeps_rule("a post's time is when it was made", rules.posts_are_dated(before, after, tx))
     proved require dated_posts
+
+    tx.guard_rule(
+      "nobody makes more than their share of posts",
+      rules.posts_are_within_share(before, after, tx),
+      message: "You can make up to 300 posts in 30 days.",
+    )
 
     fair_edits = tx.keeps_rule(
       "only its giver edits a post, until it closes",
