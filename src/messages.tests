@@ -56,3 +56,13 @@ test "a finished post's address and messages are erased" {
     expect stored_rows("messages").is_empty() and stored_rows("pickups").is_empty()
   })
 }
+
+test "whoever has the offer can't bury the giver in messages" {
+  play(() => {
+    Street { ann, bo, lamp, .. } = closed_lamp()
+    offer_next(ann, lamp)
+    sending = Server.messages.send(lamp, candidate(ann, lamp).value.asker_id, "Hello?")
+    for _ in 0..100 { bo.send(sending) }
+    expect bo.send(sending) fails _
+  })
+}
