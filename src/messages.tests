@@ -1,4 +1,5 @@
 import calls { Seen }
+import tasks
 import test_tabs { css }
 import server/scenarios { stored_rows, wait }
 import ./account { signed_in }
@@ -64,5 +65,25 @@ test "whoever has the offer can't bury the giver in messages" {
     sending = Server.messages.send(lamp, candidate(ann, lamp).value.asker_id, "Hello?")
     for _ in 0..100 { bo.send(sending) }
     expect bo.send(sending) fails _
+  })
+}
+
+test "each side of each offer gets 100 messages, whatever anyone else has sent" {
+  set_time_limit(2m)
+  is_giver_first = each(true, false)
+  play(() => {
+    Street { ann, bo, cy, lamp } = closed_lamp()
+    for asker in [bo, cy] {
+      offer_next(ann, lamp)
+      sending = Server.messages.send(lamp, candidate(ann, lamp).value.asker_id, "Hello?")
+      for sender in if is_giver_first { [ann, asker] } else { [asker, ann] } {
+        for _ in 0..99 { sender.send(sending) }
+        racing = tasks.map_index(3, _ => sender.post_call(sending).status())
+        expect racing.sorted() == [200, 400, 400]
+      }
+
+      expect asker.send(Server.messages.for_post(lamp))?.messages.size == 200
+      asker.send(Server.offers.pass(lamp, Seen.of(:offered)))
+    }
   })
 }
