@@ -45,7 +45,7 @@ The brief leaves these open. Each says what the app does for now.
 - Until then, nobody edits or erases a message, and only an organizer dismisses a report.
 
 ## Other rules
-- The giver and whoever has the offer can message each other while it lasts. Nobody else reads those messages.
+- The giver and whoever has the offer can message each other while it lasts, up to 100 times each. Nobody else reads those messages.
 - A giver can withdraw a post at any time before its pickup.
 - An item with nobody left in line can be posted again. That withdraws the old post, and the new one starts with no requests. Any reports that are waiting move to it.
 - Asking for a post, keeping it and removing it are stopped once if its words or photo have just changed.

@@ -9,6 +9,9 @@ import ./state { Message, State }
 
 pub type MessageText = state.MessageText
 
+// This is for each side of each offer, so that nobody can use up another's share.
+const most_messages = 100
+
 pub data ShownMessage { text: Text, sent_at: Moment, is_mine: Bool }
 
 // `asker_id` is whoever has the offer. The messages are oldest first.
@@ -52,10 +55,14 @@ export mutation send(
   (giver_id, offered_id) = access.parties_to_offer(db, tx.user_id, id) else fail refusal
   if offered_id != asker_id { fail refusal }
 
+  earlier = access.messages(db, user, id)
+  if earlier.count(it => it.author_id == tx.user_id) >= most_messages {
+    fail calls.invalid("You can send up to {most_messages} messages about one offer.")
+  }
+
   // A quick run of messages from one person makes one email.
-  is_follow_up = access.messages(db, user, id).last() is some(last)
-    and last.author_id == tx.user_id
-    and tx.now < last.sent_at + 15m
+  is_follow_up =
+    earlier.last() is some(last) and last.author_id == tx.user_id and tx.now < last.sent_at + 15m
   if not is_follow_up {
     reader_id = if tx.user_id == giver_id { asker_id } else { giver_id }
     news.tell(edit tx, reader_id, :messaged, id)
