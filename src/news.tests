@@ -1,5 +1,5 @@
 import calls { Seen }
-import server/scenarios { Checkpoint, checkpoint, last_as_reply, wait }
+import server/scenarios { Checkpoint, checkpoint, last_as_reply, set_peer, wait }
 import ./account { joined, signed_in }
 import ./main { play }
 import ./messages
@@ -60,6 +60,22 @@ test "whoever has the offer hears that it has ended, however that happens" {
       }
     }
 
+    expect headlines("bo", since) == ["An offer to you has ended: Lamp"]
+  })
+}
+
+test "a delayed email doesn't tell of a message that can't be read any more" {
+  play(() => {
+    Street { ann, lamp, .. } = closed_lamp()
+    offer_next(ann, lamp)
+    wait(24h)
+    since = checkpoint()
+    set_peer("smtp", :down)
+    ann.send(Server.messages.send(lamp, candidate(ann, lamp).value.asker_id, "Are you coming?"))
+    ann.send(Server.offers.move_on(candidate(ann, lamp)))
+    wait(1m)
+    set_peer("smtp", :ok)
+    wait(20m)
     expect headlines("bo", since) == ["An offer to you has ended: Lamp"]
   })
 }
