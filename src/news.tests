@@ -79,3 +79,38 @@ test "a delayed email doesn't tell of a message that can't be read any more" {
     expect headlines("bo", since) == ["An offer to you has ended: Lamp"]
   })
 }
+
+test "after an outage, everyone hears of an offer or its messages only if it's still running" {
+  ending = each("none", "pass", "next offer", "pickup", "withdraw")
+  play(() => {
+    Street { ann, bo, lamp, .. } = closed_lamp()
+    wait(1m)
+    (since, first) = (checkpoint(), candidate(ann, lamp))
+    set_peer("smtp", :down)
+    offer_next(ann, lamp)
+    for sender in [ann, bo] {
+      sender.send(Server.messages.send(lamp, first.value.asker_id, "Hi"))
+    }
+
+    wait(1m)
+    if ending is "pass" | "next offer" { bo.send(Server.offers.pass(lamp, Seen.of(:offered))) }
+    if ending == "next offer" { offer_next(ann, lamp) }
+    if ending == "pickup" { ann.send(Server.offers.record_pickup(first)) }
+    if ending == "withdraw" { ann.send(Server.posts.withdraw(lamp, Seen.of(:offered))) }
+    set_peer("smtp", :ok)
+    wait(20m)
+
+    (offered, messaged): (List<Text>, List<Text>) = match ending {
+      "none" => (["bo"], ["ann", "bo"])
+      "next offer" => (["cy"], [])
+      else => ([], [])
+    }
+
+    expect who_heard(:offered, since) == offered and who_heard(:messaged, since) == messaged
+  })
+}
+
+fn who_heard(news: News, since: Checkpoint) -> List<Text> {
+  names: List<Text> = ["ann", "bo", "cy"]
+  names.filter(name => headlines(name, since).has("{news.subject}: Lamp"))
+}
