@@ -55,4 +55,4 @@ The brief leaves these open. Each says what the app does for now.
 - A neighbor can make 300 posts in any 30 days, counting those that are finished or posted again.
 - A search has up to 200 characters, and finds the posts that have all of its words.
 - A post has at most one photo. The page shrinks it and drops its location before sending it. Each neighbor has room for 300 MB of them.
-- A giver is emailed when their post closes or is removed, and when their offer is turned down. An asker is emailed when they get an offer or lose it. Both are emailed about messages, but not about one that follows the same sender's within 15 minutes.
+- A giver is emailed when their post closes or is removed, and when their offer is turned down. An asker is emailed when they get an offer or lose it. Both are emailed about messages, but not about one that follows the same sender's within 15 minutes. If an email about an offer or a message is held up until that offer has ended, it isn't sent.

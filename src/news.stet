@@ -45,14 +45,14 @@ pub fn call_off_offer(edit tx: Tx, post: Post, post_id: Str) {
 // Sends the emails until the server stops. account_mail.stet logs what's wrong with the settings.
 pub fn send_all() {
   (mailer, site_url) = (mail_settings.mailer(), mail_settings.site_url()) catch _ { return }
-  Letters {}.run_calls(database, :one_peer, job => send(mailer, site_url, job.value))
+  Letters {}.run_calls(database, :one_peer, job => send(mailer, site_url, job.value, job.added_at))
 }
 
 // If this fails, it's called again later, by when the offer may have ended.
-fn send(mailer: Mailer, site_url: Href, letter: Letter) {
+fn send(mailer: Mailer, site_url: Href, letter: Letter, written_at: Moment) {
   member = database.members().get(letter.user_id) else return
   post = database.state().posts.get(letter.post_id) else return
-  if member.disabled or (letter.news is :offered and not post.is_offered_to(member.id)) { return }
+  if member.disabled or not is_current(letter, written_at, post) { return }
 
   address =
     smtp.Address.parse_international(member.name) else fail jobs.give_up(error.other("bad address"))
@@ -65,4 +65,14 @@ fn send(mailer: Mailer, site_url: Href, letter: Letter) {
   }
 
   with mail.Transport = mailer.relay { jobs.require_sent(mail.try_send("", message)) }
+}
+
+// An offer and its messages end together. The other news is of something that can't be undone.
+fn is_current(letter: Letter, written_at: Moment, post: Post) -> Bool {
+  match letter.news {
+    :messaged if letter.user_id == post.giver_id =>
+      post.stage is :offered(offer) and offer.at <= written_at
+    :offered | :messaged => post.is_offered_to(letter.user_id)
+    :closed | :passed | :offer_ended | :removed => true
+  }
 }
