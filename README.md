@@ -11,7 +11,7 @@ Neighbors post things, with a photo and a closing time, and others ask for them.
 Then open http://127.0.0.1:8081. The two settings are optional. They add an admin, who can appoint organizers on the People screen, and can demote or disable any other admin. `stet run` prints the mail that it would send, including the code to join.
 
     stet prove --thorough
-    stet test --thorough --scripts    # needs Node 22.15 or later, and Chromium
+    stet test --thorough --scripts    # needs Node 22.15 or later, Python 3.9 or later, and Chromium
 
 Start reading at src/post.stet, src/ranking.stet and src/state.stet. src/rules.stet says how saved data may change, src/invariants.stet how its tables agree, and src/access.stet who may see it. The screens are in site/src/, and share/ has the types that both sides use.
 
