@@ -1,5 +1,5 @@
 #!/usr/bin/env python3
-# Submits a form while its photo is still being shrunk, as can happen on a slow phone. A scene can't,
+# Submits each form while its photo is being shrunk, as can happen on a slow phone. A scene can't,
 # since each of its steps waits for the page to finish. This is skipped if there's no Chromium.
 import base64, json, os, pathlib, shutil, signal, subprocess, sys, time, urllib.request
 
@@ -39,6 +39,10 @@ class Tab:
         wait_for(selector, lambda: self.has(selector))
         self.run(f"document.querySelector({selector!r}).focus()")
         self.send("Input.insertText", text=text)
+
+    def click(self, selector):
+        wait_for(selector, lambda: self.has(selector))
+        self.run(f"document.querySelector({selector!r}).click()")
 
     def submit(self):
         self.run("document.querySelector('form button.primary')?.click()")
@@ -86,6 +90,11 @@ def play(tab):
     tab.submit()
     tab.type(".post-form input", "Lamp")
     tab.type("[autocomplete=street-address]", "12 Elm Street")
+    submit_while_shrinking(tab)
+
+    tab.click("a[href$='/edit']")
+    tab.click(".photo-field .ghost")
+    wait_for("the photo to go", lambda: not tab.has(".preview"))
     submit_while_shrinking(tab)
 
 
