@@ -50,6 +50,7 @@ test "a file that isn't a picture is refused, by the page and by the server" wit
     tab.add_file("notes.png", "image/png", "Not a picture")
     tab.drop_files(css(".photo-field"), ["notes.png"])
     expect becomes_true(10s, () => tab.has_text(css("body"), "couldn't be read as a picture"))
+    expect tab.is_enabled("Post it")
     expect add_photo(ann, give(ann, "Lamp"), "<script>") fails e
       and e.message == "Choose a picture."
   })

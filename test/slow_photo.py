@@ -77,9 +77,8 @@ def submit_while_shrinking(tab):
     time.sleep(1)
     tab.run("finishShrinking()")
 
-    # The form may have turned that press away.
-    wait_for("the preview or the post", lambda: tab.has(".preview img, .post"))
-    tab.submit()
+    # The form may have turned that press away, so this presses again until it takes one.
+    wait_for("the post", lambda: tab.has(".post") or tab.submit())
     wait_for("the post's photo", lambda: tab.has(".post .picture img"))
 
 

@@ -4,14 +4,15 @@ import calls
 import icons { Icon }
 import uploads
 
-// `children` is the preview. `on.choose` is given a copy that's ready to send.
-pub view PhotoField(has_photo: Bool, on.choose: File, on.remove, children: view()) {
+// `children` is the preview. `on.choose` is given a copy that's ready to send. `unready` counts the
+// photos that it hasn't been given yet, which the form has to wait for.
+pub view PhotoField(has_photo: Bool, edit unready: Int, on.choose: File, on.remove, children: view()) {
   fn choose(files: List<File>) {
     original = files.first() else return
-    photo = await redrawn(original) catch _ {
-      fail calls.invalid("That file couldn't be read as a picture. Try a JPEG or a PNG.")
-    }
-
+    @unready += 1
+    shrunk = some(await redrawn(original)) catch _ { none }
+    @unready -= 1
+    photo = shrunk else fail calls.invalid("That file couldn't be read as a picture. Try a JPEG or a PNG.")
     await on.choose(photo)
   }
 

@@ -15,6 +15,7 @@ import ./photo_field { PhotoField }
 view GiveScreen() at "/give" in Shell {
   var draft = Draft<NewPost>.blank()
   var photo: File? = none
+  var unready_photos = 0
 
   // The post is already saved, so a failure here mustn't leave the form to be sent again.
   fn send_photo(id: Text) {
@@ -41,6 +42,7 @@ view GiveScreen() at "/give" in Shell {
       <ItemFields item={edit @draft.item}/>
       <PhotoField
         has_photo={@photo is not none}
+        unready={edit @unready_photos}
         on.choose={@photo = value}
         on.remove={@photo = none}
       >
@@ -55,13 +57,14 @@ view GiveScreen() at "/give" in Shell {
       </p>
       <PickupFields pickup={edit @draft.pickup}/>
     </div>
-    <footer><button class="primary">"Post it"</button></footer>
+    <footer><button class="primary" disabled={@unready_photos > 0}>"Post it"</button></footer>
   </form>
 }
 
 view EditScreen(id: Text) at "/posts/{id}/edit" in Shell {
   live post = await Server.posts.to_edit(id)
   var draft = Draft.of(@post.item)
+  var unready_photos = 0
 
   <title>"Edit your post"</title>
   <form
@@ -78,6 +81,7 @@ view EditScreen(id: Text) at "/posts/{id}/edit" in Shell {
       <ItemFields item={edit @draft}/>
       <PhotoField
         has_photo={@post.photo_version is not none}
+        unready={edit @unready_photos}
         on.choose={await Server.photos.set(id, value)}
         on.remove={await Server.photos.remove(id)}
       >
@@ -88,7 +92,7 @@ view EditScreen(id: Text) at "/posts/{id}/edit" in Shell {
       <small class="muted">"A change to the photo is saved at once."</small>
     </div>
     <footer>
-      <button class="primary">"Save"</button>
+      <button class="primary" disabled={@unready_photos > 0}>"Save"</button>
       <button type="button" on.click={router.push("/posts/{id}")}>"Cancel"</button>
     </footer>
   </form>
