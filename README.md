@@ -2,7 +2,7 @@
 
 A neighborhood giveaway board where each item goes to someone who needs it or has received little, however late they saw the post.
 
-Neighbors post things, with a photo and a closing time, and others ask for them. Everyone has one star for the request that matters most. At closing, the askers are ranked by star, then fewest gifts received, then who asked first. The giver offers the item down that line, arranges a time by message, and records the pickup. Email tells people when it's their turn, and organizers remove unsuitable posts. [NOTES.md](NOTES.md) has the rules in full.
+Neighbors post things, with a photo and a closing time, and others ask for them. Everyone has one star for the request that matters most. At closing, the askers are ranked by star, then fewest gifts received, then who asked first. The giver offers the item down that line, arranges a time by message, and records the pickup. Email tells people when it's their turn, and organizers remove unsuitable posts. [NOTES.md](NOTES.md) has the rules in full, and the questions to decide before a release.
 
 ## Starting it
 
@@ -45,7 +45,7 @@ A server that refused everything would keep most of those rules. So it's also pr
 - That the other valid steps are accepted is tested against a plain model. It covers asking, starring, offering, messaging, passing, moving on, picking up, withdrawing, removing, reposting, and taking back a request or a star. It takes random steps, and also has everyone try each step at each stage. That the closing job runs on time is only tested too.
 - That no mutation gives a secret away, and that no route gives away a note or an email address, is tested by playing a scene twice and changing only the secret. For the address, that's done while the post is open, ranked, offered, unclaimed, posted again and picked up, and after the giver has moved on. Each of those tests skips a few writes, and names them when it runs. The photo upload is tried only during an offer, and a password reset not at all.
 - That a withdrawn or removed post is kept out of lists and its photo is refused, that a line has the right names, and that a message has the right sender, are only tested.
-- So are the screens, emails and photos, and stale screens, races, lost replies and crashes.
+- So are the limit on messages, the screens, emails and photos, and stale screens, races, lost replies and crashes.
 
 It's the page that drops a photo's location. A giver who uploads by some other means has their file served as it came.
 
