@@ -124,6 +124,7 @@ test "no decision about a post is saved if its words or photo have just changed"
   play(() => {
     (ann, (olga, _)) = (joined("ann"), invited("olga", :organizer))
     lamp = give(ann, "Lamp")
+    add_photo(ann, lamp)
     olga.send(Server.moderation.report(lamp, "It's ugly"))
     tab = olga.open_tab(if decision == "keep" { "/organize" } else { "/posts/{lamp}" })
     tab.set_network(:late_request(2s))
