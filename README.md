@@ -26,7 +26,7 @@ These hold for every mutation and job, and are also checked as each change is sa
 - **Ranking.** A line goes by star, fewest gifts and request order, in that order. It isn't made before the closing time, and it never changes. No request is added, changed or taken back after that time, or once the line is made, even if the clock is set back. None jumps ahead of an earlier one, and each keeps the time when it was made.
 - **Offers.** Only the giver makes one, and only to the first who is still in line. You leave a line only by passing, or when the giver moves on after 24 hours, and the record of which it was never changes. Only whoever has the offer can be recorded as picking the item up, and the pickup's time is when it was recorded.
 - **Posts.** Only the giver edits or withdraws one, and only an organizer removes one. It closes between an hour and 30 days after it's made, and that time never changes. A finished post stays finished.
-- **What's kept.** A post has an address until it's finished, and only its giver sets it. Until then its messages can't be changed or erased, and only an organizer dismisses a report. An item that's posted again keeps its reports. A finished post has no address or messages. That's about the store's tables, and not its log or backups, or the giver's reply to an address edit, which is kept for a day in case it's asked for again.
+- **What's kept.** A post has an address until it's finished, and only its giver sets it. Until then its messages can't be changed or erased, and only an organizer dismisses a report. Posting an item again loses none of its reports. A finished post has no address or messages. That's about the store's tables, and not its log or backups, or the giver's reply to an address edit, which is kept for a day in case it's asked for again.
 
 A new release checks the rows that it starts with, and won't start if an address is missing, a finished post has an address or messages, or a star counts twice.
 

@@ -6,13 +6,20 @@ import uploads
 
 // `children` is the preview. `on.choose` is given a copy that's ready to send. `unready` counts the
 // photos that it hasn't been given yet, which the form has to wait for.
-pub view PhotoField(has_photo: Bool, edit unready: Int, on.choose: File, on.remove, children: view()) {
+pub view PhotoField(
+  has_photo: Bool,
+  edit unready: Int,
+  on.choose: File,
+  on.remove,
+  children: view(),
+) {
   fn choose(files: List<File>) {
     original = files.first() else return
     @unready += 1
     shrunk = some(await redrawn(original)) catch _ { none }
     @unready -= 1
-    photo = shrunk else fail calls.invalid("That file couldn't be read as a picture. Try a JPEG or a PNG.")
+    photo = shrunk
+      else fail calls.invalid("That file couldn't be read as a picture. Try a JPEG or a PNG.")
     await on.choose(photo)
   }
 
