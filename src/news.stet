@@ -10,13 +10,14 @@ import ./mail_settings { Mailer }
 import ./post { Post }
 import ./state { database }
 
-pub table News | subject: Str                          | advice: Str {
-  closed       | "Your post has closed"                | "See who asked, and what to do next."
-  offered      | "You've been offered something"       | "It's held for you for 24 hours."
-  passed       | "A neighbor has passed on your offer" | "See who's next in line."
-  offer_ended  | "An offer to you has ended"           | "Please don't go to pick it up."
-  messaged     | "You have a message about a pickup"   | "Read it and reply on the post."
-  removed      | "An organizer has removed your post"  | "The post has their reason."
+pub table News    | subject: Str                                    | advice: Str {
+  closed          | "Your post has closed"                          | "See who asked, and what to do next."
+  offered         | "You've been offered something"                 | "It's held for you for 24 hours."
+  passed          | "A neighbor has passed on your offer"           | "See who's next in line."
+  offer_ended     | "An offer to you has ended"                     | "Please don't go to pick it up."
+  messaged        | "You have a message about a pickup"             | "Read it and reply on the post."
+  removed         | "An organizer has removed your post"            | "The post has their reason."
+  address_changed | "The pickup address or directions have changed" | "Check the post before you go."
 }
 
 pub News is Json
@@ -67,12 +68,12 @@ fn send(mailer: Mailer, site_url: Href, letter: Letter, written_at: Moment) {
   with mail.Transport = mailer.relay { jobs.require_sent(mail.try_send("", message)) }
 }
 
-// An offer and its messages end together. The other news is of something that can't be undone.
+// An offer's messages and address go when it ends. The other news is of what can't be undone.
 fn is_current(letter: Letter, written_at: Moment, post: Post) -> Bool {
   match letter.news {
     :messaged if letter.user_id == post.giver_id =>
       post.stage is :offered(offer) and offer.at <= written_at
-    :offered | :messaged => post.is_offered_to(letter.user_id)
+    :offered | :messaged | :address_changed => post.is_offered_to(letter.user_id)
     :closed | :passed | :offer_ended | :removed => true
   }
 }

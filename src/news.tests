@@ -1,11 +1,13 @@
-import calls { Seen }
+import calls { Edit, Seen }
 import server/scenarios { Checkpoint, checkpoint, last_as_reply, set_peer, wait }
+import ../share/pickup { Pickup }
 import ./account { joined, signed_in }
 import ./main { play }
 import ./messages
 import ./moderation { take_down }
-import ./offers { Street, candidate, closed_lamp, offer_next }
-import ./posts { give, wait_for_closing }
+import ./offers { Street, candidate, closed_lamp, offer_next, offered_lamp }
+import ./pickups
+import ./posts { give, home, wait_for_closing }
 
 with scenarios
 
@@ -113,4 +115,56 @@ test "after an outage, everyone hears of an offer or its messages only if it's s
 fn who_heard(news: News, since: Checkpoint) -> List<Text> {
   names: List<Text> = ["ann", "bo", "cy"]
   names.filter(name => headlines(name, since).has("{news.subject}: Lamp"))
+}
+
+fn change_address(street: Street, was: Pickup, edited: Pickup) {
+  _ = street.ann.send(Server.pickups.update(street.lamp, Edit.of(was, edited)))
+}
+
+test "each real change of address or directions is emailed to whoever has the offer, without either" {
+  play(() => {
+    (street, since) = (offered_lamp(), checkpoint())
+    headline: Text = "The pickup address or directions have changed: Lamp"
+    moved = Pickup { ..home, address: "9 Oak Road" }
+    change_address(street, home, moved)
+    expect headlines("bo", since) == [headline]
+    change_address(street, moved, moved)
+    expect headlines("bo", since) == [headline]
+    change_address(street, moved, Pickup { ..moved, directions: "Ring twice" })
+    expect headlines("bo", since) == [headline, headline]
+
+    for name in ["ann", "cy"] { expect headlines(name, since).is_empty() }
+    for secret in ["Elm Street", "Oak Road", "Side door", "Ring twice"] {
+      expect since.places_reached(secret).is_empty()
+    }
+  })
+}
+
+test "a change of address just before an offer isn't emailed" {
+  play(() => {
+    (street, since) = (closed_lamp(), checkpoint())
+    change_address(street, home, Pickup { address: "9 Oak Road" })
+    offer_next(street.ann, street.lamp)
+    expect who_heard(:address_changed, since).is_empty()
+  })
+}
+
+test "after an outage, a change of address is emailed only if its offer is still running" {
+  ending = each("none", "pass", "next offer", "pickup", "withdraw")
+  play(() => {
+    (street, since) = (offered_lamp(), checkpoint())
+    Street { ann, bo, lamp, .. } = street
+    set_peer("smtp", :down)
+    change_address(street, home, Pickup { ..home, directions: "Ring twice" })
+    wait(1m)
+    if ending is "pass" | "next offer" { bo.send(Server.offers.pass(lamp, Seen.of(:offered))) }
+    if ending == "next offer" { offer_next(ann, lamp) }
+    if ending == "pickup" { ann.send(Server.offers.record_pickup(candidate(ann, lamp))) }
+    if ending == "withdraw" { ann.send(Server.posts.withdraw(lamp, Seen.of(:offered))) }
+    set_peer("smtp", :ok)
+    wait(20m)
+
+    expected: List<Text> = if ending == "none" { ["bo"] } else { [] }
+    expect who_heard(:address_changed, since) == expected
+  })
 }

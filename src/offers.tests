@@ -24,6 +24,14 @@ pub fn closed_lamp() -> Street {
   Street { ann, bo, cy, lamp }
 }
 
+// The same, once Ann has offered the lamp to Bo and the mail about that has gone.
+pub fn offered_lamp() -> Street {
+  street = closed_lamp()
+  offer_next(street.ann, street.lamp)
+  wait(20s)
+  street
+}
+
 pub fn candidate(giver: TestClient, id: Str) -> Seen<Candidate> {
   Seen.of((giver.send(Server.offers.handover(id)) else panic("nobody is next")).candidate)
 }

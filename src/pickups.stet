@@ -4,6 +4,7 @@ import server/backend { Tx, User }
 import server/private_rows { Private }
 import ../share/pickup { Pickup }
 import ./access
+import ./news
 import ./state { PickupRow, State }
 
 export query for_post(user: User, db: State, id: Text) -> Pickup? {
@@ -28,9 +29,13 @@ export mutation update(
   claim identical(db, State { ..old db, pickups: db.pickups })
   claim db.pickups.differs_only_at(old db.pickups, id)
 
-  _ = access.own_post(db, tx.user_id, id)
+  post = access.own_post(db, tx.user_id, id)
   saved = access.pickup(db, user, id) else fail calls.invalid("This post is finished.")
   edited = change.over(saved)
   db.pickups.put(id, Private(tx.user_id, PickupRow { pickup: edited }))
+  if edited != saved and post.stage is :offered(offer) {
+    news.tell(edit tx, offer.asker_id, :address_changed, id)
+  }
+
   edited
 }
