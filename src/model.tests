@@ -126,7 +126,7 @@ fn Model.allows(self, action: Action, person: Int, index: Int) -> Bool {
     :move_on => is_giver and post.offer_round is some(round) and @round >= round + 2
     :record_pickup => is_giver and post.status() is :offered
     :withdraw => is_giver and post.ending is none
-    :remove => person == organizer and post.ending is none
+    :remove => person == organizer and post.status() is not :removed
     :repost => is_giver and post.status() is :unclaimed
   }
 }
@@ -299,14 +299,14 @@ const fates: List<Fate> = [
   :taken, :never_collected, :taken, :unwanted, :withdrawn, :taken, :removed,
 ]
 
-fn suits_post(action: Action, index: Int) -> Bool {
+fn Model.suits_post(self, action: Action, index: Int) -> Bool {
   fate = fates[index % fates.size]
   match action {
     :ask => fate is not :unwanted
     :pass => fate is not :never_collected
     :record_pickup => fate is :taken
     :withdraw => fate is :withdrawn
-    :remove => fate is :removed
+    :remove => fate is :removed or (@posts[index].ending is not none and index % 2 == 0)
     else => true
   }
 }
@@ -340,7 +340,10 @@ test "the server agrees with a plain model of the brief" {
       for _ in 0..80 {
         action = actions[rng.below(actions.size)]
         (person, index) = world.model.choose_target(action, edit rng)
-        if world.model.allows(action, person, index) and not suits_post(action, index) { continue }
+        if world.model.allows(action, person, index) and not world.model.suits_post(action, index) {
+          continue
+        }
+
         if world.act(action, person, index) { done.add(action) }
       }
 

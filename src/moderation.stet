@@ -62,7 +62,7 @@ export mutation remove(
   reason: Reason,
 ) {
   post = access.post_to_moderate(db, staff, id)
-  offers.check_unfinished(post)
+  if post.stage is :removed(_) { fail calls.invalid("An organizer has removed this post.") }
   seen.check_unchanged(post.listing())
   db.finish_post(id, :removed(reason))
   news.tell(edit tx, post.giver_id, :removed, id)

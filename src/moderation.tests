@@ -5,12 +5,16 @@ import ./account { joined, signed_in }
 import ./activity
 import ./board
 import ./main { play }
-import ./offers { Street, candidate, closed_lamp, offer_next, sees_address }
+import ./offers {
+  Street, candidate, closed_lamp, gifts_in_next_line, hand_over, offer_next, offered_lamp,
+  sees_address,
+}
 import ./people { invited }
 import ./photos { add_photo }
 import ./posts
 import ./requests
 import ./posts { as_seen_by, give, wait_for_closing }
+import ./requests { ask_for }
 import ./stars { starred_title }
 
 with scenarios
@@ -146,4 +150,50 @@ test "no decision about a post is saved if its words or photo have just changed"
       or olga.send(Server.moderation.reported()).is_empty()
     expect is_saved == (change == "nothing")
   })
+}
+
+test "a post that's removed after its pickup is hidden, and its gift still counts" with test_tabs {
+  play(() => {
+    (ann, bo, cy, (olga, _)) =
+      (joined("ann"), joined("bo"), joined("cy"), invited("olga", :organizer))
+    lamp = give(ann, "Lamp")
+    add_photo(ann, lamp)
+    for asker in [bo, cy] { ask_for(asker, lamp) }
+    wait_for_closing()
+    hand_over(ann, lamp)
+    expect cy.get("/photos/{lamp}").status() == 200
+
+    tab = olga.open_tab("/posts/{lamp}")
+    tab.click("Remove Lamp")
+    tab.type("Reason", "A rude photo")
+    tab.click("Remove post")
+    expect tab.is_visible("A rude photo") and not tab.is_visible("Remove Lamp")
+
+    for (asker, standing) in [(bo, "Picked up"), (cy, "Went to another home")] {
+      expect asker.send(Server.posts.one(lamp)) fails e and e.kind is :not_found
+      expect asker.get("/photos/{lamp}").status() == 404
+      list = asker.open_tab("/requests")
+      expect list.texts(css(".list a")) == ["A removed post"]
+      expect list.texts(css(".list .badge")) == [standing]
+      list.close()
+    }
+
+    expect gifts_in_next_line(ann, bo) == 1
+  })
+}
+
+test "a withdrawn post can be removed, once, and its askers then lose its title" {
+  play(() => {
+    (Street { ann, cy, lamp, .. }, (olga, _)) = (offered_lamp(), invited("olga", :organizer))
+    ann.send(Server.posts.withdraw(lamp, Seen.of(:offered)))
+    expect titles_asked_for(cy) == ["Lamp"]
+    take_down(olga, lamp, "Rude")
+    expect titles_asked_for(cy) == ["A removed post"]
+    expect take_down(olga, lamp, "Very rude") fails e
+      and e.message == "An organizer has removed this post."
+  })
+}
+
+fn titles_asked_for(asker: TestClient) -> List<Text> {
+  asker.send(Server.activity.my_requests()).map(it => it.post.title)
 }

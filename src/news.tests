@@ -168,3 +168,20 @@ test "after an outage, a change of address is emailed only if its offer is still
     expect who_heard(:address_changed, since) == expected
   })
 }
+
+test "only the giver hears that a finished post was removed" {
+  play(() => {
+    Street { ann, lamp, .. } = offered_lamp()
+    if each(true, false) {
+      ann.send(Server.offers.record_pickup(candidate(ann, lamp)))
+    } else {
+      ann.send(Server.posts.withdraw(lamp, Seen.of(:offered)))
+    }
+
+    wait(1m)
+    since = checkpoint()
+    take_down(signed_in("admin"), lamp, "Unsafe")
+    expect headlines("ann", since) == ["An organizer has removed your post: Lamp"]
+    for name in ["bo", "cy"] { expect headlines(name, since).is_empty() }
+  })
+}

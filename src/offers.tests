@@ -45,6 +45,14 @@ pub fn hand_over(giver: TestClient, id: Str) {
   giver.send(Server.offers.record_pickup(candidate(giver, id)))
 }
 
+// The count of gifts that this asker has in a line that's made from now.
+pub fn gifts_in_next_line(giver: TestClient, asker: TestClient) -> Int {
+  id = give(giver, "Chair")
+  ask_for(asker, id)
+  wait_for_closing()
+  giver.send(Server.askers.line(id))[0].gifts
+}
+
 pub fn sees_address(neighbor: TestClient, id: Str) -> Bool {
   neighbor.send(Server.pickups.for_post(id)) is not none
 }

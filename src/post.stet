@@ -11,6 +11,7 @@ pub const hold_time = 24h
 pub data Turn { asker_id: Text, at: Moment }
 
 // A post goes from open to ranked, and then between ranked and offered until it's finished.
+// One that's picked up or withdrawn can still be removed.
 pub type Stage = open | ranked | offered(Turn) | picked_up(Turn) | withdrawn | removed(reason: Text)
 
 // Why someone left the line: they gave up their place, or the giver moved on from them.
@@ -29,6 +30,7 @@ pub data Post {
   stage: Stage = :open,
   line: List<Place> = [],
   exits: Map<Text, Exit> = Map(),
+  pickup_before_removal: Turn? = none,
 } where not (stage is :offered(offer) and exits.has(offer.asker_id))
 
 pub fn Post.listing(self) -> Listing { Listing { item: @item, photo_version: @photo?.version } }
@@ -37,6 +39,14 @@ pub fn Post.listing(self) -> Listing { Listing { item: @item, photo_version: @ph
 pub fn Post.is_taking_requests(self, now: Moment) -> Bool { @stage is :open and now < @closes_at }
 
 pub fn Post.is_finished(self) -> Bool { @stage is :picked_up(_) | :withdrawn | :removed(_) }
+
+pub fn Post.recorded_pickup(self) -> Turn? {
+  match @stage {
+    :picked_up(pickup) => pickup
+    :removed(_) => @pickup_before_removal
+    :open | :ranked | :offered(_) | :withdrawn => none
+  }
+}
 
 pub fn Post.is_offered_to(self, asker_id: Str) -> Bool {
   @stage is :offered(offer) and offer.asker_id == asker_id
@@ -94,7 +104,9 @@ pub fn Post.standing_of(self, asker_id: Str) -> Standing {
     :open => :asked
     :ranked => :waiting
     :offered(offer) => if offer.asker_id == asker_id { :offered } else { :waiting }
-    :picked_up(gift) => if gift.asker_id == asker_id { :received } else { :went_to_another }
-    :withdrawn | :removed(_) => :called_off
+    :picked_up(_) | :withdrawn | :removed(_) => {
+      pickup = @recorded_pickup() else return :called_off
+      if pickup.asker_id == asker_id { :received } else { :went_to_another }
+    }
   }
 }

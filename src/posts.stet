@@ -50,7 +50,7 @@ export query one(user: User, db: State, id: Text) -> PostPage {
     closes_at: post.closes_at,
     request_count: access.request_count(db, id),
     status: post.status(),
-    may_remove: access.is_organizer(user) and not post.is_finished(),
+    may_remove: access.is_organizer(user) and post.stage is not :removed(_),
     removal_reason: if post.stage is :removed(reason) { reason } else { none },
   }
 }

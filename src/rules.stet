@@ -2,7 +2,7 @@
 // them on every change. They call one of the mutations' helpers only if a claim says what it
 // returns, since otherwise one slip would change both the code and its rule.
 import server/saved_state { Tx }
-import ./post { Exit, Post }
+import ./post { Exit, Post, Turn }
 import ./ranking { Place }
 import ./roles { Role }
 import ./state { Reason, State }
@@ -19,6 +19,11 @@ fn is_open(post: Post, tx: Tx) -> Bool { post.stage is :open and tx.now < post.c
 
 fn has_offer(post: Post, asker_id: Str) -> Bool {
   post.stage is :offered(offer) and offer.asker_id == asker_id
+}
+
+pub fn pickup_of(post: Post) -> Turn? {
+  if post.stage is :picked_up(pickup) { return pickup }
+  if post.stage is :removed(_) { post.pickup_before_removal } else { none }
 }
 
 fn is_finished(db: State, id: Str) -> Bool {
@@ -271,16 +276,22 @@ fn may_exit(post: Post, asker_id: Str, exit: Exit, tx: Tx) -> Bool {
 
 pub fn gifts_were_offered(before: State, after: State, tx: Tx) -> Bool {
   each_edited_post(before, after, (was, post) => {
-    :picked_up(gift) = post.stage else return true
-    post.stage == was.stage or (has_offer(was, gift.asker_id) and was.giver_id == tx.user_id)
+    gift = pickup_of(post) else return true
+    pickup_of(was) == gift or (has_offer(was, gift.asker_id) and was.giver_id == tx.user_id)
   })
 }
 
 // Gifts are counted by this time, so a false one would move someone up or down a line.
 pub fn gifts_are_dated(before: State, after: State, tx: Tx) -> Bool {
   each_edited_post(before, after, (was, post) => {
-    :picked_up(gift) = post.stage else return true
-    post.stage == was.stage or gift.at == tx.now
+    gift = pickup_of(post) else return true
+    pickup_of(was) == gift or gift.at == tx.now
+  })
+}
+
+pub fn gifts_are_kept(before: State, after: State) -> Bool {
+  each_edited_post(before, after, (was, post) => {
+    pickup_of(was) is none or pickup_of(post) == pickup_of(was)
   })
 }
 
@@ -288,7 +299,8 @@ pub fn stages_go_forward(before: State, after: State) -> Bool {
   each_edited_post(before, after, (was, post) => match was.stage {
     :open => true
     :ranked | :offered(_) => post.stage is not :open
-    :picked_up(_) | :withdrawn | :removed(_) => post.stage == was.stage
+    :picked_up(_) | :withdrawn => post.stage == was.stage or post.stage is :removed(_)
+    :removed(_) => post.stage == was.stage
   })
 }
 

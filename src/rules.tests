@@ -334,6 +334,31 @@ test "only an organizer removes a post" {
     == "only an organizer removes a post"
 }
 
+fn removed_after(pickup: Turn?) -> Post {
+  Post { ..lamp_at(:removed("Spam")), pickup_before_removal: pickup }
+}
+
+test "an organizer removes a finished post, once, and nobody else does" {
+  was = lamp_at(each(Stage.withdrawn, Stage.picked_up(turn("cy"))))
+  removed = removed_after(was.recorded_pickup())
+  expect broken_by("olga", was, removed, at: closing + 1h, role: :organizer) is none
+  expect broken_by("ann", was, removed) == "only an organizer removes a post"
+  for next in [was, Post { ..removed, stage: :removed("Unsafe") }] {
+    expect broken_by("ann", removed, next, role: :organizer)
+      == "a post never reopens, and a finished one stays so"
+  }
+}
+
+test "a removal doesn't lose a pickup, move it or make one up" {
+  picked_up = lamp_at(:picked_up(turn("cy")))
+  expect broken_by("cy", picked_up, removed_after(none), role: :organizer)
+    == "a pickup stays on record, even if its post is removed"
+  for was in [picked_up, lamp_at(:withdrawn), lamp_at(:offered(turn("bo")))] {
+    expect broken_by("olga", was, removed_after(turn("bo")), role: :organizer)
+      == "the giver records a pickup by whoever has the offer"
+  }
+}
+
 test "nobody reports in someone else's name" {
   expect broken_rule(open_board(), "bo", db => db.reports.put(("lamp", "bo"), "Spam")) is none
   expect broken_rule(open_board(), "cy", db => db.reports.put(("lamp", "bo"), "Spam"))

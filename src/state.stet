@@ -58,7 +58,7 @@ pub PostIndexes is store.Indexes<Text, Post> {
   fn add_keys(edit self, _id: Text, post: Post) {
     @giver.add(post.giver_id)
     if post.stage is :open { @closing.add(post.closes_at) }
-    if post.stage is :picked_up(gift) { @recipient.add(gift.asker_id) }
+    if post.recorded_pickup() is some(gift) { @recipient.add(gift.asker_id) }
   }
 }
 
@@ -72,13 +72,13 @@ pub RequestIndexes is store.Indexes<(Text, Text), Request> {
 pub fn State.gifts_before(self, user_id: Str, time: Moment) -> Int {
   // A line and its rule both call this. So the claim looks at every post, and not at the index.
   spec gifts = @posts.entries().filter(((_, post)) => {
-    post.stage is :picked_up(gift) and gift.asker_id == user_id and gift.at < time
+    rules.pickup_of(post) is some(gift) and gift.asker_id == user_id and gift.at < time
   })
 
   claim result == gifts.size
 
   received = @posts.all_with_key(it => it.recipient, user_id).to_list()
-  in_time = received.filter(((_, post)) => post.stage is :picked_up(gift) and gift.at < time)
+  in_time = received.filter(((_, post)) => post.recorded_pickup() is some(gift) and gift.at < time)
 
   // Each list has all of the other's ids, and none twice, so they're the same size.
   proof pigeonhole(in_time, row => row.0, gifts.map(row => row.0))
@@ -88,7 +88,11 @@ pub fn State.gifts_before(self, user_id: Str, time: Moment) -> Int {
 
 // Nobody needs a finished post's address, messages or reports, so they aren't kept.
 pub fn State.finish_post(edit self, id: Str, ending: Stage) {
-  _ = @posts.update(id, post => { post.stage = ending })
+  _ = @posts.update(id, post => {
+    post.pickup_before_removal = post.recorded_pickup()
+    post.stage = ending
+  })
+
   @pickups.remove(id)
   _ = @messages.remove_range(:under(id))
   _ = @reports.remove_range(:under(id))
@@ -280,6 +284,9 @@ pub State is saved_state.Stored {
       rules.stages_go_forward(before, after),
     )
     proved require forward
+
+    kept_gifts = tx.keeps_rule("a pickup stays on record, even if its post is removed", rules.gifts_are_kept(before, after))
+    proved require kept_gifts
 
     own_withdrawals =
       tx.keeps_rule("only its giver withdraws a post", rules.withdrawals_are_own(before, after, tx))

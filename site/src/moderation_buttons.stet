@@ -38,7 +38,7 @@ pub view RemoveButton(id: Text, item: Item, photo_version: Text?) {
   if @is_asking {
     <ReasonDialog
       heading="Remove “{item.title}”?"
-      hint="The giver will read this. A removal ends every request, and can't be undone."
+      hint="The giver will read this. A removal ends every request, and can't be undone. It doesn't take away a gift that's been picked up."
       accept="Remove post"
       on.close={@is_asking = false}
       on.accept={

@@ -55,9 +55,11 @@ view PostScreen(id: Text) at "/posts/{id}" in Shell {
         <Messages id={id} conversation={conversation} key={conversation.asker_id}/>
       }
       if not @ranked.is_empty() { <Line askers={@ranked}/> }
-      if not @post.status.is_finished {
+      if not @post.status.is_finished or @post.may_remove {
         <div class="row">
-          if @post.is_mine { <GiverTools post={@post}/> } else { <ReportButton id={id}/> }
+          if not @post.status.is_finished {
+            if @post.is_mine { <GiverTools post={@post}/> } else { <ReportButton id={id}/> }
+          }
           if @post.may_remove {
             <RemoveButton id={id} item={@post.item} photo_version={@post.photo_version}/>
           }
