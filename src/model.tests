@@ -1,5 +1,5 @@
 // Four neighbors act on the real server and on a plain model of the brief. The two have to agree on
-// what's refused, on every line, star and request, and on who sees each address and message.
+// what's refused, on each line, star, request and report, and on who sees each address and message.
 import calls { Seen }
 import random
 import server/scenarios { TestClient, stored_rows, wait }
@@ -43,6 +43,8 @@ type Action =
   | withdraw
   | remove
   | repost
+  | report
+  | dismiss
 
 // ## The model
 
@@ -62,6 +64,7 @@ data ModelPost {
   offer_round: Int? = none,
   message_count: Int = 0,
   ending: Status? = none,
+  reporters: Set<Text> = Set(),
 }
 
 fn ModelPost.is_offered_to(self, person: Int) -> Bool {
@@ -128,6 +131,8 @@ fn Model.allows(self, action: Action, person: Int, index: Int) -> Bool {
     :withdraw => is_giver and post.ending is none
     :remove => person == organizer and post.status() is not :removed
     :repost => is_giver and post.status() is :unclaimed
+    :report => post.ending is none
+    :dismiss => person == organizer
   }
 }
 
@@ -136,9 +141,13 @@ fn Model.carry_out(edit self, action: Action, person: Int, index: Int) {
     for edit other in @posts { other.starred_by.retain(it => it != person) }
   }
 
-  if action is :repost { @add_post(copy @posts[index].title, person) }
+  if action is :repost {
+    @add_post(copy @posts[index].title, person)
+    @posts[@posts.size - 1].reporters = @posts[index].reporters
+  }
 
   edit post = @posts[index]
+  if action is :dismiss | :remove | :repost { post.reporters = Set() }
   match action {
     :ask => post.queue.push(person)
     :take_back => post.leave(person, none)
@@ -155,6 +164,8 @@ fn Model.carry_out(edit self, action: Action, person: Int, index: Int) {
     }
     :withdraw | :repost => post.finish(:withdrawn, :called_off)
     :remove => post.finish(:removed, :called_off)
+    :report => post.reporters.add(names[person])
+    :dismiss => {}
   }
 }
 
@@ -232,6 +243,23 @@ fn World.send(edit self, action: Action, person: Int, index: Int) {
     :withdraw => client.send(Server.posts.withdraw(id, Seen.of(post.status())))
     :remove => client.send(Server.moderation.remove(id, listing, "Unsuitable"))
     :repost => @post_ids.push(client.send(Server.posts.repost(id, Clock.now() + time_open)))
+    :report => client.send(Server.moderation.report(id, "Unsuitable"))
+    :dismiss => client.send(Server.moderation.dismiss(id, Seen.of(@as_reported(index))))
+  }
+}
+
+// The post as the organizers' list should have it.
+fn World.as_reported(self, index: Int) -> moderation.ReportedPost {
+  post = @model.posts[index]
+  moderation.ReportedPost {
+    id: @post_ids[index],
+    item: Item { title: post.title },
+    photo_version: none,
+    giver: names[post.giver],
+    ending: post.ending,
+    reports: names
+      .filter(name => post.reporters.has(name))
+      .map(reporter => moderation.Report { reporter, reason: "Unsuitable" }),
   }
 }
 
@@ -246,6 +274,10 @@ fn World.compare(self) {
   for person in 0..names.size { @compare_view_of(person) }
   expect stored_rows("pickups").size == @model.posts.count(post => post.ending is none)
   @check_no_star_counts_twice()
+
+  all_posts = List.filled_by(@post_ids.size, index => @as_reported(index))
+  expect @people[organizer].client.send(Server.moderation.reported())
+    == all_posts.filter(post => not post.reports.is_empty())
 }
 
 fn World.compare_post(self, post: ModelPost, id: Str) {
@@ -312,7 +344,8 @@ fn Model.suits_post(self, action: Action, index: Int) -> Bool {
 }
 
 // Returns a person and a post. Most pairs would be refused, so it often looks for one that isn't.
-fn Model.choose_target(self, action: Action, edit rng: random.Rng) -> (Int, Int) {
+// It always does if the action `is_untried`, so that no run misses one by chance.
+fn Model.choose_target(self, action: Action, is_untried: Bool, edit rng: random.Rng) -> (Int, Int) {
   var allowed = List<(Int, Int)>()
   for index in 0..@posts.size {
     for person in 0..names.size {
@@ -320,8 +353,8 @@ fn Model.choose_target(self, action: Action, edit rng: random.Rng) -> (Int, Int)
     }
   }
 
-  is_aimed = action is not :pass | :take_back and not allowed.is_empty() and rng.below(3) == 0
-  if is_aimed { return allowed[rng.below(allowed.size)] }
+  is_aimed = is_untried or (action is not :pass | :take_back and rng.below(3) == 0)
+  if is_aimed and not allowed.is_empty() { return allowed[rng.below(allowed.size)] }
   (rng.below(names.size), @posts.size - 1 - rng.below(min(@posts.size, 5)))
 }
 
@@ -337,9 +370,9 @@ test "the server agrees with a plain model of the brief" {
     var world = new_world(), rng = random.new(seed), done = Set<Action>()
     for round in 0..12 {
       world.give("Thing {round}", rng.below(4))
-      for _ in 0..80 {
+      for _ in 0..5 * actions.size {
         action = actions[rng.below(actions.size)]
-        (person, index) = world.model.choose_target(action, edit rng)
+        (person, index) = world.model.choose_target(action, not done.has(action), edit rng)
         if world.model.allows(action, person, index) and not world.model.suits_post(action, index) {
           continue
         }

@@ -21,11 +21,13 @@ export mutation report(user: User, edit db: State, edit tx: Tx, id: Text, reason
 
 pub data Report { reporter: Text, reason: Text }
 
+// `ending` is none until the post is finished, so that a closing or an offer stops no decision.
 pub data ReportedPost {
   key id: Text,
   item: Item,
   photo_version: Text?,
   giver: Text,
+  ending: Status?,
   reports: List<Report>,
 }
 
@@ -40,6 +42,7 @@ fn reported_post(db: State, staff: Staff, id: Str, post: Post) -> ReportedPost {
     item: post.item,
     photo_version: post.photo?.version,
     giver: account.name_of(db, post.giver_id),
+    ending: if post.is_finished() { post.status() } else { none },
     reports: access.reports(db, staff, id).map(((reporter_id, reason)) => Report {
       reporter: account.name_of(db, reporter_id),
       reason,
@@ -65,6 +68,7 @@ export mutation remove(
   if post.stage is :removed(_) { fail calls.invalid("An organizer has removed this post.") }
   seen.check_unchanged(post.listing())
   db.finish_post(id, :removed(reason))
+  _ = db.reports.remove_range(:under(id))
   news.tell(edit tx, post.giver_id, :removed, id)
   news.call_off_offer(edit tx, post, id)
 }

@@ -197,3 +197,30 @@ test "a withdrawn post can be removed, once, and its askers then lose its title"
 fn titles_asked_for(asker: TestClient) -> List<Text> {
   asker.send(Server.activity.my_requests()).map(it => it.post.title)
 }
+
+test "a report outlasts a withdrawal or a pickup, until an organizer decides" with test_tabs {
+  (ending, is_removed) = (each("Withdrawn", "Picked up"), each(false, true))
+  play(() => {
+    (Street { ann, cy, lamp, .. }, (olga, _)) = (offered_lamp(), invited("olga", :organizer))
+    cy.send(Server.moderation.report(lamp, "It sparks"))
+    if ending == "Withdrawn" {
+      ann.send(Server.posts.withdraw(lamp, Seen.of(:offered)))
+    } else {
+      ann.send(Server.offers.record_pickup(candidate(ann, lamp)))
+    }
+
+    tab = olga.open_tab("/organize")
+    expect tab.texts(css("article .note")) == ["cy: It sparks"]
+    expect tab.texts(css("article .badge")) == [ending] and tab.texts(css(".count")) == ["1"]
+    if is_removed {
+      tab.click("Remove Lamp")
+      tab.type("Reason", "Unsafe")
+      tab.click("Remove post")
+    } else {
+      tab.click("Keep Lamp")
+    }
+
+    expect tab.is_visible("No reports are waiting.")
+    expect titles_asked_for(cy) == [if is_removed { "A removed post" } else { "Lamp" }]
+  })
+}

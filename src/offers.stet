@@ -56,6 +56,7 @@ fn check_next(post: Post, asker_id: Str) {
 
 export mutation record_pickup(edit db: State, edit tx: Tx, seen: Seen<Candidate>) {
   claim succeeds == (offer_made(old db, tx.user_id, seen.value) is not none)
+  claim identical(db.reports, old db.reports)
 
   Candidate { post_id, asker_id, .. } = seen.value
   check_offered_to(access.own_post(db, tx.user_id, post_id), asker_id)

@@ -91,6 +91,9 @@ export mutation update(edit db: State, edit tx: Tx, id: Text, change: Edit<Item>
 }
 
 export mutation withdraw(edit db: State, edit tx: Tx, id: Text, seen: Seen<Status>) {
+  // The rule about reports would let a giver who is an organizer shed them.
+  claim identical(db.reports, old db.reports)
+
   post = access.own_post(db, tx.user_id, id)
   offers.check_unfinished(post)
   seen.check_unchanged(post.status())
@@ -123,6 +126,7 @@ export mutation repost(
   pickup = access.pickup(db, user, id) else panic("an unfinished post has its address")
   new_id = publish(edit db, edit tx, NewPost { item: post.item, pickup }, post.photo, closes_at)
   db.copy_reports(id, new_id)
+  _ = db.reports.remove_range(:under(id))
   db.finish_post(id, :withdrawn)
   new_id
 }

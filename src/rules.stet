@@ -336,12 +336,14 @@ pub fn reports_are_own(before: State, after: State, tx: Tx) -> Bool {
   })
 }
 
-// Whether this report is on a new post, and was on one of the same item that this change edits.
+// Whether this report is on a new post, and has left one of the same item that this change edits.
 fn is_carried_over(before: State, after: State, key: (Text, Text), reason: Reason) -> Bool {
   (post_id, reporter_id) = key
   post = after.posts.get(post_id) else return false
   had_none = after.posts.all_changes(before.posts, (id, old_post, _) => {
-    old_post?.item != post.item or before.reports.get((id, reporter_id)) != reason
+    old_post?.item != post.item
+      or before.reports.get((id, reporter_id)) != reason
+      or after.reports.has((id, reporter_id))
   })
 
   not before.posts.has(post_id) and not had_none
@@ -349,11 +351,21 @@ fn is_carried_over(before: State, after: State, key: (Text, Text), reason: Reaso
 
 pub fn reports_are_kept(before: State, after: State, tx: Tx) -> Bool {
   is_organizer(tx) or after.reports.all_changes(before.reports, (key, _, reason) => {
-    reason is not none or is_finished(after, key.0)
+    reason is not none or is_posted_again(before, after, key.0)
   })
 }
 
-// Finishing a post ends its reports, so a post that takes its place has to take them over.
+// Whether this post is finished, and this change makes a new one of the same item.
+fn is_posted_again(before: State, after: State, id: Str) -> Bool {
+  post = after.posts.get(id) else return false
+  has_no_copy = after.posts.all_changes(before.posts, (_, old_post, new_post) => {
+    old_post is not none or new_post?.item != post.item
+  })
+
+  is_finished(after, id) and not has_no_copy
+}
+
+// Reports leave a post that's posted again, so the one that takes its place has to take them over.
 pub fn reports_follow_items(before: State, after: State) -> Bool {
   after.reports.all_changes(before.reports, (key, old_reason, new_reason) => {
     new_reason is not none or after.posts.all_changes(before.posts, (id, old_post, _) => {

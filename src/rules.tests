@@ -365,14 +365,23 @@ test "nobody reports in someone else's name" {
     == "nobody reports in someone else's name"
 }
 
-test "only an organizer dismisses a report of an unfinished post" {
+test "only an organizer ends a report" {
+  rule = "only an organizer ends a report"
   var before = open_board()
   before.reports.put(("lamp", "bo"), "Spam")
   expect broken_rule(before, "olga", db => db.reports.remove(("lamp", "bo")), role: :organizer)
     is none
   expect broken_rule(before, "ann", db => db.finish_post("lamp", :withdrawn)) is none
-  expect broken_rule(before, "ann", db => db.reports.remove(("lamp", "bo")))
-    == "only an organizer dismisses a report of an unfinished post"
+  expect broken_rule(before, "ann", db => db.reports.remove(("lamp", "bo"))) == rule
+  expect broken_rule(before, "ann", db => withdraw_without_reports(edit db)) == rule
+
+  before.finish_post("lamp", each(Stage.withdrawn, Stage.picked_up(turn("cy"))))
+  expect broken_rule(before, each("ann", "bo"), db => db.reports.remove(("lamp", "bo"))) == rule
+}
+
+fn withdraw_without_reports(edit db: State) {
+  db.finish_post("lamp", :withdrawn)
+  _ = db.reports.remove_range(:under("lamp"))
 }
 
 test "an item that's posted again keeps its reports, and gains none" {
@@ -385,11 +394,19 @@ test "an item that's posted again keeps its reports, and gains none" {
   expect broken_by_repost(before, "Lamp", [("bo", "Lovely")]) == forged
   expect broken_by_repost(before, "Lamp", [("bo", "Spam"), ("cy", "Spam")]) == forged
   expect broken_by_repost(before, "Crib", [("bo", "Spam")]) == forged
+
+  left_on_both = broken_rule(before, "ann", db => {
+    db.finish_post("lamp", :withdrawn)
+    put_post(edit db, "again", lamp())
+    db.copy_reports("lamp", "again")
+  })
+
+  expect left_on_both == forged
 }
 
 fn broken_by_repost(before: State, title: Str, reports: [(Text, Text)]) -> Text? {
   broken_rule(before, "ann", db => {
-    db.finish_post("lamp", :withdrawn)
+    withdraw_without_reports(edit db)
     put_post(edit db, "again", Post { ..lamp(), item: Item { title } })
     for (reporter_id, reason) in reports { db.reports.put(("again", reporter_id), reason) }
   })

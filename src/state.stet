@@ -86,7 +86,7 @@ pub fn State.gifts_before(self, user_id: Str, time: Moment) -> Int {
   in_time.size
 }
 
-// Nobody needs a finished post's address, messages or reports, so they aren't kept.
+// Nobody needs a finished post's address or messages, so they aren't kept.
 pub fn State.finish_post(edit self, id: Str, ending: Stage) {
   _ = @posts.update(id, post => {
     post.pickup_before_removal = post.recorded_pickup()
@@ -95,7 +95,6 @@ pub fn State.finish_post(edit self, id: Str, ending: Stage) {
 
   @pickups.remove(id)
   _ = @messages.remove_range(:under(id))
-  _ = @reports.remove_range(:under(id))
 }
 
 pub fn State.copy_reports(edit self, from_id: Str, to_id: Str) {
@@ -317,7 +316,7 @@ pub State is saved_state.Stored {
     proved require own_reports
 
     kept_reports = tx.keeps_rule(
-      "only an organizer dismisses a report of an unfinished post",
+      "only an organizer ends a report",
       rules.reports_are_kept(before, after, tx),
     )
     proved require kept_reports

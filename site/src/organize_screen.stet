@@ -56,7 +56,14 @@ view ReportedCard(post: ReportedPost) {
     />
     <div class="stack tight">
       <h2><a href="/posts/{post.id}">{post.item.title}</a></h2>
-      <p class="muted">"Posted by {post.giver}"</p>
+      <p class="row muted">
+        "Posted by {post.giver}"
+        if post.ending is some(ending) {
+          <span class="badge">
+            if ending is :picked_up { "Picked up" } else { {ending.label} }
+          </span>
+        }
+      </p>
       for i, report in post.reports key i {
         <p class="note"><strong>"{report.reporter}: "</strong>{report.reason}</p>
       }
