@@ -131,7 +131,7 @@ fn Model.allows(self, action: Action, person: Int, index: Int) -> Bool {
     :withdraw => is_giver and post.ending is none
     :remove => person == organizer and post.status() is not :removed
     :repost => is_giver and post.status() is :unclaimed
-    :report => post.ending is none
+    :report => post.status() is not :withdrawn | :removed
     :dismiss => person == organizer
   }
 }

@@ -15,7 +15,8 @@ pub type Reason = state.Reason
 
 // A second report from the same neighbor replaces their first.
 export mutation report(user: User, edit db: State, edit tx: Tx, id: Text, reason: Reason) {
-  offers.check_unfinished(access.visible_post(db, user, id))
+  post = access.visible_post(db, user, id)
+  if post.stage is not :picked_up(_) { offers.check_unfinished(post) }
   db.reports.put((id, tx.user_id), reason)
 }
 

@@ -224,3 +224,16 @@ test "a report outlasts a withdrawal or a pickup, until an organizer decides" wi
     expect titles_asked_for(cy) == [if is_removed { "A removed post" } else { "Lamp" }]
   })
 }
+
+test "a recipient reports a pickup that didn't happen" with test_tabs {
+  play(() => {
+    Street { ann, bo, lamp, .. } = closed_lamp()
+    hand_over(ann, lamp)
+    tab = bo.open_tab("/posts/{lamp}")
+    tab.click("Report this post")
+    tab.type("Reason", "I never got it")
+    tab.click("Send report")
+    expect signed_in("admin").send(Server.moderation.reported())[0].reports
+      == [Report { reporter: "bo", reason: "I never got it" }]
+  })
+}

@@ -10,14 +10,15 @@ import ./mail_settings { Mailer }
 import ./post { Post }
 import ./state { database }
 
-pub table News    | subject: Str                                    | advice: Str {
-  closed          | "Your post has closed"                          | "See who asked, and what to do next."
-  offered         | "You've been offered something"                 | "It's held for you for 24 hours."
-  passed          | "A neighbor has passed on your offer"           | "See who's next in line."
-  offer_ended     | "An offer to you has ended"                     | "Please don't go to pick it up."
-  messaged        | "You have a message about a pickup"             | "Read it and reply on the post."
-  removed         | "An organizer has removed your post"            | "The post has their reason."
-  address_changed | "The pickup address or directions have changed" | "Check the post before you go."
+pub table News    | subject: Str                          | advice: Str {
+  closed          | "Your post has closed"                | "See who asked, and what to do next."
+  offered         | "You've been offered something"       | "It's held for you for 24 hours."
+  passed          | "A neighbor has passed on your offer" | "See who's next in line."
+  offer_ended     | "An offer to you has ended"           | "Please don't go to pick it up."
+  messaged        | "You have a message about a pickup"   | "Read it and reply on the post."
+  removed         | "An organizer has removed your post"  | "The post has their reason."
+  address_changed | "The pickup details have changed"     | "Check the address and directions."
+  picked_up       | "Your pickup now counts as a gift"    | "If it didn't happen, you can report the post."
 }
 
 pub News is Json
@@ -57,15 +58,21 @@ fn send(mailer: Mailer, site_url: Href, letter: Letter, written_at: Moment) {
 
   address =
     smtp.Address.parse_international(member.name) else fail jobs.give_up(error.other("bad address"))
+  title: Str = if hides_title(letter, post) { "A removed post" } else { post.item.title }
   link: Href = "{site_url}/posts/{letter.post_id}"
   message = smtp.Mail {
     sender: smtp.Mailbox { name: "Free to a Good Home", address: mailer.sender },
     to: [smtp.Mailbox { name: "", address }],
     subject: letter.news.subject,
-    text: "{letter.news.subject}: {post.item.title}\n\n{letter.news.advice}\n\n{link}\n",
+    text: "{letter.news.subject}: {title}\n\n{letter.news.advice}\n\n{link}\n",
   }
 
   with mail.Transport = mailer.relay { jobs.require_sent(mail.try_send("", message)) }
+}
+
+// A removed post's title is kept from its askers, but they have to know which offer has ended.
+fn hides_title(letter: Letter, post: Post) -> Bool {
+  post.stage is :removed(_) and letter.user_id != post.giver_id and letter.news is not :offer_ended
 }
 
 // An offer's messages and address go when it ends. The other news is of what can't be undone.
@@ -74,6 +81,6 @@ fn is_current(letter: Letter, written_at: Moment, post: Post) -> Bool {
     :messaged if letter.user_id == post.giver_id =>
       post.stage is :offered(offer) and offer.at <= written_at
     :offered | :messaged | :address_changed => post.is_offered_to(letter.user_id)
-    :closed | :passed | :offer_ended | :removed => true
+    :closed | :passed | :offer_ended | :removed | :picked_up => true
   }
 }

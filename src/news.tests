@@ -124,7 +124,7 @@ fn change_address(street: Street, was: Pickup, edited: Pickup) {
 test "each real change of address or directions is emailed to whoever has the offer, without either" {
   play(() => {
     (street, since) = (offered_lamp(), checkpoint())
-    headline: Text = "The pickup address or directions have changed: Lamp"
+    headline: Text = "The pickup details have changed: Lamp"
     moved = Pickup { ..home, address: "9 Oak Road" }
     change_address(street, home, moved)
     expect headlines("bo", since) == [headline]
@@ -183,5 +183,28 @@ test "only the giver hears that a finished post was removed" {
     take_down(signed_in("admin"), lamp, "Unsafe")
     expect headlines("ann", since) == ["An organizer has removed your post: Lamp"]
     for name in ["bo", "cy"] { expect headlines(name, since).is_empty() }
+  })
+}
+
+test "a recipient hears that their pickup counts as a gift, and that they can report it" {
+  play(() => {
+    (Street { ann, lamp, .. }, since) = (offered_lamp(), checkpoint())
+    ann.send(Server.offers.record_pickup(candidate(ann, lamp)))
+    expect headlines("bo", since) == ["Your pickup now counts as a gift: Lamp"]
+    expect emails_to("bo", since)[0].contains("If it didn't happen, you can report the post.")
+    for name in ["ann", "cy"] { expect headlines(name, since).is_empty() }
+  })
+}
+
+test "a delayed email about a pickup leaves out a title that's been removed" {
+  play(() => {
+    (Street { ann, lamp, .. }, since) = (offered_lamp(), checkpoint())
+    set_peer("smtp", :down)
+    ann.send(Server.offers.record_pickup(candidate(ann, lamp)))
+    wait(1m)
+    take_down(signed_in("admin"), lamp, "Rude")
+    set_peer("smtp", :ok)
+    wait(20m)
+    expect headlines("bo", since) == ["Your pickup now counts as a gift: A removed post"]
   })
 }

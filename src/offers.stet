@@ -61,6 +61,7 @@ export mutation record_pickup(edit db: State, edit tx: Tx, seen: Seen<Candidate>
   Candidate { post_id, asker_id, .. } = seen.value
   check_offered_to(access.own_post(db, tx.user_id, post_id), asker_id)
   db.finish_post(post_id, :picked_up(Turn { asker_id, at: tx.now }))
+  news.tell(edit tx, asker_id, :picked_up, post_id)
 }
 
 // Takes the offer back from someone who hasn't come.

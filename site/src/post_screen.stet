@@ -55,18 +55,24 @@ view PostScreen(id: Text) at "/posts/{id}" in Shell {
         <Messages id={id} conversation={conversation} key={conversation.asker_id}/>
       }
       if not @ranked.is_empty() { <Line askers={@ranked}/> }
-      if not @post.status.is_finished or @post.may_remove {
-        <div class="row">
-          if not @post.status.is_finished {
-            if @post.is_mine { <GiverTools post={@post}/> } else { <ReportButton id={id}/> }
-          }
-          if @post.may_remove {
-            <RemoveButton id={id} item={@post.item} photo_version={@post.photo_version}/>
-          }
-        </div>
-      }
+      <Buttons post={@post}/>
     </div>
   </div>
+}
+
+view Buttons(post: PostPage) {
+  live has_giver_tools = post.is_mine and not post.status.is_finished
+  live may_report = not post.is_mine and post.status is not :withdrawn | :removed
+
+  if @has_giver_tools or @may_report or post.may_remove {
+    <div class="row">
+      if @has_giver_tools { <GiverTools post={post}/> }
+      if @may_report { <ReportButton id={post.id}/> }
+      if post.may_remove {
+        <RemoveButton id={post.id} item={post.item} photo_version={post.photo_version}/>
+      }
+    </div>
+  }
 }
 
 view GiverPanel(post: PostPage, askers: List<Asker>, handover: Handover?) {
