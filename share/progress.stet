@@ -18,6 +18,7 @@ pub table Standing | label: Str             | is_open: Bool {
   waiting          | "In line"              | true
   offered          | "Offered"              | true
   received         | "Picked up"            | false
+  struck_out       | "Pickup struck out"    | false
   passed           | "Passed"               | false
   missed           | "Not picked up"        | false
   went_to_another  | "Went to another home" | false

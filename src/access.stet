@@ -153,10 +153,30 @@ pub spec fn is_of_current_offer(db: State, id: Str, message: Message) -> Bool {
   }
 }
 
+// ## Gifts
+
+pub fn is_recipient(post: Post, user_id: Str) -> Bool {
+  post.recorded_pickup()?.asker_id == user_id
+}
+
+// Whether the user may know that a post's pickup was struck out, and why.
+pub fn may_see_strike(user: User, post: Post) -> Bool {
+  is_giver(post, user.id) or is_recipient(post, user.id) or is_organizer(user)
+}
+
 // ## Moderation
 // Only an organizer's call has a `Staff` to pass to these.
 
 pub fn post_to_moderate(db: State, _staff: Staff, id: Str) -> Post { find_post(db, id) }
+
+pub fn post_to_strike_out(db: State, _staff: Staff, user_id: Str, id: Str) -> Post {
+  post = find_post(db, id)
+  if is_recipient(post, user_id) {
+    fail calls.forbidden("You can't strike out your own pickup.")
+  }
+
+  post
+}
 
 pub fn all_posts(db: State, _staff: Staff) -> List<(Text, Post)> { db.posts.all().to_list() }
 

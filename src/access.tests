@@ -67,7 +67,7 @@ fn set_up_users(name: Str) -> Customer {
     (invited("clerk-{name}", :organizer), invited("left-{name}", :organizer))
   next_door = joined("next-door-{name}")
   give_and_ask(name, user, next_door)
-  hand_things_over(user, next_door)
+  hand_things_over(user, next_door, clerk)
   moderate(user, clerk)
   Customer {
     people: [user],
@@ -93,12 +93,13 @@ fn give_and_ask(name: Str, user: TestClient, next_door: TestClient) {
   _ = user.send(Server.requests.update_note(crib, Edit.of("", "From {name}")))
 }
 
-fn hand_things_over(user: TestClient, next_door: TestClient) {
+fn hand_things_over(user: TestClient, next_door: TestClient, organizer: TestClient) {
   (taken, missed, passed) = (give(user, "Desk"), give(user, "Sofa"), give(next_door, "Bike"))
   for id in [taken, missed] { ask_for(next_door, id) }
   ask_for(user, passed)
   wait_for_closing()
   hand_over(user, taken)
+  organizer.send(Server.moderation.strike_out(taken, "Never collected"))
   user.send(Server.offers.pass(passed, Seen.of(:waiting)))
   offer_next(user, missed)
   user.send(Server.messages.send(missed, candidate(user, missed).value.asker_id, "Any time"))

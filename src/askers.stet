@@ -53,6 +53,8 @@ export query line(user: User, db: State, id: Text) -> List<RankedAsker> {
   post.line.map(place => {
     request = db.requests.get((id, place.asker_id)) else panic("a request stays after closing")
     is_known = access.may_know_asker(post, user.id, place.asker_id)
+    standing = post.standing_of(place.asker_id)
+    hides_strike = standing is :struck_out and not access.may_see_strike(user, post)
     RankedAsker {
       number: place.number,
       name: if is_known { account.name_of(db, place.asker_id) } else { none },
@@ -61,7 +63,7 @@ export query line(user: User, db: State, id: Text) -> List<RankedAsker> {
       has_star: place.has_star,
       gifts: place.gifts,
       asked_at: request.asked_at,
-      standing: post.standing_of(place.asker_id),
+      standing: if hides_strike { :received } else { standing },
     }
   })
 }

@@ -26,7 +26,7 @@ fn make_line(db: State, id: Str, closes_at: Moment) -> List<Place> {
   places = db.requests.all().under(id).to_list().map(((key, request)) => Place {
     asker_id: key.1,
     has_star: db.stars.get(key.1) == id,
-    gifts: db.gifts_before(key.1, closes_at),  // So a job that runs late makes the same line.
+    gifts: db.gifts_before(key.1, closes_at),  // So a job that runs late counts no later gift.
     number: request.number,
   })
 

@@ -45,6 +45,7 @@ type Action =
   | repost
   | report
   | dismiss
+  | strike_out
 
 // ## The model
 
@@ -85,6 +86,10 @@ fn ModelPost.status(self) -> Status {
 fn ModelPost.standing(self, person: Int) -> Standing? {
   if not @queue.has(person) { return @decided.get(person) }
   if @is_open { :asked } else if @is_offered_to(person) { :offered } else { :waiting }
+}
+
+fn ModelPost.recipient(self) -> Int? {
+  @decided.keys().first_where(person => @decided.get(person) == :received)
 }
 
 fn ModelPost.leave(edit self, person: Int, outcome: Standing?) {
@@ -133,6 +138,7 @@ fn Model.allows(self, action: Action, person: Int, index: Int) -> Bool {
     :repost => is_giver and post.status() is :unclaimed
     :report => post.status() is not :withdrawn | :removed
     :dismiss => person == organizer
+    :strike_out => person == organizer and post.recipient() is some(other) and other != person
   }
 }
 
@@ -166,6 +172,11 @@ fn Model.carry_out(edit self, action: Action, person: Int, index: Int) {
     :remove => post.finish(:removed, :called_off)
     :report => post.reporters.add(names[person])
     :dismiss => {}
+    :strike_out => {
+      recipient = post.recipient() else panic("only a pickup is struck out")
+      @gifts[recipient] -= 1
+      post.decided[recipient] = :struck_out
+    }
   }
 }
 
@@ -245,6 +256,7 @@ fn World.send(edit self, action: Action, person: Int, index: Int) {
     :repost => @post_ids.push(client.send(Server.posts.repost(id, Clock.now() + time_open)))
     :report => client.send(Server.moderation.report(id, "Unsuitable"))
     :dismiss => client.send(Server.moderation.dismiss(id, Seen.of(@as_reported(index))))
+    :strike_out => client.send(Server.moderation.strike_out(id, "Never collected"))
   }
 }
 
@@ -339,6 +351,7 @@ fn Model.suits_post(self, action: Action, index: Int) -> Bool {
     :record_pickup => fate is :taken
     :withdraw => fate is :withdrawn
     :remove => fate is :removed or (@posts[index].ending is not none and index % 2 == 0)
+    :strike_out => index % 3 == 0
     else => true
   }
 }
@@ -432,6 +445,27 @@ test "the two agree on every action, by everyone, at every stage" {
     for _ in 0..2 { world.end_round() }
 
     // If that finished the lamp, it stays finished.
+    for next in Action.all { world.let_everyone_try(next, 0) }
+    world.compare()
+  })
+}
+
+test "the two agree on whatever is done after a pickup, in any order" {
+  set_time_limit(5m)
+  afterwards = [Action.report, :dismiss, :remove, :strike_out]
+  (first, second) = (each(afterwards), each(afterwards))
+  play(() => {
+    var world = world_with_lamp(:offered)
+    for action in [Action.report, :record_pickup, first, second] {
+      world.let_everyone_try(action, 0)
+      world.compare()
+    }
+
+    // This line shows whether the gift still counts.
+    world.give("Crib", organizer)
+    world.let_everyone_try(:ask, 1)
+    for _ in 0..2 { world.end_round() }
+
     for next in Action.all { world.let_everyone_try(next, 0) }
     world.compare()
   })

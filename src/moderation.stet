@@ -1,4 +1,5 @@
-// Neighbors report unsuitable posts, and organizers remove them or let them stay.
+// Neighbors report unsuitable posts, and organizers remove them or let them stay. Organizers also
+// strike out pickups that were wrongly recorded.
 import calls { Seen }
 import fields
 import server/backend { Staff, Tx, User }
@@ -72,6 +73,17 @@ export mutation remove(
   _ = db.reports.remove_range(:under(id))
   news.tell(edit tx, post.giver_id, :removed, id)
   news.call_off_offer(edit tx, post, id)
+}
+
+// This needs no `Seen`, since a pickup never changes once it's recorded.
+export mutation strike_out(staff: Staff, edit db: State, edit tx: Tx, id: Text, reason: Reason) {
+  var post = access.post_to_strike_out(db, staff, tx.user_id, id)
+  pickup = post.recorded_pickup() else fail calls.invalid("No pickup has been recorded.")
+  if post.strike_reason is not none { fail calls.invalid("This pickup is already struck out.") }
+  post.strike_reason = reason
+  db.posts.put(id, post)
+  news.tell(edit tx, post.giver_id, :struck_out, id)
+  news.tell(edit tx, pickup.asker_id, :struck_out, id)
 }
 
 pub data ListedPost { id: Text, title: Text, giver: Text, status: Status, posted_at: Moment }

@@ -1,15 +1,19 @@
 import calls { Edit }
+import json
+import tasks
 import test_tabs { css }
-import server/scenarios { TestClient, wait }
+import server/scenarios { TestClient, checkpoint, wait }
 import ./account { joined, signed_in }
 import ./activity
+import ./askers
 import ./board
 import ./main { play }
+import ./news { headlines }
 import ./offers {
   Street, candidate, closed_lamp, gifts_in_next_line, hand_over, offer_next, offered_lamp,
   sees_address,
 }
-import ./people { invited }
+import ./people { id_of, invited }
 import ./photos { add_photo }
 import ./posts
 import ./requests
@@ -235,5 +239,99 @@ test "a recipient reports a pickup that didn't happen" with test_tabs {
     tab.click("Send report")
     expect signed_in("admin").send(Server.moderation.reported())[0].reports
       == [Report { reporter: "bo", reason: "I never got it" }]
+  })
+}
+
+// ## Striking out a pickup
+
+fn strike(organizer: TestClient, id: Str) {
+  organizer.send(Server.moderation.strike_out(id, "Never collected"))
+}
+
+// Bo and then Cy ask for a new item, with no stars. Returns its id, once it has closed.
+fn ranked_item(street: Street, title: Str) -> Text {
+  id = give(street.ann, title)
+  for asker in [street.bo, street.cy] { ask_for(asker, id) }
+  wait_for_closing()
+  id
+}
+
+fn counts_in_line(giver: TestClient, id: Str) -> List<Text> {
+  giver.send(Server.askers.line(id)).map(it => "{it.name else "?"} {it.gifts}")
+}
+
+test "a struck-out pickup counts in no later line, and leaves earlier lines and reports alone" {
+  play(() => {
+    (street, (olga, _)) = (closed_lamp(), invited("olga", :organizer))
+    Street { ann, bo, lamp, .. } = street
+    hand_over(ann, lamp)
+    crib = ranked_item(street, "Crib")
+    expect counts_in_line(ann, crib) == ["cy 0", "bo 1"]
+
+    bo.send(Server.moderation.report(lamp, "I never got it"))
+    since = checkpoint()
+    strike(olga, lamp)
+    for name in ["ann", "bo"] {
+      expect headlines(name, since) == ["An organizer has struck out a pickup: Lamp"]
+    }
+
+    expect headlines("cy", since).is_empty()
+    expect olga.send(Server.moderation.reported()).map(it => it.id) == [lamp]
+    expect counts_in_line(ann, crib) == ["cy 0", "bo 1"]
+    expect counts_in_line(ann, ranked_item(street, "Desk")) == ["bo 0", "cy 0"]
+  })
+}
+
+test "only an organizer strikes out a pickup, once, with a reason, and the post stays finished" {
+  play(() => {
+    (Street { ann, bo, cy, lamp }, (olga, _)) = (offered_lamp(), invited("olga", :organizer))
+    expect strike(olga, lamp) fails e and e.message == "No pickup has been recorded."
+    ann.send(Server.offers.record_pickup(candidate(ann, lamp)))
+    for other in [ann, bo, cy] { expect strike(other, lamp) fails e and e.kind is :forbidden }
+    blank = olga.post("/_calls/moderation/strike_out", json.fill(`{"id": ?, "reason": " "}`, lamp))
+    expect blank.contains("Give a reason")
+    strike(olga, lamp)
+    expect strike(olga, lamp) fails e and e.message == "This pickup is already struck out."
+
+    finished = "This has already been picked up."
+    next = Seen.of(offers.Candidate { post_id: lamp, asker_id: id_of(olga, "cy"), name: "cy" })
+    expect ann.send(Server.offers.offer(next)) fails e and e.message == finished
+    expect ann.send(Server.posts.repost(lamp, Clock.now() + 2h)) fails e and e.message == finished
+    expect not [ann, bo, cy, olga].any(it => sees_address(it, lamp))
+  })
+}
+
+test "an organizer can't shed their own gift, even by removing its post, but another can strike it" {
+  play(() => {
+    (cy, (olga, _), (pat, _)) =
+      (joined("cy"), invited("olga", :organizer), invited("pat", :organizer))
+    kettle = give(cy, "Kettle")
+    ask_for(olga, kettle)
+    wait_for_closing()
+    hand_over(cy, kettle)
+    refusal = "You can't strike out your own pickup."
+    expect strike(olga, kettle) fails e and e.message == refusal
+    take_down(olga, kettle, "It leaks")
+    expect strike(olga, kettle) fails e and e.message == refusal
+    expect gifts_in_next_line(cy, olga) == 1
+    strike(pat, kettle)
+    expect gifts_in_next_line(cy, olga) == 0
+  })
+}
+
+test "if two strikes and a removal race, the pickup is struck out once, and the post is removed" {
+  play(() => {
+    (Street { ann, bo, lamp, .. }, (olga, _)) = (closed_lamp(), invited("olga", :organizer))
+    hand_over(ann, lamp)
+    (admin, striking) = (signed_in("admin"), Server.moderation.strike_out(lamp, "Never collected"))
+    removing = Server.moderation.remove(lamp, as_seen_by(olga, lamp), "Rude")
+    racing = [olga.new_call(striking), admin.new_call(striking), olga.new_call(removing)]
+
+    simulate(only: [], () => {
+      worked = tasks.map_index(3, i => racing[i].send().status() == 200)
+      expect worked[0] != worked[1] and worked[2]
+      row = bo.send(Server.activity.my_requests())[0]
+      expect row.standing is :struck_out and row.post.title == "A removed post"
+    })
   })
 }

@@ -10,15 +10,16 @@ import ./mail_settings { Mailer }
 import ./post { Post }
 import ./state { database }
 
-pub table News    | subject: Str                          | advice: Str {
-  closed          | "Your post has closed"                | "See who asked, and what to do next."
-  offered         | "You've been offered something"       | "It's held for you for 24 hours."
-  passed          | "A neighbor has passed on your offer" | "See who's next in line."
-  offer_ended     | "An offer to you has ended"           | "Please don't go to pick it up."
-  messaged        | "You have a message about a pickup"   | "Read it and reply on the post."
-  removed         | "An organizer has removed your post"  | "The post has their reason."
-  address_changed | "The pickup details have changed"     | "Check the address and directions."
-  picked_up       | "Your pickup now counts as a gift"    | "If it didn't happen, you can report the post."
+pub table News    | subject: Str                           | advice: Str {
+  closed          | "Your post has closed"                 | "See who asked, and what to do next."
+  offered         | "You've been offered something"        | "It's held for you for 24 hours."
+  passed          | "A neighbor has passed on your offer"  | "See who's next in line."
+  offer_ended     | "An offer to you has ended"            | "Please don't go to pick it up."
+  messaged        | "You have a message about a pickup"    | "Read it and reply on the post."
+  removed         | "An organizer has removed your post"   | "The post has their reason."
+  address_changed | "The pickup details have changed"      | "Check the address and directions."
+  picked_up       | "Your pickup now counts as a gift"     | "If it didn't happen, you can report the post."
+  struck_out      | "An organizer has struck out a pickup" | "It no longer counts as a gift. See why."
 }
 
 pub News is Json
@@ -58,8 +59,12 @@ fn send(mailer: Mailer, site_url: Href, letter: Letter, written_at: Moment) {
 
   address =
     smtp.Address.parse_international(member.name) else fail jobs.give_up(error.other("bad address"))
-  title: Str = if hides_title(letter, post) { "A removed post" } else { post.item.title }
-  link: Href = "{site_url}/posts/{letter.post_id}"
+  (title, link): (Str, Href) = if hides_post(letter, post) {
+    ("A removed post", "{site_url}/requests")
+  } else {
+    (post.item.title, "{site_url}/posts/{letter.post_id}")
+  }
+
   message = smtp.Mail {
     sender: smtp.Mailbox { name: "Free to a Good Home", address: mailer.sender },
     to: [smtp.Mailbox { name: "", address }],
@@ -70,17 +75,19 @@ fn send(mailer: Mailer, site_url: Href, letter: Letter, written_at: Moment) {
   with mail.Transport = mailer.relay { jobs.require_sent(mail.try_send("", message)) }
 }
 
-// A removed post's title is kept from its askers, but they have to know which offer has ended.
-fn hides_title(letter: Letter, post: Post) -> Bool {
+// A removed post is kept from its askers, but they have to know which offer has ended.
+fn hides_post(letter: Letter, post: Post) -> Bool {
   post.stage is :removed(_) and letter.user_id != post.giver_id and letter.news is not :offer_ended
 }
 
-// An offer's messages and address go when it ends. The other news is of what can't be undone.
+// An offer's messages and address go when it ends, and a pickup can be struck out. The other news
+// is of something that can't be undone.
 fn is_current(letter: Letter, written_at: Moment, post: Post) -> Bool {
   match letter.news {
     :messaged if letter.user_id == post.giver_id =>
       post.stage is :offered(offer) and offer.at <= written_at
     :offered | :messaged | :address_changed => post.is_offered_to(letter.user_id)
-    :closed | :passed | :offer_ended | :removed | :picked_up => true
+    :picked_up => post.gift() is not none
+    :closed | :passed | :offer_ended | :removed | :struck_out => true
   }
 }

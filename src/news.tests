@@ -16,7 +16,7 @@ fn emails_to(name: Str, since: Checkpoint) -> List<Text> {
   since.outgoing_calls("MAIL {name}@example.com").map(call => last_as_reply([call]).body)
 }
 
-fn headlines(name: Str, since: Checkpoint) -> List<Text> {
+pub fn headlines(name: Str, since: Checkpoint) -> List<Text> {
   emails_to(name, since).map(body => Text(body.lines()[0]))
 }
 
@@ -206,5 +206,28 @@ test "a delayed email about a pickup leaves out a title that's been removed" {
     set_peer("smtp", :ok)
     wait(20m)
     expect headlines("bo", since) == ["Your pickup now counts as a gift: A removed post"]
+  })
+}
+
+test "a delayed email doesn't say that a struck-out pickup counts, or link to a hidden post" {
+  is_removed = each(false, true)
+  play(() => {
+    (Street { ann, lamp, .. }, admin, since) = (offered_lamp(), signed_in("admin"), checkpoint())
+    set_peer("smtp", :down)
+    ann.send(Server.offers.record_pickup(candidate(ann, lamp)))
+    wait(1m)
+    if is_removed { take_down(admin, lamp, "Rude") }
+    admin.send(Server.moderation.strike_out(lamp, "Never collected"))
+    set_peer("smtp", :ok)
+    wait(20m)
+
+    (title, path): (Text, Text) = if is_removed {
+      ("A removed post", "/requests")
+    } else {
+      ("Lamp", "/posts/{lamp}")
+    }
+
+    expect headlines("bo", since) == ["An organizer has struck out a pickup: {title}"]
+    expect emails_to("bo", since)[0].contains("https://app.example{path}")
   })
 }

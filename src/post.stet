@@ -31,6 +31,7 @@ pub data Post {
   line: List<Place> = [],
   exits: Map<Text, Exit> = Map(),
   pickup_before_removal: Turn? = none,
+  strike_reason: Text? = none,  // Why an organizer struck its pickup out, if one has.
 } where not (stage is :offered(offer) and exits.has(offer.asker_id))
 
 pub fn Post.listing(self) -> Listing { Listing { item: @item, photo_version: @photo?.version } }
@@ -46,6 +47,11 @@ pub fn Post.recorded_pickup(self) -> Turn? {
     :removed(_) => @pickup_before_removal
     :open | :ranked | :offered(_) | :withdrawn => none
   }
+}
+
+// The pickup, for as long as it counts as a gift.
+pub fn Post.gift(self) -> Turn? {
+  if @strike_reason is none { @recorded_pickup() } else { none }
 }
 
 pub fn Post.is_offered_to(self, asker_id: Str) -> Bool {
@@ -106,7 +112,8 @@ pub fn Post.standing_of(self, asker_id: Str) -> Standing {
     :offered(offer) => if offer.asker_id == asker_id { :offered } else { :waiting }
     :picked_up(_) | :withdrawn | :removed(_) => {
       pickup = @recorded_pickup() else return :called_off
-      if pickup.asker_id == asker_id { :received } else { :went_to_another }
+      if pickup.asker_id != asker_id { return :went_to_another }
+      if @strike_reason is none { :received } else { :struck_out }
     }
   }
 }

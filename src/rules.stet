@@ -329,6 +329,15 @@ pub fn removals_are_by_organizers(before: State, after: State, tx: Tx) -> Bool {
     )
 }
 
+pub fn strikes_are_fair(before: State, after: State, tx: Tx) -> Bool {
+  after.posts.all_changes(before.posts, (_, old_post, new_post) => {
+    if new_post?.strike_reason == old_post?.strike_reason { return true }
+    was = old_post else return false
+    pickup = pickup_of(was) else return false
+    was.strike_reason is none and is_organizer(tx) and pickup.asker_id != tx.user_id
+  })
+}
+
 pub fn reports_are_own(before: State, after: State, tx: Tx) -> Bool {
   after.reports.all_changes(before.reports, (key, _, new_reason) => {
     reason = new_reason else return true

@@ -359,6 +359,37 @@ test "a removal doesn't lose a pickup, move it or make one up" {
   }
 }
 
+test "only an organizer who isn't its recipient strikes out a pickup, for good" {
+  rule = "only an organizer who isn't its recipient strikes out a pickup, for good"
+  was = each(lamp_at(:picked_up(turn("cy"))), removed_after(turn("cy")))
+  expect broken_by("olga", was, struck(was), role: :organizer) is none
+  expect broken_by("ann", was, struck(was)) == rule
+  expect broken_by("cy", was, struck(was), role: :admin) == rule
+  for next in [was, Post { ..was, strike_reason: "A new reason" }] {
+    expect broken_by("olga", struck(was), next, role: :organizer) == rule
+  }
+
+  for without_pickup in [lamp_at(:offered(turn("cy"))), removed_after(none)] {
+    expect broken_by("olga", without_pickup, struck(without_pickup), role: :organizer) == rule
+  }
+
+  expect broken_rule(open_board(), "ann", db => put_post(edit db, "new", struck(lamp()))) == rule
+}
+
+fn struck(post: Post) -> Post { Post { ..post, strike_reason: "Never collected" } }
+
+test "a line counts a removed post's gift, and none that's struck out" {
+  var before = open_board()
+  pickup = Turn { asker_id: "bo", at: posted }
+  (kept, removed) = (lamp_at(:picked_up(pickup)), removed_after(pickup))
+  for i, post in [removed, struck(removed), struck(kept)] { before.posts.put("{i}", post) }
+
+  gifts = each(0..4)
+  closed = ranked([cys_place, Place { ..bos_place, gifts }])
+  broken = broken_rule(before, "", db => db.posts.put("lamp", closed), at: closing)
+  expect (broken is none) == (gifts == 1)
+}
+
 test "nobody reports in someone else's name" {
   expect broken_rule(open_board(), "bo", db => db.reports.put(("lamp", "bo"), "Spam")) is none
   expect broken_rule(open_board(), "cy", db => db.reports.put(("lamp", "bo"), "Spam"))

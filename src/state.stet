@@ -58,7 +58,7 @@ pub PostIndexes is store.Indexes<Text, Post> {
   fn add_keys(edit self, _id: Text, post: Post) {
     @giver.add(post.giver_id)
     if post.stage is :open { @closing.add(post.closes_at) }
-    if post.recorded_pickup() is some(gift) { @recipient.add(gift.asker_id) }
+    if post.gift() is some(gift) { @recipient.add(gift.asker_id) }
   }
 }
 
@@ -68,17 +68,18 @@ pub RequestIndexes is store.Indexes<(Text, Text), Request> {
   fn add_keys(edit self, key: (Text, Text), _request: Request) { @asker.add(key.1) }
 }
 
-// How many things someone had picked up by then. It's counted from the posts, so it can't drift.
+// How many things someone had picked up by then, apart from any that have been struck out since.
+// It's counted from the posts, so it can't drift.
 pub fn State.gifts_before(self, user_id: Str, time: Moment) -> Int {
   // A line and its rule both call this. So the claim looks at every post, and not at the index.
   spec gifts = @posts.entries().filter(((_, post)) => {
-    rules.pickup_of(post) is some(gift) and gift.asker_id == user_id and gift.at < time
+    rules.pickup_of(post) is some(gift) and gift.asker_id == user_id and gift.at < time and post.strike_reason is none
   })
 
   claim result == gifts.size
 
   received = @posts.all_with_key(it => it.recipient, user_id).to_list()
-  in_time = received.filter(((_, post)) => post.recorded_pickup() is some(gift) and gift.at < time)
+  in_time = received.filter(((_, post)) => post.gift() is some(gift) and gift.at < time)
 
   // Each list has all of the other's ids, and none twice, so they're the same size.
   proof pigeonhole(in_time, row => row.0, gifts.map(row => row.0))
@@ -308,6 +309,9 @@ pub State is saved_state.Stored {
       rules.removals_are_by_organizers(before, after, tx),
     )
     proved require fair_removals
+
+    fair_strikes = tx.keeps_rule("only an organizer who isn't its recipient strikes out a pickup, for good", rules.strikes_are_fair(before, after, tx))
+    proved require fair_strikes
 
     own_reports = tx.keeps_rule(
       "nobody reports in someone else's name",

@@ -58,7 +58,7 @@ view LineRow(rank: Int, asker: RankedAsker) {
       </p>
       if not asker.note.is_blank() { <p class="note">{asker.note}</p> }
     </div>
-    if asker.standing is :offered | :received | :passed | :missed {
+    if asker.standing is :offered | :received | :struck_out | :passed | :missed {
       <StandingBadge standing={asker.standing}/>
     }
   </li>
