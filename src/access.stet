@@ -164,6 +164,11 @@ pub fn may_see_strike(user: User, post: Post) -> Bool {
   is_giver(post, user.id) or is_recipient(post, user.id) or is_organizer(user)
 }
 
+// The id of a pickup's recipient, if the user may strike it out.
+pub fn recipient_to_strike(user: User, post: Post) -> Text? {
+  if is_organizer(user) and not is_recipient(post, user.id) { post.gift()?.asker_id } else { none }
+}
+
 // ## Moderation
 // Only an organizer's call has a `Staff` to pass to these.
 

@@ -14,6 +14,7 @@ pub data Summary {
   category: Category,
   photo_version: Text?,
   closes_at: Moment,
+  strike_reason: Text?,
 }
 
 // An asker keeps a withdrawn post's title, so that they know which request has ended.
@@ -25,6 +26,7 @@ fn summary(user: User, id: Str, post: Post) -> Summary {
     category: post.item.category,
     photo_version: if is_visible { post.photo?.version } else { none },
     closes_at: post.closes_at,
+    strike_reason: if access.may_see_strike(user, post) { post.strike_reason } else { none },
   }
 }
 

@@ -309,6 +309,8 @@ test "an organizer can't shed their own gift, even by removing its post, but ano
     ask_for(olga, kettle)
     wait_for_closing()
     hand_over(cy, kettle)
+    expect [olga, pat].map(it => it.send(Server.posts.one(kettle)).recipient_to_strike else "")
+      == ["", "olga"]
     refusal = "You can't strike out your own pickup."
     expect strike(olga, kettle) fails e and e.message == refusal
     take_down(olga, kettle, "It leaks")
@@ -333,5 +335,61 @@ test "if two strikes and a removal race, the pickup is struck out once, and the 
       row = bo.send(Server.activity.my_requests())[0]
       expect row.standing is :struck_out and row.post.title == "A removed post"
     })
+  })
+}
+
+test "an organizer sees whose pickup they strike out, and only those concerned see why"
+    with test_tabs {
+  play(() => {
+    (Street { ann, bo, cy, lamp }, (olga, _)) = (closed_lamp(), invited("olga", :organizer))
+    hand_over(ann, lamp)
+    page: Text = "/posts/{lamp}"
+    (organizer, giver, recipient, other) =
+      (olga.open_tab(page), ann.open_tab(page), bo.open_tab(page), cy.open_tab(page))
+    for tab in [giver, recipient, other] { expect not tab.is_visible("Strike out the pickup") }
+
+    organizer.click("Strike out the pickup")
+    expect organizer.is_visible("Strike out the pickup by bo?")
+    organizer.type("Reason", "Never collected")
+    organizer.click("Strike it out")
+    wait(4s)
+    heading: Text = "An organizer struck out the pickup"
+    expect organizer.texts(css(".panel h2")) == [heading, "This is no longer taking requests"]
+    for tab in [giver, recipient] { expect tab.texts(css(".panel h2")) == [heading] }
+    for tab in [organizer, giver, recipient] {
+      expect tab.is_visible("Never collected") and not tab.is_visible("Strike out the pickup")
+      expect not tab.is_visible("Found a home") and not tab.is_visible("Picked up")
+    }
+
+    expect giver.texts(css(".people .badge")) == ["Pickup struck out"]
+    expect not other.received_text().contains("Never collected")
+
+    giver.visit("/giving")
+    expect giver.texts(css(".list small")) == ["2 requests · Struck out: Never collected"]
+    recipient.visit("/requests")
+    expect recipient.texts(css(".stats dd")) == ["0", "0", "Free"]
+    for tab in [giver, recipient] {
+      expect tab.texts(css(".list .badge")) == ["Pickup struck out"]
+    }
+  })
+}
+
+test "a pickup is struck out before or after a removal, and its recipient's list says why"
+    with test_tabs {
+  is_removed_first = each(false, true)
+  play(() => {
+    (Street { ann, bo, lamp, .. }, (olga, _)) = (closed_lamp(), invited("olga", :organizer))
+    hand_over(ann, lamp)
+    if is_removed_first { take_down(olga, lamp, "Rude") }
+    tab = olga.open_tab("/posts/{lamp}")
+    tab.click("Strike out the pickup")
+    tab.type("Reason", "Never collected")
+    tab.click("Strike it out")
+    if not is_removed_first { take_down(olga, lamp, "Rude") }
+
+    expect ann.open_tab("/posts/{lamp}").texts(css(".panel .note")) == ["Never collected", "Rude"]
+    expect bo.send(Server.posts.one(lamp)) fails e and e.kind is :not_found
+    expect bo.open_tab("/requests").texts(css(".list a, .list small, .list .badge"))
+      == ["A removed post", "From ann · Struck out: Never collected", "Pickup struck out"]
   })
 }

@@ -31,6 +31,8 @@ pub data PostPage {
   status: Status,
   may_remove: Bool,
   removal_reason: Text?,
+  recipient_to_strike: Text?,  // Their name, for someone who may strike out the pickup.
+  strike_reason: Text?,
 }
 
 export query one(user: User, db: State, id: Text) -> PostPage {
@@ -52,6 +54,8 @@ export query one(user: User, db: State, id: Text) -> PostPage {
     status: post.status(),
     may_remove: access.is_organizer(user) and post.stage is not :removed(_),
     removal_reason: if post.stage is :removed(reason) { reason } else { none },
+    recipient_to_strike: access.recipient_to_strike(user, post).map(it => account.name_of(db, it)),
+    strike_reason: if access.may_see_strike(user, post) { post.strike_reason } else { none },
   }
 }
 

@@ -186,3 +186,16 @@ test "a giver can't tell that their post was reported, even by posting it again"
     }
   })
 }
+
+test "other neighbors aren't told that a pickup was struck out, or why" {
+  set_time_limit(5m)
+  two_worlds.run(play, worlds => {
+    (Street { ann, cy, lamp, .. }, admin) = (closed_lamp(), signed_in("admin"))
+    hand_over(ann, lamp)
+    _ = worlds.secretly(
+      owner: admin,
+      outsiders: [cy, joined("di")],
+      () => admin.post_call(Server.moderation.strike_out(lamp, "Never collected")),
+    )
+  })
+}

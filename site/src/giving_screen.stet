@@ -37,14 +37,14 @@ view Group(heading: Str, rows: List<GiveawayRow>) {
 
 view Row(row: GiveawayRow) {
   <PostRow post={row.post}>
-    view badges() { <StatusBadge status={row.status}/> }
+    view badges() { <StatusBadge status={row.status} is_struck_out={row.post.strike_reason is not none}/> }
     "{row.request_count.with_noun("request", "requests")}"
     match row.status {
       :open => { " · Closes " <RelativeTime at={row.post.closes_at}/> }
       :ranked => " · {row.neighbor} is next"
       :offered => " · Offered to {row.neighbor}"
       :unclaimed => " · Post it again, or withdraw it"
-      :picked_up => " · Went to {row.neighbor}"
+      :picked_up => if row.post.strike_reason is none { " · Went to {row.neighbor}" }
       :withdrawn | :removed => {}
     }
   </PostRow>

@@ -11,7 +11,7 @@ pub view HandoverPanel(handover: Handover) {
   live decision = calls.deciding_on(handover.candidate)
 
   fn record_pickup() {
-    detail = "This counts as a gift that they've received, and it can't be undone."
+    detail = "This counts as a gift that they've received, and they'll be emailed. Only an organizer can strike it out."
     if await dialog.confirm("Did {@name} pick it up?", detail: detail, accept: "Yes, they did") {
       await Server.offers.record_pickup(@decision.seen)
     }

@@ -1,4 +1,4 @@
-// The buttons that report a post and remove one. Each asks for a reason first.
+// The buttons that report a post, remove one and strike out its pickup. Each asks for a reason.
 import calls
 import icons { Icon }
 import widgets/dialog
@@ -45,6 +45,27 @@ pub view RemoveButton(id: Text, item: Item, photo_version: Text?) {
         await Server.moderation.remove(id, @decision.seen, value)
         @is_asking = false
         toasts.show("The post has been removed.")
+      }
+    />
+  }
+}
+
+pub view StrikeButton(id: Text, recipient: Text) {
+  var is_asking = false
+
+  <button class="ghost danger" on.click={@is_asking = true}>
+    <Icon name={icons.eraser}/>"Strike out the pickup"
+  </button>
+  if @is_asking {
+    <ReasonDialog
+      heading="Strike out the pickup by {recipient}?"
+      hint="The giver and {recipient} will read this. The gift stops counting in new lines, and the post stays finished. This can't be undone."
+      accept="Strike it out"
+      on.close={@is_asking = false}
+      on.accept={
+        await Server.moderation.strike_out(id, value)
+        @is_asking = false
+        toasts.show("The pickup has been struck out.")
       }
     />
   }

@@ -12,7 +12,10 @@ pub view PostRow(post: Summary, badges: view(), children: view()) {
     />
     <div class="words">
       <a href="/posts/{post.id}">{post.title}</a>
-      <small class="muted">children()</small>
+      <small class="muted">
+        children()
+        if post.strike_reason is some(reason) { " · Struck out: {reason}" }
+      </small>
     </div>
     <span class="row badges">badges()</span>
   </li>

@@ -17,7 +17,7 @@ import ./giver_tools { GiverTools, RepostPanel }
 import ./handover { HandoverPanel }
 import ./layout { Shell }
 import ./line { AskersSoFar, Line }
-import ./moderation_buttons { RemoveButton, ReportButton }
+import ./moderation_buttons { RemoveButton, ReportButton, StrikeButton }
 import ./panel { Panel }
 import ./pickup_box { PickupBox }
 import ./picture { Picture }
@@ -39,6 +39,12 @@ view PostScreen(id: Text) at "/posts/{id}" in Shell {
     <Heading post={@post}/>
     <About post={@post}/>
     <div class="stack panels">
+      if @post.strike_reason is some(reason) {
+        <Panel icon={icons.eraser} heading="An organizer struck out the pickup">
+          <p class="note">{reason}</p>
+          <p class="muted">"It no longer counts as a gift. Lines that were already made stay as they are."</p>
+        </Panel>
+      }
       if @post.removal_reason is some(reason) {
         <Panel icon={icons.shield_x} heading="An organizer removed this post">
           <p class="note">{reason}</p>
@@ -64,10 +70,11 @@ view Buttons(post: PostPage) {
   live has_giver_tools = post.is_mine and not post.status.is_finished
   live may_report = not post.is_mine and post.status is not :withdrawn | :removed
 
-  if @has_giver_tools or @may_report or post.may_remove {
+  if @has_giver_tools or @may_report or post.may_remove or post.recipient_to_strike is not none {
     <div class="row">
       if @has_giver_tools { <GiverTools post={post}/> }
       if @may_report { <ReportButton id={post.id}/> }
+      if post.recipient_to_strike is some(name) { <StrikeButton id={post.id} recipient={name}/> }
       if post.may_remove {
         <RemoveButton id={post.id} item={post.item} photo_version={post.photo_version}/>
       }
@@ -80,13 +87,13 @@ view GiverPanel(post: PostPage, askers: List<Asker>, handover: Handover?) {
     :open => <AskersSoFar askers={askers}/>
     :ranked | :offered => if handover is some(next) { <HandoverPanel handover={next}/> }
     :unclaimed => <RepostPanel post={post}/>
-    :picked_up => {
+    :picked_up if post.strike_reason is none => {
       <Panel icon={icons.house_heart} heading="It found a good home">
         <p class="muted">"Thank you for passing it on."</p>
       </Panel>
     }
     :withdrawn => <Panel icon={icons.undo_2} heading="You withdrew this post"/>
-    :removed => {}
+    :picked_up | :removed => {}
   }
 }
 
@@ -109,7 +116,7 @@ view NeighborPanels(post: PostPage, request: MyRequest?, star: Star?) {
 view Heading(post: PostPage) {
   <header class="heading">
     <div class="row">
-      <StatusBadge status={post.status}/>
+      <StatusBadge status={post.status} is_struck_out={post.strike_reason is not none}/>
       <span class="badge">{post.item.category.label}</span>
       <span class="badge">{post.item.condition.label}</span>
     </div>

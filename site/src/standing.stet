@@ -42,7 +42,7 @@ pub view StandingPanel(post: PostPage, request: MyRequest) {
     :received => <Panel icon={icons.house_heart} heading="It's yours">
       <p class="muted">"{post.giver} recorded your pickup. Enjoy it!"</p>
     </Panel>
-    :struck_out => <Outcome heading="You didn't receive this"/>
+    :struck_out => {}  // The post's screen says so, with the reason.
     :passed => <Outcome heading="You passed on this"/>
     :missed => <Outcome heading="It wasn't picked up, so {post.giver} moved on"/>
     :went_to_another => <Outcome heading="This one went to another home"/>

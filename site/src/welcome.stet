@@ -32,13 +32,13 @@ view HowItWorksScreen() at "/how-it-works" in Shell {
       "You can move it until its post closes. Then it stays until you pick the item up, leave the line, or the item is gone."
     </Question>
     <Question question="What counts as a gift?">
-      "Only something that you picked up before the post closed. Asking costs nothing, and nor does passing."
+      "Only something that you picked up before the post closed. Asking costs nothing, and nor does passing. If a pickup is recorded that didn't happen, report the post, and an organizer can strike it out."
     </Question>
     <Question question="Who sees my address?">
       "Only the neighbor who has your offer, and only while they have it. Organizers can't see it."
     </Question>
     <Question question="Who sees that I asked?">
-      "The giver does. Others in the same line see your star, your count of gifts and when you asked, without your name."
+      "The giver does. Others in the same line see your star, your count of gifts and when you asked, without your name. Organizers see who a pickup was recorded for."
     </Question>
     <Question question="What if a post isn't suitable?">
       "Report it from its page. Only the organizers read reports, and they can remove a post."
