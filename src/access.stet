@@ -185,6 +185,10 @@ pub fn post_to_strike_out(db: State, _staff: Staff, user_id: Str, id: Str) -> Po
 
 pub fn all_posts(db: State, _staff: Staff) -> List<(Text, Post)> { db.posts.all().to_list() }
 
+pub fn posts_by(db: State, _staff: Staff, giver_id: Str) -> List<(Text, Post)> {
+  db.posts.all_with_key(it => it.giver, giver_id).to_list()
+}
+
 pub fn reported_posts(db: State, _staff: Staff) -> List<(Text, Post)> {
   db.posts.get_all(reported_ids(db))
 }

@@ -69,6 +69,17 @@ export mutation remove(
   post = access.post_to_moderate(db, staff, id)
   if post.stage is :removed(_) { fail calls.invalid("An organizer has removed this post.") }
   seen.check_unchanged(post.listing())
+  remove_post(edit db, edit tx, id, post, reason)
+}
+
+pub fn remove_disabled_givers_posts(edit db: State, edit tx: Tx, staff: Staff, giver_id: Str) {
+  for (id, post) in access.posts_by(db, staff, giver_id) {
+    if post.is_finished() { continue }
+    remove_post(edit db, edit tx, id, post, "The giver's account was disabled")
+  }
+}
+
+fn remove_post(edit db: State, edit tx: Tx, id: Str, post: Post, reason: Str) {
   db.finish_post(id, :removed(reason))
   _ = db.reports.remove_range(:under(id))
   news.tell(edit tx, post.giver_id, :removed, id)

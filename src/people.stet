@@ -11,6 +11,7 @@ import server/password_reset
 import ./account
 import ./account { UserName }
 import ./account_mail
+import ./moderation
 import ./roles
 import ./roles { Role }
 import ./state { database, State }
@@ -82,16 +83,21 @@ export mutation set_role(staff: Staff, edit _db: State, edit tx: Tx, id: Text, r
   members.set_role(edit tx, id, role.rank(), members.as_staff(staff), database)
 }
 
-// For someone who has left. They're signed out and can't sign in, and their rows stay.
+// For someone who has left. They're signed out and can't sign in, and their unfinished posts are
+// removed. Their other rows stay.
 export mutation set_disabled(
   staff: Staff,
-  edit _db: State,
+  edit db: State,
   edit tx: Tx,
   id: Text,
   is_disabled: Bool,
 ) {
   if is_disabled {
+    was_disabled = tx.members.get(id)?.disabled == true
     members.disable(edit tx, id, members.as_staff(staff), database)
+    if not was_disabled {
+      moderation.remove_disabled_givers_posts(edit db, edit tx, staff, id)
+    }
   } else {
     members.enable(edit tx, id, members.as_staff(staff), database)
   }

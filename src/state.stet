@@ -73,7 +73,10 @@ pub RequestIndexes is store.Indexes<(Text, Text), Request> {
 pub fn State.gifts_before(self, user_id: Str, time: Moment) -> Int {
   // A line and its rule both call this. So the claim looks at every post, and not at the index.
   spec gifts = @posts.entries().filter(((_, post)) => {
-    rules.pickup_of(post) is some(gift) and gift.asker_id == user_id and gift.at < time and post.strike_reason is none
+    rules.pickup_of(post) is some(gift)
+      and gift.asker_id == user_id
+      and gift.at < time
+      and post.strike_reason is none
   })
 
   claim result == gifts.size
@@ -285,7 +288,10 @@ pub State is saved_state.Stored {
     )
     proved require forward
 
-    kept_gifts = tx.keeps_rule("a pickup stays on record, even if its post is removed", rules.gifts_are_kept(before, after))
+    kept_gifts = tx.keeps_rule(
+      "a pickup stays on record, even if its post is removed",
+      rules.gifts_are_kept(before, after),
+    )
     proved require kept_gifts
 
     own_withdrawals =
@@ -310,7 +316,10 @@ pub State is saved_state.Stored {
     )
     proved require fair_removals
 
-    fair_strikes = tx.keeps_rule("only an organizer who isn't its recipient strikes out a pickup, for good", rules.strikes_are_fair(before, after, tx))
+    fair_strikes = tx.keeps_rule(
+      "only an organizer who isn't its recipient strikes out a pickup, for good",
+      rules.strikes_are_fair(before, after, tx),
+    )
     proved require fair_strikes
 
     own_reports = tx.keeps_rule(
@@ -319,10 +328,8 @@ pub State is saved_state.Stored {
     )
     proved require own_reports
 
-    kept_reports = tx.keeps_rule(
-      "only an organizer ends a report",
-      rules.reports_are_kept(before, after, tx),
-    )
+    kept_reports =
+      tx.keeps_rule("only an organizer ends a report", rules.reports_are_kept(before, after, tx))
     proved require kept_reports
 
     moved_reports = tx.keeps_rule(

@@ -37,7 +37,9 @@ view Group(heading: Str, rows: List<GiveawayRow>) {
 
 view Row(row: GiveawayRow) {
   <PostRow post={row.post}>
-    view badges() { <StatusBadge status={row.status} is_struck_out={row.post.strike_reason is not none}/> }
+    view badges() {
+      <StatusBadge status={row.status} is_struck_out={row.post.strike_reason is not none}/>
+    }
     "{row.request_count.with_noun("request", "requests")}"
     match row.status {
       :open => { " · Closes " <RelativeTime at={row.post.closes_at}/> }

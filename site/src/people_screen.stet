@@ -2,6 +2,7 @@
 // page.
 import icons { Icon }
 import extra/data_table { DataTable }
+import widgets/dialog
 import widgets/menus
 import ../../src/account
 import ../../src/people { Person }
@@ -40,6 +41,18 @@ view RoleCell(person: Person) {
 }
 
 view PersonMenu(person: Person, is_admin: Bool) {
+  fn disable() {
+    detail = "This also removes all of their unfinished posts. Enabling the account won't bring those back."
+    if await dialog.confirm(
+      "Disable {person.email}?",
+      detail: detail,
+      accept: "Disable and remove posts",
+      is_destructive: true,
+    ) {
+      await Server.people.set_disabled(person.id, true)
+    }
+  }
+
   <menus.Menu aria-label="Change {person.email}" class="ghost icon">
     view label() { <Icon name={icons.ellipsis}/> }
     for role in Role.all.filter(it => is_admin and it != person.role) key role {
@@ -47,9 +60,13 @@ view PersonMenu(person: Person, is_admin: Bool) {
         "Make {role.name}"
       </menus.MenuItem>
     }
-    <menus.MenuItem on.click={await Server.people.set_disabled(person.id, not person.is_disabled)}>
-      if person.is_disabled { "Enable" } else { "Disable" }
-    </menus.MenuItem>
+    if person.is_disabled {
+      <menus.MenuItem on.click={await Server.people.set_disabled(person.id, false)}>
+        "Enable"
+      </menus.MenuItem>
+    } else {
+      <menus.MenuItem on.click={await disable()}>"Disable"</menus.MenuItem>
+    }
     if person.is_invited {
       <menus.MenuItem on.click={await Server.people.withdraw(person.id)}>
         "Withdraw invitation"

@@ -42,7 +42,9 @@ view PostScreen(id: Text) at "/posts/{id}" in Shell {
       if @post.strike_reason is some(reason) {
         <Panel icon={icons.eraser} heading="An organizer struck out the pickup">
           <p class="note">{reason}</p>
-          <p class="muted">"It no longer counts as a gift. Lines that were already made stay as they are."</p>
+          <p class="muted">
+            "It no longer counts as a gift. Lines that were already made stay as they are."
+          </p>
         </Panel>
       }
       if @post.removal_reason is some(reason) {
