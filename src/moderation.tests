@@ -216,6 +216,7 @@ test "a report outlasts a withdrawal or a pickup, until an organizer decides" wi
     tab = olga.open_tab("/organize")
     expect tab.texts(css("article .note")) == ["cy: It sparks"]
     expect tab.texts(css("article .badge")) == [ending] and tab.texts(css(".count")) == ["1"]
+    expect tab.screen().contains("open the post to strike it out") == (ending == "Picked up")
     if is_removed {
       tab.click("Remove Lamp")
       tab.type("Reason", "Unsafe")

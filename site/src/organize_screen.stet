@@ -67,6 +67,9 @@ view ReportedCard(post: ReportedPost) {
       for i, report in post.reports key i {
         <p class="note"><strong>"{report.reporter}: "</strong>{report.reason}</p>
       }
+      if post.ending == :picked_up {
+        <small class="hint">"If the pickup didn't happen, open the post to strike it out."</small>
+      }
       <div class="row">
         <button
           aria-label="Keep {post.item.title}"

@@ -6,7 +6,7 @@ a:hover { text-decoration: underline }
 /* The title's link covers the whole row. */
 a::after { content: ""; position: absolute; inset: 0 }
 
-small { white-space: normal }
+small { white-space: normal; overflow-wrap: anywhere }
 
 @media (width < 36rem) {
   li { grid-template-columns: auto minmax(0, 1fr); row-gap: 0 }
