@@ -10,6 +10,7 @@ import ./account
 import ./news
 import ./offers
 import ./post { Post }
+import ./rules
 import ./state { State }
 
 pub type Reason = state.Reason
@@ -72,11 +73,57 @@ export mutation remove(
   remove_post(edit db, edit tx, id, post, reason)
 }
 
+const giver_disabled = "The giver's account was disabled"
+
 pub fn remove_disabled_givers_posts(edit db: State, edit tx: Tx, staff: Staff, giver_id: Str) {
-  for (id, post) in access.posts_by(db, staff, giver_id) {
-    if post.is_finished() { continue }
-    remove_post(edit db, edit tx, id, post, "The giver's account was disabled")
+  claim only_removes_posts(old db, db, giver_id)
+  claim every key: Text {
+    if db.posts.row(key) is some(left) and left.giver_id == giver_id {
+      left.stage is :picked_up(_) | :withdrawn | :removed(_)
+    }
   }
+
+  found = access.posts_by(db, staff, giver_id)
+  for done, (id, post) in found {
+    invariant only_removes_posts(old db, db, giver_id)
+    invariant every i in 0..done { db.posts.row(found[i].0)?.is_finished() == true }
+
+    if not post.is_finished() { remove_post(edit db, edit tx, id, post, giver_disabled) }
+  }
+}
+
+// Whether the only change is that some of this giver's unfinished posts were removed, each losing
+// its address, its messages and its reports.
+spec fn only_removes_posts(before: State, after: State, giver_id: Str) -> Bool {
+  State { posts, pickups, messages, reports, .. } = after
+  identical(after, State { ..before, posts, pickups, messages, reports })
+    and (every id: Text {
+      if is_called_off(before, after, id) {
+        before.posts.row(id) is some(was)
+          and was.giver_id == giver_id
+          and identical(
+            posts.row(id),
+            some(Post { ..was, stage: :removed(giver_disabled), pickup_before_removal: none }),
+          )
+          and not pickups.has(id)
+      } else {
+        identical(posts.row(id), before.posts.row(id))
+          and identical(pickups.row(id), before.pickups.row(id))
+      }
+    })
+    and every key: (Text, Text) {
+      if is_called_off(before, after, key.0) {
+        not messages.has(key) and not reports.has(key)
+      } else {
+        identical(messages.row(key), before.messages.row(key))
+          and identical(reports.row(key), before.reports.row(key))
+      }
+    }
+}
+
+spec fn is_called_off(before: State, after: State, id: Str) -> Bool {
+  before.posts.row(id)?.stage is some(:open | :ranked | :offered(_))
+    and after.posts.row(id)?.stage is some(:removed(_))
 }
 
 fn remove_post(edit db: State, edit tx: Tx, id: Str, post: Post, reason: Str) {
@@ -88,6 +135,15 @@ fn remove_post(edit db: State, edit tx: Tx, id: Str, post: Post, reason: Str) {
 
 // This needs no `Seen`, since a pickup never changes once it's recorded.
 export mutation strike_out(staff: Staff, edit db: State, edit tx: Tx, id: Text, reason: Reason) {
+  claim succeeds
+    == ((old db).posts.row(id) is some(was)
+      and rules.pickup_of(was) is some(recorded)
+      and recorded.asker_id != tx.user_id
+      and was.strike_reason is none)
+  claim if succeeds { db.posts.row(id)?.strike_reason == reason }
+  claim identical(db, State { ..old db, posts: db.posts })
+  claim db.posts.differs_only_at(old db.posts, id)
+
   var post = access.post_to_strike_out(db, staff, tx.user_id, id)
   pickup = post.recorded_pickup() else fail calls.invalid("No pickup has been recorded.")
   if post.strike_reason is not none { fail calls.invalid("This pickup is already struck out.") }

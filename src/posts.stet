@@ -11,6 +11,7 @@ import ./news
 import ./offers
 import ./post { Photo, Post }
 import ./requests
+import ./rules
 import ./state { PickupRow, State }
 
 // A post that closed at once would go to whoever was watching, or to a friend who was told.
@@ -39,6 +40,12 @@ export query one(user: User, db: State, id: Text) -> PostPage {
   // A plain neighbor's role is 0.
   claim if user.role == 0 and db.posts.row(id) is some(saved) {
     succeeds == (saved.giver_id == user.id or saved.stage is not :withdrawn | :removed(_))
+  }
+
+  claim if succeeds and user.role == 0 and db.posts.row(id) is some(saved) {
+    is_concerned = saved.giver_id == user.id or rules.pickup_of(saved)?.asker_id == user.id
+    result.recipient_to_strike is none
+      and result.strike_reason == if is_concerned { saved.strike_reason } else { none }
   }
 
   post = access.visible_post(db, user, id)
