@@ -128,6 +128,11 @@ export mutation repost(
       and again.item == was.item
   }
 
+  // A rule says that any report that leaves goes to the new post.
+  claim if succeeds {
+    every reporter_id: Text { not db.reports.has((id, reporter_id)) }
+  }
+
   post = access.own_post(db, tx.user_id, id)
   offers.check_unfinished(post)
   if post.status() is not :unclaimed {
