@@ -340,31 +340,31 @@ pub State is saved_state.Stored {
   }
 
   // This runs after every change too. A new release also runs it on all the rows, and doesn't start
-  // if one is broken.
+  // if one is broken. The proof about that start needs the lines that say that each check passed.
   fn invariants(before: State, after: State, edit checks: saved_state.Checks) {
+    addresses_agree = invariants.addresses_match_posts(before, after)
     kept_addresses = checks.keeps_rule(
       "a post has its address until it's finished, and no longer",
-      invariants.addresses_match_posts(before, after),
+      addresses_agree,
     )
     proved require kept_addresses
+    proved require if checks.have_passed() { addresses_agree }
     proved require if invariants.addresses_are_valid(before) and checks.have_passed() {
       invariants.addresses_are_valid(after)
     }
 
-    erased_messages = checks.keeps_rule(
-      "a finished post has no messages",
-      invariants.messages_end_with_posts(before, after),
-    )
+    messages_agree = invariants.messages_end_with_posts(before, after)
+    erased_messages = checks.keeps_rule("a finished post has no messages", messages_agree)
     proved require erased_messages
+    proved require if checks.have_passed() { messages_agree }
     proved require if invariants.messages_are_valid(before) and checks.have_passed() {
       invariants.messages_are_valid(after)
     }
 
-    single_stars = checks.keeps_rule(
-      "a star counts in one line at a time",
-      invariants.stars_match_lines(before, after),
-    )
+    stars_agree = invariants.stars_match_lines(before, after)
+    single_stars = checks.keeps_rule("a star counts in one line at a time", stars_agree)
     proved require single_stars
+    proved require if checks.have_passed() { stars_agree }
     proved require if invariants.stars_are_valid(before) and checks.have_passed() {
       invariants.stars_are_valid(after)
     }
