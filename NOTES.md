@@ -1,10 +1,7 @@
 # Notes
 
 ## Open questions
-Each says what the app does for now.
-
-- **Where does a recipient read why a removed post's pickup was struck out?** The reason belongs on the post, but a removed post is hidden from them. It stays hidden, and they read the reason in their list of requests.
-- **Does a neighbor's second report of a post end their first?** It's taken as a rewording. The report goes on waiting, but the organizers read only the new words.
+None.
 
 ## Rules that always hold
 
@@ -25,13 +22,18 @@ Each says what the app does for now.
 - My star is on at most one open request at a time. A request is open until it's decided, so my star stays on it while I wait in line. I can leave the line to get it back.
 
 ### Ranking
-- The line has everyone who asked, and nobody else.
-- It goes by star, then by fewest gifts received, then by who asked first.
-- It's made only once the closing time has come, and its order and its counts never change.
-- It counts the gifts that were picked up before the closing time, apart from any that have been struck out by the time it's made.
+- A line is made only once the closing time has come. It has everyone who asked, and nobody else, and its people and stars never change.
+- It goes by star, then by fewest gifts, then by who asked first. Those who've left are ranked like the rest, and skipped.
+- In a ranking, my gifts are all of my pickups that aren't struck out, plus each offer that I hold, from any giver. An offer counts until it ends, even past 24 hours. Its pickup takes its place, and any other ending leaves nothing, so no item counts twice.
+- While a closed, unfinished post has no offer, its line goes by gifts as they are now. Every screen that says who's next, or how many are ahead, agrees with that.
+- An offer fixes its own line, as it stood just before, until that offer ends.
+- A finished post keeps the line of its last offer for good, or the line from closing if it had none.
+- Others see only my total, never which posts it comes from or how much of it is offers.
 
 ### Handing over
-- An item is offered to one person at a time, and always to the first who is still in line.
+- An item is offered to one person at a time, and always to whoever is first at that moment, of those still in line.
+- No change in anyone's gifts ends a running offer, or changes who sees its address.
+- Offer everything makes exactly the offers that its giver was shown, or none.
 - I lose my place only if I give it up, or if I've had the offer for 24 hours and the giver moves on.
 - Only the person who has the offer can be recorded as picking the item up. That counts as one gift, from the moment that the giver records it.
 - Only the giver and the neighbor who has the offer right now see the pickup address. Being an organizer doesn't show it.
@@ -49,13 +51,18 @@ Each says what the app does for now.
 - Until then, nobody edits or erases a message.
 
 ## Other rules
+- Offer everything takes each of a giver's posts that has someone waiting and no offer. Those where someone still waiting has a star come first, then those with fewer people waiting, then the oldest. Each goes to whoever is first once the offers before it are counted, as an ordinary offer.
+- Confirming it offers nothing if the posts or any of their recipients would now differ. The giver is told, and shown the new list. A change of order alone doesn't stop it. With nothing to offer, it's refused.
+- Moving up or down a line sends no email.
+- My requests shows my gifts received and my offers separately, and names the post that my star is on.
 - The giver and whoever has the offer can message each other while it lasts, up to 100 times each. Nobody else reads those messages.
 - A giver can withdraw a post at any time before its pickup, even after seeing the line.
 - An offer's 24 hours start when it's made, whenever its email arrives. A line doesn't expire if its giver does nothing.
 - An item with nobody left in line can be posted again. That withdraws the old post, and the new one starts with no requests.
 - Asking for a post, keeping it and removing it are stopped once if its words or photo have just changed. Keeping it is also stopped if it has just been withdrawn or picked up.
 - A post can be reported unless it's been withdrawn or removed. Only organizers see who reported it, and their list says if it's been withdrawn or picked up.
-- An organizer is shown who a pickup was recorded for before they strike it out. The giver's and the recipient's lists then say that it was struck out, and why. To other neighbors the post looks as it did.
+- A neighbor's second report of a post rewords their first. It goes on waiting, and the organizers read only the new words.
+- An organizer is shown who a pickup was recorded for before they strike it out. The giver's and the recipient's lists then say that it was struck out, and why. To other neighbors the post looks as it did. If it has been removed, it stays hidden from its recipient, who reads the reason in their list.
 - A removed or withdrawn post is seen only by its giver and the organizers. Those who asked keep a withdrawn post's title in their list, and the email that ends an offer has the title in either case. No other email gives an asker a removed post's title. Removing a finished post doesn't change how anyone's request ended.
 - The People screen warns before it disables an account. Its posts are removed with the reason "The giver's account was disabled", and enabling it brings none back. Its finished posts and its requests stay, and a giver can move on from those. An account that's already disabled keeps any posts that it has.
 - A neighbor can make 300 posts in any 30 days, counting those that are finished or posted again.
