@@ -61,7 +61,7 @@ test "a post whose time came while the server was down is closed when it starts"
   })
 }
 
-test "a job that runs late doesn't count a gift that was picked up after closing" {
+test "a job that runs late counts even a gift that was picked up after closing" {
   (posted_at, closes_at) = (Moment.epoch(), Moment.epoch() + 2h)
   lamp = Post { giver_id: "ann", item: Item { title: "Lamp" }, posted_at, closes_at }
   var db = State {}, tx = saved_state.fake_tx("", closes_at + 1h)
@@ -72,5 +72,5 @@ test "a job that runs late doesn't count a gift that was picked up after closing
   }
 
   close(edit db, edit tx, "lamp")
-  expect db.posts.get("lamp") is some(closed) and closed.line[0].gifts == 2
+  expect db.posts.get("lamp") is some(closed) and closed.line[0].gifts == 3
 }

@@ -115,6 +115,14 @@ fn Model.add_post(edit self, title: Str, giver: Int) {
   @posts.push(ModelPost { title, giver, closing_round: @round + 1 })
 }
 
+// Each person's gifts in a ranking.
+fn Model.counts(self) -> List<Int> {
+  List.filled_by(
+    names.size,
+    person => @gifts[person] + @posts.count(it => it.is_offered_to(person)),
+  )
+}
+
 fn Model.starred_post(self, person: Int) -> Int? {
   @posts.find_where(post => post.starred_by.has(person))
 }
@@ -181,7 +189,7 @@ fn Model.carry_out(edit self, action: Action, person: Int, index: Int) {
 }
 
 fn Model.end_round(edit self) {
-  (gifts, round) = (copy @gifts, @round)
+  (gifts, round) = (@counts(), @round)
   for edit post in @posts {
     if not post.is_open or post.closing_round != round { continue }
     starred_by = copy post.starred_by

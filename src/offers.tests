@@ -73,8 +73,7 @@ test "the address follows the offer down the line, and is gone after the pickup"
   })
 }
 
-test "a gift counts in the lines that close after its pickup, and an offer alone doesn't"
-    with test_tabs {
+test "an offer counts as a gift, and its pickup takes its place" with test_tabs {
   play(() => {
     Street { ann, bo, cy, lamp } = closed_lamp()
     (crib, sofa) = (give(ann, "Crib", 2h), give(ann, "Sofa", 4h))
@@ -84,13 +83,13 @@ test "a gift counts in the lines that close after its pickup, and an offer alone
 
     offer_next(ann, lamp)
     wait_for_closing()
+    expect ann.send(Server.askers.line(crib)).map(it => it.gifts) == [0, 1]
     ann.send(Server.offers.record_pickup(candidate(ann, lamp)))
     wait_for_closing()
-    expect names_in_line(ann, crib) == ["bo", "cy"]
+    expect names_in_line(ann, crib) == ["cy", "bo"]
     expect names_in_line(ann, sofa) == ["cy", "bo"]
     expect ann.send(Server.askers.line(sofa)).map(it => it.gifts) == [0, 1]
-    expect ann.open_tab("/posts/{sofa}").texts(css(".gifts"))
-      == ["0 gifts received", "1 gift received"]
+    expect ann.open_tab("/posts/{sofa}").texts(css(".gifts")) == ["0 gifts", "1 gift"]
   })
 }
 

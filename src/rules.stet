@@ -203,14 +203,14 @@ fn may_follow(ahead: Place, behind: Place) -> Bool {
 pub fn lines_are_true(before: State, after: State) -> Bool {
   after.posts.all_changes(before.posts, (id, old_post, new_post) => {
     (some(was), some(post)) = (old_post, new_post) else return true
-    not is_closing(was, post) or matches_requests(before, id, was.closes_at, post.line)
+    not is_closing(was, post) or matches_requests(before, id, post.line)
   })
 }
 
 // The line has everyone who asked, once each, and nobody else. What it says of each is so.
-pub spec fn is_true_line(db: State, id: Str, closes_at: Moment, line: [Place]) -> Bool {
+pub spec fn is_true_line(db: State, id: Str, line: [Place]) -> Bool {
   line.all_distinct(place => place.asker_id)
-    and (every place in line { is_true_place(db, id, closes_at, place) })
+    and (every place in line { is_true_place(db, id, place) })
     and every key: (Text, Text) {
       if key.0 == id and db.requests.has(key) {
         any place in line { place.asker_id == key.1 }
@@ -218,8 +218,8 @@ pub spec fn is_true_line(db: State, id: Str, closes_at: Moment, line: [Place]) -
     }
 }
 
-fn matches_requests(db: State, id: Str, closes_at: Moment, line: [Place]) -> Bool {
-  claim result == is_true_line(db, id, closes_at, line)
+fn matches_requests(db: State, id: Str, line: [Place]) -> Bool {
+  claim result == is_true_line(db, id, line)
 
   var listed = Set<Text>()
   for at, place in line {
@@ -228,19 +228,19 @@ fn matches_requests(db: State, id: Str, closes_at: Moment, line: [Place]) -> Boo
     }
 
     invariant line[..at].all_distinct(it => it.asker_id)
-    invariant every i in 0..at { is_true_place(db, id, closes_at, line[i]) }
+    invariant every i in 0..at { is_true_place(db, id, line[i]) }
 
-    if listed.has(place.asker_id) or not is_true_place(db, id, closes_at, place) { return false }
+    if listed.has(place.asker_id) or not is_true_place(db, id, place) { return false }
     listed.add(place.asker_id)
   }
 
   db.requests.all().under(id).keys().all(key => listed.has(key.1))
 }
 
-pub fn is_true_place(db: State, id: Str, closes_at: Moment, place: Place) -> Bool {
+pub fn is_true_place(db: State, id: Str, place: Place) -> Bool {
   db.requests.get((id, place.asker_id))?.number == place.number
     and place.has_star == (db.stars.get(place.asker_id) == id)
-    and place.gifts == db.gifts_before(place.asker_id, closes_at)
+    and place.gifts == db.gifts_of(place.asker_id)
 }
 
 // ## Handing over
@@ -281,7 +281,6 @@ pub fn gifts_were_offered(before: State, after: State, tx: Tx) -> Bool {
   })
 }
 
-// Gifts are counted by this time, so a false one would move someone up or down a line.
 pub fn gifts_are_dated(before: State, after: State, tx: Tx) -> Bool {
   each_edited_post(before, after, (was, post) => {
     gift = pickup_of(post) else return true

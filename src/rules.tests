@@ -215,16 +215,20 @@ test "a line has each asker, with their real star and gifts" {
   expect broken_by("", lamp(), ranked([cys_place, bos_place, stranger])) == rule
 }
 
-test "a line counts just the asker's own gifts, from before the closing time" {
+test "a line counts just the asker's own pickups and offers, whenever they were" {
   var before = open_board()
   for (asker_id, at) in [("bo", posted), ("bo", closing - 1ms), ("bo", closing), ("di", posted)] {
     before.posts.put("{asker_id} {at}", Post { ..lamp(), stage: :picked_up(Turn { asker_id, at }) })
   }
 
-  gifts = each(0..5)
+  for asker_id in ["bo", "di"] {
+    before.posts.put(asker_id, Post { ..lamp(), stage: :offered(Turn { asker_id, at: posted }) })
+  }
+
+  gifts = each(0..7)
   closed = ranked([cys_place, Place { ..bos_place, gifts }])
   broken = broken_rule(before, "", db => db.posts.put("lamp", closed), at: closing)
-  expect (broken is none) == (gifts == 2)
+  expect (broken is none) == (gifts == 4)
 }
 
 // Cy is first in the lamp's line, and Bo is second.

@@ -52,13 +52,14 @@ pub State is store.Tables
 // The page is sent a Pickup, and never the row, which may gain fields that it mustn't see.
 pub data PickupRow { pickup: Pickup }
 
-pub data PostIndexes { giver: store.Index<Text>, closing: store.Due, recipient: store.Index<Text> }
+pub data PostIndexes { giver: store.Index<Text>, closing: store.Due, counts_for: store.Index<Text> }
 
 pub PostIndexes is store.Indexes<Text, Post> {
   fn add_keys(edit self, _id: Text, post: Post) {
     @giver.add(post.giver_id)
     if post.stage is :open { @closing.add(post.closes_at) }
-    if post.gift() is some(gift) { @recipient.add(gift.asker_id) }
+    if post.gift() is some(gift) { @counts_for.add(gift.asker_id) }
+    if post.stage is :offered(offer) { @counts_for.add(offer.asker_id) }
   }
 }
 
@@ -68,26 +69,18 @@ pub RequestIndexes is store.Indexes<(Text, Text), Request> {
   fn add_keys(edit self, key: (Text, Text), _request: Request) { @asker.add(key.1) }
 }
 
-// How many things someone had picked up by then, apart from any that have been struck out since.
-// It's counted from the posts, so it can't drift.
-pub fn State.gifts_before(self, user_id: Str, time: Moment) -> Int {
+// Someone's gifts, as a ranking counts them: their pickups that aren't struck out, and the offers
+// that they hold. It's counted from the posts, so it can't drift.
+pub fn State.gifts_of(self, user_id: Str) -> Int {
   // A line and its rule both call this. So the claim looks at every post, and not at the index.
   spec gifts = @posts.entries().filter(((_, post)) => {
-    rules.pickup_of(post) is some(gift)
-      and gift.asker_id == user_id
-      and gift.at < time
-      and post.strike_reason is none
+    (rules.pickup_of(post)?.asker_id == user_id and post.strike_reason is none)
+      or (post.stage is :offered(offer) and offer.asker_id == user_id)
   })
 
   claim result == gifts.size
 
-  received = @posts.all_with_key(it => it.recipient, user_id).to_list()
-  in_time = received.filter(((_, post)) => post.gift() is some(gift) and gift.at < time)
-
-  // Each list has all of the other's ids, and none twice, so they're the same size.
-  proof pigeonhole(in_time, row => row.0, gifts.map(row => row.0))
-  proof pigeonhole(gifts, row => row.0, in_time.map(row => row.0))
-  in_time.size
+  @posts.count_by(it => it.counts_for, user_id)
 }
 
 // Nobody needs a finished post's address or messages, so they aren't kept.

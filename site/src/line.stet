@@ -53,7 +53,7 @@ view LineRow(rank: Int, asker: RankedAsker) {
       </strong>
       <p class="muted details">
         if asker.has_star { <span class="warning"><StarIcon/>"Starred"</span> }
-        <span class="gifts">"{asker.gifts.with_noun("gift", "gifts")} received"</span>
+        <span class="gifts">{asker.gifts.with_noun("gift", "gifts")}</span>
         <span>"Asked {locale.date_time(asker.asked_at, :month_and_day)}"</span>
       </p>
       if not asker.note.is_blank() { <p class="note">{asker.note}</p> }
