@@ -4,6 +4,7 @@ import ../share/item { Category }
 import ../share/progress { Standing, Status }
 import ./access
 import ./account
+import ./lines
 import ./post { Post }
 import ./state { State }
 
@@ -38,7 +39,7 @@ export query my_requests(user: User, db: State) -> List<RequestRow> {
     post: summary(user, id, post),
     giver: account.name_of(db, post.giver_id),
     standing: post.standing_of(user.id),
-    ahead: post.count_ahead_of(user.id),
+    ahead: lines.count_ahead_of(db, post, user.id),
     has_star: access.has_own_star(db, user.id, id),
   })
 }
@@ -52,7 +53,7 @@ export query my_giveaways(user: User, db: State) -> List<GiveawayRow> {
     post: summary(user, id, post),
     status: post.status(),
     request_count: access.request_count(db, id),
-    neighbor: account.name_of(db, post.first_in_line() else ""),
+    neighbor: account.name_of(db, lines.first(db, post) else ""),
   })
 }
 

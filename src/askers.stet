@@ -3,6 +3,7 @@ import server/backend { User }
 import ../share/progress { Standing }
 import ./access
 import ./account
+import ./lines
 import ./state { State }
 
 pub data Asker { key number: Int, name: Text, note: Text, asked_at: Moment }
@@ -37,8 +38,9 @@ export query line(user: User, db: State, id: Text) -> List<RankedAsker> {
   claim if succeeds and db.posts.row(id) is some(saved) {
     is_giver = saved.giver_id == user.id
     if is_giver or saved.line.any(place => place.asker_id == user.id) {
-      result.size == saved.line.size and every i in 0..result.size {
-        (shown, place) = (result[i], saved.line[i])
+      places = lines.current(db, saved)
+      result.size == places.size and every i in 0..result.size {
+        (shown, place) = (result[i], places[i])
         (shown.has_star, shown.gifts, shown.number) == (place.has_star, place.gifts, place.number)
           and (is_giver or place.asker_id == user.id or (shown.name is none and shown.note == ""))
       }
@@ -50,7 +52,7 @@ export query line(user: User, db: State, id: Text) -> List<RankedAsker> {
   post = access.visible_post(db, user, id)
   if not access.may_see_line(post, user.id) { return [] }
 
-  post.line.map(place => {
+  lines.current(db, post).map(place => {
     request = db.requests.get((id, place.asker_id)) else panic("a request stays after closing")
     is_known = access.may_know_asker(post, user.id, place.asker_id)
     standing = post.standing_of(place.asker_id)

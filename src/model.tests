@@ -49,10 +49,11 @@ type Action =
 
 // ## The model
 
-data ModelPlace { person: Int, has_star: Bool, gifts: Int }
+data ModelPlace { person: Int, has_star: Bool, gifts: Int, asked: Int }
 
 // `queue` is in the order of asking until the post closes. It's then ranked, and people leave it
-// for `decided`.
+// for `decided`. `line` is the one that's shown, and `fixed_line` the one from closing or the last
+// offer.
 data ModelPost {
   title: Text,
   giver: Int,
@@ -61,6 +62,7 @@ data ModelPost {
   decided: Map<Int, Standing> = Map(),
   starred_by: List<Int> = [],
   line: List<ModelPlace> = [],
+  fixed_line: List<ModelPlace> = [],
   is_open: Bool = true,
   offer_round: Int? = none,
   message_count: Int = 0,
@@ -107,6 +109,13 @@ fn ModelPost.finish(edit self, ending: Status, outcome: Standing) {
   for person in copy @queue { @leave(person, outcome) }
   @is_open = false
   @ending = ending
+  @line = @fixed_line
+}
+
+fn ModelPost.rank(edit self, counts: [Int]) {
+  for edit place in @line { place.gifts = counts[place.person] }
+  @line.sort_by(place => place.asked + 10 * place.gifts + if place.has_star { 0 } else { 10_000 })
+  @queue = @line.map(place => place.person).filter(person => not @decided.has(person))
 }
 
 data Model { round: Int = 0, posts: List<ModelPost> = [], gifts: List<Int> = [0, 0, 0, 0] }
@@ -167,7 +176,10 @@ fn Model.carry_out(edit self, action: Action, person: Int, index: Int) {
     :take_back => post.leave(person, none)
     :star => post.starred_by.push(person)
     :take_star_off => post.starred_by.retain(it => it != person)
-    :offer => post.offer_round = @round
+    :offer => {
+      post.offer_round = @round
+      post.fixed_line = post.line
+    }
     :message => post.message_count += 1
     :pass => post.leave(person, :passed)
     :move_on => post.leave(post.queue[0], :missed)
@@ -186,20 +198,23 @@ fn Model.carry_out(edit self, action: Action, person: Int, index: Int) {
       post.decided[recipient] = :struck_out
     }
   }
+
+  counts = @counts()
+  for edit other in @posts {
+    if other.status() is :ranked | :unclaimed { other.rank(counts) }
+  }
 }
 
 fn Model.end_round(edit self) {
   (gifts, round) = (@counts(), @round)
   for edit post in @posts {
     if not post.is_open or post.closing_round != round { continue }
-    starred_by = copy post.starred_by
-    post.queue.sort_by(person => gifts[person] + if starred_by.has(person) { 0 } else { 1_000 })
-    post.line = post.queue.map(person => ModelPlace {
-      person,
-      has_star: starred_by.has(person),
-      gifts: gifts[person],
-    })
+    for asked, person in copy post.queue {
+      post.line.push(ModelPlace { person, has_star: post.starred_by.has(person), gifts: 0, asked })
+    }
 
+    post.rank(gifts)
+    post.fixed_line = post.line
     post.is_open = false
   }
 
@@ -320,7 +335,12 @@ fn World.compare_view_of(self, person: Int) {
   for index, post in @model.posts {
     id = @post_ids[index]
     expect cards.any(card => card.id == id) == post.is_open
-    expect own_requests.first_where(row => row.post.id == id)?.standing == post.standing(person)
+    request = own_requests.first_where(row => row.post.id == id)
+    expect request?.standing == post.standing(person)
+    if post.standing(person) == :waiting {
+      ahead = post.queue.find(person).map(position => Int(position))
+      expect request?.ahead == ahead and client.send(Server.requests.mine(id))?.ahead == ahead
+    }
 
     sees_address = post.is_offered_to(person) or (person == post.giver and post.ending is none)
     expect client.send(Server.pickups.for_post(id))

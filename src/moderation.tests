@@ -261,7 +261,7 @@ fn counts_in_line(giver: TestClient, id: Str) -> List<Text> {
   giver.send(Server.askers.line(id)).map(it => "{it.name else "?"} {it.gifts}")
 }
 
-test "a struck-out pickup counts in no later line, and leaves earlier lines and reports alone" {
+test "a struck-out pickup counts in no waiting or later line, and leaves reports alone" {
   play(() => {
     (street, (olga, _)) = (closed_lamp(), invited("olga", :organizer))
     Street { ann, bo, lamp, .. } = street
@@ -278,7 +278,7 @@ test "a struck-out pickup counts in no later line, and leaves earlier lines and 
 
     expect headlines("cy", since).is_empty()
     expect olga.send(Server.moderation.reported()).map(it => it.id) == [lamp]
-    expect counts_in_line(ann, crib) == ["cy 0", "bo 1"]
+    expect counts_in_line(ann, crib) == ["bo 0", "cy 0"]
     expect counts_in_line(ann, ranked_item(street, "Desk")) == ["bo 0", "cy 0"]
   })
 }

@@ -4,6 +4,7 @@ import server/backend { Now, Tx, User }
 import ../share/progress { Standing }
 import ./access
 import ./account
+import ./lines
 import ./news
 import ./post { Post, Turn }
 import ./state { State }
@@ -20,7 +21,7 @@ export query handover(user: User, db: State, now: Now, id: Text) -> Handover? {
   post = access.visible_post(db, user, id)
   if not access.is_giver(post, user.id) { return none }
   asker_id = match post.stage {
-    :ranked => try post.first_in_line()
+    :ranked => try lines.first(db, post)
     :offered(current) => current.asker_id
     else => return none
   }
@@ -35,15 +36,16 @@ export query handover(user: User, db: State, now: Now, id: Text) -> Handover? {
 export mutation offer(edit db: State, edit tx: Tx, seen: Seen<Candidate>) {
   Candidate { post_id, asker_id, .. } = seen.value
   var post = access.own_post(db, tx.user_id, post_id)
-  check_next(post, asker_id)
+  check_next(db, post, asker_id)
+  post.line = lines.current(db, post)
   post.stage = :offered(Turn { asker_id, at: tx.now })
   db.posts.put(post_id, post)
   news.tell(edit tx, asker_id, :offered, post_id)
 }
 
-fn check_next(post: Post, asker_id: Str) {
+fn check_next(db: State, post: Post, asker_id: Str) {
   // The rules would all hold if every offer were refused, so this says exactly when one isn't.
-  claim succeeds == (post.stage is :ranked and post.first_in_line() == asker_id)
+  claim succeeds == (post.stage is :ranked and lines.first(db, post) == asker_id)
 
   check_unfinished(post)
   if post.stage is :open {
@@ -51,7 +53,7 @@ fn check_next(post: Post, asker_id: Str) {
   }
 
   if post.stage is :offered(_) { fail calls.invalid("You've already offered it to someone.") }
-  if post.first_in_line() != asker_id { fail calls.invalid("They aren't next in line.") }
+  if lines.first(db, post) != asker_id { fail calls.invalid("They aren't next in line.") }
 }
 
 export mutation record_pickup(edit db: State, edit tx: Tx, seen: Seen<Candidate>) {

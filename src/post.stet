@@ -20,7 +20,8 @@ pub type Exit = passed | missed
 // `version` goes in the photo's address, so that a browser notices a new one.
 pub data Photo { version: Text, file: SavedFile }
 
-// `line` is made at closing and never changes, so those who leave it are kept in `exits`.
+// `line` is as it stood at closing, or just before the latest offer, and lines.stet says how it
+// stands now. Its people never change, so those who leave it are kept in `exits`.
 pub data Post {
   giver_id: Text,
   item: Item,
@@ -69,30 +70,25 @@ pub fn Post.is_undecided_for(self, asker_id: Str) -> Bool {
   not @is_finished() and not @exits.has(asker_id)
 }
 
-// The first person who hasn't left the line.
-pub fn Post.first_in_line(self) -> Text? {
+// The first person who hasn't left, when the post's askers stand in this order.
+pub fn Post.first_waiting_in(self, line: [Place]) -> Text? {
   claim if result is some(first) {
-    any i in 0..@line.size {
-      @line[i].asker_id == first
+    any i in 0..line.size {
+      line[i].asker_id == first
         and not @exits.has(first)
-        and every ahead in 0..i { @exits.has(@line[ahead].asker_id) }
+        and every ahead in 0..i { @exits.has(line[ahead].asker_id) }
     }
   } else {
-    every place in @line { @exits.has(place.asker_id) }
+    every place in line { @exits.has(place.asker_id) }
   }
 
-  @line.first_where(place => not @exits.has(place.asker_id))?.asker_id
-}
-
-pub fn Post.count_ahead_of(self, asker_id: Str) -> Int {
-  position = @line.find_where(place => place.asker_id == asker_id) else return 0
-  @line[..position].count(place => not @exits.has(place.asker_id))
+  line.first_where(place => not @exits.has(place.asker_id))?.asker_id
 }
 
 pub fn Post.status(self) -> Status {
   match @stage {
     :open => :open
-    :ranked => if @first_in_line() is none { :unclaimed } else { :ranked }
+    :ranked => if @first_waiting_in(@line) is none { :unclaimed } else { :ranked }
     :offered(_) => :offered
     :picked_up(_) => :picked_up
     :withdrawn => :withdrawn

@@ -40,7 +40,7 @@ test "each asker's standing follows the post's stage" {
 test "the line skips those who have left it, until nobody is left" {
   var post = post_at(:ranked)
   post.exits["di"] = :passed
-  expect post.first_in_line() == "cy" and post.status() is :ranked
+  expect post.first_waiting_in(post.line) == "cy" and post.status() is :ranked
   post.exits["cy"] = :missed
-  expect post.first_in_line() is none and post.status() is :unclaimed
+  expect post.first_waiting_in(post.line) is none and post.status() is :unclaimed
 }

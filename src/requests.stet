@@ -4,6 +4,7 @@ import server/backend { Tx, User }
 import ../share/item { Listing }
 import ../share/progress { Standing }
 import ./access
+import ./lines
 import ./post { Post }
 import ./state { Request, State }
 
@@ -25,7 +26,7 @@ export query mine(user: User, db: State, id: Text) -> MyRequest? {
     note: request.note,
     asked_at: request.asked_at,
     standing: post.standing_of(user.id),
-    ahead: post.count_ahead_of(user.id),
+    ahead: lines.count_ahead_of(db, post, user.id),
     held_until: if post.is_offered_to(user.id) { post.held_until() } else { none },
   }
 }

@@ -169,17 +169,31 @@ pub fn lines_are_fixed(before: State, after: State, tx: Tx) -> Bool {
   after.posts.all_changes(before.posts, (_, old_post, new_post) => {
     post = new_post else return true
     was = old_post else return post.stage is :open and post.line.is_empty() and post.exits.size == 0
-    if is_closing(was, post) { tx.now >= was.closes_at } else { post.line == was.line }
+    if is_closing(was, post) { return tx.now >= was.closes_at }
+    if is_offering(was, post) {
+      has_same_askers(was.line, post.line)
+    } else {
+      post.line == was.line
+    }
   })
 }
 
+// Whether two lines differ only in their order and their counts.
+pub fn has_same_askers(one: [Place], other: [Place]) -> Bool {
+  one.size == other.size and askers_in(one) == askers_in(other)
+}
+
+fn askers_in(line: [Place]) -> Set<Place> { Set.of(line.map(place => Place { ..place, gifts: 0 })) }
+
 fn is_closing(was: Post, post: Post) -> Bool { was.stage is :open and post.stage is :ranked }
+
+fn is_offering(was: Post, post: Post) -> Bool { was.stage is :ranked and post.stage is :offered(_) }
 
 pub fn lines_are_in_order(before: State, after: State) -> Bool {
   each_edited_post(
     before,
     after,
-    (was, post) => not is_closing(was, post) or is_in_order(post.line),
+    (was, post) => not (is_closing(was, post) or is_offering(was, post)) or is_in_order(post.line),
   )
 }
 
@@ -248,8 +262,15 @@ pub fn is_true_place(db: State, id: Str, place: Place) -> Bool {
 pub fn offers_are_in_order(before: State, after: State, tx: Tx) -> Bool {
   each_edited_post(before, after, (was, post) => {
     :offered(offer) = post.stage else return true
-    is_next = was.stage is :ranked and was.first_in_line() == offer.asker_id
+    is_next = was.stage is :ranked and was.first_waiting_in(post.line) == offer.asker_id
     post.stage == was.stage or (is_next and was.giver_id == tx.user_id and offer.at == tx.now)
+  })
+}
+
+pub fn offers_count_gifts(before: State, after: State) -> Bool {
+  each_edited_post(before, after, (was, post) => {
+    not is_offering(was, post)
+      or post.line.all(place => place.gifts == before.gifts_of(place.asker_id))
   })
 }
 

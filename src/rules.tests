@@ -170,8 +170,9 @@ fn broken_by(
   broken_rule(before, user_id, db => put_post(edit db, "lamp", post), at: at, role: role)
 }
 
-test "a line is made once, after closing" {
-  (rule, closed) = ("a line is made once, after closing", ranked([cys_place, bos_place]))
+test "a line is made after closing, and only an offer saves a new order" {
+  rule = "a line is made after closing, and only an offer saves a new order"
+  closed = ranked([cys_place, bos_place])
   expect broken_by("", lamp(), closed) is none
   expect broken_by("", lamp(), closed, at: closing - 1ms) == rule
   expect broken_by("ann", closed, ranked([bos_place])) == rule
@@ -246,6 +247,44 @@ test "the giver offers an item to the first in line" {
   expect broken_by("ann", lamp_at(:ranked), to_bo) == rule
   expect broken_by("ann", to_cy, to_bo) == rule
   expect broken_by("ann", lamp_at(:ranked), to_cy, at: closing + 24h) == rule
+}
+
+fn offered_with(asker_id: Str, line: List<Place>) -> Post {
+  Post { ..lamp(), stage: :offered(turn(asker_id)), line }
+}
+
+test "an offer changes nobody in its line, and nothing else changes its counts" {
+  rule = "a line is made after closing, and only an offer saves a new order"
+  for second in [
+    cys_place,
+    Place { ..bos_place, has_star: true },
+    Place { ..bos_place, number: 3 },
+  ] {
+    expect broken_by("ann", lamp_at(:ranked), offered_with("cy", [cys_place, second])) == rule
+  }
+
+  expect broken_by("ann", lamp_at(:ranked), offered_with("cy", [cys_place])) == rule
+  was = lamp_at(each(Stage.ranked, Stage.offered(turn("cy")), Stage.withdrawn))
+  recounted = Post { ..was, line: [cys_place, Place { ..bos_place, gifts: 1 }] }
+  expect broken_by("ann", was, recounted) == rule
+}
+
+test "an offer goes by the gifts that each asker has at that moment" {
+  (bo_0, bo_1) = (bos_place, Place { ..bos_place, gifts: 1 })
+  cy_0 = Place { ..cys_place, has_star: false }
+  var before = open_board()
+  put_post(edit before, "lamp", ranked([bo_0, cy_0]))
+  put_post(edit before, "desk", offered_with("bo", [bo_0]))
+
+  stale = "an offer goes by the gifts that each asker has at that moment"
+  (post, rule): (Post, Text?) = each(
+    (offered_with("cy", [cy_0, bo_1]), none),
+    (offered_with("bo", [bo_0, cy_0]), stale),
+    (offered_with("cy", [cy_0, Place { ..bo_0, gifts: 2 }]), stale),
+    (offered_with("bo", [bo_1, cy_0]), "a line goes by star, fewest gifts and earliest request"),
+    (offered_with("bo", [cy_0, bo_1]), "the giver offers an item to the first in line"),
+  )
+  expect broken_rule(before, "ann", db => db.posts.put("lamp", post), at: closing) == rule
 }
 
 test "I keep my place until I pass or my offer runs out" {

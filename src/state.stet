@@ -235,8 +235,10 @@ pub State is saved_state.Stored {
     )
     proved require freed_stars
 
-    fixed_lines =
-      tx.keeps_rule("a line is made once, after closing", rules.lines_are_fixed(before, after, tx))
+    fixed_lines = tx.keeps_rule(
+      "a line is made after closing, and only an offer saves a new order",
+      rules.lines_are_fixed(before, after, tx),
+    )
     proved require fixed_lines
 
     fair_lines = tx.keeps_rule(
@@ -256,6 +258,12 @@ pub State is saved_state.Stored {
       rules.offers_are_in_order(before, after, tx),
     )
     proved require fair_offers
+
+    true_offers = tx.keeps_rule(
+      "an offer goes by the gifts that each asker has at that moment",
+      rules.offers_count_gifts(before, after),
+    )
+    proved require true_offers
 
     safe_places = tx.keeps_rule(
       "I keep my place until I pass or my offer runs out",

@@ -1,0 +1,19 @@
+// Where a post's line stands now. A line that's waiting for an offer is ranked afresh whenever it's
+// read, so a change in someone's gifts has no other post to edit.
+import ./post { Post }
+import ./ranking { Place }
+import ./state { State }
+
+pub fn current(db: State, post: Post) -> List<Place> {
+  if post.stage is not :ranked { return post.line }
+  ranking.rank(post.line.map(place => Place { ..place, gifts: db.gifts_of(place.asker_id) }))
+}
+
+// Whoever is next, has the offer or picked the item up.
+pub fn first(db: State, post: Post) -> Text? { post.first_waiting_in(current(db, post)) }
+
+pub fn count_ahead_of(db: State, post: Post, asker_id: Str) -> Int {
+  line = current(db, post)
+  position = line.find_where(place => place.asker_id == asker_id) else return 0
+  line[..position].count(place => not post.exits.has(place.asker_id))
+}

@@ -1,0 +1,180 @@
+import calls { Seen }
+import tasks
+import test_tabs
+import server/scenarios { TestClient, checkpoint, kill, start, wait }
+import ../share/item { Item }
+import ./account { joined, signed_in }
+import ./askers
+import ./main { play }
+import ./moderation { take_down }
+import ./offers { candidate, hand_over, offer_next, sees_address }
+import ./people { id_of, invited }
+import ./post { Turn }
+import ./posts { give, wait_for_closing }
+import ./requests { ask_for }
+import ./stars { put_star }
+
+with scenarios
+
+// The line as its giver sees it, as in "bo 1 (starred), cy 0 (passed), di 0".
+pub fn line_of(giver: TestClient, id: Str) -> Text {
+  places = giver.send(Server.askers.line(id)).map(asker => {
+    star = if asker.has_star { " (starred)" } else { "" }
+    exit = if asker.standing is :passed { " (passed)" } else { "" }
+    "{asker.name else "?"} {asker.gifts}{star}{exit}"
+  })
+
+  places.join(", ")
+}
+
+data TwoGivers {
+  ann: TestClient,
+  ed: TestClient,
+  bo: TestClient,
+  cy: TestClient,
+  lamp: Text,
+  desk: Text,
+}
+
+// Bo, Cy and Di asked, in that order, for Ann's lamp and for Ed's desk, and both have closed.
+fn two_givers(has_bo_starred_desk: Bool = false) -> TwoGivers {
+  (ann, ed, bo, cy, di) = (joined("ann"), joined("ed"), joined("bo"), joined("cy"), joined("di"))
+  (lamp, desk) = (give(ann, "Lamp"), give(ed, "Desk"))
+  for asker in [bo, cy, di] {
+    for id in [lamp, desk] { ask_for(asker, id) }
+  }
+
+  if has_bo_starred_desk { put_star(bo, desk) }
+  wait_for_closing()
+  wait(20s)  // for the mail about closing
+  TwoGivers { ann, ed, bo, cy, lamp, desk }
+}
+
+test "an offer moves someone down another line, until its pickup is struck out" with test_tabs {
+  play(() => {
+    TwoGivers { ann, ed, bo, lamp, desk, .. } = two_givers()
+    (old_screen, since) = (candidate(ed, desk), checkpoint())
+    offer_next(ann, lamp)
+    expect line_of(ed, desk) == "cy 0, di 0, bo 1"
+    expect ed.open_tab("/giving").is_visible("3 requests · cy is next")
+    expect ed.open_tab("/posts/{desk}").is_visible("Offer it to cy")
+    expect bo.open_tab("/requests").is_visible("From ed · 2 neighbors ahead of you")
+    expect bo.open_tab("/posts/{desk}").is_visible("2 neighbors ahead of you")
+    expect ed.send(Server.offers.offer(old_screen)) fails e
+      and e.message == "They aren't next in line."
+
+    ann.send(Server.offers.record_pickup(candidate(ann, lamp)))
+    expect line_of(ed, desk) == "cy 0, di 0, bo 1"
+    invited("olga", :organizer).0.send(Server.moderation.strike_out(lamp, "Never collected"))
+    expect line_of(ed, desk) == "bo 0, cy 0, di 0"
+    wait(20s)
+    expect since.places_reached("Desk").is_empty() and not since.places_reached("Lamp").is_empty()
+  })
+}
+
+test "an offer counts past its 24 hours, and leaves nothing if it ends without a pickup" {
+  ending = each("pass", "move on", "withdraw", "remove", "disable")
+  play(() => {
+    (TwoGivers { ann, ed, bo, lamp, desk, .. }, admin) = (two_givers(), signed_in("admin"))
+    offer_next(ann, lamp)
+    wait(25h)
+    expect line_of(ed, desk) == "cy 0, di 0, bo 1"
+    match ending {
+      "pass" => bo.send(Server.offers.pass(lamp, Seen.of(:offered)))
+      "move on" => ann.send(Server.offers.move_on(candidate(ann, lamp)))
+      "withdraw" => ann.send(Server.posts.withdraw(lamp, Seen.of(:offered)))
+      "remove" => take_down(admin, lamp, "Unsafe")
+      else => admin.send(Server.people.set_disabled(id_of(admin, "ann"), true))
+    }
+
+    expect line_of(ed, desk) == "bo 0, cy 0, di 0"
+  })
+}
+
+test "an offer fixes its line until it ends, and a pickup fixes it for good" {
+  is_picked_up = each(false, true)
+  play(() => {
+    TwoGivers { ann, ed, bo, cy, lamp, desk } = two_givers()
+    offer_next(ann, lamp)
+    offer_next(ed, desk)
+    bo.send(Server.offers.pass(lamp, Seen.of(:offered)))
+    expect sees_address(cy, desk) and not sees_address(bo, desk)
+    expect line_of(ed, desk) == "cy 0, di 0, bo 1"
+    expect line_of(ann, lamp) == "bo 0 (passed), di 0, cy 1"
+    expect candidate(ann, lamp).value.name == "di"
+
+    if is_picked_up {
+      ed.send(Server.offers.record_pickup(candidate(ed, desk)))
+      hand_over(ann, lamp)
+      kill()
+      start([])
+      expect line_of(ed, desk) == "cy 0, di 0, bo 1"
+    } else {
+      cy.send(Server.offers.pass(desk, Seen.of(:offered)))
+      expect line_of(ed, desk) == "bo 0, cy 0 (passed), di 0"
+    }
+  })
+}
+
+test "a withdrawn post keeps the line of its last offer, or else the one from closing" {
+  had_offer = each(false, true)
+  play(() => {
+    TwoGivers { ann, ed, bo, cy, lamp, desk } = two_givers()
+    offer_next(ann, lamp)
+    if had_offer {
+      offer_next(ed, desk)
+      cy.send(Server.offers.pass(desk, Seen.of(:offered)))
+      bo.send(Server.offers.pass(lamp, Seen.of(:offered)))
+    }
+
+    ed.send(Server.posts.withdraw(desk, Seen.of(:ranked)))
+    expect line_of(ed, desk)
+      == if had_offer { "cy 0 (passed), di 0, bo 1" } else { "bo 0, cy 0, di 0" }
+  })
+}
+
+test "a star still beats fewer gifts" {
+  play(() => {
+    TwoGivers { ann, ed, bo, lamp, desk, .. } = two_givers(has_bo_starred_desk: true)
+    offer_next(ann, lamp)
+    expect line_of(ed, desk) == "bo 1 (starred), cy 0, di 0"
+    to_cy = offers.Candidate {
+      post_id: desk,
+      asker_id: id_of(signed_in("admin"), "cy"),
+      name: "cy",
+    }
+
+    expect ed.send(Server.offers.offer(Seen.of(to_cy))) fails e
+      and e.message == "They aren't next in line."
+    offer_next(ed, desk)
+    expect sees_address(bo, desk)
+  })
+}
+
+test "if two givers offer to the same neighbor at once, the second is refused" {
+  play(() => {
+    TwoGivers { ann, ed, bo, lamp, desk, .. } = two_givers()
+    racing = [
+      ann.new_call(Server.offers.offer(candidate(ann, lamp))),
+      ed.new_call(Server.offers.offer(candidate(ed, desk))),
+    ]
+
+    simulate(only: [], () => {
+      worked = tasks.map_index(2, i => racing[i].send().status() == 200)
+      expect worked[0] != worked[1] and worked == [lamp, desk].map(id => sees_address(bo, id))
+    })
+  })
+}
+
+test "of the lines that the last release saved, only one that's waiting for an offer moves" {
+  (names, at) = (["bo", "cy", "di"], Moment.epoch())
+  line = List.filled_by(3, i => Place { asker_id: names[i], has_star: false, gifts: 0, number: i })
+  item = Item { title: "Desk" }
+  desk = Post { giver_id: "ed", item, posted_at: at, closes_at: at, stage: :ranked, line }
+  lamp = Post { ..desk, giver_id: "ann", stage: :offered(Turn { asker_id: "bo", at }) }
+  var db = State {}
+  db.posts.insert("desk", desk)
+  db.posts.insert("lamp", lamp)
+  expect current(db, lamp) == line and current(db, Post { ..desk, stage: :withdrawn }) == line
+  expect current(db, desk).map(it => "{it.asker_id} {it.gifts}") == ["cy 0", "di 0", "bo 1"]
+}
