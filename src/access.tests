@@ -5,10 +5,11 @@ import server/two_worlds
 import ../share/item { Item }
 import ../share/pickup { Pickup }
 import ./account { joined, signed_in }
+import ./clear_out { offer_everything }
 import ./main { play }
 import ./messages
 import ./moderation { take_down }
-import ./offers { candidate, hand_over, offer_next }
+import ./offers { candidate, hand_over }
 import ./people { invited }
 import ./photos { add_photo }
 import ./pickups
@@ -101,7 +102,7 @@ fn hand_things_over(user: TestClient, next_door: TestClient, organizer: TestClie
   hand_over(user, taken)
   organizer.send(Server.moderation.strike_out(taken, "Never collected"))
   user.send(Server.offers.pass(passed, Seen.of(:waiting)))
-  offer_next(user, missed)
+  offer_everything(user)
   user.send(Server.messages.send(missed, candidate(user, missed).value.asker_id, "Any time"))
   wait(24h)
   user.send(Server.offers.move_on(candidate(user, missed)))

@@ -34,7 +34,11 @@ export query handover(user: User, db: State, now: Now, id: Text) -> Handover? {
 }
 
 export mutation offer(edit db: State, edit tx: Tx, seen: Seen<Candidate>) {
-  Candidate { post_id, asker_id, .. } = seen.value
+  make_offer(edit db, edit tx, seen.value.post_id, seen.value.asker_id)
+}
+
+// Every offer is made here, whether singly or by Offer everything.
+pub fn make_offer(edit db: State, edit tx: Tx, post_id: Str, asker_id: Str) {
   var post = access.own_post(db, tx.user_id, post_id)
   check_next(db, post, asker_id)
   post.line = lines.current(db, post)

@@ -9,6 +9,7 @@ import ./account
 import ./activity
 import ./askers
 import ./board
+import ./clear_out
 import ./messages
 import ./moderation
 import ./offers
@@ -27,6 +28,7 @@ pub type Query =
   | askers(id: Text)
   | line(id: Text)
   | board(search: board.Search, category: Category?, page: Int)
+  | clear_out
   | messages(id: Text)
   | reported(Staff)
   | all_posts(Staff)
@@ -125,6 +127,7 @@ fn look_alike(one: State, other: State, user: User, query: Query) -> ProofOnly<B
     :line(id) => agree(one, other, db => askers.line(user, db, id))
     :board(search, category, page) =>
       agree(one, other, db => board.list(user, db, search, category, page))
+    :clear_out => agree(one, other, db => clear_out.preview(user, db))
     :messages(id) => agree(one, other, db => messages.for_post(user, db, id))
     :reported(staff) => agree(one, other, db => moderation.reported(staff, db))
     :all_posts(staff) => agree(one, other, db => moderation.all_posts(staff, db))

@@ -8,6 +8,7 @@ import ./account_mail
 import ./activity
 import ./askers
 import ./board
+import ./clear_out
 import ./closing
 import ./messages
 import ./moderation
@@ -34,6 +35,7 @@ pub fn add(edit router: backend.Router) {
   activity.add_routes(edit router)
   askers.add_routes(edit router)
   board.add_routes(edit router)
+  clear_out.add_routes(edit router)
   messages.add_routes(edit router)
   moderation.add_routes(edit router)
   offers.add_routes(edit router)

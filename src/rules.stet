@@ -267,11 +267,31 @@ pub fn offers_are_in_order(before: State, after: State, tx: Tx) -> Bool {
   })
 }
 
+// One change may make several offers, and each of those counts the ones before it.
 pub fn offers_count_gifts(before: State, after: State) -> Bool {
-  each_edited_post(before, after, (was, post) => {
-    not is_offering(was, post)
-      or post.line.all(place => place.gifts == before.gifts_of(place.asker_id))
+  var offered = List<(Text, Post)>(), earlier = Map<Text, Int>()
+  _ = after.posts.all_changes(before.posts, (id, old_post, new_post) => {
+    (some(was), some(post)) = (old_post, new_post) else return true
+    if is_offering(was, post) { offered.push((id, post)) }
+    true
   })
+
+  for (_, post) in offered.sorted_by(((id, post)) => (priority(post), id[..])) {
+    for place in post.line {
+      gifts = before.gifts_of(place.asker_id) + (earlier.get(place.asker_id) else 0)
+      if place.gifts != gifts { return false }
+    }
+
+    if post.stage is :offered(offer) { earlier.get_or_insert(offer.asker_id, 0) += 1 }
+  }
+
+  true
+}
+
+// Of posts that are offered together, the lowest goes first.
+fn priority(post: Post) -> (Bool, Int) {
+  has_star = post.line.any(place => place.has_star and not post.exits.has(place.asker_id))
+  (not has_star, post.line.count(place => not post.exits.has(place.asker_id)))
 }
 
 pub fn places_are_kept(before: State, after: State, tx: Tx) -> Bool {

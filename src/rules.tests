@@ -287,6 +287,26 @@ test "an offer goes by the gifts that each asker has at that moment" {
   expect broken_rule(before, "ann", db => db.posts.put("lamp", post), at: closing) == rule
 }
 
+test "offers that are made together each count those before them" {
+  (bo_0, bo_1) = (bos_place, Place { ..bos_place, gifts: 1 })
+  cy_0 = Place { ..cys_place, has_star: false }
+  var before = open_board()
+  for id in ["1", "2"] { put_post(edit before, id, ranked([bo_0, cy_0])) }
+
+  (to_bo, to_cy) = (offered_with("bo", [bo_0, cy_0]), offered_with("cy", [cy_0, bo_1]))
+  (older, newer) = (each(to_bo, to_cy), each(to_bo, to_cy))
+  broken = broken_rule(before, "ann", at: closing, make_edit: db => {
+    db.posts.put("1", older)
+    db.posts.put("2", newer)
+  })
+
+  if older == to_bo and newer == to_cy {
+    expect broken is none
+  } else {
+    expect broken == "an offer goes by the gifts that each asker has at that moment"
+  }
+}
+
 test "I keep my place until I pass or my offer runs out" {
   (rule, offered) =
     ("I keep my place until I pass or my offer runs out", lamp_at(:offered(turn("cy"))))

@@ -259,11 +259,10 @@ pub State is saved_state.Stored {
     )
     proved require fair_offers
 
-    true_offers = tx.keeps_rule(
+    tx.guard_rule(
       "an offer goes by the gifts that each asker has at that moment",
       rules.offers_count_gifts(before, after),
     )
-    proved require true_offers
 
     safe_places = tx.keeps_rule(
       "I keep my place until I pass or my offer runs out",

@@ -1,0 +1,201 @@
+import tasks
+import server/scenarios { TestClient, checkpoint, stored_rows, wait }
+import ./account { joined }
+import ./activity
+import ./lines { line_of }
+import ./main { play }
+import ./news { headlines }
+import ./offers { candidate, offer_next, sees_address }
+import ./people { invited }
+import ./posts { give, wait_for_closing }
+import ./requests { ask_for }
+import ./stars { put_star }
+
+with scenarios
+
+data Attic {
+  ann: TestClient,
+  bo: TestClient,
+  cy: TestClient,
+  di: TestClient,
+  lamp: Text,
+  desk: Text,
+  vase: Text,
+  crib: Text,
+}
+
+// Ann's five posts have closed. Bo, Cy and Di asked for the lamp, the desk and the crib, Bo and Cy
+// for the vase, and nobody for the rug. Bo's star is on the crib.
+fn attic() -> Attic {
+  (ann, bo, cy, di) = (joined("ann"), joined("bo"), joined("cy"), joined("di"))
+  [lamp, desk, vase, crib, _] =
+    ["Lamp", "Desk", "Vase", "Crib", "Rug"].map(title => give(ann, title)) else never
+  for asker in [bo, cy, di] {
+    for id in [lamp, desk, crib] { ask_for(asker, id) }
+  }
+
+  for asker in [bo, cy] { ask_for(asker, vase) }
+  put_star(bo, crib)
+  wait_for_closing()
+  wait(20s)  // for the mail about closing
+  Attic { ann, bo, cy, di, lamp, desk, vase, crib }
+}
+
+const first_list: List<Text> = ["Crib to bo", "Vase to cy", "Lamp to di", "Desk to bo"]
+const has_changed = "Who would get what has changed, so nothing was offered."
+const has_nothing = "You have nothing to offer right now."
+
+fn listed(giver: TestClient) -> List<Text> {
+  giver.send(Server.clear_out.preview()).map(it => "{it.title} to {it.name}")
+}
+
+fn shown_to(giver: TestClient) -> Seen<List<Pairing>> {
+  Seen.of(giver.send(Server.clear_out.preview()).map(it => it.pairing))
+}
+
+pub fn offer_everything(giver: TestClient) { giver.send(Server.clear_out.confirm(shown_to(giver))) }
+
+fn offer_count(giver: TestClient) -> Int {
+  giver.send(Server.activity.my_giveaways()).count(row => row.status is :offered)
+}
+
+// Di is alone in the line for Ed's kettle. Returns Ed and its id.
+fn kettle_for(di: TestClient) -> (TestClient, Text) {
+  ed = joined("ed")
+  kettle = give(ed, "Kettle")
+  ask_for(di, kettle)
+  wait_for_closing()
+  (ed, kettle)
+}
+
+test "looking changes nothing, and confirming makes an ordinary offer of each item" {
+  play(() => {
+    Attic { ann, bo, cy, di, lamp, desk, vase, crib } = attic()
+    (rows, since, seen) = (stored_rows("posts"), checkpoint(), shown_to(ann))
+    expect listed(ann) == first_list and stored_rows("posts") == rows
+
+    wait(1h)
+    confirmed_at = Clock.now()
+    ann.send(Server.clear_out.confirm(seen))
+    offered = "You've been offered something"
+    expect headlines("bo", since).sorted() == ["{offered}: Crib", "{offered}: Desk"]
+    expect headlines("cy", since) == ["{offered}: Vase"]
+    expect headlines("di", since) == ["{offered}: Lamp"]
+    for (id, holder) in [(crib, 0), (vase, 1), (lamp, 2), (desk, 0)] {
+      for i, asker in [bo, cy, di] { expect sees_address(asker, id) == (i == holder) }
+      expect ann.send(Server.offers.handover(id))?.held_until is some(end)
+        and confirmed_at + 24h <= end < confirmed_at + 24h + 1s
+    }
+
+    expect line_of(ann, lamp) == "di 0, bo 1, cy 1" and line_of(ann, desk) == "bo 1, cy 1, di 1"
+    expect ann.send(Server.clear_out.confirm(seen)) fails e and e.message == has_nothing
+    expect offer_everything(ann) fails e and e.message == has_nothing
+
+    di.send(Server.offers.pass(lamp, Seen.of(:offered)))
+    bo.send(Server.offers.pass(desk, Seen.of(:offered)))
+    expect listed(ann) == ["Lamp to bo", "Desk to di"]
+  })
+}
+
+test "nothing is offered if another giver's offer has changed who would get what" {
+  play(() => {
+    Attic { ann, di, .. } = attic()
+    (ed, kettle) = kettle_for(di)
+    (seen, since) = (shown_to(ann), checkpoint())
+    offer_next(ed, kettle)
+    expect ann.send(Server.clear_out.confirm(seen)) fails e and e.message == has_changed
+    expect offer_count(ann) == 0
+    expect ["bo", "cy", "di"].flat_map(name => headlines(name, since))
+      == ["You've been offered something: Kettle"]
+    expect listed(ann) == ["Crib to bo", "Vase to cy", "Lamp to bo", "Desk to cy"]
+    offer_everything(ann)
+    expect offer_count(ann) == 4
+  })
+}
+
+test "nothing is offered if a post has joined the list or left it" {
+  has_joined = each(false, true)
+  play(() => {
+    Attic { ann, desk, .. } = attic()
+    ask_for(joined("ed"), give(ann, "Sofa"))
+    seen = shown_to(ann)
+    if has_joined {
+      wait_for_closing()
+    } else {
+      ann.send(Server.posts.withdraw(desk, Seen.of(:ranked)))
+    }
+
+    expect ann.send(Server.clear_out.confirm(seen)) fails e and e.message == has_changed
+    expect offer_count(ann) == 0
+  })
+}
+
+test "only the giver confirms, and a change that moves nobody's item doesn't stop them" {
+  play(() => {
+    Attic { ann, bo, di, crib, .. } = attic()
+    confirming = Server.clear_out.confirm(shown_to(ann))
+    for other in [bo, invited("olga", :organizer).0] {
+      expect other.send(confirming) fails e and e.message == has_nothing
+    }
+
+    expect offer_count(ann) == 0
+    di.send(Server.offers.pass(crib, Seen.of(:waiting)))
+    ann.send(confirming)
+    expect offer_count(ann) == 4
+  })
+}
+
+test "a change of order alone doesn't stop a confirmation" {
+  play(() => {
+    Attic { ann, cy, lamp, .. } = attic()
+    seen = shown_to(ann)
+    cy.send(Server.offers.pass(lamp, Seen.of(:waiting)))
+    expect listed(ann) == ["Crib to bo", "Lamp to di", "Vase to cy", "Desk to bo"]
+    ann.send(Server.clear_out.confirm(seen))
+    expect line_of(ann, lamp) == "cy 0 (passed), di 0, bo 1"
+  })
+}
+
+test "the star of someone who has left doesn't put their post first" {
+  play(() => {
+    Attic { ann, bo, crib, .. } = attic()
+    bo.send(Server.offers.pass(crib, Seen.of(:waiting)))
+    expect listed(ann) == ["Vase to bo", "Crib to cy", "Lamp to di", "Desk to bo"]
+    offer_everything(ann)
+  })
+}
+
+test "two confirmations and a single offer race, and just one of them is saved" {
+  play(() => {
+    Attic { ann, lamp, .. } = attic()
+    confirming = Server.clear_out.confirm(shown_to(ann))
+    racing = [
+      ann.new_call(confirming),
+      ann.new_call(confirming),
+      ann.new_call(Server.offers.offer(candidate(ann, lamp))),
+    ]
+
+    simulate(only: [], () => {
+      worked = tasks.map_index(3, i => racing[i].send().status() == 200)
+      expect worked.count(it => it) == 1 and offer_count(ann) == if worked[2] { 1 } else { 4 }
+    })
+  })
+}
+
+test "all of the offers and their emails follow or none, even if the server crashes" {
+  set_time_limit(5m)
+  play(() => {
+    ann = attic().ann
+    (confirming, since) = (Server.clear_out.confirm(shown_to(ann)), checkpoint())
+    _ = simulate(() => ann.post_call(confirming))
+    wait(20m)
+
+    // A crash can have an email sent twice.
+    emails = ["bo", "cy", "di"].map(name => Int(Set.of(headlines(name, since)).size))
+    if offer_count(ann) == 0 {
+      expect emails == [0, 0, 0]
+    } else {
+      expect offer_count(ann) == 4 and emails == [2, 1, 1]
+    }
+  })
+}
