@@ -1,4 +1,5 @@
 import tasks
+import test_tabs { css }
 import server/scenarios { TestClient, checkpoint, stored_rows, wait }
 import ./account { joined }
 import ./activity
@@ -197,5 +198,70 @@ test "all of the offers and their emails follow or none, even if the server cras
     } else {
       expect offer_count(ann) == 4 and emails == [2, 1, 1]
     }
+  })
+}
+
+// ## Through the page
+
+test "a giver looks, cancels and confirms, and the button comes back after a pass" with test_tabs {
+  play(() => {
+    Attic { ann, bo, di, lamp, desk, .. } = attic()
+    tab = ann.open_tab("/giving")
+    tab.click("Offer everything")
+    expect tab.texts(css("dialog li")) == first_list
+    tab.click("Cancel")
+    expect offer_count(ann) == 0 and tab.count(css("dialog")) == 0
+
+    tab.click("Offer everything")
+    tab.click("Make 4 offers")
+    expect tab.is_visible("You've made 4 offers.") and not tab.is_visible("Offer everything")
+    expect offer_count(ann) == 4 and tab.count(css("dialog")) == 0
+
+    di.send(Server.offers.pass(lamp, Seen.of(:offered)))
+    bo.send(Server.offers.pass(desk, Seen.of(:offered)))
+    wait(4s)
+    tab.click("Offer everything")
+    expect tab.texts(css("dialog li")) == ["Lamp to bo", "Desk to di"]
+  })
+}
+
+test "a giver whose list is out of date is told so, and shown the new one" with test_tabs {
+  play(() => {
+    Attic { ann, di, .. } = attic()
+    (ed, kettle) = kettle_for(di)
+    tab = ann.open_tab("/giving")
+    tab.click("Offer everything")
+    offer_next(ed, kettle)
+    wait(4s)
+    expect tab.texts(css("dialog li")) == first_list
+    tab.click("Make 4 offers")
+    expect tab.is_visible(has_changed) and offer_count(ann) == 0
+    expect tab.texts(css("dialog li")) == ["Crib to bo", "Vase to cy", "Lamp to bo", "Desk to cy"]
+    tab.click("Make 4 offers")
+    expect offer_count(ann) == 4
+  })
+}
+
+test "an old screen says that there's nothing left to offer" with test_tabs {
+  play(() => {
+    ann = attic().ann
+    tab = ann.open_tab("/giving")
+    tab.click("Offer everything")
+    offer_everything(ann)
+    wait(4s)
+    tab.click("Make 4 offers")
+    expect tab.is_visible(has_nothing) and tab.texts(css("dialog li, dialog button")) == ["Cancel"]
+  })
+}
+
+test "a confirmation whose reply is lost is made once, with no complaint" with test_tabs {
+  play(() => {
+    ann = attic().ann
+    tab = ann.open_tab("/giving")
+    tab.click("Offer everything")
+    tab.set_network(:lost_reply(1))
+    tab.click("Make 4 offers")
+    wait(45s)
+    expect offer_count(ann) == 4 and tab.count(css("dialog")) == 0
   })
 }

@@ -4,6 +4,7 @@ import widgets/relative_time { RelativeTime }
 import ../../src/activity { GiveawayRow }
 import ./badges { StatusBadge }
 import ./layout { Shell }
+import ./offer_everything { OfferEverything }
 import ./post_row { PostRow }
 
 view GivingScreen() at "/giving" in Shell {
@@ -12,7 +13,10 @@ view GivingScreen() at "/giving" in Shell {
   <title>"My giveaways"</title>
   <header>
     <h1>"My giveaways"</h1>
-    <a class="button primary" href="/give"><Icon name={icons.plus}/>"Give something"</a>
+    <div class="row">
+      <OfferEverything has_anything={@rows.any(row => row.status is :ranked)}/>
+      <a class="button primary" href="/give"><Icon name={icons.plus}/>"Give something"</a>
+    </div>
   </header>
   if @rows.is_empty() {
     <p class="empty">
