@@ -34,14 +34,14 @@ test "my requests are grouped by where I stand" {
   play(() => {
     Street { bo, cy, .. } = busy_street()
     tab = bo.open_tab("/requests")
-    expect tab.texts(css(".stats dd")) == ["3", "0", "In use"]
+    expect tab.texts(css(".stats dd")) == ["3", "0", "1", "Sofa"]
     expect tab.texts(css("a[href='/requests'] .count")) == ["1"]
     expect group(tab, "Offered to you") == ["Crib"]
     expect group(tab, "Waiting to hear") == ["Sofa", "Desk"]
     expect group(tab, "Waiting to hear", ".badge") == ["Your star", "Asked", "In line"]
     expect tab.is_visible("From ann · 1 neighbor ahead of you")
     expect group(tab, "Earlier", ".badge") == ["Passed"]
-    expect cy.open_tab("/requests").texts(css(".stats dd")) == ["1", "1", "In use"]
+    expect cy.open_tab("/requests").texts(css(".stats dd")) == ["1", "1", "0", "Desk"]
   })
 }
 
@@ -59,7 +59,7 @@ test "my giveaways say what's waiting for me" {
 test "a newcomer's lists say how to begin" {
   play(() => {
     tab = joined("ann").open_tab("/requests")
-    expect tab.texts(css(".stats dd")) == ["0", "0", "Free"] and tab.count(css(".count")) == 0
+    expect tab.texts(css(".stats dd")) == ["0", "0", "0", "Free"] and tab.count(css(".count")) == 0
     expect tab.has_text(css(".empty"), "You haven't asked for anything yet.")
     tab.click("My giveaways")
     expect tab.has_text(css(".empty"), "You haven't posted anything yet.")

@@ -216,6 +216,8 @@ test "a giver looks, cancels and confirms, and the button comes back after a pas
     tab.click("Make 4 offers")
     expect tab.is_visible("You've made 4 offers.") and not tab.is_visible("Offer everything")
     expect offer_count(ann) == 4 and tab.count(css("dialog")) == 0
+    expect bo.open_tab("/requests").texts(css(".stats dt, .stats dd"))[2..]
+      == ["Gifts received", "0", "Offers you hold", "2", "Your star", "Crib"]
 
     di.send(Server.offers.pass(lamp, Seen.of(:offered)))
     bo.send(Server.offers.pass(desk, Seen.of(:offered)))

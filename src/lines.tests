@@ -1,6 +1,6 @@
 import calls { Seen }
 import tasks
-import test_tabs
+import test_tabs { css }
 import server/scenarios { TestClient, checkpoint, kill, start, wait }
 import ../share/item { Item }
 import ./account { joined, signed_in }
@@ -148,6 +148,29 @@ test "a star still beats fewer gifts" {
       and e.message == "They aren't next in line."
     offer_next(ed, desk)
     expect sees_address(bo, desk)
+  })
+}
+
+test "the screens say that offers count and places can change, and when a line is fixed"
+    with test_tabs {
+  play(() => {
+    TwoGivers { ann, bo, lamp, .. } = two_givers()
+    tab = bo.open_tab("/how-it-works")
+    expect tab.screen().contains("Offers count as gifts, so places can change")
+    for address in ["/requests", "/posts/{lamp}"] {
+      tab.visit(address)
+      expect tab.screen().contains("You're next in line")
+      expect tab.is_visible("Offers count as gifts, so your place in a line can change.")
+    }
+
+    about_line = css("section[aria-label='The line'] hgroup p")
+    expect tab.texts(about_line)[0].ends_with("Offers count as gifts, so places can change.")
+    offer_next(ann, lamp)
+    wait(4s)
+    expect tab.has_text(about_line, "This line is fixed until its offer ends.")
+    ann.send(Server.offers.record_pickup(candidate(ann, lamp)))
+    wait(4s)
+    expect tab.has_text(about_line, "This line is final.")
   })
 }
 

@@ -368,7 +368,7 @@ test "an organizer sees whose pickup they strike out, and only those concerned s
     giver.visit("/giving")
     expect giver.texts(css(".list small")) == ["2 requests · Struck out: Never collected"]
     recipient.visit("/requests")
-    expect recipient.texts(css(".stats dd")) == ["0", "0", "Free"]
+    expect recipient.texts(css(".stats dd")) == ["0", "0", "0", "Free"]
     for tab in [giver, recipient] {
       expect tab.texts(css(".list .badge")) == ["Pickup struck out"]
     }

@@ -1,6 +1,7 @@
 // The people who have asked for a thing.
 import avatar { Avatar }
 import locale
+import ../../share/progress { Status }
 import ../../src/askers { Asker, RankedAsker }
 import ./badges { StandingBadge }
 import ./star_box { StarIcon }
@@ -32,11 +33,15 @@ pub view AskersSoFar(askers: List<Asker>) {
   </section>
 }
 
-pub view Line(askers: List<RankedAsker>) {
+pub view Line(askers: List<RankedAsker>, status: Status) {
   <section class="card stack" aria-label="The line">
     <hgroup>
       <h2>"The line"</h2>
-      <p>"Ranked at closing by star, then fewest gifts received, then who asked first."</p>
+      <p>
+        "Ranked by star, then fewest gifts, then who asked first. Offers count as gifts, so places can change."
+        if status is :offered { " This line is fixed until its offer ends." }
+        if status.is_finished { " This line is final." }
+      </p>
     </hgroup>
     <ol class="people">
       for i, asker in askers { <LineRow rank={i + 1} asker={asker}/> }

@@ -59,7 +59,7 @@ pub view StrikeButton(id: Text, recipient: Text) {
   if @is_asking {
     <ReasonDialog
       heading="Strike out the pickup by {recipient}?"
-      hint="The giver and {recipient} will read this. The gift stops counting in new lines, and the post stays finished. This can't be undone."
+      hint="The giver and {recipient} will read this. The gift stops counting, even in lines that are waiting for an offer, and the post stays finished. This can't be undone."
       accept="Strike it out"
       on.close={@is_asking = false}
       on.accept={

@@ -43,7 +43,7 @@ view PostScreen(id: Text) at "/posts/{id}" in Shell {
         <Panel icon={icons.eraser} heading="An organizer struck out the pickup">
           <p class="note">{reason}</p>
           <p class="muted">
-            "It no longer counts as a gift. Lines that were already made stay as they are."
+            "It no longer counts as a gift. Lines that are waiting for an offer move to match."
           </p>
         </Panel>
       }
@@ -62,7 +62,7 @@ view PostScreen(id: Text) at "/posts/{id}" in Shell {
       if @conversation is some(conversation) {
         <Messages id={id} conversation={conversation} key={conversation.asker_id}/>
       }
-      if not @ranked.is_empty() { <Line askers={@ranked}/> }
+      if not @ranked.is_empty() { <Line askers={@ranked} status={@post.status}/> }
       <Buttons post={@post}/>
     </div>
   </div>

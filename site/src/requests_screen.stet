@@ -4,7 +4,7 @@ import ../../src/activity { RequestRow }
 import ./badges { StandingBadge }
 import ./layout { Shell }
 import ./post_row { PostRow }
-import ./standing { place_in_line }
+import ./standing { place_in_line, places_can_change }
 import ./star_box { StarIcon }
 
 view RequestsScreen() at "/requests" in Shell {
@@ -15,10 +15,15 @@ view RequestsScreen() at "/requests" in Shell {
   <dl class="stats">
     <div><dt>"Open requests"</dt><dd>"{@rows.count(row => row.standing.is_open)}"</dd></div>
     <div><dt>"Gifts received"</dt><dd>"{@rows.count(row => row.standing is :received)}"</dd></div>
-    <div>
+    <div><dt>"Offers you hold"</dt><dd>"{@rows.count(row => row.standing is :offered)}"</dd></div>
+    <div class="star">
       <dt>"Your star"</dt>
       <dd>
-        if @rows.any(row => row.has_star) { "In use" } else { "Free" }
+        if @rows.first_where(row => row.has_star) is some(starred) {
+          <a href="/posts/{starred.post.id}">{starred.post.title}</a>
+        } else {
+          "Free"
+        }
       </dd>
     </div>
   </dl>
@@ -36,6 +41,7 @@ view Group(heading: Str, rows: List<RequestRow>) {
   if not rows.is_empty() {
     <section aria-label={heading}>
       <h2>{heading}</h2>
+      if rows.any(row => row.standing is :waiting) { <p class="muted">{places_can_change}</p> }
       <ul class="list">
         for row in rows key row.post.id { <Row row={row}/> }
       </ul>

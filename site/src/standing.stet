@@ -22,6 +22,7 @@ pub view StandingPanel(post: PostPage, request: MyRequest) {
     :asked | :waiting => {
       <Panel icon={icons.hourglass} heading={place_in_line(request.ahead)}>
         <p class="muted">"If {post.giver} offers it to you, the pickup address will be here."</p>
+        <p class="muted">{places_can_change}</p>
         <button on.click={await pass()}>"Leave the line"</button>
       </Panel>
     }
@@ -49,6 +50,8 @@ pub view StandingPanel(post: PostPage, request: MyRequest) {
     :called_off => <Outcome heading="This is no longer available"/>
   }
 }
+
+pub const places_can_change = "Offers count as gifts, so your place in a line can change."
 
 pub fn place_in_line(ahead: Int) -> Text {
   if ahead == 0 {

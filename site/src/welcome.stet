@@ -28,17 +28,23 @@ view HowItWorksScreen() at "/how-it-works" in Shell {
     <Question question="What happens after closing?">
       "The giver offers the item to the first in line. If they pass, or haven't come after a day, the giver can offer it to the next."
     </Question>
+    <Question question="Can my place change?">
+      "Yes. Offers count as gifts, so places can change while a line waits for an offer, and you aren't emailed when they do. An offer fixes its own line until it ends, and you never lose one because someone's gifts have changed."
+    </Question>
+    <Question question="What if I'm giving away a lot at once?">
+      "Use Offer everything, in My giveaways. It shares your items out by the same rules, and shows you who would get what before you confirm."
+    </Question>
     <Question question="When do I get my star back?">
       "You can move it until its post closes. Then it stays until you pick the item up, leave the line, or the item is gone."
     </Question>
     <Question question="What counts as a gift?">
-      "Only something that you picked up before the post closed. Asking costs nothing, and nor does passing. If a pickup is recorded that didn't happen, report the post, and an organizer can strike it out."
+      "Everything that you've picked up, and each offer that you hold, from any giver. An offer stops counting if it ends without a pickup. Asking costs nothing, and nor does passing. If a pickup is recorded that didn't happen, report the post, and an organizer can strike it out."
     </Question>
     <Question question="Who sees my address?">
       "Only the neighbor who has your offer, and only while they have it. Organizers can't see it."
     </Question>
     <Question question="Who sees that I asked?">
-      "The giver does. Others in the same line see your star, your count of gifts and when you asked, without your name. Organizers see who a pickup was recorded for."
+      "The giver does. Others in the same line see your star, your count of gifts and when you asked, without your name. That count is only a total, and doesn't say which posts it comes from or how much of it is offers. Organizers see who a pickup was recorded for."
     </Question>
     <Question question="What if a post isn't suitable?">
       "Report it from its page. Only the organizers read reports, and they can remove a post."
@@ -52,7 +58,7 @@ view RankingRules() {
       "Everyone has one, for the request that matters most."
     </Rule>
     <Rule icon={icons.gift} heading="Then, fewest gifts">
-      "Whoever has received the least goes ahead."
+      "Whoever has received the least goes ahead. Offers that they hold count too."
     </Rule>
     <Rule icon={icons.clock} heading="Last, who asked first">"Being quick only breaks a tie."</Rule>
   </ol>
