@@ -25,18 +25,14 @@ h1, h2, p { overflow-wrap: anywhere }
 .short-form { max-width: 28rem }
 
 /* A tablet has the nav in its top bar, with no room for its icons or the names beside it. */
-@media (48rem < width < 68rem) {
+@media (48rem < width < 74rem) {
   .brand span, .account-menu .wide-only, .nav-icon svg { display: none }
   .shell .nav-icon { display: contents }
-  .shell .count { position: static }
 }
 
-.nav-icon { position: relative; display: grid }
+.nav-icon { display: flex; align-items: center; gap: .2rem }
 .nav-icon svg { width: 1.2rem; height: 1.2rem }
 .count {
-  position: absolute;
-  inset-block-start: -.5rem;
-  inset-inline-start: -.7rem;
   min-width: 1.15rem;
   padding-inline: .25rem;
   border-radius: 1rem;
