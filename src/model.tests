@@ -9,6 +9,7 @@ import ../share/progress { Standing, Status }
 import ./activity
 import ./askers
 import ./board
+import ./clear_out
 import ./closing { names_in_line }
 import ./main { play }
 import ./messages
@@ -18,6 +19,7 @@ import ./people { invited }
 import ./pickups
 import ./posts
 import ./requests
+import ./sharing { Pairing }
 import ./stars
 
 with scenarios
@@ -36,6 +38,7 @@ type Action =
   | star
   | take_star_off
   | offer
+  | offer_everything
   | message
   | pass
   | move_on
@@ -136,6 +139,23 @@ fn Model.starred_post(self, person: Int) -> Int? {
   @posts.find_where(post => post.starred_by.has(person))
 }
 
+// The posts that Offer everything takes, in its order.
+fn Model.posts_to_offer(self, giver: Int) -> List<Int> {
+  var found = List<Int>()
+  for is_starred in [true, false] {
+    for waiting in 1..names.size {
+      for index, post in @posts {
+        is_ready = post.giver == giver and not post.is_open and post.offer_round is none
+        if is_ready and post.starred_by.is_empty() != is_starred and post.queue.size == waiting {
+          found.push(index)
+        }
+      }
+    }
+  }
+
+  found
+}
+
 fn Model.allows(self, action: Action, person: Int, index: Int) -> Bool {
   post = @posts[index]
   (is_giver, has_asked) = (person == post.giver, post.queue.has(person))
@@ -146,6 +166,7 @@ fn Model.allows(self, action: Action, person: Int, index: Int) -> Bool {
     :star => post.is_open and has_asked and not is_star_held
     :take_star_off => post.is_open or not post.starred_by.has(person)
     :offer => is_giver and post.status() is :ranked
+    :offer_everything => not @posts_to_offer(person).is_empty()
     :message => post.is_in_offer(person)
     :pass => not post.is_open and has_asked
     :move_on => is_giver and post.offer_round is some(round) and @round >= round + 2
@@ -162,6 +183,10 @@ fn Model.allows(self, action: Action, person: Int, index: Int) -> Bool {
 fn Model.carry_out(edit self, action: Action, person: Int, index: Int) {
   if action is :star {
     for edit other in @posts { other.starred_by.retain(it => it != person) }
+  }
+
+  if action is :offer_everything {
+    for ready in @posts_to_offer(person) { @carry_out(:offer, person, ready) }
   }
 
   if action is :repost {
@@ -191,7 +216,7 @@ fn Model.carry_out(edit self, action: Action, person: Int, index: Int) {
     :withdraw | :repost => post.finish(:withdrawn, :called_off)
     :remove => post.finish(:removed, :called_off)
     :report => post.reporters.add(names[person])
-    :dismiss => {}
+    :dismiss | :offer_everything => {}
     :strike_out => {
       recipient = post.recipient() else panic("only a pickup is struck out")
       @gifts[recipient] -= 1
@@ -270,6 +295,7 @@ fn World.send(edit self, action: Action, person: Int, index: Int) {
     :star => stars.put_star(client, id)
     :take_star_off => client.send(Server.stars.take_off(id))
     :offer => client.send(Server.offers.offer(candidate))
+    :offer_everything => client.send(Server.clear_out.confirm(Seen.of(@pairings(person))))
     :message => client.send(Server.messages.send(id, asker_id, "Hello"))
     :pass => client.send(Server.offers.pass(id, Seen.of(post.standing(person) else :waiting)))
     :move_on => client.send(Server.offers.move_on(candidate))
@@ -281,6 +307,16 @@ fn World.send(edit self, action: Action, person: Int, index: Int) {
     :dismiss => client.send(Server.moderation.dismiss(id, Seen.of(@as_reported(index))))
     :strike_out => client.send(Server.moderation.strike_out(id, "Never collected"))
   }
+}
+
+// Who would get what, found by making the offers one at a time on a copy of the model.
+fn World.pairings(self, giver: Int) -> List<Pairing> {
+  var after = copy @model
+  after.carry_out(:offer_everything, giver, 0)
+  @model.posts_to_offer(giver).map(index => Pairing {
+    post_id: @post_ids[index],
+    asker_id: @people[after.posts[index].queue[0]].id,
+  })
 }
 
 // The post as the organizers' list should have it.
@@ -329,6 +365,7 @@ fn World.compare_view_of(self, person: Int) {
   client = @people[person].client
   starred_id = @model.starred_post(person).map(index => @post_ids[index])
   expect client.send(Server.stars.mine())?.post_id == starred_id
+  expect client.send(Server.clear_out.preview()).map(it => it.pairing) == @pairings(person)
 
   cards = client.send(Server.board.list()).cards
   own_requests = client.send(Server.activity.my_requests())
@@ -427,6 +464,39 @@ test "the server agrees with a plain model of the brief" {
     // Otherwise the run was too shallow to say much.
     expect world.model.gifts.sum() >= 2
     expect Action.all.filter(action => not done.has(action)) == []
+  })
+}
+
+test "the two agree after each step of two clear-outs that close together" {
+  set_time_limit(5m)
+  seed = each(0..6)
+  actions = [
+    Action.offer_everything,
+    :offer_everything,
+    :offer,
+    :pass,
+    :pass,
+    :record_pickup,
+    :strike_out,
+    :withdraw,
+  ]
+
+  play(() => {
+    var world = new_world(), rng = random.new(seed)
+    for index in 0..10 {
+      world.give("Thing {index}", if index % 3 == 0 { cy } else { ann })
+    }
+
+    for _ in 0..60 { _ = world.act(:ask, rng.below(names.size), rng.below(10)) }
+    for person in 0..names.size { _ = world.act(:star, person, rng.below(10)) }
+    for _ in 0..2 { world.end_round() }
+    expect world.pairings(ann).size >= 5
+
+    for _ in 0..20 {
+      action = actions[rng.below(actions.size)]
+      (person, index) = world.model.choose_target(action, true, edit rng)
+      if world.act(action, person, index) { world.compare() }
+    }
   })
 }
 

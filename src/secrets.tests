@@ -7,6 +7,8 @@ import ../share/item { Item }
 import ../share/pickup { Pickup }
 import ./account { joined, signed_in }
 import ./activity
+import ./clear_out { offer_everything }
+import ./lines { line_of }
 import ./main { play }
 import ./messages
 import ./moderation
@@ -197,5 +199,44 @@ test "other neighbors aren't told that a pickup was struck out, or why" {
       outsiders: [cy, joined("di")],
       () => admin.post_call(Server.moderation.strike_out(lamp, "Never collected")),
     )
+  })
+}
+
+test "a line doesn't tell which post someone's gift is, or whether it's only an offer" {
+  set_time_limit(5m)
+  two_worlds.run(play, worlds => {
+    (ann, ed, bo, cy, di) = (joined("ann"), joined("ed"), joined("bo"), joined("cy"), joined("di"))
+    (lamp, crib, desk, vase) =
+      (give(ann, "Lamp"), give(ann, "Crib"), give(ed, "Desk"), give(ed, "Vase"))
+    for asker in [bo, cy] {
+      for id in [desk, vase] { ask_for(asker, id) }
+    }
+
+    (for_lamp, for_crib) = (
+      Server.requests.ask(lamp, posts.as_seen_by(bo, lamp), ""),
+      Server.requests.ask(crib, posts.as_seen_by(bo, crib), ""),
+    )
+
+    _ = worlds.secretly_either(
+      owner: bo,
+      outsiders: [ed, cy],
+      () => {
+        _ = di.post_call(for_crib)
+        bo.post_call(for_lamp)
+      },
+      () => {
+        _ = di.post_call(for_lamp)
+        bo.post_call(for_crib)
+      },
+    )
+
+    wait_for_closing()
+    hand_over(ann, lamp)
+    offer_next(ann, crib)
+    expect line_of(ed, desk) == "cy 0, bo 1"
+
+    // This leaves one line that's fixed, and one that moves.
+    offer_everything(ed)
+    cy.send(Server.offers.pass(desk, Seen.of(:offered)))
   })
 }
