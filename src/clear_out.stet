@@ -20,6 +20,9 @@ export query preview(user: User, db: State) -> List<Proposal> {
 }
 
 export mutation confirm(user: User, edit db: State, edit tx: Tx, seen: Seen<List<Pairing>>) {
+  // It makes the offers that were shown, and changes nothing else. If it fails, nothing is saved.
+  claim if succeeds { makes_just(old db, db, tx, seen.value) }
+
   pairings = plan(db, user)
   if pairings.is_empty() { fail calls.invalid("You have nothing to offer right now.") }
 
@@ -28,9 +31,27 @@ export mutation confirm(user: User, edit db: State, edit tx: Tx, seen: Seen<List
     fail calls.invalid("Who would get what has changed, so nothing was offered.")
   }
 
-  for pairing in pairings {
+  for done, pairing in pairings {
+    invariant makes_just(old db, db, tx, pairings[..done])
+
     offers.make_offer(edit db, edit tx, pairing.post_id, pairing.asker_id)
   }
+}
+
+spec fn makes_just(before: State, after: State, tx: Tx, pairings: [Pairing]) -> Bool {
+  identical(after, State { ..before, posts: after.posts })
+    and (every pairing in pairings {
+      before.posts.row(pairing.post_id)?.stage is some(:ranked)
+        and after.posts.row(pairing.post_id)?.stage is some(:offered(offer))
+        and offer.asker_id == pairing.asker_id
+    })
+    and every id: Text {
+      identical(after.posts.row(id), before.posts.row(id))
+        or (pairings.any(it => it.post_id == id)
+          and before.posts.row(id) is some(was)
+          and after.posts.row(id) is some(post)
+          and offers.is_offer_of(was, post, tx.user_id, tx.now))
+    }
 }
 
 fn plan(db: State, user: User) -> List<Pairing> {

@@ -77,12 +77,12 @@ pub proof fn no_star_counts_twice(db: State, user_id: Text, id: Text, other_id: 
   }
 }
 
-fn star_counts_in(db: State, id: Str, user_id: Str) -> Bool {
+pub fn star_counts_in(db: State, id: Str, user_id: Str) -> Bool {
   post = db.posts.get(id) else return false
   post.line.any(place => place.asker_id == user_id and is_waiting_with_star(post, place))
 }
 
-fn is_waiting_with_star(post: Post, place: Place) -> Bool {
+pub fn is_waiting_with_star(post: Post, place: Place) -> Bool {
   place.has_star and post.stage is :ranked | :offered(_) and not post.exits.has(place.asker_id)
 }
 

@@ -2,11 +2,24 @@
 // read, so a change in someone's gifts has no other post to edit.
 import ./post { Post }
 import ./ranking { Place }
+import ./rules
 import ./state { State }
 
 pub fn current(db: State, post: Post) -> List<Place> {
+  claim if post.stage is :ranked {
+    rules.are_same_askers(post.line, result)
+      and (every place in result { place.gifts == db.gifts_of(place.asker_id) })
+      and every later in 0..result.size {
+        every earlier in 0..later { not ranking.outranks(result[later], result[earlier]) }
+      }
+  } else {
+    result == post.line
+  }
+
   if post.stage is not :ranked { return post.line }
-  ranking.rank(post.line.map(place => Place { ..place, gifts: db.gifts_of(place.asker_id) }))
+  places = post.line.map(place => Place { ..place, gifts: db.gifts_of(place.asker_id) })
+  prove rules.are_same_askers(post.line, places)
+  ranking.rank(places)
 }
 
 // Whoever is next, has the offer or picked the item up.

@@ -4,10 +4,13 @@ import server/backend { Now, Tx, User }
 import ../share/progress { Standing }
 import ./access
 import ./account
+import ./invariants
 import ./lines
 import ./news
 import ./post { Post, Turn }
+import ./ranking { Place }
 import ./state { State }
+import ./rules
 
 // Whoever has the offer, or is next to get it. The giver's buttons pass this back, so that a screen
 // that's out of date can't act on the wrong person.
@@ -39,12 +42,58 @@ export mutation offer(edit db: State, edit tx: Tx, seen: Seen<Candidate>) {
 
 // Every offer is made here, whether singly or by Offer everything.
 pub fn make_offer(edit db: State, edit tx: Tx, post_id: Str, asker_id: Str) {
+  claim if succeeds {
+    (old db).posts.row(post_id) is some(was)
+      and was.stage is :ranked
+      and is_first(old db, was, asker_id)
+      and db.posts.row(post_id) is some(saved)
+      and saved.is_offered_to(asker_id)
+      and is_offer_of(was, saved, tx.user_id, tx.now)
+      and every place in saved.line { place.gifts == (old db).gifts_of(place.asker_id) }
+  }
+
+  // Reordering the line gives nobody a star.
+  claim if db.posts.row(post_id) is some(saved) {
+    every place in saved.line {
+      not invariants.is_waiting_with_star(saved, place)
+        or invariants.star_counts_in(old db, post_id, place.asker_id)
+    }
+  }
+
+  claim identical(db, State { ..old db, posts: db.posts })
+  claim db.posts.differs_only_at(old db.posts, post_id)
+
   var post = access.own_post(db, tx.user_id, post_id)
   check_next(db, post, asker_id)
   post.line = lines.current(db, post)
   post.stage = :offered(Turn { asker_id, at: tx.now })
   db.posts.put(post_id, post)
   news.tell(edit tx, asker_id, :offered, post_id)
+}
+
+// Whether they're waiting, and nobody else who is outranks them, by the gifts that each has now.
+spec fn is_first(db: State, post: Post, asker_id: Str) -> Bool {
+  not post.exits.has(asker_id) and any place in post.line {
+    place.asker_id == asker_id and every other in post.line {
+      post.exits.has(other.asker_id)
+        or not ranking.outranks(
+          Place { ..other, gifts: db.gifts_of(other.asker_id) },
+          Place { ..place, gifts: db.gifts_of(asker_id) },
+        )
+    }
+  }
+}
+
+// Whether the only difference is an offer that this giver has just made, as the rules ask for one.
+pub spec fn is_offer_of(was: Post, post: Post, giver_id: Str, now: Moment) -> Bool {
+  was.stage is :ranked
+    and was.giver_id == giver_id
+    and post.stage is :offered(turn)
+    and turn.at == now
+    and was.first_waiting_in(post.line) == turn.asker_id
+    and rules.are_same_askers(was.line, post.line)
+    and rules.is_in_order(post.line)
+    and identical(post, Post { ..was, stage: post.stage, line: post.line })
 }
 
 fn check_next(db: State, post: Post, asker_id: Str) {

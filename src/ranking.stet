@@ -21,7 +21,7 @@ pub fn rank(places: [Place]) -> List<Place> {
   places.sorted_by(place => (not place.has_star, place.gifts, place.number))
 }
 
-spec fn outranks(one: Place, other: Place) -> Bool {
+pub spec fn outranks(one: Place, other: Place) -> Bool {
   if one.has_star != other.has_star { return one.has_star }
   if one.gifts != other.gifts { return one.gifts < other.gifts }
   one.number < other.number

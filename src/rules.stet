@@ -178,12 +178,31 @@ pub fn lines_are_fixed(before: State, after: State, tx: Tx) -> Bool {
   })
 }
 
-// Whether two lines differ only in their order and their counts.
-pub fn has_same_askers(one: [Place], other: [Place]) -> Bool {
-  one.size == other.size and askers_in(one) == askers_in(other)
+// The two lines differ only in their order and their counts.
+pub spec fn are_same_askers(one: [Place], other: [Place]) -> Bool {
+  one.size == other.size and is_within(one, other) and is_within(other, one)
 }
 
-fn askers_in(line: [Place]) -> Set<Place> { Set.of(line.map(place => Place { ..place, gifts: 0 })) }
+spec fn is_within(line: [Place], other: [Place]) -> Bool {
+  every place in line {
+    any it in other {
+      it.asker_id == place.asker_id and it.has_star == place.has_star and it.number == place.number
+    }
+  }
+}
+
+fn has_same_askers(one: [Place], other: [Place]) -> Bool {
+  claim result == are_same_askers(one, other)
+
+  one.size == other.size and has_askers_of(one, other) and has_askers_of(other, one)
+}
+
+fn has_askers_of(line: [Place], other: [Place]) -> Bool {
+  claim result == is_within(other, line)
+
+  askers = Set.of(line.map(place => Place { ..place, gifts: 0 }))
+  other.all(place => askers.has(Place { ..place, gifts: 0 }))
+}
 
 fn is_closing(was: Post, post: Post) -> Bool { was.stage is :open and post.stage is :ranked }
 
@@ -198,7 +217,7 @@ pub fn lines_are_in_order(before: State, after: State) -> Bool {
 }
 
 // This is written apart from `ranking.rank`, so that one slip can't change both.
-fn is_in_order(line: [Place]) -> Bool {
+pub fn is_in_order(line: [Place]) -> Bool {
   claim result == every i in 1..line.size { may_follow(line[i - 1], line[i]) }
 
   for i in 1..line.size {

@@ -73,14 +73,19 @@ pub RequestIndexes is store.Indexes<(Text, Text), Request> {
 // that they hold. It's counted from the posts, so it can't drift.
 pub fn State.gifts_of(self, user_id: Str) -> Int {
   // A line and its rule both call this. So the claim looks at every post, and not at the index.
-  spec gifts = @posts.entries().filter(((_, post)) => {
-    (rules.pickup_of(post)?.asker_id == user_id and post.strike_reason is none)
-      or (post.stage is :offered(offer) and offer.asker_id == user_id)
-  })
+  spec counted = @posts.rows_with(it => it.counts_for, user_id)
+  claim every id: Text {
+    counted.has(id) == (@posts.row(id) is some(post) and is_gift_to(post, user_id))
+  }
 
-  claim result == gifts.size
+  claim result == min(counted.size(), 1 << 50)  // The store counts no higher.
 
   @posts.count_by(it => it.counts_for, user_id)
+}
+
+spec fn is_gift_to(post: Post, user_id: Str) -> Bool {
+  (rules.pickup_of(post)?.asker_id == user_id and post.strike_reason is none)
+    or (post.stage is :offered(offer) and offer.asker_id == user_id)
 }
 
 // Nobody needs a finished post's address or messages, so they aren't kept.
