@@ -37,7 +37,7 @@ The proofs take Stet's store, its sign-in and the machine's clock on trust, and 
 These hold for every mutation and job, and are also checked as each change is saved.
 
 - **Stars.** Your star never counts in two lines at once. You can put it only on your own request, before closing, and it comes back if you take that request back. From closing until that request is decided, it can't move.
-- **Who is in a line.** It has everyone who asked, once each, and nobody else, with their real star and gift count as of closing. Its people, their stars and who asked first never change.
+- **Who is in a line.** It has everyone who asked, once each, and nobody else, with their real star and gift count when it was made. Its people, their stars and who asked first never change.
 - **Ranking.** A line goes by star, fewest gifts and request order, in that order. It isn't made before the closing time, and only a new offer saves another order or other counts, so a running offer and a finished post keep theirs. No request is added, changed or taken back after that time, or once the line is made, even if the clock is set back. None jumps ahead of an earlier one, and each keeps the time when it was made.
 - **Offers.** Only the giver makes one, and only to the first who is still in the line that's saved with it. It ends only if its holder leaves the line or its post is finished, so no change in anyone's gifts ends it or moves its address. You leave a line only by passing, or when the giver moves on after 24 hours, and the record of which it was never changes. Only whoever has the offer can be recorded as picking the item up, and the pickup's time is when it was recorded.
 - **Gifts.** A recorded pickup is never lost or changed, even if its post is removed. Only an organizer who isn't its recipient strikes it out, and that's never undone or reworded.
