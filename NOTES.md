@@ -1,7 +1,7 @@
 # Notes
 
 ## Open questions
-None.
+- **Should someone whose star is now held in another line be able to rejoin without it?** Say Di leaves the lamp's line, which frees her star, and puts it on a desk, which then closes. The ticket brings her back to the lamp with her star, but a star is on only one open request, and a line's stars never change. So for now she's refused, and told why, until the desk is decided or she leaves its line. If the desk is still taking requests, rejoining moves her star back, and she's told that first.
 
 ## Rules that always hold
 
@@ -16,17 +16,17 @@ None.
 ### Asking
 - Nobody posts, asks or places a star in someone else's name.
 - Nobody asks for their own item, or twice for the same one.
-- Once the closing time has come, no request is added, changed or starred. Setting the clock back doesn't reopen a post that's been ranked.
+- Once the closing time has come, no request is added, changed or starred, except that rejoining brings back a star that was there at closing. Setting the clock back doesn't reopen a post that's been ranked.
 - A post closes between an hour and 30 days after it's posted.
 - A post's closing time never changes. Its description and photo can be edited only until then.
 - My star is on at most one open request at a time. A request is open until it's decided, so my star stays on it while I wait in line. I can leave the line to get it back.
 
 ### Ranking
 - A line is made only once the closing time has come. It has everyone who asked, and nobody else, and its people and stars never change.
-- It goes by star, then by fewest gifts, then by who asked first. Those who've left are ranked like the rest, and skipped.
+- It goes by star, then by fewest gifts, then by who asked first. Those who've left are ranked like the rest, and skipped unless they rejoin.
 - In a ranking, my gifts are all of my pickups that aren't struck out, plus each offer that I hold, from any giver. An offer counts until it ends, even past 24 hours. Its pickup takes its place, and any other ending leaves nothing, so no item counts twice.
 - While a closed, unfinished post has no offer, its line goes by gifts as they are now. Every screen that says who's next, or how many are ahead, agrees with that.
-- An offer fixes its own line, as it stood just before, until that offer ends.
+- An offer fixes its own line, as it stood just before, until that offer ends. Its holder counts as ahead of everyone who's waiting, even someone who has rejoined above them, and is the one whom the giver's screens name.
 - A finished post keeps the line of its last offer for good, or the line from closing if it had none.
 - Others see only my total, never which posts it comes from or how much of it is offers.
 
@@ -38,6 +38,12 @@ None.
 - Only the person who has the offer can be recorded as picking the item up. That counts as one gift, from the moment that the giver records it.
 - Only the giver and the neighbor who has the offer right now see the pickup address. Being an organizer doesn't show it.
 - A post that's been picked up, withdrawn or removed is finished. It never takes a request, holds a star or shows an address again.
+
+### Rejoining
+- Only I can put myself back in a line, and only in one that I left while waiting, until its post is finished.
+- I can't if I turned down the offer, if the giver moved on from me, or if I left before rejoining was added, when it wasn't recorded whether I had the offer.
+- I come back as if I'd never left: with my note, the time that I asked, and my star if it was there at closing. My gifts count as anyone's do.
+- Rejoining never ends a running offer, or changes who sees its address.
 
 ### Putting things right
 - A pickup counts as one gift until an organizer other than its recipient strikes it out. Nothing else takes a gift away.
@@ -53,12 +59,15 @@ None.
 ## Other rules
 - Offer everything takes each of a giver's posts that has someone waiting and no offer. Those where someone still waiting has a star come first, then those with fewer people waiting, then the oldest. Each goes to whoever is first once the offers before it are counted, as an ordinary offer.
 - Confirming it offers nothing if the posts or any of their recipients would now differ. The giver is told, and shown the new list. A change of order alone doesn't stop it. With nothing to offer, it's refused.
-- Moving up or down a line sends no email.
+- Moving up or down a line sends no email. Nor does leaving it while waiting, or rejoining it, which I can do as often as I like.
+- Someone who has left a line is shown as passed until they rejoin. A refusal to rejoin says why, and changes nothing.
+- If my star was on a request at closing, rejoining takes it back from a post that's still taking requests, once I've been shown which. While it's held in another line, I can't rejoin. If it has been there and come free again, it comes back with me.
+- The warning on leaving a line says that I can rejoin until the item is gone, and what my star needs for that if it's there. The one on turning down an offer says that I can't.
 - My requests shows my gifts received and my offers separately, and names the post that my star is on.
 - The giver and whoever has the offer can message each other while it lasts, up to 100 times each. Nobody else reads those messages.
 - A giver can withdraw a post at any time before its pickup, even after seeing the line.
 - An offer's 24 hours start when it's made, whenever its email arrives. A line doesn't expire if its giver does nothing.
-- An item with nobody left in line can be posted again. That withdraws the old post, and the new one starts with no requests.
+- An item with nobody left in line can be posted again, unless someone rejoins first, which makes it ready to offer. Posting it again withdraws the old post, so nobody can rejoin that, and the new one starts with no requests.
 - Asking for a post, keeping it and removing it are stopped once if its words or photo have just changed. Keeping it is also stopped if it has just been withdrawn or picked up.
 - A post can be reported unless it's been withdrawn or removed. Only organizers see who reported it, and their list says if it's been withdrawn or picked up.
 - A neighbor's second report of a post rewords their first. It goes on waiting, and the organizers read only the new words.
