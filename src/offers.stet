@@ -146,10 +146,12 @@ export mutation pass(edit db: State, edit tx: Tx, id: Text, seen: Seen<Standing>
 
   if post.is_offered_to(tx.user_id) {
     post.stage = :ranked
+    post.exits[tx.user_id] = :declined
     news.tell(edit tx, post.giver_id, :passed, id)
+  } else {
+    post.exits[tx.user_id] = :left
   }
 
-  post.exits[tx.user_id] = :passed
   db.posts.put(id, post)
 }
 

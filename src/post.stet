@@ -14,8 +14,12 @@ pub data Turn { asker_id: Text, at: Moment }
 // One that's picked up or withdrawn can still be removed.
 pub type Stage = open | ranked | offered(Turn) | picked_up(Turn) | withdrawn | removed(reason: Text)
 
-// Why someone left the line: they gave up their place, or the giver moved on from them.
-pub type Exit = passed | missed
+// Why someone is out of the line.
+pub type Exit =
+  | left      // They gave up their place while they were waiting.
+  | declined  // They turned down the offer.
+  | missed    // The giver moved on from them.
+  | passed    // They left or declined, and the release that saved this didn't record which.
 
 // `version` goes in the photo's address, so that a browser notices a new one.
 pub data Photo { version: Text, file: SavedFile }
@@ -99,7 +103,7 @@ pub fn Post.status(self) -> Status {
 // How things stand for someone who has asked for this item.
 pub fn Post.standing_of(self, asker_id: Str) -> Standing {
   if @exits.get(asker_id) is some(exit) {
-    return if exit is :passed { :passed } else { :missed }
+    return if exit is :missed { :missed } else { :passed }
   }
 
   match @stage {

@@ -326,13 +326,18 @@ pub fn places_are_kept(before: State, after: State, tx: Tx) -> Bool {
 }
 
 fn may_exit(post: Post, asker_id: Str, exit: Exit, tx: Tx) -> Bool {
-  if exit is :passed {
-    return asker_id == tx.user_id and post.stage is :ranked | :offered(_)
+  match exit {
+    :left => asker_id == tx.user_id and has_line(post) and not has_offer(post, asker_id)
+    :declined => asker_id == tx.user_id and has_offer(post, asker_id)
+    :missed => {
+      :offered(offer) = post.stage else return false
+      offer.asker_id == asker_id and post.giver_id == tx.user_id and tx.now >= offer.at + 24h
+    }
+    :passed => false
   }
-
-  :offered(offer) = post.stage else return false
-  offer.asker_id == asker_id and post.giver_id == tx.user_id and tx.now >= offer.at + 24h
 }
+
+fn has_line(post: Post) -> Bool { post.stage is :ranked | :offered(_) }
 
 pub fn gifts_were_offered(before: State, after: State, tx: Tx) -> Bool {
   each_edited_post(before, after, (was, post) => {

@@ -310,7 +310,7 @@ test "offers that are made together each count those before them" {
 test "I keep my place until I pass or my offer runs out" {
   (rule, offered) =
     ("I keep my place until I pass or my offer runs out", lamp_at(:offered(turn("cy"))))
-  (passed, missed) = (lamp_at(:ranked, [("cy", :passed)]), lamp_at(:ranked, [("cy", :missed)]))
+  (passed, missed) = (lamp_at(:ranked, [("cy", :declined)]), lamp_at(:ranked, [("cy", :missed)]))
   expect broken_by("cy", offered, passed) is none
   expect broken_by("ann", offered, passed) == rule
   expect broken_by("ann", offered, missed, at: closing + 24h) is none
@@ -323,8 +323,16 @@ test "I keep my place until I pass or my offer runs out" {
 test "I pass only while there's a line, and why I left it isn't rewritten" {
   was = each(lamp(), lamp_at(:picked_up(turn("cy"))), lamp_at(:ranked, [("cy", :missed)]))
   var passed = copy was
-  passed.exits["cy"] = :passed
+  passed.exits["cy"] = each(Exit.left, Exit.declined, Exit.passed)
   expect broken_by("cy", was, passed) == "I keep my place until I pass or my offer runs out"
+}
+
+test "the record says truly whether I had the offer when I gave up my place" {
+  (exit, user_id) = (each(Exit.all), each("ann", "cy"))
+  gone = lamp_at(:ranked, [("cy", exit)])
+  expect (broken_by(user_id, lamp_at(:ranked), gone) is none) == (user_id == "cy" and exit is :left)
+  expect (broken_by(user_id, lamp_at(:offered(turn("cy"))), gone) is none)
+    == (user_id == "cy" and exit is :declined)
 }
 
 test "the giver records a pickup by whoever has the offer" {
