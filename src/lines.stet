@@ -22,11 +22,22 @@ pub fn current(db: State, post: Post) -> List<Place> {
   ranking.rank(places)
 }
 
-// Whoever is next, has the offer or picked the item up.
-pub fn first(db: State, post: Post) -> Text? { post.first_waiting_in(current(db, post)) }
+// Whoever is next, has the offer or picked the item up. Someone may rejoin above an offer's holder,
+// so the line's order only says who is next.
+pub fn first(db: State, post: Post) -> Text? {
+  claim if post.stage is :offered(held) { result == held.asker_id }
+  claim if rules.pickup_of(post) is some(recorded) { result == recorded.asker_id }
 
+  if post.stage is :offered(offer) { return offer.asker_id }
+  if post.recorded_pickup() is some(pickup) { return pickup.asker_id }
+  post.first_waiting_in(current(db, post))
+}
+
+// Whoever has the offer is ahead of everyone who's waiting, wherever they are in the line.
 pub fn count_ahead_of(db: State, post: Post, asker_id: Str) -> Int {
+  if post.is_offered_to(asker_id) { return 0 }
   line = current(db, post)
   position = line.find_where(place => place.asker_id == asker_id) else return 0
   line[..position].count(place => not post.exits.has(place.asker_id))
+    + line[position..].count(place => post.is_offered_to(place.asker_id))
 }

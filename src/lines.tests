@@ -201,3 +201,13 @@ test "of the lines that the last release saved, only one that's waiting for an o
   expect current(db, lamp) == line and current(db, Post { ..desk, stage: :withdrawn }) == line
   expect current(db, desk).map(it => "{it.asker_id} {it.gifts}") == ["cy 0", "di 0", "bo 1"]
 }
+
+test "whoever has the offer is ahead of everyone, wherever they are in its line" {
+  (names, at, db) = (["bo", "cy", "di"], Moment.epoch(), State {})
+  line = List.filled_by(3, i => Place { asker_id: names[i], has_star: false, gifts: 0, number: i })
+  (holder, ahead) = each(("bo", [0, 1, 2]), ("cy", [1, 0, 2]), ("di", [1, 2, 0]))
+  (item, turn) = (Item { title: "Lamp" }, Turn { asker_id: holder, at })
+  lamp = Post { giver_id: "ann", item, posted_at: at, closes_at: at, stage: :offered(turn), line }
+  for i, name in names { expect count_ahead_of(db, lamp, name) == ahead[i] }
+  expect first(db, lamp) == holder and first(db, Post { ..lamp, stage: :picked_up(turn) }) == holder
+}
