@@ -14,6 +14,7 @@ import ./people { invited }
 import ./photos { add_photo }
 import ./pickups
 import ./posts { NewPost, give, wait_for_closing }
+import ./rejoining { leave_line, rejoin_line }
 import ./requests { ask_for }
 import ./stars { put_star }
 
@@ -101,7 +102,9 @@ fn hand_things_over(user: TestClient, next_door: TestClient, organizer: TestClie
   wait_for_closing()
   hand_over(user, taken)
   organizer.send(Server.moderation.strike_out(taken, "Never collected"))
-  user.send(Server.offers.pass(passed, Seen.of(:waiting)))
+  leave_line(user, passed)
+  rejoin_line(user, passed)
+  leave_line(user, passed)
   offer_everything(user)
   user.send(Server.messages.send(missed, candidate(user, missed).value.asker_id, "Any time"))
   wait(24h)

@@ -43,20 +43,20 @@ fn attic() -> Attic {
 }
 
 const first_list: List<Text> = ["Crib to bo", "Vase to cy", "Lamp to di", "Desk to bo"]
-const has_changed = "Who would get what has changed, so nothing was offered."
+pub const has_changed = "Who would get what has changed, so nothing was offered."
 const has_nothing = "You have nothing to offer right now."
 
-fn listed(giver: TestClient) -> List<Text> {
+pub fn listed(giver: TestClient) -> List<Text> {
   giver.send(Server.clear_out.preview()).map(it => "{it.title} to {it.name}")
 }
 
-fn shown_to(giver: TestClient) -> Seen<List<Pairing>> {
+pub fn shown_to(giver: TestClient) -> Seen<List<Pairing>> {
   Seen.of(giver.send(Server.clear_out.preview()).map(it => it.pairing))
 }
 
 pub fn offer_everything(giver: TestClient) { giver.send(Server.clear_out.confirm(shown_to(giver))) }
 
-fn offer_count(giver: TestClient) -> Int {
+pub fn offer_count(giver: TestClient) -> Int {
   giver.send(Server.activity.my_giveaways()).count(row => row.status is :offered)
 }
 

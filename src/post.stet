@@ -25,7 +25,7 @@ pub type Exit =
 pub data Photo { version: Text, file: SavedFile }
 
 // `line` is as it stood at closing, or just before the latest offer, and lines.stet says how it
-// stands now. Its people never change, so those who leave it are kept in `exits`.
+// stands now. Its people never change, so those who leave it are in `exits` until they rejoin.
 pub data Post {
   giver_id: Text,
   item: Item,
@@ -72,6 +72,15 @@ pub fn Post.is_undecided_for(self, asker_id: Str) -> Bool {
   claim result == @standing_of(asker_id).is_open
 
   not @is_finished() and not @exits.has(asker_id)
+}
+
+pub fn Post.may_rejoin(self, asker_id: Str) -> Bool {
+  @stage is :ranked | :offered(_) and @exits.get(asker_id) is some(:left)
+}
+
+// Whether this asker's star was here at closing, even if they've since left.
+pub fn Post.has_star_in_line(self, asker_id: Str) -> Bool {
+  @line.any(place => place.asker_id == asker_id and place.has_star)
 }
 
 // The first person who hasn't left, when the post's askers stand in this order.

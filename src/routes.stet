@@ -18,6 +18,7 @@ import ./people
 import ./photos
 import ./pickups
 import ./posts
+import ./rejoining
 import ./requests
 import ./reset
 import ./stars
@@ -43,6 +44,7 @@ pub fn add(edit router: backend.Router) {
   photos.add_routes(edit router)
   pickups.add_routes(edit router)
   posts.add_routes(edit router)
+  rejoining.add_routes(edit router)
   requests.add_routes(edit router)
   reset.add_routes(edit router)
   stars.add_routes(edit router)

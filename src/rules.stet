@@ -145,8 +145,14 @@ pub fn stars_are_own(before: State, after: State, tx: Tx) -> Bool {
     post_id = new_star else return true
     after.requests.has((post_id, user_id))
       and before.posts.get(post_id) is some(post)
-      and is_open(post, tx)
+      and (is_open(post, tx) or rejoins_with_star(post, after.posts.get(post_id), user_id))
   })
+}
+
+fn rejoins_with_star(was: Post, post: Post?, asker_id: Str) -> Bool {
+  was.exits.has(asker_id)
+    and post?.exits.has(asker_id) == false
+    and was.line.any(place => place.asker_id == asker_id and place.has_star)
 }
 
 pub fn stars_are_held(before: State, after: State, tx: Tx) -> Bool {
@@ -318,7 +324,7 @@ pub fn places_are_kept(before: State, after: State, tx: Tx) -> Bool {
     is_offer_dropped =
       was.stage is :offered(offer) and post.stage is :ranked and not post.exits.has(offer.asker_id)
     not is_offer_dropped
-      and was.exits.all((asker_id, exit) => post.exits.get(asker_id) == exit)
+      and was.exits.all((asker_id, exit) => (post.exits.get(asker_id) else exit) == exit)
       and post.exits.all(
         (asker_id, exit) => was.exits.has(asker_id) or may_exit(was, asker_id, exit, tx)
       )
@@ -338,6 +344,21 @@ fn may_exit(post: Post, asker_id: Str, exit: Exit, tx: Tx) -> Bool {
 }
 
 fn has_line(post: Post) -> Bool { post.stage is :ranked | :offered(_) }
+
+pub fn rejoins_are_own(before: State, after: State, tx: Tx) -> Bool {
+  each_edited_post(before, after, (was, post) => {
+    was.exits.all((asker_id, exit) => {
+      post.exits.has(asker_id) or (asker_id == tx.user_id and exit is :left and has_line(was))
+    })
+  })
+}
+
+// The stage says who has the offer and since when, and so who sees the address.
+pub fn rejoins_keep_offers(before: State, after: State) -> Bool {
+  each_edited_post(before, after, (was, post) => {
+    post.stage == was.stage or was.exits.all((asker_id, _) => post.exits.has(asker_id))
+  })
+}
 
 pub fn gifts_were_offered(before: State, after: State, tx: Tx) -> Bool {
   each_edited_post(before, after, (was, post) => {

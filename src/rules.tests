@@ -132,8 +132,8 @@ test "a post's or a request's time is when it was made" {
   expect broken_rule(before, "bo", db => db.requests.put(("lamp", "bo"), redated), at: now) == rule
 }
 
-test "I put my star on my own request, before closing" {
-  rule = "I put my star on my own request, before closing"
+test "I put my star on my own request, before closing or as I rejoin with it" {
+  rule = "I put my star on my own request, before closing or as I rejoin with it"
   expect broken_rule(open_board(), "bo", db => db.stars.put("bo", "lamp")) is none
   expect broken_rule(open_board(), "bo", db => db.stars.put("bo", "lamp"), at: closing) == rule
   expect broken_rule(open_board(), "di", db => db.stars.put("di", "lamp")) == rule
@@ -189,7 +189,7 @@ test "a line takes no new request or star, even if the clock is set back" {
   expect broken_rule(before, "di", db => add_request(edit db, "di"), at: posted)
     == "requests don't change after closing"
   expect broken_rule(before, "bo", db => db.stars.put("bo", "lamp"), at: posted)
-    == "I put my star on my own request, before closing"
+    == "I put my star on my own request, before closing or as I rejoin with it"
 }
 
 test "a line goes by star, fewest gifts and earliest request" {
@@ -317,7 +317,7 @@ test "I keep my place until I pass or my offer runs out" {
   expect broken_by("ann", offered, missed, at: closing + 23h) == rule
   expect broken_by("bo", offered, missed, at: closing + 24h) == rule
   expect broken_by("ann", offered, lamp_at(:ranked)) == rule
-  expect broken_by("cy", passed, lamp_at(:ranked)) == rule
+  expect broken_by("cy", passed, lamp_at(:ranked)) == only_i_rejoin
 }
 
 test "I pass only while there's a line, and why I left it isn't rewritten" {
@@ -333,6 +333,48 @@ test "the record says truly whether I had the offer when I gave up my place" {
   expect (broken_by(user_id, lamp_at(:ranked), gone) is none) == (user_id == "cy" and exit is :left)
   expect (broken_by(user_id, lamp_at(:offered(turn("cy"))), gone) is none)
     == (user_id == "cy" and exit is :declined)
+}
+
+const only_i_rejoin = "only I put myself back in a line, and only in one that I left while waiting"
+
+test "only I put myself back in a line, and only in one that I left while waiting" {
+  (exit, user_id) = (each(Exit.all), each("ann", "bo", "cy", "olga"))
+  stage = each(Stage.ranked, Stage.offered(turn("cy")), Stage.withdrawn)
+  broken = broken_by(user_id, lamp_at(stage, [("bo", exit)]), lamp_at(stage), role: :admin)
+  if user_id == "bo" and exit is :left and stage is not :withdrawn {
+    expect broken is none
+  } else {
+    expect broken == only_i_rejoin
+  }
+}
+
+test "rejoining leaves an offer as it is" {
+  was = lamp_at(:offered(turn("cy")), [("bo", :left)])
+  expect broken_by("bo", was, lamp_at(:removed("Spam")), role: :organizer)
+    == "rejoining leaves an offer as it is"
+}
+
+test "a star goes on a closed post only as its owner rejoins, and then it has to" {
+  var before = open_board()
+  put_post(edit before, "lamp", lamp_at(:ranked, [("bo", :left), ("cy", :left)]))
+  before.stars.remove("cy")
+  late_star = "I put my star on my own request, before closing or as I rejoin with it"
+  (user_id, is_rejoining, is_starring, rule): (Str, Bool, Bool, Text?) = each(
+    ("cy", true, true, none),
+    ("cy", true, false, "a star counts in one line at a time"),
+    ("cy", false, true, late_star),
+    ("bo", true, true, late_star),
+  )
+
+  broken = broken_rule(before, user_id, at: closing, make_edit: db => {
+    if is_rejoining {
+      _ = db.posts.update("lamp", post => { _ = post.exits.swap_remove(user_id) })
+    }
+
+    if is_starring { db.stars.put(user_id, "lamp") }
+  })
+
+  expect broken == rule
 }
 
 test "the giver records a pickup by whoever has the offer" {

@@ -5,6 +5,8 @@ import ./access
 import ./requests
 import ./state { State }
 
+const has_moved = "Your star has moved since you saw it. Try again."
+
 // Where a star is. It `is_held` once that post has closed, since it then counts in the line.
 pub data Star { post_id: Text, title: Text, is_held: Bool }
 
@@ -22,7 +24,7 @@ export mutation place(edit db: State, edit tx: Tx, id: Text, seen: Seen<Star?>) 
   requests.check_taking_requests(post, tx.now)
   current = find(db, tx.user_id, tx.now)
   if current is some(star) { check_not_held(star) }
-  seen.check_unchanged(current, message: "Your star has moved since you saw it. Try again.")
+  seen.check_unchanged(current, message: has_moved)
   db.stars.put(tx.user_id, id)
 }
 
@@ -31,6 +33,22 @@ export mutation take_off(edit db: State, edit tx: Tx, id: Text) {
   if star.post_id != id { return }
   check_not_held(star)
   db.stars.remove(tx.user_id)
+}
+
+// Returns a star to the line that its owner is rejoining. A line's stars never change, and none may
+// count twice, so they can't rejoin while it's held in another.
+pub fn bring_back(edit db: State, tx: Tx, id: Str, seen: Seen<Star?>) {
+  if find(db, tx.user_id, tx.now) is some(star) {
+    if star.is_held {
+      fail calls.invalid(
+        "You'd rejoin with your star, but it stays on “{star.title}” until that's decided, or you leave its line."
+      )
+    }
+
+    seen.check_unchanged(star, message: has_moved)
+  }
+
+  if db.stars.get(tx.user_id) != id { db.stars.put(tx.user_id, id) }
 }
 
 fn check_not_held(star: Star) {

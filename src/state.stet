@@ -223,7 +223,7 @@ pub State is saved_state.Stored {
     proved require dated_requests
 
     own_stars = tx.keeps_rule(
-      "I put my star on my own request, before closing",
+      "I put my star on my own request, before closing or as I rejoin with it",
       rules.stars_are_own(before, after, tx),
     )
     proved require own_stars
@@ -274,6 +274,16 @@ pub State is saved_state.Stored {
       rules.places_are_kept(before, after, tx),
     )
     proved require safe_places
+
+    own_rejoins = tx.keeps_rule(
+      "only I put myself back in a line, and only in one that I left while waiting",
+      rules.rejoins_are_own(before, after, tx),
+    )
+    proved require own_rejoins
+
+    kept_offers =
+      tx.keeps_rule("rejoining leaves an offer as it is", rules.rejoins_keep_offers(before, after))
+    proved require kept_offers
 
     true_gifts = tx.keeps_rule(
       "the giver records a pickup by whoever has the offer",

@@ -1,0 +1,364 @@
+import tasks
+import server/saved_state
+import server/scenarios { TestClient, checkpoint, kill, start, stored_rows, wait }
+import ../share/item { Item }
+import ./account { joined, signed_in }
+import ./activity
+import ./askers
+import ./clear_out { has_changed, listed, offer_count, shown_to }
+import ./lines { line_of }
+import ./main { play }
+import ./messages
+import ./moderation { take_down }
+import ./news { headlines }
+import ./offers { candidate, hand_over, offer_next, sees_address }
+import ./people { invited }
+import ./posts { give, wait_for_closing }
+import ./ranking { Place }
+import ./requests { ask_for }
+import ./stars { put_star, starred_title }
+import ./state { Request }
+
+with scenarios
+
+pub fn leave_line(asker: TestClient, id: Str) {
+  asker.send(Server.offers.pass(id, Seen.of(:waiting)))
+}
+
+pub fn rejoin_line(asker: TestClient, id: Str) {
+  asker.send(Server.rejoining.rejoin(id, Seen.of(asker.send(Server.stars.mine()))))
+}
+
+data Queue { ann: TestClient, bo: TestClient, cy: TestClient, di: TestClient, lamp: Text }
+
+// Bo, Cy and Di asked, in that order, for Ann's lamp, and it has closed.
+fn lamp_queue(has_di_starred: Bool = false) -> Queue {
+  (ann, bo, cy, di) = (joined("ann"), joined("bo"), joined("cy"), joined("di"))
+  lamp = give(ann, "Lamp")
+  ask_for(bo, lamp, "For my desk")
+  for asker in [cy, di] { ask_for(asker, lamp) }
+  if has_di_starred { put_star(di, lamp) }
+  wait_for_closing()
+  wait(20s)  // for the mail about closing
+  Queue { ann, bo, cy, di, lamp }
+}
+
+fn named_in_list(giver: TestClient) -> Text {
+  giver.send(Server.activity.my_giveaways())[0].neighbor
+}
+
+fn ahead_of(asker: TestClient, id: Str) -> Int? { asker.send(Server.requests.mine(id))?.ahead }
+
+fn expect_refusal(asker: TestClient, id: Str, why: Str) {
+  rows = (stored_rows("posts"), stored_rows("stars"))
+  expect rejoin_line(asker, id) fails e and e.message == why
+  expect (stored_rows("posts"), stored_rows("stars")) == rows
+}
+
+test "I come back as if I'd never left, as often as I like, and nobody is emailed" {
+  play(() => {
+    Queue { ann, bo, cy, lamp, .. } = lamp_queue()
+    (line, since) = (ann.send(Server.askers.line(lamp)), checkpoint())
+    leave_line(bo, lamp)
+    expect named_in_list(ann) == "cy" and line_of(ann, lamp) == "bo 0 (passed), cy 0, di 0"
+    old_screen = candidate(ann, lamp)
+
+    wait(1m)
+    rejoin_line(bo, lamp)
+    expect line_of(ann, lamp) == "bo 0, cy 0, di 0" and ahead_of(cy, lamp) == 1
+    expect ann.send(Server.askers.line(lamp)) == line and line[0].note == "For my desk"
+    expect ann.send(Server.offers.offer(old_screen)) fails e
+      and e.message == "They aren't next in line."
+
+    leave_line(bo, lamp)
+    kill()
+    start([])
+    rejoin_line(bo, lamp)
+    expect ann.send(Server.askers.line(lamp)) == line
+    expect ["ann", "bo", "cy", "di"].flat_map(name => headlines(name, since)).is_empty()
+  })
+}
+
+test "an offer stays with its holder when someone rejoins above them" {
+  is_picked_up = each(false, true)
+  play(() => {
+    Queue { ann, bo, cy, di, lamp } = lamp_queue()
+    leave_line(bo, lamp)
+    offer_next(ann, lamp)
+    ann.send(Server.messages.send(lamp, candidate(ann, lamp).value.asker_id, "Any time"))
+    (handover, request) =
+      (ann.send(Server.offers.handover(lamp)), cy.send(Server.requests.mine(lamp)))
+
+    wait(1h)
+    rejoin_line(bo, lamp)
+    expect ann.send(Server.offers.handover(lamp)) == handover
+    expect cy.send(Server.requests.mine(lamp)) == request and request?.held_until is not none
+    expect [bo, cy, di].map(it => sees_address(it, lamp)) == [false, true, false]
+    expect bo.send(Server.messages.for_post(lamp)) is none
+    expect cy.send(Server.messages.for_post(lamp))?.messages.size == 1
+    expect line_of(ann, lamp) == "bo 0, cy 0, di 0" and named_in_list(ann) == "cy"
+    expect ann.send(Server.askers.line(lamp)).map(it => it.standing)
+      == [:waiting, :offered, :waiting]
+    expect ahead_of(bo, lamp) == 1 and ahead_of(di, lamp) == 2
+
+    if is_picked_up {
+      ann.send(Server.offers.record_pickup(candidate(ann, lamp)))
+      expect named_in_list(ann) == "cy"
+      expect bo.send(Server.requests.mine(lamp))?.standing == :went_to_another
+    } else {
+      cy.send(Server.offers.pass(lamp, Seen.of(:offered)))
+      expect named_in_list(ann) == "bo" and ahead_of(bo, lamp) == 0
+    }
+  })
+}
+
+test "my gifts count as they are when I'm back" {
+  play(() => {
+    (Queue { ann, bo, lamp, .. }, ed) = (lamp_queue(), joined("ed"))
+    leave_line(bo, lamp)
+    desk = give(ed, "Desk")
+    ask_for(bo, desk)
+    wait_for_closing()
+    offer_next(ed, desk)
+    rejoin_line(bo, lamp)
+    expect line_of(ann, lamp) == "cy 0, di 0, bo 1"
+  })
+}
+
+test "an item with nobody in line is ready to offer again, unless it has been posted again" {
+  is_posted_first = each(false, true)
+  play(() => {
+    Queue { ann, bo, cy, di, lamp } = lamp_queue()
+    for asker in [bo, cy, di] { leave_line(asker, lamp) }
+    expect ann.send(Server.activity.my_giveaways())[0].status is :unclaimed
+    reposting = Server.posts.repost(lamp, Clock.now() + 2h)
+    if is_posted_first {
+      again = ann.send(reposting)
+      expect_refusal(cy, lamp, "This post has been withdrawn.")
+      expect_refusal(cy, again, "You haven't asked for this.")
+      expect ann.send(Server.posts.one(again)).request_count == 0
+    } else {
+      rejoin_line(cy, lamp)
+      expect ann.send(Server.activity.my_giveaways())[0].status is :ranked
+      expect listed(ann) == ["Lamp to cy"]
+      expect ann.send(reposting) fails e
+        and e.message == "You can post it again if it closes and nobody takes it."
+    }
+  })
+}
+
+test "Offer everything offers nothing if someone has rejoined ahead of whom it showed" {
+  play(() => {
+    Queue { ann, bo, lamp, .. } = lamp_queue()
+    leave_line(bo, lamp)
+    seen = shown_to(ann)
+    expect listed(ann) == ["Lamp to cy"]
+    rejoin_line(bo, lamp)
+    expect ann.send(Server.clear_out.confirm(seen)) fails e and e.message == has_changed
+    expect offer_count(ann) == 0 and listed(ann) == ["Lamp to bo"]
+  })
+}
+
+const turned_down = "You turned down the offer, so you can't rejoin."
+
+table Ending      | refusal: Str {
+  declines        | turned_down
+  is_moved_on     | "The giver moved on from you, so you can't rejoin."
+  declines_second | turned_down
+  picked_up       | "This has already been picked up."
+  withdrawn       | "This post has been withdrawn."
+  removed         | "An organizer has removed this post."
+}
+
+// Ends Bo's chance of the lamp.
+fn Queue.play_out(self, ending: Ending) {
+  if ending is not :declines | :is_moved_on { leave_line(@bo, @lamp) }
+  if ending is :declines_second { rejoin_line(@bo, @lamp) }
+  match ending {
+    :declines | :declines_second => {
+      offer_next(@ann, @lamp)
+      @bo.send(Server.offers.pass(@lamp, Seen.of(:offered)))
+    }
+    :is_moved_on => {
+      offer_next(@ann, @lamp)
+      wait(24h)
+      @ann.send(Server.offers.move_on(candidate(@ann, @lamp)))
+    }
+    :picked_up => hand_over(@ann, @lamp)
+    :withdrawn => @ann.send(Server.posts.withdraw(@lamp, Seen.of(:ranked)))
+    :removed => take_down(signed_in("admin"), @lamp, "Unsafe")
+  }
+}
+
+test "I can't rejoin after having the offer, or once the post is finished" {
+  ending = each(Ending.all)
+  play(() => {
+    queue = lamp_queue()
+    queue.play_out(ending)
+    expect_refusal(queue.bo, queue.lamp, ending.refusal)
+  })
+}
+
+test "nobody else puts me back, and nobody rejoins a line that they haven't left" {
+  play(() => {
+    Queue { ann, bo, cy, lamp, .. } = lamp_queue()
+    leave_line(bo, lamp)
+    for other in [ann, invited("olga", :organizer).0, joined("ed")] {
+      expect_refusal(other, lamp, "You haven't asked for this.")
+    }
+
+    expect_refusal(cy, lamp, "You're already in this line.")
+    crib = give(ann, "Crib")
+    ask_for(bo, crib)
+    expect_refusal(bo, crib, "There's no line until the post closes.")
+  })
+}
+
+test "someone who left before this release is still shown as passed, and can't rejoin" {
+  (names, at) = (["bo", "cy", "di"], Moment.epoch())
+  line = List.filled_by(3, i => Place { asker_id: names[i], has_star: false, gifts: 0, number: i })
+  item = Item { title: "Lamp" }
+  var lamp = Post { giver_id: "ann", item, posted_at: at, closes_at: at, stage: :ranked, line }
+  lamp.exits["bo"] = :passed
+  var db = State {}
+  db.posts.insert("lamp", lamp)
+  for number, name in names {
+    db.requests.insert(("lamp", name), Request { note: "", asked_at: at, number })
+  }
+
+  var bo = saved_state.fake_tx("bo", at, 0), cy = saved_state.fake_tx("cy", at, 0)
+  expect rejoin(edit db, edit bo, "lamp", Seen.of(none)) fails calls.CallError(e)
+    and e.message
+      == "You can't rejoin, since you left before we recorded whether you had the offer."
+  offers.pass(edit db, edit cy, "lamp", Seen.of(:waiting))
+  rejoin(edit db, edit cy, "lamp", Seen.of(none))
+  expect db.posts.get("lamp") == lamp
+  expect lamp.standing_of("bo") is :passed and not lamp.may_rejoin("bo")
+}
+
+test "if I rejoin just as the giver posts it again, only one of the two happens" {
+  play(() => {
+    Queue { ann, bo, cy, di, lamp } = lamp_queue()
+    for asker in [bo, cy, di] { leave_line(asker, lamp) }
+    racing = [
+      cy.new_call(Server.rejoining.rejoin(lamp, Seen.of(none))),
+      ann.new_call(Server.posts.repost(lamp, Clock.now() + 2h)),
+    ]
+
+    simulate(only: [], () => {
+      worked = tasks.map_index(2, i => racing[i].send().status() == 200)
+      expect worked[0] != worked[1]
+      expect ann.send(Server.posts.one(lamp)).status == if worked[0] { :ranked } else { :withdrawn }
+    })
+  })
+}
+
+test "if I rejoin just as it's offered to the next, I'm back, and any offer stands" {
+  play(() => {
+    Queue { ann, bo, cy, lamp, .. } = lamp_queue()
+    leave_line(bo, lamp)
+    racing = [
+      bo.new_call(Server.rejoining.rejoin(lamp, Seen.of(none))),
+      ann.new_call(Server.offers.offer(candidate(ann, lamp))),
+    ]
+
+    simulate(only: [], () => {
+      worked = tasks.map_index(2, i => racing[i].send().status() == 200)
+      expect worked[0] and not sees_address(bo, lamp) and sees_address(cy, lamp) == worked[1]
+      expect ahead_of(bo, lamp) == if worked[1] { 1 } else { 0 }
+    })
+  })
+}
+
+// ## Stars
+
+test "my star comes back with me" {
+  play(() => {
+    Queue { ann, bo, di, lamp, .. } = lamp_queue(has_di_starred: true)
+    leave_line(di, lamp)
+    to_bo = candidate(ann, lamp)
+    expect starred_title(di) is none
+    wait(1m)
+    rejoin_line(di, lamp)
+    expect line_of(ann, lamp) == "di 0 (starred), bo 0, cy 0"
+    expect di.send(Server.activity.my_requests())[0].has_star and starred_title(di) == "Lamp"
+    expect ann.send(Server.offers.offer(to_bo)) fails e and e.message == "They aren't next in line."
+    offer_next(ann, lamp)
+    expect sees_address(di, lamp) and not sees_address(bo, lamp)
+  })
+}
+
+// The asker leaves the lamp's line, and puts their star on Ann's new desk. Returns its id.
+fn Queue.leave_for_desk(self, asker: TestClient) -> Text {
+  leave_line(asker, @lamp)
+  desk = give(@ann, "Desk")
+  ask_for(asker, desk)
+  put_star(asker, desk)
+  desk
+}
+
+test "rejoining takes my star back from a post that's still open, if I was shown that" {
+  play(() => {
+    queue = lamp_queue(has_di_starred: true)
+    (Queue { ann, di, lamp, .. }, desk) = (queue, queue.leave_for_desk(queue.di))
+    expect di.send(Server.rejoining.rejoin(lamp, Seen.of(none))) fails e
+      and e.message == "Your star has moved since you saw it. Try again."
+    expect starred_title(di) == "Desk"
+    rejoin_line(di, lamp)
+    wait_for_closing()
+    expect line_of(ann, lamp) == "di 0 (starred), bo 0, cy 0" and line_of(ann, desk) == "di 0"
+  })
+}
+
+fn held_on(title: Str) -> Text {
+  "You'd rejoin with your star, but it stays on “{title}” until that's decided, or you leave its line."
+}
+
+test "I can't rejoin with my star while it's held in another line" {
+  is_picked_up = each(false, true)
+  play(() => {
+    queue = lamp_queue(has_di_starred: true)
+    (Queue { ann, di, lamp, .. }, desk) = (queue, queue.leave_for_desk(queue.di))
+    wait_for_closing()
+    expect_refusal(di, lamp, held_on("Desk"))
+    if is_picked_up {
+      offer_next(ann, desk)
+      expect_refusal(di, lamp, held_on("Desk"))
+      ann.send(Server.offers.record_pickup(candidate(ann, desk)))
+    } else {
+      leave_line(di, desk)
+    }
+
+    rejoin_line(di, lamp)
+    expect line_of(ann, lamp).starts_with("di {if is_picked_up { 1 } else { 0 }} (starred), ")
+    expect starred_title(di) == "Lamp"
+    if not is_picked_up { expect_refusal(di, desk, held_on("Lamp")) }
+  })
+}
+
+test "if my star wasn't there at closing, rejoining leaves it where it is" {
+  has_desk_closed = each(false, true)
+  play(() => {
+    queue = lamp_queue()
+    _ = queue.leave_for_desk(queue.di)
+    if has_desk_closed { wait_for_closing() }
+    rejoin_line(queue.di, queue.lamp)
+    expect line_of(queue.ann, queue.lamp) == "bo 0, cy 0, di 0"
+    expect starred_title(queue.di) == "Desk"
+  })
+}
+
+test "if I rejoin two starred lines at once, I'm back in just one" {
+  play(() => {
+    queue = lamp_queue(has_di_starred: true)
+    (di, ids) = (queue.di, [queue.lamp, queue.leave_for_desk(queue.di)])
+    wait_for_closing()
+    leave_line(di, ids[1])
+    racing = ids.map(id => di.new_call(Server.rejoining.rejoin(id, Seen.of(none))))
+    simulate(only: [], () => {
+      worked = tasks.map_index(2, i => racing[i].send().status() == 200)
+      expect worked[0] != worked[1]
+      expect starred_title(di) == if worked[0] { "Lamp" } else { "Desk" }
+    })
+  })
+}
