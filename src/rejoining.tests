@@ -1,4 +1,5 @@
 import tasks
+import test_tabs { css }
 import server/saved_state
 import server/scenarios { TestClient, checkpoint, kill, start, stored_rows, wait }
 import ../share/item { Item }
@@ -360,5 +361,110 @@ test "if I rejoin two starred lines at once, I'm back in just one" {
       expect worked[0] != worked[1]
       expect starred_title(di) == if worked[0] { "Lamp" } else { "Desk" }
     })
+  })
+}
+
+// ## Through the page
+
+test "a neighbor leaves, rejoins behind an offer, and sees it go to another home" with test_tabs {
+  play(() => {
+    Queue { ann, bo, di, lamp, .. } = lamp_queue()
+    (tab, giving) = (bo.open_tab("/posts/{lamp}"), ann.open_tab("/giving"))
+    expect not tab.is_visible("Rejoin the line")
+    tab.click("Leave the line")
+    expect tab.is_visible(
+      "You can rejoin until the item is gone. Passing doesn't count against you."
+    )
+
+    tab.click("Give it up")
+    wait(4s)
+    expect tab.is_visible("You left this line") and giving.is_visible("3 requests · cy is next")
+
+    offer_next(ann, lamp)
+    wait(4s)
+    tab.click("Rejoin the line")
+    wait(4s)
+    expect tab.is_visible("1 neighbor ahead of you") and not tab.is_visible("Rejoin the line")
+    expect tab.texts(css(".people .badge")) == ["Offered"]
+    expect not tab.received_text().contains("Elm Street")
+    expect bo.open_tab("/requests").is_visible("From ann · 1 neighbor ahead of you")
+    expect di.open_tab("/requests").is_visible("From ann · 2 neighbors ahead of you")
+    expect giving.is_visible("3 requests · Offered to cy")
+    expect ann.open_tab("/posts/{lamp}").is_visible("You've offered it to cy")
+
+    ann.send(Server.offers.record_pickup(candidate(ann, lamp)))
+    wait(4s)
+    expect giving.is_visible("3 requests · Went to cy")
+    expect tab.is_visible("This one went to another home")
+  })
+}
+
+test "there's no button after having the offer, or once the post is finished" with test_tabs {
+  ending = each(Ending.all)
+  play(() => {
+    queue = lamp_queue()
+    queue.play_out(ending)
+    tab = queue.bo.open_tab("/posts/{queue.lamp}")
+    expect not tab.is_visible("Rejoin the line")
+    expect tab.is_visible(match ending {
+      :declines | :declines_second | :picked_up => "You passed on this"
+      :is_moved_on => "It wasn't picked up, so ann moved on"
+      :withdrawn | :removed => ending.refusal
+    })
+  })
+}
+
+test "an offer that comes while I'm leaving isn't turned down under the wrong warning"
+    with test_tabs {
+  has_page_heard = each(false, true)
+  play(() => {
+    Queue { ann, bo, lamp, .. } = lamp_queue()
+    tab = bo.open_tab("/posts/{lamp}")
+    tab.click("Leave the line")
+    offer_next(ann, lamp)
+    if not has_page_heard { tab.click("Give it up") }
+    wait(10s)
+    expect sees_address(bo, lamp) and not tab.is_visible("Give it up")
+    tab.click("I no longer need it")
+    expect tab.has_text(css("dialog"), "It goes to the next in line, and you can't rejoin.")
+  })
+}
+
+test "the page says what rejoining does with my star" with test_tabs {
+  play(() => {
+    queue = lamp_queue(has_di_starred: true)
+    (di, lamp, panel) = (queue.di, queue.lamp, css(".panel"))
+    tab = di.open_tab("/posts/{lamp}")
+    tab.click("Leave the line")
+    expect tab.has_text(css("dialog"), "so you can't while it's held in another line.")
+    tab.click("Give it up")
+    expect tab.is_visible("You'd come back with your star.")
+    tab.click("Rejoin the line")
+    expect di.open_tab("/requests").texts(css(".stats .star dd")) == ["Lamp"]
+
+    desk = queue.leave_for_desk(di)
+    tab.reload()
+    expect tab.has_text(panel, "which is now on Desk. Rejoining takes it off that request.")
+    tab.click("Rejoin the line")
+    expect tab.is_visible("You're next in line") and starred_title(di) == "Lamp"
+
+    leave_line(di, lamp)
+    put_star(di, desk)
+    wait_for_closing()
+    wait(4s)
+    expect tab.has_text(panel, "which is now on Desk. It stays there until that's decided")
+    expect tab.is_disabled("Rejoin the line")
+  })
+}
+
+test "a rejoining whose reply is lost is made once, with no complaint" with test_tabs {
+  play(() => {
+    Queue { bo, lamp, .. } = lamp_queue()
+    leave_line(bo, lamp)
+    tab = bo.open_tab("/posts/{lamp}")
+    tab.set_network(:lost_reply(1))
+    tab.click("Rejoin the line")
+    wait(45s)
+    expect tab.is_visible("You're next in line") and not tab.has_text(css("body"), "already in")
   })
 }

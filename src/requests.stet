@@ -17,6 +17,8 @@ pub data MyRequest {
   standing: Standing,
   ahead: Int,
   held_until: Moment?,
+  has_star_in_line: Bool,
+  may_rejoin: Bool,
 }
 
 export query mine(user: User, db: State, id: Text) -> MyRequest? {
@@ -28,6 +30,8 @@ export query mine(user: User, db: State, id: Text) -> MyRequest? {
     standing: post.standing_of(user.id),
     ahead: lines.count_ahead_of(db, post, user.id),
     held_until: if post.is_offered_to(user.id) { post.held_until() } else { none },
+    has_star_in_line: post.has_star_in_line(user.id),
+    may_rejoin: post.may_rejoin(user.id),
   }
 }
 

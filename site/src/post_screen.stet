@@ -106,7 +106,7 @@ view NeighborPanels(post: PostPage, request: MyRequest?, star: Star?) {
       <OpenRequest id={post.id} request={mine}/>
       <StarBox id={post.id} star={star}/>
     }
-    (some(mine), _) => <StandingPanel post={post} request={mine}/>
+    (some(mine), _) => <StandingPanel post={post} request={mine} star={star}/>
     (none, _) => {
       <Panel icon={icons.leaf} heading="This is no longer taking requests">
         <a href="/">"See what else is on the board"</a>

@@ -31,6 +31,9 @@ view HowItWorksScreen() at "/how-it-works" in Shell {
     <Question question="Can my place change?">
       "Yes. Offers count as gifts, so places can change while a line waits for an offer, and you aren't emailed when they do. An offer fixes its own line until it ends, and you never lose one because someone's gifts have changed."
     </Question>
+    <Question question="Can I rejoin a line that I left?">
+      "Yes, until the item is gone, unless you turned down its offer or the giver moved on from you. You come back as if you'd never left, though an offer that's running stays with its holder. If your star was there, it comes back with you, so you can't rejoin while it's held in another line."
+    </Question>
     <Question question="What if I'm giving away a lot at once?">
       "Use Offer everything, in My giveaways. It shares your items out by the same rules, and shows you who would get what before you confirm."
     </Question>
