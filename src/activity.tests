@@ -65,3 +65,15 @@ test "a newcomer's lists say how to begin" {
     expect tab.has_text(css(".empty"), "You haven't posted anything yet.")
   })
 }
+
+test "on a phone, a row's badges come right under its words" {
+  play(() => {
+    Street { ann, bo, .. } = busy_street()
+    for tab in [bo.open_tab("/requests"), ann.open_tab("/giving")] {
+      tab.resize(390, 800)
+      (lines, badges) = (tab.bounding_boxes(css("li small")), tab.bounding_boxes(css(".badges")))
+      expect lines.size == 4 and badges.size == 4
+      for i, line in lines { expect (badges[i].y - line.y - line.height).abs() < 1.0 }
+    }
+  })
+}

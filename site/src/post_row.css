@@ -11,4 +11,7 @@ small { white-space: normal; overflow-wrap: anywhere }
 @media (width < 36rem) {
   li { grid-template-columns: auto minmax(0, 1fr); row-gap: 0 }
   .badges { grid-column: 2 }
+
+  /* The picture is taller than a short title's words, and mustn't push the badges down. */
+  .thumb { grid-row: span 2 }
 }

@@ -4,12 +4,14 @@ import ./picture { Picture }
 // A post in a list. `children` is the line under its title.
 pub view PostRow(post: Summary, badges: view(), children: view()) {
   <li>
-    <Picture
-      id={post.id}
-      photo_version={post.photo_version}
-      category={post.category}
-      is_small={true}
-    />
+    <div class="thumb">
+      <Picture
+        id={post.id}
+        photo_version={post.photo_version}
+        category={post.category}
+        is_small={true}
+      />
+    </div>
     <div class="words">
       <a href="/posts/{post.id}">{post.title}</a>
       <small class="muted">
