@@ -18,6 +18,7 @@ import ./offers
 import ./people { invited }
 import ./pickups
 import ./posts
+import ./rejoining { rejoin_line }
 import ./requests
 import ./sharing { Pairing }
 import ./stars
@@ -41,6 +42,7 @@ type Action =
   | offer_everything
   | message
   | pass
+  | rejoin
   | move_on
   | record_pickup
   | withdraw
@@ -54,15 +56,16 @@ type Action =
 
 data ModelPlace { person: Int, has_star: Bool, gifts: Int, asked: Int }
 
-// `queue` is in the order of asking until the post closes. It's then ranked, and people leave it
-// for `decided`. `line` is the one that's shown, and `fixed_line` the one from closing or the last
-// offer.
+// `queue` is in the order of asking until the post closes. It's then ranked, with any offer's
+// holder first, and people leave it for `decided`. `line` is the one that's shown, and `fixed_line`
+// the one from closing or the last offer.
 data ModelPost {
   title: Text,
   giver: Int,
   closing_round: Int,
   queue: List<Int> = [],
   decided: Map<Int, Standing> = Map(),
+  left_while_waiting: Set<Int> = Set(),
   starred_by: List<Int> = [],
   line: List<ModelPlace> = [],
   fixed_line: List<ModelPlace> = [],
@@ -106,6 +109,23 @@ fn ModelPost.leave(edit self, person: Int, outcome: Standing?) {
   @queue.retain(it => it != person)
   @starred_by.retain(it => it != person)
   if outcome is some(standing) { @decided[person] = standing }
+}
+
+fn ModelPost.may_rejoin(self, person: Int) -> Bool {
+  @ending is none and @left_while_waiting.has(person)
+}
+
+fn ModelPost.had_star_at_closing(self, person: Int) -> Bool {
+  @line.any(place => place.person == person and place.has_star)
+}
+
+fn ModelPost.rejoin(edit self, person: Int) {
+  holder = @queue.first_where(it => @is_offered_to(it))
+  _ = @decided.swap_remove(person)
+  _ = @left_while_waiting.swap_remove(person)
+  if @had_star_at_closing(person) { @starred_by.push(person) }
+  @queue = @line.map(place => place.person).filter(it => not @decided.has(it))
+  @queue.sort_by(it => it != holder)
 }
 
 fn ModelPost.finish(edit self, ending: Status, outcome: Standing) {
@@ -169,6 +189,7 @@ fn Model.allows(self, action: Action, person: Int, index: Int) -> Bool {
     :offer_everything => not @posts_to_offer(person).is_empty()
     :message => post.is_in_offer(person)
     :pass => not post.is_open and has_asked
+    :rejoin => post.may_rejoin(person) and not (post.had_star_at_closing(person) and is_star_held)
     :move_on => is_giver and post.offer_round is some(round) and @round >= round + 2
     :record_pickup => is_giver and post.status() is :offered
     :withdraw => is_giver and post.ending is none
@@ -181,7 +202,7 @@ fn Model.allows(self, action: Action, person: Int, index: Int) -> Bool {
 }
 
 fn Model.carry_out(edit self, action: Action, person: Int, index: Int) {
-  if action is :star {
+  if action is :star or (action is :rejoin and @posts[index].had_star_at_closing(person)) {
     for edit other in @posts { other.starred_by.retain(it => it != person) }
   }
 
@@ -206,7 +227,11 @@ fn Model.carry_out(edit self, action: Action, person: Int, index: Int) {
       post.fixed_line = post.line
     }
     :message => post.message_count += 1
-    :pass => post.leave(person, :passed)
+    :pass => {
+      if not post.is_offered_to(person) { post.left_while_waiting.add(person) }
+      post.leave(person, :passed)
+    }
+    :rejoin => post.rejoin(person)
     :move_on => post.leave(post.queue[0], :missed)
     :record_pickup => {
       @gifts[post.queue[0]] += 1
@@ -298,6 +323,7 @@ fn World.send(edit self, action: Action, person: Int, index: Int) {
     :offer_everything => client.send(Server.clear_out.confirm(Seen.of(@pairings(person))))
     :message => client.send(Server.messages.send(id, asker_id, "Hello"))
     :pass => client.send(Server.offers.pass(id, Seen.of(post.standing(person) else :waiting)))
+    :rejoin => rejoin_line(client, id)
     :move_on => client.send(Server.offers.move_on(candidate))
     :record_pickup => client.send(Server.offers.record_pickup(candidate))
     :withdraw => client.send(Server.posts.withdraw(id, Seen.of(post.status())))
@@ -359,6 +385,10 @@ fn World.compare_post(self, post: ModelPost, id: Str) {
     == post.line.map(place => (place.has_star, place.gifts))
   next = if post.is_open { none } else { post.queue.first().map(person => @people[person].id) }
   expect giver.send(Server.offers.handover(id))?.candidate.asker_id == next
+
+  listed = giver.send(Server.activity.my_giveaways()).first_where(row => row.post.id == id)
+  named = if post.is_open { none } else { post.recipient() else post.queue.first() }
+  if named is some(person) { expect listed?.neighbor == names[person] }
 }
 
 fn World.compare_view_of(self, person: Int) {
@@ -377,6 +407,10 @@ fn World.compare_view_of(self, person: Int) {
     if post.standing(person) == :waiting {
       ahead = post.queue.find(person).map(position => Int(position))
       expect request?.ahead == ahead and client.send(Server.requests.mine(id))?.ahead == ahead
+    }
+
+    if post.standing(person) is not none and post.status() is not :withdrawn | :removed {
+      expect client.send(Server.requests.mine(id))?.may_rejoin == post.may_rejoin(person)
     }
 
     sees_address = post.is_offered_to(person) or (person == post.giver and post.ending is none)
@@ -500,8 +534,34 @@ test "the two agree after each step of two clear-outs that close together" {
   })
 }
 
+test "the two agree after each step while neighbors leave, move their stars and rejoin" {
+  set_time_limit(5m)
+  seed = each(0..6)
+  actions = [Action.pass, :pass, :pass, :rejoin, :rejoin, :star, :star, :offer, :record_pickup]
+  play(() => {
+    var world = new_world(), rng = random.new(seed), rejoinings = 0
+    for round in 0..6 {
+      world.give("Thing {round}", ann)
+      for action in [Action.ask, :star] { world.let_everyone_try(action, round) }
+      for _ in 0..12 {
+        action = actions[rng.below(actions.size)]
+        (person, index) = world.model.choose_target(action, true, edit rng)
+        if not world.act(action, person, index) { continue }
+        if action is :rejoin { rejoinings += 1 }
+        world.compare()
+      }
+
+      world.end_round()
+    }
+
+    expect rejoinings >= 3
+    for index in 0..6 { world.let_everyone_try(:rejoin, index) }
+    world.compare()
+  })
+}
+
 // How far the lamp has got, in order.
-type Progress = open | ranked | offered | overdue | moved_on | unclaimed
+type Progress = open | ranked | offered | overdue | left | rejoined | moved_on | unclaimed
 
 const bo = 1
 const cy = 2
@@ -520,6 +580,8 @@ fn world_with_lamp(progress: Progress) -> World {
       :open => {}
       :ranked | :overdue => for _ in 0..2 { world.end_round() }
       :offered => expect world.act(:offer, ann, 0) and world.act(:message, cy, 0)
+      :left => expect world.act(:pass, bo, 0)
+      :rejoined => expect world.act(:rejoin, bo, 0)
       :moved_on => expect world.act(:move_on, ann, 0)
       :unclaimed => expect world.act(:pass, bo, 0)
     }
