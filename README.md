@@ -2,7 +2,7 @@
 
 A neighborhood giveaway board where each item goes to someone who needs it or has received little, however late they saw the post.
 
-Neighbors post things, with a photo and a closing time, and others ask for them. Everyone has one star for the request that matters most. After closing, the askers are ranked by star, then fewest gifts, then who asked first. Offers count as gifts, so a line moves while it waits for one. The giver offers the item down that line, or shares out a whole clear-out with Offer everything, then arranges a time by message and records the pickup. Email tells people when it's their turn, and organizers remove unsuitable posts and strike out wrong pickups. [NOTES.md](NOTES.md) has the rules in full.
+Neighbors post things, with a photo and a closing time, and others ask for them. Everyone has one star for the request that matters most. After closing, the askers are ranked by star, then fewest gifts, then who asked first. Offers count as gifts, so a line moves while it waits for one. Someone who leaves a line while waiting can rejoin it. The giver offers the item down that line, or shares out a whole clear-out with Offer everything, then arranges a time by message and records the pickup. Email tells people when it's their turn, and organizers remove unsuitable posts and strike out wrong pickups. [NOTES.md](NOTES.md) has the rules in full.
 
 ## Starting it
 
@@ -22,6 +22,7 @@ The rules permit each of these.
 - **A giver can record a pickup that didn't happen.** It counts until an organizer strikes it out, and offers that were made meanwhile stand. If the post has been removed, its recipient can't report it, and has to reach an organizer some other way.
 - **A giver can withdraw after seeing the line,** and post the same thing afresh until they like who's first. Removing a withdrawn post doesn't remove a newer one of the same item.
 - **A giver chooses when to offer.** They can wait for a line to move their way, or offer their items singly in an order that suits a friend.
+- **Leaving a line costs nothing.** Someone can step out until a friend behind them has the offer, or use their star on another post, and then come back with it. Nobody is emailed when they do, so a giver may not notice that an item is wanted again.
 - **A total can give a hint.** A post's status is public, so someone who sees a count change just as a post is offered can guess that the two go together. A count that drops may likewise hint at a strike-out.
 - **Organizers are trusted.** They see who reported their own post, and can dismiss that. They can strike out a friend's real pickup. A strike-out or a removal can't be undone, so disabling the wrong account ends its posts for good.
 - **A giver can go quiet.** Stars then stay in their lines until each asker leaves, and whoever has the offer still sees the address, and has it counted as a gift until they pass. So it is with accounts that were disabled before disabling removed posts. An organizer can remove those posts, or enable the account and disable it again.
@@ -36,10 +37,11 @@ The proofs take Stet's store, its sign-in and the machine's clock on trust, and 
 ### Saved data
 These hold for every mutation and job, and are also checked as each change is saved.
 
-- **Stars.** Your star never counts in two lines at once. You can put it only on your own request, before closing, and it comes back if you take that request back. From closing until that request is decided, it can't move.
+- **Stars.** Your star never counts in two lines at once. You can put it only on your own request, before closing or as you rejoin a line that has it, and it comes back if you take that request back. From closing until that request is decided or you leave its line, it can't move.
 - **Who is in a line.** It has everyone who asked, once each, and nobody else, with their real star and gift count when it was made. Its people, their stars and who asked first never change.
 - **Ranking.** A line goes by star, fewest gifts and request order, in that order. It isn't made before the closing time, and only a new offer saves another order or other counts, so a running offer and a finished post keep theirs. No request is added, changed or taken back after that time, or once the line is made, even if the clock is set back. None jumps ahead of an earlier one, and each keeps the time when it was made.
-- **Offers.** Only the giver makes one, and only to the first who is still in the line that's saved with it. It ends only if its holder leaves the line or its post is finished, so no change in anyone's gifts ends it or moves its address. You leave a line only by passing, or when the giver moves on after 24 hours, and the record of which it was never changes. Only whoever has the offer can be recorded as picking the item up, and the pickup's time is when it was recorded.
+- **Offers.** Only the giver makes one, and only to the first who is still in the line that's saved with it. It ends only if its holder leaves the line or its post is finished, so no change in anyone's gifts ends it or moves its address. You leave a line only by giving up your place, or when the giver moves on after 24 hours. The record says which it was, and whether you had the offer, and is never rewritten. Only whoever has the offer can be recorded as picking the item up, and the pickup's time is when it was recorded.
+- **Rejoining.** Only you put yourself back in a line, and only if you left it while waiting and its post is unfinished. An exit that was saved before rejoining was added is never undone. A change that puts someone back leaves that post's offer as it was, with the same holder and time.
 - **Gifts.** A recorded pickup is never lost or changed, even if its post is removed. Only an organizer who isn't its recipient strikes it out, and that's never undone or reworded.
 - **Reports.** Only an organizer ends one. Posting an item again moves all of its reports to the new post. Withdrawing a post, recording its pickup and striking that out end none, even if an organizer does it.
 - **Posts.** Only the giver edits or withdraws one, and only an organizer removes one. It closes between an hour and 30 days after it's made, and that time never changes. A finished post stays finished, though it can still be removed. A removal is never undone or reworded.
@@ -48,12 +50,13 @@ These hold for every mutation and job, and are also checked as each change is sa
 A new release checks the rows that it starts with, and won't start if an address is missing, a finished post has an address or messages, or a star counts twice.
 
 ### Who is first
-These are about the functions that count, rank and offer.
+These are about the functions that count, rank, offer and rejoin.
 
 - **Your count** has one for each post that you hold the offer of, or picked up and haven't had struck out, even if it's been removed. No other post counts, and none counts twice.
 - **A line that's waiting for an offer** has its saved people and stars, in order of the counts as they are now. Any other line is as it was saved.
 - **The step that makes an offer,** singly or for Offer everything, succeeds only if nobody who is still waiting outranks that person, by the counts at that moment. It saves those counts in its line, and changes no other post.
 - **A confirmation of Offer everything** that succeeds offers each post in the list that it was sent to the person in that list, and changes no other row of the board's. That one which fails saves nothing is the store's doing.
+- **The step that rejoins a line** puts you back, with your star if it was there at closing, and changes nothing else of the board's. Nobody gains or loses any address by it, and if it's refused, nothing changes.
 
 ### Secrets
 - **The address** can be opened only for the signed-in user, and only if they're the giver or have the offer. Both of those do get it. The compiler lets only three exports ask for it, to show it, edit it and post the item again. So no list, job or email can. A new post's words are saved as they were given, so the address isn't copied into them.
@@ -64,14 +67,15 @@ These are about the functions that count, rank and offer.
 - **No query's reply or refusal depends on** an address, a message or a report that its caller may not see, or on where someone else's star is, apart from the copy in a closed line. This covers the queries that are listed in src/privacy.stet, and a test fails if that leaves out any but the organizers' list of people and two that read no rows. It doesn't cover mutations or timing. For your own conversation, just the point above is proved.
 
 ### What's accepted
-A server that refused everything would keep most of those rules. So it's also proved that the closing job ranks a post that's due, and that a giver can always record a pickup by whoever has the offer, or move on after 24 hours. An organizer can always strike out someone else's pickup, unless that's been done. The step that removes a disabled giver's posts takes all of their unfinished ones, with their addresses, messages and reports, and changes no other row of the board's.
+A server that refused everything would keep most of those rules. So it's also proved that the closing job ranks a post that's due, and that a giver can always record a pickup by whoever has the offer, or move on after 24 hours. If you left a line while waiting, you can always rejoin it until its post is finished, so long as any star that you had there isn't on another open request. An organizer can always strike out someone else's pickup, unless that's been done. The step that removes a disabled giver's posts takes all of their unfinished ones, with their addresses, messages and reports, and changes no other row of the board's.
 
 ## What's only checked or tested
 - That only you or an organizer can set your name, and that nobody makes over 300 posts in 30 days, are checked as each change is saved.
 - That the counts in an offer's line are true, whichever code made the offer, and that offers made together go in Offer everything's order, are checked as each change is saved.
-- Working out Offer everything's list is only tested. So are that the page confirms the list that it showed, that a list which still holds is accepted, and that all of its offers and emails follow or none, with crashes and a race. slow/largest_clear_out.py offers a full share of the longest posts to 200 neighbors. It takes an hour, so run it by hand.
-- That each screen agrees with the line about who is next and how many are ahead is only tested.
-- That the other valid steps are accepted is tested against a plain model. It covers asking, starring, offering singly and all at once, messaging, passing, moving on, picking up, withdrawing, removing, reposting, reporting, dismissing, striking out, and taking back a request or a star. It takes random steps, and also has everyone try each step at each stage. That the closing job runs on time is only tested too.
+- Working out Offer everything's list is only tested. So are that the page confirms the list that it showed, that a list which still holds is accepted, and that all of its offers and emails follow or none, with crashes and a race. slow/largest_clear_out.py offers a full share of the longest posts to 200 neighbors, who also leave a line and rejoin it. It takes an hour, so run it by hand.
+- That each screen agrees with the line about who is next and how many are ahead, and puts an offer's holder ahead of someone who has rejoined, is only tested.
+- That rejoining takes a star back from a post that's still open, once its owner has been shown that, is only tested. So are the button, the warnings, the reasons for a refusal, and that leaving and rejoining send no email.
+- That the other valid steps are accepted is tested against a plain model. It covers asking, starring, offering singly and all at once, messaging, passing, rejoining, moving on, picking up, withdrawing, removing, reposting, reporting, dismissing, striking out, and taking back a request or a star. It takes random steps, and also has everyone try each step at each stage. That the closing job runs on time is only tested too.
 - That disabling an account takes the step that removes its posts, and that all of it happens or none, are tested, with crashes and a race. test/largest_disabling.py disables a full share of the longest posts.
 - That no mutation gives a secret away, and that no route gives away a note, an email address, a strike-out or what makes up someone's count, is tested by playing a scene twice and changing only the secret. For the address, that's done while the post is open, ranked, offered, unclaimed, posted again and picked up, and after the giver has moved on. Each of those tests skips a few writes, and names them when it runs. The photo upload is tried only during an offer, and a password reset not at all.
 - That a withdrawn or removed post is kept out of lists and its photo is refused, that a line has the right names, and that a message has the right sender, are only tested.
