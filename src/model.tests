@@ -323,7 +323,10 @@ fn World.send(edit self, action: Action, person: Int, index: Int) {
     :offer_everything => client.send(Server.clear_out.confirm(Seen.of(@pairings(person))))
     :message => client.send(Server.messages.send(id, asker_id, "Hello"))
     :pass => client.send(Server.offers.pass(id, Seen.of(post.standing(person) else :waiting)))
-    :rejoin => rejoin_line(client, id)
+    :rejoin => {
+      star = if post.had_star_at_closing(person) { client.send(Server.stars.mine()) } else { none }
+      rejoin_line(client, id, star_to_move: star)
+    }
     :move_on => client.send(Server.offers.move_on(candidate))
     :record_pickup => client.send(Server.offers.record_pickup(candidate))
     :withdraw => client.send(Server.posts.withdraw(id, Seen.of(post.status())))

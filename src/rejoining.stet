@@ -8,10 +8,10 @@ import ./post { Post }
 import ./stars { Star }
 import ./state { State }
 
-// This may take their star from another request, so `seen` is where they thought that was.
+// `seen` is the star that they were told this would take from another request, if any.
 export mutation rejoin(edit db: State, edit tx: Tx, id: Text, seen: Seen<Star?>) {
   // The rules would all hold if nobody could ever rejoin.
-  claim if is_free_to_rejoin(old db, tx.user_id, id) { succeeds }
+  claim if is_free_to_rejoin(old db, tx.user_id, id) and seen.value is none { succeeds }
   claim if succeeds { only_puts_back(old db, db, tx.user_id, id) }
   claim if fails { identical(db, old db) }
   claim news.tell never called
@@ -25,7 +25,7 @@ export mutation rejoin(edit db: State, edit tx: Tx, id: Text, seen: Seen<Star?>)
 
   var post = access.own_request(db, tx.user_id, id).0
   check_may_rejoin(post, tx.user_id)
-  if post.has_star_in_line(tx.user_id) { stars.bring_back(edit db, tx, id, seen) }
+  stars.bring_back(edit db, tx, id, post, seen)
   _ = post.exits.swap_remove(tx.user_id)
   db.posts.put(id, post)
 }

@@ -26,8 +26,8 @@ pub fn leave_line(asker: TestClient, id: Str) {
   asker.send(Server.offers.pass(id, Seen.of(:waiting)))
 }
 
-pub fn rejoin_line(asker: TestClient, id: Str) {
-  asker.send(Server.rejoining.rejoin(id, Seen.of(asker.send(Server.stars.mine()))))
+pub fn rejoin_line(asker: TestClient, id: Str, star_to_move: Star? = none) {
+  asker.send(Server.rejoining.rejoin(id, Seen.of(star_to_move)))
 }
 
 data Queue { ann: TestClient, bo: TestClient, cy: TestClient, di: TestClient, lamp: Text }
@@ -302,10 +302,8 @@ test "rejoining takes my star back from a post that's still open, if I was shown
   play(() => {
     queue = lamp_queue(has_di_starred: true)
     (Queue { ann, di, lamp, .. }, desk) = (queue, queue.leave_for_desk(queue.di))
-    expect di.send(Server.rejoining.rejoin(lamp, Seen.of(none))) fails e
-      and e.message == "Your star has moved since you saw it. Try again."
-    expect starred_title(di) == "Desk"
-    rejoin_line(di, lamp)
+    expect_refusal(di, lamp, "Your star has moved since you saw it. Try again.")
+    rejoin_line(di, lamp, star_to_move: di.send(Server.stars.mine()))
     wait_for_closing()
     expect line_of(ann, lamp) == "di 0 (starred), bo 0, cy 0" and line_of(ann, desk) == "di 0"
   })
@@ -454,6 +452,19 @@ test "the page says what rejoining does with my star" with test_tabs {
     wait(4s)
     expect tab.has_text(panel, "which is now on Desk. It stays there until that's decided")
     expect tab.is_disabled("Rejoin the line")
+  })
+}
+
+test "a star that wasn't there at closing isn't mentioned, or in the way" with test_tabs {
+  play(() => {
+    queue = lamp_queue()
+    _ = queue.leave_for_desk(queue.di)
+    tab = queue.di.open_tab("/posts/{queue.lamp}")
+    wait_for_closing()
+    wait(4s)
+    expect not tab.has_text(css(".panel"), "star")
+    tab.click("Rejoin the line")
+    expect tab.is_visible("2 neighbors ahead of you") and starred_title(queue.di) == "Desk"
   })
 }
 

@@ -2,6 +2,7 @@
 import calls { Seen }
 import server/backend { Now, Tx, User }
 import ./access
+import ./post { Post }
 import ./requests
 import ./state { State }
 
@@ -35,20 +36,19 @@ export mutation take_off(edit db: State, edit tx: Tx, id: Text) {
   db.stars.remove(tx.user_id)
 }
 
-// Returns a star to the line that its owner is rejoining. A line's stars never change, and none may
-// count twice, so they can't rejoin while it's held in another.
-pub fn bring_back(edit db: State, tx: Tx, id: Str, seen: Seen<Star?>) {
-  if find(db, tx.user_id, tx.now) is some(star) {
-    if star.is_held {
-      fail calls.invalid(
-        "You'd rejoin with your star, but it stays on “{star.title}” until that's decided, or you leave its line."
-      )
-    }
-
-    seen.check_unchanged(star, message: has_moved)
+// For someone who is rejoining this post's line: if their star was there, it returns. A line's stars
+// never change, and none may count twice, so they can't rejoin while it's held in another.
+pub fn bring_back(edit db: State, tx: Tx, id: Str, post: Post, seen: Seen<Star?>) {
+  had_star = post.has_star_in_line(tx.user_id)
+  to_move = if had_star { find(db, tx.user_id, tx.now) } else { none }
+  if to_move is some(star) and star.is_held {
+    fail calls.invalid(
+      "You'd rejoin with your star, but it stays on “{star.title}” until that's decided, or you leave its line."
+    )
   }
 
-  if db.stars.get(tx.user_id) != id { db.stars.put(tx.user_id, id) }
+  seen.check_unchanged(to_move, message: has_moved)
+  if had_star and db.stars.get(tx.user_id) != id { db.stars.put(tx.user_id, id) }
 }
 
 fn check_not_held(star: Star) {
