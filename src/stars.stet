@@ -36,8 +36,8 @@ export mutation take_off(edit db: State, edit tx: Tx, id: Text) {
   db.stars.remove(tx.user_id)
 }
 
-// For someone who is rejoining this post's line: if their star was there, it returns. A line's stars
-// never change, and none may count twice, so they can't rejoin while it's held in another.
+// For someone who is rejoining this post's line: if their star was there, it returns. A line's
+// stars never change, and none may count twice, so they can't rejoin while it's held in another.
 pub fn bring_back(edit db: State, tx: Tx, id: Str, post: Post, seen: Seen<Star?>) {
   had_star = post.has_star_in_line(tx.user_id)
   to_move = if had_star { find(db, tx.user_id, tx.now) } else { none }
