@@ -1,6 +1,7 @@
 #!/usr/bin/env python3
-# Offers a full share of the longest posts at once, with 200 neighbors in each line. It takes an
-# hour, since no post closes sooner. Run `stet build` and then `slow/largest_clear_out.py tmp/main`.
+# Offers a full share of the longest posts at once, with 200 neighbors in each line, while the
+# first of them leaves and rejoins. It takes an hour, since no post closes sooner.
+# Run `stet build` and then `slow/largest_clear_out.py tmp/main`.
 import collections, datetime, json, os, re, socket, subprocess, sys, tempfile, time
 import urllib.request, uuid
 from concurrent.futures import ThreadPoolExecutor
@@ -59,12 +60,19 @@ def play():
             asker.call("requests/ask", id=id, seen={"item": ITEM}, note="")
 
     list(ThreadPoolExecutor(8).map(ask_for_all, askers))
+    askers[0].call("stars/place", id=ids[0], seen=None)
     time.sleep(closing - time.time())
     wait_for("closing", lambda: ann.call("activity/to_do")["giveaways"] == POSTS)
 
     assert len(ann.timed("activity/my_giveaways")) == POSTS
     assert len(askers[0].timed("activity/my_requests")) == POSTS
     assert len(ann.timed("askers/line", id=ids[0])) == ASKERS
+    for asker in askers[:-1]:
+        asker.call("offers/pass", id=ids[0], seen="waiting")
+    askers[-1].timed("offers/pass", id=ids[0], seen="waiting")
+    for asker in askers[2:]:
+        asker.call("rejoining/rejoin", id=ids[0], seen=None)
+    askers[1].timed("rejoining/rejoin", id=ids[0], seen=None)
     shown = ann.timed("clear_out/preview")
     ann.timed("clear_out/confirm", seen=[proposal["pairing"] for proposal in shown])
 
@@ -73,6 +81,10 @@ def play():
     assert offered == {proposal["pairing"]["post_id"]: proposal["name"] for proposal in shown}
     shares = collections.Counter(offered.values())
     assert len(offered) == POSTS and len(shares) == ASKERS and max(shares.values()) == 2
+
+    askers[0].timed("rejoining/rejoin", id=ids[0], seen=None)
+    assert askers[0].timed("requests/mine", id=ids[0])["ahead"] == 1
+    assert askers[0].call("stars/mine")["post_id"] == ids[0]
     wait_for("the emails", lambda: log().count("You've been offered something: ") == POSTS)
 
 
