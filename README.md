@@ -32,20 +32,22 @@ The rules permit each of these.
 - **A disabling has to fit in one change of 64 MiB.** By estimate, that's some 7,000 of the longest posts, or two years of one account's full share, all left unfinished. Past that, some have to be removed first. Offer everything has the same limit, and reaches it sooner if the lines are long. Past it, some have to be offered singly.
 
 ## What's proved
-The proofs take Stet's store, its sign-in and the machine's clock on trust, and say nothing of a call that panics.
+The proofs take Stet's store, its sign-in and the machine's clock on trust. They're about the server, and not the screens, and say nothing of a call that panics or runs out of time, memory or disk. They go by each account's role, and who may give out roles is only tested. A *plain neighbor* is one who isn't an organizer or an admin.
 
 ### Saved data
-These hold for every mutation and job, and are also checked as each change is saved.
+These hold for every change, whether a person or a job makes it, and are also checked as each one is saved.
 
 - **Stars.** Your star never counts in two lines at once. You can put it only on your own request, before closing or as you rejoin a line that has it, and it comes back if you take that request back. From closing until that request is decided or you leave its line, it can't move.
 - **Who is in a line.** It has everyone who asked, once each, and nobody else, with their real star and gift count when it was made. Its people, their stars and who asked first never change.
-- **Ranking.** A line goes by star, fewest gifts and request order, in that order. It isn't made before the closing time, and only a new offer saves another order or other counts, so a running offer and a finished post keep theirs. No request is added, changed or taken back after that time, or once the line is made, even if the clock is set back. None jumps ahead of an earlier one, and each keeps the time when it was made.
-- **Offers.** Only the giver makes one, and only to the first who is still in the line that's saved with it. It ends only if its holder leaves the line or its post is finished, so no change in anyone's gifts ends it or moves its address. You leave a line only by giving up your place, or when the giver moves on after 24 hours. The record says which it was, and whether you had the offer, and is never rewritten. Only whoever has the offer can be recorded as picking the item up, and the pickup's time is when it was recorded.
-- **Rejoining.** Only you put yourself back in a line, and only if you left it while waiting and its post is unfinished. An exit that was saved before rejoining was added is never undone. A change that puts someone back leaves that post's offer as it was, with the same holder and time.
-- **Gifts.** A recorded pickup is never lost or changed, even if its post is removed. Only an organizer who isn't its recipient strikes it out, and that's never undone or reworded.
+- **Ranking.** A line goes by star, fewest gifts and request order, in that order. It isn't made before the closing time. Only a new offer changes its saved order or counts, so a running offer and a finished post keep theirs.
+- **Requests.** None is added, changed or taken back after the closing time, or once the line is made, even if the clock is set back. Each keeps the time when it was made, and its place in the order of asking.
+- **Offers.** Only the giver makes one, and only to the first person who is still waiting in its line. It ends only if its holder is out of the line or its post is finished, so no change in anyone's gifts ends it or changes who sees the address.
+- **Your place.** You lose it only by giving it up, or when the giver moves on 24 hours or more after offering you the item. Since rejoining was added, the record says whether you left while waiting, turned down the offer or were moved on from, and only your rejoining changes that.
+- **Rejoining.** Only you put yourself back in a line, and only if you left it while waiting and its post is unfinished. If you left before rejoining was added, you're never put back. Rejoining leaves a running offer as it was, with the same holder and time.
+- **Gifts.** Only the giver records a pickup, and only by whoever has the offer. Its time is when it was recorded. It's never lost or changed, even if its post is removed. Only an organizer who isn't its recipient strikes it out, and that's never undone or reworded.
 - **Reports.** Only an organizer ends one. Posting an item again moves all of its reports to the new post. Withdrawing a post, recording its pickup and striking that out end none, even if an organizer does it.
 - **Posts.** Only the giver edits or withdraws one, and only an organizer removes one. It closes between an hour and 30 days after it's made, and that time never changes. A finished post stays finished, though it can still be removed. A removal is never undone or reworded.
-- **What's kept.** A post has an address until it's finished, and only its giver sets it. Until then its messages can't be changed or erased. A finished post has no address or messages. That's about the store's tables, and not its log or backups, or the giver's reply to an address edit, which is kept for a day in case it's asked for again.
+- **What's kept.** A post has an address until it's finished, and only its giver sets it. Until then its messages can't be changed or erased. A finished post has no address or messages. Copies can remain in the store's log and in backups, and an edited address is kept for a day, in case the edit is sent again.
 
 A new release checks the rows that it starts with, and won't start if an address is missing, a finished post has an address or messages, or a star counts twice.
 
@@ -55,19 +57,25 @@ These are about the functions that count, rank, offer and rejoin.
 - **Your count** has one for each post that you hold the offer of, or picked up and haven't had struck out, even if it's been removed. No other post counts, and none counts twice.
 - **A line that's waiting for an offer** has its saved people and stars, in order of the counts as they are now. Any other line is as it was saved.
 - **The step that makes an offer,** singly or for Offer everything, succeeds only if nobody who is still waiting outranks that person, by the counts at that moment. It saves those counts in its line, and changes no other post.
-- **A confirmation of Offer everything** that succeeds offers each post in the list that it was sent to the person in that list, and changes no other row of the board's. That one which fails saves nothing is the store's doing.
-- **The step that rejoins a line** puts you back, with your star if it was there at closing, and changes nothing else of the board's. Nobody gains or loses any address by it, and if it's refused, nothing changes.
+- **Confirming Offer everything,** if it succeeds, makes exactly the offers in the list that was confirmed, and changes nothing else on the board. If it fails, the store saves nothing.
+- **The step that rejoins a line** puts you back, with your star if it was there at closing, and changes nothing else on the board. Nobody gains or loses any address by it, and if it's refused, nothing changes.
 
 ### Secrets
-- **The address** can be opened only for the signed-in user, and only if they're the giver or have the offer. Both of those do get it. The compiler lets only three exports ask for it, to show it, edit it and post the item again. So no list, job or email can. A new post's words are saved as they were given, so the address isn't copied into them.
-- **Messages** can be opened only by two exports, for the two people in an offer. They're shown nothing that was said about another post, or during an earlier offer.
-- **Who has asked** is listed only for the giver. A line is sent only to the giver and to those in it, whole and in its current order, and an asker's copy has no name or note in anyone else's place.
-- **Why a pickup was struck out** is on its post's page for no plain neighbor but the giver and the recipient. No plain neighbor is sent the name that organizers see before they strike one out.
-- **A withdrawn or removed post's page** is refused to every plain neighbor but its giver, and any other post's isn't.
-- **No query's reply or refusal depends on** an address, a message or a report that its caller may not see, or on where someone else's star is, apart from the copy in a closed line. This covers the queries that are listed in src/privacy.stet, and a test fails if that leaves out any but the organizers' list of people and two that read no rows. It doesn't cover mutations or timing. For your own conversation, just the point above is proved.
+- **The address** is shown only to the giver and to whoever has the offer, and neither is refused it. Only the calls that show it, edit it and post the item again can read it, so no list, job or email can. Posting doesn't copy it into what neighbors read. That it's the address which the giver entered is only tested.
+- **Messages** are shown only to the two people in an offer, who see nothing that was said about another post, or during an earlier offer. Only the calls that show and send them can read them.
+- **Who has asked.** Only the giver gets a post's list of askers. Its line goes only to the giver and to those in it, whole and in its current order, and an asker sees no name or note there but their own. The giver's other screens also name whoever is next, has the offer or picked the item up. Keeping those names from other neighbors is only tested.
+- **Why a pickup was struck out** is shown on its post's page to the giver and the recipient, and to no other plain neighbor. The recipient's name that goes with the button to strike it out is sent to no plain neighbor.
+- **A withdrawn or removed post's page** is refused to every plain neighbor but its giver. No other post's page is refused.
+- **Looking gives no hint** of an address, a message or a report that you may not see, or of where someone else's star is, apart from the stars that a closed line shows. This is proved of each query's reply or refusal, and not of its timing, or of calls that change something. It leaves out your own conversation, for which see Messages, the organizers' list of people, and two queries that read no rows. A test fails if src/privacy.stet leaves out any other.
 
 ### What's accepted
-A server that refused everything would keep most of those rules. So it's also proved that the closing job ranks a post that's due, and that a giver can always record a pickup by whoever has the offer, or move on after 24 hours. If you left a line while waiting, you can always rejoin it until its post is finished, so long as any star that you had there isn't on another open request. An organizer can always strike out someone else's pickup, unless that's been done. The step that removes a disabled giver's posts takes all of their unfinished ones, with their addresses, messages and reports, and changes no other row of the board's.
+A server that refused everything would keep most of those rules. So these are proved too.
+
+- **Closing** ranks a post whose time has come.
+- **A giver is never refused** when they record a pickup by whoever has the offer, or move on after 24 hours. That the pickup is then saved, or the offer ended, is only tested.
+- **You can rejoin** a line that you left while waiting, until its post is finished, unless you left before rejoining was added, or the star that you had there is now on another open request.
+- **An organizer can strike out** anyone else's pickup, unless that's been done.
+- **The step that removes a disabled giver's posts** takes all of their unfinished ones, with their addresses, messages and reports, and changes nothing else on the board. With many reports it can run out of time, and the account then isn't disabled, as [REVIEWS.md](REVIEWS.md) shows.
 
 ## What's only checked or tested
 - That only you or an organizer can set your name, and that nobody makes over 300 posts in 30 days, are checked as each change is saved.
