@@ -1,8 +1,5 @@
 # Notes
 
-## Open questions
-- **Should someone whose star is now held in another line be able to rejoin without it?** Say Di leaves the lamp's line, which frees her star, and puts it on a desk, which then closes. The ticket brings her back to the lamp with her star, but a star is on only one open request, and a line's stars never change. So for now she's refused, and told why, until the desk is decided or she leaves its line. If the desk is still taking requests, rejoining moves her star back, and she's told that first.
-
 ## Rules that always hold
 
 ### Who may see and do what
@@ -61,7 +58,7 @@
 - Confirming it offers nothing if the posts or any of their recipients would now differ. The giver is told, and shown the new list. A change of order alone doesn't stop it. With nothing to offer, it's refused.
 - Moving up or down a line sends no email. Nor does leaving it while waiting, or rejoining it, which I can do as often as I like.
 - Someone who has left a line is shown as passed until they rejoin. A refusal to rejoin says why, and changes nothing.
-- If my star was on a request at closing, rejoining takes it back from a post that's still taking requests, once I've been shown which. While it's held in another line, I can't rejoin. If it has been there and come free again, it comes back with me.
+- If my star was on a request at closing, rejoining takes it back from a post that's still taking requests, once I've been shown which. While it's held in another line, I can't rejoin, since nobody rejoins without the star that they had. If it has been there and come free again, it comes back with me.
 - The warning on leaving a line says that I can rejoin until the item is gone, and what my star needs for that if it's there. The one on turning down an offer says that I can't.
 - My requests shows my gifts received and my offers separately, and names the post that my star is on.
 - The giver and whoever has the offer can message each other while it lasts, up to 100 times each. Nobody else reads those messages.
