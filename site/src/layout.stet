@@ -37,14 +37,14 @@ pub view Shell(children: view()) in Layout {
         <Icon name={icons.house_heart}/><span>"Free to a Good Home"</span>
       </a>
       <nav>
-        <NavLink section="" icon={icons.layout_grid}>"Board"</NavLink>
-        <NavLink section="requests" icon={icons.hand} count={@to_do.offers}>"My requests"</NavLink>
-        <NavLink section="giving" icon={icons.gift} count={@to_do.giveaways}>
+        <NavLink to="/" icon={icons.layout_grid}>"Board"</NavLink>
+        <NavLink to="/requests" icon={icons.hand} count={@to_do.offers}>"My requests"</NavLink>
+        <NavLink to="/giving" icon={icons.gift} count={@to_do.giveaways}>
           "My giveaways"
         </NavLink>
-        <NavLink section="how-it-works" icon={icons.scale}>"How it works"</NavLink>
+        <NavLink to="/how-it-works" icon={icons.scale}>"How it works"</NavLink>
         if @is_organizer {
-          <NavLink section="organize" icon={icons.shield} count={@to_do.reports}>
+          <NavLink to="/organize" icon={icons.shield} count={@to_do.reports}>
             "Organize"
           </NavLink>
         }
@@ -56,10 +56,10 @@ pub view Shell(children: view()) in Layout {
 }
 
 // `count` is how many things there are waiting for this person.
-view NavLink(section: Str, icon: icons.Drawing, count: Int = 0, children: view()) {
-  live is_current = (router.segments().first() else "") == section
+view NavLink(to: Href, icon: icons.Drawing, count: Int = 0, children: view()) {
+  live is_current = "/{router.segments().first() else ""}" == to
 
-  <a href="/{section}" aria-current={if @is_current { "page" }}>
+  <a href={to} aria-current={if @is_current { "page" }}>
     <span class="nav-icon">
       <Icon name={icon}/>
       if count > 0 { <span class="count">"{count}"</span> }
