@@ -5,6 +5,7 @@ import ./account { joined, signed_in }
 import ./board
 import ./main { play }
 import ./moderation { take_down }
+import ./pictures { gif, jpeg, png, png_start, webp }
 import ./posts { give, wait_for_closing }
 
 with scenarios
@@ -70,5 +71,34 @@ test "only the giver sets a photo, until closing, and it's seen by those who see
     expect anonymous().get("/photos/{again}").status() == 401
     take_down(signed_in("admin"), again, "No")
     for id in [lamp, again] { expect bo.get("/photos/{id}").status() == 404 }
+  })
+}
+
+test "a photo that's over 1,200 pixels either way, or has no size, is refused and changes nothing" {
+  play(() => {
+    (ann, bo) = (joined("ann"), joined("bo"))
+    lamp = give(ann, "Lamp")
+    add_photo(ann, lamp)
+    before = bo.send(Server.posts.one(lamp))
+    too_large = [
+      png(23_000, 23_000), png(1_201, 1), png(1, 1_201),
+      jpeg(1_201, 900), gif(5_000, 5_000), webp(5_000, 5_000),
+    ]
+
+    for bytes in too_large {
+      expect add_photo(ann, lamp, bytes) fails e
+        and e.message == "A photo can be up to 1,200 pixels wide and high."
+    }
+
+    expect add_photo(ann, lamp, png_start) fails e
+      and e.message == "That picture's size couldn't be read. Try another."
+    expect bo.send(Server.posts.one(lamp)) == before
+    expect bo.get("/photos/{lamp}").bytes() == lamp_png
+
+    largest = [png(1_200, 1_200), jpeg(1_200, 1_200), gif(1_200, 1_200), webp(1_200, 1_200)]
+    for bytes in largest {
+      add_photo(ann, lamp, bytes)
+      expect bo.get("/photos/{lamp}").bytes() == bytes
+    }
   })
 }
