@@ -3,12 +3,19 @@ import calls
 import server/backend { After, Request, Tx, User }
 import server/backend_uploads { SavedFile }
 import server/http
+import ../share/photo { longest_side }
 import ./access
+import ./pictures
 import ./post { Photo }
 import ./requests
 import ./state { database, State }
 
 data NewPhoto { post_id: Text, photo: calls.Upload<3_000_000> }
+  where is_small_enough(photo.bytes)
+
+fn is_small_enough(bytes: [u8]) -> Bool {
+  (pictures.longest_side(bytes) catch _ { return false }) <= longest_side
+}
 
 export mutation set(_user: User, id: Text, photo: calls.Upload<3_000_000>) -> After<NewPhoto, ()> {
   After(NewPhoto { post_id: id, photo })
