@@ -49,6 +49,9 @@
 - Only an organizer's act ends a report: dismissing it, or removing its post. Posting an item again moves its reports to the new post.
 - Disabling an account removes all of its unfinished posts. Either all of that happens or none.
 
+### Photos
+- No photo is accepted if it's more than 1,200 pixels wide or high, or if its size can't be told, however it's sent. The refusal says why, and changes nothing.
+
 ### What's kept
 - A post has a pickup address until it's finished. Its address and messages are erased then.
 - Until then, nobody edits or erases a message.
@@ -74,6 +77,7 @@
 - A neighbor can make 300 posts in any 30 days, counting those that are finished or posted again.
 - A search has up to 200 characters, and finds the posts that have all of its words.
 - A post has at most one photo. The page shrinks it and drops its location before sending it, and its form can't be sent until that's done. Each neighbor has room for 300 MB of them.
+- Every frame of a picture counts toward its size. A larger photo that was saved before the limit stays, even if its item is posted again.
 - A giver is emailed when their post closes or is removed, and when their offer is turned down. An asker is emailed when they get an offer or lose it, each time its address or directions change, and when their pickup is recorded. Both are emailed when a pickup is struck out, and about messages, but not about one that follows the same sender's within 15 minutes.
 - Editing a post's words or photo sends no email. A disabled account is sent none of these, even about its removed posts.
 - If an email about an offer, a message or a change of address is held up until that offer has ended, it isn't sent. Nor is one that says a pickup counts, once that's been struck out.

@@ -15,6 +15,9 @@ Then open http://127.0.0.1:8081. The two settings are optional. They add an admi
 
 Start reading at src/post.stet, src/ranking.stet, src/lines.stet and src/state.stet. src/rules.stet says how saved data may change, src/invariants.stet how its tables agree, and src/access.stet who may see it. The screens are in site/src/, and share/ has the types that both sides use.
 
+## Limits
+- **A photo** is a PNG, JPEG, GIF or WebP of up to 3 MB, and at most 1,200 pixels wide and high. The page shrinks a larger one to fit.
+
 ## Risks that remain
 The rules permit each of these.
 
@@ -79,6 +82,7 @@ A server that refused everything would keep most of those rules. So these are pr
 
 ## What's only checked or tested
 - That only you or an organizer can set your name, and that nobody makes over 300 posts in 30 days, are checked as each change is saved.
+- That a new photo fits in 1,200 pixels is checked on every upload. Reading its size from the file is only tested.
 - That the counts in an offer's line are true, whichever code made the offer, and that offers made together go in Offer everything's order, are checked as each change is saved.
 - Working out Offer everything's list is only tested. So are that the page confirms the list that it showed, that a list which still holds is accepted, and that all of its offers and emails follow or none, with crashes and a race. slow/largest_clear_out.py offers a full share of the longest posts to 200 neighbors, who also leave a line and rejoin it. It takes an hour, so run it by hand.
 - That each screen agrees with the line about who is next and how many are ahead, and puts an offer's holder ahead of someone who has rejoined, is only tested.

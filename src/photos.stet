@@ -10,20 +10,29 @@ import ./post { Photo }
 import ./requests
 import ./state { database, State }
 
-data NewPhoto { post_id: Text, photo: calls.Upload<3_000_000> }
-  where is_small_enough(photo.bytes)
+data NewPhoto { post_id: Text, photo: calls.Upload<3_000_000> } where is_small_enough(photo.bytes)
 
 fn is_small_enough(bytes: [u8]) -> Bool {
   (pictures.longest_side(bytes) catch _ { return false }) <= longest_side
 }
 
 export mutation set(_user: User, id: Text, photo: calls.Upload<3_000_000>) -> After<NewPhoto, ()> {
+  side = pictures.longest_side(photo.bytes) catch problem {
+    fail calls.invalid(match problem {
+      :not_a_picture => "Choose a picture."
+      :unknown_size => "That picture's size couldn't be read. Try another."
+    })
+  }
+
+  if side > longest_side {
+    fail calls.invalid("A photo can be up to {longest_side.with_commas()} pixels wide and high.")
+  }
+
   After(NewPhoto { post_id: id, photo })
 }
 
 NewPhoto is backend_uploads.Change {
   fn save(self, _user: User, edit db: State, edit tx: Tx, file: SavedFile) {
-    if not file.is_picture() { fail calls.invalid("Choose a picture.") }
     photo = Photo { version: tx.new_id(), file }
     change_photo(edit db, tx, @post_id, photo)
   }

@@ -3,6 +3,7 @@ import browser
 import calls
 import icons { Icon }
 import uploads
+import ../../share/photo { longest_side }
 
 // `children` is the preview. `on.choose` is given a copy that's ready to send. `unready` counts the
 // photos that it hasn't been given yet, which the form has to wait for.
@@ -37,8 +38,6 @@ pub view PhotoField(
     <small class="muted">"Everyone sees it, so keep your house number out of the picture."</small>
   </uploads.DropZone>
 }
-
-const longest_side = 1200
 
 // A phone's photo records where it was taken, which would give away the pickup address. Drawing it
 // afresh keeps only its pixels, and makes it small enough for a board full of them.
