@@ -1,0 +1,140 @@
+# What the scripts share: the built server, its callers, and a tab in Chromium.
+import contextlib, datetime, json, os, pathlib, re, shutil, subprocess, sys, time, urllib.request, uuid
+
+URL = os.environ["URL"].rstrip("/")
+WIDEST = "🪔"
+LONGEST_ITEM = {"title": WIDEST * 80, "description": WIDEST * 2_000, "area": WIDEST * 60}
+
+
+def wait_for(what, find):
+    deadline = time.monotonic() + 60
+    while not (found := find()):
+        if time.monotonic() > deadline:
+            sys.exit(f"Gave up waiting for {what}.")
+        time.sleep(0.02)
+    return found
+
+
+@contextlib.contextmanager
+def running(process):
+    try:
+        yield process
+    finally:
+        process.terminate()
+        process.wait()
+
+
+# Its data is in the current folder, so a second call restarts it.
+@contextlib.contextmanager
+def serving():
+    settings = {"ADMIN_EMAIL": "admin@example.com", "ADMIN_PASSWORD": "a-password", "SMTP": "log"}
+    with running(subprocess.Popen(
+            [os.environ["PROGRAM"]], env=os.environ | settings, stderr=open("server.log", "w"))) as server:
+        wait_for("the server", is_serving)
+        yield server
+
+
+def is_serving():
+    try:
+        return urllib.request.urlopen(f"{URL}/healthz").status == 200
+    except OSError:
+        return False
+
+
+class Client:
+    def __init__(self, name):
+        self.name, self.opener = name, urllib.request.build_opener(urllib.request.HTTPCookieProcessor())
+        self.login = {"email": f"{name}@example.com", "password": "a-password"}
+
+    def call(self, export, **arguments):
+        headers = {"content-type": "application/json", "idempotency-key": str(uuid.uuid4())}
+        body = json.dumps(arguments, ensure_ascii=False).encode()
+        return json.load(self.opener.open(urllib.request.Request(f"{URL}/_calls/{export}", body, headers)))
+
+    # Returns the new post's id.
+    def give(self, item, pickup={"address": "12 Elm Street"}):
+        tomorrow = datetime.datetime.now(datetime.timezone.utc) + datetime.timedelta(days=1)
+        return self.call("posts/add", new_post={"item": item, "pickup": pickup},
+                         closes_at=tomorrow.isoformat(timespec="seconds"))
+
+    def id_of(self, name):
+        return next(it["id"] for it in self.call("people/list") if it["email"] == f"{name}@example.com")
+
+
+def signed_in(name):
+    client = Client(name)
+    client.call("account/sign_in", **client.login)
+    return client
+
+
+def joined(name):
+    client, log = Client(name), open("server.log", errors="replace")
+    start = log.seek(0, os.SEEK_END)
+
+    def mailed_code():
+        log.seek(start)
+        return re.search(r"mail:   (\S+)\n", log.read())
+
+    client.call("account/join", name=name, **client.login, code=None)
+    client.call("account/join", name=name, **client.login, code=wait_for("the code", mailed_code)[1])
+    return client
+
+
+def skip_without_chromium():
+    if not shutil.which("chromium"):
+        pathlib.Path(os.environ["SKIP_FILE"]).write_text("there's no chromium")
+        sys.exit()
+
+
+# Signs in on the screen at `path`.
+@contextlib.contextmanager
+def tab_of(name, path):
+    # Chromium reads commands from descriptor 3, and replies on 4. It opens only this app's page.
+    with running(subprocess.Popen(
+            f"exec chromium --headless --no-sandbox --disable-background-networking --user-data-dir=profile-{name}"
+            " --remote-debugging-pipe 3<&0 4>&1 </dev/null >browser.log 2>&1",
+            shell=True, stdin=subprocess.PIPE, stdout=subprocess.PIPE)) as browser:
+        tab = Tab(browser)
+        tab.send("Page.navigate", url=URL + path)
+        tab.type("[name=email]", f"{name}@example.com")
+        tab.type("[name=password]", "a-password")
+        tab.submit()
+        wait_for("the first screen", lambda: not tab.has("[name=password]") and tab.has("main"))
+        yield tab
+
+
+class Tab:
+    def __init__(self, browser):
+        self.browser, self.last_id, self.session = browser, 0, {}
+        target = self.send("Target.createTarget", url="about:blank")
+        self.session = self.send("Target.attachToTarget", flatten=True, **target)
+
+    def send(self, method, **params):
+        self.last_id += 1
+        command = {"id": self.last_id, "method": method, "params": params, **self.session}
+        self.browser.stdin.write(json.dumps(command).encode() + b"\0")
+        self.browser.stdin.flush()
+        while True:
+            reply = json.loads(b"".join(iter(lambda: self.browser.stdout.read(1) or b"\0", b"\0")))
+            if reply.get("id") == self.last_id:
+                return reply.get("result", {})  # There's none while a page is loading.
+
+    def run(self, script):
+        reply = self.send("Runtime.evaluate", expression=script)
+        assert "exceptionDetails" not in reply, reply
+        return reply.get("result", {}).get("value")
+
+    def has(self, selector):
+        return self.run(f"document.querySelector({selector!r}) !== null")
+
+    def type(self, selector, text):
+        wait_for(selector, lambda: self.has(selector))
+        self.run(f"document.querySelector({selector!r}).focus()")
+        self.send("Input.insertText", text=text)
+
+    def click(self, selector):
+        wait_for(selector, lambda: self.has(selector))
+        self.run(f"document.querySelector({selector!r}).click()")
+
+    def submit(self):
+        self.run("document.querySelector('form button.primary')?.click()")
