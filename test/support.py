@@ -1,5 +1,14 @@
 # What the scripts share: the built server, its callers, and a tab in Chromium.
-import contextlib, datetime, json, os, pathlib, re, shutil, subprocess, sys, time, urllib.request, uuid
+import contextlib, datetime, json, os, pathlib, re, shutil, socket, subprocess, sys, tempfile, time
+import urllib.request, uuid
+
+# `stet test` gives a script its program, a port and a folder. One in slow/ is given just a program.
+if "PROGRAM" not in os.environ:
+    with socket.create_server(("127.0.0.1", 0)) as free:
+        port = free.getsockname()[1]
+    os.environ.update(PROGRAM=os.path.abspath(sys.argv[1]), PORT=str(port), URL=f"http://127.0.0.1:{port}")
+    folder = tempfile.TemporaryDirectory()
+    os.chdir(folder.name)
 
 URL = os.environ["URL"].rstrip("/")
 WIDEST = "🪔"
@@ -95,11 +104,12 @@ def tab_of(name, path):
             " --remote-debugging-pipe 3<&0 4>&1 </dev/null >browser.log 2>&1",
             shell=True, stdin=subprocess.PIPE, stdout=subprocess.PIPE)) as browser:
         tab = Tab(browser)
-        tab.send("Page.navigate", url=URL + path)
+        tab.visit(path)
         tab.type("[name=email]", f"{name}@example.com")
         tab.type("[name=password]", "a-password")
+        tab.run("window.isOld = true")  # Signing in loads the page again.
         tab.submit()
-        wait_for("the first screen", lambda: not tab.has("[name=password]") and tab.has("main"))
+        tab.wait_for_new_page()
         yield tab
 
 
@@ -120,12 +130,26 @@ class Tab:
                 return reply.get("result", {})  # There's none while a page is loading.
 
     def run(self, script):
-        reply = self.send("Runtime.evaluate", expression=script)
+        reply = self.send("Runtime.evaluate", expression=script, returnByValue=True)
         assert "exceptionDetails" not in reply, reply
         return reply.get("result", {}).get("value")
 
     def has(self, selector):
         return self.run(f"document.querySelector({selector!r}) !== null")
+
+    def texts(self, selector):
+        return self.run(f"[...document.querySelectorAll({selector!r})].map(it => it.textContent.trim())")
+
+    def wait_to_show(self, selector, texts):
+        wait_for(f"{selector} to show {texts}", lambda: self.texts(selector) == texts)
+
+    def visit(self, path):
+        self.run("window.isOld = true")
+        self.send("Page.navigate", url=URL + path)
+        self.wait_for_new_page()
+
+    def wait_for_new_page(self):
+        wait_for("a new page", lambda: self.run("!window.isOld && document.querySelector('h1') !== null"))
 
     def type(self, selector, text):
         wait_for(selector, lambda: self.has(selector))
