@@ -9,8 +9,10 @@ from support import LONGEST_ITEM, joined, serving, signed_in, tab_of, wait_for
 
 
 def check_lamp_is_first(tab):
-    tab.visit("/organize")
-    assert tab.texts("h1") == ["Organize"], tab.texts("h1")
+    tab.visit("/")  # Signing in leads here, and the error page has no tabs.
+    assert tab.texts("h1") == ["Looking for a good home"], tab.texts("h1")
+    tab.click("nav [href='/organize']")
+    tab.wait_to_show("h1", ["Organize"])
     assert tab.texts("article:first-of-type :is(h2, .note, button)") == ["Lamp", "bo: It sparks", "Keep", "Remove"]
 
 
@@ -36,7 +38,7 @@ with serving(), ThreadPoolExecutor(8) as pool:
     flood = sorted(sum(pool.map(lambda it: [it.give(LONGEST_ITEM) for _ in range(300)], flooders), []))
     newest = f"a[href='/posts/{flood[-1]}']"
 
-    with tab_of("olga", "/how-it-works") as tab:
+    with tab_of("olga", "/") as tab:
         check_lamp_is_first(tab)
         tab.click("[role=tab]:last-of-type")
         wait_for_total(tab, "30,001")
@@ -55,7 +57,7 @@ with serving(), ThreadPoolExecutor(8) as pool:
     for flooder in flooders:
         olga.call("people/set_disabled", id=olga.id_of(flooder.name), is_disabled=True)
 
-with serving(), tab_of("admin", "/how-it-works") as tab:
+with serving(), tab_of("admin", "/") as tab:
     check_lamp_is_first(tab)
     tab.click("[role=tab]:last-of-type")
     wait_for_total(tab, "30,001")

@@ -12,7 +12,9 @@ import server/earlier_pages
 import server/http
 import server/private_rows
 import server/saved_state
+import server/store
 import ./access
+import ./closing
 import ./messages
 import ./people
 import ./pickups
@@ -28,6 +30,14 @@ claim never uses private_rows.Private.read_for_index
 // Nor can any other route, job or email ask those two for one.
 claim never uses access.pickup except [pickups.for_post, pickups.update, posts.repost]
 claim never uses access.messages except [messages.for_post, messages.send]
+
+// A flood can leave more rows than a request has the memory to copy. So only these copy a list of
+// rows, and each takes just one person's or one post's.
+claim never uses store.Iter.to_list except [
+  access.own_posts, access.posts_by, access.requests_for_giver, access.messages, access.reports,
+  closing.make_line, state.State.copy_reports,
+]
+claim never uses store.Table.get_all except [access.posts_asked_for]
 
 fn main() {
   system.private_file_modes()  // so that this machine's other users can't read what it saves
