@@ -48,6 +48,7 @@
 - Only an organizer removes a post. They can do so at any stage, once, and it can't be undone.
 - Only an organizer's act ends a report: dismissing it, or removing its post. Posting an item again moves its reports to the new post.
 - Disabling an account removes all of its unfinished posts. Either all of that happens or none.
+- A flood of posts or reports never keeps an organizer from reading a report, acting on it or disabling an account, within README.md's limits.
 
 ### Photos
 - No photo is accepted if it's more than 1,200 pixels wide or high, or if its size can't be told, however it's sent. The refusal says why, and changes nothing.
@@ -70,6 +71,7 @@
 - An item with nobody left in line can be posted again, unless someone rejoins first, which makes it ready to offer. Posting it again withdraws the old post, so nobody can rejoin that, and the new one starts with no requests.
 - Asking for a post, keeping it and removing it are stopped once if its words or photo have just changed. Keeping it is also stopped if it has just been withdrawn or picked up.
 - A post can be reported unless it's been withdrawn or removed. Only organizers see who reported it, and their list says if it's been withdrawn or picked up.
+- Organizers get the reported posts ten at a time, oldest first, each with all of its reports. All posts is sorted, filtered and searched as a whole, whichever page is showing. Its search finds a day in the reader's time zone, written in English, as in "Mar 1, 2027".
 - A neighbor's second report of a post rewords their first. It goes on waiting, and the organizers read only the new words.
 - An organizer is shown who a pickup was recorded for before they strike it out. The giver's and the recipient's lists then say that it was struck out, and why. To other neighbors the post looks as it did. If it has been removed, it stays hidden from its recipient, who reads the reason in their list.
 - A removed or withdrawn post is seen only by its giver and the organizers. Those who asked keep a withdrawn post's title in their list, and the email that ends an offer has the title in either case. No other email gives an asker a removed post's title. Removing a finished post doesn't change how anyone's request ended.

@@ -21,7 +21,7 @@ Start reading at src/post.stet, src/ranking.stet, src/lines.stet and src/state.s
 ## Risks that remain
 The rules permit each of these.
 
-- **Anyone can join.** A second account brings a second star and no gifts, and about 60 accounts that each make their 300 longest posts can stop the board from loading. Organizers can disable them, which removes those posts, or share/joining.stet can make the board invitation-only.
+- **Anyone can join.** A second account brings a second star and no gifts, and many accounts can bury the board in posts, or the organizers in reports. Organizers can disable them, which removes their posts, or share/joining.stet can make the board invitation-only.
 - **A giver can record a pickup that didn't happen.** It counts until an organizer strikes it out, and offers that were made meanwhile stand. If the post has been removed, its recipient can't report it, and has to reach an organizer some other way.
 - **A giver can withdraw after seeing the line,** and post the same thing afresh until they like who's first. Removing a withdrawn post doesn't remove a newer one of the same item.
 - **A giver chooses when to offer.** They can wait for a line to move their way, or offer their items singly in an order that suits a friend.

@@ -3,10 +3,11 @@
 import calls
 import server/backend { Staff, User }
 import server/private_rows { Private }
+import server/store
 import ../share/pickup { Pickup }
 import ./post { Post }
 import ./roles { Role }
-import ./state { Message, Request, State }
+import ./state { Message, Reason, Request, State }
 
 pub fn is_organizer(user: User) -> Bool { user.role >= Role.organizer.rank() }
 
@@ -14,9 +15,14 @@ pub fn is_organizer(user: User) -> Bool { user.role >= Role.organizer.rank() }
 
 pub fn is_giver(post: Post, user_id: Str) -> Bool { post.giver_id == user_id }
 
-// Every neighbor sees these. They come with their ids, and the first to close is first.
-pub fn open_posts(db: State, _user: User) -> List<(Text, Post)> {
-  db.posts.all_by(it => it.closing.index).to_list()
+// Every neighbor sees these. The first to close is first.
+pub fn open_post_ids(db: State, _user: User, is_wanted: fn(Post) -> Bool) -> List<Text> {
+  var ids = List<Text>()
+  for row in db.posts.all_by(it => it.closing.index) {
+    if row.read(post => is_wanted(post)) { ids.push(row.key()) }
+  }
+
+  ids
 }
 
 // A withdrawn post is hidden too, or its giver could keep an organizer from taking it down.
@@ -183,15 +189,13 @@ pub fn post_to_strike_out(db: State, _staff: Staff, user_id: Str, id: Str) -> Po
   post
 }
 
-pub fn all_posts(db: State, _staff: Staff) -> List<(Text, Post)> { db.posts.all().to_list() }
+pub fn all_post_ids(db: State, _staff: Staff) -> List<Text> { db.posts.all().keys() }
 
 pub fn posts_by(db: State, _staff: Staff, giver_id: Str) -> List<(Text, Post)> {
   db.posts.all_with_key(it => it.giver, giver_id).to_list()
 }
 
-pub fn reported_posts(db: State, _staff: Staff) -> List<(Text, Post)> {
-  db.posts.get_all(reported_ids(db))
-}
+pub fn reported_post_ids(db: State, _staff: Staff) -> List<Text> { reported_ids(db.reports) }
 
 // Each reason comes after its reporter's id.
 pub fn reports(db: State, _staff: Staff, id: Str) -> List<(Text, Text)> {
@@ -199,11 +203,12 @@ pub fn reports(db: State, _staff: Staff, id: Str) -> List<(Text, Text)> {
 }
 
 pub fn reported_count(db: State, user: User) -> Int {
-  if is_organizer(user) { reported_ids(db).size } else { 0 }
+  if is_organizer(user) { reported_ids(db.reports).size } else { 0 }
 }
 
-fn reported_ids(db: State) -> List<Text> {
-  var ids = db.reports.all().keys().map(key => key.0)
-  ids.dedup()
+// This skips from one post to the next, so it takes no longer if each has many reports.
+fn reported_ids(reports: store.Table<(Text, Text), Reason>) -> List<Text> {
+  var ids = List<Text>()
+  while reports.all().after(ids.last()).limit(1).keys() is [key] { ids.push(key.0) }
   ids
 }

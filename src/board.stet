@@ -36,17 +36,13 @@ export query list(
   category: Category? = none,
   page: Int = 1,
 ) -> Board {
-  found = matching(access.open_posts(db, user), search, category)
+  folded_search = text_search.fold(search)
+  found = access.open_post_ids(db, user, post => matches(post.item, folded_search, category))
   page_count = max(1, found.size.ceil_div(page_size))
   shown_page = page.clamp(1, page_count)
   shown = found[(shown_page - 1) * page_size..min(shown_page * page_size, found.size)]
-  cards = shown.map(((id, post)) => card(db, user, id, post))
+  cards = shown.map(id => card(db, user, id, access.visible_post(db, user, id)))
   Board { cards, total: found.size, page: shown_page, page_count }
-}
-
-fn matching(posts: [(Text, Post)], search: Search, category: Category?) -> List<(Text, Post)> {
-  folded_search = text_search.fold(search)
-  posts.filter(((_, post)) => matches(post.item, folded_search, category))
 }
 
 fn matches(item: Item, folded_search: Str, category: Category?) -> Bool {

@@ -37,6 +37,7 @@ claim never uses store.Iter.to_list except [
   access.own_posts, access.posts_by, access.requests_for_giver, access.messages, access.reports,
   closing.make_line, state.State.copy_reports,
 ]
+
 claim never uses store.Table.get_all except [access.posts_asked_for]
 
 fn main() {

@@ -376,7 +376,7 @@ fn World.compare(self) {
   @check_no_star_counts_twice()
 
   all_posts = List.filled_by(@post_ids.size, index => @as_reported(index))
-  expect @people[organizer].client.send(Server.moderation.reported())
+  expect @people[organizer].client.send(Server.moderation.reported()).posts
     == all_posts.filter(post => not post.reports.is_empty())
 }
 

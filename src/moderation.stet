@@ -2,6 +2,11 @@
 // strike out pickups that were wrongly recorded.
 import calls { Seen }
 import fields
+import text_search
+import tzdata
+import zone { Zone }
+import extra/data_table { Query, ServerPage }
+import extra/text_order
 import server/backend { Staff, Tx, User }
 import ../share/item { Item, Listing }
 import ../share/progress { Status }
@@ -34,12 +39,23 @@ pub data ReportedPost {
   reports: List<Report>,
 }
 
-// The oldest post is first.
-export query reported(staff: Staff, db: State) -> List<ReportedPost> {
-  access.reported_posts(db, staff).map(((id, post)) => reported_post(db, staff, id, post))
+pub data Reported { posts: List<ReportedPost>, page: Size, page_count: Size }
+
+// Each post brings all of its reports, so a page has few.
+const page_size = 10
+
+// The oldest post is first. A page that's out of range gives the nearest one, since posts leave the
+// list as they're dealt with.
+export query reported(staff: Staff, db: State, page: Int = 1) -> Reported {
+  ids = access.reported_post_ids(db, staff)
+  page_count = max(1, ids.size.ceil_div(page_size))
+  shown_page = page.clamp(1, page_count)
+  shown = ids[(shown_page - 1) * page_size..min(shown_page * page_size, ids.size)]
+  Reported { posts: shown.map(id => reported_post(db, staff, id)), page: shown_page, page_count }
 }
 
-fn reported_post(db: State, staff: Staff, id: Str, post: Post) -> ReportedPost {
+fn reported_post(db: State, staff: Staff, id: Str) -> ReportedPost {
+  post = access.post_to_moderate(db, staff, id)
   ReportedPost {
     id,
     item: post.item,
@@ -55,7 +71,7 @@ fn reported_post(db: State, staff: Staff, id: Str, post: Post) -> ReportedPost {
 
 // `seen` keeps an organizer from dismissing a report, or keeping a post, that they haven't read.
 export mutation dismiss(staff: Staff, edit db: State, id: Text, seen: Seen<ReportedPost>) {
-  seen.check_unchanged(reported_post(db, staff, id, access.post_to_moderate(db, staff, id)))
+  seen.check_unchanged(reported_post(db, staff, id))
   _ = db.reports.remove_range(:under(id))
 }
 
@@ -157,12 +173,57 @@ pub data ListedPost { id: Text, title: Text, giver: Text, status: Status, posted
 
 pub ListedPost is fields.Fields
 
-export query all_posts(staff: Staff, db: State) -> List<ListedPost> {
-  access.all_posts(db, staff).map(((id, post)) => ListedPost {
+// There may be too many posts to hold a row for each, so this filters and sorts their ids. A search
+// finds the day of a post in `time_zone`, which is the reader's.
+export query all_posts(
+  staff: Staff,
+  db: State,
+  query: Query = Query {},
+  time_zone: Text = "UTC",
+) -> ServerPage<ListedPost> {
+  (words, statuses) = (query.search_words(), query.filter_values("status"))
+  local = tzdata.load(time_zone) else Zone.new_utc()
+  var ids = access.all_post_ids(db, staff)
+  if query.is_filtered() {
+    ids = ids.filter(id => matches(listed_post(db, staff, id), words, statuses, local))
+  }
+
+  // Each sort keeps the order of its ties, so the column that decides goes last.
+  for order in reverse query.orders("-posted_at") {
+    var keyed = ids.map(id => (sort_key(listed_post(db, staff, id), order.field), id))
+    keyed.sort_with((a, b) => if order.is_descending { b.0 < a.0 } else { a.0 < b.0 })
+    ids = keyed.map(it => it.1)
+  }
+
+  shown = query.page_of(ids)
+  ServerPage { rows: shown.rows.map(id => listed_post(db, staff, id)), total: shown.total, query }
+}
+
+fn listed_post(db: State, staff: Staff, id: Str) -> ListedPost {
+  post = access.post_to_moderate(db, staff, id)
+  ListedPost {
     id,
     title: post.item.title,
     giver: account.name_of(db, post.giver_id),
     status: post.status(),
     posted_at: post.posted_at,
-  })
+  }
+}
+
+fn matches(post: ListedPost, words: [Text], statuses: [Text], local: Zone) -> Bool {
+  if not statuses.is_empty() and not statuses.has(post.status.name) { return false }
+  if words.is_empty() { return true }
+  day = local.format("%b %-d, %Y", post.posted_at)
+  text = text_search.fold("{post.title} {post.giver} {post.status.label} {day}")
+  words.all(word => text.contains(word))
+}
+
+// Ids tell which of two posts in the same millisecond is the newer.
+fn sort_key(post: ListedPost, field: Str) -> (Int, Text) {
+  match field {
+    "title" => (0, text_order.sort_key(post.title))
+    "giver" => (0, text_order.sort_key(post.giver))
+    "status" => (Int(post.status), "")
+    else => (post.posted_at.ms(), post.id)
+  }
 }

@@ -52,7 +52,7 @@ test "a neighbor can't read reports, dismiss them or remove a post" {
     (bo, lamp) = (joined("bo"), give(joined("ann"), "Lamp"))
     expect bo.send(Server.moderation.reported()) fails e and e.kind is :forbidden
     bo.send(Server.moderation.report(lamp, "It's ugly"))
-    seen = Seen.of(signed_in("admin").send(Server.moderation.reported())[0])
+    seen = Seen.of(signed_in("admin").send(Server.moderation.reported()).posts[0])
     expect bo.send(Server.moderation.dismiss(lamp, seen)) fails e and e.kind is :forbidden
     expect take_down(bo, lamp, "No") fails e and e.kind is :forbidden
   })
@@ -62,11 +62,11 @@ test "a report that an organizer hasn't read isn't dismissed" {
   play(() => {
     (lamp, (olga, _)) = (give(joined("ann"), "Lamp"), invited("olga", :organizer))
     joined("bo").send(Server.moderation.report(lamp, "It's ugly"))
-    seen = Seen.of(olga.send(Server.moderation.reported())[0])
+    seen = Seen.of(olga.send(Server.moderation.reported()).posts[0])
     joined("cy").send(Server.moderation.report(lamp, "The cord is frayed"))
     expect olga.send(Server.moderation.dismiss(lamp, seen)) fails e
       and e.code == "changed_elsewhere"
-    expect olga.send(Server.moderation.reported()).map(it => it.reports.size) == [2]
+    expect olga.send(Server.moderation.reported()).posts.map(it => it.reports.size) == [2]
   })
 }
 
@@ -107,7 +107,7 @@ test "a report is still waiting after its item is posted again" {
     joined("bo").send(Server.moderation.report(rockets, "These explode"))
     wait_for_closing()
     again = ann.send(Server.posts.repost(rockets, Clock.now() + 2h))
-    waiting = olga.send(Server.moderation.reported())
+    waiting = olga.send(Server.moderation.reported()).posts
     expect waiting.map(it => it.id) == [again]
     expect waiting[0].reports == [Report { reporter: "bo", reason: "These explode" }]
   })
@@ -123,7 +123,7 @@ test "Keep doesn't clear a post that was rewritten after the organizer read it" 
     tab.click("Keep Lamp")
     _ = ann.send(Server.posts.update(lamp, Edit.of(lamp_as_seen, Item { title: "Rockets" })))
     wait(8s)
-    expect olga.send(Server.moderation.reported()).map(it => it.id) == [lamp]
+    expect olga.send(Server.moderation.reported()).posts.map(it => it.id) == [lamp]
   })
 }
 
@@ -151,7 +151,7 @@ test "no decision about a post is saved if its words or photo have just changed"
     if change == "photo" { add_photo(ann, lamp) }
     wait(8s)
     is_saved = olga.send(Server.requests.mine(lamp)) is not none
-      or olga.send(Server.moderation.reported()).is_empty()
+      or olga.send(Server.moderation.reported()).posts.is_empty()
     expect is_saved == (change == "nothing")
   })
 }
@@ -238,7 +238,7 @@ test "a recipient reports a pickup that didn't happen" with test_tabs {
     tab.click("Report this post")
     tab.type("Reason", "I never got it")
     tab.click("Send report")
-    expect signed_in("admin").send(Server.moderation.reported())[0].reports
+    expect signed_in("admin").send(Server.moderation.reported()).posts[0].reports
       == [Report { reporter: "bo", reason: "I never got it" }]
   })
 }
@@ -277,7 +277,7 @@ test "a struck-out pickup counts in no waiting or later line, and leaves reports
     }
 
     expect headlines("cy", since).is_empty()
-    expect olga.send(Server.moderation.reported()).map(it => it.id) == [lamp]
+    expect olga.send(Server.moderation.reported()).posts.map(it => it.id) == [lamp]
     expect counts_in_line(ann, crib) == ["bo 0", "cy 0"]
     expect counts_in_line(ann, ranked_item(street, "Desk")) == ["bo 0", "cy 0"]
   })

@@ -115,7 +115,7 @@ test "disabling removes each unfinished post with its reports, and leaves finish
     expect ids.map(id => admin.send(Server.posts.one(id)).status)
       == [:removed, :removed, :removed, :removed, :picked_up, :withdrawn, :removed]
     expect admin.send(Server.posts.one(removed)).removal_reason == "Rude"
-    expect admin.send(Server.moderation.reported()).map(it => it.id) == [taken, withdrawn]
+    expect admin.send(Server.moderation.reported()).posts.map(it => it.id) == [taken, withdrawn]
     expect stored_rows("pickups").is_empty()
   })
 }

@@ -2,6 +2,7 @@
 // proof asks a query, changes the secret, and asks again. Nothing calls this code, and main.stet
 // imports it so that it's proved. It uses none of access.stet's tests, so a slip there can't change
 // it too.
+import extra/data_table
 import server/backend { Now, Staff, User }
 import server/private_rows { Private }
 import ../share/item { Category }
@@ -30,8 +31,8 @@ pub type Query =
   | board(search: board.Search, category: Category?, page: Int)
   | clear_out
   | messages(id: Text)
-  | reported(Staff)
-  | all_posts(Staff)
+  | reported(staff: Staff, page: Int)
+  | all_posts(staff: Staff, query: data_table.Query, time_zone: Text)
   | handover(now: Now, id: Text)
   | pickup(id: Text)
   | post(id: Text)
@@ -104,7 +105,7 @@ pub fn report_is_hidden(
   claim result
 
   // A plain neighbor's role is 0, and the server refuses them any query that takes `Staff`.
-  if user.role != 0 or query is :reported(_) | :all_posts(_) { return proof_only(true) }
+  if user.role != 0 or query is :reported(_, _) | :all_posts(_, _, _) { return proof_only(true) }
 
   before = copy db
   if other is some(reason) { db.reports.put(key, reason) } else { db.reports.remove(key) }
@@ -129,8 +130,9 @@ fn look_alike(one: State, other: State, user: User, query: Query) -> ProofOnly<B
       agree(one, other, db => board.list(user, db, search, category, page))
     :clear_out => agree(one, other, db => clear_out.preview(user, db))
     :messages(id) => agree(one, other, db => messages.for_post(user, db, id))
-    :reported(staff) => agree(one, other, db => moderation.reported(staff, db))
-    :all_posts(staff) => agree(one, other, db => moderation.all_posts(staff, db))
+    :reported(staff, page) => agree(one, other, db => moderation.reported(staff, db, page))
+    :all_posts(staff, wanted, time_zone) =>
+      agree(one, other, db => moderation.all_posts(staff, db, wanted, time_zone))
     :handover(now, id) => agree(one, other, db => offers.handover(user, db, now, id))
     :pickup(id) => agree(one, other, db => pickups.for_post(user, db, id))
     :post(id) => agree(one, other, db => posts.one(user, db, id))

@@ -10,12 +10,13 @@ with serving():
         admin.call("requests/ask", id=id, seen={"item": LONGEST_ITEM}, note=WIDEST * 500)
         admin.call("moderation/report", id=id, reason=WIDEST * 300)
 
-    assert len(admin.call("moderation/reported")) == 300
+    assert admin.call("activity/to_do")["reports"] == 300
     ann_id = admin.id_of("ann")
     started = time.monotonic()
     admin.call("people/set_disabled", id=ann_id, is_disabled=True)
     print(f"Disabling took {time.monotonic() - started:.2f} s.")
 
-    assert [post["status"] for post in admin.call("moderation/all_posts")] == ["removed"] * 300
+    listed = admin.call("moderation/all_posts", query={"page_size": 1_000})["rows"]
+    assert [post["status"] for post in listed] == ["removed"] * 300
     assert [row["standing"] for row in admin.call("activity/my_requests")] == ["called_off"] * 300
-    assert admin.call("moderation/reported") == []
+    assert admin.call("moderation/reported")["posts"] == []

@@ -39,14 +39,10 @@ pub view Shell(children: view()) in Layout {
       <nav>
         <NavLink to="/" icon={icons.layout_grid}>"Board"</NavLink>
         <NavLink to="/requests" icon={icons.hand} count={@to_do.offers}>"My requests"</NavLink>
-        <NavLink to="/giving" icon={icons.gift} count={@to_do.giveaways}>
-          "My giveaways"
-        </NavLink>
+        <NavLink to="/giving" icon={icons.gift} count={@to_do.giveaways}>"My giveaways"</NavLink>
         <NavLink to="/how-it-works" icon={icons.scale}>"How it works"</NavLink>
         if @is_organizer {
-          <NavLink to="/organize" icon={icons.shield} count={@to_do.reports}>
-            "Organize"
-          </NavLink>
+          <NavLink to="/organize" icon={icons.shield} count={@to_do.reports}>"Organize"</NavLink>
         }
       </nav>
       <AccountMenu name={@name} is_organizer={@is_organizer}/>

@@ -1,10 +1,12 @@
 // Where organizers look after the board. For anyone else its queries are refused.
 import calls
 import locale
-import extra/data_table { DataTable, FilterOption }
+import router
+import extra/data_table { DataTable, FilterOption, Query }
+import extra/data_table/pagination { Pagination }
 import widgets/tabs
 import ../../share/progress { Status }
-import ../../src/moderation { ListedPost, ReportedPost }
+import ../../src/moderation { ReportedPost }
 import ./badges { StatusBadge }
 import ./layout { Shell }
 import ./moderation_buttons { RemoveButton }
@@ -15,9 +17,8 @@ table Tab | label: Str {
   posts   | "All posts"
 }
 
-view OrganizeScreen(edit show: Tab = :reports) at "/organize" in Shell {
-  live reported = await Server.moderation.reported()
-  live posts = await Server.moderation.all_posts()
+view OrganizeScreen(edit show: Tab = :reports, page: Int = 1) at "/organize" in Shell {
+  live reported = await Server.moderation.reported(page)
 
   <title>"Organize"</title>
   <header>
@@ -35,11 +36,18 @@ view OrganizeScreen(edit show: Tab = :reports) at "/organize" in Shell {
   </tabs.Tabs>
   <tabs.Panel id="organize" class="stack">
     if @show is :posts {
-      <AllPosts posts={@posts}/>
-    } else if @reported.is_empty() {
+      <AllPosts/>
+    } else if @reported.posts.is_empty() {
       <p class="empty">"No reports are waiting."</p>
     } else {
-      for post in @reported { <ReportedCard post={post}/> }
+      for post in @reported.posts { <ReportedCard post={post}/> }
+      if @reported.page_count > 1 {
+        <Pagination
+          page={@reported.page}
+          page_count={@reported.page_count}
+          on.change={router.push("/organize?page={value}")}
+        />
+      }
     }
   </tabs.Panel>
 }
@@ -83,7 +91,10 @@ view ReportedCard(post: ReportedPost) {
   </article>
 }
 
-view AllPosts(posts: List<ListedPost>) {
+view AllPosts() {
+  var query = Query {}
+  live latest = Server.moderation.all_posts(@query, locale.zone_name() else "UTC")
+  live found = calls.keep_previous(@latest)
   live statuses = Status.all.map(status => FilterOption { value: status.name, label: status.label })
   live columns = [
     data_table.column("title", "Item", cell_class: "wrap"),
@@ -91,8 +102,19 @@ view AllPosts(posts: List<ListedPost>) {
     data_table.column("status", "Status", options: @statuses),
     data_table.column("posted_at", "Posted"),
   ]
-  live table = data_table.table(posts, post => post.id, @columns, default_sort: "-posted_at")
+  live table = data_table.table(
+    @found.value?.rows,
+    post => post.id,
+    @columns,
+    @query,
+    default_sort: "-posted_at",
+    server_total: @found.value?.total else 0,
+    is_loading: @found.is_stale,
+    server_sorts: @columns.size,
+    on.query: @query = value,
+  )
 
+  if @latest.failure is some(failure) { <p role="alert">{failure.message}</p> }
   <DataTable table={@table} label="All posts" empty="Nothing has been posted yet.">
     view cell(post, field) {
       match field {

@@ -1,0 +1,132 @@
+// The Organize screen's two lists, once they have more than a page.
+import calls { Seen }
+import test_tabs { BrowserTab, css, open_blank_tab }
+import extra/data_table { Query }
+import server/scenarios { TestClient, wait }
+import ./account { joined, sign_in_by_form, signed_in }
+import ./main { play }
+import ./moderation { take_down }
+import ./posts { give }
+
+with scenarios, test_tabs
+
+// Posts "Box 1", "Box 2" and so on, and returns their ids.
+fn give_boxes(giver: TestClient, count: Size) -> List<Text> {
+  List.filled_by(count, i => give(giver, "Box {i + 1}"))
+}
+
+fn boxes(first: Int, last: Int) -> List<Text> {
+  List.filled_by(last - first + 1, i => "Box {first + i}")
+}
+
+test "reports come ten posts at a time, oldest first, and each is on just one page" {
+  play(() => {
+    (ann, bo, cy) = (joined("ann"), joined("bo"), joined("cy"))
+    ids = give_boxes(ann, 22)
+    for id in reverse ids[1..] {
+      for reporter in [bo, cy] { reporter.send(Server.moderation.report(id, "Spam")) }
+    }
+
+    tab = signed_in("admin").open_tab("/organize")
+    expect tab.texts(css("article h2")) == boxes(2, 11) and tab.count(css(".note")) == 20
+    expect tab.texts(css(".count")) == ["21"]
+    tab.click("Next page")
+    expect tab.texts(css("article h2")) == boxes(12, 21)
+    tab.click("Next page")
+    expect tab.texts(css("article :is(h2, .note)")) == ["Box 22", "bo: Spam", "cy: Spam"]
+
+    // The last page goes with its last post.
+    tab.click("Keep Box 22")
+    expect tab.texts(css("article h2")) == boxes(12, 21) and tab.texts(css(".count")) == ["20"]
+  })
+}
+
+test "any page of either list can be asked for, but only by an organizer" {
+  page = each(Int.min_value(), 0, 1, 2, Int.max_value())
+  play(() => {
+    (admin, bo) = (signed_in("admin"), joined("bo"))
+    lamp = give(joined("ann"), "Lamp")
+    bo.send(Server.moderation.report(lamp, "It sparks"))
+    odd = Query { sort: "-price", page, page_size: page }
+    expect admin.send(Server.moderation.reported(page)).posts.map(it => it.id) == [lamp]
+    expect admin.send(Server.moderation.all_posts(odd, "Nowhere")).rows.map(it => it.id) == [lamp]
+    expect bo.send(Server.moderation.reported(page)) fails e and e.kind is :forbidden
+    expect bo.send(Server.moderation.all_posts(odd)) fails e and e.kind is :forbidden
+  })
+}
+
+// Zoë's éclair tin and Bo's crib are the oldest posts, and so are on the second page.
+fn open_all_posts() -> BrowserTab {
+  (admin, ann, bo, zoe) = (signed_in("admin"), joined("ann"), joined("bo"), joined("zoe"))
+  take_down(admin, give(zoe, "Éclair tin"), "Stale")
+  bo.send(Server.posts.withdraw(give(bo, "crib"), Seen.of(:open)))
+  wait(20h)
+  _ = give_boxes(ann, 25)
+  admin.open_tab("/organize?show=posts")
+}
+
+fn titles(tab: BrowserTab) -> List<Text> { tab.texts(css("td a")) }
+
+test "All posts has the newest first, and sorts the posts of every page" {
+  play(() => {
+    tab = open_all_posts()
+    expect titles(tab) == boxes(1, 25).reversed() and tab.is_visible("1–25 of 27")
+    tab.click("Next page")
+    expect titles(tab) == ["crib", "Éclair tin"]
+
+    for column in ["Item", "Giver", "Status"] {
+      tab.click(column)
+      expect titles(tab) == boxes(1, 25)
+      tab.click(column)
+      expect titles(tab)[..2] == ["Éclair tin", "crib"]
+    }
+
+    tab.click("Posted")
+    expect titles(tab)[..3] == ["Éclair tin", "crib", "Box 1"]
+
+    // With Shift held, a second column settles the first one's ties.
+    tab.click("Giver")
+    tab.key_down("shift")
+    for _ in 0..2 { tab.click("Item") }
+    expect titles(tab) == boxes(1, 25).reversed()
+  })
+}
+
+test "All posts filters the posts of every page, and searches what each column shows" {
+  play(() => {
+    tab = open_all_posts()
+    searches: List<(Text, List<Text>)> = [
+      ("eclair", ["Éclair tin"]),
+      ("ZOE tin", ["Éclair tin"]),
+      ("withdrawn", ["crib"]),
+      ("crib Mar 1, 2027", ["crib"]),
+      ("crib ann", []),
+    ]
+
+    for (search, found) in searches {
+      tab.type("Search", search)
+      wait(1s)
+      expect titles(tab) == found
+    }
+
+    tab.click("Reset")
+    tab.click("Filter by Status")
+    tab.click("Withdrawn")
+    expect titles(tab) == ["crib"]
+    tab.click("Removed")
+    expect titles(tab) == ["crib", "Éclair tin"] and tab.is_visible("1–2 of 2")
+  })
+}
+
+test "a search for a day goes by the reader's time zone, as the table does" {
+  play(() => {
+    _ = give(joined("ann"), "Lamp")
+    tab = open_blank_tab()
+    tab.set_time_zone("Pacific/Honolulu")
+    tab.visit("/organize?show=posts")
+    sign_in_by_form(tab, "admin", "a-password")
+    tab.type("Search", "Feb 28")
+    wait(1s)
+    expect tab.texts(css("td")) == ["Lamp", "ann", "Taking requests", "Feb 28, 2027"]
+  })
+}
