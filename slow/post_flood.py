@@ -1,7 +1,7 @@
 #!/usr/bin/env python3
 # 100 accounts each make their full share of the longest posts, and an organizer cleans up. It takes
 # a few minutes, and needs Chromium. Run `stet build` and then `slow/post_flood.py tmp/main`.
-import pathlib, sys, urllib.error
+import pathlib, sys
 from concurrent.futures import ThreadPoolExecutor
 
 sys.path.append(str(pathlib.Path(__file__).resolve().parent.parent / "test"))
@@ -18,13 +18,6 @@ def check_lamp_is_first(tab):
 
 def wait_for_total(tab, total):
     wait_for(f"a table of {total}", lambda: f" of {total}" in tab.texts("main")[0])
-
-
-def is_refused(client, export, **arguments):
-    try:
-        client.call(export, **arguments)
-    except urllib.error.HTTPError as refusal:
-        return refusal.code == 403
 
 
 with serving(), ThreadPoolExecutor(8) as pool:
@@ -52,7 +45,7 @@ with serving(), ThreadPoolExecutor(8) as pool:
         tab.type("dialog textarea", "Spam")
         tab.click("dialog button.primary")
         tab.wait_to_show(".count", ["30000"])
-        assert is_refused(bo, "moderation/reported") and is_refused(bo, "moderation/all_posts")
+        assert bo.refusal_of("moderation/reported") == bo.refusal_of("moderation/all_posts") == 403
 
     for flooder in flooders:
         olga.call("people/set_disabled", id=olga.id_of(flooder.name), is_disabled=True)

@@ -1,6 +1,6 @@
 # What the scripts share: the built server, its callers, and a tab in Chromium.
 import contextlib, datetime, json, os, pathlib, re, shutil, socket, subprocess, sys, tempfile, time
-import urllib.request, uuid
+import urllib.error, urllib.request, uuid
 
 # `stet test` gives a script its program, a port and a folder. One in slow/ is given just a program.
 if "PROGRAM" not in os.environ:
@@ -59,6 +59,13 @@ class Client:
         headers = {"content-type": "application/json", "idempotency-key": str(uuid.uuid4())}
         body = json.dumps(arguments, ensure_ascii=False).encode()
         return json.load(self.opener.open(urllib.request.Request(f"{URL}/_calls/{export}", body, headers)))
+
+    # Returns the status that the call is refused with, if it is.
+    def refusal_of(self, export, **arguments):
+        try:
+            self.call(export, **arguments)
+        except urllib.error.HTTPError as refusal:
+            return refusal.code
 
     # Returns the new post's id.
     def give(self, item, pickup={"address": "12 Elm Street"}):
