@@ -597,3 +597,43 @@ test "a star counts in one line at a time" {
   expect not invariants.stars_match_lines(before, moved)
   expect invariants.stars_match_lines(before, freed)
 }
+
+// ## Large changes
+
+// Ann has 1,000 of the longest posts, each with every kind of row from 40 neighbors.
+fn crowded_board() -> State {
+  var db = State {}
+  item = Item { title: "🪔".repeat(80), description: "🪔".repeat(2_000) }
+  for number in 0..1_000 {
+    id = "post {number}"
+    put_post(edit db, id, Post { ..lamp(), item })
+    for neighbor in List.filled_by(40, i => "neighbor {i}") {
+      add_request(edit db, neighbor, post_id: id)
+      db.reports.put((id, neighbor), "Spam")
+      db.messages.put((id, neighbor), Private(neighbor, Message {
+        author_id: neighbor,
+        text: "Hi",
+        sent_at: posted,
+      }))
+    }
+  }
+
+  db
+}
+
+// A rule that looks at each changed row once takes a moment here. One that looks at each pair of
+// them runs past the test's time limit, as it would past the server's.
+test "the rules are quick to pass a change to all of a giver's posts and their rows" {
+  change = each("remove", "withdraw", "dismiss")
+  broken = broken_rule(crowded_board(), "ann", db => {
+    for id in db.posts.all().keys() {
+      if change != "dismiss" {
+        db.finish_post(id, if change == "remove" { :removed("Spam") } else { :withdrawn })
+      }
+
+      if change != "withdraw" { _ = db.reports.remove_range(:under(id)) }
+    }
+  }, role: :organizer)
+
+  expect broken is none
+}
