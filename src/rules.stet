@@ -460,10 +460,12 @@ fn is_posted_again(before: State, after: State, id: Str) -> Bool {
 }
 
 // Reports leave a post that's posted again, so the one that takes its place has to take them over.
+// This looks for a new post first, since a disabling ends many reports on many posts and makes
+// none.
 pub fn reports_follow_items(before: State, after: State) -> Bool {
-  after.reports.all_changes(before.reports, (key, old_reason, new_reason) => {
-    new_reason is not none or after.posts.all_changes(before.posts, (id, old_post, _) => {
-      old_post is not none or after.reports.get((id, key.1)) == old_reason
+  after.posts.all_changes(before.posts, (id, old_post, _) => {
+    old_post is not none or after.reports.all_changes(before.reports, (key, old_reason, reason) => {
+      reason is not none or after.reports.get((id, key.1)) == old_reason
     })
   })
 }
