@@ -17,12 +17,8 @@ pub fn is_giver(post: Post, user_id: Str) -> Bool { post.giver_id == user_id }
 
 // Every neighbor sees these. The first to close is first.
 pub fn open_post_ids(db: State, _user: User, is_wanted: fn(Post) -> Bool) -> List<Text> {
-  var ids = List<Text>()
-  for row in db.posts.all_by(it => it.closing.index) {
-    if row.read(post => is_wanted(post)) { ids.push(row.key()) }
-  }
-
-  ids
+  ids = db.posts.all_by(it => it.closing.index).keys()
+  ids.filter(id => db.posts.read(id, post => is_wanted(post)) == true)
 }
 
 // A withdrawn post is hidden too, or its giver could keep an organizer from taking it down.

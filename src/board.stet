@@ -41,7 +41,8 @@ export query list(
   page_count = max(1, found.size.ceil_div(page_size))
   shown_page = page.clamp(1, page_count)
   shown = found[(shown_page - 1) * page_size..min(shown_page * page_size, found.size)]
-  cards = shown.map(id => card(db, user, id, access.visible_post(db, user, id)))
+  posts = shown.map(id => (id, access.visible_post(db, user, id)))
+  cards = posts.map(((id, post)) => card(db, user, id, post))
   Board { cards, total: found.size, page: shown_page, page_count }
 }
 
