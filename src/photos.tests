@@ -1,6 +1,6 @@
 import calls { Seen }
 import test_tabs { css }
-import server/scenarios { TestClient, anonymous, becomes_true }
+import server/scenarios { TestClient, anonymous, becomes_true, wait }
 import ./account { joined, signed_in }
 import ./board
 import ./main { play }
@@ -100,5 +100,22 @@ test "a photo that's over 1,200 pixels either way, or has no size, is refused an
       add_photo(ann, lamp, bytes)
       expect bo.get("/photos/{lamp}").bytes() == bytes
     }
+  })
+}
+
+test "a photo that arrives after the page gave up on it doesn't undo its removal" with test_tabs {
+  play(() => {
+    ann = joined("ann")
+    lamp = give(ann, "Lamp")
+    add_photo(ann, lamp)
+    tab = ann.open_tab("/posts/{lamp}/edit")
+    tab.add_file("lamp.png", "image/png", lamp_png)
+    tab.set_network(:late_request(5m), only: "POST /_calls/photos/set")
+    tab.drop_files(css(".photo-field"), ["lamp.png"])
+    expect becomes_true(3m, () => tab.screen().contains("may or may not have been saved"))
+    tab.click("Remove the photo")
+    expect becomes_true(1m, () => tab.is_visible("Add a photo"))
+    wait(5m)
+    expect ann.get("/photos/{lamp}").status() == 404
   })
 }

@@ -15,8 +15,8 @@ WIDEST = "🪔"
 LONGEST_ITEM = {"title": WIDEST * 80, "description": WIDEST * 2_000, "area": WIDEST * 60}
 
 
-def wait_for(what, find):
-    deadline = time.monotonic() + 60
+def wait_for(what, find, seconds=60):
+    deadline = time.monotonic() + seconds
     while not (found := find()):
         if time.monotonic() > deadline:
             sys.exit(f"Gave up waiting for {what}.")
@@ -137,7 +137,7 @@ class Tab:
                 return reply.get("result", {})  # There's none while a page is loading.
 
     def run(self, script):
-        reply = self.send("Runtime.evaluate", expression=script, returnByValue=True)
+        reply = self.send("Runtime.evaluate", expression=script, returnByValue=True, awaitPromise=True)
         assert "exceptionDetails" not in reply, reply
         return reply.get("result", {}).get("value")
 

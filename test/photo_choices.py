@@ -1,0 +1,128 @@
+#!/usr/bin/env python3
+# Changes a photo again while an earlier one is being shrunk or sent. A scene can't, since each of
+# its steps waits for the page to finish. This is skipped if there's no Chromium.
+import signal, sys, time
+from support import serving, signed_in, skip_without_chromium, tab_of, wait_for
+
+# A photo is known by its width. One named "slow" isn't shrunk until `release`, and while `holds` is
+# set, no upload is sent until then.
+CONTROLS = """{
+  const decode = createImageBitmap, { open, send } = XMLHttpRequest.prototype
+  const gate = new Promise(pass => window.release = pass)
+  Object.assign(window, { uploads: 0, stalled: 0, holds: false })
+  window.createImageBitmap = file => file.name == 'slow' ? (stalled++, gate.then(() => decode(file))) : decode(file)
+  XMLHttpRequest.prototype.open = function (method, url, ...rest) {
+    this.isUpload = String(url).includes('photos/set')
+    open.call(this, method, url, ...rest)
+  }
+  XMLHttpRequest.prototype.send = function (body) {
+    uploads += this.isUpload
+    this.isUpload && holds ? gate.then(() => send.call(this, body)) : send.call(this, body)
+  }
+  window.choose = async (name, width, height = 10) => {
+    const canvas = new OffscreenCanvas(width, height), dataTransfer = new DataTransfer()
+    canvas.getContext('2d')
+    const contents = name == 'unreadable' ? 'Not a picture' : await canvas.convertToBlob({ type: 'image/jpeg' })
+    dataTransfer.items.add(new File([contents], name))
+    document.querySelector('.photo-field')
+      .dispatchEvent(new DragEvent('drop', { dataTransfer, bubbles: true, cancelable: true }))
+  }
+  window.sizeOf = async id => {
+    const reply = await fetch(`/photos/${id}`, { cache: 'no-store' })
+    const photo = reply.ok ? await decode(await reply.blob()) : { width: null }
+    return [photo.width, photo.height]
+  }
+}"""
+FIRST, REMOVE = 50, ".photo-field .ghost"
+
+
+def preview(tab):
+    return tab.run("document.querySelector('.preview img')?.naturalWidth ?? null")
+
+
+def is_told(tab):
+    return "couldn't be read as a picture" in tab.texts("body")[0]
+
+
+# Returns the id of the post that the screen edits, if it does.
+def open_screen(tab, screen):
+    id = ann.give({"title": "Lamp"}) if screen == "edit" else None
+    tab.visit(f"/posts/{id}/edit" if id else "/give")
+    tab.run(CONTROLS)
+    if not id:
+        for field, text in [(".post-form input", "Lamp"), ("[autocomplete=street-address]", "12 Elm Street")]:
+            tab.type(field, text)
+    tab.run(f"choose('quick', {FIRST})")
+    wait_for("the first photo", lambda: preview(tab) == FIRST and tab.has("button.primary:enabled"))
+    tab.run("uploads = 0")
+    return id
+
+
+# Takes a step, and waits for it to get as far as it can. Nothing gets past an upload that's held.
+def take(tab, step, width):
+    is_blocked, stalled = tab.run("holds"), tab.run("stalled")
+    if step == "remove":
+        tab.run(f"document.querySelector({REMOVE!r})?.click()")
+    elif step == "reopen":
+        tab.click("footer [type=button]")
+        tab.click("a[href$='/edit']")
+    elif step == "post":
+        tab.run("holds = true")
+        tab.submit()
+    else:
+        tab.run(f"holds ||= {str(step == 'held').lower()}; choose({step!r}, {width})")
+
+    has_got_there = {
+        "slow": lambda: tab.run("stalled") > stalled and tab.has("button.primary:disabled"),
+        "quick": lambda: preview(tab) == width,
+        "held": lambda: tab.run("uploads") > sent_before,
+        "post": lambda: tab.run("uploads") > sent_before,
+        "unreadable": lambda: is_told(tab),
+        "remove": lambda: not tab.has(".preview"),
+        "reopen": lambda: tab.has(".photo-field"),
+    }[step]
+    if is_blocked:
+        time.sleep(0.6 if step == "remove" else 0.1)  # The page takes two quick presses for one.
+    else:
+        wait_for(f"the step {step!r}", has_got_there)
+
+
+# The step at each position chooses a photo of width 100 plus that position. Returns how many were sent.
+def check(tab, screen, steps, expected):
+    global sent_before
+    print(screen, *steps, flush=True)
+    id = open_screen(tab, screen)
+    for position, step in enumerate(steps):
+        sent_before = tab.run("uploads")
+        take(tab, step, 100 + position)
+
+    tab.run("release()")
+    if steps[-1] == "unreadable":
+        wait_for("the refusal", lambda: is_told(tab))
+    time.sleep(0.3)  # Time for an earlier choice to do its harm.
+    if "post" not in steps:
+        wait_for("the form", lambda: tab.has("button.primary:enabled"))
+        wait_for(f"a preview of {expected}", lambda: preview(tab) == expected, seconds=10)
+    wait_for("the post", lambda: tab.has(".post") or tab.submit())
+    id = id or tab.run("location.pathname.split('/')[2]")
+    assert tab.run(f"sizeOf({id!r})")[0] == expected
+    return tab.run("uploads")
+
+
+def check_large_photo_is_shrunk(tab):
+    id = open_screen(tab, "edit")
+    tab.run("choose('quick', 8000, 6000)")
+    wait_for("the large photo", lambda: tab.run(f"sizeOf({id!r})") == [1_200, 900])
+
+
+skip_without_chromium()
+signal.signal(signal.SIGALRM, lambda *_: sys.exit("This took too long."))
+signal.alarm(600)
+with serving(), tab_of("admin", "/") as tab:
+    ann = signed_in("admin")
+    check_large_photo_is_shrunk(tab)
+    assert check(tab, "edit", ["held", "remove"], None) == 1
+    assert check(tab, "edit", ["slow", "remove"], None) == 0
+    assert check(tab, "edit", ["slow", "quick"], 101) == 1
+    assert check(tab, "edit", ["slow", "unreadable"], FIRST) == 0
+    assert check(tab, "give", ["slow", "quick"], 101) == 1
