@@ -1,7 +1,7 @@
 #!/usr/bin/env python3
 # Changes a photo again while an earlier one is being shrunk or sent. A scene can't, since each of
 # its steps waits for the page to finish. This is skipped if there's no Chromium.
-import signal, sys, time
+import itertools, signal, sys, time
 from support import serving, signed_in, skip_without_chromium, tab_of, wait_for
 
 # A photo is known by its width. One named "slow" isn't shrunk until `release`, and while `holds` is
@@ -60,7 +60,7 @@ def open_screen(tab, screen):
 
 # Takes a step, and waits for it to get as far as it can. Nothing gets past an upload that's held.
 def take(tab, step, width):
-    is_blocked, stalled = tab.run("holds"), tab.run("stalled")
+    is_blocked, stalled, uploads = tab.run("[holds, stalled, uploads]")
     if step == "remove":
         tab.run(f"document.querySelector({REMOVE!r})?.click()")
     elif step == "reopen":
@@ -75,8 +75,8 @@ def take(tab, step, width):
     has_got_there = {
         "slow": lambda: tab.run("stalled") > stalled and tab.has("button.primary:disabled"),
         "quick": lambda: preview(tab) == width,
-        "held": lambda: tab.run("uploads") > sent_before,
-        "post": lambda: tab.run("uploads") > sent_before,
+        "held": lambda: tab.run("uploads") > uploads,
+        "post": lambda: tab.run("uploads") > uploads,
         "unreadable": lambda: is_told(tab),
         "remove": lambda: not tab.has(".preview"),
         "reopen": lambda: tab.has(".photo-field"),
@@ -89,11 +89,9 @@ def take(tab, step, width):
 
 # The step at each position chooses a photo of width 100 plus that position. Returns how many were sent.
 def check(tab, screen, steps, expected):
-    global sent_before
     print(screen, *steps, flush=True)
     id = open_screen(tab, screen)
     for position, step in enumerate(steps):
-        sent_before = tab.run("uploads")
         take(tab, step, 100 + position)
 
     tab.run("release()")
@@ -107,6 +105,16 @@ def check(tab, screen, steps, expected):
     id = id or tab.run("location.pathname.split('/')[2]")
     assert tab.run(f"sizeOf({id!r})")[0] == expected
     return tab.run("uploads")
+
+
+# The last choice wins. A photo that's overtaken while it's being shrunk is as if it was never
+# chosen, and so is an unreadable file, once it has overtaken any other.
+def check_last_choice_wins(tab, screen, steps):
+    last = len(steps) - 1
+    kept = [None if step == "remove" else 100 + position for position, step in enumerate(steps)
+            if step in ("remove", "quick", "held") or (step, position) == ("slow", last)]
+    sent = check(tab, screen, steps, ([FIRST] + kept)[-1])
+    assert sent <= len([width for width in kept if width]) + (screen == "give")
 
 
 def check_large_photo_is_shrunk(tab):
@@ -126,3 +134,13 @@ with serving(), tab_of("admin", "/") as tab:
     assert check(tab, "edit", ["slow", "quick"], 101) == 1
     assert check(tab, "edit", ["slow", "unreadable"], FIRST) == 0
     assert check(tab, "give", ["slow", "quick"], 101) == 1
+
+    choices = ["slow", "quick", "unreadable", "remove"]
+    for steps in itertools.product(choices + ["held"], repeat=2):
+        check_last_choice_wins(tab, "edit", steps)
+    for steps in itertools.product(choices, repeat=2):
+        check_last_choice_wins(tab, "give", steps)
+    for choice in choices:
+        check_last_choice_wins(tab, "edit", ["slow", "reopen", choice])
+        check_last_choice_wins(tab, "give", ["post", choice])
+    check_last_choice_wins(tab, "edit", ["held", "remove", "quick", "remove"])
