@@ -52,6 +52,8 @@
 
 ### Photos
 - No photo is accepted if it's more than 1,200 pixels wide or high, or if its size can't be told, however it's sent. The refusal says why, and changes nothing.
+- My post ends up with the photo that I chose last, or none if I last removed it, unless I'm told that this failed. That holds however long each takes to shrink or to arrive.
+- A photo that's overtaken on my screen while it's being shrunk is never sent, even if my later file can't be read.
 
 ### What's kept
 - A post has a pickup address until it's finished. Its address and messages are erased then.
@@ -78,7 +80,8 @@
 - The People screen warns before it disables an account. Its posts are removed with the reason "The giver's account was disabled", and enabling it brings none back. Its finished posts and its requests stay, and a giver can move on from those. An account that's already disabled keeps any posts that it has.
 - A neighbor can make 300 posts in any 30 days, counting those that are finished or posted again.
 - A search has up to 200 characters, and finds the posts that have all of its words.
-- A post has at most one photo. The page shrinks it and drops its location before sending it, and its form can't be sent until that's done. Each neighbor has room for 300 MB of them.
+- A post has at most one photo. The page shrinks it and drops its location before sending it. Its form can't be sent until my last choice has been shrunk, and on the Edit screen saved, and I can remove it meanwhile. Each neighbor has room for 300 MB of them.
+- I can change the photo while a new post's is still being sent. Like any form, it takes no presses for the moment that its words are being saved. If I make a later choice in another tab, the earlier tab's photo is refused.
 - Every frame of a picture counts toward its size. A larger photo that was saved before the limit stays, even if its item is posted again.
 - A giver is emailed when their post closes or is removed, and when their offer is turned down. An asker is emailed when they get an offer or lose it, each time its address or directions change, and when their pickup is recorded. Both are emailed when a pickup is struck out, and about messages, but not about one that follows the same sender's within 15 minutes.
 - Editing a post's words or photo sends no email. A disabled account is sent none of these, even about its removed posts.

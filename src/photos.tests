@@ -1,4 +1,5 @@
 import calls { Seen }
+import tasks
 import test_tabs { css }
 import server/scenarios { TestClient, anonymous, becomes_true, wait }
 import ./account { joined, signed_in }
@@ -14,11 +15,11 @@ with scenarios
 const lamp_png: [u8] = embed "../test/samples/lamp.png"
 
 pub fn add_photo(giver: TestClient, id: Str, bytes: [u8] = lamp_png) {
-  giver.send(Server.photos.set(id, calls.Upload {
-    client_file_name: "a.png",
-    client_content_type: "image/png",
-    bytes,
-  }))
+  giver.send(Server.photos.set(id, upload(bytes)))
+}
+
+fn upload(bytes: [u8]) -> calls.Upload<3_000_000> {
+  calls.Upload { client_file_name: "a.png", client_content_type: "image/png", bytes }
 }
 
 test "a photo is posted without where it was taken, and can be removed" with test_tabs {
@@ -62,6 +63,7 @@ test "only the giver sets a photo, until closing, and it's seen by those who see
     (ann, bo) = (joined("ann"), joined("bo"))
     lamp = give(ann, "Lamp")
     expect add_photo(bo, lamp) fails e and e.message == "Only the giver can do that."
+    expect bo.send(Server.photos.take_ticket(lamp)) fails e and e.kind is :forbidden
     add_photo(ann, lamp)
     wait_for_closing()
     expect ann.send(Server.photos.remove(lamp)) fails e and e.message == "This post has closed."
@@ -117,5 +119,35 @@ test "a photo that arrives after the page gave up on it doesn't undo its removal
     expect becomes_true(1m, () => tab.is_visible("Add a photo"))
     wait(5m)
     expect ann.get("/photos/{lamp}").status() == 404
+  })
+}
+
+test "a later choice wins over an upload, whichever of them reaches the server first" {
+  later_choice = each("removal", "photo with a ticket", "photo without one")
+  play(() => {
+    ann = joined("ann")
+    (lamp, first, second) = (give(ann, "Lamp"), upload(png(1, 1)), upload(png(2, 2)))
+    ticket = ann.send(Server.photos.take_ticket(lamp))
+    later = match later_choice {
+      "removal" => Server.photos.remove(lamp)
+      "photo with a ticket" =>
+        Server.photos.set(lamp, second, ann.send(Server.photos.take_ticket(lamp)))
+      else => Server.photos.set(lamp, second)
+    }
+
+    racing = [
+      ann.with_slow_body(each(0s, 1s)).new_call(Server.photos.set(lamp, first, ticket)),
+      ann.new_call(later),
+    ]
+
+    simulate(only: [], () => {
+      expect tasks.map_index(2, i => racing[i].send().status())[1] == 200
+      served = ann.get("/photos/{lamp}")
+      expect if later_choice == "removal" {
+        served.status() == 404
+      } else {
+        served.bytes() == second.bytes
+      }
+    })
   })
 }

@@ -30,6 +30,7 @@ pub data Post {
   giver_id: Text,
   item: Item,
   photo: Photo? = none,
+  photo_ticket: Text? = none,  // That of the photo which its giver chose last, until it arrives.
   posted_at: Moment,
   closes_at: Moment,
   stage: Stage = :open,

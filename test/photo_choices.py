@@ -100,10 +100,10 @@ def check(tab, screen, steps, expected):
     time.sleep(0.3)  # Time for an earlier choice to do its harm.
     if "post" not in steps:
         wait_for("the form", lambda: tab.has("button.primary:enabled"))
-        wait_for(f"a preview of {expected}", lambda: preview(tab) == expected, seconds=10)
+        wait_for(f"a preview of {expected}", lambda: preview(tab) == expected)
     wait_for("the post", lambda: tab.has(".post") or tab.submit())
     id = id or tab.run("location.pathname.split('/')[2]")
-    assert tab.run(f"sizeOf({id!r})")[0] == expected
+    wait_for(f"a saved photo of {expected}", lambda: tab.run(f"sizeOf({id!r})")[0] == expected)
     return tab.run("uploads")
 
 

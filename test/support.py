@@ -15,8 +15,8 @@ WIDEST = "🪔"
 LONGEST_ITEM = {"title": WIDEST * 80, "description": WIDEST * 2_000, "area": WIDEST * 60}
 
 
-def wait_for(what, find, seconds=60):
-    deadline = time.monotonic() + seconds
+def wait_for(what, find):
+    deadline = time.monotonic() + 60
     while not (found := find()):
         if time.monotonic() > deadline:
             sys.exit(f"Gave up waiting for {what}.")

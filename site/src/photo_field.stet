@@ -5,38 +5,33 @@ import icons { Icon }
 import uploads
 import ../../share/photo { longest_side }
 
-// `children` is the preview. `on.choose` is given a copy that's ready to send. `unready` counts the
-// photos that it hasn't been given yet, which the form has to wait for.
-pub view PhotoField(
-  has_photo: Bool,
-  edit unready: Int,
-  on.choose: File,
-  on.remove,
-  children: view(),
-) {
+// `children` is the preview. `on.choose` is given a file as it was picked, or none for a removal.
+// It mustn't wait, or its button would drop the next choice. `is_busy` says that a choice isn't
+// ready.
+pub view PhotoField(has_photo: Bool, is_busy: Bool, on.choose: File?, children: view()) {
   fn choose(files: List<File>) {
-    original = files.first() else return
-    @unready += 1
-    shrunk = some(await redrawn(original)) catch _ { none }
-    @unready -= 1
-    photo = shrunk
-      else fail calls.invalid("That file couldn't be read as a picture. Try a JPEG or a PNG.")
-    await on.choose(photo)
+    if files.first() is some(file) { on.choose(file) }
   }
 
-  <uploads.DropZone class="photo-field" on.files={await choose(value)}>
+  <uploads.DropZone class="photo-field" on.files={choose(value)}>
     if has_photo { <div class="preview">children()</div> }
     <div class="row">
-      <uploads.FileButton accept="image/*" multiple={false} on.files={await choose(value)}>
+      <uploads.FileButton accept="image/*" multiple={false} on.files={choose(value)}>
         <Icon name={icons.camera}/>
         if has_photo { "Change the photo" } else { "Add a photo" }
       </uploads.FileButton>
-      if has_photo {
-        <button type="button" class="ghost" on.click={await on.remove()}>"Remove the photo"</button>
+      if has_photo or is_busy {
+        <button type="button" class="ghost" on.click={on.choose(none)}>"Remove the photo"</button>
       }
     </div>
     <small class="muted">"Everyone sees it, so keep your house number out of the picture."</small>
   </uploads.DropZone>
+}
+
+pub fn shrunk(original: File) -> File {
+  await redrawn(original) catch _ {
+    fail calls.invalid("That file couldn't be read as a picture. Try a JPEG or a PNG.")
+  }
 }
 
 // A phone's photo records where it was taken, which would give away the pickup address. Drawing it

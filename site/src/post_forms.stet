@@ -10,17 +10,41 @@ import ../../share/pickup { Pickup }
 import ../../src/photos
 import ../../src/posts { NewPost }
 import ./layout { Field, Shell }
-import ./photo_field { PhotoField }
+import ./photo_field { PhotoField, shrunk }
 
 view GiveScreen() at "/give" in Shell {
   var draft = Draft<NewPost>.blank()
   var photo: File? = none
-  var unready_photos = 0
+  var posted_id: Text? = none
 
-  // The post is already saved, so a failure here mustn't leave the form to be sent again.
+  // A later choice stops this, so a photo that's overtaken is never kept.
+  action choose_photo(chosen: File?) {
+    restart if running
+
+    // The screen stays for a while after the post is saved, and a choice then is an edit.
+    if @posted_id is some(id) {
+      @photo = none
+      return change_photo(id, chosen)
+    }
+
+    @photo = if chosen is some(original) { await shrunk(original) } else { none }
+  }
+
+  // The form doesn't wait for this, since it would drop a press on "Remove the photo" meanwhile.
+  action finish(id: Text) {
+    skip if running
+
+    await until not choose_photo.running
+    @posted_id = id
+    await send_photo(id)
+    toasts.show("It's on the board.", kind: :success)
+    router.push("/posts/{id}")
+  }
+
   fn send_photo(id: Text) {
     chosen = @photo else return
-    await Server.photos.set(id, chosen) catch _ {
+    await Server.photos.set(id, chosen, await Server.photos.take_ticket(id)) catch _ {
+      if @photo is none { return }  // A later choice has taken its place.
       toasts.show("Your photo wasn't saved. Edit the post to add it.", kind: :warning, duration: 0s)
     }
   }
@@ -30,21 +54,15 @@ view GiveScreen() at "/give" in Shell {
     class="post-form"
     edits={edit @draft}
     key={1}
-    on.submit={
-      id = await Server.posts.add(form)
-      await send_photo(id)
-      toasts.show("It's on the board.", kind: :success)
-      router.push("/posts/{id}")
-    }
+    on.submit={finish(await Server.posts.add(form))}
   >
     <h1>"Give something"</h1>
     <div class="card stack">
       <ItemFields item={edit @draft.item}/>
       <PhotoField
         has_photo={@photo is not none}
-        unready={edit @unready_photos}
-        on.choose={@photo = value}
-        on.remove={@photo = none}
+        is_busy={choose_photo.running or change_photo.running_for(@posted_id else "")}
+        on.choose={choose_photo(value)}
       >
         if @photo is some(chosen) { <img file={chosen} alt="Your photo"/> }
       </PhotoField>
@@ -57,14 +75,27 @@ view GiveScreen() at "/give" in Shell {
       </p>
       <PickupFields pickup={edit @draft.pickup}/>
     </div>
-    <footer><button class="primary" disabled={@unready_photos > 0}>"Post it"</button></footer>
+    <footer>
+      <button class="primary" disabled={choose_photo.running or @posted_id is not none}>
+        if @posted_id is none { "Post it" } else { "Posting…" }
+      </button>
+    </footer>
   </form>
+}
+
+// A later choice stops this, so a photo that's overtaken while it's being shrunk is never sent.
+// It's outside the screen, since that choice may come on another visit.
+action change_photo(id: Text, chosen: File?) {
+  restart if running for id
+
+  original = chosen else return await Server.photos.remove(id)
+  ticket = await Server.photos.take_ticket(id)
+  await Server.photos.set(id, await shrunk(original), ticket)
 }
 
 view EditScreen(id: Text) at "/posts/{id}/edit" in Shell {
   live post = await Server.posts.to_edit(id)
   var draft = Draft.of(@post.item)
-  var unready_photos = 0
 
   <title>"Edit your post"</title>
   <form
@@ -81,9 +112,8 @@ view EditScreen(id: Text) at "/posts/{id}/edit" in Shell {
       <ItemFields item={edit @draft}/>
       <PhotoField
         has_photo={@post.photo_version is not none}
-        unready={edit @unready_photos}
-        on.choose={await Server.photos.set(id, value)}
-        on.remove={await Server.photos.remove(id)}
+        is_busy={change_photo.running_for(id)}
+        on.choose={change_photo(id, value)}
       >
         if @post.photo_version is some(version) {
           <img src="/photos/{id}?v={version}" alt="Your photo"/>
@@ -92,7 +122,7 @@ view EditScreen(id: Text) at "/posts/{id}/edit" in Shell {
       <small class="muted">"A change to the photo is saved at once."</small>
     </div>
     <footer>
-      <button class="primary" disabled={@unready_photos > 0}>"Save"</button>
+      <button class="primary" disabled={change_photo.running_for(id)}>"Save"</button>
       <button type="button" on.click={router.push("/posts/{id}")}>"Cancel"</button>
     </footer>
   </form>
