@@ -37,7 +37,13 @@ with serving(), ThreadPoolExecutor(8) as pool:
         wait_for_total(tab, "30,001")
         assert tab.has(f"tbody tr:first-child {newest}")
 
-        list(pool.map(lambda id: cy.call("moderation/report", id=id, reason="spam"), flood))
+        # Both lists open while the reports are still pouring in, and afterward.
+        reporting = pool.map(lambda id: cy.call("moderation/report", id=id, reason="spam"), flood)
+        check_lamp_is_first(tab)
+        tab.click("[role=tab]:last-of-type")
+        wait_for_total(tab, "30,001")
+        assert olga.call("activity/to_do")["reports"] < 30_001
+        list(reporting)
         check_lamp_is_first(tab)
         assert tab.texts(".count") == ["30001"]
         tab.click("[aria-label='Page 3,001'], [aria-label='Page 3001']")

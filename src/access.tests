@@ -11,7 +11,7 @@ import ./messages
 import ./moderation { take_down }
 import ./offers { candidate, hand_over }
 import ./people { invited }
-import ./photos { add_photo }
+import ./photos { add_photo, add_photo_by_ticket }
 import ./pickups
 import ./posts { NewPost, give, wait_for_closing }
 import ./rejoining { leave_line, rejoin_line }
@@ -88,6 +88,7 @@ fn give_and_ask(name: Str, user: TestClient, next_door: TestClient) {
   )
   _ = user.send(Server.pickups.update(lamp, Edit.of(pickup, pickup)))
   add_photo(user, lamp)
+  add_photo_by_ticket(user, lamp)
   ask_for(next_door, lamp, "Dear {name}")
   crib = give(next_door, "Crib", 100h)
   ask_for(user, crib)

@@ -18,6 +18,11 @@ pub fn add_photo(giver: TestClient, id: Str, bytes: [u8] = lamp_png) {
   giver.send(Server.photos.set(id, upload(bytes)))
 }
 
+// This is how the page sends one.
+pub fn add_photo_by_ticket(giver: TestClient, id: Str) {
+  giver.send(Server.photos.set(id, upload(lamp_png), giver.send(Server.photos.take_ticket(id))))
+}
+
 fn upload(bytes: [u8]) -> calls.Upload<3_000_000> {
   calls.Upload { client_file_name: "a.png", client_content_type: "image/png", bytes }
 }
