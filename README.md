@@ -17,6 +17,12 @@ Start reading at src/post.stet, src/ranking.stet, src/lines.stet and src/state.s
 
 ## Limits
 - **A photo** is a PNG, JPEG, GIF or WebP of up to 3 MB, and at most 1,200 pixels wide and high. The page shrinks a larger one to fit.
+- **Disabling an account** is refused, with nothing changed, if its unfinished posts have over about 900,000 reports between them, as when 3,000 accounts each report 300. Remove some of those posts first, which ends their reports, and then disable it. With 21,000 reports it takes 0.2 s, and with 300,000 about 2 s, during which other changes wait.
+- **A disabling has to fit in one change of 64 MiB.** By estimate, that's some 7,000 of the longest posts, or two years of one account's full share, all left unfinished. Past that, some have to be removed first. Offer everything has the same limit, and reaches it sooner if the lines are long. Past it, some have to be offered singly.
+- **Keep** sends back the reports that it dismisses, and is refused if those come to over 2 MB. That's about 1,200 of the longest on one post. Remove still works.
+- **Reported** shows ten posts at a time, each with all of its reports. Organize doesn't open if those ten have over about 60,000 of the longest reports, which takes 6,000 accounts. Those posts can still be removed from their own pages, or by disabling their giver on People.
+- **All posts** goes through every post that was ever made. With 90,000 of the longest it opens in 0.2 s, and a search or a sort takes up to 2 s. By estimate, searching and sorting by Item or Giver stop working at about 300,000, and the list itself at about a million. Reported doesn't depend on it.
+- **The board's search** takes 2 s with 30,000 of the longest posts open, and by estimate is refused past 150,000. The board itself still opens.
 
 ## Risks that remain
 The rules permit each of these.
@@ -32,7 +38,6 @@ The rules permit each of these.
 - **A post can change without a word.** Until closing, a giver can turn a starred post into a different item.
 - **Mail can be late.** An offer's 24 hours run while it's down, so someone can lose their place, or go to an old address, without hearing of it.
 - **A photo can give its location away.** It's the page that drops that, so a giver who uploads by some other means has their file served as it came.
-- **A disabling has to fit in one change of 64 MiB.** By estimate, that's some 7,000 of the longest posts, or two years of one account's full share, all left unfinished. Past that, some have to be removed first. Offer everything has the same limit, and reaches it sooner if the lines are long. Past it, some have to be offered singly.
 
 ## What's proved
 The proofs take Stet's store, its sign-in and the machine's clock on trust. They're about the server, and not the screens, and say nothing of a call that panics or runs out of time, memory or disk. They go by each account's role, and who may give out roles is only tested. A *plain neighbor* is one who isn't an organizer or an admin.
@@ -78,17 +83,19 @@ A server that refused everything would keep most of those rules. So these are pr
 - **A giver is never refused** when they record a pickup by whoever has the offer, or move on after 24 hours. That the pickup is then saved, or the offer ended, is only tested.
 - **You can rejoin** a line that you left while waiting, until its post is finished, unless you left before rejoining was added, or the star that you had there is now on another open request.
 - **An organizer can strike out** anyone else's pickup, unless that's been done.
-- **The step that removes a disabled giver's posts** takes all of their unfinished ones, with their addresses, messages and reports, and changes nothing else on the board. With many reports it can run out of time, and the account then isn't disabled, as [REVIEWS.md](REVIEWS.md) shows.
+- **The step that removes a disabled giver's posts** takes all of their unfinished ones, with their addresses, messages and reports, and changes nothing else on the board. Past the limits above it's refused, and the account then isn't disabled.
 
 ## What's only checked or tested
 - That only you or an organizer can set your name, and that nobody makes over 300 posts in 30 days, are checked as each change is saved.
-- That a new photo fits in 1,200 pixels is checked on every upload. Reading its size from the file is only tested.
+- That a new photo fits in 1,200 pixels is checked on every upload, by the sizes in its headers. Reading those is only tested.
 - That the counts in an offer's line are true, whichever code made the offer, and that offers made together go in Offer everything's order, are checked as each change is saved.
 - Working out Offer everything's list is only tested. So are that the page confirms the list that it showed, that a list which still holds is accepted, and that all of its offers and emails follow or none, with crashes and a race. slow/largest_clear_out.py offers a full share of the longest posts to 200 neighbors, who also leave a line and rejoin it. It takes an hour, so run it by hand.
 - That each screen agrees with the line about who is next and how many are ahead, and puts an offer's holder ahead of someone who has rejoined, is only tested.
 - That rejoining takes a star back from a post that's still open, once its owner has been shown that, is only tested. So are the button, the warnings, the reasons for a refusal, and that leaving and rejoining send no email.
 - That the other valid steps are accepted is tested against a plain model. It covers asking, starring, offering singly and all at once, messaging, passing, rejoining, moving on, picking up, withdrawing, removing, reposting, reporting, dismissing, striking out, and taking back a request or a star. It takes random steps, and also has everyone try each step at each stage. That the closing job runs on time is only tested too.
-- That disabling an account takes the step that removes its posts, and that all of it happens or none, are tested, with crashes and a race. test/largest_disabling.py disables a full share of the longest posts.
+- That disabling an account takes the step that removes its posts, and that all of it happens or none, are tested, with crashes and a race. test/largest_disabling.py disables a full share of the longest posts, and test/report_flood.py one that has 21,000 reports.
+- That a flood doesn't stop organizers is only tested, and so are the pages, order, filter and search of their two lists. slow/post_flood.py cleans up 30,000 of the longest posts, all reported, in Chromium. It takes two minutes, so run it by hand. The compiler also limits which functions can call `to_list` or `get_all`, which copy many rows at once.
+- That your last choice of photo wins is only tested. test/photo_choices.py tries each pair of choices in Chromium, and scenes have an upload arrive late.
 - That no mutation gives a secret away, and that no route gives away a note, an email address, a strike-out or what makes up someone's count, is tested by playing a scene twice and changing only the secret. For the address, that's done while the post is open, ranked, offered, unclaimed, posted again and picked up, and after the giver has moved on. Each of those tests skips a few writes, and names them when it runs. The photo upload is tried only during an offer, and a password reset not at all.
 - That a withdrawn or removed post is kept out of lists and its photo is refused, that a line has the right names, and that a message has the right sender, are only tested.
 - So are the limit on messages, the screens, emails and photos, and stale screens, races, lost replies and crashes.
@@ -97,6 +104,7 @@ A server that refused everything would keep most of those rules. So these are pr
 The page uses the starter's look, data_table and its pagination, uploads, icons, avatar, dialog, toasts, tabs, menus and relative_time. It leaves out these:
 
 - **data_table** for a line and for Offer everything's list, whose orders mustn't be sortable.
+- **uploads' queue**, since it sends every file that's chosen, and a post wants only the last.
 - **combobox**, since nine categories fit in a select.
 - **zoomable**, since a photo is shrunk and shown whole.
 - **tooltips** and **shortcuts**, since the buttons say what they do in words, and many neighbors will be on phones.
