@@ -34,6 +34,10 @@ The rules permit each of these.
 - **Leaving a line costs nothing.** Someone can step out until a friend behind them has the offer, or use their star on another post, and then come back with it. Nobody is emailed when they do, so a giver may not notice that an item is wanted again.
 - **A total can give a hint.** A post's status is public, so someone who sees a count change just as a post is offered can guess that the two go together. A count that drops may likewise hint at a strike-out.
 - **Organizers are trusted.** They see who reported their own post, and can dismiss that. They can strike out a friend's real pickup. A strike-out or a removal can't be undone, so disabling the wrong account ends its posts for good.
+- **Names aren't unique.** Organizers can't tell which of two accounts with the same name made a post, so they may disable the wrong one.
+- **A disabled account's reports and requests stay.** Each post that it reported needs its own Keep. An offer can still go to it, and the giver then has to wait 24 hours to move on.
+- **Room for photos runs out.** Each neighbor has 300 MB, and the photos of their finished posts use that up for good.
+- **A giver can send too much mail, or too little.** Every change of address emails the offer's holder, without limit, while a long run of messages, each within 15 minutes of the last, sends just one email.
 - **A giver can go quiet.** Stars then stay in their lines until each asker leaves, and whoever has the offer still sees the address, and has it counted as a gift until they pass. So it is with accounts that were disabled before disabling removed posts. An organizer can remove those posts, or enable the account and disable it again.
 - **A post can change without a word.** Until closing, a giver can turn a starred post into a different item.
 - **Mail can be late.** An offer's 24 hours run while it's down, so someone can lose their place, or go to an old address, without hearing of it.
