@@ -47,6 +47,28 @@ test "an offer, a run of messages and a pass each send one email, with no addres
   })
 }
 
+test "a run of messages ends with a reply, or with a gap of over 15 minutes since the last" {
+  play(() => {
+    Street { ann, bo, lamp, .. } = offered_lamp()
+    (sending, started) =
+      (Server.messages.send(lamp, candidate(ann, lamp).value.asker_id, "Hi"), Clock.now())
+    var emailed = List<Text>()
+    for (sender, time) in [(ann, 0m), (ann, 14m), (ann, 28m), (ann, 44m), (bo, 45m), (ann, 46m)] {
+      wait(started + time - Clock.now())
+      since = checkpoint()
+      sender.send(sending)
+      for name in ["ann", "bo"] {
+        for headline in headlines(name, since) {
+          expect headline == "You have a message about a pickup: Lamp"
+          emailed.push("{name} at {time.ms() / 60_000}")
+        }
+      }
+    }
+
+    expect emailed == ["bo at 0", "bo at 44", "ann at 45", "bo at 46"]
+  })
+}
+
 test "whoever has the offer hears that it has ended, however that happens" {
   play(() => {
     Street { ann, lamp, .. } = closed_lamp()

@@ -6,7 +6,10 @@ import server/scenarios { TestClient, wait }
 import ./account { joined, sign_in_by_form, signed_in }
 import ./main { play }
 import ./moderation { take_down }
-import ./posts { give }
+import ./offers { hand_over, offer_next }
+import ./people { invited }
+import ./posts { give, wait_for_closing }
+import ./requests { ask_for }
 
 with scenarios, test_tabs
 
@@ -55,6 +58,43 @@ test "any page of either list can be asked for, but only by an organizer" {
   })
 }
 
+test "a page past the end of the board or of Reported is the last one, even if that's the first" {
+  play(() => {
+    (ann, bo, (olga, _)) = (joined("ann"), joined("bo"), invited("olga", :organizer))
+    for id in give_boxes(ann, 24)[..10] { bo.send(Server.moderation.report(id, "Spam")) }
+    (cards, reported) = (olga.open_tab("/?page=9"), olga.open_tab("/organize?page=9"))
+    expect cards.texts(css(".post-card h2")) == boxes(1, 24)
+    expect reported.texts(css("article h2")) == boxes(1, 10)
+    for tab in [cards, reported] { expect tab.count(css("main nav")) == 0 }
+
+    bo.send(Server.moderation.report(give(ann, "Rug", 3h), "Spam"))
+    cards.visit("/?page=9")
+    reported.visit("/organize?page=9")
+    expect cards.texts(css(".post-card h2")) == ["Rug"]
+    expect reported.texts(css("article h2")) == ["Rug"]
+    for tab in [cards, reported] { expect tab.count(css("main nav")) == 1 }
+  })
+}
+
+test "a reworded report has to be read again, and goes to the end if its item is posted again" {
+  play(() => {
+    (ann, bo, (olga, _)) = (joined("ann"), joined("bo"), invited("olga", :organizer))
+    (lamp, desk) = (give(ann, "Lamp"), give(ann, "Desk"))
+    for id in [desk, lamp] { bo.send(Server.moderation.report(id, "It's ugly")) }
+    as_read = Seen.of(olga.send(Server.moderation.reported()).posts[0])
+    bo.send(Server.moderation.report(lamp, "It sparks"))
+    expect olga.send(Server.moderation.dismiss(lamp, as_read)) fails e
+      and e.code == "changed_elsewhere"
+    (tab, shown) = (olga.open_tab("/organize"), css("article :is(h2, .note)"))
+    expect tab.texts(shown) == ["Lamp", "bo: It sparks", "Desk", "bo: It's ugly"]
+
+    wait_for_closing()
+    _ = ann.send(Server.posts.repost(lamp, Clock.now() + 2h))
+    tab.reload()
+    expect tab.texts(shown) == ["Desk", "bo: It's ugly", "Lamp", "bo: It sparks"]
+  })
+}
+
 // Zoë's éclair tin and Bo's crib are the oldest posts, and so are on the second page.
 fn open_all_posts() -> BrowserTab {
   (admin, ann, bo, zoe) = (signed_in("admin"), joined("ann"), joined("bo"), joined("zoe"))
@@ -89,6 +129,27 @@ test "All posts has the newest first, and sorts the posts of every page" {
     tab.key_down("shift")
     for _ in 0..2 { tab.click("Item") }
     expect titles(tab) == boxes(1, 25).reversed()
+  })
+}
+
+test "sorting by Status goes from open to finished, and not by the alphabet" {
+  play(() => {
+    (ann, bo, (olga, _)) = (joined("ann"), joined("bo"), invited("olga", :organizer))
+    [taken, ranked, removed, _, offered, withdrawn] = give_boxes(ann, 6) else never
+    _ = give(ann, "Lamp", 9h)
+    for id in [taken, ranked, offered] { ask_for(bo, id) }
+    ann.send(Server.posts.withdraw(withdrawn, Seen.of(:open)))
+    take_down(olga, removed, "Rude")
+    wait_for_closing()
+    hand_over(ann, taken)
+    offer_next(ann, offered)
+
+    tab = olga.open_tab("/organize?show=posts")
+    tab.click("Status")
+    expect tab.texts(css("td .badge")) == [
+      "Taking requests", "Ready to offer", "Waiting for pickup", "Nobody in line",
+      "Found a home", "Withdrawn", "Removed",
+    ]
   })
 }
 

@@ -1,6 +1,6 @@
 import calls { Seen }
 import tasks
-import test_tabs { open_tab }
+import test_tabs { css, open_tab }
 import server/scenarios { TestClient, anonymous, checkpoint, stored_rows, wait }
 import ../share/item { Item }
 import ./account { joined, mailed_code, signed_in }
@@ -8,7 +8,9 @@ import ./board
 import ./main { play }
 import ./moderation { take_down }
 import ./news { headlines }
-import ./offers { Street, gifts_in_next_line, hand_over, offered_lamp, sees_address }
+import ./offers {
+  Street, candidate, closed_lamp, gifts_in_next_line, hand_over, offered_lamp, sees_address,
+}
 import ./people
 import ./posts { give, new_post, wait_for_closing }
 import ./requests { ask_for }
@@ -48,6 +50,24 @@ test "an admin invites someone as an organizer, demotes them, and disables them"
     office.click("Disable")
     office.click("Disable and remove posts")
     expect ann.send(Server.people.list()) fails e and e.kind is :signed_out
+  })
+}
+
+test "withdrawing an invitation ends its link, and frees its address" with scenarios, test_tabs {
+  play(() => {
+    (office, since) = (invited("olga", :organizer).0.open_tab("/people"), checkpoint())
+    office.type("Their name", "di")
+    office.type("Their email", "di@example.com")
+    office.click("Invite")
+    code = mailed_code("di", since)
+    expect office.texts(css("tr:has(.badge) :is(td:first-child, .badge)")) == ["di", "Invited"]
+
+    office.click("Change di@example.com")
+    office.click("Withdraw invitation")
+    expect office.texts(css("td:first-child")) == ["Admin", "olga"]
+    expect anonymous().send(Server.reset.set_password(code, "a-password")) fails e
+      and e.kind is :invalid
+    expect joined("di").send(Server.account.my_name()) == "di"
   })
 }
 
@@ -117,6 +137,25 @@ test "disabling removes each unfinished post with its reports, and leaves finish
     expect admin.send(Server.posts.one(removed)).removal_reason == "Rude"
     expect admin.send(Server.moderation.reported()).posts.map(it => it.id) == [taken, withdrawn]
     expect stored_rows("pickups").is_empty()
+  })
+}
+
+test "a disabled asker keeps their place and can be offered the item, but isn't emailed"
+    with scenarios {
+  play(() => {
+    (Street { ann, lamp, .. }, (olga, _)) = (closed_lamp(), invited("olga", :organizer))
+    since = checkpoint()
+    olga.send(Server.people.set_disabled(id_of(olga, "bo"), true))
+    first = candidate(ann, lamp)
+    expect first.value.name == "bo"
+    ann.send(Server.offers.offer(first))
+    wait(23h)
+    expect ann.send(Server.offers.move_on(first)) fails e
+      and e.message == "Give them 24 hours before you move on."
+    wait(1h)
+    ann.send(Server.offers.move_on(first))
+    expect candidate(ann, lamp).value.name == "cy"
+    expect headlines("bo", since).is_empty()
   })
 }
 

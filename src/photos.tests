@@ -1,6 +1,7 @@
 import calls { Seen }
 import tasks
-import test_tabs { css }
+import test_server
+import test_tabs { BrowserTab, css }
 import server/scenarios { TestClient, anonymous, becomes_true, wait }
 import ./account { joined, signed_in }
 import ./board
@@ -30,12 +31,7 @@ fn upload(bytes: [u8]) -> calls.Upload<3_000_000> {
 test "a photo is posted without where it was taken, and can be removed" with test_tabs {
   play(() => {
     (ann, bo) = (joined("ann"), joined("bo"))
-    tab = ann.open_tab("/give")
-    tab.add_file("lamp.png", "image/png", lamp_png)
-    tab.drop_files(css(".photo-field"), ["lamp.png"])
-    expect becomes_true(10s, () => tab.is_visible("Change the photo"))
-    tab.type("What is it?", "Lamp")
-    tab.type("Pickup address", "12 Elm Street")
+    tab = fill_in_give_form(ann)
     tab.click("Post it")
     expect becomes_true(10s, () => tab.count(css(".picture img")) == 1)
 
@@ -154,5 +150,59 @@ test "a later choice wins over an upload, whichever of them reaches the server f
         served.bytes() == second.bytes
       }
     })
+  })
+}
+
+const not_saved = "Your photo wasn't saved. Edit the post to add it."
+
+// Returns the Give screen, with a lamp and its photo ready to post.
+fn fill_in_give_form(giver: TestClient) -> BrowserTab {
+  tab = giver.open_tab("/give")
+  tab.add_file("lamp.png", "image/png", lamp_png)
+  tab.drop_files(css(".photo-field"), ["lamp.png"])
+  expect becomes_true(10s, () => tab.is_visible("Change the photo"))
+  tab.type("What is it?", "Lamp")
+  tab.type("Pickup address", "12 Elm Street")
+  tab
+}
+
+test "a new post whose photo is lost is saved without it, and its giver is told" with test_tabs {
+  lost_call = each("POST /_calls/photos/set", "POST /_calls/photos/take_ticket")
+  play(() => {
+    ann = joined("ann")
+    tab = fill_in_give_form(ann)
+    tab.set_network(:lost_request(test_server.every_time), only: lost_call)
+    tab.click("Post it")
+    expect becomes_true(3m, () => tab.texts(css("h1")) == ["Lamp"])
+    expect tab.is_visible(not_saved)
+    wait(2m)
+    expect tab.is_visible(not_saved)
+    [card] = ann.send(Server.board.list()).cards else panic("the board should have one post")
+    expect card.photo_version is none and tab.address() == "/posts/{card.id}"
+  })
+}
+
+test "a giver who has left the Give screen is still told that its photo was lost" with test_tabs {
+  play(() => {
+    tab = fill_in_give_form(joined("ann"))
+    tab.set_network(:lost_request(test_server.every_time), only: "POST /_calls/photos/set")
+    tab.click("Post it")
+    tab.click("How it works")
+    expect becomes_true(3m, () => tab.is_visible(not_saved))
+    expect tab.address() == "/how-it-works"
+  })
+}
+
+test "nothing is said of a new post's lost photo if its giver has removed it" with test_tabs {
+  play(() => {
+    tab = fill_in_give_form(joined("ann"))
+    tab.set_network(:lost_request(test_server.every_time), only: "POST /_calls/photos/set")
+    tab.click("Post it")
+    expect tab.is_disabled("Posting…")
+    wait(1s)
+    tab.click("Remove the photo")
+    expect tab.is_visible("Add a photo")
+    expect becomes_true(3m, () => tab.texts(css("h1")) == ["Lamp"])
+    expect not tab.is_visible(not_saved) and tab.count(css(".picture img")) == 0
   })
 }
