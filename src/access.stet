@@ -4,7 +4,7 @@ import calls
 import server/backend { Staff, User }
 import server/private_rows { Private }
 import server/store
-import ../share/pickup { Pickup }
+import ../share/address { PickupAddress }
 import ./post { Post }
 import ./roles { Role }
 import ./state { Message, Reason, Request, State }
@@ -100,21 +100,21 @@ pub fn has_own_star(db: State, user_id: Str, id: Str) -> Bool {
   starred_post(db, user_id) is some((starred_id, _)) and starred_id == id
 }
 
-// ## Pickups
-// `pickup` and `messages` are the only ways into a private row, and main.stet says who calls them.
+// ## Addresses and messages
+// `address` and `messages` are the only ways into a private row, and main.stet says who calls them.
 // They take a User, which only signing in makes, since an id could as well be the giver's.
 
-pub fn pickup(db: State, user: User, id: Str) -> Pickup? {
+pub fn address(db: State, user: User, id: Str) -> PickupAddress? {
   claim (result is not none)
-    == (db.pickups.has(id)
+    == (db.addresses.has(id)
       and db.posts.get(id) is some(found)
       and (found.giver_id == user.id
         or (found.stage is :offered(offer) and offer.asker_id == user.id)))
 
   post = try db.posts.get(id)
   if not (is_giver(post, user.id) or post.is_offered_to(user.id)) { return none }
-  stored = try db.pickups.get(id)
-  stored.read(private_rows.read_as(stored.owner))?.pickup
+  stored = try db.addresses.get(id)
+  stored.read(private_rows.read_as(stored.owner))?.address
 }
 
 // Returns the ids of the giver and of whoever has the offer, if the user is one of them.
@@ -155,7 +155,7 @@ pub spec fn is_of_current_offer(db: State, id: Str, message: Message) -> Bool {
   }
 }
 
-// ## Gifts
+// ## Pickups
 
 pub fn is_recipient(post: Post, user_id: Str) -> Bool {
   post.recorded_pickup()?.asker_id == user_id

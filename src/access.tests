@@ -2,8 +2,8 @@ import calls { Edit, Seen }
 import server/access_test { Customer }
 import server/scenarios { TestClient, anonymous, wait }
 import server/two_worlds
+import ../share/address { PickupAddress }
 import ../share/item { Item }
-import ../share/pickup { Pickup }
 import ./account { joined, signed_in }
 import ./clear_out { offer_everything }
 import ./main { play }
@@ -82,11 +82,11 @@ fn set_up_users(name: Str) -> Customer {
 
 // Makes the calls that the test can't make up by itself.
 fn give_and_ask(name: Str, user: TestClient, next_door: TestClient) {
-  pickup = Pickup { address: "1 {name} Lane" }
+  address = PickupAddress { address: "1 {name} Lane" }
   lamp = user.send(
-    Server.posts.add(NewPost { item: Item { title: "Lamp" }, pickup }, Clock.now() + 100h)
+    Server.posts.add(NewPost { item: Item { title: "Lamp" }, pickup: address }, Clock.now() + 100h)
   )
-  _ = user.send(Server.pickups.update(lamp, Edit.of(pickup, pickup)))
+  _ = user.send(Server.pickups.update(lamp, Edit.of(address, address)))
   add_photo(user, lamp)
   add_photo_by_ticket(user, lamp)
   ask_for(next_door, lamp, "Dear {name}")

@@ -24,15 +24,15 @@ pub spec fn addresses_are_valid(db: State) -> Bool {
 }
 
 fn has_address_while_needed(db: State, id: Str) -> Bool {
-  db.pickups.has(id) == is_unfinished(db, id)
+  db.addresses.has(id) == is_unfinished(db, id)
 }
 
 pub fn addresses_match_posts(before: State, after: State) -> Bool {
   posts_agree =
     after.posts.all_changes(before.posts, (id, _, _) => keeps_address(before, after, id))
-  pickups_agree =
-    after.pickups.all_changes(before.pickups, (id, _, _) => keeps_address(before, after, id))
-  posts_agree and pickups_agree
+  addresses_agree =
+    after.addresses.all_changes(before.addresses, (id, _, _) => keeps_address(before, after, id))
+  posts_agree and addresses_agree
 }
 
 fn keeps_address(before: State, after: State, id: Str) -> Bool {

@@ -24,11 +24,11 @@ import ./routes
 import ./state { database }
 
 // No other code can look inside a saved pickup address or message.
-claim never uses private_rows.read_as except [access.pickup, access.messages]
+claim never uses private_rows.read_as except [access.address, access.messages]
 claim never uses private_rows.Private.read_for_index
 
 // Nor can any other route, job or email ask those two for one.
-claim never uses access.pickup except [pickups.for_post, pickups.update, posts.repost]
+claim never uses access.address except [pickups.for_post, pickups.update, posts.repost]
 claim never uses access.messages except [messages.for_post, messages.send]
 
 // A flood can leave more rows than a request has the memory to copy. So only these copy a list of

@@ -3,8 +3,8 @@
 import calls { Seen }
 import random
 import server/scenarios { TestClient, stored_rows, wait }
+import ../share/address { PickupAddress }
 import ../share/item { Item, Listing }
-import ../share/pickup { Pickup }
 import ../share/progress { Standing, Status }
 import ./activity
 import ./askers
@@ -287,7 +287,7 @@ fn new_world() -> World {
   }
 }
 
-fn address_of(title: Str) -> Pickup { Pickup { address: "{title} Street" } }
+fn address_of(title: Str) -> PickupAddress { PickupAddress { address: "{title} Street" } }
 
 fn World.give(edit self, title: Str, giver: Int) {
   new_post = posts.NewPost { item: Item { title }, pickup: address_of(title) }

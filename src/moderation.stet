@@ -111,8 +111,8 @@ pub fn remove_disabled_givers_posts(edit db: State, edit tx: Tx, staff: Staff, g
 // Whether the only change is that some of this giver's unfinished posts were removed, each losing
 // its address, its messages and its reports.
 spec fn only_removes_posts(before: State, after: State, giver_id: Str) -> Bool {
-  State { posts, pickups, messages, reports, .. } = after
-  identical(after, State { ..before, posts, pickups, messages, reports })
+  State { posts, addresses, messages, reports, .. } = after
+  identical(after, State { ..before, posts, addresses, messages, reports })
     and (every id: Text {
       if is_called_off(before, after, id) {
         before.posts.row(id) is some(was)
@@ -121,10 +121,10 @@ spec fn only_removes_posts(before: State, after: State, giver_id: Str) -> Bool {
             posts.row(id),
             some(Post { ..was, stage: :removed(giver_disabled), pickup_before_removal: none }),
           )
-          and not pickups.has(id)
+          and not addresses.has(id)
       } else {
         identical(posts.row(id), before.posts.row(id))
-          and identical(pickups.row(id), before.pickups.row(id))
+          and identical(addresses.row(id), before.addresses.row(id))
       }
     })
     and every key: (Text, Text) {

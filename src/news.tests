@@ -1,6 +1,6 @@
 import calls { Edit, Seen }
 import server/scenarios { Checkpoint, checkpoint, last_as_reply, set_peer, wait }
-import ../share/pickup { Pickup }
+import ../share/address { PickupAddress }
 import ./account { joined, signed_in }
 import ./main { play }
 import ./messages
@@ -139,7 +139,7 @@ fn who_heard(news: News, since: Checkpoint) -> List<Text> {
   names.filter(name => headlines(name, since).has("{news.subject}: Lamp"))
 }
 
-fn change_address(street: Street, was: Pickup, edited: Pickup) {
+fn change_address(street: Street, was: PickupAddress, edited: PickupAddress) {
   _ = street.ann.send(Server.pickups.update(street.lamp, Edit.of(was, edited)))
 }
 
@@ -147,12 +147,12 @@ test "each real change of address or directions is emailed to whoever has the of
   play(() => {
     (street, since) = (offered_lamp(), checkpoint())
     headline: Text = "The pickup details have changed: Lamp"
-    moved = Pickup { ..home, address: "9 Oak Road" }
+    moved = PickupAddress { ..home, address: "9 Oak Road" }
     change_address(street, home, moved)
     expect headlines("bo", since) == [headline]
     change_address(street, moved, moved)
     expect headlines("bo", since) == [headline]
-    change_address(street, moved, Pickup { ..moved, directions: "Ring twice" })
+    change_address(street, moved, PickupAddress { ..moved, directions: "Ring twice" })
     expect headlines("bo", since) == [headline, headline]
 
     for name in ["ann", "cy"] { expect headlines(name, since).is_empty() }
@@ -165,7 +165,7 @@ test "each real change of address or directions is emailed to whoever has the of
 test "a change of address just before an offer isn't emailed" {
   play(() => {
     (street, since) = (closed_lamp(), checkpoint())
-    change_address(street, home, Pickup { address: "9 Oak Road" })
+    change_address(street, home, PickupAddress { address: "9 Oak Road" })
     offer_next(street.ann, street.lamp)
     expect who_heard(:address_changed, since).is_empty()
   })
@@ -177,7 +177,7 @@ test "after an outage, a change of address is emailed only if its offer is still
     (street, since) = (offered_lamp(), checkpoint())
     Street { ann, bo, lamp, .. } = street
     set_peer("smtp", :down)
-    change_address(street, home, Pickup { ..home, directions: "Ring twice" })
+    change_address(street, home, PickupAddress { ..home, directions: "Ring twice" })
     wait(1m)
     if ending is "pass" | "next offer" { bo.send(Server.offers.pass(lamp, Seen.of(:offered))) }
     if ending == "next offer" { offer_next(ann, lamp) }

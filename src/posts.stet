@@ -2,8 +2,8 @@
 import calls { Edit, Seen }
 import server/backend { Tx, User }
 import server/private_rows { Private }
+import ../share/address { PickupAddress }
 import ../share/item { Item, Listing }
-import ../share/pickup { Pickup }
 import ../share/progress { Status }
 import ./access
 import ./account
@@ -12,13 +12,14 @@ import ./offers
 import ./post { Photo, Post }
 import ./requests
 import ./rules
-import ./state { PickupRow, State }
+import ./state { AddressRow, State }
 
 // A post that closed at once would go to whoever was watching, or to a friend who was told.
 const shortest_time_open = 1h
 const longest_time_open = 720h
 
-pub data NewPost { item: Item, pickup: Pickup }
+// `pickup` is the address. Callers send it under that name.
+pub data NewPost { item: Item, pickup: PickupAddress }
 
 pub data PostPage {
   id: Text,
@@ -85,11 +86,11 @@ fn publish(
   photo: Photo?,
   closes_at: Moment,
 ) -> Text {
-  NewPost { item, pickup } = new_post
+  NewPost { item, pickup: address } = new_post
   check_closing_time(closes_at, tx.now)
   id = tx.new_id()
   db.posts.insert(id, Post { giver_id: tx.user_id, item, photo, posted_at: tx.now, closes_at })
-  db.pickups.insert(id, Private(tx.user_id, PickupRow { pickup }))
+  db.addresses.insert(id, Private(tx.user_id, AddressRow { address }))
   id
 }
 
@@ -139,8 +140,9 @@ export mutation repost(
     fail calls.invalid("You can post it again if it closes and nobody takes it.")
   }
 
-  pickup = access.pickup(db, user, id) else panic("an unfinished post has its address")
-  new_id = publish(edit db, edit tx, NewPost { item: post.item, pickup }, post.photo, closes_at)
+  address = access.address(db, user, id) else panic("an unfinished post has its address")
+  new_post = NewPost { item: post.item, pickup: address }
+  new_id = publish(edit db, edit tx, new_post, post.photo, closes_at)
   db.copy_reports(id, new_id)
   _ = db.reports.remove_range(:under(id))
   db.finish_post(id, :withdrawn)

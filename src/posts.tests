@@ -10,7 +10,7 @@ import ./stars { starred_title }
 
 with scenarios
 
-pub const home = Pickup { address: "12 Elm Street", directions: "Side door" }
+pub const home = PickupAddress { address: "12 Elm Street", directions: "Side door" }
 
 pub fn new_post(item: Item) -> NewPost { NewPost { item, pickup: home } }
 
@@ -93,7 +93,7 @@ test "nobody else edits a post or its address, not even an admin" {
   play(() => {
     lamp = give(joined("ann"), "Lamp")
     renaming = Server.posts.update(lamp, Edit.of(Item { title: "Lamp" }, Item { title: "Junk" }))
-    moving = Server.pickups.update(lamp, Edit.of(home, Pickup { address: "Elsewhere" }))
+    moving = Server.pickups.update(lamp, Edit.of(home, PickupAddress { address: "Elsewhere" }))
     for other in [joined("bo"), signed_in("admin")] {
       expect other.send(renaming) fails e and e.message == "Only the giver can do that."
       expect other.send(moving) fails e and e.message == "Only the giver can do that."

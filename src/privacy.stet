@@ -18,7 +18,7 @@ import ./pickups
 import ./posts
 import ./requests
 import ./stars
-import ./state { Message, PickupRow, Reason, State }
+import ./state { Message, AddressRow, Reason, State }
 
 // Every query that takes the State, with its arguments. Add a case for each new one.
 pub type Query =
@@ -45,7 +45,7 @@ pub fn address_is_hidden(
   user: User,
   query: Query,
   post_id: Text,
-  other: Private<PickupRow>?,
+  other: Private<AddressRow>?,
 ) -> ProofOnly<Bool> fails nothing {
   claim result
 
@@ -53,7 +53,7 @@ pub fn address_is_hidden(
   if is_giver or is_in_offer(db, user, post_id) { return proof_only(true) }
 
   before = copy db
-  if other is some(row) { db.pickups.put(post_id, row) } else { db.pickups.remove(post_id) }
+  if other is some(row) { db.addresses.put(post_id, row) } else { db.addresses.remove(post_id) }
 
   look_alike(before, db, user, query)
 }

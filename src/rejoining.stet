@@ -19,7 +19,7 @@ export mutation rejoin(edit db: State, edit tx: Tx, id: Text, seen: Seen<Star?>)
   // Nobody gains or loses an address, on this post or any other.
   claim every user: User {
     every post_id: Text {
-      access.pickup(db, user, post_id) == access.pickup(old db, user, post_id)
+      access.address(db, user, post_id) == access.address(old db, user, post_id)
     }
   }
 

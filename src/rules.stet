@@ -96,9 +96,9 @@ pub fn withdrawals_are_own(before: State, after: State, tx: Tx) -> Bool {
   })
 }
 
-pub fn pickups_are_own(before: State, after: State, tx: Tx) -> Bool {
-  after.pickups.all_changes(before.pickups, (id, _, new_pickup) => {
-    new_pickup is none or after.posts.get(id)?.giver_id == tx.user_id
+pub fn addresses_are_own(before: State, after: State, tx: Tx) -> Bool {
+  after.addresses.all_changes(before.addresses, (id, _, new_address) => {
+    new_address is none or after.posts.get(id)?.giver_id == tx.user_id
   })
 }
 

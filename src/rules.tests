@@ -1,12 +1,12 @@
 // These tests break each rule on purpose. The mutations never do, so nothing else would notice if a
 // rule were weakened or removed.
 import server/private_rows { Private }
+import ../share/address { PickupAddress }
 import ../share/item { Item }
-import ../share/pickup { Pickup }
 import ./invariants
 import ./post { Exit, Post, Stage, Turn }
 import ./ranking { Place }
-import ./state { Message, PickupRow, Request }
+import ./state { Message, AddressRow, Request }
 
 const posted = Moment.epoch()
 const closing = Moment.epoch() + 48h
@@ -24,14 +24,14 @@ fn open_board() -> State {
   db
 }
 
-fn home() -> Private<PickupRow> {
-  Private("ann", PickupRow { pickup: Pickup { address: "12 Elm Street" } })
+fn home() -> Private<AddressRow> {
+  Private("ann", AddressRow { address: PickupAddress { address: "12 Elm Street" } })
 }
 
 // Saves a post as a mutation would, with an address until it's finished.
 fn put_post(edit db: State, id: Str, post: Post) {
   db.posts.put(id, post)
-  if post.is_finished() { db.pickups.remove(id) } else { db.pickups.put(id, home()) }
+  if post.is_finished() { db.addresses.remove(id) } else { db.addresses.put(id, home()) }
 }
 
 fn add_request(edit db: State, asker_id: Str, post_id: Str = "lamp", at: Moment = posted) {
@@ -82,9 +82,9 @@ test "a post closes between an hour and 30 days after it's made" {
 }
 
 test "only the giver sets a pickup address" {
-  moved = Private("ann", PickupRow { pickup: Pickup { address: "1 Oak Road" } })
-  expect broken_rule(open_board(), "ann", db => db.pickups.put("lamp", moved)) is none
-  expect broken_rule(open_board(), "bo", db => db.pickups.put("lamp", moved))
+  moved = Private("ann", AddressRow { address: PickupAddress { address: "1 Oak Road" } })
+  expect broken_rule(open_board(), "ann", db => db.addresses.put("lamp", moved)) is none
+  expect broken_rule(open_board(), "bo", db => db.addresses.put("lamp", moved))
     == "only the giver sets a pickup address"
 }
 
@@ -562,7 +562,7 @@ test "nobody erases an unfinished post's address, not even its giver" {
   user_id = each("ann", "bo", "")
   var before = open_board()
   before.posts.put("lamp", each(lamp(), lamp_at(:ranked), lamp_at(:offered(turn("cy")))))
-  expect broken_rule(before, user_id, db => db.pickups.remove("lamp"), role: :admin)
+  expect broken_rule(before, user_id, db => db.addresses.remove("lamp"), role: :admin)
     == "a post has its address until it's finished, and no longer"
 }
 
@@ -571,7 +571,7 @@ test "a post isn't made without an address, or given one once it's finished" {
   var before = open_board()
   put_post(edit before, "lamp", lamp_at(:withdrawn))
   expect broken_rule(before, "ann", db => db.posts.put("another", lamp())) == rule
-  expect broken_rule(before, "ann", db => db.pickups.put("lamp", home())) == rule
+  expect broken_rule(before, "ann", db => db.addresses.put("lamp", home())) == rule
 }
 
 test "however a post is finished, its address and messages have to go" {

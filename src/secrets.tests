@@ -3,8 +3,8 @@
 import calls { Edit, Seen }
 import server/scenarios { anonymous, wait }
 import server/two_worlds
+import ../share/address { PickupAddress }
 import ../share/item { Item }
-import ../share/pickup { Pickup }
 import ./account { joined, signed_in }
 import ./activity
 import ./clear_out { offer_everything }
@@ -40,10 +40,10 @@ test "the address is kept from those ahead of the offer and behind it, and from 
     _ = worlds.secretly_either(
       owner: ann,
       outsiders: outsiders,
-      () => ann.post_call(Server.pickups.update(lamp, Edit.of(home, Pickup {
+      () => ann.post_call(Server.pickups.update(lamp, Edit.of(home, PickupAddress {
         address: "1 Oak Road",
       }))),
-      () => ann.post_call(Server.pickups.update(lamp, Edit.of(home, Pickup {
+      () => ann.post_call(Server.pickups.update(lamp, Edit.of(home, PickupAddress {
         address: "2 Ash Lane",
       }))),
     )
@@ -79,7 +79,7 @@ fn check_address_is_hidden(carry_on: concurrent fn(Street)) {
 }
 
 fn lamp_from(address: Str, directions: Str) -> NewPost {
-  NewPost { item: Item { title: "Lamp" }, pickup: Pickup { address, directions } }
+  NewPost { item: Item { title: "Lamp" }, pickup: PickupAddress { address, directions } }
 }
 
 fn offer_and_move_on(street: Street) {

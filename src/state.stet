@@ -5,7 +5,7 @@ import server/members
 import server/private_rows { Private }
 import server/saved_state
 import server/store
-import ../share/pickup { Pickup }
+import ../share/address { PickupAddress }
 import ./invariants
 import ./post { Post, Stage }
 import ./roles { Role }
@@ -31,7 +31,7 @@ pub type State {
   // By user id. Show these to others, and not email addresses.
   pub names: store.Table<Text, UserName> = store.Table(),
   pub posts: store.Table<Text, Post, store.InMemory, PostIndexes> = store.Table(),  // by id
-  pub pickups: store.Table<Text, Private<PickupRow>> = store.Table(),               // by post id
+  pub addresses: store.Table<Text, Private<AddressRow>> = store.Table(),            // by post id
 
   // By post id and asker id.
   pub requests: store.Table<(Text, Text), Request, store.InMemory, RequestIndexes> = store.Table(),
@@ -47,10 +47,13 @@ pub type State {
   pub reports: store.Table<(Text, Text), Reason> = store.Table(),
 }
 
-pub State is store.Tables
+// Addresses are still saved under their first names, here and in AddressRow.
+pub State is store.Tables { addresses as "pickups" }
 
-// The page is sent a Pickup, and never the row, which may gain fields that it mustn't see.
-pub data PickupRow { pickup: Pickup }
+// The page is sent a PickupAddress, and never the row, which may gain fields that it mustn't see.
+pub data AddressRow { address: PickupAddress }
+
+pub AddressRow is store.Row { address as "pickup" }
 
 pub data PostIndexes { giver: store.Index<Text>, closing: store.Due, counts_for: store.Index<Text> }
 
@@ -95,7 +98,7 @@ pub fn State.finish_post(edit self, id: Str, ending: Stage) {
     post.stage = ending
   })
 
-  @pickups.remove(id)
+  @addresses.remove(id)
   _ = @messages.remove_range(:under(id))
 }
 
@@ -147,7 +150,7 @@ pub State is saved_state.Stored {
     State {
       names: _,
       posts: _,
-      pickups: _,
+      addresses: _,
       requests: _,
       requests_made: _,
       stars: _,
@@ -192,11 +195,11 @@ pub State is saved_state.Stored {
     )
     proved require fair_edits
 
-    own_pickups = tx.keeps_rule(
+    own_addresses = tx.keeps_rule(
       "only the giver sets a pickup address",
-      rules.pickups_are_own(before, after, tx),
+      rules.addresses_are_own(before, after, tx),
     )
-    proved require own_pickups
+    proved require own_addresses
 
     own_requests = tx.keeps_rule(
       "I ask in my own name, for someone else's item",

@@ -5,8 +5,8 @@ import locale
 import router
 import time
 import widgets/toasts
+import ../../share/address { PickupAddress }
 import ../../share/item { Category, Condition, Item }
-import ../../share/pickup { Pickup }
 import ../../src/photos
 import ../../src/posts { NewPost }
 import ./layout { Field, Shell }
@@ -73,7 +73,7 @@ view GiveScreen() at "/give" in Shell {
         <Icon name={icons.lock}/>
         "Only the neighbor who has your offer sees this part."
       </p>
-      <PickupFields pickup={edit @draft.pickup}/>
+      <AddressFields address={edit @draft.pickup}/>
     </div>
     <footer>
       <button class="primary" disabled={choose_photo.running or @posted_id is not none}>
@@ -170,17 +170,17 @@ view ItemFields(edit item: Draft<Item>) {
   />
 }
 
-pub view PickupFields(edit pickup: Draft<Pickup>) {
+pub view AddressFields(edit address: Draft<PickupAddress>) {
   <div class="stack" data-never-store="">
     <Field
       label="Pickup address"
-      value={edit @pickup.address}
+      value={edit @address.address}
       autocomplete="street-address"
       required
     />
     <Field
       label="Directions"
-      value={edit @pickup.directions}
+      value={edit @address.directions}
       placeholder="Side door, any evening after six"
     />
   </div>

@@ -10,6 +10,7 @@ import ../../src/pickups
 import ../../src/posts { PostPage }
 import ../../src/requests { MyRequest }
 import ../../src/stars { Star }
+import ./address_box { AddressBox }
 import ./asking { AskForm, OpenRequest }
 import ./badges { StatusBadge }
 import ./conversation { Messages }
@@ -19,14 +20,13 @@ import ./layout { Shell }
 import ./line { AskersSoFar, Line }
 import ./moderation_buttons { RemoveButton, ReportButton, StrikeButton }
 import ./panel { Panel }
-import ./pickup_box { PickupBox }
 import ./picture { Picture }
 import ./standing { StandingPanel }
 import ./star_box { StarBox }
 
 view PostScreen(id: Text) at "/posts/{id}" in Shell {
   live post = await Server.posts.one(id)
-  live pickup = await Server.pickups.for_post(id)
+  live address = await Server.pickups.for_post(id)
   live request = await Server.requests.mine(id)
   live askers_so_far = await Server.askers.so_far(id)
   live ranked = await Server.askers.line(id)
@@ -56,8 +56,8 @@ view PostScreen(id: Text) at "/posts/{id}" in Shell {
       } else {
         <NeighborPanels post={@post} request={@request} star={@star}/>
       }
-      if @pickup is some(pickup) {
-        <PickupBox id={id} pickup={pickup} is_mine={@post.is_mine}/>
+      if @address is some(address) {
+        <AddressBox id={id} address={address} is_mine={@post.is_mine}/>
       }
       if @conversation is some(conversation) {
         <Messages id={id} conversation={conversation} key={conversation.asker_id}/>

@@ -1,22 +1,22 @@
 // The pickup address, which its giver can correct.
 import editing { Draft }
 import icons { Icon }
-import ../../share/pickup { Pickup }
+import ../../share/address { PickupAddress }
 import ../../src/pickups
-import ./post_forms { PickupFields }
+import ./post_forms { AddressFields }
 
-pub view PickupBox(id: Text, pickup: Pickup, is_mine: Bool) {
+pub view AddressBox(id: Text, address: PickupAddress, is_mine: Bool) {
   var is_editing = false
 
   <section class="card stack" aria-label="Pickup">
     if @is_editing {
-      <PickupEditor id={id} pickup={pickup} on.close={@is_editing = false}/>
+      <AddressEditor id={id} address={address} on.close={@is_editing = false}/>
     } else {
       <div class="media">
         <span class="emblem"><Icon name={icons.map_pin_house}/></span>
         <div>
-          <h2 class="address">{pickup.address}</h2>
-          if not pickup.directions.is_blank() { <p>{pickup.directions}</p> }
+          <h2 class="address">{address.address}</h2>
+          if not address.directions.is_blank() { <p>{address.directions}</p> }
           <small class="hint">
             if is_mine {
               "Only you and the neighbor who has your offer can see this."
@@ -35,8 +35,8 @@ pub view PickupBox(id: Text, pickup: Pickup, is_mine: Bool) {
   </section>
 }
 
-view PickupEditor(id: Text, pickup: Pickup, on.close) {
-  var draft = Draft.of(pickup)
+view AddressEditor(id: Text, address: PickupAddress, on.close) {
+  var draft = Draft.of(address)
 
   <form
     edits={edit @draft}
@@ -46,7 +46,7 @@ view PickupEditor(id: Text, pickup: Pickup, on.close) {
       on.close()
     }
   >
-    <PickupFields pickup={edit @draft}/>
+    <AddressFields address={edit @draft}/>
     <footer>
       <button class="primary">"Save"</button>
       <button type="button" on.click={on.close()}>"Cancel"</button>
