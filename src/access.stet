@@ -168,7 +168,11 @@ pub fn may_see_strike(user: User, post: Post) -> Bool {
 
 // The id of a pickup's recipient, if the user may strike it out.
 pub fn recipient_to_strike(user: User, post: Post) -> Text? {
-  if is_organizer(user) and not is_recipient(post, user.id) { post.gift()?.asker_id } else { none }
+  if is_organizer(user) and not is_recipient(post, user.id) {
+    post.counted_pickup()?.asker_id
+  } else {
+    none
+  }
 }
 
 // ## Moderation

@@ -135,23 +135,23 @@ fn ModelPost.finish(edit self, ending: Status, outcome: Standing) {
   @line = @fixed_line
 }
 
-fn ModelPost.rank(edit self, counts: [Int]) {
-  for edit place in @line { place.gifts = counts[place.person] }
+fn ModelPost.rank(edit self, gifts: [Int]) {
+  for edit place in @line { place.gifts = gifts[place.person] }
   @line.sort_by(place => place.asked + 10 * place.gifts + if place.has_star { 0 } else { 10_000 })
   @queue = @line.map(place => place.person).filter(person => not @decided.has(person))
 }
 
-data Model { round: Int = 0, posts: List<ModelPost> = [], gifts: List<Int> = [0, 0, 0, 0] }
+// `pickups` counts each person's, apart from those that are struck out.
+data Model { round: Int = 0, posts: List<ModelPost> = [], pickups: List<Int> = [0, 0, 0, 0] }
 
 fn Model.add_post(edit self, title: Str, giver: Int) {
   @posts.push(ModelPost { title, giver, closing_round: @round + 1 })
 }
 
-// Each person's gifts in a ranking.
-fn Model.counts(self) -> List<Int> {
+fn Model.gifts(self) -> List<Int> {
   List.filled_by(
     names.size,
-    person => @gifts[person] + @posts.count(it => it.is_offered_to(person)),
+    person => @pickups[person] + @posts.count(it => it.is_offered_to(person)),
   )
 }
 
@@ -234,7 +234,7 @@ fn Model.carry_out(edit self, action: Action, person: Int, index: Int) {
     :rejoin => post.rejoin(person)
     :move_on => post.leave(post.queue[0], :missed)
     :record_pickup => {
-      @gifts[post.queue[0]] += 1
+      @pickups[post.queue[0]] += 1
       post.leave(post.queue[0], :received)
       post.finish(:picked_up, :went_to_another)
     }
@@ -244,19 +244,19 @@ fn Model.carry_out(edit self, action: Action, person: Int, index: Int) {
     :dismiss | :offer_everything => {}
     :strike_out => {
       recipient = post.recipient() else panic("only a pickup is struck out")
-      @gifts[recipient] -= 1
+      @pickups[recipient] -= 1
       post.decided[recipient] = :struck_out
     }
   }
 
-  counts = @counts()
+  gifts = @gifts()
   for edit other in @posts {
-    if other.status() is :ranked | :unclaimed { other.rank(counts) }
+    if other.status() is :ranked | :unclaimed { other.rank(gifts) }
   }
 }
 
 fn Model.end_round(edit self) {
-  (gifts, round) = (@counts(), @round)
+  (gifts, round) = (@gifts(), @round)
   for edit post in @posts {
     if not post.is_open or post.closing_round != round { continue }
     for asked, person in copy post.queue {
@@ -499,7 +499,7 @@ test "the server agrees with a plain model of the brief" {
     }
 
     // Otherwise the run was too shallow to say much.
-    expect world.model.gifts.sum() >= 2
+    expect world.model.pickups.sum() >= 2
     expect Action.all.filter(action => not done.has(action)) == []
   })
 }

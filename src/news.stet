@@ -87,7 +87,7 @@ fn is_current(letter: Letter, written_at: Moment, post: Post) -> Bool {
     :messaged if letter.user_id == post.giver_id =>
       post.stage is :offered(offer) and offer.at <= written_at
     :offered | :messaged | :address_changed => post.is_offered_to(letter.user_id)
-    :picked_up => post.gift() is not none
+    :picked_up => post.counted_pickup() is not none
     :closed | :passed | :offer_ended | :removed | :struck_out => true
   }
 }

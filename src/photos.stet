@@ -3,7 +3,7 @@ import calls
 import server/backend { After, Request, Tx, User }
 import server/backend_uploads { SavedFile }
 import server/http
-import ../share/photo { longest_side }
+import ../share/photo { side_limit }
 import ./access
 import ./pictures
 import ./post { Photo, Post }
@@ -22,7 +22,7 @@ data NewPhoto { post_id: Text, photo: calls.Upload<3_000_000>, ticket: Text? }
   where is_small_enough(photo.bytes)
 
 fn is_small_enough(bytes: [u8]) -> Bool {
-  (pictures.longest_side(bytes) catch _ { return false }) <= longest_side
+  (pictures.longest_side(bytes) catch _ { return false }) <= side_limit
 }
 
 // A photo with no ticket counts as chosen when it arrives.
@@ -39,8 +39,8 @@ export mutation set(
     })
   }
 
-  if side > longest_side {
-    fail calls.invalid("A photo can be up to {longest_side.with_commas()} pixels wide and high.")
+  if side > side_limit {
+    fail calls.invalid("A photo can be up to {side_limit.with_commas()} pixels wide and high.")
   }
 
   After(NewPhoto { post_id: id, photo, ticket })

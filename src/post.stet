@@ -55,8 +55,8 @@ pub fn Post.recorded_pickup(self) -> Turn? {
   }
 }
 
-// The pickup, for as long as it counts as a gift.
-pub fn Post.gift(self) -> Turn? {
+// The pickup, unless it's been struck out.
+pub fn Post.counted_pickup(self) -> Turn? {
   if @strike_reason is none { @recorded_pickup() } else { none }
 }
 

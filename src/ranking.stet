@@ -1,6 +1,7 @@
 // The order that askers are offered a thing in: star, then fewest gifts, then who asked first.
 
-// An asker, with their star as it was at closing. `number` is their request's.
+// An asker, with their star as it was at closing. `gifts` is what `State.gifts_of` counts, and
+// `number` is their request's.
 pub data Place { asker_id: Text, has_star: Bool, gifts: Int, number: Int }
 
 pub fn rank(places: [Place]) -> List<Place> {

@@ -360,21 +360,21 @@ pub fn rejoins_keep_offers(before: State, after: State) -> Bool {
   })
 }
 
-pub fn gifts_were_offered(before: State, after: State, tx: Tx) -> Bool {
+pub fn pickups_were_offered(before: State, after: State, tx: Tx) -> Bool {
   each_edited_post(before, after, (was, post) => {
-    gift = pickup_of(post) else return true
-    pickup_of(was) == gift or (has_offer(was, gift.asker_id) and was.giver_id == tx.user_id)
+    pickup = pickup_of(post) else return true
+    pickup_of(was) == pickup or (has_offer(was, pickup.asker_id) and was.giver_id == tx.user_id)
   })
 }
 
-pub fn gifts_are_dated(before: State, after: State, tx: Tx) -> Bool {
+pub fn pickups_are_dated(before: State, after: State, tx: Tx) -> Bool {
   each_edited_post(before, after, (was, post) => {
-    gift = pickup_of(post) else return true
-    pickup_of(was) == gift or gift.at == tx.now
+    pickup = pickup_of(post) else return true
+    pickup_of(was) == pickup or pickup.at == tx.now
   })
 }
 
-pub fn gifts_are_kept(before: State, after: State) -> Bool {
+pub fn pickups_are_kept(before: State, after: State) -> Bool {
   each_edited_post(before, after, (was, post) => {
     pickup_of(was) is none or pickup_of(post) == pickup_of(was)
   })

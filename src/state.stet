@@ -61,7 +61,7 @@ pub PostIndexes is store.Indexes<Text, Post> {
   fn add_keys(edit self, _id: Text, post: Post) {
     @giver.add(post.giver_id)
     if post.stage is :open { @closing.add(post.closes_at) }
-    if post.gift() is some(gift) { @counts_for.add(gift.asker_id) }
+    if post.counted_pickup() is some(pickup) { @counts_for.add(pickup.asker_id) }
     if post.stage is :offered(offer) { @counts_for.add(offer.asker_id) }
   }
 }
@@ -72,8 +72,8 @@ pub RequestIndexes is store.Indexes<(Text, Text), Request> {
   fn add_keys(edit self, key: (Text, Text), _request: Request) { @asker.add(key.1) }
 }
 
-// Someone's gifts, as a ranking counts them: their pickups that aren't struck out, and the offers
-// that they hold. It's counted from the posts, so it can't drift.
+// A gift is what a ranking counts: a pickup that isn't struck out, or an offer that's still held.
+// Someone's total is counted from the posts, so it can't drift.
 pub fn State.gifts_of(self, user_id: Str) -> Int {
   // A line and its rule both call this. So the claim looks at every post, and not at the index.
   spec counted = @posts.rows_with(it => it.counts_for, user_id)
@@ -288,17 +288,17 @@ pub State is saved_state.Stored {
       tx.keeps_rule("rejoining leaves an offer as it is", rules.rejoins_keep_offers(before, after))
     proved require kept_offers
 
-    true_gifts = tx.keeps_rule(
+    true_pickups = tx.keeps_rule(
       "the giver records a pickup by whoever has the offer",
-      rules.gifts_were_offered(before, after, tx),
+      rules.pickups_were_offered(before, after, tx),
     )
-    proved require true_gifts
+    proved require true_pickups
 
-    dated_gifts = tx.keeps_rule(
+    dated_pickups = tx.keeps_rule(
       "a pickup's time is when it's recorded",
-      rules.gifts_are_dated(before, after, tx),
+      rules.pickups_are_dated(before, after, tx),
     )
-    proved require dated_gifts
+    proved require dated_pickups
 
     forward = tx.keeps_rule(
       "a post never reopens, and a finished one stays so",
@@ -306,11 +306,11 @@ pub State is saved_state.Stored {
     )
     proved require forward
 
-    kept_gifts = tx.keeps_rule(
+    kept_pickups = tx.keeps_rule(
       "a pickup stays on record, even if its post is removed",
-      rules.gifts_are_kept(before, after),
+      rules.pickups_are_kept(before, after),
     )
-    proved require kept_gifts
+    proved require kept_pickups
 
     own_withdrawals =
       tx.keeps_rule("only its giver withdraws a post", rules.withdrawals_are_own(before, after, tx))

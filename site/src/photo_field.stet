@@ -3,7 +3,7 @@ import browser
 import calls
 import icons { Icon }
 import uploads
-import ../../share/photo { longest_side }
+import ../../share/photo { side_limit }
 
 // `children` is the preview. `on.choose` is given a file as it was picked, or none for a removal.
 // It mustn't wait, or its button would drop the next choice. `is_busy` says that a choice isn't
@@ -38,9 +38,9 @@ pub fn shrunk(original: File) -> File {
 // afresh keeps only its pixels, and makes it small enough for a board full of them.
 fn redrawn(original: File) -> File {
   bitmap = await window.create_image_bitmap(original)
-  longest = max(longest_side, max(bitmap.width, bitmap.height))
-  width = max(1, bitmap.width * longest_side / longest)
-  height = max(1, bitmap.height * longest_side / longest)
+  longest = max(side_limit, max(bitmap.width, bitmap.height))
+  width = max(1, bitmap.width * side_limit / longest)
+  height = max(1, bitmap.height * side_limit / longest)
 
   canvas = OffscreenCanvas(width, height)
   pen = canvas.get_context("2d") else panic("a new canvas has a 2D context")
