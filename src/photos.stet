@@ -1,4 +1,4 @@
-// A post's photo. The page shrinks it before it's sent, in site/src/photo_field.stet.
+// A post's photo. The page shrinks it before it's sent, in site/src/photo_choice.stet.
 import calls
 import server/backend { After, Request, Tx, User }
 import server/backend_uploads { SavedFile }

@@ -7,46 +7,22 @@ import time
 import widgets/toasts
 import ../../share/address { PickupAddress }
 import ../../share/item { Category, Condition, Item }
-import ../../src/photos
 import ../../src/posts { NewPost }
 import ./layout { Field, Shell }
-import ./photo_field { PhotoField, shrunk }
+import ./photo_choice { new_post_photo }
+import ./photo_field { PhotoField }
 
 view GiveScreen() at "/give" in Shell {
   var draft = Draft<NewPost>.blank()
-  var photo: File? = none
-  var posted_id: Text? = none
-
-  // A later choice stops this, so a photo that's overtaken is never kept.
-  action choose_photo(chosen: File?) {
-    restart if running
-
-    // The screen stays for a while after the post is saved, and a choice then is an edit.
-    if @posted_id is some(id) {
-      @photo = none
-      return change_photo(id, chosen)
-    }
-
-    @photo = if chosen is some(original) { await shrunk(original) } else { none }
-  }
+  live photo = new_post_photo()
 
   // The form doesn't wait for this, since it would drop a press on "Remove the photo" meanwhile.
   action finish(id: Text) {
     skip if running
 
-    await until not choose_photo.running
-    @posted_id = id
-    await send_photo(id)
+    await @photo.send_to(id)
     toasts.show("It's on the board.", kind: :success)
     router.push("/posts/{id}")
-  }
-
-  fn send_photo(id: Text) {
-    chosen = @photo else return
-    await Server.photos.set(id, chosen, await Server.photos.take_ticket(id)) catch _ {
-      if @photo is none { return }  // A later choice has taken its place.
-      toasts.show("Your photo wasn't saved. Edit the post to add it.", kind: :warning, duration: 0s)
-    }
   }
 
   <title>"Give something"</title>
@@ -60,11 +36,11 @@ view GiveScreen() at "/give" in Shell {
     <div class="card stack">
       <ItemFields item={edit @draft.item}/>
       <PhotoField
-        has_photo={@photo is not none}
-        is_busy={choose_photo.running or change_photo.running_for(@posted_id else "")}
-        on.choose={choose_photo(value)}
+        has_photo={@photo.preview is not none}
+        is_busy={@photo.is_busy}
+        on.choose={@photo.choose(value)}
       >
-        if @photo is some(chosen) { <img file={chosen} alt="Your photo"/> }
+        if @photo.preview is some(chosen) { <img file={chosen} alt="Your photo"/> }
       </PhotoField>
     </div>
     <div class="card stack"><ClosingField/></div>
@@ -76,21 +52,11 @@ view GiveScreen() at "/give" in Shell {
       <AddressFields address={edit @draft.pickup}/>
     </div>
     <footer>
-      <button class="primary" disabled={choose_photo.running or @posted_id is not none}>
-        if @posted_id is none { "Post it" } else { "Posting…" }
+      <button class="primary" disabled={@photo.is_busy or @photo.is_posted}>
+        if @photo.is_posted { "Posting…" } else { "Post it" }
       </button>
     </footer>
   </form>
-}
-
-// A later choice stops this, so a photo that's overtaken while it's being shrunk is never sent.
-// It's outside the screen, since that choice may come on another visit.
-action change_photo(id: Text, chosen: File?) {
-  restart if running for id
-
-  original = chosen else return await Server.photos.remove(id)
-  ticket = await Server.photos.take_ticket(id)
-  await Server.photos.set(id, await shrunk(original), ticket)
 }
 
 view EditScreen(id: Text) at "/posts/{id}/edit" in Shell {
@@ -112,8 +78,8 @@ view EditScreen(id: Text) at "/posts/{id}/edit" in Shell {
       <ItemFields item={edit @draft}/>
       <PhotoField
         has_photo={@post.photo_version is not none}
-        is_busy={change_photo.running_for(id)}
-        on.choose={change_photo(id, value)}
+        is_busy={photo_choice.change_photo.running_for(id)}
+        on.choose={photo_choice.change_photo(id, value)}
       >
         if @post.photo_version is some(version) {
           <img src="/photos/{id}?v={version}" alt="Your photo"/>
@@ -122,7 +88,7 @@ view EditScreen(id: Text) at "/posts/{id}/edit" in Shell {
       <small class="muted">"A change to the photo is saved at once."</small>
     </div>
     <footer>
-      <button class="primary" disabled={change_photo.running_for(id)}>"Save"</button>
+      <button class="primary" disabled={photo_choice.change_photo.running_for(id)}>"Save"</button>
       <button type="button" on.click={router.push("/posts/{id}")}>"Cancel"</button>
     </footer>
   </form>
