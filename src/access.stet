@@ -15,7 +15,8 @@ pub fn is_organizer(user: User) -> Bool { user.role >= Role.organizer.rank() }
 
 pub fn is_giver(post: Post, user_id: Str) -> Bool { post.giver_id == user_id }
 
-// Every neighbor sees these. The first to close is first.
+// Every neighbor sees these. The first to close is first. This filters a list of keys since the
+// proofs in privacy.stet can't follow a loop over the rows.
 pub fn open_post_ids(db: State, _user: User, is_wanted: fn(Post) -> Bool) -> List<Text> {
   ids = db.posts.all_by(it => it.closing.index).keys()
   ids.filter(id => db.posts.read(id, post => is_wanted(post)) == true)

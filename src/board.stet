@@ -4,6 +4,7 @@ import server/backend { User }
 import ../share/item { Category, Item }
 import ./access
 import ./account
+import ./paging
 import ./post { Post }
 import ./state { State }
 
@@ -28,7 +29,6 @@ pub data Card {
 // `total` counts the matching posts on every page.
 pub data Board { cards: List<Card>, total: Size, page: Size, page_count: Size }
 
-// A page that's out of range gives the nearest one, since posts leave the board as they close.
 export query list(
   user: User,
   db: State,
@@ -38,12 +38,13 @@ export query list(
 ) -> Board {
   folded_search = text_search.fold(search)
   found = access.open_post_ids(db, user, post => matches(post.item, folded_search, category))
-  page_count = max(1, found.size.ceil_div(page_size))
-  shown_page = page.clamp(1, page_count)
-  shown = found[(shown_page - 1) * page_size..min(shown_page * page_size, found.size)]
-  posts = shown.map(id => (id, access.visible_post(db, user, id)))
+  shown = paging.nearest_page(found, page, page_size)
+
+  // Reading a post may fail, and the proof that the board gives no star away, in privacy.stet,
+  // can't follow a card that may fail. So all of the posts are read before any card is made.
+  posts = shown.ids.map(id => (id, access.visible_post(db, user, id)))
   cards = posts.map(((id, post)) => card(db, user, id, post))
-  Board { cards, total: found.size, page: shown_page, page_count }
+  Board { cards, total: found.size, page: shown.number, page_count: shown.page_count }
 }
 
 fn matches(item: Item, folded_search: Str, category: Category?) -> Bool {

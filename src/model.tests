@@ -15,6 +15,7 @@ import ./main { play }
 import ./messages
 import ./moderation
 import ./offers
+import ./organize
 import ./people { invited }
 import ./pickups
 import ./posts
@@ -349,9 +350,9 @@ fn World.pairings(self, giver: Int) -> List<Pairing> {
 }
 
 // The post as the organizers' list should have it.
-fn World.as_reported(self, index: Int) -> moderation.ReportedPost {
+fn World.as_reported(self, index: Int) -> organize.ReportedPost {
   post = @model.posts[index]
-  moderation.ReportedPost {
+  organize.ReportedPost {
     id: @post_ids[index],
     item: Item { title: post.title },
     photo_version: none,
@@ -359,7 +360,7 @@ fn World.as_reported(self, index: Int) -> moderation.ReportedPost {
     ending: post.ending,
     reports: names
       .filter(name => post.reporters.has(name))
-      .map(reporter => moderation.Report { reporter, reason: "Unsuitable" }),
+      .map(reporter => organize.Report { reporter, reason: "Unsuitable" }),
   }
 }
 

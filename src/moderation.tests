@@ -3,6 +3,7 @@ import json
 import tasks
 import test_tabs { css }
 import server/scenarios { TestClient, checkpoint, wait }
+import ../share/item { Item }
 import ./account { joined, signed_in }
 import ./activity
 import ./askers
@@ -13,6 +14,7 @@ import ./offers {
   Street, candidate, closed_lamp, gifts_in_next_line, hand_over, offer_next, offered_lamp,
   sees_address,
 }
+import ./organize { Report }
 import ./people { id_of, invited }
 import ./photos { add_photo }
 import ./posts

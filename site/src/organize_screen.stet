@@ -6,7 +6,8 @@ import extra/data_table { DataTable, FilterOption, Query }
 import extra/data_table/pagination { Pagination }
 import widgets/tabs
 import ../../share/progress { Status }
-import ../../src/moderation { ReportedPost }
+import ../../src/moderation
+import ../../src/organize { ReportedPost }
 import ./badges { StatusBadge }
 import ./layout { Shell }
 import ./moderation_buttons { RemoveButton }
