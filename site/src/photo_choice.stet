@@ -30,10 +30,9 @@ fn send(id: Text, prepare: fn() -> File fails calls.CallError) {
 // ## A new post
 
 type Stage =
-  | writing           // There's no post yet, so the photo waits here.
-  | posted(id: Text)  // The post is saved, and the photo that waited is on its way.
-  // The giver has chosen again since then, and `change_photo` has taken over.
-  | overtaken(id: Text)
+  | writing              // There's no post yet, so the photo waits here.
+  | posted(id: Text)     // The post is saved, and the photo that waited is on its way.
+  | overtaken(id: Text)  // A later choice has gone to `change_photo`.
 
 pub helper new_post_photo() {
   var stage = Stage.writing
