@@ -38,6 +38,18 @@ fn each_edited_post(before: State, after: State, rule: fn(Post, Post) -> Bool) -
   })
 }
 
+// Whether `is_wanted` is true of any post that was added or edited. The store can only say whether
+// something is true of all changed rows, so this asks whether all of them are unwanted.
+fn any_changed_post(
+  before: State,
+  after: State,
+  is_wanted: fn(Text, Post?, Post?) -> Bool,
+) -> Bool {
+  not after.posts.all_changes(before.posts, (id, was, post) => not is_wanted(id, was, post))
+}
+
+// ## Names
+
 pub fn names_are_own(before: State, after: State, tx: Tx) -> Bool {
   is_organizer(tx) or after.names.all_changes(before.names, (id, _, _) => id == tx.user_id)
 }
@@ -48,19 +60,19 @@ pub fn posts_are_own(before: State, after: State, tx: Tx) -> Bool {
   after.posts.all_new_values(before.posts, post => post.giver_id, id => id == tx.user_id)
 }
 
+pub fn posts_are_fixed(before: State, after: State) -> Bool {
+  after.posts.all_changes(before.posts, (_, old_post, new_post) => {
+    was = old_post else return true
+    new_post is some(post) and post.giver_id == was.giver_id and post.closes_at == was.closes_at
+  })
+}
+
 pub fn posts_allow_time(before: State, after: State, tx: Tx) -> Bool {
   after.posts.all_new_values(
     before.posts,
     post => post.closes_at,
     time => tx.now + 1h <= time <= tx.now + 720h,
   )
-}
-
-pub fn posts_are_fixed(before: State, after: State) -> Bool {
-  after.posts.all_changes(before.posts, (_, old_post, new_post) => {
-    was = old_post else return true
-    new_post is some(post) and post.giver_id == was.giver_id and post.closes_at == was.closes_at
-  })
 }
 
 pub fn posts_are_dated(before: State, after: State, tx: Tx) -> Bool {
@@ -87,12 +99,6 @@ pub fn edits_are_fair(before: State, after: State, tx: Tx) -> Bool {
   each_edited_post(before, after, (was, post) => {
     is_same = post.item == was.item and post.photo?.version == was.photo?.version
     is_same or (was.giver_id == tx.user_id and is_open(was, tx))
-  })
-}
-
-pub fn withdrawals_are_own(before: State, after: State, tx: Tx) -> Bool {
-  each_edited_post(before, after, (was, post) => {
-    post.stage is not :withdrawn or was.stage is :withdrawn or was.giver_id == tx.user_id
   })
 }
 
@@ -282,7 +288,7 @@ pub fn is_true_place(db: State, id: Str, place: Place) -> Bool {
     and place.gifts == db.gifts_of(place.asker_id)
 }
 
-// ## Handing over
+// ## Offers and places
 
 pub fn offers_are_in_order(before: State, after: State, tx: Tx) -> Bool {
   each_edited_post(before, after, (was, post) => {
@@ -294,14 +300,9 @@ pub fn offers_are_in_order(before: State, after: State, tx: Tx) -> Bool {
 
 // One change may make several offers, and each of those counts the ones before it.
 pub fn offers_count_gifts(before: State, after: State) -> Bool {
-  var offered = List<(Text, Post)>(), earlier = Map<Text, Int>()
-  _ = after.posts.all_changes(before.posts, (id, old_post, new_post) => {
-    (some(was), some(post)) = (old_post, new_post) else return true
-    if is_offering(was, post) { offered.push((id, post)) }
-    true
-  })
-
-  for (_, post) in offered.sorted_by(((id, post)) => (priority(post), id[..])) {
+  var earlier = Map<Text, Int>()
+  for (_, post) in newly_offered(before, after)
+      .sorted_by(((id, post)) => (priority(post), id[..])) {
     for place in post.line {
       gifts = before.gifts_of(place.asker_id) + (earlier.get(place.asker_id) else 0)
       if place.gifts != gifts { return false }
@@ -311,6 +312,19 @@ pub fn offers_count_gifts(before: State, after: State) -> Bool {
   }
 
   true
+}
+
+// The store has no list of the rows that changed, and looking at every post would be slow. So this
+// gives `all_changes` a test that always passes, just to be shown each of them once.
+fn newly_offered(before: State, after: State) -> List<(Text, Post)> {
+  var offered = List<(Text, Post)>()
+  _ = after.posts.all_changes(before.posts, (id, old_post, new_post) => {
+    (some(was), some(post)) = (old_post, new_post) else return true
+    if is_offering(was, post) { offered.push((id, post)) }
+    true
+  })
+
+  offered
 }
 
 // Of posts that are offered together, the lowest goes first.
@@ -360,6 +374,8 @@ pub fn rejoins_keep_offers(before: State, after: State) -> Bool {
   })
 }
 
+// ## Pickups and other endings
+
 pub fn pickups_were_offered(before: State, after: State, tx: Tx) -> Bool {
   each_edited_post(before, after, (was, post) => {
     pickup = pickup_of(post) else return true
@@ -374,12 +390,6 @@ pub fn pickups_are_dated(before: State, after: State, tx: Tx) -> Bool {
   })
 }
 
-pub fn pickups_are_kept(before: State, after: State) -> Bool {
-  each_edited_post(before, after, (was, post) => {
-    pickup_of(was) is none or pickup_of(post) == pickup_of(was)
-  })
-}
-
 pub fn stages_go_forward(before: State, after: State) -> Bool {
   each_edited_post(before, after, (was, post) => match was.stage {
     :open => true
@@ -388,6 +398,20 @@ pub fn stages_go_forward(before: State, after: State) -> Bool {
     :removed(_) => post.stage == was.stage
   })
 }
+
+pub fn pickups_are_kept(before: State, after: State) -> Bool {
+  each_edited_post(before, after, (was, post) => {
+    pickup_of(was) is none or pickup_of(post) == pickup_of(was)
+  })
+}
+
+pub fn withdrawals_are_own(before: State, after: State, tx: Tx) -> Bool {
+  each_edited_post(before, after, (was, post) => {
+    post.stage is not :withdrawn or was.stage is :withdrawn or was.giver_id == tx.user_id
+  })
+}
+
+// ## Messages
 
 pub fn messages_are_in_offers(before: State, after: State, tx: Tx) -> Bool {
   after.messages.all_changes(before.messages, (key, _, new_message) => {
@@ -434,13 +458,13 @@ pub fn reports_are_own(before: State, after: State, tx: Tx) -> Bool {
 fn is_carried_over(before: State, after: State, key: (Text, Text), reason: Reason) -> Bool {
   (post_id, reporter_id) = key
   post = after.posts.get(post_id) else return false
-  had_none = after.posts.all_changes(before.posts, (id, old_post, _) => {
-    old_post?.item != post.item
-      or before.reports.get((id, reporter_id)) != reason
-      or after.reports.has((id, reporter_id))
+  has_left_another = any_changed_post(before, after, (id, old_post, _) => {
+    old_post?.item == post.item
+      and before.reports.get((id, reporter_id)) == reason
+      and not after.reports.has((id, reporter_id))
   })
 
-  not before.posts.has(post_id) and not had_none
+  not before.posts.has(post_id) and has_left_another
 }
 
 pub fn reports_are_kept(before: State, after: State, tx: Tx) -> Bool {
@@ -452,11 +476,11 @@ pub fn reports_are_kept(before: State, after: State, tx: Tx) -> Bool {
 // Whether this post is finished, and this change makes a new one of the same item.
 fn is_posted_again(before: State, after: State, id: Str) -> Bool {
   post = after.posts.get(id) else return false
-  has_no_copy = after.posts.all_changes(before.posts, (_, old_post, new_post) => {
-    old_post is not none or new_post?.item != post.item
+  has_copy = any_changed_post(before, after, (_, old_post, new_post) => {
+    old_post is none and new_post?.item == post.item
   })
 
-  is_finished(after, id) and not has_no_copy
+  is_finished(after, id) and has_copy
 }
 
 // Reports leave a post that's posted again, so the one that takes its place has to take them over.

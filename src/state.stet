@@ -144,7 +144,10 @@ pub State is saved_state.Stored {
 
   // This runs after every change, whichever mutation, job or sign-up made it. If a rule is broken,
   // nothing is saved. Mutations check first and refuse in their own words, and a `proved require`
-  // has `stet prove` show that they always do. A rule that has a `message` does its own refusing.
+  // has `stet prove` show that they always do. A `guard_rule` is checked but not proved.
+  //
+  // The sections are those of rules.stet. They can't be functions of their own, since a
+  // `proved require` is only proved of each mutation if it's written here.
   fn rules(before: State, after: State, edit tx: saved_state.Tx) {
     // A new table won't compile until it's listed here, as a reminder to give it rules.
     State {
@@ -158,10 +161,15 @@ pub State is saved_state.Stored {
       reports: _,
     } = after
 
-    tx.guard_rule(
+    // ## Names
+
+    own_names = tx.keeps_rule(
       "only an organizer sets someone else's name",
       rules.names_are_own(before, after, tx),
     )
+    proved require own_names
+
+    // ## Posts
 
     own_posts =
       tx.keeps_rule("nobody posts in someone else's name", rules.posts_are_own(before, after, tx))
@@ -183,6 +191,8 @@ pub State is saved_state.Stored {
       tx.keeps_rule("a post's time is when it was made", rules.posts_are_dated(before, after, tx))
     proved require dated_posts
 
+    // There's nothing to prove here. No mutation counts posts, so this rule does the refusing, with
+    // its `message`.
     tx.guard_rule(
       "nobody makes more than their share of posts",
       rules.posts_are_within_share(before, after, tx),
@@ -200,6 +210,8 @@ pub State is saved_state.Stored {
       rules.addresses_are_own(before, after, tx),
     )
     proved require own_addresses
+
+    // ## Requests
 
     own_requests = tx.keeps_rule(
       "I ask in my own name, for someone else's item",
@@ -225,6 +237,8 @@ pub State is saved_state.Stored {
     )
     proved require dated_requests
 
+    // ## Stars
+
     own_stars = tx.keeps_rule(
       "I put my star on my own request, before closing or as I rejoin with it",
       rules.stars_are_own(before, after, tx),
@@ -242,6 +256,8 @@ pub State is saved_state.Stored {
       rules.stars_leave_with_requests(before, after),
     )
     proved require freed_stars
+
+    // ## Lines
 
     fixed_lines = tx.keeps_rule(
       "a line is made after closing, and only an offer saves a new order",
@@ -261,12 +277,17 @@ pub State is saved_state.Stored {
     )
     proved require true_lines
 
+    // ## Offers and places
+
     fair_offers = tx.keeps_rule(
       "the giver offers an item to the first in line",
       rules.offers_are_in_order(before, after, tx),
     )
     proved require fair_offers
 
+    // This replays a change's offers in turn, so a proof would have to show that its loop agrees
+    // with the one in `sharing.share_out`. What's proved instead is `offers.make_offer`'s claim,
+    // that each offer saves the counts of its own moment.
     tx.guard_rule(
       "an offer goes by the gifts that each asker has at that moment",
       rules.offers_count_gifts(before, after),
@@ -287,6 +308,8 @@ pub State is saved_state.Stored {
     kept_offers =
       tx.keeps_rule("rejoining leaves an offer as it is", rules.rejoins_keep_offers(before, after))
     proved require kept_offers
+
+    // ## Pickups and other endings
 
     true_pickups = tx.keeps_rule(
       "the giver records a pickup by whoever has the offer",
@@ -316,6 +339,8 @@ pub State is saved_state.Stored {
       tx.keeps_rule("only its giver withdraws a post", rules.withdrawals_are_own(before, after, tx))
     proved require own_withdrawals
 
+    // ## Messages
+
     own_messages = tx.keeps_rule(
       "only the two people in an offer send messages",
       rules.messages_are_in_offers(before, after, tx),
@@ -327,6 +352,8 @@ pub State is saved_state.Stored {
       rules.messages_are_kept(before, after),
     )
     proved require kept_messages
+
+    // ## Moderation
 
     fair_removals = tx.keeps_rule(
       "only an organizer removes a post",
