@@ -13,10 +13,11 @@ if "PROGRAM" not in os.environ:
 URL = os.environ["URL"].rstrip("/")
 WIDEST = "🪔"
 LONGEST_ITEM = {"title": WIDEST * 80, "description": WIDEST * 2_000, "area": WIDEST * 60}
+LONGEST_ADDRESS = {"address": WIDEST * 200, "directions": WIDEST * 500}
 
 
-def wait_for(what, find):
-    deadline = time.monotonic() + 60
+def wait_for(what, find, seconds=60):
+    deadline = time.monotonic() + seconds
     while not (found := find()):
         if time.monotonic() > deadline:
             sys.exit(f"Gave up waiting for {what}.")
@@ -60,6 +61,12 @@ class Client:
         body = json.dumps(arguments, ensure_ascii=False).encode()
         return json.load(self.opener.open(urllib.request.Request(f"{URL}/_calls/{export}", body, headers)))
 
+    def timed(self, export, **arguments):
+        started = time.monotonic()
+        reply = self.call(export, **arguments)
+        print(f"{export} took {time.monotonic() - started:.3f} s.")
+        return reply
+
     # Returns the status that the call is refused with, if it is.
     def refusal_of(self, export, **arguments):
         try:
@@ -67,11 +74,11 @@ class Client:
         except urllib.error.HTTPError as refusal:
             return refusal.code
 
-    # Returns the new post's id.
-    def give(self, item, pickup={"address": "12 Elm Street"}):
-        tomorrow = datetime.datetime.now(datetime.timezone.utc) + datetime.timedelta(days=1)
-        return self.call("posts/add", new_post={"item": item, "pickup": pickup},
-                         closes_at=tomorrow.isoformat(timespec="seconds"))
+    # Returns the new post's id. It closes in a day, unless `closes_at` gives a time as time.time() does.
+    def give(self, item, address={"address": "12 Elm Street"}, closes_at=None):
+        closing = datetime.datetime.fromtimestamp(closes_at or time.time() + 86_400, datetime.timezone.utc)
+        return self.call("posts/add", new_post={"item": item, "pickup": address},
+                         closes_at=closing.isoformat(timespec="seconds"))
 
     def id_of(self, name):
         return next(it["id"] for it in self.call("people/list") if it["email"] == f"{name}@example.com")
