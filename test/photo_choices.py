@@ -1,39 +1,11 @@
 #!/usr/bin/env python3
 # Changes a photo again while an earlier one is being shrunk or sent. A scene can't, since each of
 # its steps waits for the page to finish. This is skipped if there's no Chromium.
-import itertools, signal, sys, time
-from support import serving, signed_in, skip_without_chromium, tab_of, wait_for
+import itertools, time
+from photo_support import REMOVE, add_controls, fill_in_give_form, givers_tab, submit_until_taken
+from support import signed_in, wait_for
 
-# A photo is known by its width. One named "slow" isn't shrunk until `release`, and while `holds` is
-# set, no upload is sent until then.
-CONTROLS = """{
-  const decode = createImageBitmap, { open, send } = XMLHttpRequest.prototype
-  const gate = new Promise(pass => window.release = pass)
-  Object.assign(window, { uploads: 0, stalled: 0, holds: false })
-  window.createImageBitmap = file => file.name == 'slow' ? (stalled++, gate.then(() => decode(file))) : decode(file)
-  XMLHttpRequest.prototype.open = function (method, url, ...rest) {
-    this.isUpload = String(url).includes('photos/set')
-    open.call(this, method, url, ...rest)
-  }
-  XMLHttpRequest.prototype.send = function (body) {
-    uploads += this.isUpload
-    this.isUpload && holds ? gate.then(() => send.call(this, body)) : send.call(this, body)
-  }
-  window.choose = async (name, width, height = 10) => {
-    const canvas = new OffscreenCanvas(width, height), dataTransfer = new DataTransfer()
-    canvas.getContext('2d')
-    const contents = name == 'unreadable' ? 'Not a picture' : await canvas.convertToBlob({ type: 'image/jpeg' })
-    dataTransfer.items.add(new File([contents], name))
-    document.querySelector('.photo-field')
-      .dispatchEvent(new DragEvent('drop', { dataTransfer, bubbles: true, cancelable: true }))
-  }
-  window.sizeOf = async id => {
-    const reply = await fetch(`/photos/${id}`, { cache: 'no-store' })
-    const photo = reply.ok ? await decode(await reply.blob()) : { width: null }
-    return [photo.width, photo.height]
-  }
-}"""
-FIRST, REMOVE = 50, ".photo-field .ghost"
+FIRST = 50  # A photo is known by its width.
 
 
 def preview(tab):
@@ -48,10 +20,9 @@ def is_told(tab):
 def open_screen(tab, screen):
     id = ann.give({"title": "Lamp"}) if screen == "edit" else None
     tab.visit(f"/posts/{id}/edit" if id else "/give")
-    tab.run(CONTROLS)
+    add_controls(tab)
     if not id:
-        for field, text in [(".post-form input", "Lamp"), ("[autocomplete=street-address]", "12 Elm Street")]:
-            tab.type(field, text)
+        fill_in_give_form(tab)
     tab.run(f"choose('quick', {FIRST})")
     wait_for("the first photo", lambda: preview(tab) == FIRST and tab.has("button.primary:enabled"))
     tab.run("uploads = 0")
@@ -101,7 +72,7 @@ def check(tab, screen, steps, expected):
     if "post" not in steps:
         wait_for("the form", lambda: tab.has("button.primary:enabled"))
         wait_for(f"a preview of {expected}", lambda: preview(tab) == expected)
-    wait_for("the post", lambda: tab.has(".post") or tab.submit())
+    submit_until_taken(tab)
     id = id or tab.run("location.pathname.split('/')[2]")
     wait_for(f"a saved photo of {expected}", lambda: tab.run(f"sizeOf({id!r})")[0] == expected)
     return tab.run("uploads")
@@ -123,10 +94,7 @@ def check_large_photo_is_shrunk(tab):
     wait_for("the large photo", lambda: tab.run(f"sizeOf({id!r})") == [1_200, 900])
 
 
-skip_without_chromium()
-signal.signal(signal.SIGALRM, lambda *_: sys.exit("This took too long."))
-signal.alarm(600)
-with serving(), tab_of("admin", "/") as tab:
+with givers_tab(time_limit=600) as tab:
     ann = signed_in("admin")
     check_large_photo_is_shrunk(tab)
     assert check(tab, "edit", ["held", "remove"], None) == 1

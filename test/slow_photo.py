@@ -1,40 +1,29 @@
 #!/usr/bin/env python3
 # Submits each form while its photo is being shrunk, as can happen on a slow phone. A scene can't,
 # since each of its steps waits for the page to finish. This is skipped if there's no Chromium.
-import base64, pathlib, signal, sys, time
-from support import serving, skip_without_chromium, tab_of, wait_for
+import pathlib, time
+from photo_support import REMOVE, add_controls, fill_in_give_form, givers_tab, submit_until_taken
+from support import wait_for
 
-PHOTO = base64.b64encode((pathlib.Path(__file__).parent / "samples/lamp.png").read_bytes()).decode()
+PHOTO = list((pathlib.Path(__file__).parent / "samples/lamp.png").read_bytes())
 
 
 def submit_while_shrinking(tab):
-    tab.run("""{
-      const decode = createImageBitmap, gate = new Promise(open => window.finishShrinking = open)
-      window.createImageBitmap = file => gate.then(() => decode(file))
-      const dataTransfer = new DataTransfer()
-      dataTransfer.items.add(new File([Uint8Array.from(atob('%s'), c => c.charCodeAt(0))], 'a.png'))
-      document.querySelector('.photo-field')
-        .dispatchEvent(new DragEvent('drop', { dataTransfer, bubbles: true, cancelable: true }))
-    }""" % PHOTO)
-    time.sleep(0.5)
+    add_controls(tab)
+    tab.run(f"drop('slow', new Uint8Array({PHOTO}))")
+    wait_for("the shrinking to stall", lambda: tab.run("stalled"))
     tab.submit()
     time.sleep(1)
-    tab.run("finishShrinking()")
-
-    # The form may have turned that press away, so this presses again until it takes one.
-    wait_for("the post", lambda: tab.has(".post") or tab.submit())
+    tab.run("release()")
+    submit_until_taken(tab)
     wait_for("the post's photo", lambda: tab.has(".post .picture img"))
 
 
-skip_without_chromium()
-signal.signal(signal.SIGALRM, lambda *_: sys.exit("This took too long."))
-signal.alarm(180)
-with serving(), tab_of("admin", "/give") as tab:
-    tab.type(".post-form input", "Lamp")
-    tab.type("[autocomplete=street-address]", "12 Elm Street")
+with givers_tab(time_limit=180) as tab:
+    fill_in_give_form(tab)
     submit_while_shrinking(tab)
 
     tab.click("a[href$='/edit']")
-    tab.click(".photo-field .ghost")
+    tab.click(REMOVE)
     wait_for("the photo to go", lambda: not tab.has(".preview"))
     submit_while_shrinking(tab)
