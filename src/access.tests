@@ -4,19 +4,18 @@ import server/scenarios { TestClient, anonymous, wait }
 import server/two_worlds
 import ../share/address { PickupAddress }
 import ../share/item { Item }
-import ./account { joined, signed_in }
-import ./clear_out { offer_everything }
+import ./helpers {
+  add_photo, add_photo_by_ticket, ask_for, candidate, give, hand_over, invited, joined, leave_line,
+  offer_everything, put_star, rejoin_line, signed_in, take_down, wait_for_closing,
+}
 import ./main { play }
 import ./messages
-import ./moderation { take_down }
-import ./offers { candidate, hand_over }
-import ./people { invited }
-import ./photos { add_photo, add_photo_by_ticket }
+import ./moderation
+import ./offers
+import ./people
 import ./pickups
-import ./posts { NewPost, give, wait_for_closing }
-import ./rejoining { leave_line, rejoin_line }
-import ./requests { ask_for }
-import ./stars { put_star }
+import ./posts { NewPost }
+import ./requests
 
 // This fails if a user can see or change what's another's, or use what's only for organizers. It
 // finds each export by itself. What the app is meant to share is listed here.

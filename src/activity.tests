@@ -1,12 +1,11 @@
 import calls { Seen }
 import test_tabs { BrowserTab, css }
 import server/scenarios
-import ./account { joined }
+import ./helpers {
+  Street, ask_for, closed_lamp, give, hand_over, joined, offer_next, put_star, wait_for_closing,
+}
 import ./main { play }
-import ./offers { Street, closed_lamp, hand_over, offer_next }
-import ./posts { give, wait_for_closing }
-import ./requests { ask_for }
-import ./stars { put_star }
+import ./offers
 
 with scenarios, test_tabs
 

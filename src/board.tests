@@ -1,8 +1,8 @@
 import test_tabs { BrowserTab, css }
 import server/scenarios { anonymous, wait }
-import ./account { joined }
+import ./helpers { give, joined, new_post }
 import ./main { play }
-import ./posts { give, new_post }
+import ./posts
 
 with scenarios
 

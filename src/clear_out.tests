@@ -1,16 +1,13 @@
 import tasks
 import test_tabs { css }
 import server/scenarios { TestClient, checkpoint, stored_rows, wait }
-import ./account { joined }
-import ./activity
-import ./lines { line_of }
+import ./helpers {
+  ask_for, candidate, give, has_changed, headlines, invited, joined, line_of, listed, offer_count,
+  offer_everything, offer_next, put_star, sees_address, shown_to, wait_for_closing,
+}
 import ./main { play }
-import ./news { headlines }
-import ./offers { candidate, offer_next, sees_address }
-import ./people { invited }
-import ./posts { give, wait_for_closing }
-import ./requests { ask_for }
-import ./stars { put_star }
+import ./offers
+import ./posts
 
 with scenarios
 
@@ -43,22 +40,7 @@ fn attic() -> Attic {
 }
 
 const first_list: List<Text> = ["Crib to bo", "Vase to cy", "Lamp to di", "Desk to bo"]
-pub const has_changed = "Who would get what has changed, so nothing was offered."
 const has_nothing = "You have nothing to offer right now."
-
-pub fn listed(giver: TestClient) -> List<Text> {
-  giver.send(Server.clear_out.preview()).map(it => "{it.title} to {it.name}")
-}
-
-pub fn shown_to(giver: TestClient) -> Seen<List<Pairing>> {
-  Seen.of(giver.send(Server.clear_out.preview()).map(it => it.pairing))
-}
-
-pub fn offer_everything(giver: TestClient) { giver.send(Server.clear_out.confirm(shown_to(giver))) }
-
-pub fn offer_count(giver: TestClient) -> Int {
-  giver.send(Server.activity.my_giveaways()).count(row => row.status is :offered)
-}
 
 // Di is alone in the line for Ed's kettle. Returns Ed and its id.
 fn kettle_for(di: TestClient) -> (TestClient, Text) {

@@ -1,21 +1,13 @@
 import test_tabs { css }
-import server/scenarios { TestClient, kill, start, wait }
+import server/scenarios { kill, start, wait }
 import ../share/item { Item }
-import ./account { joined, signed_in }
-import ./askers
 import ./board
+import ./helpers { ask_for, give, joined, names_in_line, put_star, signed_in, wait_for_closing }
 import ./main { play }
 import ./post { Post, Turn }
-import ./posts { give, wait_for_closing }
-import ./requests { ask_for }
-import ./stars { put_star }
 import ./state { Request }
 
 with scenarios
-
-pub fn names_in_line(giver: TestClient, id: Str) -> List<Text> {
-  giver.send(Server.askers.line(id)).map(asker => asker.name else "?")
-}
 
 test "a post leaves the board at closing, and the last to ask is first with a star" with test_tabs {
   play(() => {

@@ -3,29 +3,18 @@ import tasks
 import test_tabs { css }
 import server/scenarios { TestClient, checkpoint, kill, start, wait }
 import ../share/item { Item }
-import ./account { joined, signed_in }
-import ./askers
+import ./helpers {
+  ask_for, candidate, give, hand_over, id_of, invited, joined, line_of, offer_next, put_star,
+  sees_address, signed_in, take_down, wait_for_closing,
+}
 import ./main { play }
-import ./moderation { take_down }
-import ./offers { candidate, hand_over, offer_next, sees_address }
-import ./people { id_of, invited }
+import ./moderation
+import ./offers
+import ./people
 import ./post { Turn }
-import ./posts { give, wait_for_closing }
-import ./requests { ask_for }
-import ./stars { put_star }
+import ./posts
 
 with scenarios
-
-// The line as its giver sees it, as in "bo 1 (starred), cy 0 (passed), di 0".
-pub fn line_of(giver: TestClient, id: Str) -> Text {
-  places = giver.send(Server.askers.line(id)).map(asker => {
-    star = if asker.has_star { " (starred)" } else { "" }
-    exit = if asker.standing is :passed { " (passed)" } else { "" }
-    "{asker.name else "?"} {asker.gifts}{star}{exit}"
-  })
-
-  places.join(", ")
-}
 
 data TwoGivers {
   ann: TestClient,

@@ -1,11 +1,8 @@
 // Getting from one screen to another.
 import test_tabs { css }
 import server/scenarios { TestClient }
-import ./account { joined, signed_in }
+import ./helpers { Street, give, invited, joined, offered_lamp, signed_in }
 import ./main { play }
-import ./offers { Street, offered_lamp }
-import ./people { invited }
-import ./posts { give }
 import ./moderation
 
 with scenarios, test_tabs

@@ -2,9 +2,9 @@ import calls { Seen }
 import tasks
 import test_tabs { css }
 import server/scenarios { stored_rows, wait }
-import ./account { signed_in }
+import ./helpers { Street, candidate, closed_lamp, offer_next, signed_in }
 import ./main { play }
-import ./offers { Street, candidate, closed_lamp, offer_next }
+import ./offers
 
 with scenarios
 

@@ -10,16 +10,14 @@ import ./activity
 import ./askers
 import ./board
 import ./clear_out
-import ./closing { names_in_line }
+import ./helpers { invited, names_in_line, put_star, rejoin_line }
 import ./main { play }
 import ./messages
 import ./moderation
 import ./offers
 import ./organize
-import ./people { invited }
 import ./pickups
 import ./posts
-import ./rejoining { rejoin_line }
 import ./requests
 import ./sharing { Pairing }
 import ./stars
@@ -318,7 +316,7 @@ fn World.send(edit self, action: Action, person: Int, index: Int) {
   match action {
     :ask => client.send(Server.requests.ask(id, listing, ""))
     :take_back => client.send(Server.requests.take_back(id))
-    :star => stars.put_star(client, id)
+    :star => put_star(client, id)
     :take_star_off => client.send(Server.stars.take_off(id))
     :offer => client.send(Server.offers.offer(candidate))
     :offer_everything => client.send(Server.clear_out.confirm(Seen.of(@pairings(person))))

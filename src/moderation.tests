@@ -4,32 +4,23 @@ import tasks
 import test_tabs { css }
 import server/scenarios { TestClient, checkpoint, wait }
 import ../share/item { Item }
-import ./account { joined, signed_in }
 import ./activity
 import ./askers
 import ./board
-import ./main { play }
-import ./news { headlines }
-import ./offers {
-  Street, candidate, closed_lamp, gifts_in_next_line, hand_over, offer_next, offered_lamp,
-  sees_address,
+import ./helpers {
+  Street, add_photo, as_seen_by, ask_for, candidate, closed_lamp, gifts_in_next_line, give,
+  hand_over, headlines, id_of, invited, joined, offer_next, offered_lamp, sees_address, signed_in,
+  starred_title, take_down, wait_for_closing,
 }
+import ./main { play }
+import ./offers
 import ./organize { Report }
-import ./people { id_of, invited }
-import ./photos { add_photo }
 import ./posts
 import ./requests
-import ./posts { as_seen_by, give, wait_for_closing }
-import ./requests { ask_for }
-import ./stars { starred_title }
 
 with scenarios
 
 const lamp_as_seen = Item { title: "Lamp" }
-
-pub fn take_down(organizer: TestClient, id: Str, reason: Str) {
-  organizer.send(Server.moderation.remove(id, as_seen_by(organizer, id), reason))
-}
 
 test "a removal ends the offer, frees the star, and hides the post from all but its giver" {
   play(() => {

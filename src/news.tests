@@ -1,24 +1,18 @@
 import calls { Edit, Seen }
-import server/scenarios { Checkpoint, checkpoint, last_as_reply, set_peer, wait }
+import server/scenarios { Checkpoint, checkpoint, set_peer, wait }
 import ../share/address { PickupAddress }
-import ./account { joined, signed_in }
+import ./helpers {
+  Street, candidate, closed_lamp, emails_to, give, headlines, home, joined, offer_next,
+  offered_lamp, signed_in, take_down, wait_for_closing,
+}
 import ./main { play }
 import ./messages
-import ./moderation { take_down }
-import ./offers { Street, candidate, closed_lamp, offer_next, offered_lamp }
+import ./moderation
+import ./offers
 import ./pickups
-import ./posts { give, home, wait_for_closing }
+import ./posts
 
 with scenarios
-
-fn emails_to(name: Str, since: Checkpoint) -> List<Text> {
-  wait(20s)
-  since.outgoing_calls("MAIL {name}@example.com").map(call => last_as_reply([call]).body)
-}
-
-pub fn headlines(name: Str, since: Checkpoint) -> List<Text> {
-  emails_to(name, since).map(body => Text(body.lines()[0]))
-}
 
 test "a giver hears that their post has closed, with a link to it" {
   play(() => {

@@ -1,61 +1,14 @@
 import tasks
 import test_tabs { css }
-import server/scenarios { TestClient, wait }
-import ./account { joined, signed_in }
+import server/scenarios { wait }
 import ./askers
-import ./closing { names_in_line }
+import ./helpers {
+  Street, ask_for, candidate, closed_lamp, give, names_in_line, offer_next, put_star, sees_address,
+  signed_in, starred_title, wait_for_closing,
+}
 import ./main { play }
-import ./pickups
-import ./posts { give, wait_for_closing }
-import ./requests { ask_for }
-import ./stars { put_star, starred_title }
 
 with scenarios
-
-pub data Street { ann: TestClient, bo: TestClient, cy: TestClient, lamp: Text }
-
-// Ann's lamp has closed. Bo is first in line, with his star, and Cy is second.
-pub fn closed_lamp() -> Street {
-  (ann, bo, cy) = (joined("ann"), joined("bo"), joined("cy"))
-  lamp = give(ann, "Lamp")
-  for asker in [cy, bo] { ask_for(asker, lamp) }
-  put_star(bo, lamp)
-  wait_for_closing()
-  Street { ann, bo, cy, lamp }
-}
-
-// The same, once Ann has offered the lamp to Bo and the mail about that has gone.
-pub fn offered_lamp() -> Street {
-  street = closed_lamp()
-  offer_next(street.ann, street.lamp)
-  wait(20s)
-  street
-}
-
-pub fn candidate(giver: TestClient, id: Str) -> Seen<Candidate> {
-  Seen.of((giver.send(Server.offers.handover(id)) else panic("nobody is next")).candidate)
-}
-
-pub fn offer_next(giver: TestClient, id: Str) {
-  giver.send(Server.offers.offer(candidate(giver, id)))
-}
-
-pub fn hand_over(giver: TestClient, id: Str) {
-  offer_next(giver, id)
-  giver.send(Server.offers.record_pickup(candidate(giver, id)))
-}
-
-// The count of gifts that this asker has in a line that's made from now.
-pub fn gifts_in_next_line(giver: TestClient, asker: TestClient) -> Int {
-  id = give(giver, "Chair")
-  ask_for(asker, id)
-  wait_for_closing()
-  giver.send(Server.askers.line(id))[0].gifts
-}
-
-pub fn sees_address(neighbor: TestClient, id: Str) -> Bool {
-  neighbor.send(Server.pickups.for_post(id)) is not none
-}
 
 test "the address follows the offer down the line, and is gone after the pickup" {
   play(() => {

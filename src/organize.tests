@@ -3,13 +3,13 @@ import calls { Seen }
 import test_tabs { BrowserTab, css, open_blank_tab }
 import extra/data_table { Query }
 import server/scenarios { TestClient, wait }
-import ./account { joined, sign_in_by_form, signed_in }
+import ./helpers {
+  ask_for, give, hand_over, invited, joined, offer_next, sign_in_by_form, signed_in, take_down,
+  wait_for_closing,
+}
 import ./main { play }
-import ./moderation { take_down }
-import ./offers { hand_over, offer_next }
-import ./people { invited }
-import ./posts { give, wait_for_closing }
-import ./requests { ask_for }
+import ./moderation
+import ./posts
 
 with scenarios, test_tabs
 

@@ -1,35 +1,22 @@
 import calls { Seen }
 import tasks
-import test_tabs { css, open_tab }
-import server/scenarios { TestClient, anonymous, checkpoint, stored_rows, wait }
+import test_tabs { css }
+import server/scenarios { anonymous, checkpoint, stored_rows, wait }
 import ../share/item { Item }
-import ./account { joined, mailed_code, signed_in }
+import ./account
 import ./board
+import ./helpers {
+  Street, ask_for, candidate, closed_lamp, gifts_in_next_line, give, hand_over, headlines, id_of,
+  invited, joined, mailed_code, new_post, offered_lamp, put_star, sees_address, signed_in,
+  starred_title, take_down, wait_for_closing,
+}
 import ./main { play }
-import ./moderation { take_down }
-import ./news { headlines }
-import ./offers {
-  Street, candidate, closed_lamp, gifts_in_next_line, hand_over, offered_lamp, sees_address,
-}
+import ./moderation
+import ./offers
 import ./people
-import ./posts { give, new_post, wait_for_closing }
-import ./requests { ask_for }
+import ./posts
+import ./requests
 import ./reset
-import ./roles { Role }
-import ./stars { put_star, starred_title }
-
-// Returns someone whom the admin has invited, and their account's id.
-pub fn invited(name: Str, role: Role = :neighbor) -> (TestClient, Text) {
-  (admin, since) = (signed_in("admin"), checkpoint())
-  admin.send(Server.people.invite(name, "{name}@example.com", role))
-  anonymous().send(Server.reset.set_password(mailed_code(name, since), "a-password"))
-  (signed_in(name), id_of(admin, name))
-}
-
-pub fn id_of(staff: TestClient, name: Str) -> Text {
-  everyone = staff.send(Server.people.list())
-  copy (everyone.first_where(it => it.email == "{name}@example.com") else panic("not listed")).id
-}
 
 test "an admin invites someone as an organizer, demotes them, and disables them"
     with scenarios, test_tabs {

@@ -1,32 +1,16 @@
-import calls { Seen }
 import tasks
 import test_server
 import test_tabs { BrowserTab, css }
 import server/scenarios { TestClient, anonymous, becomes_true, wait }
-import ./account { joined, signed_in }
 import ./board
+import ./helpers {
+  add_photo, give, joined, lamp_png, signed_in, take_down, upload, wait_for_closing,
+}
 import ./main { play }
-import ./moderation { take_down }
 import ./pictures { gif, jpeg, png, png_start, webp }
-import ./posts { give, wait_for_closing }
+import ./posts
 
 with scenarios
-
-// Its metadata says "Taken at 12 Elm Street".
-const lamp_png: [u8] = embed "../test/samples/lamp.png"
-
-pub fn add_photo(giver: TestClient, id: Str, bytes: [u8] = lamp_png) {
-  giver.send(Server.photos.set(id, upload(bytes)))
-}
-
-// This is how the page sends one.
-pub fn add_photo_by_ticket(giver: TestClient, id: Str) {
-  giver.send(Server.photos.set(id, upload(lamp_png), giver.send(Server.photos.take_ticket(id))))
-}
-
-fn upload(bytes: [u8]) -> calls.Upload<3_000_000> {
-  calls.Upload { client_file_name: "a.png", client_content_type: "image/png", bytes }
-}
 
 test "a photo is posted without where it was taken, and can be removed" with test_tabs {
   play(() => {

@@ -1,32 +1,14 @@
 import test_tabs { css }
-import server/scenarios { TestClient, anonymous, kill, start, wait }
-import ./account { joined, signed_in }
+import server/scenarios { anonymous, kill, start, wait }
 import ./board
+import ./helpers {
+  Street, closed_lamp, give, home, joined, new_post, offer_next, sees_address, signed_in,
+  starred_title, take_down, wait_for_closing,
+}
 import ./main { play }
-import ./moderation { take_down }
-import ./offers { Street, closed_lamp, offer_next, sees_address }
 import ./pickups
-import ./stars { starred_title }
 
 with scenarios
-
-pub const home = PickupAddress { address: "12 Elm Street", directions: "Side door" }
-
-pub fn new_post(item: Item) -> NewPost { NewPost { item, pickup: home } }
-
-// Posts a thing, and returns its id.
-pub fn give(giver: TestClient, title: Str, open_for: Duration = 2h) -> Text {
-  giver.send(Server.posts.add(new_post(Item { title }), Clock.now() + open_for))
-}
-
-// The post as this neighbor's screen would show it now.
-pub fn as_seen_by(neighbor: TestClient, id: Str) -> Seen<Listing> {
-  post = neighbor.send(Server.posts.one(id))
-  Seen.of(Listing { item: post.item, photo_version: post.photo_version })
-}
-
-// Waits out `give`'s usual two hours, and then a moment for the job that ranks the askers.
-pub fn wait_for_closing() { wait(2h + 2s) }
 
 test "a post is added once, even if it's sent again after the server is killed" {
   play(() => {

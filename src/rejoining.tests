@@ -3,32 +3,24 @@ import test_tabs { css }
 import server/saved_state
 import server/scenarios { TestClient, checkpoint, kill, start, stored_rows, wait }
 import ../share/item { Item }
-import ./account { joined, signed_in }
 import ./activity
 import ./askers
-import ./clear_out { has_changed, listed, offer_count, shown_to }
-import ./lines { line_of }
+import ./clear_out
+import ./helpers {
+  ask_for, candidate, give, hand_over, has_changed, headlines, invited, joined, leave_line, line_of,
+  listed, offer_count, offer_next, put_star, rejoin_line, sees_address, shown_to, signed_in,
+  starred_title, take_down, wait_for_closing,
+}
 import ./main { play }
 import ./messages
-import ./moderation { take_down }
-import ./news { headlines }
-import ./offers { candidate, hand_over, offer_next, sees_address }
-import ./people { invited }
-import ./posts { give, wait_for_closing }
+import ./offers
+import ./posts
 import ./ranking { Place }
-import ./requests { ask_for }
-import ./stars { put_star, starred_title }
+import ./requests
+import ./stars
 import ./state { Request }
 
 with scenarios
-
-pub fn leave_line(asker: TestClient, id: Str) {
-  asker.send(Server.offers.pass(id, Seen.of(:waiting)))
-}
-
-pub fn rejoin_line(asker: TestClient, id: Str, star_to_move: Star? = none) {
-  asker.send(Server.rejoining.rejoin(id, Seen.of(star_to_move)))
-}
 
 data Queue { ann: TestClient, bo: TestClient, cy: TestClient, di: TestClient, lamp: Text }
 

@@ -1,17 +1,12 @@
 import test_tabs { css }
-import server/scenarios { TestClient, becomes_true, wait }
+import server/scenarios { becomes_true, wait }
 import ../share/item { Item }
-import ./account { joined, signed_in }
 import ./askers
+import ./helpers { ask_for, give, joined, signed_in }
 import ./main { play }
 import ./posts
-import ./posts { as_seen_by, give }
 
 with scenarios
-
-pub fn ask_for(asker: TestClient, id: Str, note: Str = "") {
-  asker.send(Server.requests.ask(id, as_seen_by(asker, id), note))
-}
 
 test "a neighbor asks, edits their note and takes the request back" with test_tabs {
   play(() => {

@@ -5,23 +5,19 @@ import server/scenarios { anonymous, wait }
 import server/two_worlds
 import ../share/address { PickupAddress }
 import ../share/item { Item }
-import ./account { joined, signed_in }
 import ./activity
-import ./clear_out { offer_everything }
-import ./lines { line_of }
+import ./helpers {
+  Street, add_photo, as_seen_by, ask_for, candidate, closed_lamp, give, hand_over, home, joined,
+  line_of, offer_everything, offer_next, put_star, signed_in, wait_for_closing,
+}
 import ./main { play }
 import ./messages
 import ./moderation
 import ./offers
-import ./offers { Street, candidate, closed_lamp, hand_over, offer_next }
-import ./photos { add_photo }
 import ./pickups
-import ./posts
-import ./posts { NewPost, give, home, wait_for_closing }
+import ./posts { NewPost }
 import ./requests
-import ./requests { ask_for }
 import ./stars
-import ./stars { put_star }
 
 with scenarios
 
@@ -213,8 +209,8 @@ test "a line doesn't tell which post someone's gift is, or whether it's only an 
     }
 
     (for_lamp, for_crib) = (
-      Server.requests.ask(lamp, posts.as_seen_by(bo, lamp), ""),
-      Server.requests.ask(crib, posts.as_seen_by(bo, crib), ""),
+      Server.requests.ask(lamp, as_seen_by(bo, lamp), ""),
+      Server.requests.ask(crib, as_seen_by(bo, crib), ""),
     )
 
     _ = worlds.secretly_either(

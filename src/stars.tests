@@ -1,18 +1,11 @@
 import tasks
 import test_tabs { css }
-import server/scenarios { TestClient, wait }
-import ./account { joined }
+import server/scenarios { wait }
+import ./helpers { ask_for, give, joined, put_star, starred_title }
 import ./main { play }
-import ./posts { give }
-import ./requests { ask_for }
+import ./requests
 
 with scenarios
-
-pub fn put_star(asker: TestClient, id: Str) {
-  asker.send(Server.stars.place(id, Seen.of(asker.send(Server.stars.mine()))))
-}
-
-pub fn starred_title(asker: TestClient) -> Text? { asker.send(Server.stars.mine())?.title }
 
 test "a neighbor places their star, moves it and takes it off" with test_tabs {
   play(() => {
