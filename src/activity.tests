@@ -1,11 +1,10 @@
-import calls { Seen }
 import test_tabs { BrowserTab, css }
 import server/scenarios
 import ./helpers {
-  Street, ask_for, closed_lamp, give, hand_over, joined, offer_next, put_star, wait_for_closing,
+  Street, ask_for, closed_lamp, give, hand_over, joined, leave_line, offer_next, put_star,
+  wait_for_closing,
 }
 import ./main { play }
-import ./offers
 
 with scenarios, test_tabs
 
@@ -13,7 +12,7 @@ with scenarios, test_tabs
 // the desk, and has starred the sofa, which is still open.
 fn busy_street() -> Street {
   Street { ann, bo, cy, lamp } = closed_lamp()
-  bo.send(Server.offers.pass(lamp, Seen.of(:waiting)))
+  leave_line(bo, lamp)
   hand_over(ann, lamp)
   (crib, desk, sofa) = (give(ann, "Crib"), give(ann, "Desk"), give(ann, "Sofa", 80h))
   for id in [crib, desk, sofa] { ask_for(bo, id) }

@@ -2,8 +2,9 @@ import tasks
 import test_tabs { css }
 import server/scenarios { TestClient, checkpoint, stored_rows, wait }
 import ./helpers {
-  ask_for, candidate, give, has_changed, headlines, invited, joined, line_of, listed, offer_count,
-  offer_everything, offer_next, put_star, sees_address, shown_to, wait_for_closing,
+  ask_for, candidate, give, has_changed, headlines, invited, joined, leave_line, line_of, listed,
+  offer_count, offer_everything, offer_next, put_star, sees_address, shown_to, turn_down,
+  wait_for_closing,
 }
 import ./main { play }
 import ./offers
@@ -74,8 +75,8 @@ test "looking changes nothing, and confirming makes an ordinary offer of each it
     expect ann.send(Server.clear_out.confirm(seen)) fails e and e.message == has_nothing
     expect offer_everything(ann) fails e and e.message == has_nothing
 
-    di.send(Server.offers.pass(lamp, Seen.of(:offered)))
-    bo.send(Server.offers.pass(desk, Seen.of(:offered)))
+    turn_down(di, lamp)
+    turn_down(bo, desk)
     expect listed(ann) == ["Lamp to bo", "Desk to di"]
   })
 }
@@ -122,7 +123,7 @@ test "only the giver confirms, and a change that moves nobody's item doesn't sto
     }
 
     expect offer_count(ann) == 0
-    di.send(Server.offers.pass(crib, Seen.of(:waiting)))
+    leave_line(di, crib)
     ann.send(confirming)
     expect offer_count(ann) == 4
   })
@@ -132,7 +133,7 @@ test "a change of order alone doesn't stop a confirmation" {
   play(() => {
     Attic { ann, cy, lamp, .. } = attic()
     seen = shown_to(ann)
-    cy.send(Server.offers.pass(lamp, Seen.of(:waiting)))
+    leave_line(cy, lamp)
     expect listed(ann) == ["Crib to bo", "Lamp to di", "Vase to cy", "Desk to bo"]
     ann.send(Server.clear_out.confirm(seen))
     expect line_of(ann, lamp) == "cy 0 (passed), di 0, bo 1"
@@ -142,7 +143,7 @@ test "a change of order alone doesn't stop a confirmation" {
 test "the star of someone who has left doesn't put their post first" {
   play(() => {
     Attic { ann, bo, crib, .. } = attic()
-    bo.send(Server.offers.pass(crib, Seen.of(:waiting)))
+    leave_line(bo, crib)
     expect listed(ann) == ["Vase to bo", "Crib to cy", "Lamp to di", "Desk to bo"]
     offer_everything(ann)
   })
@@ -201,8 +202,8 @@ test "a giver looks, cancels and confirms, and the button comes back after a pas
     expect bo.open_tab("/requests").texts(css(".stats dt, .stats dd"))[2..]
       == ["Gifts received", "0", "Offers you hold", "2", "Your star", "Crib"]
 
-    di.send(Server.offers.pass(lamp, Seen.of(:offered)))
-    bo.send(Server.offers.pass(desk, Seen.of(:offered)))
+    turn_down(di, lamp)
+    turn_down(bo, desk)
     wait(4s)
     tab.click("Offer everything")
     expect tab.texts(css("dialog li")) == ["Lamp to bo", "Desk to di"]

@@ -5,9 +5,7 @@
 // the result, or fails as it would on the page. `post_call` returns the whole reply.
 import calls { Seen }
 import test_tabs { BrowserTab }
-import server/scenarios {
-  Checkpoint, Reply, TestClient, anonymous, as_user, becomes_true, checkpoint, last_as_reply, wait,
-}
+import server/scenarios { Checkpoint, Reply, TestClient, anonymous, as_user, becomes_true, checkpoint, last_as_reply, wait }
 import ../share/address { PickupAddress }
 import ../share/item { Item, Listing }
 import ../share/joining { anyone_may_join }
@@ -170,9 +168,17 @@ pub fn offer_next(giver: TestClient, id: Str) {
   giver.send(Server.offers.offer(candidate(giver, id)))
 }
 
+pub fn turn_down(holder: TestClient, id: Str) {
+  holder.send(Server.offers.pass(id, Seen.of(:offered)))
+}
+
+pub fn record_the_pickup(giver: TestClient, id: Str) {
+  giver.send(Server.offers.record_pickup(candidate(giver, id)))
+}
+
 pub fn hand_over(giver: TestClient, id: Str) {
   offer_next(giver, id)
-  giver.send(Server.offers.record_pickup(candidate(giver, id)))
+  record_the_pickup(giver, id)
 }
 
 pub fn sees_address(neighbor: TestClient, id: Str) -> Bool {
@@ -228,4 +234,32 @@ pub fn offered_lamp() -> Street {
   offer_next(street.ann, street.lamp)
   wait(20s)
   street
+}
+
+pub type OfferEnding =
+  | turned_down
+  | offered_to_next  // It's turned down, and the next in line then gets it.
+  | moved_on         // This is refused until the offer is a day old.
+  | picked_up
+  | withdrawn
+  | removed
+  | giver_disabled
+
+// Ends Ann's offer of the lamp to Bo.
+pub fn Street.end_offer(self, ending: OfferEnding) {
+  match ending {
+    :turned_down => turn_down(@bo, @lamp)
+    :offered_to_next => {
+      turn_down(@bo, @lamp)
+      offer_next(@ann, @lamp)
+    }
+    :moved_on => @ann.send(Server.offers.move_on(candidate(@ann, @lamp)))
+    :picked_up => record_the_pickup(@ann, @lamp)
+    :withdrawn => @ann.send(Server.posts.withdraw(@lamp, Seen.of(:offered)))
+    :removed => take_down(signed_in("admin"), @lamp, "Unsafe")
+    :giver_disabled => {
+      admin = signed_in("admin")
+      admin.send(Server.people.set_disabled(id_of(admin, "ann"), true))
+    }
+  }
 }

@@ -5,7 +5,7 @@ import server/scenarios { TestClient, checkpoint, kill, start, wait }
 import ../share/item { Item }
 import ./helpers {
   ask_for, candidate, give, hand_over, id_of, invited, joined, line_of, offer_next, put_star,
-  sees_address, signed_in, take_down, wait_for_closing,
+  record_the_pickup, sees_address, signed_in, take_down, turn_down, wait_for_closing,
 }
 import ./main { play }
 import ./moderation
@@ -52,7 +52,7 @@ test "an offer moves someone down another line, until its pickup is struck out" 
     expect ed.send(Server.offers.offer(old_screen)) fails e
       and e.message == "They aren't next in line."
 
-    ann.send(Server.offers.record_pickup(candidate(ann, lamp)))
+    record_the_pickup(ann, lamp)
     expect line_of(ed, desk) == "cy 0, di 0, bo 1"
     invited("olga", :organizer).0.send(Server.moderation.strike_out(lamp, "Never collected"))
     expect line_of(ed, desk) == "bo 0, cy 0, di 0"
@@ -69,7 +69,7 @@ test "an offer counts past its 24 hours, and leaves nothing if it ends without a
     wait(25h)
     expect line_of(ed, desk) == "cy 0, di 0, bo 1"
     match ending {
-      "pass" => bo.send(Server.offers.pass(lamp, Seen.of(:offered)))
+      "pass" => turn_down(bo, lamp)
       "move on" => ann.send(Server.offers.move_on(candidate(ann, lamp)))
       "withdraw" => ann.send(Server.posts.withdraw(lamp, Seen.of(:offered)))
       "remove" => take_down(admin, lamp, "Unsafe")
@@ -86,20 +86,20 @@ test "an offer fixes its line until it ends, and a pickup fixes it for good" {
     TwoGivers { ann, ed, bo, cy, lamp, desk } = two_givers()
     offer_next(ann, lamp)
     offer_next(ed, desk)
-    bo.send(Server.offers.pass(lamp, Seen.of(:offered)))
+    turn_down(bo, lamp)
     expect sees_address(cy, desk) and not sees_address(bo, desk)
     expect line_of(ed, desk) == "cy 0, di 0, bo 1"
     expect line_of(ann, lamp) == "bo 0 (passed), di 0, cy 1"
     expect candidate(ann, lamp).value.name == "di"
 
     if is_picked_up {
-      ed.send(Server.offers.record_pickup(candidate(ed, desk)))
+      record_the_pickup(ed, desk)
       hand_over(ann, lamp)
       kill()
       start([])
       expect line_of(ed, desk) == "cy 0, di 0, bo 1"
     } else {
-      cy.send(Server.offers.pass(desk, Seen.of(:offered)))
+      turn_down(cy, desk)
       expect line_of(ed, desk) == "bo 0, cy 0 (passed), di 0"
     }
   })
@@ -112,8 +112,8 @@ test "a withdrawn post keeps the line of its last offer, or else the one from cl
     offer_next(ann, lamp)
     if had_offer {
       offer_next(ed, desk)
-      cy.send(Server.offers.pass(desk, Seen.of(:offered)))
-      bo.send(Server.offers.pass(lamp, Seen.of(:offered)))
+      turn_down(cy, desk)
+      turn_down(bo, lamp)
     }
 
     ed.send(Server.posts.withdraw(desk, Seen.of(:ranked)))
@@ -157,7 +157,7 @@ test "the screens say that offers count and places can change, and when a line i
     offer_next(ann, lamp)
     wait(4s)
     expect tab.has_text(about_line, "This line is fixed until its offer ends.")
-    ann.send(Server.offers.record_pickup(candidate(ann, lamp)))
+    record_the_pickup(ann, lamp)
     wait(4s)
     expect tab.has_text(about_line, "This line is final.")
   })

@@ -1,10 +1,10 @@
-import calls { Seen }
 import tasks
 import test_tabs { css }
 import server/scenarios { stored_rows, wait }
-import ./helpers { Street, candidate, closed_lamp, offer_next, signed_in }
+import ./helpers {
+  Street, candidate, closed_lamp, offer_next, record_the_pickup, signed_in, turn_down,
+}
 import ./main { play }
-import ./offers
 
 with scenarios
 
@@ -38,7 +38,7 @@ test "nobody else reads or joins a conversation, not even the next to get the of
       expect other.send(sending) fails e and e.message == refusal
     }
 
-    bo.send(Server.offers.pass(lamp, Seen.of(:offered)))
+    turn_down(bo, lamp)
     offer_next(ann, lamp)
     expect bo.send(Server.messages.for_post(lamp)) is none
     for late in [ann, bo] { expect late.send(sending) fails e and e.message == refusal }
@@ -50,10 +50,9 @@ test "a finished post's address and messages are erased" {
   play(() => {
     Street { ann, lamp, .. } = closed_lamp()
     offer_next(ann, lamp)
-    first = candidate(ann, lamp)
-    ann.send(Server.messages.send(lamp, first.value.asker_id, "The code is 4711"))
+    ann.send(Server.messages.send(lamp, candidate(ann, lamp).value.asker_id, "The code is 4711"))
     expect stored_rows("messages").size == 1 and stored_rows("pickups").size == 1
-    ann.send(Server.offers.record_pickup(first))
+    record_the_pickup(ann, lamp)
     expect stored_rows("messages").is_empty() and stored_rows("pickups").is_empty()
   })
 }
@@ -83,7 +82,7 @@ test "each side of each offer gets 100 messages, whatever anyone else has sent" 
       }
 
       expect asker.send(Server.messages.for_post(lamp))?.messages.size == 200
-      asker.send(Server.offers.pass(lamp, Seen.of(:offered)))
+      turn_down(asker, lamp)
     }
   })
 }

@@ -9,8 +9,8 @@ import ./askers
 import ./board
 import ./helpers {
   Street, add_photo, as_seen_by, ask_for, candidate, closed_lamp, gifts_in_next_line, give,
-  hand_over, headlines, id_of, invited, joined, offer_next, offered_lamp, sees_address, signed_in,
-  starred_title, take_down, wait_for_closing,
+  hand_over, headlines, id_of, invited, joined, offer_next, offered_lamp, record_the_pickup,
+  sees_address, signed_in, starred_title, take_down, wait_for_closing,
 }
 import ./main { play }
 import ./offers
@@ -203,7 +203,7 @@ test "a report outlasts a withdrawal or a pickup, until an organizer decides" wi
     if ending == "Withdrawn" {
       ann.send(Server.posts.withdraw(lamp, Seen.of(:offered)))
     } else {
-      ann.send(Server.offers.record_pickup(candidate(ann, lamp)))
+      record_the_pickup(ann, lamp)
     }
 
     tab = olga.open_tab("/organize")
@@ -280,7 +280,7 @@ test "only an organizer strikes out a pickup, once, with a reason, and the post 
   play(() => {
     (Street { ann, bo, cy, lamp }, (olga, _)) = (offered_lamp(), invited("olga", :organizer))
     expect strike(olga, lamp) fails e and e.message == "No pickup has been recorded."
-    ann.send(Server.offers.record_pickup(candidate(ann, lamp)))
+    record_the_pickup(ann, lamp)
     for other in [ann, bo, cy] { expect strike(other, lamp) fails e and e.kind is :forbidden }
     blank = olga.post("/_calls/moderation/strike_out", json.fill(`{"id": ?, "reason": " "}`, lamp))
     expect blank.contains("Give a reason")

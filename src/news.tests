@@ -1,16 +1,15 @@
-import calls { Edit, Seen }
+import calls { Edit }
 import server/scenarios { Checkpoint, checkpoint, set_peer, wait }
 import ../share/address { PickupAddress }
 import ./helpers {
-  Street, candidate, closed_lamp, emails_to, give, headlines, home, joined, offer_next,
-  offered_lamp, signed_in, take_down, wait_for_closing,
+  OfferEnding, Street, candidate, closed_lamp, emails_to, give, headlines, home, joined, offer_next,
+  offered_lamp, record_the_pickup, signed_in, take_down, turn_down, wait_for_closing,
 }
 import ./main { play }
 import ./messages
 import ./moderation
 import ./offers
 import ./pickups
-import ./posts
 
 with scenarios
 
@@ -34,7 +33,7 @@ test "an offer, a run of messages and a pass each send one email, with no addres
     }
 
     expect headlines("bo", since)[1..] == ["You have a message about a pickup: Lamp"]
-    bo.send(Server.offers.pass(lamp, Seen.of(:offered)))
+    turn_down(bo, lamp)
     expect headlines("ann", since) == ["A neighbor has passed on your offer: Lamp"]
     expect headlines("cy", since).is_empty()
     expect since.places_reached("Elm Street").is_empty()
@@ -65,17 +64,12 @@ test "a run of messages ends with a reply, or with a gap of over 15 minutes sinc
 
 test "whoever has the offer hears that it has ended, however that happens" {
   play(() => {
-    Street { ann, lamp, .. } = closed_lamp()
-    offer_next(ann, lamp)
+    street = offered_lamp()
     wait(24h)
-    since = checkpoint()
-    match each("move on", "withdraw", "remove") {
-      "move on" => ann.send(Server.offers.move_on(candidate(ann, lamp)))
-      "withdraw" => ann.send(Server.posts.withdraw(lamp, Seen.of(:offered)))
-      else => {
-        take_down(signed_in("admin"), lamp, "Unsafe")
-        expect headlines("ann", since) == ["An organizer has removed your post: Lamp"]
-      }
+    (since, ending) = (checkpoint(), each(OfferEnding.moved_on, :withdrawn, :removed))
+    street.end_offer(ending)
+    if ending is :removed {
+      expect headlines("ann", since) == ["An organizer has removed your post: Lamp"]
     }
 
     expect headlines("bo", since) == ["An offer to you has ended: Lamp"]
@@ -98,10 +92,16 @@ test "a delayed email doesn't tell of a message that can't be read any more" {
   })
 }
 
+// With none, the offer is still running when the outage ends.
+const endings_during_outage: List<OfferEnding?> = [
+  none, :turned_down, :offered_to_next, :picked_up, :withdrawn,
+]
+
 test "after an outage, everyone hears of an offer or its messages only if it's still running" {
-  ending = each("none", "pass", "next offer", "pickup", "withdraw")
+  ending = each(endings_during_outage)
   play(() => {
-    Street { ann, bo, lamp, .. } = closed_lamp()
+    street = closed_lamp()
+    Street { ann, bo, lamp, .. } = street
     wait(1m)
     (since, first) = (checkpoint(), candidate(ann, lamp))
     set_peer("smtp", :down)
@@ -111,16 +111,13 @@ test "after an outage, everyone hears of an offer or its messages only if it's s
     }
 
     wait(1m)
-    if ending is "pass" | "next offer" { bo.send(Server.offers.pass(lamp, Seen.of(:offered))) }
-    if ending == "next offer" { offer_next(ann, lamp) }
-    if ending == "pickup" { ann.send(Server.offers.record_pickup(first)) }
-    if ending == "withdraw" { ann.send(Server.posts.withdraw(lamp, Seen.of(:offered))) }
+    if ending is some(how) { street.end_offer(how) }
     set_peer("smtp", :ok)
     wait(20m)
 
     (offered, messaged): (List<Text>, List<Text>) = match ending {
-      "none" => (["bo"], ["ann", "bo"])
-      "next offer" => (["cy"], [])
+      none => (["bo"], ["ann", "bo"])
+      some(:offered_to_next) => (["cy"], [])
       else => ([], [])
     }
 
@@ -166,37 +163,28 @@ test "a change of address just before an offer isn't emailed" {
 }
 
 test "after an outage, a change of address is emailed only if its offer is still running" {
-  ending = each("none", "pass", "next offer", "pickup", "withdraw")
+  ending = each(endings_during_outage)
   play(() => {
     (street, since) = (offered_lamp(), checkpoint())
-    Street { ann, bo, lamp, .. } = street
     set_peer("smtp", :down)
     change_address(street, home, PickupAddress { ..home, directions: "Ring twice" })
     wait(1m)
-    if ending is "pass" | "next offer" { bo.send(Server.offers.pass(lamp, Seen.of(:offered))) }
-    if ending == "next offer" { offer_next(ann, lamp) }
-    if ending == "pickup" { ann.send(Server.offers.record_pickup(candidate(ann, lamp))) }
-    if ending == "withdraw" { ann.send(Server.posts.withdraw(lamp, Seen.of(:offered))) }
+    if ending is some(how) { street.end_offer(how) }
     set_peer("smtp", :ok)
     wait(20m)
 
-    expected: List<Text> = if ending == "none" { ["bo"] } else { [] }
+    expected: List<Text> = if ending is none { ["bo"] } else { [] }
     expect who_heard(:address_changed, since) == expected
   })
 }
 
 test "only the giver hears that a finished post was removed" {
   play(() => {
-    Street { ann, lamp, .. } = offered_lamp()
-    if each(true, false) {
-      ann.send(Server.offers.record_pickup(candidate(ann, lamp)))
-    } else {
-      ann.send(Server.posts.withdraw(lamp, Seen.of(:offered)))
-    }
-
+    street = offered_lamp()
+    street.end_offer(each(OfferEnding.picked_up, :withdrawn))
     wait(1m)
     since = checkpoint()
-    take_down(signed_in("admin"), lamp, "Unsafe")
+    take_down(signed_in("admin"), street.lamp, "Unsafe")
     expect headlines("ann", since) == ["An organizer has removed your post: Lamp"]
     for name in ["bo", "cy"] { expect headlines(name, since).is_empty() }
   })
@@ -205,7 +193,7 @@ test "only the giver hears that a finished post was removed" {
 test "a recipient hears that their pickup counts as a gift, and that they can report it" {
   play(() => {
     (Street { ann, lamp, .. }, since) = (offered_lamp(), checkpoint())
-    ann.send(Server.offers.record_pickup(candidate(ann, lamp)))
+    record_the_pickup(ann, lamp)
     expect headlines("bo", since) == ["Your pickup now counts as a gift: Lamp"]
     expect emails_to("bo", since)[0].contains("If it didn't happen, you can report the post.")
     for name in ["ann", "cy"] { expect headlines(name, since).is_empty() }
@@ -216,7 +204,7 @@ test "a delayed email about a pickup leaves out a title that's been removed" {
   play(() => {
     (Street { ann, lamp, .. }, since) = (offered_lamp(), checkpoint())
     set_peer("smtp", :down)
-    ann.send(Server.offers.record_pickup(candidate(ann, lamp)))
+    record_the_pickup(ann, lamp)
     wait(1m)
     take_down(signed_in("admin"), lamp, "Rude")
     set_peer("smtp", :ok)
@@ -230,7 +218,7 @@ test "a delayed email doesn't say that a struck-out pickup counts, or link to a 
   play(() => {
     (Street { ann, lamp, .. }, admin, since) = (offered_lamp(), signed_in("admin"), checkpoint())
     set_peer("smtp", :down)
-    ann.send(Server.offers.record_pickup(candidate(ann, lamp)))
+    record_the_pickup(ann, lamp)
     wait(1m)
     if is_removed { take_down(admin, lamp, "Rude") }
     admin.send(Server.moderation.strike_out(lamp, "Never collected"))

@@ -3,8 +3,8 @@ import test_tabs { css }
 import server/scenarios { wait }
 import ./askers
 import ./helpers {
-  Street, ask_for, candidate, closed_lamp, give, names_in_line, offer_next, put_star, sees_address,
-  signed_in, starred_title, wait_for_closing,
+  Street, ask_for, candidate, closed_lamp, give, leave_line, names_in_line, offer_next, put_star,
+  record_the_pickup, sees_address, signed_in, starred_title, turn_down, wait_for_closing,
 }
 import ./main { play }
 
@@ -17,11 +17,11 @@ test "the address follows the offer down the line, and is gone after the pickup"
     expect everyone.map(it => sees_address(it, lamp)) == [true, false, false, false]
     offer_next(ann, lamp)
     expect everyone.map(it => sees_address(it, lamp)) == [true, true, false, false]
-    bo.send(Server.offers.pass(lamp, Seen.of(:offered)))
+    turn_down(bo, lamp)
     expect everyone.map(it => sees_address(it, lamp)) == [true, false, false, false]
     offer_next(ann, lamp)
     expect everyone.map(it => sees_address(it, lamp)) == [true, false, true, false]
-    ann.send(Server.offers.record_pickup(candidate(ann, lamp)))
+    record_the_pickup(ann, lamp)
     expect not everyone.any(it => sees_address(it, lamp))
   })
 }
@@ -37,7 +37,7 @@ test "an offer counts as a gift, and its pickup takes its place" with test_tabs 
     offer_next(ann, lamp)
     wait_for_closing()
     expect ann.send(Server.askers.line(crib)).map(it => it.gifts) == [0, 1]
-    ann.send(Server.offers.record_pickup(candidate(ann, lamp)))
+    record_the_pickup(ann, lamp)
     wait_for_closing()
     expect names_in_line(ann, crib) == ["cy", "bo"]
     expect names_in_line(ann, sofa) == ["cy", "bo"]
@@ -53,11 +53,7 @@ test "a star comes back once its request is decided" {
     ask_for(bo, crib)
     offer_next(ann, lamp)
     expect starred_title(bo) == "Lamp"
-    if each(true, false) {
-      ann.send(Server.offers.record_pickup(candidate(ann, lamp)))
-    } else {
-      bo.send(Server.offers.pass(lamp, Seen.of(:offered)))
-    }
+    if each(true, false) { record_the_pickup(ann, lamp) } else { turn_down(bo, lamp) }
 
     expect starred_title(bo) is none
     put_star(bo, crib)
@@ -191,7 +187,7 @@ test "a slow offer to someone who has just left doesn't go to the next person" w
     tab = ann.open_tab("/posts/{lamp}")
     tab.set_network(:late_request(2s))
     tab.click("Offer it to bo")
-    bo.send(Server.offers.pass(lamp, Seen.of(:waiting)))
+    leave_line(bo, lamp)
     wait(8s)
     expect tab.is_visible("They aren't next in line.") and not sees_address(cy, lamp)
   })

@@ -8,8 +8,8 @@ import ./askers
 import ./clear_out
 import ./helpers {
   ask_for, candidate, give, hand_over, has_changed, headlines, invited, joined, leave_line, line_of,
-  listed, offer_count, offer_next, put_star, rejoin_line, sees_address, shown_to, signed_in,
-  starred_title, take_down, wait_for_closing,
+  listed, offer_count, offer_next, put_star, record_the_pickup, rejoin_line, sees_address, shown_to,
+  signed_in, starred_title, take_down, turn_down, wait_for_closing,
 }
 import ./main { play }
 import ./messages
@@ -95,11 +95,11 @@ test "an offer stays with its holder when someone rejoins above them" {
     expect ahead_of(bo, lamp) == 1 and ahead_of(di, lamp) == 2
 
     if is_picked_up {
-      ann.send(Server.offers.record_pickup(candidate(ann, lamp)))
+      record_the_pickup(ann, lamp)
       expect named_in_list(ann) == "cy"
       expect bo.send(Server.requests.mine(lamp))?.standing == :went_to_another
     } else {
-      cy.send(Server.offers.pass(lamp, Seen.of(:offered)))
+      turn_down(cy, lamp)
       expect named_in_list(ann) == "bo" and ahead_of(bo, lamp) == 0
     }
   })
@@ -170,7 +170,7 @@ fn Queue.play_out(self, ending: Ending) {
   match ending {
     :declines | :declines_second => {
       offer_next(@ann, @lamp)
-      @bo.send(Server.offers.pass(@lamp, Seen.of(:offered)))
+      turn_down(@bo, @lamp)
     }
     :is_moved_on => {
       offer_next(@ann, @lamp)
@@ -315,7 +315,7 @@ test "I can't rejoin with my star while it's held in another line" {
     if is_picked_up {
       offer_next(ann, desk)
       expect_refusal(di, lamp, held_on("Desk"))
-      ann.send(Server.offers.record_pickup(candidate(ann, desk)))
+      record_the_pickup(ann, desk)
     } else {
       leave_line(di, desk)
     }
@@ -382,7 +382,7 @@ test "a neighbor leaves, rejoins behind an offer, and sees it go to another home
     expect giving.is_visible("3 requests · Offered to cy")
     expect ann.open_tab("/posts/{lamp}").is_visible("You've offered it to cy")
 
-    ann.send(Server.offers.record_pickup(candidate(ann, lamp)))
+    record_the_pickup(ann, lamp)
     wait(4s)
     expect giving.is_visible("3 requests · Went to cy")
     expect tab.is_visible("This one went to another home")

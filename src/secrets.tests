@@ -6,10 +6,7 @@ import server/two_worlds
 import ../share/address { PickupAddress }
 import ../share/item { Item }
 import ./activity
-import ./helpers {
-  Street, add_photo, as_seen_by, ask_for, candidate, closed_lamp, give, hand_over, home, joined,
-  line_of, offer_everything, offer_next, put_star, signed_in, wait_for_closing,
-}
+import ./helpers { Street, add_photo, as_seen_by, ask_for, candidate, closed_lamp, give, hand_over, home, joined, leave_line, line_of, offer_everything, offer_next, put_star, signed_in, turn_down, wait_for_closing }
 import ./main { play }
 import ./messages
 import ./moderation
@@ -28,7 +25,7 @@ test "the address is kept from those ahead of the offer and behind it, and from 
     Street { ann, bo, cy, lamp } = closed_lamp()
     offer_next(ann, lamp)
     if has_passed {
-      bo.send(Server.offers.pass(lamp, Seen.of(:offered)))
+      turn_down(bo, lamp)
       offer_next(ann, lamp)
     }
 
@@ -87,7 +84,7 @@ fn offer_and_move_on(street: Street) {
 fn leave_unclaimed(street: Street) {
   wait_for_closing()
   for asker in [street.bo, street.cy] {
-    asker.send(Server.offers.pass(street.lamp, Seen.of(:waiting)))
+    leave_line(asker, street.lamp)
   }
 }
 
@@ -233,6 +230,6 @@ test "a line doesn't tell which post someone's gift is, or whether it's only an 
 
     // This leaves one line that's fixed, and one that moves.
     offer_everything(ed)
-    cy.send(Server.offers.pass(desk, Seen.of(:offered)))
+    turn_down(cy, desk)
   })
 }
