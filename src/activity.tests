@@ -11,7 +11,8 @@ with scenarios, test_tabs
 // Bo passed on the lamp, which Cy picked up. Bo has been offered the crib, is behind Cy's star for
 // the desk, and has starred the sofa, which is still open.
 fn busy_street() -> Street {
-  Street { ann, bo, cy, lamp } = closed_lamp()
+  street = closed_lamp()
+  Street { ann, bo, cy, lamp, .. } = street
   leave_line(bo, lamp)
   hand_over(ann, lamp)
   (crib, desk, sofa) = (give(ann, "Crib"), give(ann, "Desk"), give(ann, "Sofa", 80h))
@@ -21,7 +22,7 @@ fn busy_street() -> Street {
   put_star(bo, sofa)
   wait_for_closing()
   offer_next(ann, crib)
-  Street { ann, bo, cy, lamp }
+  street
 }
 
 fn group(tab: BrowserTab, heading: Str, part: Str = "a") -> List<Text> {

@@ -2,9 +2,9 @@ import tasks
 import test_tabs { css }
 import server/scenarios { TestClient, checkpoint, stored_rows, wait }
 import ./helpers {
-  ask_for, candidate, give, has_changed, headlines, invited, joined, leave_line, line_of, listed,
-  offer_count, offer_everything, offer_next, put_star, sees_address, shown_to, turn_down,
-  wait_for_closing,
+  Plan, Street, ask_for, candidate, closed_street, give, has_changed, headlines, invited,
+  leave_line, line_of, listed, offer_count, offer_everything, offer_next, sees_address, shown_to,
+  turn_down, wait_for_closing,
 }
 import ./main { play }
 import ./offers
@@ -12,54 +12,39 @@ import ./posts
 
 with scenarios
 
-data Attic {
-  ann: TestClient,
-  bo: TestClient,
-  cy: TestClient,
-  di: TestClient,
-  lamp: Text,
-  desk: Text,
-  vase: Text,
-  crib: Text,
-}
-
 // Ann's five posts have closed. Bo, Cy and Di asked for the lamp, the desk and the crib, Bo and Cy
 // for the vase, and nobody for the rug. Bo's star is on the crib.
-fn attic() -> Attic {
-  (ann, bo, cy, di) = (joined("ann"), joined("bo"), joined("cy"), joined("di"))
-  [lamp, desk, vase, crib, _] =
-    ["Lamp", "Desk", "Vase", "Crib", "Rug"].map(title => give(ann, title)) else never
-  for asker in [bo, cy, di] {
-    for id in [lamp, desk, crib] { ask_for(asker, id) }
-  }
-
-  for asker in [bo, cy] { ask_for(asker, vase) }
-  put_star(bo, crib)
-  wait_for_closing()
-  wait(20s)  // for the mail about closing
-  Attic { ann, bo, cy, di, lamp, desk, vase, crib }
+fn attic() -> Street {
+  closed_street([
+    Plan { title: "Lamp", askers: [:bo, :cy, :di] },
+    Plan { title: "Desk", askers: [:bo, :cy, :di] },
+    Plan { title: "Vase", askers: [:bo, :cy] },
+    Plan { title: "Crib", askers: [:bo, :cy, :di], starred_by: :bo },
+    Plan { title: "Rug" },
+  ])
 }
 
 const first_list: List<Text> = ["Crib to bo", "Vase to cy", "Lamp to di", "Desk to bo"]
 const has_nothing = "You have nothing to offer right now."
 
-// Di is alone in the line for Ed's kettle. Returns Ed and its id.
-fn kettle_for(di: TestClient) -> (TestClient, Text) {
-  ed = joined("ed")
+// Di is alone in the line for Ed's kettle. Returns its id.
+fn closed_kettle(ed: TestClient, di: TestClient) -> Text {
   kettle = give(ed, "Kettle")
   ask_for(di, kettle)
   wait_for_closing()
-  (ed, kettle)
+  kettle
 }
 
 test "looking changes nothing, and confirming makes an ordinary offer of each item" {
   play(() => {
-    Attic { ann, bo, cy, di, lamp, desk, vase, crib } = attic()
+    street = attic()
+    Street { ann, bo, cy, di, lamp, .. } = street
+    (desk, vase, crib) = (street.post("Desk"), street.post("Vase"), street.post("Crib"))
     (rows, since, seen) = (stored_rows("posts"), checkpoint(), shown_to(ann))
     expect listed(ann) == first_list and stored_rows("posts") == rows
 
     wait(1h)
-    confirmed_at = Clock.now()
+    confirmed_at = Moment.from_ms(Clock.now().ms())  // A reply has only whole milliseconds.
     ann.send(Server.clear_out.confirm(seen))
     offered = "You've been offered something"
     expect headlines("bo", since).sorted() == ["{offered}: Crib", "{offered}: Desk"]
@@ -83,8 +68,8 @@ test "looking changes nothing, and confirming makes an ordinary offer of each it
 
 test "nothing is offered if another giver's offer has changed who would get what" {
   play(() => {
-    Attic { ann, di, .. } = attic()
-    (ed, kettle) = kettle_for(di)
+    Street { ann, di, ed, .. } = attic()
+    kettle = closed_kettle(ed, di)
     (seen, since) = (shown_to(ann), checkpoint())
     offer_next(ed, kettle)
     expect ann.send(Server.clear_out.confirm(seen)) fails e and e.message == has_changed
@@ -100,8 +85,9 @@ test "nothing is offered if another giver's offer has changed who would get what
 test "nothing is offered if a post has joined the list or left it" {
   has_joined = each(false, true)
   play(() => {
-    Attic { ann, desk, .. } = attic()
-    ask_for(joined("ed"), give(ann, "Sofa"))
+    street = attic()
+    (Street { ann, ed, .. }, desk) = (street, street.post("Desk"))
+    ask_for(ed, give(ann, "Sofa"))
     seen = shown_to(ann)
     if has_joined {
       wait_for_closing()
@@ -116,7 +102,8 @@ test "nothing is offered if a post has joined the list or left it" {
 
 test "only the giver confirms, and a change that moves nobody's item doesn't stop them" {
   play(() => {
-    Attic { ann, bo, di, crib, .. } = attic()
+    street = attic()
+    (Street { ann, bo, di, .. }, crib) = (street, street.post("Crib"))
     confirming = Server.clear_out.confirm(shown_to(ann))
     for other in [bo, invited("olga", :organizer).0] {
       expect other.send(confirming) fails e and e.message == has_nothing
@@ -131,7 +118,7 @@ test "only the giver confirms, and a change that moves nobody's item doesn't sto
 
 test "a change of order alone doesn't stop a confirmation" {
   play(() => {
-    Attic { ann, cy, lamp, .. } = attic()
+    Street { ann, cy, lamp, .. } = attic()
     seen = shown_to(ann)
     leave_line(cy, lamp)
     expect listed(ann) == ["Crib to bo", "Lamp to di", "Vase to cy", "Desk to bo"]
@@ -142,7 +129,8 @@ test "a change of order alone doesn't stop a confirmation" {
 
 test "the star of someone who has left doesn't put their post first" {
   play(() => {
-    Attic { ann, bo, crib, .. } = attic()
+    street = attic()
+    (Street { ann, bo, .. }, crib) = (street, street.post("Crib"))
     leave_line(bo, crib)
     expect listed(ann) == ["Vase to bo", "Crib to cy", "Lamp to di", "Desk to bo"]
     offer_everything(ann)
@@ -151,7 +139,7 @@ test "the star of someone who has left doesn't put their post first" {
 
 test "two confirmations and a single offer race, and just one of them is saved" {
   play(() => {
-    Attic { ann, lamp, .. } = attic()
+    Street { ann, lamp, .. } = attic()
     confirming = Server.clear_out.confirm(shown_to(ann))
     racing = [
       ann.new_call(confirming),
@@ -188,7 +176,8 @@ test "all of the offers and their emails follow or none, even if the server cras
 
 test "a giver looks, cancels and confirms, and the button comes back after a pass" with test_tabs {
   play(() => {
-    Attic { ann, bo, di, lamp, desk, .. } = attic()
+    street = attic()
+    (Street { ann, bo, di, lamp, .. }, desk) = (street, street.post("Desk"))
     tab = ann.open_tab("/giving")
     tab.click("Offer everything")
     expect tab.texts(css("dialog li")) == first_list
@@ -212,8 +201,8 @@ test "a giver looks, cancels and confirms, and the button comes back after a pas
 
 test "a giver whose list is out of date is told so, and shown the new one" with test_tabs {
   play(() => {
-    Attic { ann, di, .. } = attic()
-    (ed, kettle) = kettle_for(di)
+    Street { ann, di, ed, .. } = attic()
+    kettle = closed_kettle(ed, di)
     tab = ann.open_tab("/giving")
     tab.click("Offer everything")
     offer_next(ed, kettle)

@@ -5,7 +5,9 @@
 // the result, or fails as it would on the page. `post_call` returns the whole reply.
 import calls { Seen }
 import test_tabs { BrowserTab }
-import server/scenarios { Checkpoint, Reply, TestClient, anonymous, as_user, becomes_true, checkpoint, last_as_reply, wait }
+import server/scenarios {
+  Checkpoint, Reply, TestClient, anonymous, as_user, becomes_true, checkpoint, last_as_reply, wait,
+}
 import ../share/address { PickupAddress }
 import ../share/item { Item, Listing }
 import ../share/joining { anyone_may_join }
@@ -216,16 +218,49 @@ pub fn headlines(name: Str, since: Checkpoint) -> List<Text> {
 
 // ## Streets to start from
 
-pub data Street { ann: TestClient, bo: TestClient, cy: TestClient, lamp: Text }
+pub type Name = ann | bo | cy | di | ed
+
+// Five neighbors, and the ids of their posts by title. Every street has Ann's lamp.
+pub data Street {
+  ann: TestClient,
+  bo: TestClient,
+  cy: TestClient,
+  di: TestClient,
+  ed: TestClient,
+  lamp: Text,
+  posts: Map<Text, Text>,
+}
+
+pub fn Street.post(self, title: Str) -> Text { @posts.get(title) else panic("nobody posted that") }
+
+// `askers` are in the order that they ask.
+pub data Plan { title: Text, giver: Name = :ann, askers: List<Name> = [], starred_by: Name? = none }
+
+// Makes these posts, in order, and waits until they've closed and the mail about that has gone.
+// Only Bo writes a note.
+pub fn closed_street(plans: [Plan]) -> Street {
+  people = Name.all.map(it => joined(it.name))
+  var ids = Map<Text, Text>()
+  for plan in plans {
+    id = give(people[Int(plan.giver)], plan.title)
+    for asker in plan.askers {
+      ask_for(people[Int(asker)], id, if asker is :bo { "For my desk" } else { "" })
+    }
+
+    if plan.starred_by is some(asker) { put_star(people[Int(asker)], id) }
+    ids[plan.title] = id
+  }
+
+  wait_for_closing()
+  wait(20s)
+  [ann, bo, cy, di, ed] = people else never
+  lamp = ids.get("Lamp") else panic("every street has a lamp")
+  Street { ann, bo, cy, di, ed, lamp, posts: ids }
+}
 
 // Ann's lamp has closed. Bo is first in line, with his star, and Cy is second.
 pub fn closed_lamp() -> Street {
-  (ann, bo, cy) = (joined("ann"), joined("bo"), joined("cy"))
-  lamp = give(ann, "Lamp")
-  for asker in [cy, bo] { ask_for(asker, lamp) }
-  put_star(bo, lamp)
-  wait_for_closing()
-  Street { ann, bo, cy, lamp }
+  closed_street([Plan { title: "Lamp", askers: [:cy, :bo], starred_by: :bo }])
 }
 
 // The same, once Ann has offered the lamp to Bo and the mail about that has gone.

@@ -1,47 +1,34 @@
 import calls { Seen }
 import tasks
 import test_tabs { css }
-import server/scenarios { TestClient, checkpoint, kill, start, wait }
+import server/scenarios { checkpoint, kill, start, wait }
 import ../share/item { Item }
 import ./helpers {
-  ask_for, candidate, give, hand_over, id_of, invited, joined, line_of, offer_next, put_star,
-  record_the_pickup, sees_address, signed_in, take_down, turn_down, wait_for_closing,
+  Name, OfferEnding, Plan, Street, candidate, closed_street, hand_over, id_of, invited, line_of,
+  offer_next, record_the_pickup, sees_address, signed_in, turn_down,
 }
 import ./main { play }
 import ./moderation
 import ./offers
-import ./people
 import ./post { Turn }
 import ./posts
 
 with scenarios
 
-data TwoGivers {
-  ann: TestClient,
-  ed: TestClient,
-  bo: TestClient,
-  cy: TestClient,
-  lamp: Text,
-  desk: Text,
-}
-
 // Bo, Cy and Di asked, in that order, for Ann's lamp and for Ed's desk, and both have closed.
-fn two_givers(has_bo_starred_desk: Bool = false) -> TwoGivers {
-  (ann, ed, bo, cy, di) = (joined("ann"), joined("ed"), joined("bo"), joined("cy"), joined("di"))
-  (lamp, desk) = (give(ann, "Lamp"), give(ed, "Desk"))
-  for asker in [bo, cy, di] {
-    for id in [lamp, desk] { ask_for(asker, id) }
-  }
+// Returns the desk's id too.
+fn two_givers(desk_starred_by: Name? = none) -> (Street, Text) {
+  street = closed_street([
+    Plan { title: "Lamp", askers: [:bo, :cy, :di] },
+    Plan { title: "Desk", giver: :ed, askers: [:bo, :cy, :di], starred_by: desk_starred_by },
+  ])
 
-  if has_bo_starred_desk { put_star(bo, desk) }
-  wait_for_closing()
-  wait(20s)  // for the mail about closing
-  TwoGivers { ann, ed, bo, cy, lamp, desk }
+  (street, street.post("Desk"))
 }
 
 test "an offer moves someone down another line, until its pickup is struck out" with test_tabs {
   play(() => {
-    TwoGivers { ann, ed, bo, lamp, desk, .. } = two_givers()
+    (Street { ann, ed, bo, lamp, .. }, desk) = two_givers()
     (old_screen, since) = (candidate(ed, desk), checkpoint())
     offer_next(ann, lamp)
     expect line_of(ed, desk) == "cy 0, di 0, bo 1"
@@ -62,20 +49,14 @@ test "an offer moves someone down another line, until its pickup is struck out" 
 }
 
 test "an offer counts past its 24 hours, and leaves nothing if it ends without a pickup" {
-  ending = each("pass", "move on", "withdraw", "remove", "disable")
+  ending = each(OfferEnding.turned_down, :moved_on, :withdrawn, :removed, :giver_disabled)
   play(() => {
-    (TwoGivers { ann, ed, bo, lamp, desk, .. }, admin) = (two_givers(), signed_in("admin"))
+    (street, desk) = two_givers()
+    Street { ann, ed, lamp, .. } = street
     offer_next(ann, lamp)
     wait(25h)
     expect line_of(ed, desk) == "cy 0, di 0, bo 1"
-    match ending {
-      "pass" => turn_down(bo, lamp)
-      "move on" => ann.send(Server.offers.move_on(candidate(ann, lamp)))
-      "withdraw" => ann.send(Server.posts.withdraw(lamp, Seen.of(:offered)))
-      "remove" => take_down(admin, lamp, "Unsafe")
-      else => admin.send(Server.people.set_disabled(id_of(admin, "ann"), true))
-    }
-
+    street.end_offer(ending)
     expect line_of(ed, desk) == "bo 0, cy 0, di 0"
   })
 }
@@ -83,7 +64,7 @@ test "an offer counts past its 24 hours, and leaves nothing if it ends without a
 test "an offer fixes its line until it ends, and a pickup fixes it for good" {
   is_picked_up = each(false, true)
   play(() => {
-    TwoGivers { ann, ed, bo, cy, lamp, desk } = two_givers()
+    (Street { ann, ed, bo, cy, lamp, .. }, desk) = two_givers()
     offer_next(ann, lamp)
     offer_next(ed, desk)
     turn_down(bo, lamp)
@@ -108,7 +89,7 @@ test "an offer fixes its line until it ends, and a pickup fixes it for good" {
 test "a withdrawn post keeps the line of its last offer, or else the one from closing" {
   had_offer = each(false, true)
   play(() => {
-    TwoGivers { ann, ed, bo, cy, lamp, desk } = two_givers()
+    (Street { ann, ed, bo, cy, lamp, .. }, desk) = two_givers()
     offer_next(ann, lamp)
     if had_offer {
       offer_next(ed, desk)
@@ -124,7 +105,7 @@ test "a withdrawn post keeps the line of its last offer, or else the one from cl
 
 test "a star still beats fewer gifts" {
   play(() => {
-    TwoGivers { ann, ed, bo, lamp, desk, .. } = two_givers(has_bo_starred_desk: true)
+    (Street { ann, ed, bo, lamp, .. }, desk) = two_givers(desk_starred_by: :bo)
     offer_next(ann, lamp)
     expect line_of(ed, desk) == "bo 1 (starred), cy 0, di 0"
     to_cy = offers.Candidate {
@@ -143,7 +124,7 @@ test "a star still beats fewer gifts" {
 test "the screens say that offers count and places can change, and when a line is fixed"
     with test_tabs {
   play(() => {
-    TwoGivers { ann, bo, lamp, .. } = two_givers()
+    Street { ann, bo, lamp, .. } = two_givers().0
     tab = bo.open_tab("/how-it-works")
     expect tab.screen().contains("Offers count as gifts, so places can change")
     for address in ["/requests", "/posts/{lamp}"] {
@@ -165,7 +146,7 @@ test "the screens say that offers count and places can change, and when a line i
 
 test "if two givers offer to the same neighbor at once, the second is refused" {
   play(() => {
-    TwoGivers { ann, ed, bo, lamp, desk, .. } = two_givers()
+    (Street { ann, ed, bo, lamp, .. }, desk) = two_givers()
     racing = [
       ann.new_call(Server.offers.offer(candidate(ann, lamp))),
       ed.new_call(Server.offers.offer(candidate(ed, desk))),

@@ -28,7 +28,7 @@ test "a giver and the neighbor who has the offer arrange a time" with test_tabs 
 
 test "nobody else reads or joins a conversation, not even the next to get the offer" {
   play(() => {
-    Street { ann, bo, cy, lamp } = closed_lamp()
+    Street { ann, bo, cy, lamp, .. } = closed_lamp()
     sending = Server.messages.send(lamp, candidate(ann, lamp).value.asker_id, "The code is 4711")
     refusal = "You can only send messages while the offer lasts."
     offer_next(ann, lamp)
@@ -71,7 +71,7 @@ test "each side of each offer gets 100 messages, whatever anyone else has sent" 
   set_time_limit(2m)
   is_giver_first = each(true, false)
   play(() => {
-    Street { ann, bo, cy, lamp } = closed_lamp()
+    Street { ann, bo, cy, lamp, .. } = closed_lamp()
     for asker in [bo, cy] {
       offer_next(ann, lamp)
       sending = Server.messages.send(lamp, candidate(ann, lamp).value.asker_id, "Hello?")

@@ -278,7 +278,7 @@ test "a struck-out pickup counts in no waiting or later line, and leaves reports
 
 test "only an organizer strikes out a pickup, once, with a reason, and the post stays finished" {
   play(() => {
-    (Street { ann, bo, cy, lamp }, (olga, _)) = (offered_lamp(), invited("olga", :organizer))
+    (Street { ann, bo, cy, lamp, .. }, (olga, _)) = (offered_lamp(), invited("olga", :organizer))
     expect strike(olga, lamp) fails e and e.message == "No pickup has been recorded."
     record_the_pickup(ann, lamp)
     for other in [ann, bo, cy] { expect strike(other, lamp) fails e and e.kind is :forbidden }
@@ -335,7 +335,7 @@ test "if two strikes and a removal race, the pickup is struck out once, and the 
 test "an organizer sees whose pickup they strike out, and only those concerned see why"
     with test_tabs {
   play(() => {
-    (Street { ann, bo, cy, lamp }, (olga, _)) = (closed_lamp(), invited("olga", :organizer))
+    (Street { ann, bo, cy, lamp, .. }, (olga, _)) = (closed_lamp(), invited("olga", :organizer))
     hand_over(ann, lamp)
     page: Text = "/posts/{lamp}"
     (organizer, giver, recipient, other) =

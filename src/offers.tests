@@ -12,7 +12,7 @@ with scenarios
 
 test "the address follows the offer down the line, and is gone after the pickup" {
   play(() => {
-    Street { ann, bo, cy, lamp } = closed_lamp()
+    Street { ann, bo, cy, lamp, .. } = closed_lamp()
     everyone = [ann, bo, cy, signed_in("admin")]
     expect everyone.map(it => sees_address(it, lamp)) == [true, false, false, false]
     offer_next(ann, lamp)
@@ -28,7 +28,7 @@ test "the address follows the offer down the line, and is gone after the pickup"
 
 test "an offer counts as a gift, and its pickup takes its place" with test_tabs {
   play(() => {
-    Street { ann, bo, cy, lamp } = closed_lamp()
+    Street { ann, bo, cy, lamp, .. } = closed_lamp()
     (crib, sofa) = (give(ann, "Crib", 2h), give(ann, "Sofa", 4h))
     for asker in [bo, cy] {
       for id in [crib, sofa] { ask_for(asker, id) }
@@ -183,7 +183,7 @@ test "a giver moves on from someone who hasn't come" with test_tabs {
 
 test "a slow offer to someone who has just left doesn't go to the next person" with test_tabs {
   play(() => {
-    Street { ann, bo, cy, lamp } = closed_lamp()
+    Street { ann, bo, cy, lamp, .. } = closed_lamp()
     tab = ann.open_tab("/posts/{lamp}")
     tab.set_network(:late_request(2s))
     tab.click("Offer it to bo")

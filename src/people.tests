@@ -5,7 +5,11 @@ import server/scenarios { anonymous, checkpoint, stored_rows, wait }
 import ../share/item { Item }
 import ./account
 import ./board
-import ./helpers { Street, ask_for, candidate, closed_lamp, gifts_in_next_line, give, hand_over, headlines, id_of, invited, joined, mailed_code, new_post, offered_lamp, put_star, sees_address, signed_in, starred_title, take_down, wait_for_closing }
+import ./helpers {
+  Street, ask_for, candidate, closed_lamp, gifts_in_next_line, give, hand_over, headlines, id_of,
+  invited, joined, mailed_code, new_post, offered_lamp, put_star, sees_address, signed_in,
+  starred_title, take_down, wait_for_closing,
+}
 import ./main { play }
 import ./moderation
 import ./offers
@@ -76,7 +80,7 @@ test "an admin can disable another, even the first, but not themselves" with sce
 
 test "disabling a giver ends their offers and frees their askers' stars, for good" with scenarios {
   play(() => {
-    (Street { ann, bo, cy, lamp }, (olga, _)) = (offered_lamp(), invited("olga", :organizer))
+    (Street { ann, bo, cy, lamp, .. }, (olga, _)) = (offered_lamp(), invited("olga", :organizer))
     (crib, vase, desk) = (give(ann, "Crib", 90h), give(ann, "Vase"), give(bo, "Desk", 90h))
     for id in [crib, vase] { ask_for(cy, id) }
     put_star(cy, crib)

@@ -7,9 +7,10 @@ import ./activity
 import ./askers
 import ./clear_out
 import ./helpers {
-  ask_for, candidate, give, hand_over, has_changed, headlines, invited, joined, leave_line, line_of,
-  listed, offer_count, offer_next, put_star, record_the_pickup, rejoin_line, sees_address, shown_to,
-  signed_in, starred_title, take_down, turn_down, wait_for_closing,
+  Name, Plan, Street, ask_for, candidate, closed_street, give, hand_over, has_changed, headlines,
+  invited, leave_line, line_of, listed, offer_count, offer_next, put_star, record_the_pickup,
+  rejoin_line, sees_address, shown_to, signed_in, starred_title, take_down, turn_down,
+  wait_for_closing,
 }
 import ./main { play }
 import ./messages
@@ -22,18 +23,9 @@ import ./state { Request }
 
 with scenarios
 
-data Queue { ann: TestClient, bo: TestClient, cy: TestClient, di: TestClient, lamp: Text }
-
 // Bo, Cy and Di asked, in that order, for Ann's lamp, and it has closed.
-fn lamp_queue(has_di_starred: Bool = false) -> Queue {
-  (ann, bo, cy, di) = (joined("ann"), joined("bo"), joined("cy"), joined("di"))
-  lamp = give(ann, "Lamp")
-  ask_for(bo, lamp, "For my desk")
-  for asker in [cy, di] { ask_for(asker, lamp) }
-  if has_di_starred { put_star(di, lamp) }
-  wait_for_closing()
-  wait(20s)  // for the mail about closing
-  Queue { ann, bo, cy, di, lamp }
+fn line_of_three(starred_by: Name? = none) -> Street {
+  closed_street([Plan { title: "Lamp", askers: [:bo, :cy, :di], starred_by }])
 }
 
 fn named_in_list(giver: TestClient) -> Text {
@@ -50,7 +42,7 @@ fn expect_refusal(asker: TestClient, id: Str, why: Str) {
 
 test "I come back as if I'd never left, as often as I like, and nobody is emailed" {
   play(() => {
-    Queue { ann, bo, cy, lamp, .. } = lamp_queue()
+    Street { ann, bo, cy, lamp, .. } = line_of_three()
     (line, since) = (ann.send(Server.askers.line(lamp)), checkpoint())
     leave_line(bo, lamp)
     expect named_in_list(ann) == "cy" and line_of(ann, lamp) == "bo 0 (passed), cy 0, di 0"
@@ -75,7 +67,7 @@ test "I come back as if I'd never left, as often as I like, and nobody is emaile
 test "an offer stays with its holder when someone rejoins above them" {
   is_picked_up = each(false, true)
   play(() => {
-    Queue { ann, bo, cy, di, lamp } = lamp_queue()
+    Street { ann, bo, cy, di, lamp, .. } = line_of_three()
     leave_line(bo, lamp)
     offer_next(ann, lamp)
     ann.send(Server.messages.send(lamp, candidate(ann, lamp).value.asker_id, "Any time"))
@@ -107,7 +99,7 @@ test "an offer stays with its holder when someone rejoins above them" {
 
 test "my gifts count as they are when I'm back" {
   play(() => {
-    (Queue { ann, bo, lamp, .. }, ed) = (lamp_queue(), joined("ed"))
+    Street { ann, bo, ed, lamp, .. } = line_of_three()
     leave_line(bo, lamp)
     desk = give(ed, "Desk")
     ask_for(bo, desk)
@@ -121,7 +113,7 @@ test "my gifts count as they are when I'm back" {
 test "an item with nobody in line is ready to offer again, unless it has been posted again" {
   is_posted_first = each(false, true)
   play(() => {
-    Queue { ann, bo, cy, di, lamp } = lamp_queue()
+    Street { ann, bo, cy, di, lamp, .. } = line_of_three()
     for asker in [bo, cy, di] { leave_line(asker, lamp) }
     expect ann.send(Server.activity.my_giveaways())[0].status is :unclaimed
     reposting = Server.posts.repost(lamp, Clock.now() + 2h)
@@ -142,7 +134,7 @@ test "an item with nobody in line is ready to offer again, unless it has been po
 
 test "Offer everything offers nothing if someone has rejoined ahead of whom it showed" {
   play(() => {
-    Queue { ann, bo, lamp, .. } = lamp_queue()
+    Street { ann, bo, lamp, .. } = line_of_three()
     leave_line(bo, lamp)
     seen = shown_to(ann)
     expect listed(ann) == ["Lamp to cy"]
@@ -164,7 +156,7 @@ table Ending      | refusal: Str {
 }
 
 // Ends Bo's chance of the lamp.
-fn Queue.play_out(self, ending: Ending) {
+fn Street.play_out(self, ending: Ending) {
   if ending is not :declines | :is_moved_on { leave_line(@bo, @lamp) }
   if ending is :declines_second { rejoin_line(@bo, @lamp) }
   match ending {
@@ -175,7 +167,7 @@ fn Queue.play_out(self, ending: Ending) {
     :is_moved_on => {
       offer_next(@ann, @lamp)
       wait(24h)
-      @ann.send(Server.offers.move_on(candidate(@ann, @lamp)))
+      @end_offer(:moved_on)
     }
     :picked_up => hand_over(@ann, @lamp)
     :withdrawn => @ann.send(Server.posts.withdraw(@lamp, Seen.of(:ranked)))
@@ -186,17 +178,17 @@ fn Queue.play_out(self, ending: Ending) {
 test "I can't rejoin after having the offer, or once the post is finished" {
   ending = each(Ending.all)
   play(() => {
-    queue = lamp_queue()
-    queue.play_out(ending)
-    expect_refusal(queue.bo, queue.lamp, ending.refusal)
+    street = line_of_three()
+    street.play_out(ending)
+    expect_refusal(street.bo, street.lamp, ending.refusal)
   })
 }
 
 test "nobody else puts me back, and nobody rejoins a line that they haven't left" {
   play(() => {
-    Queue { ann, bo, cy, lamp, .. } = lamp_queue()
+    Street { ann, bo, cy, ed, lamp, .. } = line_of_three()
     leave_line(bo, lamp)
-    for other in [ann, invited("olga", :organizer).0, joined("ed")] {
+    for other in [ann, invited("olga", :organizer).0, ed] {
       expect_refusal(other, lamp, "You haven't asked for this.")
     }
 
@@ -231,7 +223,7 @@ test "someone who left before this release is still shown as passed, and can't r
 
 test "if I rejoin just as the giver posts it again, only one of the two happens" {
   play(() => {
-    Queue { ann, bo, cy, di, lamp } = lamp_queue()
+    Street { ann, bo, cy, di, lamp, .. } = line_of_three()
     for asker in [bo, cy, di] { leave_line(asker, lamp) }
     racing = [
       cy.new_call(Server.rejoining.rejoin(lamp, Seen.of(none))),
@@ -248,7 +240,7 @@ test "if I rejoin just as the giver posts it again, only one of the two happens"
 
 test "if I rejoin just as it's offered to the next, I'm back, and any offer stands" {
   play(() => {
-    Queue { ann, bo, cy, lamp, .. } = lamp_queue()
+    Street { ann, bo, cy, lamp, .. } = line_of_three()
     leave_line(bo, lamp)
     racing = [
       bo.new_call(Server.rejoining.rejoin(lamp, Seen.of(none))),
@@ -267,7 +259,7 @@ test "if I rejoin just as it's offered to the next, I'm back, and any offer stan
 
 test "my star comes back with me" {
   play(() => {
-    Queue { ann, bo, di, lamp, .. } = lamp_queue(has_di_starred: true)
+    Street { ann, bo, di, lamp, .. } = line_of_three(starred_by: :di)
     leave_line(di, lamp)
     to_bo = candidate(ann, lamp)
     expect starred_title(di) is none
@@ -282,7 +274,7 @@ test "my star comes back with me" {
 }
 
 // The asker leaves the lamp's line, and puts their star on Ann's new desk. Returns its id.
-fn Queue.leave_for_desk(self, asker: TestClient) -> Text {
+fn Street.leave_for_desk(self, asker: TestClient) -> Text {
   leave_line(asker, @lamp)
   desk = give(@ann, "Desk")
   ask_for(asker, desk)
@@ -292,8 +284,8 @@ fn Queue.leave_for_desk(self, asker: TestClient) -> Text {
 
 test "rejoining takes my star back from a post that's still open, if I was shown that" {
   play(() => {
-    queue = lamp_queue(has_di_starred: true)
-    (Queue { ann, di, lamp, .. }, desk) = (queue, queue.leave_for_desk(queue.di))
+    street = line_of_three(starred_by: :di)
+    (Street { ann, di, lamp, .. }, desk) = (street, street.leave_for_desk(street.di))
     expect_refusal(di, lamp, "Your star has moved since you saw it. Try again.")
     rejoin_line(di, lamp, star_to_move: di.send(Server.stars.mine()))
     wait_for_closing()
@@ -308,8 +300,8 @@ fn held_on(title: Str) -> Text {
 test "I can't rejoin with my star while it's held in another line" {
   is_picked_up = each(false, true)
   play(() => {
-    queue = lamp_queue(has_di_starred: true)
-    (Queue { ann, di, lamp, .. }, desk) = (queue, queue.leave_for_desk(queue.di))
+    street = line_of_three(starred_by: :di)
+    (Street { ann, di, lamp, .. }, desk) = (street, street.leave_for_desk(street.di))
     wait_for_closing()
     expect_refusal(di, lamp, held_on("Desk"))
     if is_picked_up {
@@ -330,19 +322,19 @@ test "I can't rejoin with my star while it's held in another line" {
 test "if my star wasn't there at closing, rejoining leaves it where it is" {
   has_desk_closed = each(false, true)
   play(() => {
-    queue = lamp_queue()
-    _ = queue.leave_for_desk(queue.di)
+    street = line_of_three()
+    _ = street.leave_for_desk(street.di)
     if has_desk_closed { wait_for_closing() }
-    rejoin_line(queue.di, queue.lamp)
-    expect line_of(queue.ann, queue.lamp) == "bo 0, cy 0, di 0"
-    expect starred_title(queue.di) == "Desk"
+    rejoin_line(street.di, street.lamp)
+    expect line_of(street.ann, street.lamp) == "bo 0, cy 0, di 0"
+    expect starred_title(street.di) == "Desk"
   })
 }
 
 test "if I rejoin two starred lines at once, I'm back in just one" {
   play(() => {
-    queue = lamp_queue(has_di_starred: true)
-    (di, ids) = (queue.di, [queue.lamp, queue.leave_for_desk(queue.di)])
+    street = line_of_three(starred_by: :di)
+    (di, ids) = (street.di, [street.lamp, street.leave_for_desk(street.di)])
     wait_for_closing()
     leave_line(di, ids[1])
     racing = ids.map(id => di.new_call(Server.rejoining.rejoin(id, Seen.of(none))))
@@ -358,7 +350,7 @@ test "if I rejoin two starred lines at once, I'm back in just one" {
 
 test "a neighbor leaves, rejoins behind an offer, and sees it go to another home" with test_tabs {
   play(() => {
-    Queue { ann, bo, di, lamp, .. } = lamp_queue()
+    Street { ann, bo, di, lamp, .. } = line_of_three()
     (tab, giving) = (bo.open_tab("/posts/{lamp}"), ann.open_tab("/giving"))
     expect not tab.is_visible("Rejoin the line")
     tab.click("Leave the line")
@@ -392,9 +384,9 @@ test "a neighbor leaves, rejoins behind an offer, and sees it go to another home
 test "there's no button after having the offer, or once the post is finished" with test_tabs {
   ending = each(Ending.all)
   play(() => {
-    queue = lamp_queue()
-    queue.play_out(ending)
-    tab = queue.bo.open_tab("/posts/{queue.lamp}")
+    street = line_of_three()
+    street.play_out(ending)
+    tab = street.bo.open_tab("/posts/{street.lamp}")
     expect not tab.is_visible("Rejoin the line")
     expect tab.is_visible(match ending {
       :declines | :declines_second | :picked_up => "You passed on this"
@@ -408,7 +400,7 @@ test "an offer that comes while I'm leaving isn't turned down under the wrong wa
     with test_tabs {
   has_page_heard = each(false, true)
   play(() => {
-    Queue { ann, bo, lamp, .. } = lamp_queue()
+    Street { ann, bo, lamp, .. } = line_of_three()
     tab = bo.open_tab("/posts/{lamp}")
     tab.click("Leave the line")
     offer_next(ann, lamp)
@@ -422,8 +414,8 @@ test "an offer that comes while I'm leaving isn't turned down under the wrong wa
 
 test "the page says what rejoining does with my star" with test_tabs {
   play(() => {
-    queue = lamp_queue(has_di_starred: true)
-    (di, lamp, panel) = (queue.di, queue.lamp, css(".panel"))
+    street = line_of_three(starred_by: :di)
+    (di, lamp, panel) = (street.di, street.lamp, css(".panel"))
     tab = di.open_tab("/posts/{lamp}")
     tab.click("Leave the line")
     expect tab.has_text(css("dialog"), "so you can't while it's held in another line.")
@@ -432,7 +424,7 @@ test "the page says what rejoining does with my star" with test_tabs {
     tab.click("Rejoin the line")
     expect di.open_tab("/requests").texts(css(".stats .star dd")) == ["Lamp"]
 
-    desk = queue.leave_for_desk(di)
+    desk = street.leave_for_desk(di)
     tab.reload()
     expect tab.has_text(panel, "which is now on Desk. Rejoining takes it off that request.")
     tab.click("Rejoin the line")
@@ -449,20 +441,20 @@ test "the page says what rejoining does with my star" with test_tabs {
 
 test "a star that wasn't there at closing isn't mentioned, or in the way" with test_tabs {
   play(() => {
-    queue = lamp_queue()
-    _ = queue.leave_for_desk(queue.di)
-    tab = queue.di.open_tab("/posts/{queue.lamp}")
+    street = line_of_three()
+    _ = street.leave_for_desk(street.di)
+    tab = street.di.open_tab("/posts/{street.lamp}")
     wait_for_closing()
     wait(4s)
     expect not tab.has_text(css(".panel"), "star")
     tab.click("Rejoin the line")
-    expect tab.is_visible("2 neighbors ahead of you") and starred_title(queue.di) == "Desk"
+    expect tab.is_visible("2 neighbors ahead of you") and starred_title(street.di) == "Desk"
   })
 }
 
 test "a rejoining whose reply is lost is made once, with no complaint" with test_tabs {
   play(() => {
-    Queue { bo, lamp, .. } = lamp_queue()
+    Street { bo, lamp, .. } = line_of_three()
     leave_line(bo, lamp)
     tab = bo.open_tab("/posts/{lamp}")
     tab.set_network(:lost_reply(1))

@@ -1,12 +1,16 @@
 // Each test plays a scene twice, changing only a secret, and fails if any route then sends an
 // outsider something different.
 import calls { Edit, Seen }
-import server/scenarios { anonymous, wait }
+import server/scenarios { TestClient, anonymous, wait }
 import server/two_worlds
 import ../share/address { PickupAddress }
 import ../share/item { Item }
 import ./activity
-import ./helpers { Street, add_photo, as_seen_by, ask_for, candidate, closed_lamp, give, hand_over, home, joined, leave_line, line_of, offer_everything, offer_next, put_star, signed_in, turn_down, wait_for_closing }
+import ./helpers {
+  Street, add_photo, as_seen_by, ask_for, candidate, closed_lamp, give, hand_over, home, joined,
+  leave_line, line_of, offer_everything, offer_next, put_star, signed_in, turn_down,
+  wait_for_closing,
+}
 import ./main { play }
 import ./messages
 import ./moderation
@@ -22,7 +26,7 @@ test "the address is kept from those ahead of the offer and behind it, and from 
   set_time_limit(5m)
   has_passed = each(false, true)
   two_worlds.run(play, worlds => {
-    Street { ann, bo, cy, lamp } = closed_lamp()
+    Street { ann, bo, cy, lamp, .. } = closed_lamp()
     offer_next(ann, lamp)
     if has_passed {
       turn_down(bo, lamp)
@@ -50,8 +54,8 @@ test "the address is kept from those ahead of the offer and behind it, and from 
 }
 
 // Ann posts a lamp from a different address in each world, so a copy that's made on the way in is
-// noticed too. Bo and then Cy ask for it, and `carry_on` takes it from there.
-fn check_address_is_hidden(carry_on: concurrent fn(Street)) {
+// noticed too. Bo and then Cy ask for it, and `carry_on` is given Ann, those two and the lamp's id.
+fn check_address_is_hidden(carry_on: concurrent fn(TestClient, [TestClient], Str)) {
   two_worlds.run(play, worlds => {
     (ann, bo, cy) = (joined("ann"), joined("bo"), joined("cy"))
     closes_at = Clock.now() + 2h
@@ -67,7 +71,7 @@ fn check_address_is_hidden(carry_on: concurrent fn(Street)) {
     for asker in [bo, cy] { ask_for(asker, lamp) }
     put_star(bo, lamp)
     cy.send(Server.moderation.report(lamp, "It's ugly"))  // So that it's in the organizers' list.
-    carry_on(Street { ann, bo, cy, lamp })
+    carry_on(ann, [bo, cy], lamp)
   })
 }
 
@@ -75,55 +79,49 @@ fn lamp_from(address: Str, directions: Str) -> NewPost {
   NewPost { item: Item { title: "Lamp" }, pickup: PickupAddress { address, directions } }
 }
 
-fn offer_and_move_on(street: Street) {
-  offer_next(street.ann, street.lamp)
-  wait(24h)
-  street.ann.send(Server.offers.move_on(candidate(street.ann, street.lamp)))
-}
-
-fn leave_unclaimed(street: Street) {
+fn leave_unclaimed(askers: [TestClient], id: Str) {
   wait_for_closing()
-  for asker in [street.bo, street.cy] {
-    leave_line(asker, street.lamp)
-  }
+  for asker in askers { leave_line(asker, id) }
 }
 
 test "the address is hidden while the post is open" {
   set_time_limit(5m)
-  check_address_is_hidden(_ => {})
+  check_address_is_hidden((_, _, _) => {})
 }
 
 test "the address is hidden once the line is ranked, even from whoever is first" {
   set_time_limit(5m)
-  check_address_is_hidden(_ => wait_for_closing())
+  check_address_is_hidden((_, _, _) => wait_for_closing())
 }
 
 test "the address is hidden from someone whom the giver has moved on from, and from the next" {
   set_time_limit(5m)
-  check_address_is_hidden(street => {
+  check_address_is_hidden((ann, _, lamp) => {
     wait_for_closing()
-    offer_and_move_on(street)
+    offer_next(ann, lamp)
+    wait(24h)
+    ann.send(Server.offers.move_on(candidate(ann, lamp)))
   })
 }
 
 test "the address is hidden when nobody is left in line" {
   set_time_limit(5m)
-  check_address_is_hidden(street => leave_unclaimed(street))
+  check_address_is_hidden((_, askers, lamp) => leave_unclaimed(askers, lamp))
 }
 
 test "the address is hidden when it's carried over to a new post" {
   set_time_limit(5m)
-  check_address_is_hidden(street => {
-    leave_unclaimed(street)
-    ask_for(street.bo, street.ann.send(Server.posts.repost(street.lamp, Clock.now() + 2h)))
+  check_address_is_hidden((ann, askers, lamp) => {
+    leave_unclaimed(askers, lamp)
+    ask_for(askers[0], ann.send(Server.posts.repost(lamp, Clock.now() + 2h)))
   })
 }
 
 test "the address is hidden after the pickup, even from whoever came" {
   set_time_limit(5m)
-  check_address_is_hidden(street => {
+  check_address_is_hidden((ann, _, lamp) => {
     wait_for_closing()
-    hand_over(street.ann, street.lamp)
+    hand_over(ann, lamp)
   })
 }
 
@@ -185,11 +183,11 @@ test "a giver can't tell that their post was reported, even by posting it again"
 test "other neighbors aren't told that a pickup was struck out, or why" {
   set_time_limit(5m)
   two_worlds.run(play, worlds => {
-    (Street { ann, cy, lamp, .. }, admin) = (closed_lamp(), signed_in("admin"))
+    (Street { ann, cy, di, lamp, .. }, admin) = (closed_lamp(), signed_in("admin"))
     hand_over(ann, lamp)
     _ = worlds.secretly(
       owner: admin,
-      outsiders: [cy, joined("di")],
+      outsiders: [cy, di],
       () => admin.post_call(Server.moderation.strike_out(lamp, "Never collected")),
     )
   })
