@@ -2,7 +2,7 @@ import test_tabs { css }
 import server/scenarios { kill, start, wait }
 import ../share/item { Item }
 import ./board
-import ./helpers { ask_for, give, joined, names_in_line, put_star, signed_in, wait_for_closing }
+import ./helpers { ask_for, give, joined, line_of, put_star, signed_in, wait_for_closing }
 import ./main { play }
 import ./post { Post, Turn }
 import ./state { Request }
@@ -17,7 +17,7 @@ test "a post leaves the board at closing, and the last to ask is first with a st
     put_star(di, lamp)
     ask_for(bo, crib)
     put_star(bo, crib)  // A star on another post counts for nothing here.
-    expect names_in_line(ann, lamp).is_empty()
+    expect line_of(ann, lamp) == ""
     wait_for_closing()
 
     expect ann.send(Server.board.list()).cards.map(card => card.item.title) == ["Crib"]
@@ -36,7 +36,7 @@ test "someone who didn't ask isn't shown the line, even an admin" {
     lamp = give(joined("ann"), "Lamp")
     ask_for(joined("bo"), lamp)
     wait_for_closing()
-    for other in [joined("cy"), signed_in("admin")] { expect names_in_line(other, lamp).is_empty() }
+    for other in [joined("cy"), signed_in("admin")] { expect line_of(other, lamp) == "" }
   })
 }
 
@@ -49,7 +49,7 @@ test "a post whose time came while the server was down is closed when it starts"
     wait(5h)
     start([])
     wait(2s)
-    expect names_in_line(ann, lamp) == ["cy", "bo"]
+    expect line_of(ann, lamp) == "cy 0, bo 0"
   })
 }
 

@@ -5,9 +5,7 @@
 // the result, or fails as it would on the page. `post_call` returns the whole reply.
 import calls { Seen }
 import test_tabs { BrowserTab }
-import server/scenarios {
-  Checkpoint, Reply, TestClient, anonymous, as_user, becomes_true, checkpoint, last_as_reply, wait,
-}
+import server/scenarios { Checkpoint, Reply, TestClient, anonymous, as_user, becomes_true, checkpoint, last_as_reply, wait }
 import ../share/address { PickupAddress }
 import ../share/item { Item, Listing }
 import ../share/joining { anyone_may_join }
@@ -146,10 +144,6 @@ pub fn line_of(giver: TestClient, id: Str) -> Text {
   })
 
   places.join(", ")
-}
-
-pub fn names_in_line(giver: TestClient, id: Str) -> List<Text> {
-  giver.send(Server.askers.line(id)).map(asker => asker.name else "?")
 }
 
 // The count of gifts that this asker has in a line that's made from now.

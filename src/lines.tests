@@ -3,10 +3,7 @@ import tasks
 import test_tabs { css }
 import server/scenarios { checkpoint, kill, start, wait }
 import ../share/item { Item }
-import ./helpers {
-  Name, OfferEnding, Plan, Street, candidate, closed_street, hand_over, id_of, invited, line_of,
-  offer_next, record_the_pickup, sees_address, signed_in, turn_down,
-}
+import ./helpers { Name, OfferEnding, Plan, Street, candidate, closed_street, hand_over, id_of, invited, line_of, offer_next, record_the_pickup, sees_address, signed_in, turn_down }
 import ./main { play }
 import ./moderation
 import ./offers

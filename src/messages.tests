@@ -1,9 +1,7 @@
 import tasks
 import test_tabs { css }
 import server/scenarios { stored_rows, wait }
-import ./helpers {
-  Street, candidate, closed_lamp, offer_next, record_the_pickup, signed_in, turn_down,
-}
+import ./helpers { Street, candidate, closed_lamp, offer_next, record_the_pickup, signed_in, turn_down }
 import ./main { play }
 
 with scenarios

@@ -10,7 +10,7 @@ import ./activity
 import ./askers
 import ./board
 import ./clear_out
-import ./helpers { invited, names_in_line, put_star, rejoin_line }
+import ./helpers { invited, put_star, rejoin_line }
 import ./main { play }
 import ./messages
 import ./moderation
@@ -382,9 +382,8 @@ fn World.compare(self) {
 fn World.compare_post(self, post: ModelPost, id: Str) {
   giver = @people[post.giver].client
   expect giver.send(Server.posts.one(id)).status == post.status()
-  expect names_in_line(giver, id) == post.line.map(place => names[place.person])
-  expect giver.send(Server.askers.line(id)).map(it => (it.has_star, it.gifts))
-    == post.line.map(place => (place.has_star, place.gifts))
+  expect giver.send(Server.askers.line(id)).map(it => (it.name, it.has_star, it.gifts))
+    == post.line.map(place => (some(names[place.person]), place.has_star, place.gifts))
   next = if post.is_open { none } else { post.queue.first().map(person => @people[person].id) }
   expect giver.send(Server.offers.handover(id))?.candidate.asker_id == next
 

@@ -5,12 +5,11 @@ import test_tabs { css }
 import server/scenarios { TestClient, checkpoint, wait }
 import ../share/item { Item }
 import ./activity
-import ./askers
 import ./board
 import ./helpers {
   Street, add_photo, as_seen_by, ask_for, candidate, closed_lamp, gifts_in_next_line, give,
-  hand_over, headlines, id_of, invited, joined, offer_next, offered_lamp, record_the_pickup,
-  sees_address, signed_in, starred_title, take_down, wait_for_closing,
+  hand_over, headlines, id_of, invited, joined, line_of, offer_next, offered_lamp,
+  record_the_pickup, sees_address, signed_in, starred_title, take_down, wait_for_closing,
 }
 import ./main { play }
 import ./offers
@@ -250,17 +249,13 @@ fn ranked_item(street: Street, title: Str) -> Text {
   id
 }
 
-fn counts_in_line(giver: TestClient, id: Str) -> List<Text> {
-  giver.send(Server.askers.line(id)).map(it => "{it.name else "?"} {it.gifts}")
-}
-
 test "a struck-out pickup counts in no waiting or later line, and leaves reports alone" {
   play(() => {
     (street, (olga, _)) = (closed_lamp(), invited("olga", :organizer))
     Street { ann, bo, lamp, .. } = street
     hand_over(ann, lamp)
     crib = ranked_item(street, "Crib")
-    expect counts_in_line(ann, crib) == ["cy 0", "bo 1"]
+    expect line_of(ann, crib) == "cy 0, bo 1"
 
     bo.send(Server.moderation.report(lamp, "I never got it"))
     since = checkpoint()
@@ -271,8 +266,8 @@ test "a struck-out pickup counts in no waiting or later line, and leaves reports
 
     expect headlines("cy", since).is_empty()
     expect olga.send(Server.moderation.reported()).posts.map(it => it.id) == [lamp]
-    expect counts_in_line(ann, crib) == ["bo 0", "cy 0"]
-    expect counts_in_line(ann, ranked_item(street, "Desk")) == ["bo 0", "cy 0"]
+    expect line_of(ann, crib) == "bo 0, cy 0"
+    expect line_of(ann, ranked_item(street, "Desk")) == "bo 0, cy 0"
   })
 }
 

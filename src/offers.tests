@@ -3,7 +3,7 @@ import test_tabs { css }
 import server/scenarios { wait }
 import ./askers
 import ./helpers {
-  Street, ask_for, candidate, closed_lamp, give, leave_line, names_in_line, offer_next, put_star,
+  Street, ask_for, candidate, closed_lamp, give, leave_line, line_of, offer_next, put_star,
   record_the_pickup, sees_address, signed_in, starred_title, turn_down, wait_for_closing,
 }
 import ./main { play }
@@ -36,12 +36,10 @@ test "an offer counts as a gift, and its pickup takes its place" with test_tabs 
 
     offer_next(ann, lamp)
     wait_for_closing()
-    expect ann.send(Server.askers.line(crib)).map(it => it.gifts) == [0, 1]
+    expect line_of(ann, crib) == "cy 0, bo 1"
     record_the_pickup(ann, lamp)
     wait_for_closing()
-    expect names_in_line(ann, crib) == ["cy", "bo"]
-    expect names_in_line(ann, sofa) == ["cy", "bo"]
-    expect ann.send(Server.askers.line(sofa)).map(it => it.gifts) == [0, 1]
+    for id in [crib, sofa] { expect line_of(ann, id) == "cy 0, bo 1" }
     expect ann.open_tab("/posts/{sofa}").texts(css(".gifts")) == ["0 gifts", "1 gift"]
   })
 }

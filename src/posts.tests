@@ -1,10 +1,7 @@
 import test_tabs { css }
 import server/scenarios { anonymous, kill, start, wait }
 import ./board
-import ./helpers {
-  Street, closed_lamp, give, home, joined, new_post, offer_next, sees_address, signed_in,
-  starred_title, take_down, wait_for_closing,
-}
+import ./helpers { Street, closed_lamp, give, home, joined, new_post, offer_next, sees_address, signed_in, starred_title, take_down, wait_for_closing }
 import ./main { play }
 import ./pickups
 

@@ -6,12 +6,7 @@ import ../share/item { Item }
 import ./activity
 import ./askers
 import ./clear_out
-import ./helpers {
-  Name, Plan, Street, ask_for, candidate, closed_street, give, hand_over, has_changed, headlines,
-  invited, leave_line, line_of, listed, offer_count, offer_next, put_star, record_the_pickup,
-  rejoin_line, sees_address, shown_to, signed_in, starred_title, take_down, turn_down,
-  wait_for_closing,
-}
+import ./helpers { Name, Plan, Street, ask_for, candidate, closed_street, give, hand_over, has_changed, headlines, invited, leave_line, line_of, listed, offer_count, offer_next, put_star, record_the_pickup, rejoin_line, sees_address, shown_to, signed_in, starred_title, take_down, turn_down, wait_for_closing }
 import ./main { play }
 import ./messages
 import ./offers
