@@ -3,7 +3,10 @@ import tasks
 import test_tabs { css }
 import server/scenarios { checkpoint, kill, start, wait }
 import ../share/item { Item }
-import ./helpers { Name, OfferEnding, Plan, Street, candidate, closed_street, hand_over, id_of, invited, line_of, offer_next, record_the_pickup, sees_address, signed_in, turn_down }
+import ./helpers {
+  Name, OfferEnding, Plan, Street, candidate, closed_street, hand_over, id_of, invited, line_of,
+  offer_next, record_the_pickup, sees_address, signed_in, turn_down,
+}
 import ./main { play }
 import ./moderation
 import ./offers
@@ -156,7 +159,7 @@ test "if two givers offer to the same neighbor at once, the second is refused" {
   })
 }
 
-test "of the lines that the last release saved, only one that's waiting for an offer moves" {
+test "of the lines that were saved before offers counted, only one that's waiting for an offer moves" {
   (names, at) = (["bo", "cy", "di"], Moment.epoch())
   line = List.filled_by(3, i => Place { asker_id: names[i], has_star: false, gifts: 0, number: i })
   item = Item { title: "Desk" }

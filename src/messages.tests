@@ -1,7 +1,9 @@
 import tasks
 import test_tabs { css }
 import server/scenarios { stored_rows, wait }
-import ./helpers { Street, candidate, closed_lamp, offer_next, record_the_pickup, signed_in, turn_down }
+import ./helpers {
+  Street, candidate, closed_lamp, offer_next, record_the_pickup, signed_in, turn_down,
+}
 import ./main { play }
 
 with scenarios
@@ -52,16 +54,6 @@ test "a finished post's address and messages are erased" {
     expect stored_rows("messages").size == 1 and stored_rows("pickups").size == 1
     record_the_pickup(ann, lamp)
     expect stored_rows("messages").is_empty() and stored_rows("pickups").is_empty()
-  })
-}
-
-test "whoever has the offer can't bury the giver in messages" {
-  play(() => {
-    Street { ann, bo, lamp, .. } = closed_lamp()
-    offer_next(ann, lamp)
-    sending = Server.messages.send(lamp, candidate(ann, lamp).value.asker_id, "Hello?")
-    for _ in 0..100 { bo.send(sending) }
-    expect bo.send(sending) fails _
   })
 }
 

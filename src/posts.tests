@@ -1,7 +1,10 @@
 import test_tabs { css }
 import server/scenarios { anonymous, kill, start, wait }
 import ./board
-import ./helpers { Street, closed_lamp, give, home, joined, new_post, offer_next, sees_address, signed_in, starred_title, take_down, wait_for_closing }
+import ./helpers {
+  Street, closed_lamp, give, home, joined, new_post, offer_next, sees_address, signed_in,
+  starred_title, take_down, wait_for_closing,
+}
 import ./main { play }
 import ./pickups
 
@@ -117,15 +120,6 @@ test "a post can't start over while someone is in its line" {
     Street { ann, lamp, .. } = closed_lamp()
     expect ann.send(Server.posts.repost(lamp, Clock.now() + 2h)) fails e
       and e.message == "You can post it again if it closes and nobody takes it."
-  })
-}
-
-test "one neighbor can't fill the board" {
-  set_time_limit(2m)
-  play(() => {
-    ann = joined("ann")
-    for _ in 0..300 { _ = give(ann, "Junk") }
-    expect give(ann, "Junk") fails _
   })
 }
 

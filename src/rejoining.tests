@@ -6,7 +6,12 @@ import ../share/item { Item }
 import ./activity
 import ./askers
 import ./clear_out
-import ./helpers { Name, Plan, Street, ask_for, candidate, closed_street, give, hand_over, has_changed, headlines, invited, leave_line, line_of, listed, offer_count, offer_next, put_star, record_the_pickup, rejoin_line, sees_address, shown_to, signed_in, starred_title, take_down, turn_down, wait_for_closing }
+import ./helpers {
+  Name, Plan, Street, ask_for, candidate, closed_street, give, hand_over, has_changed, headlines,
+  invited, leave_line, line_of, listed, offer_count, offer_next, put_star, record_the_pickup,
+  rejoin_line, sees_address, shown_to, signed_in, starred_title, take_down, turn_down,
+  wait_for_closing,
+}
 import ./main { play }
 import ./messages
 import ./offers
@@ -194,7 +199,7 @@ test "nobody else puts me back, and nobody rejoins a line that they haven't left
   })
 }
 
-test "someone who left before this release is still shown as passed, and can't rejoin" {
+test "someone who left before rejoining was added is still shown as passed, and can't rejoin" {
   (names, at) = (["bo", "cy", "di"], Moment.epoch())
   line = List.filled_by(3, i => Place { asker_id: names[i], has_star: false, gifts: 0, number: i })
   item = Item { title: "Lamp" }
