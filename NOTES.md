@@ -57,7 +57,6 @@
 - Asking for a post, keeping it and removing it are stopped once if its words or photo have just changed. Keeping it is also stopped if it has just been withdrawn or picked up, or if its reports have changed.
 - A post has at most one photo. Its form can't be sent until my last choice has been shrunk, and on the Edit screen saved, and I can remove it meanwhile. I can also change it while a new post's is still being sent, though not for the moment that its words are being saved.
 - If a new post is saved but its photo isn't, I'm taken to the post, and told so until I close that message.
-- A photo that was saved before the limit of 1,200 pixels stays, even if its item is posted again.
 
 ### Lines and offers
 - Offer everything takes each of a giver's posts that has someone waiting and no offer. Those where someone still waiting has a star come first, then those with fewer people waiting, then the oldest. Each goes to whoever is first once the offers before it are counted, as an ordinary offer.
