@@ -4,7 +4,10 @@ import server/scenarios { TestClient, anonymous, wait }
 import server/two_worlds
 import ../share/address { PickupAddress }
 import ../share/item { Item }
-import ./helpers { add_photo, add_photo_by_ticket, ask_for, candidate, give, hand_over, invited, joined, leave_line, offer_everything, put_star, rejoin_line, signed_in, take_down, wait_for_closing }
+import ./helpers {
+  add_photo, add_photo_by_ticket, ask_for, candidate, give, hand_over, invited, joined, leave_line,
+  offer_everything, put_star, rejoin_line, signed_in, take_down, wait_for_closing,
+}
 import ./main { play }
 import ./messages
 import ./moderation

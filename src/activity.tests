@@ -1,6 +1,9 @@
 import test_tabs { BrowserTab, css }
 import server/scenarios
-import ./helpers { Street, ask_for, closed_lamp, give, hand_over, joined, leave_line, offer_next, put_star, wait_for_closing }
+import ./helpers {
+  Street, ask_for, closed_lamp, give, hand_over, joined, leave_line, offer_next, put_star,
+  wait_for_closing,
+}
 import ./main { play }
 
 with scenarios, test_tabs

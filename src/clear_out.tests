@@ -1,7 +1,11 @@
 import tasks
 import test_tabs { css }
 import server/scenarios { TestClient, checkpoint, stored_rows, wait }
-import ./helpers { Plan, Street, ask_for, candidate, closed_street, give, has_changed, headlines, invited, leave_line, line_of, listed, offer_count, offer_everything, offer_next, sees_address, shown_to, turn_down, wait_for_closing }
+import ./helpers {
+  Plan, Street, ask_for, candidate, closed_street, give, has_changed, headlines, invited,
+  leave_line, line_of, listed, offer_count, offer_everything, offer_next, sees_address, shown_to,
+  turn_down, wait_for_closing,
+}
 import ./main { play }
 import ./offers
 import ./posts

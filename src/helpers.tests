@@ -5,7 +5,9 @@
 // the result, or fails as it would on the page. `post_call` returns the whole reply.
 import calls { Seen }
 import test_tabs { BrowserTab }
-import server/scenarios { Checkpoint, Reply, TestClient, anonymous, as_user, becomes_true, checkpoint, last_as_reply, wait }
+import server/scenarios {
+  Checkpoint, Reply, TestClient, anonymous, as_user, becomes_true, checkpoint, last_as_reply, wait,
+}
 import ../share/address { PickupAddress }
 import ../share/item { Item, Listing }
 import ../share/joining { anyone_may_join }

@@ -6,7 +6,11 @@ import server/scenarios { TestClient, checkpoint, wait }
 import ../share/item { Item }
 import ./activity
 import ./board
-import ./helpers { Street, add_photo, as_seen_by, ask_for, candidate, closed_lamp, gifts_in_next_line, give, hand_over, headlines, id_of, invited, joined, line_of, offer_next, offered_lamp, record_the_pickup, sees_address, signed_in, starred_title, take_down, wait_for_closing }
+import ./helpers {
+  Street, add_photo, as_seen_by, ask_for, candidate, closed_lamp, gifts_in_next_line, give,
+  hand_over, headlines, id_of, invited, joined, line_of, offer_next, offered_lamp,
+  record_the_pickup, sees_address, signed_in, starred_title, take_down, wait_for_closing,
+}
 import ./main { play }
 import ./offers
 import ./organize { Report }

@@ -1,7 +1,10 @@
 import calls { Edit }
 import server/scenarios { Checkpoint, checkpoint, set_peer, wait }
 import ../share/address { PickupAddress }
-import ./helpers { OfferEnding, Street, candidate, closed_lamp, emails_to, give, headlines, home, joined, offer_next, offered_lamp, record_the_pickup, signed_in, take_down, turn_down, wait_for_closing }
+import ./helpers {
+  OfferEnding, Street, candidate, closed_lamp, emails_to, give, headlines, home, joined, offer_next,
+  offered_lamp, record_the_pickup, signed_in, take_down, turn_down, wait_for_closing,
+}
 import ./main { play }
 import ./messages
 import ./moderation

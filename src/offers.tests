@@ -2,7 +2,10 @@ import tasks
 import test_tabs { css }
 import server/scenarios { wait }
 import ./askers
-import ./helpers { Street, ask_for, candidate, closed_lamp, give, leave_line, line_of, offer_next, put_star, record_the_pickup, sees_address, signed_in, starred_title, turn_down, wait_for_closing }
+import ./helpers {
+  Street, ask_for, candidate, closed_lamp, give, leave_line, line_of, offer_next, put_star,
+  record_the_pickup, sees_address, signed_in, starred_title, turn_down, wait_for_closing,
+}
 import ./main { play }
 
 with scenarios

@@ -3,7 +3,10 @@ import calls { Seen }
 import test_tabs { BrowserTab, css, open_blank_tab }
 import extra/data_table { Query }
 import server/scenarios { TestClient, wait }
-import ./helpers { ask_for, give, hand_over, invited, joined, offer_next, sign_in_by_form, signed_in, take_down, wait_for_closing }
+import ./helpers {
+  ask_for, give, hand_over, invited, joined, offer_next, sign_in_by_form, signed_in, take_down,
+  wait_for_closing,
+}
 import ./main { play }
 import ./moderation
 import ./posts

@@ -5,7 +5,11 @@ import server/scenarios { anonymous, checkpoint, stored_rows, wait }
 import ../share/item { Item }
 import ./account
 import ./board
-import ./helpers { Street, ask_for, candidate, closed_lamp, gifts_in_next_line, give, hand_over, headlines, id_of, invited, joined, mailed_code, new_post, offered_lamp, put_star, sees_address, signed_in, starred_title, take_down, wait_for_closing }
+import ./helpers {
+  Street, ask_for, candidate, closed_lamp, gifts_in_next_line, give, hand_over, headlines, id_of,
+  invited, joined, mailed_code, new_post, offered_lamp, put_star, sees_address, signed_in,
+  starred_title, take_down, wait_for_closing,
+}
 import ./main { play }
 import ./moderation
 import ./offers

@@ -3,7 +3,9 @@ import test_server
 import test_tabs { BrowserTab, css }
 import server/scenarios { TestClient, anonymous, becomes_true, wait }
 import ./board
-import ./helpers { add_photo, give, joined, lamp_png, signed_in, take_down, upload, wait_for_closing }
+import ./helpers {
+  add_photo, give, joined, lamp_png, signed_in, take_down, upload, wait_for_closing,
+}
 import ./main { play }
 import ./pictures { gif, jpeg, png, png_start, webp }
 import ./posts

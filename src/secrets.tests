@@ -6,7 +6,11 @@ import server/two_worlds
 import ../share/address { PickupAddress }
 import ../share/item { Item }
 import ./activity
-import ./helpers { Street, add_photo, as_seen_by, ask_for, candidate, closed_lamp, give, hand_over, home, joined, leave_line, line_of, offer_everything, offer_next, put_star, signed_in, turn_down, wait_for_closing }
+import ./helpers {
+  Street, add_photo, as_seen_by, ask_for, candidate, closed_lamp, give, hand_over, home, joined,
+  leave_line, line_of, offer_everything, offer_next, put_star, signed_in, turn_down,
+  wait_for_closing,
+}
 import ./main { play }
 import ./messages
 import ./moderation
