@@ -190,3 +190,17 @@ test "nothing is said of a new post's lost photo if its giver has removed it" wi
     expect not tab.is_visible(not_saved) and tab.count(css(".picture img")) == 0
   })
 }
+
+test "a new post gets its photo even if its giver leaves before the post is saved" with test_tabs {
+  play(() => {
+    ann = joined("ann")
+    tab = fill_in_give_form(ann)
+    tab.set_network(:late_reply(1500ms), only: "POST /_calls/posts/add")
+    tab.click("Post it")
+    tab.click("How it works")
+    expect not tab.is_visible("It's on the board.")
+    expect becomes_true(10s, () => tab.is_visible("It's on the board."))
+    expect tab.address() == "/how-it-works"
+    expect ann.send(Server.board.list()).cards.map(it => it.photo_version is not none) == [true]
+  })
+}
