@@ -1,6 +1,6 @@
 import tasks
 import test_tabs { css }
-import server/scenarios { TestClient, checkpoint, stored_rows, wait }
+import server/scenarios { Checkpoint, TestClient, checkpoint, stored_rows, wait }
 import ./helpers {
   Plan, Street, ask_for, candidate, closed_street, give, has_changed, headlines, invited,
   leave_line, line_of, listed, offer_count, offer_everything, offer_next, sees_address, shown_to,
@@ -154,21 +154,34 @@ test "two confirmations and a single offer race, and just one of them is saved" 
   })
 }
 
+// Returns how many offers were made.
+fn check_all_or_none(ann: TestClient, since: Checkpoint) -> Int {
+  wait(20m)
+
+  // A crash can have an email sent twice.
+  emails = ["bo", "cy", "di"].map(name => Int(Set.of(headlines(name, since)).size))
+  made = offer_count(ann)
+  expect (made == 0 and emails == [0, 0, 0]) or (made == 4 and emails == [2, 1, 1])
+  made
+}
+
 test "all of the offers and their emails follow or none, even if the server crashes" {
   set_time_limit(5m)
   play(() => {
     ann = attic().ann
     (confirming, since) = (Server.clear_out.confirm(shown_to(ann)), checkpoint())
     _ = simulate(() => ann.post_call(confirming))
-    wait(20m)
+    _ = check_all_or_none(ann, since)
+  })
+}
 
-    // A crash can have an email sent twice.
-    emails = ["bo", "cy", "di"].map(name => Int(Set.of(headlines(name, since)).size))
-    if offer_count(ann) == 0 {
-      expect emails == [0, 0, 0]
-    } else {
-      expect offer_count(ann) == 4 and emails == [2, 1, 1]
-    }
+// The test above tries a sample of the faults, which may have none that comes this early.
+test "no offer or email follows if the server crashes before the offers are saved" {
+  play(() => {
+    ann = attic().ann
+    (confirming, since) = (Server.clear_out.confirm(shown_to(ann)), checkpoint())
+    _ = simulate(replay: "crash(Disk.write_at, 1)", () => ann.post_call(confirming))
+    expect check_all_or_none(ann, since) == 0
   })
 }
 
