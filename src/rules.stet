@@ -301,8 +301,8 @@ pub fn offers_are_in_order(before: State, after: State, tx: Tx) -> Bool {
 // One change may make several offers, and each of those counts the ones before it.
 pub fn offers_count_gifts(before: State, after: State) -> Bool {
   var earlier = Map<Text, Int>()
-  for (_, post) in newly_offered(before, after)
-      .sorted_by(((id, post)) => (priority(post), id[..])) {
+  offered = newly_offered(before, after)
+  for (_, post) in offered.sorted_by(((id, post)) => (priority(post), id[..])) {
     for place in post.line {
       gifts = before.gifts_of(place.asker_id) + (earlier.get(place.asker_id) else 0)
       if place.gifts != gifts { return false }
